@@ -1,0 +1,1 @@
+// Compares studio audio with a distant receiver's noisy copy of it.
