@@ -1,0 +1,105 @@
+// Scores how well one feed's patterns agree with the received ones, at every delay in a range.
+import ./frames { Frame, Span, Track, band_count, pattern_length }
+
+// The received audio is judged in blocks of 200 ms.
+pub const block_frames = 10
+
+// A block is judged by the 4 s on either side of it.
+pub const view_blocks = 20
+
+pub fn frames_of(block: Int) -> Span {
+  Span { start: block * block_frames, end: (block + 1) * block_frames }
+}
+
+// The blocks that a score covers, counted from the one that's being judged. Beside a jump or a
+// change of program, only one side of a block agrees with it, so each side has its own window.
+pub table Window | start: Int       | end: Int {
+  behind         | 1 - view_blocks  | 1
+  around         | -view_blocks / 2 | view_blocks / 2
+  ahead          | 0                | view_blocks
+}
+
+// The second that has the block in its middle.
+const nearby = Span { start: -2, end: 3 }
+
+// The share of a feed's pattern that was found in the received audio, in percent. A clean copy
+// scores about 90, and unrelated audio about 0.
+pub type Score = Int
+
+// Sums over frames: the feed's pattern times the received one, and times itself.
+data Overlap { shared: Int = 0, whole: Int = 0 }
+
+const frame_weight = pattern_length * pattern_length
+
+// A window with less pattern than this can't score in full. Otherwise one word between two pauses
+// would match any other word.
+const least_evidence = view_blocks * block_frames * frame_weight / 2
+
+// How much the wider score counts in a nearby one.
+const prior_weight = 5 * frame_weight
+
+pub type Scores {
+  pub readonly delays: Span,
+  block: Int,
+  // For each boundary between the blocks in view, the running total at each delay. So a window's
+  // sums are one subtraction, and each block is multiplied out once.
+  totals: Deque<List<Overlap>>,
+}
+
+// Scores a block. Both tracks have to reach to the end of its view, unless they're over.
+pub fn Scores.new(delays: Span, block: Int, received: Track, feed: Track) -> Scores {
+  var scores = Scores { delays, block, totals: Deque() }
+  scores.totals.push_back(List.filled(delays.end - delays.start, Overlap {}))
+  for added in block + Window.behind.start..block + Window.ahead.end {
+    scores.add(added, received, feed)
+  }
+
+  scores
+}
+
+// Moves on to the next block.
+pub fn Scores.advance(edit self, received: Track, feed: Track) {
+  @add(@block + Window.ahead.end, received, feed)
+  @totals.pop_front()
+  @block += 1
+}
+
+pub fn Scores.at(self, window: Window, delay: Int) -> Score {
+  overlap = @overlap(window.start, window.end, delay)
+  100 * overlap.shared / max(overlap.whole, least_evidence)
+}
+
+// Scores just the second around the block. Where the feed pauses and gives nothing to go by, this
+// is the `wider` score.
+pub fn Scores.nearby_at(self, delay: Int, wider: Score) -> Score {
+  overlap = @overlap(nearby.start, nearby.end, delay)
+  (100 * overlap.shared + wider * prior_weight) / (overlap.whole + prior_weight)
+}
+
+fn Scores.overlap(self, start: Int, end: Int, delay: Int) -> Overlap {
+  before = @totals[start - Window.behind.start][delay - @delays.start]
+  after = @totals[end - Window.behind.start][delay - @delays.start]
+  Overlap { shared: after.shared - before.shared, whole: after.whole - before.whole }
+}
+
+fn Scores.add(edit self, block: Int, received: Track, feed: Track) {
+  var totals = copy @totals[@totals.size - 1]
+  span = frames_of(block)
+  for index in span.start..span.end {
+    heard = received.at(index)
+    if heard.level is none { continue }
+    for offset in 0..totals.size {
+      sent = feed.at(index - @delays.start - offset)
+      totals[offset].shared += product(heard, sent)
+      totals[offset].whole += product(sent, sent)
+    }
+  }
+
+  @totals.push_back(totals)
+}
+
+fn product(first: Frame, second: Frame) -> Int {
+  var sum = 0
+  for band in 0..band_count { sum += Int(first.pattern[band]) * Int(second.pattern[band]) }
+  sum
+}
