@@ -1,1 +1,165 @@
-// Compares studio audio with a distant receiver's noisy copy of it.
+// Compares studio audio with a distant receiver's noisy copy of it. Push each stream's samples as
+// they come, in chunks of any size, and take labeled intervals of the received audio.
+import ./core/frames { Track, frames_per_second }
+import ./core/judge { Judge }
+import ./core/meter { Meter, SampleRate }
+import ./core/scores { frames_of }
+import ./core/timeline { Timeline }
+
+pub type Interval = timeline.Interval
+pub type Verdict = timeline.Verdict
+
+// Start from `Settings.standard`, and change what you need.
+pub data Settings {
+  // The feed that should be on the air, counted from 0.
+  expected_feed: Int = 0,
+  // About how much later the audio comes in the received stream than in the feeds, with each
+  // counted from its own first sample. It may be negative.
+  delay_guess_ms: i32 = 0,
+  // How far from that guess to search, on either side, from 0 to `max_search_ms`.
+  search_ms: Int = 10_000,
+  // A feed that's below this level, in dB from full scale, is pausing. From -100 to 0.
+  pause_db: Int = -45,
+}
+
+// Time and memory grow with the range that's searched, and so does the risk of a chance match.
+export const max_search_ms = 120_000
+
+// Why a call was refused. A refused call changes nothing.
+pub type Problem =
+  // A sample rate isn't from 8,000 to 768,000.
+  | bad_sample_rate
+  // `search_ms` isn't from 0 to `max_search_ms`.
+  | bad_search
+  // A level isn't from -100 to 0.
+  | bad_level
+  | no_such_feed
+  // `finish` has been called.
+  | finished
+
+export fn Settings.standard() -> Settings { Settings {} }
+
+const frame_ms = 1000 / frames_per_second
+
+// Changes of loudness leave no pattern below these levels. A receiver may be turned far down, and
+// a feed's own noise in a pause never reaches the receiver.
+const received_floor_db = -90
+const floor_below_pause_db = 10
+
+// Compares one receiver with the studio's feeds.
+pub type Comparer {
+  received_meter: Meter,
+  received: Track = Track.new(),
+  feed_meters: List<Meter>,
+  feeds: List<Track>,
+  judge: Judge,
+  timeline: Timeline = Timeline.new(),
+  is_finished: Bool = false,
+}
+  claim @timeline.end <= @received_meter.sample_count
+  // Once the audio is over, every received sample has a verdict.
+  claim if @is_finished { @timeline.end == @received_meter.sample_count }
+
+// The rates are in samples per second, and there's one in `feed_rates` for each feed.
+export fn Comparer.new(received_rate: Int, feed_rates: [Int], settings: Settings) -> Comparer
+    fails Problem {
+  claim if succeeds {
+    result.timeline.taken == 0 and result.received_meter.sample_count == 0
+  }
+
+  if not 0 <= settings.expected_feed < feed_rates.size { fail :no_such_feed }
+  if not 0 <= settings.search_ms <= max_search_ms { fail :bad_search }
+  if not -100 <= settings.pause_db <= 0 { fail :bad_level }
+
+  guess = Int(settings.delay_guess_ms) / frame_ms
+  reach = settings.search_ms.ceil_div(frame_ms)
+  Comparer {
+    received_meter: new_meter(received_rate, received_floor_db),
+    feed_meters: feed_rates.map(rate => new_meter(rate, settings.pause_db - floor_below_pause_db)),
+    feeds: List.filled(feed_rates.size, Track.new()),
+    judge: Judge.new(feed_rates.size, settings.expected_feed, guess, reach),
+  }
+}
+
+fn new_meter(rate: Int, floor_db: Int) -> Meter fails Problem {
+  Meter.new(SampleRate.of(rate) else fail :bad_sample_rate, floor_db)
+}
+
+// Takes the receiver's next mono samples.
+export fn Comparer.push_received(edit self, samples: [i16]) fails Problem {
+  claim fails == old @is_finished
+  claim if fails { identical(self, old self) }
+  claim if succeeds { @received_count() == old @received_count() + samples.size }
+  claim @timeline.taken == old @timeline.taken
+
+  if @is_finished { fail :finished }
+  @received_meter.push(samples, edit @received)
+  @judge_what_is_ready()
+}
+
+// Takes a feed's next mono samples.
+export fn Comparer.push_feed(edit self, feed: Int, samples: [i16]) fails Problem {
+  claim fails == (old @is_finished or not 0 <= feed < old @feeds.size)
+  claim if fails { identical(self, old self) }
+  claim @received_count() == old @received_count() and @timeline.taken == old @timeline.taken
+
+  @check_feed(feed)
+  @feed_meters[feed].push(samples, edit @feeds[feed])
+  @judge_what_is_ready()
+}
+
+// Says that all the streams are over, and judges the rest of the received audio.
+export fn Comparer.finish(edit self) {
+  claim @is_finished
+  claim @received_count() == old @received_count() and @timeline.taken == old @timeline.taken
+
+  if @is_finished { return }
+  @received_meter.finish(edit @received)
+  for feed in 0..@feeds.size { @feed_meters[feed].finish(edit @feeds[feed]) }
+  while @timeline.end < @received_count() { @judge_block() }
+  @is_finished = true
+}
+
+// Hands out the next interval that has ended, if there is one. Each begins where the one before it
+// ended, and after `finish` the last one ends with the last received sample.
+export fn Comparer.next_interval(edit self) -> Interval? {
+  claim @received_count() == old @received_count()
+  claim if result is some(interval) {
+    interval.start == old @timeline.taken
+      and interval.start < interval.end <= @received_count()
+      and interval.end == @timeline.taken
+  } else {
+    @timeline.taken == old @timeline.taken
+      and (not @is_finished or @timeline.taken == @received_count())
+  }
+
+  @timeline.take_next(@is_finished)
+}
+
+// Shows the newest interval as far as it has been judged, so that an alarm needn't wait for its
+// end. `next_interval` hands it out later, with the same start and verdict.
+export fn Comparer.latest_interval(self) -> Interval? { @timeline.latest() }
+
+fn Comparer.received_count(self) -> Size { @received_meter.sample_count }
+
+fn Comparer.check_feed(self, feed: Int) fails Problem {
+  if @is_finished { fail :finished }
+  if not 0 <= feed < @feeds.size { fail :no_such_feed }
+}
+
+// A block waits for all the audio that could affect it, so the order of the pushes doesn't matter.
+fn Comparer.judge_what_is_ready(edit self) {
+  while @received.end() >= @judge.view().end
+      and @feeds.all(feed => feed.end() >= @judge.feed_view().end) {
+    @judge_block()
+  }
+}
+
+fn Comparer.judge_block(edit self) {
+  end = min(@received_meter.start_of(frames_of(@judge.block).end), @received_count())
+  ruling = @judge.judge_next(@received, @feeds)
+  @timeline.extend(end, ruling.verdict, ruling.delay.map(delay => delay * frame_ms))
+
+  @received.forget_before(@judge.view().start)
+  for edit feed in @feeds { feed.forget_before(@judge.feed_view().start) }
+}

@@ -1,0 +1,72 @@
+import /aircheck { Comparer, Interval, Settings }
+import /sim/shortwave { Fade, compressed, faded, faded_with_gain_control, louder, part, recorded }
+import /sim/shortwave { with_echo, with_hiss, with_static }
+import /sim/studio { music, silence, speech }
+import ./listening { compare, drained, has_delay, late, narrow, verdicts }
+
+test "a processed, echoing, noisy copy matches" {
+  sound = if each(true, false) { speech(1, 20.0) } else { music(1, 20.0) }
+  received = with_static(with_hiss(with_echo(compressed(late(sound, 1.25))), -30.0))
+  intervals = compare(louder(received, each(0.0, -35.0)), [sound])
+  expect verdicts(intervals, 1.8) == [:matching] and has_delay(intervals, 1.8, 20.0, 1250)
+}
+
+test "the search is around the guess" {
+  sound = speech(2, 30.0)
+  received = with_hiss(part(sound, 12.0, 30.0), -35.0)
+  expect verdicts(compare(received, [sound])) == [:too_noisy]
+  intervals = compare(received, [sound], Settings { ..narrow, delay_guess_ms: -10_000 })
+  expect has_delay(intervals, 0.0, 18.0, -12_000)
+}
+
+test "streams may have different sample rates" {
+  sound = speech(3, 10.0)
+  var comparer = Comparer.new(11025, [48000], narrow)
+  comparer.push_feed(0, recorded(sound, 48000))
+  comparer.push_received(recorded(with_hiss(sound, -35.0), 11025))
+  comparer.finish()
+  expect drained(edit comparer) is [Interval { start: 0, end: 110_250, delay_ms: some(0), .. }]
+}
+
+test "the delay follows lost and repeated network packets" {
+  sound = speech(4, 32.0)
+  received = part(sound, 0.0, 10.0) + part(sound, 10.7, 20.7) + part(sound, 18.7, 28.7)
+  intervals = compare(with_hiss(received, -32.0), [sound])
+  expect has_delay(intervals, 0.0, 9.4, 0)
+  expect has_delay(intervals, 10.6, 19.4, -700)
+  expect has_delay(intervals, 20.6, 30.0, 1300)
+}
+
+test "a deep fade is too noisy to judge, with or without gain control" {
+  sound = speech(each(1..4), 30.0)
+  (sent, fade) = (late(sound, 0.5), Fade { from: 8.0, to: 22.0 })
+  hiss = each(-36.0, -42.0)
+  received = if each(true, false) {
+    faded(sent, fade, hiss)
+  } else {
+    faded_with_gain_control(sent, fade, hiss)
+  }
+
+  intervals = compare(received, [sound])
+  expect verdicts(intervals, 12.0, 18.0) == [:too_noisy]
+  expect verdicts(intervals).all(verdict => verdict is :matching | :too_noisy)
+  expect has_delay(intervals, 1.0, 8.0, 500) and has_delay(intervals, 22.0, 30.0, 500)
+}
+
+test "a fade that stays above the noise still matches" {
+  sound = speech(5, 20.0)
+  intervals = compare(faded(sound, Fade { from: 5.0, to: 16.0 }, -75.0), [sound])
+  expect verdicts(intervals) == [:matching]
+}
+
+test "a jump that's hidden in a fade is found afterward" {
+  sound = speech(6, 32.0)
+  sent = part(sound, 0.0, 15.0) + part(sound, 17.0, 32.0)
+  intervals = compare(faded_with_gain_control(sent, Fade { from: 8.0, to: 22.0 }, -38.0), [sound])
+  expect has_delay(intervals, 0.0, 8.0, 0) and has_delay(intervals, 22.0, 30.0, -2000)
+}
+
+test "noise, and a program that wasn't supplied, are too noisy to judge" {
+  received = if each(true, false) { silence(20.0) } else { speech(8, 20.0) }
+  expect verdicts(compare(with_hiss(received, -30.0), [speech(7, 20.0)])) == [:too_noisy]
+}

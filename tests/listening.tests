@@ -1,0 +1,59 @@
+// Helpers that run a comparer over simulated sound, and check what it reports.
+import /aircheck { Comparer, Interval, Settings, Verdict }
+import /sim/shortwave { delayed, recorded }
+import /sim/studio { rate, samples_in }
+
+// A search of 3 s keeps the tests quick.
+pub const narrow = Settings { search_ms: 3000 }
+
+// Returns the sound as it arrives `seconds` late, for as long as the original lasts.
+pub fn late(sound: [F64], seconds: F64) -> List<F64> { copy delayed(sound, seconds)[..sound.size] }
+
+// Returns the sound with the part that begins at `from` replaced.
+pub fn replaced(sound: [F64], from: F64, part: [F64]) -> List<F64> {
+  sound[..samples_in(from)] + part + sound[samples_in(from) + part.size..]
+}
+
+pub fn drained(edit comparer: Comparer) -> List<Interval> {
+  var intervals = List<Interval>()
+  while comparer.next_interval() is some(interval) { intervals.push(interval) }
+  intervals
+}
+
+pub fn compare(received: [F64], feeds: [List<F64>], settings: Settings = narrow) -> List<Interval> {
+  var comparer = Comparer.new(rate, feeds.map(_ => rate), settings)
+  for index, feed in feeds { comparer.push_feed(index, recorded(feed)) }
+  comparer.push_received(recorded(received))
+  comparer.finish()
+  intervals = drained(edit comparer)
+  expect covers(intervals, received.size)
+  intervals
+}
+
+pub fn covers(intervals: [Interval], sample_count: Int) -> Bool {
+  var end = 0
+  for interval in intervals {
+    if interval.start != end or interval.end <= end { return false }
+    end = interval.end
+  }
+
+  end == sample_count
+}
+
+// Returns the verdicts between two times, in order, without repeats.
+pub fn verdicts(intervals: [Interval], from: F64 = 0.0, to: F64 = 1e6) -> List<Verdict> {
+  var found = touching(intervals, from, to).map(interval => interval.verdict)
+  found.dedup()
+  found
+}
+
+// Returns whether a feed is heard all the way between two times, within 40 ms of a delay.
+pub fn has_delay(intervals: [Interval], from: F64, to: F64, delay_ms: Int) -> Bool {
+  found = touching(intervals, from, to)
+  not found.is_empty()
+    and found.all(each => each.delay_ms is some(ms) and (ms - delay_ms).abs() <= 40)
+}
+
+fn touching(intervals: [Interval], from: F64, to: F64) -> List<Interval> {
+  intervals.filter(interval => interval.start < samples_in(to) and interval.end > samples_in(from))
+}
