@@ -36,6 +36,12 @@ pub fn Track.at(self, index: Int) -> Frame {
   if @first <= index < @end() { @frames[index - @first] } else { missing }
 }
 
+pub fn Track.supplied_count(self, span: Span) -> Int {
+  var count = 0
+  for index in span.start..span.end { count += Int(@at(index).level is not none) }
+  count
+}
+
 pub fn Track.push(edit self, frame: Frame) { @frames.push_back(frame) }
 
 pub fn Track.forget_before(edit self, index: Int) {

@@ -1,5 +1,5 @@
 // Gives each block of the received audio a verdict, and remembers the delays from one to the next.
-import ./fits { Finding }
+import ./fits { Finding, Fit }
 import ./frames { Span, Track }
 import ./scores { Scores, block_frames, frames_of, view_blocks }
 import ./timeline { Verdict }
@@ -47,8 +47,12 @@ pub fn Judge.feed_view(self) -> Span {
 // Judges the next block. Each track has to reach the end of its view, unless it's over.
 pub fn Judge.judge_next(edit self, received: Track, feeds: [Track]) -> Ruling {
   findings = @search(received, feeds)
-  ruling = @decide(findings)
-  if ruling.delay is some(delay) { @followers[@expected].held = delay }
+  ruling = @decide(findings, feeds)
+  if ruling.delay is some(delay) {
+    feed = if ruling.verdict is :other_feed(other) { other } else { @expected }
+    @followers[feed].held = delay
+  }
+
   @block += 1
   ruling
 }
@@ -70,7 +74,51 @@ fn Judge.search(edit self, received: Track, feeds: [Track]) -> List<Finding> {
   findings
 }
 
-fn Judge.decide(self, findings: [Finding]) -> Ruling {
+fn Judge.decide(self, findings: [Finding], feeds: [Track]) -> Ruling {
+  // **Wrong program.** It's another supplied feed, which is heard in this block, and which beats
+  // the expected feed at that feed's best delay.
+  claim if result.verdict is :other_feed(feed) {
+    feed != @expected
+      and feed < findings.size
+      and findings[feed].fit is some(fit)
+      and fit.score >= findings[@expected].top(fit.window) + 20
+  }
+
+  if @best_rival(findings, feeds) is some((feed, fit)) {
+    return Ruling { verdict: :other_feed(feed), delay: fit.delay }
+  }
+
   if findings[@expected].fit is some(fit) { return Ruling { verdict: :matching, delay: fit.delay } }
   Ruling { verdict: :too_noisy }
+}
+
+// Of the feeds that match clearly better than the expected one, returns the first of the best.
+fn Judge.best_rival(self, findings: [Finding], feeds: [Track]) -> (Size, Fit)? {
+  var best: (Size, Fit)? = none
+  for feed, finding in findings {
+    fit = finding.fit else continue
+    if feed == @expected or not is_clearly_better(fit, findings[@expected]) { continue }
+    if not @is_fair(fit, feeds[feed], feeds[@expected]) { continue }
+    if best is some((_, leader)) and leader.score >= fit.score { continue }
+    best = (feed, fit)
+  }
+
+  best
+}
+
+const clear_margin = 20
+
+fn is_clearly_better(rival: Fit, expected: Finding) -> Bool {
+  // Feeds often share a tune before they part, and a window sees the parting seconds ahead.
+  if expected.fit is some(fit) and rival.nearby < fit.nearby + clear_margin / 2 { return false }
+  rival.score >= expected.top(rival.window) + clear_margin
+}
+
+// The expected feed can't lose a comparison for audio that it didn't supply, since that may have
+// been the same as its rival's.
+fn Judge.is_fair(self, fit: Fit, rival: Track, expected: Track) -> Bool {
+  span = fit.window.frames(@block)
+  expected_delay = @followers[@expected].held else fit.delay
+  4 * expected.supplied_count(span.earlier(expected_delay))
+    >= 3 * rival.supplied_count(span.earlier(fit.delay))
 }

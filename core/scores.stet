@@ -19,6 +19,10 @@ pub table Window | start: Int       | end: Int {
   ahead          | 0                | view_blocks
 }
 
+pub fn Window.frames(self, block: Int) -> Span {
+  Span { start: (block + @start) * block_frames, end: (block + @end) * block_frames }
+}
+
 // The second that has the block in its middle.
 const nearby = Span { start: -2, end: 3 }
 

@@ -1,0 +1,61 @@
+import /aircheck { Settings }
+import /sim/shortwave { compressed, louder, mixed, part, with_echo, with_hiss }
+import /sim/studio { music, silence, speech }
+import ./listening { compare, has_delay, late, narrow, replaced, verdicts }
+
+fn on_air(sound: [F64]) -> List<F64> { with_hiss(with_echo(compressed(late(sound, 1.0))), -34.0) }
+
+test "the feed that's on the air in place of the expected one is named, with its delay" {
+  feeds = [speech(1, 35.0), speech(2, 35.0), speech(3, 35.0)]
+  sent = replaced(feeds[1], 10.0, part(feeds[2], 10.5, 22.5))
+  intervals = compare(on_air(sent), feeds, Settings { ..narrow, expected_feed: 1 })
+  expect verdicts(intervals, 1.6, 10.4) == [:matching]
+  expect verdicts(intervals, 11.6, 22.4) == [:other_feed(2)]
+  expect has_delay(intervals, 11.6, 22.4, 500)
+  expect verdicts(intervals, 23.6) == [:matching]
+}
+
+test "a wrong program is found from the start, even if the expected feed is idle" {
+  expected = each(speech(1, 12.0), music(1, 12.0), silence(12.0))
+  other = each(speech(2, 12.0), music(2, 12.0))
+  expect verdicts(compare(on_air(other), [expected, other]), 1.6) == [:other_feed(1)]
+}
+
+test "a feed that carries the same audio is no rival, even at another level or delay" {
+  sound = music(1, 20.0)
+  twin = each(sound, louder(sound, 10.0), late(sound, 0.51))
+  expect verdicts(compare(on_air(sound), [sound, twin]), 1.6) == [:matching]
+}
+
+test "a shared tune isn't a wrong program until the feeds part" {
+  tune = music(1, 10.0)
+  feeds = [tune + speech(1, 10.0), tune + speech(2, 10.0)]
+  intervals = compare(on_air(feeds[1]), feeds)
+  expect verdicts(intervals, 1.6, 10.4) == [:matching]
+  expect verdicts(intervals, 11.6) == [:other_feed(1)]
+}
+
+test "two languages over the same music are told apart" {
+  bed = louder(music(1, 20.0), -10.0)
+  feeds = [mixed(bed, speech(1, 20.0)), mixed(bed, speech(2, 20.0))]
+  expect verdicts(compare(on_air(feeds[0]), feeds), 1.6) == [:matching]
+  expect verdicts(compare(on_air(feeds[1]), feeds), 1.6) == [:other_feed(1)]
+}
+
+test "a station that wasn't supplied is never taken for a feed" {
+  feeds = [speech(1, 60.0), speech(2, 60.0), music(3, 60.0)]
+  stranger = each(speech(4, 60.0), music(4, 60.0))
+  expect verdicts(compare(on_air(stranger), feeds)) == [:too_noisy]
+}
+
+test "a weaker station on the same channel isn't a wrong program" {
+  feeds = [speech(1, 30.0), speech(2, 30.0)]
+  received = on_air(mixed(feeds[0], louder(feeds[1], -10.0)))
+  expect verdicts(compare(received, feeds), 1.6) == [:matching]
+}
+
+test "an expected feed that stops early, or drops a packet, doesn't lose to its twin" {
+  sound = speech(1, 20.0)
+  expected = each(part(sound, 0.0, 10.0), part(sound, 0.0, 10.0) + part(sound, 10.3, 20.0))
+  expect not verdicts(compare(on_air(sound), [expected, sound])).has(:other_feed(1))
+}
