@@ -4,6 +4,7 @@ import ./core/frames { Track, frames_per_second }
 import ./core/judge { Judge }
 import ./core/meter { Meter, SampleRate }
 import ./core/scores { frames_of }
+import ./core/silence { Listener }
 import ./core/timeline { Timeline }
 
 pub type Interval = timeline.Interval
@@ -20,6 +21,9 @@ pub data Settings {
   search_ms: Int = 10_000,
   // A feed that's below this level, in dB from full scale, is pausing. From -100 to 0.
   pause_db: Int = -45,
+  // The receiver is quiet below this level, until a feed has been heard in it and shows how loud
+  // the program should be. From -100 to 0.
+  silence_db: Int = -45,
 }
 
 // Time and memory grow with the range that's searched, and so does the risk of a chance match.
@@ -69,15 +73,16 @@ export fn Comparer.new(received_rate: Int, feed_rates: [Int], settings: Settings
 
   if not 0 <= settings.expected_feed < feed_rates.size { fail :no_such_feed }
   if not 0 <= settings.search_ms <= max_search_ms { fail :bad_search }
-  if not -100 <= settings.pause_db <= 0 { fail :bad_level }
+  if not (-100 <= settings.pause_db <= 0 and -100 <= settings.silence_db <= 0) { fail :bad_level }
 
   guess = Int(settings.delay_guess_ms) / frame_ms
   reach = settings.search_ms.ceil_div(frame_ms)
+  listener = Listener.new(settings.pause_db, settings.silence_db)
   Comparer {
     received_meter: new_meter(received_rate, received_floor_db),
     feed_meters: feed_rates.map(rate => new_meter(rate, settings.pause_db - floor_below_pause_db)),
     feeds: List.filled(feed_rates.size, Track.new()),
-    judge: Judge.new(feed_rates.size, settings.expected_feed, guess, reach),
+    judge: Judge.new(feed_rates.size, settings.expected_feed, guess, reach, listener),
   }
 }
 

@@ -88,7 +88,7 @@ fn Fit.covers_block(self) -> Bool { @nearby >= max(least_nearby_score, @score / 
 fn best_fit(scores: Scores, window: Window, delays: Span) -> Fit {
   require delays.start < delays.end
 
-  middle = (delays.start + delays.end).floor_div(2)
+  middle = delays.middle()
   var delay = middle, score = scores.at(window, middle)
   for other in delays.start..delays.end {
     other_score = scores.at(window, other)

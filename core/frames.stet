@@ -21,6 +21,8 @@ pub data Span { start: Int, end: Int }
 
 pub fn Span.has(self, index: Int) -> Bool { @start <= index < @end }
 
+pub fn Span.middle(self) -> Int { (@start + @end).floor_div(2) }
+
 // Returns the part of a feed that's heard during this span, if it arrives `delay` frames late.
 pub fn Span.earlier(self, delay: Int) -> Span { Span { start: @start - delay, end: @end - delay } }
 

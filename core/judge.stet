@@ -2,6 +2,7 @@
 import ./fits { Finding, Fit }
 import ./frames { Span, Track }
 import ./scores { Scores, block_frames, frames_of, view_blocks }
+import ./silence { Listener, Quiet }
 import ./timeline { Verdict }
 
 // A block's verdict, and the delay in frames of the feed that was heard in it.
@@ -21,16 +22,29 @@ pub type Judge {
   // The delays that are searched.
   delays: Span,
   followers: List<Follower>,
+  listener: Listener,
+  // The feed that was heard last, or the expected one until any has been.
+  on_air: Size,
+  // Whether there has been dead air since then.
+  is_dead: Bool = false,
 }
 
 // Searches the delays that are within `reach` frames of `guess`.
-pub fn Judge.new(feed_count: Size, expected: Size, guess: Int, reach: Size) -> Judge {
+pub fn Judge.new(
+  feed_count: Size,
+  expected: Size,
+  guess: Int,
+  reach: Size,
+  listener: Listener,
+) -> Judge {
   require expected < feed_count
 
   Judge {
     expected,
     delays: Span { start: guess - reach, end: guess + reach + 1 },
     followers: List.filled(feed_count, Follower {}),
+    listener,
+    on_air: expected,
   }
 }
 
@@ -47,10 +61,13 @@ pub fn Judge.feed_view(self) -> Span {
 // Judges the next block. Each track has to reach the end of its view, unless it's over.
 pub fn Judge.judge_next(edit self, received: Track, feeds: [Track]) -> Ruling {
   findings = @search(received, feeds)
-  ruling = @decide(findings, feeds)
+  ruling = @decide(findings, received, feeds)
+  if ruling.verdict is :silent { @is_dead = true }
   if ruling.delay is some(delay) {
     feed = if ruling.verdict is :other_feed(other) { other } else { @expected }
+    (@on_air, @is_dead) = (feed, false)
     @followers[feed].held = delay
+    @listener.learn(@block, received, feeds[feed], delay)
   }
 
   @block += 1
@@ -74,7 +91,7 @@ fn Judge.search(edit self, received: Track, feeds: [Track]) -> List<Finding> {
   findings
 }
 
-fn Judge.decide(self, findings: [Finding], feeds: [Track]) -> Ruling {
+fn Judge.decide(self, findings: [Finding], received: Track, feeds: [Track]) -> Ruling {
   // **Wrong program.** It's another supplied feed, which is heard in this block, and which beats
   // the expected feed at that feed's best delay.
   claim if result.verdict is :other_feed(feed) {
@@ -89,7 +106,27 @@ fn Judge.decide(self, findings: [Finding], feeds: [Track]) -> Ruling {
   }
 
   if findings[@expected].fit is some(fit) { return Ruling { verdict: :matching, delay: fit.delay } }
+
+  quiet = @listener.quiet_at(@block, received) else return Ruling { verdict: :too_noisy }
+  if @is_missed(quiet, @expected, feeds)
+      and (@on_air == @expected or @is_missed(quiet, @on_air, feeds)) {
+    return Ruling { verdict: :silent }
+  }
+
+  // A pause doesn't end dead air or a wrong program, since it shows nothing about either.
+  held = @followers[@expected].held
+  if @on_air == @expected
+      and not @is_dead
+      and quiet.is_shared_pause(feeds[@expected], held else @delays.middle()) {
+    return Ruling { verdict: :matching, delay: held }
+  }
+
   Ruling { verdict: :too_noisy }
+}
+
+// Returns whether the receiver is quiet where a feed has sound.
+fn Judge.is_missed(self, quiet: Quiet, feed: Size, feeds: [Track]) -> Bool {
+  quiet.is_dead_air(feeds[feed], @delays, @followers[feed].held)
 }
 
 // Of the feeds that match clearly better than the expected one, returns the first of the best.

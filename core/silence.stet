@@ -1,0 +1,179 @@
+// Tells whether the receiver is quiet, and whether a pause in a feed explains that.
+import ./frames { Span, Track }
+import ./scores { block_frames, frames_of, view_blocks }
+
+// Dead air lasts at least 2 s.
+const least_dead_frames = 100
+
+// A lull of 0.8 s is a pause. Shorter ones are part of speech.
+const pause_frames = 40
+
+// Dead air has to have swallowed at least 0.4 s of the studio's sound.
+const least_lost_frames = 20
+
+// A quiet block may have this many loud frames, so that static doesn't break up dead air.
+const static_frames = 3
+
+// A quiet block is this far below the loud parts of the program...
+const quiet_margin_db = 11.0
+
+// ...or else below this, which takes a muted receiver.
+const muted_db = -80
+
+// Sound would have been heard if it had come out this far above the receiver's noise.
+const audible_margin_db = 6
+
+// Knows how loud the program is in the receiver when it's there.
+pub type Listener {
+  pub readonly pause_db: Int,
+  silence_db: Int,
+  // The level of the feed's sound, in dB.
+  sent: Average = Average {},
+  // In the louder half of that sound: the received level, and how far that is above the feed's.
+  level: Average = Average {},
+  gain: Average = Average {},
+  // How far the gain was below its average in the last frames that could be heard.
+  sag_db: F64 = 0.0,
+}
+
+// The mean of about the last hundred numbers.
+type Average { mean: F64 = 0.0, count: Size = 0 }
+
+fn Average.add(edit self, number: Int) {
+  @count = min(@count + 1, 100)
+  @mean += (F64(number) - @mean) / F64(@count)
+}
+
+pub fn Listener.new(pause_db: Int, silence_db: Int) -> Listener {
+  Listener { pause_db, silence_db }
+}
+
+// How far the sag moves toward each frame's.
+const sag_step = 0.25
+
+// A fade is taken to have gone on a little after it was last heard.
+const sag_weight = 1.5
+
+// Learns from a block in which `feed` was heard.
+pub fn Listener.learn(edit self, block: Int, received: Track, feed: Track, delay: Int) {
+  span = frames_of(block)
+  for index in span.start..span.end {
+    heard = received.at(index).level else continue
+    sent = feed.at(index - delay).level else continue
+    if sent < @pause_db { continue }
+    @sent.add(sent)
+    if F64(sent) < @sent.mean { continue }
+
+    // The block may have the start of dead air in it, which mustn't look like a fade.
+    level = if @level.count == 0 { heard } else { max(heard, @quiet_db()) }
+    @level.add(level)
+    @gain.add(level - sent)
+    if level == heard {
+      @sag_db += sag_step * (@gain.mean - F64(heard - sent) - @sag_db)
+    }
+  }
+}
+
+// Returns the level below which a block is quiet. Without gain control, a receiver hisses alike in
+// a deep fade and in dead air. The difference is that a fade takes the program away gradually, so
+// this level sinks with it, until the hiss no longer counts as quiet.
+fn Listener.quiet_db(self) -> Int {
+  if @level.count == 0 { return @silence_db }
+  max(muted_db, rounded(@level.mean - sag_weight * max(@sag_db, 0.0) - quiet_margin_db))
+}
+
+// A quiet block of the received audio.
+pub data Quiet {
+  block: Span,
+  // The run of quiet blocks that it's in, as far as that's in view.
+  stretch: Span,
+  // The frames of the stretch that are well above its noise.
+  loud_count: Size,
+  // A feed's frames below this level are a pause, or would be lost in the noise.
+  audible_db: Int,
+}
+
+// Returns none if the block isn't quiet.
+pub fn Listener.quiet_at(self, block: Int, received: Track) -> Quiet? {
+  limit_db = @quiet_db()
+  var noise_db = try quiet_level(received, block, limit_db), first = block, end = block + 1
+  while first > block - view_blocks and quiet_level(received, first - 1, limit_db) is some(level) {
+    (noise_db, first) = (max(noise_db, level), first - 1)
+  }
+
+  while end < block + view_blocks and quiet_level(received, end, limit_db) is some(level) {
+    (noise_db, end) = (max(noise_db, level), end + 1)
+  }
+
+  stretch = Span { start: first * block_frames, end: end * block_frames }
+  heard_db = noise_db + audible_margin_db
+  gain_db = rounded(@gain.mean)
+  Quiet {
+    block: frames_of(block),
+    stretch,
+    loud_count: count_sound(received, stretch, heard_db, stretch.end - stretch.start),
+    audible_db: max(@pause_db, heard_db - gain_db),
+  }
+}
+
+// Returns whether the stretch is long, and `feed` has sound that's missing from it. The delay may
+// have jumped unheard in the quiet, so that has to hold at all the `delays`, and not just at the
+// one that's `held`. What the feed didn't supply may have been a pause.
+pub fn Quiet.is_dead_air(self, feed: Track, delays: Span, held: Int?) -> Bool {
+  if @stretch.end - @stretch.start < least_dead_frames { return false }
+  if held is some(delay) and @touches_pause(feed, delay) { return false }
+
+  needed = @loud_count + least_lost_frames
+  for delay in delays.start..delays.end {
+    // Or else the first and last seconds of the feed would excuse any quiet near them.
+    if held is not none and feed.at(@block.start - delay).level is none { continue }
+    if count_sound(feed, @stretch.earlier(delay), @audible_db, needed) < needed { return false }
+  }
+
+  true
+}
+
+// Returns whether the feed supplied the block, and is pausing in it.
+pub fn Quiet.is_shared_pause(self, feed: Track, delay: Int) -> Bool {
+  feed.at(@block.start - delay).level is not none and @touches_pause(feed, delay)
+}
+
+fn Quiet.touches_pause(self, feed: Track, delay: Int) -> Bool {
+  sent = @block.earlier(delay)
+  for start in sent.start - pause_frames + 1..sent.end {
+    if count_sound(feed, Span { start, end: start + pause_frames }, @audible_db, 1) == 0 {
+      return true
+    }
+  }
+
+  false
+}
+
+// Counts the frames that reach a level, and stops at `enough`.
+fn count_sound(track: Track, span: Span, level_db: Int, enough: Int) -> Size {
+  var count: Size = 0
+  for index in span.start..span.end {
+    if track.at(index).level is some(level) and level >= level_db { count += 1 }
+    if count >= enough { break }
+  }
+
+  count
+}
+
+fn quiet_level(received: Track, block: Int, limit_db: Int) -> Int? {
+  level = try block_level(received, frames_of(block))
+  if level < limit_db { level } else { none }
+}
+
+// Returns the highest level apart from those that may be static, or none if nothing was supplied.
+fn block_level(track: Track, block: Span) -> Int? {
+  var levels = List<Int>()
+  for index in block.start..block.end {
+    if track.at(index).level is some(level) { levels.push(level) }
+  }
+
+  levels.sort()
+  levels.last_items(static_frames + 1).first()
+}
+
+fn rounded(decibels: F64) -> Int { decibels.round().to_int() else panic("levels are finite") }

@@ -1,0 +1,69 @@
+import /sim/shortwave { compressed, louder, part, with_echo, with_hiss, with_static }
+import /sim/studio { silence, speech }
+import ./listening { compare, has_delay, late, replaced, verdicts }
+
+fn on_air(sound: [F64], hiss: F64 = -42.0) -> List<F64> {
+  with_hiss(with_echo(compressed(late(sound, 1.0))), hiss)
+}
+
+test "a carrier with no program is dead air, whether it's muted, hissing or crackling" {
+  sound = speech(each(1..4), 30.0)
+  received = on_air(replaced(sound, 10.0, silence(10.0)), each(-150.0, -42.0))
+  intervals = compare(if each(true, false) { with_static(received) } else { received }, [sound])
+  expect verdicts(intervals, 1.6, 10.4) == [:matching]
+  expect verdicts(intervals, 11.8, 20.2) == [:silent]
+  expect verdicts(intervals, 21.6) == [:matching]
+}
+
+test "dead air is found at any volume, to the end of the audio, and beside an idle feed" {
+  sound = speech(1, 20.0)
+  received = louder(on_air(replaced(sound, 10.0, silence(10.0))), each(10.0, -25.0))
+  expect verdicts(compare(received, [sound, silence(20.0)]), 11.8, 19.0) == [:silent]
+}
+
+test "a receiver that's dead from the start is found without a delay" {
+  intervals = compare(with_hiss(silence(20.0), -55.0), [speech(1, 20.0)])
+  expect verdicts(intervals, 1.0, 19.0) == [:silent]
+}
+
+test "a dropout of a second isn't dead air" {
+  sound = speech(1, 20.0)
+  expect not verdicts(compare(on_air(replaced(sound, 10.0, silence(1.0))), [sound])).has(:silent)
+}
+
+test "a studio pause matches, however long it is" {
+  pause = with_hiss(silence(each(1.0, 2.5, 6.0, 30.0)), each(-150.0, -52.0))
+  sound = speech(1, 8.0) + pause + speech(2, 8.0)
+  intervals = compare(on_air(sound, each(-150.0, -42.0)), [sound])
+  expect verdicts(intervals, 1.6) == [:matching] and has_delay(intervals, 1.6, 99.0, 1000)
+}
+
+test "a pause at the start or the end isn't dead air, at any delay" {
+  sound = silence(5.0) + speech(1, each(0.0, 8.0)) + silence(5.0)
+  expect not verdicts(compare(with_hiss(late(sound, each(0.0, 2.9)), -60.0), [sound])).has(:silent)
+}
+
+test "a pause isn't dead air when the delay jumps just as it begins" {
+  sound = speech(1, 12.0) + silence(2.5) + speech(2, 10.0)
+  received = part(sound, 0.0, 9.2) + part(sound, 12.0, 24.5)
+  expect not verdicts(compare(with_hiss(received, -45.0), [sound])).has(:silent)
+}
+
+test "a passage too soft to rise above the receiver's noise isn't dead air" {
+  sound = speech(1, 10.0) + louder(speech(2, 10.0), -22.0) + speech(3, 5.0)
+  expect not verdicts(compare(with_hiss(sound, -37.0), [sound])).has(:silent)
+}
+
+test "a studio pause in the middle of dead air is neither dead air nor a match" {
+  sound = speech(1, 18.0) + silence(1.0) + speech(2, 11.0)
+  intervals = compare(on_air(replaced(sound, 10.0, silence(20.0))), [sound])
+  expect verdicts(intervals, 12.0, 29.0) == [:silent, :too_noisy, :silent]
+  expect verdicts(intervals, 19.0, 20.0) == [:too_noisy]
+}
+
+test "a pause in the wrong program isn't dead air, but losing that program is" {
+  feeds = [speech(1, 40.0), speech(2, 8.0) + silence(7.0) + speech(3, 25.0)]
+  intervals = compare(on_air(replaced(feeds[1], 25.0, silence(15.0))), feeds)
+  expect verdicts(intervals, 1.6, 25.0) == [:other_feed(1), :too_noisy, :other_feed(1)]
+  expect verdicts(intervals, 27.0, 39.0) == [:silent]
+}
