@@ -17,7 +17,8 @@ pub data Settings {
   // About how much later the audio comes in the received stream than in the feeds, with each
   // counted from its own first sample. It may be negative.
   delay_guess_ms: i32 = 0,
-  // How far from that guess to search, on either side, from 0 to `max_search_ms`.
+  // How far to search on either side, from 0 to `max_search_ms`. The search begins around the
+  // guess, and moves with the delay, so this is also about the largest jump that can be followed.
   search_ms: Int = 10_000,
   // A feed that's below this level, in dB from full scale, is pausing. From -100 to 0.
   pause_db: Int = -45,
@@ -166,5 +167,5 @@ fn Comparer.judge_block(edit self) {
   @timeline.extend(end, ruling.verdict, ruling.delay.map(delay => delay * frame_ms))
 
   @received.forget_before(@judge.view().start)
-  for edit feed in @feeds { feed.forget_before(@judge.feed_view().start) }
+  for edit feed in @feeds { feed.forget_before(@judge.first_needed()) }
 }

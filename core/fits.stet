@@ -7,7 +7,7 @@ pub data Fit {
   delay: Int,
   window: Window,
   score: Score,
-  // The score for just the second around the block.
+  // The score for just the second around the block. It's 0 if the feed is pausing there.
   nearby: Score,
 }
 
@@ -19,21 +19,24 @@ pub data Finding {
 
 pub fn Finding.top(self, window: Window) -> Score { @tops[Int(window)] }
 
-// A new delay is the best of about a thousand, and some of those score well by chance, above all in
-// music with a beat. So it has to lead the others by this much...
-const least_lead = 25
-const least_runner_up = 15
+// What it takes to believe in a delay. Some delays score well by chance, above all in music with a
+// beat, so one has to `lead` all the others, or else score `in_full`, as each repeat of an interval
+// signal does.
+data Standard { lead: Int, in_full: Score }
 
-// ...or score this much, as every repeat of an interval signal does.
-const certain_score = 80
+// A new delay is the best of about a thousand. A known one needs far less, which is what carries it
+// through a fade.
+const for_new_delay = Standard { lead: 25, in_full: 85 }
+const for_held_delay = Standard { lead: 12, in_full: 70 }
+
+// Even noise scores the first of these at some delay, and unrelated speech up to about the second.
+const least_runner_up = 15
+const usual_runner_up = 34
 
 // Delays within this many frames of a peak are its own slopes.
 const peak_radius = 8
 
-// A known delay needs far less, which is what carries it through a fade.
-const least_held_score = 30
-
-// It may move by this many frames in a block, and trail the top score by this much.
+// A known delay may move by this many frames in a block, and trail the top score by this much.
 const drift_frames = 2
 const held_slack = 10
 
@@ -53,36 +56,47 @@ pub fn find(scores: Scores, held: Int?) -> Finding {
 
       // The bonus keeps the delay from hopping between the repeats of a loop.
       rank = kept.score + kept.nearby + 2 * held_slack
-      is_good = kept.score >= max(least_held_score, peak.score - held_slack)
-      if is_good and kept.covers_block() and rank > best_rank {
+      is_top = kept.score >= peak.score - held_slack
+      if is_top and rank > best_rank and kept.meets(for_held_delay, scores) {
         (finding.fit, best_rank) = (kept, rank)
       }
     }
 
     rank = peak.score + peak.nearby
-    if rank > best_rank and peak.covers_block() {
-      if peak.score >= certain_score or stands_out(scores, peak) {
-        (finding.fit, best_rank) = (peak, rank)
-      }
+    if rank > best_rank and peak.meets(for_new_delay, scores) {
+      (finding.fit, best_rank) = (peak, rank)
     }
   }
 
   finding
 }
 
-// Returns whether no delay far from this one comes close to its score.
-pub fn stands_out(scores: Scores, fit: Fit) -> Bool {
+// Returns whether no other delay would do as well, as one would in a loop.
+pub fn Fit.is_unique(self, scores: Scores) -> Bool { @lead(scores) >= for_held_delay.lead }
+
+fn Fit.meets(self, standard: Standard, scores: Scores) -> Bool {
+  @covers_block(scores) and (@score >= standard.in_full or @lead(scores) >= standard.lead)
+}
+
+// Returns how far this is ahead of the best delay that isn't near it. A lead over a high score
+// counts for less, since chance scores scatter more widely in such a program.
+fn Fit.lead(self, scores: Scores) -> Int {
   var runner_up = least_runner_up
-  for delay in scores.delays.start..scores.delays.end {
-    if (delay - fit.delay).abs() > peak_radius {
-      runner_up = max(runner_up, scores.at(fit.window, delay))
+  for other in scores.delays.start..scores.delays.end {
+    if (other - @delay).abs() > peak_radius {
+      runner_up = max(runner_up, scores.at(@window, other))
     }
   }
 
-  fit.score >= runner_up + least_lead
+  (@score - runner_up) * usual_runner_up / max(runner_up, usual_runner_up)
 }
 
-fn Fit.covers_block(self) -> Bool { @nearby >= max(least_nearby_score, @score / 2) }
+// Returns whether the feed's sound is in the block, and it isn't just a pause near such sound.
+pub fn Fit.is_audible(self) -> Bool { @nearby >= least_nearby_score }
+
+fn Fit.covers_block(self, scores: Scores) -> Bool {
+  scores.nearby_at(@delay, @score) >= max(least_nearby_score, @score / 2)
+}
 
 // Of delays with the same score, it takes the one that's nearest to the middle of the range.
 fn best_fit(scores: Scores, window: Window, delays: Span) -> Fit {
@@ -98,7 +112,7 @@ fn best_fit(scores: Scores, window: Window, delays: Span) -> Fit {
     }
   }
 
-  Fit { delay, window, score, nearby: scores.nearby_at(delay, score) }
+  Fit { delay, window, score, nearby: scores.nearby_at(delay, 0) }
 }
 
 fn near(delay: Int, radius: Int, limits: Span) -> Span {

@@ -11,7 +11,7 @@ pub data Ruling { verdict: Verdict, delay: Int? = none }
 type Follower {
   // The delay at which this feed was last heard.
   held: Int? = none,
-  // These are none until a block has been judged.
+  // These are none until a block has been judged with the present range of delays.
   scores: Scores? = none,
 }
 
@@ -19,8 +19,11 @@ pub type Judge {
   // The block that's to be judged next.
   pub readonly block: Size = 0,
   expected: Size,
-  // The delays that are searched.
+  // The delays that are searched, which are within `reach` frames of their middle.
   delays: Span,
+  reach: Size,
+  // For how many blocks in a row the expected feed has been heard far from that middle.
+  off_center_count: Size = 0,
   followers: List<Follower>,
   listener: Listener,
   // The feed that was heard last, or the expected one until any has been.
@@ -41,11 +44,16 @@ pub fn Judge.new(
 
   Judge {
     expected,
-    delays: Span { start: guess - reach, end: guess + reach + 1 },
+    delays: delays_around(guess, reach),
+    reach,
     followers: List.filled(feed_count, Follower {}),
     listener,
     on_air: expected,
   }
+}
+
+fn delays_around(middle: Int, reach: Size) -> Span {
+  Span { start: middle - reach, end: middle + reach + 1 }
 }
 
 // Returns the received frames on which the next verdict depends.
@@ -57,6 +65,9 @@ pub fn Judge.view(self) -> Span {
 pub fn Judge.feed_view(self) -> Span {
   Span { start: @view().start - @delays.end, end: @view().end - @delays.start }
 }
+
+// Returns the first frame of a feed that's worth keeping, in case the search moves.
+pub fn Judge.first_needed(self) -> Int { @feed_view().start - @reach }
 
 // Judges the next block. Each track has to reach the end of its view, unless it's over.
 pub fn Judge.judge_next(edit self, received: Track, feeds: [Track]) -> Ruling {
@@ -70,8 +81,35 @@ pub fn Judge.judge_next(edit self, received: Track, feeds: [Track]) -> Ruling {
     @listener.learn(@block, received, feeds[feed], delay)
   }
 
+  @follow_drift(if ruling.verdict is :matching { findings[@expected].fit } else { none })
   @block += 1
   ruling
+}
+
+// A chance match or a repeated jingle mustn't lead the search away, so it only moves after 10 s.
+const blocks_before_moving = 50
+
+// Lost packets and unequal clocks add up, and would take the delay out of any fixed range.
+fn Judge.follow_drift(edit self, heard: Fit?) {
+  if heard is some(fit) and @is_off_center(fit) {
+    @off_center_count += 1
+    if @off_center_count >= blocks_before_moving { @center_on(fit.delay) }
+  } else {
+    @off_center_count = 0
+  }
+}
+
+fn Judge.is_off_center(self, fit: Fit) -> Bool {
+  scores = @followers[@expected].scores else panic("a feed that fits has been scored")
+  (fit.delay - @delays.middle()).abs() > @reach / 4 and fit.is_unique(scores)
+}
+
+fn Judge.center_on(edit self, delay: Int) {
+  (@delays, @off_center_count) = (delays_around(delay, @reach), 0)
+  for edit follower in @followers {
+    follower.scores = none
+    if follower.held is some(held) and not @delays.has(held) { follower.held = none }
+  }
 }
 
 fn Judge.search(edit self, received: Track, feeds: [Track]) -> List<Finding> {
@@ -105,7 +143,9 @@ fn Judge.decide(self, findings: [Finding], received: Track, feeds: [Track]) -> R
     return Ruling { verdict: :other_feed(feed), delay: fit.delay }
   }
 
-  if findings[@expected].fit is some(fit) { return Ruling { verdict: :matching, delay: fit.delay } }
+  if findings[@expected].fit is some(fit) and @is_convincing(fit) {
+    return Ruling { verdict: :matching, delay: fit.delay }
+  }
 
   quiet = @listener.quiet_at(@block, received) else return Ruling { verdict: :too_noisy }
   if @is_missed(quiet, @expected, feeds)
@@ -124,6 +164,9 @@ fn Judge.decide(self, findings: [Finding], received: Track, feeds: [Track]) -> R
   Ruling { verdict: :too_noisy }
 }
 
+// It takes sound to end dead air.
+fn Judge.is_convincing(self, fit: Fit) -> Bool { fit.is_audible() or not @is_dead }
+
 // Returns whether the receiver is quiet where a feed has sound.
 fn Judge.is_missed(self, quiet: Quiet, feed: Size, feeds: [Track]) -> Bool {
   quiet.is_dead_air(feeds[feed], @delays, @followers[feed].held)
@@ -135,7 +178,7 @@ fn Judge.best_rival(self, findings: [Finding], feeds: [Track]) -> (Size, Fit)? {
   for feed, finding in findings {
     fit = finding.fit else continue
     if feed == @expected or not is_clearly_better(fit, findings[@expected]) { continue }
-    if not @is_fair(fit, feeds[feed], feeds[@expected]) { continue }
+    if not @is_convincing(fit) or not @is_fair(fit, feeds[feed], feeds[@expected]) { continue }
     if best is some((_, leader)) and leader.score >= fit.score { continue }
     best = (feed, fit)
   }

@@ -4,8 +4,8 @@ import ./frames { Frame, Span, Track, band_count, pattern_length }
 // The received audio is judged in blocks of 200 ms.
 pub const block_frames = 10
 
-// A block is judged by the 4 s on either side of it.
-pub const view_blocks = 20
+// A block is judged by the 6 s on either side of it.
+pub const view_blocks = 30
 
 pub fn frames_of(block: Int) -> Span {
   Span { start: block * block_frames, end: (block + 1) * block_frames }

@@ -22,7 +22,7 @@ fn plain_score(received: Track, feed: Track, from: Int, to: Int, delay: Int) -> 
     }
   }
 
-  100 * shared / max(whole, 100 * 127 * 127)
+  100 * shared / max(whole, 150 * 127 * 127)
 }
 
 test "running totals give the plain scores, up to both ends of the audio" (seed: u8, size: u8) {
@@ -31,9 +31,9 @@ test "running totals give the plain scores, up to both ends of the audio" (seed:
   var scores = Scores.new(Span { start: -2, end: 2 }, 0, received, feed)
   for at in 0..500 by 10 {
     for delay in -2..2 {
-      expect scores.at(:behind, delay) == plain_score(received, feed, at - 190, at + 10, delay)
-      expect scores.at(:around, delay) == plain_score(received, feed, at - 100, at + 100, delay)
-      expect scores.at(:ahead, delay) == plain_score(received, feed, at, at + 200, delay)
+      expect scores.at(:behind, delay) == plain_score(received, feed, at - 290, at + 10, delay)
+      expect scores.at(:around, delay) == plain_score(received, feed, at - 150, at + 150, delay)
+      expect scores.at(:ahead, delay) == plain_score(received, feed, at, at + 300, delay)
     }
 
     scores.advance(received, feed)
@@ -42,7 +42,7 @@ test "running totals give the plain scores, up to both ends of the audio" (seed:
 
 test "a short scrap can't score in full" {
   scrap = random_track(1, 20)
-  expect 15 < Scores.new(Span { start: 0, end: 1 }, 0, scrap, scrap).at(:ahead, 0) < 25
+  expect 10 < Scores.new(Span { start: 0, end: 1 }, 0, scrap, scrap).at(:ahead, 0) < 17
 }
 
 test "the nearby score is the wider one where the feed has no pattern" {

@@ -5,6 +5,12 @@ import ./studio { rate, samples_in, silence }
 
 pub fn delayed(sound: [F64], seconds: F64) -> List<F64> { silence(seconds) + sound }
 
+// The sound as it's sampled by a clock that runs fast by `error`, such as 0.001.
+pub fn stretched(sound: [F64], error: F64) -> List<F64> {
+  size = samples_in(F64(sound.size) / F64(rate) * (1.0 + error))
+  List.filled_by(size, at => sound[at * sound.size / size])
+}
+
 pub fn part(sound: [F64], from: F64, to: F64) -> List<F64> {
   copy sound[samples_in(from)..samples_in(to)]
 }

@@ -62,8 +62,8 @@ test "a studio pause in the middle of dead air is neither dead air nor a match" 
 }
 
 test "a pause in the wrong program isn't dead air, but losing that program is" {
-  feeds = [speech(1, 40.0), speech(2, 8.0) + silence(7.0) + speech(3, 25.0)]
-  intervals = compare(on_air(replaced(feeds[1], 25.0, silence(15.0))), feeds)
-  expect verdicts(intervals, 1.6, 25.0) == [:other_feed(1), :too_noisy, :other_feed(1)]
-  expect verdicts(intervals, 27.0, 39.0) == [:silent]
+  feeds = [speech(1, 47.0), speech(2, 8.0) + silence(14.0) + speech(3, 25.0)]
+  intervals = compare(on_air(replaced(feeds[1], 32.0, silence(15.0))), feeds)
+  expect verdicts(intervals, 1.6, 32.0) == [:other_feed(1), :too_noisy, :other_feed(1)]
+  expect verdicts(intervals, 34.0, 46.0) == [:silent]
 }

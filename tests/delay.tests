@@ -1,6 +1,6 @@
 import /aircheck { Comparer, Interval, Settings }
 import /sim/shortwave { Fade, compressed, faded, faded_with_gain_control, louder, part, recorded }
-import /sim/shortwave { with_echo, with_hiss, with_static }
+import /sim/shortwave { stretched, with_echo, with_hiss, with_static }
 import /sim/studio { music, silence, speech }
 import ./listening { compare, drained, has_delay, late, narrow, verdicts }
 
@@ -69,4 +69,27 @@ test "a jump that's hidden in a fade is found afterward" {
 test "noise, and a program that wasn't supplied, are too noisy to judge" {
   received = if each(true, false) { silence(20.0) } else { speech(8, 20.0) }
   expect verdicts(compare(with_hiss(received, -30.0), [speech(7, 20.0)])) == [:too_noisy]
+}
+
+test "a clock that runs fast or slow is followed far past the range that's searched" {
+  sound = speech(9, 150.0)
+  error = each(0.005, -0.005)
+  received = with_hiss(stretched(sound, error), -32.0)
+  intervals = compare(received, [sound], Settings { search_ms: 200 })
+  expect verdicts(intervals) == [:matching]
+  expect intervals.last()?.delay_ms is some(ms) and F64(ms).is_near(150_000.0 * error, 80.0)
+}
+
+test "jumps add up past the range that's searched" {
+  sound = speech(10, 78.0)
+  received = [0.0, 20.0, 40.0, 60.0].flat_map(from => part(sound, from, from + 18.0))
+  intervals = compare(with_hiss(received, -32.0), [sound])
+  expect has_delay(intervals, 36.6, 53.4, -4000) and has_delay(intervals, 54.6, 72.0, -6000)
+}
+
+test "an interval signal doesn't lead the search away from the real delay" {
+  bar = speech(11, 4.0)
+  sound = List.filled_by(40 * 8000, at => bar[at % bar.size]) + speech(12, 15.0)
+  intervals = compare(with_hiss(part(sound, 2.2, 55.0), -45.0), [sound])
+  expect verdicts(intervals, 0.0, 37.0) == [:matching] and has_delay(intervals, 39.0, 52.0, -2200)
 }

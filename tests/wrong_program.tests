@@ -59,3 +59,16 @@ test "an expected feed that stops early, or drops a packet, doesn't lose to its 
   expected = each(part(sound, 0.0, 10.0), part(sound, 0.0, 10.0) + part(sound, 10.3, 20.0))
   expect not verdicts(compare(on_air(sound), [expected, sound])).has(:other_feed(1))
 }
+
+test "a few bars that happen to resemble another feed aren't a wrong program" {
+  feeds = [1, 2].map(seed => part(music(seed, 440.0), 420.0, 440.0))
+  stranger = with_hiss(part(music(9, 440.0), 420.0, 440.0), -45.0)
+  expect verdicts(compare(stranger, feeds)) == [:too_noisy]
+}
+
+test "a wrong program that begins in a studio pause is reported at once" {
+  feeds = [speech(1, 10.0) + silence(6.0) + speech(3, 9.0), speech(2, 25.0)]
+  intervals = compare(on_air(part(feeds[0], 0.0, 11.0) + part(feeds[1], 11.0, 25.0)), feeds)
+  expect verdicts(intervals, 1.6, 11.4) == [:matching]
+  expect verdicts(intervals, 12.6) == [:other_feed(1)]
+}
