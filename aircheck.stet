@@ -114,6 +114,18 @@ export fn Comparer.push_feed(edit self, feed: Int, samples: [i16]) fails Problem
   @judge_what_is_ready()
 }
 
+// Says that a feed's next samples were lost, as when its connection is down. Judging waits for
+// every feed, so call this as the time passes, and not only once the feed is back.
+export fn Comparer.skip_feed(edit self, feed: Int, sample_count: u32) fails Problem {
+  claim fails == (old @is_finished or not 0 <= feed < old @feeds.size)
+  claim if fails { identical(self, old self) }
+  claim @received_count() == old @received_count() and @timeline.taken == old @timeline.taken
+
+  @check_feed(feed)
+  @feed_meters[feed].skip(sample_count, edit @feeds[feed])
+  @judge_what_is_ready()
+}
+
 // Says that all the streams are over, and judges the rest of the received audio.
 export fn Comparer.finish(edit self) {
   claim @is_finished
