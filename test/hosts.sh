@@ -1,0 +1,47 @@
+#!/bin/sh
+# Builds the library for C, and tests it through its callers. It runs in the package's folder.
+set -eu
+
+stet build --lib c aircheck.stet -o dist/c
+compile() {
+  cc -O2 -Wall -Wextra -Werror -iquote dist/c "hosts/c/$1.c" dist/c/libaircheck.a -pthread -lm -o "dist/$1"
+}
+
+compile monitor
+stet build sim/demo.stet -o dist/make-demo
+dist/make-demo
+received=12000:dist/demo/received.raw
+english=48000:dist/demo/english.raw
+french=44100:dist/demo/french.raw
+
+cat > dist/expected.txt <<END
+   0.00   26.80  matching, delay 1400 ms
+  26.80   38.60  too noisy to judge
+  38.60   51.60  matching, delay 1400 ms
+  51.60   61.40  silent
+  61.40   81.40  carrying feed 1, delay 1400 ms
+  81.40  106.60  matching, delay 1400 ms
+ 106.60  120.90  matching, delay 900 ms
+END
+dist/monitor $received $english $french > dist/actual.txt
+diff dist/expected.txt dist/actual.txt
+
+dist/monitor -e 1 -g 1000 -s 2000 $received $french $english > dist/actual.txt
+sed 's/feed 1/feed 0/' dist/expected.txt | diff - dist/actual.txt
+
+# Takes the exit code, a part of the message, and the monitor's arguments.
+expect_refusal() {
+  expected=$1 message=$2 code=0
+  shift 2
+  dist/monitor "$@" 2> dist/error.txt || code=$?
+  test "$code" = "$expected"
+  grep -q "$message" dist/error.txt
+}
+
+printf odd > dist/odd.raw
+expect_refusal 2 usage $received
+expect_refusal 2 usage dist/demo/received.raw $english
+expect_refusal 1 "no such feed" -e 1 $received $english
+expect_refusal 1 "a rate isn't" 4000:dist/demo/received.raw $english
+expect_refusal 1 "absent.raw" 8000:dist/absent.raw $english
+expect_refusal 1 "middle of a sample" 8000:dist/odd.raw $english
