@@ -45,3 +45,6 @@ expect_refusal 1 "no such feed" -e 1 $received $english
 expect_refusal 1 "a rate isn't" 4000:dist/demo/received.raw $english
 expect_refusal 1 "absent.raw" 8000:dist/absent.raw $english
 expect_refusal 1 "middle of a sample" 8000:dist/odd.raw $english
+
+compile endurance
+dist/endurance
