@@ -44,6 +44,17 @@ pub fn Track.supplied_count(self, span: Span) -> Int {
   count
 }
 
+pub spec fn Track.is_supplied(self, index: Int) -> Bool {
+  @first <= index < @first + @frames.size and @frames[index - @first].level is not none
+}
+
+// Whether some frame from `start` up to `end` was supplied, and reaches a level.
+pub spec fn Track.has_sound(self, start: Int, end: Int, level_db: Int) -> Bool {
+  any index in max(start, @first)..min(end, @first + @frames.size) {
+    @frames[index - @first].level is some(level) and level >= level_db
+  }
+}
+
 pub fn Track.push(edit self, frame: Frame) { @frames.push_back(frame) }
 
 pub fn Track.forget_before(edit self, index: Int) {

@@ -71,6 +71,31 @@ pub fn Judge.first_needed(self) -> Int { @feed_view().start - @reach }
 
 // Judges the next block. Each track has to reach the end of its view, unless it's over.
 pub fn Judge.judge_next(edit self, received: Track, feeds: [Track]) -> Ruling {
+  spec studio = feeds[old @expected]
+  spec held = (old @followers)[old @expected].held
+  spec first = 10 * old @block
+
+  // At the delay that's being followed, dead air doesn't touch any 0.8 s without studio sound.
+  claim if result.verdict is :silent and held is some(delay) {
+    every start in first - delay - 39..first - delay + 10 {
+      studio.has_sound(start, start + 40, @listener.pause_db)
+    }
+  }
+
+  // Nor is there any other delay at which the receiver's quiet could be the studio's.
+  claim if result.verdict is :silent {
+    (old @listener).quiet_at(old @block, received) is some(quiet)
+      and every delay in old @delays.start..old @delays.end {
+        if held is none or studio.is_supplied(first - delay) {
+          studio.has_sound(
+            quiet.stretch.start - delay,
+            quiet.stretch.end - delay,
+            @listener.pause_db,
+          )
+        }
+      }
+  }
+
   findings = @search(received, feeds)
   ruling = @decide(findings, received, feeds)
   if ruling.verdict is :silent { @is_dead = true }

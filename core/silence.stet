@@ -95,6 +95,13 @@ pub data Quiet {
 
 // Returns none if the block isn't quiet.
 pub fn Listener.quiet_at(self, block: Int, received: Track) -> Quiet? {
+  claim if result is some(quiet) {
+    quiet.block == frames_of(block)
+      and quiet.audible_db >= @pause_db
+      and (block - view_blocks) * block_frames <= quiet.stretch.start <= quiet.block.start
+      and quiet.block.end <= quiet.stretch.end <= (block + view_blocks) * block_frames
+  }
+
   limit_db = @quiet_db()
   var noise_db = try quiet_level(received, block, limit_db), first = block, end = block + 1
   while first > block - view_blocks and quiet_level(received, first - 1, limit_db) is some(level) {
@@ -120,6 +127,20 @@ pub fn Listener.quiet_at(self, block: Int, received: Track) -> Quiet? {
 // have jumped unheard in the quiet, so that has to hold at all the `delays`, and not just at the
 // one that's `held`. What the feed didn't supply may have been a pause.
 pub fn Quiet.is_dead_air(self, feed: Track, delays: Span, held: Int?) -> Bool {
+  claim if result and held is some(delay) {
+    every start in @block.start - delay - 39..@block.end - delay {
+      feed.has_sound(start, start + 40, @audible_db)
+    }
+  }
+
+  claim if result {
+    every delay in delays.start..delays.end {
+      if held is none or feed.is_supplied(@block.start - delay) {
+        feed.has_sound(@stretch.start - delay, @stretch.end - delay, @audible_db)
+      }
+    }
+  }
+
   if @stretch.end - @stretch.start < least_dead_frames { return false }
   if held is some(delay) and @touches_pause(feed, delay) { return false }
 
@@ -139,8 +160,16 @@ pub fn Quiet.is_shared_pause(self, feed: Track, delay: Int) -> Bool {
 }
 
 fn Quiet.touches_pause(self, feed: Track, delay: Int) -> Bool {
+  claim if not result {
+    every start in @block.start - delay - 39..@block.end - delay {
+      feed.has_sound(start, start + 40, @audible_db)
+    }
+  }
+
   sent = @block.earlier(delay)
   for start in sent.start - pause_frames + 1..sent.end {
+    invariant every done in sent.start - 39..start { feed.has_sound(done, done + 40, @audible_db) }
+
     if count_sound(feed, Span { start, end: start + pause_frames }, @audible_db, 1) == 0 {
       return true
     }
@@ -151,6 +180,8 @@ fn Quiet.touches_pause(self, feed: Track, delay: Int) -> Bool {
 
 // Counts the frames that reach a level, and stops at `enough`.
 fn count_sound(track: Track, span: Span, level_db: Int, enough: Int) -> Size {
+  claim if result > 0 { track.has_sound(span.start, span.end, level_db) }
+
   var count: Size = 0
   for index in span.start..span.end {
     if track.at(index).level is some(level) and level >= level_db { count += 1 }
