@@ -46,29 +46,46 @@ const least_nearby_score = 25
 // Looks for the feed near the delay at which it was last heard, which is `held`, and everywhere
 // else.
 pub fn find(scores: Scores, held: Int?) -> Finding {
-  var finding = Finding { fit: none, tops: [0; 3] }, best_rank = 0
-  for window in Window.all {
-    peak = best_fit(scores, window, scores.delays)
-    finding.tops[Int(window)] = peak.score
+  claim result.is_true_to(scores)
+
+  peaks = [
+    best_fit(scores, :behind, scores.delays),
+    best_fit(scores, :around, scores.delays),
+    best_fit(scores, :ahead, scores.delays),
+  ]
+
+  var best: Fit? = none, best_rank = 0
+  for peak in peaks {
+    invariant if best is some(fit) { fit.is_true_to(scores) }
 
     if held is some(delay) {
-      kept = best_fit(scores, window, near(delay, drift_frames, scores.delays))
+      kept = best_fit(scores, peak.window, near(delay, drift_frames, scores.delays))
 
       // The bonus keeps the delay from hopping between the repeats of a loop.
       rank = kept.score + kept.nearby + 2 * held_slack
       is_top = kept.score >= peak.score - held_slack
       if is_top and rank > best_rank and kept.meets(for_held_delay, scores) {
-        (finding.fit, best_rank) = (kept, rank)
+        (best, best_rank) = (kept, rank)
       }
     }
 
     rank = peak.score + peak.nearby
-    if rank > best_rank and peak.meets(for_new_delay, scores) {
-      (finding.fit, best_rank) = (peak, rank)
-    }
+    if rank > best_rank and peak.meets(for_new_delay, scores) { (best, best_rank) = (peak, rank) }
   }
 
-  finding
+  Finding { fit: best, tops: [peaks[0].score, peaks[1].score, peaks[2].score] }
+}
+
+pub spec fn Fit.is_true_to(self, scores: Scores) -> Bool {
+  scores.delays.has(@delay) and @score == scores.at(@window, @delay)
+}
+
+pub spec fn Finding.is_true_to(self, scores: Scores) -> Bool {
+  (if @fit is some(fit) { fit.is_true_to(scores) }) and every window: Window {
+    every delay in scores.delays.start..scores.delays.end {
+      scores.at(window, delay) <= @top(window)
+    }
+  }
 }
 
 // Returns whether no other delay would do as well, as one would in a loop.
@@ -101,6 +118,9 @@ fn Fit.covers_block(self, scores: Scores) -> Bool {
 // Of delays with the same score, it takes the one that's nearest to the middle of the range.
 fn best_fit(scores: Scores, window: Window, delays: Span) -> Fit {
   require delays.start < delays.end
+  claim result.window == window and delays.has(result.delay)
+  claim result.score == scores.at(window, result.delay)
+  claim every delay in delays.start..delays.end { scores.at(window, delay) <= result.score }
 
   middle = delays.middle()
   var delay = middle, score = scores.at(window, middle)

@@ -1,7 +1,7 @@
 // Gives each block of the received audio a verdict, and remembers the delays from one to the next.
 import ./fits { Finding, Fit }
 import ./frames { Span, Track }
-import ./scores { Scores, block_frames, frames_of, view_blocks }
+import ./scores { Scores, Window, block_frames, frames_of, view_blocks }
 import ./silence { Listener, Quiet }
 import ./timeline { Verdict }
 
@@ -13,6 +13,19 @@ type Follower {
   held: Int? = none,
   // These are none until a block has been judged with the present range of delays.
   scores: Scores? = none,
+}
+
+fn Follower.search(edit self, delays: Span, block: Size, received: Track, feed: Track) -> Finding {
+  claim @held == old @held
+  claim @scores is some(scores) and result.is_true_to(scores)
+
+  if edit @scores is some(scores) {
+    scores.advance(received, feed)
+  } else {
+    @scores = Scores.new(delays, block, received, feed)
+  }
+
+  fits.find(@scores else panic("they have just been set"), @held)
 }
 
 pub type Judge {
@@ -96,6 +109,21 @@ pub fn Judge.judge_next(edit self, received: Track, feeds: [Track]) -> Ruling {
       }
   }
 
+  // A wrong program is another feed, which scores at least 20 points more at the delay that's
+  // reported than the expected feed does at any delay.
+  claim if result.verdict is :other_feed(feed) {
+    feed != @expected
+      and feed < feeds.size
+      and result.delay is some(heard)
+      and @followers[feed].scores is some(rival)
+      and @followers[@expected].scores is some(own)
+      and any window: Window {
+        every delay in own.delays.start..own.delays.end {
+          rival.at(window, heard) >= own.at(window, delay) + 20
+        }
+      }
+  }
+
   findings = @search(received, feeds)
   ruling = @decide(findings, received, feeds)
   if ruling.verdict is :silent { @is_dead = true }
@@ -138,29 +166,30 @@ fn Judge.center_on(edit self, delay: Int) {
 }
 
 fn Judge.search(edit self, received: Track, feeds: [Track]) -> List<Finding> {
+  claim result.size == feeds.size
+  claim every index in 0..feeds.size {
+    @followers[index].scores is some(scores) and result[index].is_true_to(scores)
+  }
+
   var findings = List<Finding>()
   for index, feed in feeds {
-    edit follower = @followers[index]
-    if edit follower.scores is some(scores) {
-      scores.advance(received, feed)
-      findings.push(fits.find(scores, follower.held))
-    } else {
-      scores = Scores.new(@delays, @block, received, feed)
-      findings.push(fits.find(scores, follower.held))
-      follower.scores = scores
+    invariant findings.size == index
+    invariant every done in 0..index {
+      @followers[done].scores is some(scores) and findings[done].is_true_to(scores)
     }
+
+    findings.push(@followers[index].search(@delays, @block, received, feed))
   }
 
   findings
 }
 
 fn Judge.decide(self, findings: [Finding], received: Track, feeds: [Track]) -> Ruling {
-  // **Wrong program.** It's another supplied feed, which is heard in this block, and which beats
-  // the expected feed at that feed's best delay.
   claim if result.verdict is :other_feed(feed) {
     feed != @expected
       and feed < findings.size
       and findings[feed].fit is some(fit)
+      and result.delay == fit.delay
       and fit.score >= findings[@expected].top(fit.window) + 20
   }
 
