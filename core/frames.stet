@@ -55,6 +55,11 @@ pub spec fn Track.has_sound(self, start: Int, end: Int, level_db: Int) -> Bool {
   }
 }
 
+// Whether all the frames from `start` up to `end` were supplied, and stay below a level.
+pub spec fn Track.is_pause(self, start: Int, end: Int, level_db: Int) -> Bool {
+  every index in start..end { @is_supplied(index) } and not @has_sound(start, end, level_db)
+}
+
 pub fn Track.push(edit self, frame: Frame) { @frames.push_back(frame) }
 
 pub fn Track.forget_before(edit self, index: Int) {

@@ -86,16 +86,25 @@ pub fn Judge.first_needed(self) -> Int { @feed_view().start - @reach }
 pub fn Judge.judge_next(edit self, received: Track, feeds: [Track]) -> Ruling {
   spec studio = feeds[old @expected]
   spec held = (old @followers)[old @expected].held
+  spec likely = held else (old @delays).middle()
   spec first = 10 * old @block
 
-  // At the delay that's being followed, dead air doesn't touch any 0.8 s without studio sound.
-  claim if result.verdict is :silent and held is some(delay) {
-    every start in first - delay - 39..first - delay + 10 {
+  // At the delay that's being followed, or else the guess, dead air doesn't touch any 0.8 s without
+  // studio sound.
+  claim if result.verdict is :silent {
+    every start in first - likely - 39..first - likely + 10 {
       studio.has_sound(start, start + 40, @listener.pause_db)
     }
   }
 
-  // Nor is there any other delay at which the receiver's quiet could be the studio's.
+  // Until a delay is known, it doesn't touch a studio pause of 2 s at any delay.
+  claim if result.verdict is :silent and held is none {
+    every start in first - (old @delays.end - 1) - 99..first - old @delays.start + 10 {
+      not studio.is_pause(start, start + 100, @listener.pause_db)
+    }
+  }
+
+  // And there's no delay at which the receiver's quiet could be the studio's.
   claim if result.verdict is :silent {
     (old @listener).quiet_at(old @block, received) is some(quiet)
       and every delay in old @delays.start..old @delays.end {

@@ -127,9 +127,17 @@ pub fn Listener.quiet_at(self, block: Int, received: Track) -> Quiet? {
 // have jumped unheard in the quiet, so that has to hold at all the `delays`, and not just at the
 // one that's `held`. What the feed didn't supply may have been a pause.
 pub fn Quiet.is_dead_air(self, feed: Track, delays: Span, held: Int?) -> Bool {
-  claim if result and held is some(delay) {
-    every start in @block.start - delay - 39..@block.end - delay {
+  spec likely = held else delays.middle()
+
+  claim if result {
+    every start in @block.start - likely - 39..@block.end - likely {
       feed.has_sound(start, start + 40, @audible_db)
+    }
+  }
+
+  claim if result and held is none {
+    every start in @block.start - delays.end - 98..@block.end - delays.start {
+      not feed.is_pause(start, start + 100, @audible_db)
     }
   }
 
@@ -142,7 +150,8 @@ pub fn Quiet.is_dead_air(self, feed: Track, delays: Span, held: Int?) -> Bool {
   }
 
   if @stretch.end - @stretch.start < least_dead_frames { return false }
-  if held is some(delay) and @touches_pause(feed, delay) { return false }
+  if @touches_pause(feed, held else delays.middle()) { return false }
+  if held is none and @may_touch_long_pause(feed, delays) { return false }
 
   needed = @loud_count + least_lost_frames
   for delay in delays.start..delays.end {
@@ -176,6 +185,33 @@ fn Quiet.touches_pause(self, feed: Track, delay: Int) -> Bool {
   }
 
   false
+}
+
+// Returns whether, at some delay, the block touches a pause that's as long as dead air. Shorter
+// pauses are so common that allowing for them at every delay would hide a dead transmitter.
+fn Quiet.may_touch_long_pause(self, feed: Track, delays: Span) -> Bool {
+  claim if not result {
+    every start in @block.start - delays.end - 98..@block.end - delays.start {
+      not feed.is_pause(start, start + 100, @audible_db)
+    }
+  }
+
+  first = @block.earlier(delays.end - 1).start - least_dead_frames + 1
+  for start in first..@block.earlier(delays.start).end {
+    invariant every done in first..start { not feed.is_pause(done, done + 100, @audible_db) }
+
+    if is_all_below(feed, Span { start, end: start + least_dead_frames }, @audible_db) {
+      return true
+    }
+  }
+
+  false
+}
+
+fn is_all_below(track: Track, span: Span, level_db: Int) -> Bool {
+  claim if track.is_pause(span.start, span.end, level_db) { result }
+
+  every index in span.start..span.end { track.at(index).level is some(level) and level < level_db }
 }
 
 // Counts the frames that reach a level, and stops at `enough`.

@@ -1,5 +1,6 @@
+import /aircheck { Settings }
 import /sim/shortwave { compressed, louder, part, with_echo, with_hiss, with_static }
-import /sim/studio { silence, speech }
+import /sim/studio { samples_in, silence, speech }
 import ./listening { compare, has_delay, late, replaced, verdicts }
 
 fn on_air(sound: [F64], hiss: F64 = -42.0) -> List<F64> {
@@ -66,4 +67,52 @@ test "a pause in the wrong program isn't dead air, but losing that program is" {
   intervals = compare(on_air(replaced(feeds[1], 32.0, silence(15.0))), feeds)
   expect verdicts(intervals, 1.6, 32.0) == [:other_feed(1), :too_noisy, :other_feed(1)]
   expect verdicts(intervals, 34.0, 46.0) == [:silent]
+}
+
+type Tenths = Int where 10 <= it <= 200
+type DelayTenths = Int where 0 <= it <= 28
+type Decibels = Int where -70 <= it <= 0
+
+test "no part of a studio pause is dead air" (
+  seed: u8,
+  lead_in: u8,
+  pause: Tenths,
+  delay: DelayTenths,
+  hiss: Decibels,
+  volume: Decibels,
+) {
+  (from, length, lag) = (F64(lead_in) / 20.0, F64(pause) / 10.0, F64(delay) / 10.0)
+  room_tone = with_hiss(silence(length), -55.0, seed: 1)  // The receiver's hiss isn't a copy of it.
+  sound = speech(seed, from) + room_tone + speech(Int(seed) + 256, 8.0)
+  received = louder(with_hiss(compressed(late(sound, lag)), F64(hiss) - 20.0), F64(volume))
+  intervals = compare(received, [sound])
+
+  // Until a feed has been heard, there's only the guess to place a short pause by (see NOTES.md).
+  is_placed = delay == 0
+    or intervals.any(each => each.delay_ms is not none and each.start <= samples_in(from + lag))
+  if is_placed or length > 2.0 {
+    expect not verdicts(intervals, from + lag, from + lag + length).has(:silent)
+  }
+}
+
+test "a pause isn't dead air in a receiver that has never been heard, if the delay is given" {
+  sound = speech(1, 10.0) + silence(3.0) + speech(2, 10.0)
+  intervals = compare(silence(23.0), [sound], Settings { search_ms: 0 })
+  expect verdicts(intervals, 1.0, 9.0) == [:silent] and verdicts(intervals, 14.0) == [:silent]
+  expect not verdicts(intervals, 10.0, 13.0).has(:silent)
+}
+
+test "a short pause at the guessed delay isn't dead air, though the receiver is all but muted" {
+  sound = silence(1.0) + speech(256, 8.0)
+  intervals = compare(louder(with_hiss(compressed(sound), -20.0), -70.0), [sound])
+  expect not verdicts(intervals, 0.0, 1.0).has(:silent)
+}
+
+test "short pauses don't hide a receiver that's dead from the start, but a long one is spared" {
+  sound = List.filled_by(4, seed => speech(seed, 3.0) + silence(1.0)).join([])
+    + silence(3.0)
+    + speech(5, 12.0)
+  intervals = compare(silence(31.0), [sound])
+  expect verdicts(intervals, 1.0, 2.5) == [:silent] and verdicts(intervals, 23.0, 30.0) == [:silent]
+  expect verdicts(intervals, 12.1, 21.9) == [:too_noisy]
 }
