@@ -1,9 +1,41 @@
 # Notes
 
+## Open questions
+- **Is a studio pause still a pause while the transmitter is dead?** We say yes, from 0.8 s. It's
+  labeled too noisy to judge, and so splits the dead air. Shorter gaps count as part of speech.
+- **What about such a pause when the delay isn't known?** Until the expected feed has been heard, a
+  pause of 2 s is spared at every delay, and a shorter one only at `delay_guess_ms`. After a jump
+  that couldn't be heard, it's spared at the old delay. So inside real dead air, a misplaced pause
+  can be labeled silent. Sparing every pause at every delay would hide a dead transmitter.
+- **What is a clear program that no feed carries?** None of the four labels fits. We use too noisy
+  to judge, since a wrong program has to be a supplied one.
+- **Does the expected feed change with the schedule?** We take it as fixed for a comparer's life.
+
 ## Rules that must always hold
 1. Every received sample is in exactly one interval, and the intervals come in order, without gaps.
 2. A pause that is also in the studio feed is never called dead air.
 3. A wrong program is reported only when another supplied feed matches clearly better.
 4. The intervals depend on the audio alone, and not on how it was cut into chunks or which stream came first.
-5. A fade is neither dead air nor a wrong program, and the delay is found again after a fade or a jump.
-6. No audio or mistaken argument crashes the monitor, and a refused call changes nothing.
+5. A gradual fade is neither dead air nor a wrong program, and the delay is found again after a fade or a jump.
+6. No audio or mistaken setting crashes the monitor, and a refused call changes nothing.
+
+## Other rules
+- Intervals end on multiples of 200 ms, apart from the last, and delays are multiples of 20 ms.
+- An interval's delay is the one at its start. A change of more than 40 ms begins a new interval.
+- A shared pause is matching, with no delay if none is known yet. It doesn't end dead air or a wrong
+  program: there it's too noisy to judge.
+- A pause in the wrong feed that was last heard isn't dead air either, however long it lasts.
+- A quiet of under 2 s that the studio doesn't share is too noisy to judge.
+- Once a feed has been heard, dead air has to be about 13 dB quieter than the program just before it,
+  or below -80 dB. With more noise than that, or gain control that lifts the noise, it's too noisy to judge.
+- Without gain control, a fade that reaches the noise within about a second may be called silent.
+- Audio that a feed skipped or never supplied may have been a pause, or the same as another feed's.
+  So it's never the ground for dead air or a wrong program. A receiver that has never been heard
+  isn't called silent in the feed's first and last few seconds.
+- Feeds that carry the same audio are no wrong program. Of several wrong feeds, the best is named.
+- It takes about 2 s of sound to match, 4 s to name a wrong program, and 5 s between jumps to follow
+  each one. Less is mostly too noisy to judge.
+- A steady tone has no pattern of loudness, so it's too noisy to judge.
+- In a loop, such as an interval signal, the delay may be off by whole repeats.
+- The search moves to the expected feed's delay once that has been a quarter of `search_ms` off
+  center for 10 s. The other feeds are only found while they're within `search_ms` of its center.

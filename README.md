@@ -1,3 +1,106 @@
 # aircheck
 
-A library for C that compares studio audio with a distant receiver's noisy copy. It's being built.
+A library for C that compares a broadcaster's studio audio with a distant receiver's noisy copy. It
+finds the delay, follows it through fades and network jumps, and labels every received sample:
+
+| Verdict | Meaning |
+|-|-|
+| `matching` | The expected feed is on the air, or the receiver shares a pause with it. |
+| `silent` | Dead air: the receiver is quiet for 2 s or more while the studio has sound. |
+| `other_feed` | The wrong program, with the number of the feed that's heard. |
+| `too_noisy` | There's no telling, as in a fade, or with a station that wasn't supplied. |
+
+## Try it
+    stet release aircheck.stet --lib c -o dist/c
+    cc -O2 -iquote dist/c hosts/c/monitor.c dist/c/libaircheck.a -pthread -lm -o dist/monitor
+    stet build sim/demo.stet -o dist/make-demo
+    dist/make-demo
+    dist/monitor 12000:dist/demo/received.raw 48000:dist/demo/english.raw 44100:dist/demo/french.raw
+
+The demo has a studio pause at 12 s, a fade, dead air, the wrong language and a lost packet:
+
+       0.00   26.80  matching, delay 1400 ms
+      26.80   38.60  too noisy to judge
+      38.60   51.60  matching, delay 1400 ms
+      51.60   61.40  silent
+      61.40   81.40  carrying feed 1, delay 1400 ms
+      81.40  106.60  matching, delay 1400 ms
+     106.60  120.90  matching, delay 900 ms
+
+## Call it
+Samples are mono and 16-bit, and each stream has its own rate. dist/c/aircheck.h describes each call
+and setting, and hosts/c/monitor.c is a whole caller.
+```c
+#include <stdio.h>
+#include "aircheck.h"
+
+int main(void) {
+  aircheck_Settings settings = aircheck_Settings_standard();  // Feed 0 is expected.
+  int64_t feed_rates[] = {48000, 44100};
+  aircheck_ComparerOrProblem made = aircheck_Comparer_new(12000, (aircheck_IntSlice){feed_rates, 2}, &settings);
+  if (made.kind != aircheck_ComparerOrProblem_ok) return 1;
+  aircheck_Comparer *comparer = &made.ok;
+
+  // Push chunks as they arrive, in any size and order.
+  int16_t samples[1200] = {0};
+  aircheck_I16Slice chunk = {samples, 1200};
+  if (aircheck_Comparer_push_feed(comparer, 0, chunk).kind != aircheck_NothingOrProblem_ok) return 1;
+  if (aircheck_Comparer_push_received(comparer, chunk).kind != aircheck_NothingOrProblem_ok) return 1;
+
+  // A live monitor takes intervals after each push too.
+  aircheck_Comparer_finish(comparer);
+  for (aircheck_IntervalOrNone next; (next = aircheck_Comparer_next_interval(comparer)).is_some;) {
+    printf("samples %lld to %lld\n", (long long)next.value.start, (long long)next.value.end);
+  }
+
+  aircheck_drop_Comparer(comparer);
+}
+```
+- Use one comparer for each receiver, and one thread at a time for each comparer.
+- A stream's time is its count of samples. Start the streams within `search_ms` of each other, which
+  is 10 s by default, or set `delay_guess_ms`.
+- A verdict waits for 6 s more of the receiver, and about `search_ms` more than that of every feed.
+  `next_interval` gives an interval once it has ended, so raise alarms from `latest_interval`.
+- While a feed's connection is down, call `skip_feed` for the time that passes, or judging waits.
+- After the receiver has been disconnected for longer than `search_ms`, finish and make a new comparer.
+- Memory stays level while the streams keep pace. One that runs ahead keeps 4 to 8 MB for each hour.
+  If memory runs out, the process ends, unless the call is inside `aircheck_TRY`.
+
+## How it works
+| In core/ | Its job |
+|-|-|
+| meter, frames | Reduce each 20 ms to a level, and a pattern of which of six bands grew louder or softer |
+| scores | Score each feed at every delay, over the 6 s behind, around and ahead of each 200 ms block |
+| fits | Pick the delay that stands out from chance, or keep the known one |
+| silence | Learn how loud the program is, and tell dead air from a pause or a fade |
+| judge | Give each block its verdict, and move the search as the delay drifts |
+| timeline | Join the verdicts into intervals |
+
+Four feeds at 8 kHz take about a thousandth of a core.
+
+## What's proved
+- **Coverage.** The first interval starts at sample 0, each starts where the one before ended, and
+  none is empty. After `finish`, they run out exactly at the last received sample.
+- **Pauses.** A block that's called dead air touches no 0.8 s in which the expected feed's measured
+  level stays under `pause_db`, at the delay last heard, or else the guess. Until that feed has been
+  heard, it touches no such pause of 2 s at any delay that's searched. And in case of an unheard
+  jump, the feed has sound during the receiver's quiet stretch at every searched delay for which it
+  supplied the block. Measuring the levels, and finding the delay and that stretch, are only tested.
+- **Wrong program.** A block is only given to another supplied feed, which scores at least 20 points
+  (of about 100) more than the expected feed does at any searched delay, over the same 6 s. That the
+  scores reflect the audio is only tested.
+- **Refusals.** A push or a skip is refused only after `finish` or for a feed that doesn't exist, and
+  then it changes nothing.
+
+These cover calls that return. Indexes and sums that aren't proved safe are checked at run time.
+
+## What's only tested
+- That matches, dead air and wrong programs are found at all, and on the right samples. Edges are
+  within about 0.6 s, and delays within 40 ms.
+- That fades are told from dead air, and that the delay is followed through jumps and drift.
+- That chunks and their order don't change the intervals, and that no input causes a panic.
+- The C callers, including two hours of audio in level memory (test/hosts.sh).
+
+**All the test audio is synthetic** (sim/), so try real recordings before you trust the thresholds.
+On that audio, speech still matches under noise that's 4 dB louder than it is. NOTES.md lists what
+can't be told apart.
