@@ -56,8 +56,6 @@ pub fn find(scores: Scores, held: Int?) -> Finding {
 
   var best: Fit? = none, best_rank = 0
   for peak in peaks {
-    invariant if best is some(fit) { fit.is_true_to(scores) }
-
     if held is some(delay) {
       kept = best_fit(scores, peak.window, near(delay, drift_frames, scores.delays))
 

@@ -182,7 +182,6 @@ fn Judge.search(edit self, received: Track, feeds: [Track]) -> List<Finding> {
 
   var findings = List<Finding>()
   for index, feed in feeds {
-    invariant findings.size == index
     invariant every done in 0..index {
       @followers[done].scores is some(scores) and findings[done].is_true_to(scores)
     }

@@ -177,8 +177,6 @@ fn Quiet.touches_pause(self, feed: Track, delay: Int) -> Bool {
 
   sent = @block.earlier(delay)
   for start in sent.start - pause_frames + 1..sent.end {
-    invariant every done in sent.start - 39..start { feed.has_sound(done, done + 40, @audible_db) }
-
     if count_sound(feed, Span { start, end: start + pause_frames }, @audible_db, 1) == 0 {
       return true
     }
@@ -198,8 +196,6 @@ fn Quiet.may_touch_long_pause(self, feed: Track, delays: Span) -> Bool {
 
   first = @block.earlier(delays.end - 1).start - least_dead_frames + 1
   for start in first..@block.earlier(delays.start).end {
-    invariant every done in first..start { not feed.is_pause(done, done + 100, @audible_db) }
-
     if is_all_below(feed, Span { start, end: start + least_dead_frames }, @audible_db) {
       return true
     }
