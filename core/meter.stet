@@ -1,5 +1,4 @@
 // Reduces samples to frames: how loud the audio is in a few bands, and how that is changing.
-import arrays
 import math { pi }
 import ./frames { Frame, Track, band_count, frames_per_second, missing, pattern_length }
 
@@ -66,7 +65,8 @@ fn Meter.room(self) -> Int { @start_of(@frame + 1) - @sample_count }
 fn Meter.close_frame(edit self) -> Frame {
   var frame = missing
   if not @has_gap {
-    power = arrays.map(@energy, energy => energy / F64(@heard_count))
+    var power = copy @energy
+    for edit band in power { band /= F64(@heard_count) }
     level = decibels(power.sum() + digital_silence).round().to_int() else panic("power is finite")
     frame = Frame { level, pattern: @contour.next_pattern(power) }
   }
@@ -163,8 +163,11 @@ fn Contour.next_pattern(edit self, power: Bands) -> [i8; band_count] {
 
   // Patterns are scaled to one length, so a crash of static counts no more than any other frame.
   length = (change.sum(x => x * x) + F64(band_count) * slight_change * slight_change).sqrt()
-  arrays.map(change, band => {
-    scaled = F64(pattern_length) * band / length
-    i8(scaled.round().to_int() else panic("loudness is finite"))
-  })
+  var pattern = [i8(0); band_count]
+  for band in 0..band_count {
+    scaled = F64(pattern_length) * change[band] / length
+    pattern[band] = i8(scaled.round().to_int() else panic("loudness is finite"))
+  }
+
+  pattern
 }
