@@ -64,10 +64,17 @@ pub type Comparer {
   claim @timeline.end <= @received_meter.sample_count
   // Once the audio is over, every received sample has a verdict.
   claim if @is_finished { @timeline.end == @received_meter.sample_count }
+  // A push that's accepted once is accepted until `finish`.
+  claim every method { @feeds.size == old @feeds.size }
+  claim every method except [finish] { @is_finished == old @is_finished }
 
 // The rates are in samples per second, and there's one in `feed_rates` for each feed.
 export fn Comparer.new(received_rate: Int, feed_rates: [Int], settings: Settings) -> Comparer
     fails Problem {
+  claim if succeeds {
+    result.feeds.size == feed_rates.size and not result.is_finished
+  }
+
   claim if succeeds {
     result.timeline.taken == 0 and result.received_meter.sample_count == 0
   }
