@@ -15,6 +15,11 @@ pub fn part(sound: [F64], from: F64, to: F64) -> List<F64> {
   copy sound[samples_in(from)..samples_in(to)]
 }
 
+// The network plays the sound up to the time `at`, and then goes on from `seconds` before that.
+pub fn replayed(sound: [F64], at: F64, seconds: F64) -> List<F64> {
+  sound[..samples_in(at)] + sound[samples_in(at - seconds)..]
+}
+
 pub fn louder(sound: [F64], decibels: F64) -> List<F64> {
   gain = amplitude(decibels)
   sound.map(sample => sample * gain)

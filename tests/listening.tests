@@ -1,10 +1,15 @@
 // Helpers that run a comparer over simulated sound, and check what it reports.
 import /aircheck { Comparer, Interval, Settings, Verdict }
 import /sim/shortwave { delayed, recorded }
-import /sim/studio { rate, samples_in }
+import /sim/studio { rate, samples_in, silence, speech }
 
 // A search of 3 s keeps the tests quick.
 pub const narrow = Settings { search_ms: 3000 }
+
+// Returns speech with a pause that begins at 20 s, and then `rest` seconds more of speech.
+pub fn paused_speech(seed: Int, pause: F64, rest: F64 = 50.0) -> List<F64> {
+  speech(seed, 20.0) + silence(pause) + speech(seed + 256, rest)
+}
 
 // Returns the sound as it arrives `seconds` late, for as long as the original lasts.
 pub fn late(sound: [F64], seconds: F64) -> List<F64> { copy delayed(sound, seconds)[..sound.size] }
