@@ -1,7 +1,7 @@
 // A network jump that plays a studio pause again, and the dead air that sounds like one at first.
 import /aircheck { Interval, Settings }
-import /sim/shortwave { delayed, replayed, with_hiss }
-import /sim/studio { silence }
+import /sim/shortwave { compressed, delayed, replayed, with_echo, with_hiss }
+import /sim/studio { silence, speech }
 import ./listening { compare, has_delay, paused_speech, replaced, verdicts }
 
 // Compares with the standard settings, in a receiver that's 1.4 s late.
@@ -29,4 +29,62 @@ test "dead air that begins in a pause is silent once it's too long for a replay"
 test "dead air that begins soon after a pause is silent at once" {
   feed = paused_speech(each(1, 2), 3.0)
   expect verdicts(monitor(replaced(feed, 25.0, silence(10.0)), feed), 27.4, 35.4) == [:silent]
+}
+
+// These are in tenths of a second. `compare` searches 3 s on either side.
+type Pause = Int where 8 <= it <= 50
+type Talk = Int where 3 <= it <= 30
+type Jump = Int where 1 <= it <= 30
+type Delay = Int where 0 <= it <= 28
+type Offset = Int where -30 <= it <= 30
+
+fn seconds(tenths: Int) -> F64 { F64(tenths) / 10.0 }
+
+data Path { delay: Delay, is_processed: Bool, is_clean: Bool }
+
+fn Path.received(self, sent: [F64]) -> List<F64> {
+  sound = if @is_processed { with_echo(compressed(sent)) } else { copy sent }
+  with_hiss(delayed(sound, seconds(@delay)), if @is_clean { -150.0 } else { -45.0 })
+}
+
+// The jump may begin or land in either pause or in the speech, and may take the delay out of the
+// range that's searched.
+test "no jump back makes a working transmitter dead, whichever feed it carries" (
+  seed: u8,
+  first: Pause,
+  talk: Talk,
+  second: Pause,
+  offset: Offset,
+  jump: Jump,
+  path: Path,
+  is_expected: Bool,
+) {
+  before = speech(seed, 8.0)
+    + silence(seconds(first))
+    + speech(Int(seed) + 256, seconds(talk))
+    + silence(seconds(second))
+  feed = before + speech(Int(seed) + 512, 8.0)
+  at = 8.0 + seconds(first + talk + second + offset)
+  feeds: List<List<F64>> = if is_expected { [feed] } else { [speech(999, 30.0), feed] }
+  intervals = compare(path.received(replayed(feed, at, seconds(jump))), feeds)
+  expect not verdicts(intervals).has(:silent)
+}
+
+test "a jump from a short pause into a long one isn't dead air" {
+  feed = speech(1, 12.0) + silence(5.0) + speech(2, 3.0) + silence(1.0) + speech(3, 10.0)
+  expect not verdicts(monitor(replayed(feed, 21.0, 9.0), feed)).has(:silent)
+}
+
+test "a replayed pause isn't dead air, though the delay leaves the range that's searched" {
+  (pause, at) = each((12.0, 32.0), (3.0, 30.0))
+  feed = paused_speech(1, pause, 15.0)
+  expect not verdicts(monitor(replayed(feed, at, 10.0), feed)).has(:silent)
+}
+
+test "a replayed pause isn't dead air in a receiver that has only had noise" {
+  pause = each(1.2, 1.8, 3.0)
+  feed = paused_speech(1, pause, 20.0)
+  sent = replaced(replayed(feed, 20.0 + pause, pause), 0.0, with_hiss(silence(20.0), -25.0))
+  intervals = compare(with_hiss(delayed(sent, 1.4), -55.0), [feed], Settings {})
+  expect not verdicts(intervals).has(:silent)
 }
