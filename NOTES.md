@@ -13,11 +13,13 @@
 
 ## Rules that must always hold
 1. Every received sample is in exactly one interval, and the intervals come in order, without gaps.
-2. A pause that is also in the studio feed is never called dead air.
+2. A pause that is also in the studio feed is never called dead air. While the transmitter is working,
+   that includes both playings of a pause that one jump, no larger than `search_ms`, replays.
 3. A wrong program is reported only when another supplied feed matches clearly better.
 4. The intervals depend on the audio alone, and not on how it was cut into chunks or which stream came first.
 5. A gradual fade is neither dead air nor a wrong program, and the delay is found again after a fade or a jump.
-6. No audio or mistaken setting crashes the monitor, and a refused call changes nothing.
+6. Real dead air is reported, also when it begins in a pause.
+7. No audio or mistaken setting crashes the monitor, and a refused call changes nothing.
 
 ## Other rules
 - Intervals end on multiples of 200 ms, apart from the last, and delays are multiples of 20 ms.
@@ -25,6 +27,8 @@
 - A shared pause is matching, with no delay if none is known yet. It doesn't end dead air or a wrong
   program: there it's too noisy to judge.
 - A pause in the wrong feed that was last heard isn't dead air either, however long it lasts.
+- A quiet that may be a replayed pause is too noisy to judge until its new delay is found.
+- Until a feed has been heard, a quiet of under 5 s isn't dead air if it could be one pause played twice.
 - A quiet of under 2 s that the studio doesn't share is too noisy to judge.
 - Once a feed has been heard, dead air has to be about 13 dB quieter than the program just before it,
   or below -80 dB. With more noise than that, or gain control that lifts the noise, it's too noisy to judge.

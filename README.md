@@ -66,6 +66,15 @@ int main(void) {
 - Memory stays level while the streams keep pace. One that runs ahead keeps 4 to 8 MB for each hour.
   If memory runs out, the process ends, unless the call is inside `aircheck_TRY`.
 
+## Limits
+- **Dead air that begins in a studio pause is reported late,** since at first it sounds like a network
+  jump that plays the pause again. It's silent once the quiet has outlasted the pause by the pause's
+  own length, or by `search_ms` if that's less, and at most a second more. If it ends sooner, it
+  isn't reported.
+- **A jump within dead air can't be heard.** There a pause is placed by the delay last heard, so
+  after such a jump, part of a pause may be labeled silent. If no delay has been heard yet, a pause
+  of 2 s or more is spared at every delay, and a shorter one only at `delay_guess_ms`.
+
 ## How it works
 | In core/ | Its job |
 |-|-|
@@ -73,6 +82,7 @@ int main(void) {
 | scores | Score each feed at every delay, over the 6 s behind, around and ahead of each 200 ms block |
 | fits | Pick the delay that stands out from chance, or keep the known one |
 | silence | Learn how loud the program is, and tell dead air from a pause or a fade |
+| replay | Tell when a quiet may be a pause that the network is playing again |
 | judge | Give each block its verdict, and move the search as the delay drifts |
 | timeline | Join the verdicts into intervals |
 
@@ -97,6 +107,7 @@ These cover calls that return. Indexes and sums that aren't proved safe are chec
 ## What's only tested
 - That matches, dead air and wrong programs are found at all, and on the right samples. Edges are
   within about 0.6 s, and delays within 40 ms.
+- That a replayed pause isn't dead air, and that dead air which begins in a pause is reported in time.
 - That fades are told from dead air, and that the delay is followed through jumps and drift.
 - That chunks and their order don't change the intervals, and that no input causes a panic.
 - The C callers, including two hours of audio in level memory (test/hosts.sh).

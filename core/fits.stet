@@ -89,6 +89,11 @@ pub spec fn Finding.is_true_to(self, scores: Scores) -> Bool {
 // Returns whether no other delay would do as well, as one would in a loop.
 pub fn Fit.is_unique(self, scores: Scores) -> Bool { @lead(scores) >= for_held_delay.lead }
 
+// Returns whether the feed is heard near a delay, and at no other, in the 6 s after the block.
+pub fn is_heard_ahead(scores: Scores, delay: Int) -> Bool {
+  best_fit(scores, :ahead, near(delay, drift_frames, scores.delays)).is_unique(scores)
+}
+
 fn Fit.meets(self, standard: Standard, scores: Scores) -> Bool {
   @covers_block(scores) and (@score >= standard.in_full or @lead(scores) >= standard.lead)
 }

@@ -1,6 +1,7 @@
 // Gives each block of the received audio a verdict, and remembers the delays from one to the next.
 import ./fits { Finding, Fit }
 import ./frames { Span, Track }
+import ./replay { Lull }
 import ./scores { Scores, Window, block_frames, frames_of, view_blocks }
 import ./silence { Listener, Quiet }
 import ./timeline { Verdict }
@@ -43,6 +44,8 @@ pub type Judge {
   on_air: Size,
   // Whether there has been dead air since then.
   is_dead: Bool = false,
+  // This follows the feed that's on the air.
+  lull: Lull,
 }
 
 // Searches the delays that are within `reach` frames of `guess`.
@@ -62,6 +65,7 @@ pub fn Judge.new(
     followers: List.filled(feed_count, Follower {}),
     listener,
     on_air: expected,
+    lull: Lull.new(listener.pause_db, reach),
   }
 }
 
@@ -143,9 +147,20 @@ pub fn Judge.judge_next(edit self, received: Track, feeds: [Track]) -> Ruling {
     @listener.learn(@block, received, feeds[feed], delay)
   }
 
+  @follow_levels(received, feeds[@on_air])
   @follow_drift(if ruling.verdict is :matching { findings[@expected].fit } else { none })
   @block += 1
   ruling
+}
+
+// Compares the block's level with that of the feed that's on the air.
+fn Judge.follow_levels(edit self, received: Track, feed: Track) {
+  delay = @followers[@on_air].held else return
+  if @listener.quiet_at(@block, received) is some(quiet) {
+    @lull.add_quiet(quiet, received, feed, delay)
+  } else {
+    @lull.add_sound(@block, feed, delay)
+  }
 }
 
 // A chance match or a repeated jingle mustn't lead the search away, so it only moves after 10 s.
@@ -211,7 +226,8 @@ fn Judge.decide(self, findings: [Finding], received: Track, feeds: [Track]) -> R
 
   quiet = @listener.quiet_at(@block, received) else return Ruling { verdict: :too_noisy }
   if @is_missed(quiet, @expected, feeds)
-      and (@on_air == @expected or @is_missed(quiet, @on_air, feeds)) {
+      and (@on_air == @expected or @is_missed(quiet, @on_air, feeds))
+      and not @may_be_replay(quiet, feeds[@on_air]) {
     return Ruling { verdict: :silent }
   }
 
@@ -232,6 +248,21 @@ fn Judge.is_convincing(self, fit: Fit) -> Bool { fit.is_audible() or not @is_dea
 // Returns whether the receiver is quiet where a feed has sound.
 fn Judge.is_missed(self, quiet: Quiet, feed: Size, feeds: [Track]) -> Bool {
   quiet.is_dead_air(feeds[feed], @delays, @followers[feed].held)
+}
+
+// Returns whether one jump could have filled the quiet with pauses from the feed that's on the air.
+fn Judge.may_be_replay(self, quiet: Quiet, feed: Track) -> Bool {
+  follower = @followers[@on_air]
+  held = follower.held else return quiet.may_be_doubled_pause(feed, @delays)
+  if @lull.may_be_repeating(quiet) { return true }
+
+  // If the feed comes back at the same delay, there was no jump.
+  scores = follower.scores else panic("every feed has been scored")
+  if fits.is_heard_ahead(scores, held) { return false }
+
+  // The search isn't always centered on the delay, so a jump may land past its end.
+  delays = Span { start: @delays.start, end: max(@delays.end, held + @reach + 1) }
+  @lull.may_have_jumped(quiet, feed, delays)
 }
 
 // Of the feeds that match clearly better than the expected one, returns the first of the best.

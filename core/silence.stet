@@ -12,7 +12,7 @@ const pause_frames = 40
 const least_lost_frames = 20
 
 // A quiet block may have this many loud frames, so that static doesn't break up dead air.
-const static_frames = 3
+pub const static_frames = 3
 
 // A quiet block is this far below the loud parts of the program...
 const quiet_margin_db = 11.0
@@ -22,6 +22,12 @@ const muted_db = -80
 
 // Sound would have been heard if it had come out this far above the receiver's noise.
 const audible_margin_db = 6
+
+// A steady hiss doesn't waver by this much.
+const hiss_margin_db = 3
+
+// The soft edges of speech can add 0.6 s to the quiet of a pause.
+const edge_frames = 30
 
 // Knows how loud the program is in the receiver when it's there.
 pub type Listener {
@@ -91,6 +97,10 @@ pub data Quiet {
   loud_count: Size,
   // A feed's frames below this level are a pause, or would be lost in the noise.
   audible_db: Int,
+  // The same for the stretch's quietest block. That's only noise, where its loudest may be speech.
+  softest_audible_db: Int,
+  // A received frame at this level is more than that noise.
+  faintest_sound_db: Int,
 }
 
 // Returns none if the block isn't quiet.
@@ -103,13 +113,14 @@ pub fn Listener.quiet_at(self, block: Int, received: Track) -> Quiet? {
   }
 
   limit_db = @quiet_db()
-  var noise_db = try quiet_level(received, block, limit_db), first = block, end = block + 1
+  var noise_db = try quiet_level(received, block, limit_db), floor_db = noise_db
+  var first = block, end = block + 1
   while first > block - view_blocks and quiet_level(received, first - 1, limit_db) is some(level) {
-    (noise_db, first) = (max(noise_db, level), first - 1)
+    (noise_db, floor_db, first) = (max(noise_db, level), min(floor_db, level), first - 1)
   }
 
   while end < block + view_blocks and quiet_level(received, end, limit_db) is some(level) {
-    (noise_db, end) = (max(noise_db, level), end + 1)
+    (noise_db, floor_db, end) = (max(noise_db, level), min(floor_db, level), end + 1)
   }
 
   stretch = Span { start: first * block_frames, end: end * block_frames }
@@ -120,6 +131,8 @@ pub fn Listener.quiet_at(self, block: Int, received: Track) -> Quiet? {
     stretch,
     loud_count: count_sound(received, stretch, heard_db, stretch.end - stretch.start),
     audible_db: max(@pause_db, heard_db - gain_db),
+    softest_audible_db: max(@pause_db, floor_db + audible_margin_db - gain_db),
+    faintest_sound_db: floor_db + hiss_margin_db,
   }
 }
 
@@ -151,16 +164,32 @@ pub fn Quiet.is_dead_air(self, feed: Track, delays: Span, held: Int?) -> Bool {
 
   if @stretch.end - @stretch.start < least_dead_frames { return false }
   if @touches_pause(feed, held else delays.middle()) { return false }
-  if held is none and @may_touch_long_pause(feed, delays) { return false }
 
-  needed = @loud_count + least_lost_frames
+  // Shorter pauses are so common that allowing for them at every delay would hide a dead
+  // transmitter.
+  if held is none and @may_touch_pause(feed, delays, least_dead_frames) { return false }
+
   for delay in delays.start..delays.end {
     // Or else the first and last seconds of the feed would excuse any quiet near them.
     if held is not none and feed.at(@block.start - delay).level is none { continue }
-    if count_sound(feed, @stretch.earlier(delay), @audible_db, needed) < needed { return false }
+    if not @has_lost_sound(feed, @stretch.earlier(delay)) { return false }
   }
 
   true
+}
+
+// Returns whether part of a feed has clearly more sound than the stretch does.
+pub fn Quiet.has_lost_sound(self, feed: Track, sent: Span) -> Bool {
+  claim if result { feed.has_sound(sent.start, sent.end, @audible_db) }
+
+  needed = @loud_count + least_lost_frames
+  count_sound(feed, sent, @audible_db, needed) >= needed
+}
+
+// Returns whether, at some delay, the stretch may be one pause that's played twice.
+pub fn Quiet.may_be_doubled_pause(self, feed: Track, delays: Span) -> Bool {
+  half = (@stretch.end - @stretch.start - edge_frames) / 2
+  @may_touch_pause(feed, delays, max(half, pause_frames))
 }
 
 // Returns whether the feed supplied the block, and is pausing in it.
@@ -169,15 +198,17 @@ pub fn Quiet.is_shared_pause(self, feed: Track, delay: Int) -> Bool {
 }
 
 fn Quiet.touches_pause(self, feed: Track, delay: Int) -> Bool {
+  has_pause_in(feed, @block.earlier(delay), @audible_db)
+}
+
+// Returns whether some of the span is in a pause, which has no frame that reaches `level_db`.
+pub fn has_pause_in(feed: Track, span: Span, level_db: Int) -> Bool {
   claim if not result {
-    every start in @block.start - delay - 39..@block.end - delay {
-      feed.has_sound(start, start + 40, @audible_db)
-    }
+    every start in span.start - 39..span.end { feed.has_sound(start, start + 40, level_db) }
   }
 
-  sent = @block.earlier(delay)
-  for start in sent.start - pause_frames + 1..sent.end {
-    if count_sound(feed, Span { start, end: start + pause_frames }, @audible_db, 1) == 0 {
+  for start in span.start - pause_frames + 1..span.end {
+    if count_sound(feed, Span { start, end: start + pause_frames }, level_db, 1) == 0 {
       return true
     }
   }
@@ -185,33 +216,30 @@ fn Quiet.touches_pause(self, feed: Track, delay: Int) -> Bool {
   false
 }
 
-// Returns whether, at some delay, the block touches a pause that's as long as dead air. Shorter
-// pauses are so common that allowing for them at every delay would hide a dead transmitter.
-fn Quiet.may_touch_long_pause(self, feed: Track, delays: Span) -> Bool {
+// Returns whether, at some delay, the block touches a pause that lasts for `length` frames.
+fn Quiet.may_touch_pause(self, feed: Track, delays: Span, length: Int) -> Bool {
   claim if not result {
-    every start in @block.start - delays.end - 98..@block.end - delays.start {
-      not feed.is_pause(start, start + 100, @audible_db)
+    every start in @block.start - delays.end - length + 2..@block.end - delays.start {
+      not feed.is_pause(start, start + length, @audible_db)
     }
   }
 
-  first = @block.earlier(delays.end - 1).start - least_dead_frames + 1
+  first = @block.earlier(delays.end - 1).start - length + 1
   for start in first..@block.earlier(delays.start).end {
-    if is_all_below(feed, Span { start, end: start + least_dead_frames }, @audible_db) {
-      return true
-    }
+    if is_all_below(feed, Span { start, end: start + length }, @audible_db) { return true }
   }
 
   false
 }
 
-fn is_all_below(track: Track, span: Span, level_db: Int) -> Bool {
+pub fn is_all_below(track: Track, span: Span, level_db: Int) -> Bool {
   claim if track.is_pause(span.start, span.end, level_db) { result }
 
   every index in span.start..span.end { track.at(index).level is some(level) and level < level_db }
 }
 
 // Counts the frames that reach a level, and stops at `enough`.
-fn count_sound(track: Track, span: Span, level_db: Int, enough: Int) -> Size {
+pub fn count_sound(track: Track, span: Span, level_db: Int, enough: Int) -> Size {
   claim if result > 0 { track.has_sound(span.start, span.end, level_db) }
 
   var count: Size = 0

@@ -31,6 +31,17 @@ test "dead air that begins soon after a pause is silent at once" {
   expect verdicts(monitor(replaced(feed, 25.0, silence(10.0)), feed), 27.4, 35.4) == [:silent]
 }
 
+test "a second pause in dead air doesn't put off the alarm" {
+  feed = speech(1, 20.0) + silence(3.0) + speech(2, 4.0) + silence(3.0) + speech(3, 20.0)
+  intervals = monitor(replaced(feed, 20.0, silence(25.0)), feed)
+  expect verdicts(intervals, 32.0, 45.4) == [:silent]
+}
+
+test "short dead air isn't taken for a jump past the search, since the feed comes back on time" {
+  feed = paused_speech(1, 3.0, 25.0)
+  expect verdicts(monitor(replaced(feed, 30.0, silence(3.0)), feed), 32.2, 33.6) == [:silent]
+}
+
 // These are in tenths of a second. `compare` searches 3 s on either side.
 type Pause = Int where 8 <= it <= 50
 type Talk = Int where 3 <= it <= 30

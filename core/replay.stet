@@ -1,0 +1,58 @@
+// Tells when the receiver's quiet may be a pause that a network jump is playing again.
+import ./frames { Span, Track }
+import ./scores { block_frames, frames_of }
+import ./silence { Quiet, count_sound, has_pause_in, is_all_below, static_frames }
+
+// What the feed has been doing, at the delay last heard, since the receiver went quiet.
+pub type Lull {
+  pause_db: Int,
+  // The largest jump, in frames.
+  reach: Size,
+  // For how many frames the feed has had nothing to hear, and the received frame that ended them.
+  length: Size = 0,
+  end: Int = 0,
+  // The received frame at which the longest possible replay would end.
+  replay_end: Int = 0,
+  // Whether the feed's sound has gone missing. No jump can be heard after that, so later pauses
+  // don't put off the alarm.
+  is_cut: Bool = false,
+}
+
+pub fn Lull.new(pause_db: Int, reach: Size) -> Lull { Lull { pause_db, reach } }
+
+// Takes in a block that isn't quiet. A crash of static in a pause changes nothing.
+pub fn Lull.add_sound(edit self, block: Int, feed: Track, delay: Int) {
+  if not is_all_below(feed, frames_of(block).earlier(delay), @pause_db) {
+    self = Lull.new(@pause_db, @reach)
+  }
+}
+
+pub fn Lull.add_quiet(edit self, quiet: Quiet, received: Track, feed: Track, delay: Int) {
+  if @is_cut { return }
+
+  sent = quiet.block.earlier(delay)
+  sent_count = count_sound(feed, sent, quiet.softest_audible_db, block_frames)
+  if sent_count > static_frames {
+    heard_count = count_sound(received, quiet.block, quiet.faintest_sound_db, block_frames)
+    (@length, @is_cut) = (0, sent_count - heard_count > static_frames)
+    return
+  }
+
+  (@length, @end) = (@length + block_frames, quiet.block.end)
+  if has_pause_in(feed, sent, @pause_db) {
+    @replay_end = max(@replay_end, @end + min(@length, @reach))
+  }
+}
+
+// Returns whether the quiet began in a pause, and hasn't yet outlasted a second playing of it.
+pub fn Lull.may_be_repeating(self, quiet: Quiet) -> Bool { quiet.block.start < @replay_end }
+
+// Returns whether the feed is pausing, at one of the `delays`, for all of the quiet after the lull.
+// A jump may land in a different pause from the one that it left.
+pub fn Lull.may_have_jumped(self, quiet: Quiet, feed: Track, delays: Span) -> Bool {
+  rest = Span { start: max(quiet.stretch.start, @end), end: quiet.stretch.end }
+  any delay in delays.start..delays.end {
+    feed.at(quiet.block.start - delay).level is not none
+      and not quiet.has_lost_sound(feed, rest.earlier(delay))
+  }
+}
