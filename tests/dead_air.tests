@@ -27,6 +27,12 @@ test "a receiver that's dead from the start is found without a delay" {
   expect verdicts(intervals, 1.0, 19.0) == [:silent]
 }
 
+test "dead air in a clean receiver isn't broken by a chance match" {
+  sound = speech(117, 10.0) + silence(0.8) + speech(100_117, 16.0)
+  received = with_hiss(replaced(sound, 13.25, silence(13.55)), each(-150.0, -85.0))
+  expect verdicts(compare(received, [sound]), 14.0, 25.0) == [:silent]
+}
+
 test "a dropout of a second isn't dead air" {
   sound = speech(1, 20.0)
   expect not verdicts(compare(on_air(replaced(sound, 10.0, silence(1.0))), [sound])).has(:silent)
