@@ -99,3 +99,30 @@ test "a replayed pause isn't dead air in a receiver that has only had noise" {
   intervals = compare(with_hiss(delayed(sent, 1.4), -55.0), [feed], Settings {})
   expect not verdicts(intervals).has(:silent)
 }
+
+// Dead air may begin a second or more before the pause, within it, or after it.
+test "dead air only waits if it begins in a pause, and then for as long as a replay could last" (
+  seed: u8,
+  pause: Pause,
+  offset: Offset,
+  path: Path,
+) {
+  feed = speech(seed, 10.0) + silence(seconds(pause)) + speech(Int(seed) + 256, 16.0)
+  end = 10.0 + seconds(pause)
+  (from, due) = if offset < -10 {
+    (10.0 + seconds(offset), end + 0.6)
+  } else if offset <= 0 {
+    (end + seconds(pause) * F64(offset) / 10.0, end + min(seconds(pause), 3.0) + 1.0)
+  } else {
+    (end + 0.5 + seconds(offset), end + 1.5 + seconds(offset))
+  }
+
+  intervals = compare(path.received(replaced(feed, from, silence(end + 16.0 - from))), [feed])
+  lag = seconds(path.delay)
+  expect verdicts(intervals, due + lag, end + 15.0 + lag) == [:silent]
+
+  // A pause of exactly 0.8 s can measure a frame short (see NOTES.md).
+  if pause > 8 {
+    expect not verdicts(intervals, 10.0 + lag, end + lag).has(:silent)
+  }
+}
