@@ -27,6 +27,7 @@
 - A shared pause is matching, with no delay if none is known yet. It doesn't end dead air or a wrong
   program: there it's too noisy to judge.
 - A pause in the wrong feed that was last heard isn't dead air either, however long it lasts.
+- Only sound that rises above the receiver's noise ends dead air.
 - A quiet that may be a replayed pause is too noisy to judge until its new delay is found.
 - Until a feed has been heard, a quiet of under 5 s isn't dead air if it could be one pause played twice.
 - A quiet of under 2 s that the studio doesn't share is too noisy to judge.

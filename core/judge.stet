@@ -216,11 +216,11 @@ fn Judge.decide(self, findings: [Finding], received: Track, feeds: [Track]) -> R
       and fit.score >= findings[@expected].top(fit.window) + 20
   }
 
-  if @best_rival(findings, feeds) is some((feed, fit)) {
+  if @best_rival(findings, received, feeds) is some((feed, fit)) {
     return Ruling { verdict: :other_feed(feed), delay: fit.delay }
   }
 
-  if findings[@expected].fit is some(fit) and @is_convincing(fit) {
+  if findings[@expected].fit is some(fit) and @is_convincing(fit, received) {
     return Ruling { verdict: :matching, delay: fit.delay }
   }
 
@@ -242,8 +242,11 @@ fn Judge.decide(self, findings: [Finding], received: Track, feeds: [Track]) -> R
   Ruling { verdict: :too_noisy }
 }
 
-// It takes sound to end dead air.
-fn Judge.is_convincing(self, fit: Fit) -> Bool { fit.is_audible() or not @is_dead }
+// It takes sound to end dead air. A score doesn't show that, since patterns go on for seconds after
+// the sound stops, while the meter forgets it.
+fn Judge.is_convincing(self, fit: Fit, received: Track) -> Bool {
+  not @is_dead or (fit.is_audible() and @listener.hears_sound_near(@block, received))
+}
 
 // Returns whether the receiver is quiet where a feed has sound.
 fn Judge.is_missed(self, quiet: Quiet, feed: Size, feeds: [Track]) -> Bool {
@@ -266,12 +269,13 @@ fn Judge.may_be_replay(self, quiet: Quiet, feed: Track) -> Bool {
 }
 
 // Of the feeds that match clearly better than the expected one, returns the first of the best.
-fn Judge.best_rival(self, findings: [Finding], feeds: [Track]) -> (Size, Fit)? {
+fn Judge.best_rival(self, findings: [Finding], received: Track, feeds: [Track]) -> (Size, Fit)? {
   var best: (Size, Fit)? = none
   for feed, finding in findings {
     fit = finding.fit else continue
     if feed == @expected or not is_clearly_better(fit, findings[@expected]) { continue }
-    if not @is_convincing(fit) or not @is_fair(fit, feeds[feed], feeds[@expected]) { continue }
+    if not @is_convincing(fit, received) { continue }
+    if not @is_fair(fit, feeds[feed], feeds[@expected]) { continue }
     if best is some((_, leader)) and leader.score >= fit.score { continue }
     best = (feed, fit)
   }

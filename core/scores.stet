@@ -26,6 +26,10 @@ pub fn Window.frames(self, block: Int) -> Span {
 // The second that has the block in its middle.
 const nearby = Span { start: -2, end: 3 }
 
+pub fn frames_near(block: Int) -> Span {
+  Span { start: (block + nearby.start) * block_frames, end: (block + nearby.end) * block_frames }
+}
+
 // The share of a feed's pattern that was found in the received audio, in percent. A clean copy
 // scores about 90, and unrelated audio about 0.
 pub type Score = Int

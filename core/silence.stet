@@ -1,6 +1,6 @@
 // Tells whether the receiver is quiet, and whether a pause in a feed explains that.
 import ./frames { Span, Track }
-import ./scores { block_frames, frames_of, view_blocks }
+import ./scores { block_frames, frames_near, frames_of, view_blocks }
 
 // Dead air lasts at least 2 s.
 const least_dead_frames = 100
@@ -134,6 +134,12 @@ pub fn Listener.quiet_at(self, block: Int, received: Track) -> Quiet? {
     softest_audible_db: max(@pause_db, floor_db + audible_margin_db - gain_db),
     faintest_sound_db: floor_db + hiss_margin_db,
   }
+}
+
+// Returns whether there's more than a steady noise in the second around the block.
+pub fn Listener.hears_sound_near(self, block: Int, received: Track) -> Bool {
+  quiet = @quiet_at(block, received) else return true
+  count_sound(received, frames_near(block), quiet.faintest_sound_db, 1) > 0
 }
 
 // Returns whether the stretch is long, and `feed` has sound that's missing from it. The delay may
