@@ -66,13 +66,13 @@ pub fn compressed(sound: [F64]) -> List<F64> {
   })
 }
 
-// A fade sinks by 40 dB in the 3 s after `from`, and comes back in the 3 s before `to`.
-pub data Fade { from: F64, to: F64 }
+// A fade sinks by `decibels` in the `seconds` after `from`, and comes back as fast before `to`.
+pub data Fade { from: F64, to: F64, decibels: F64 = 40.0, seconds: F64 = 3.0 }
 
 fn Fade.gain(self, at: Int) -> F64 {
   time = F64(at) / F64(rate)
-  depth = min(time - @from, @to - time) / 3.0
-  if depth <= 0.0 { 1.0 } else { amplitude(-40.0 * min(depth, 1.0)) }
+  depth = min(time - @from, @to - time) / @seconds
+  if depth <= 0.0 { 1.0 } else { amplitude(-@decibels * min(depth, 1.0)) }
 }
 
 // A fade in a receiver whose gain is fixed, so the program sinks into a steady hiss.
