@@ -1,7 +1,9 @@
 // A fade that meets a studio pause, in a receiver whose gain is fixed.
 import /aircheck { Settings }
-import /sim/shortwave { Fade, delayed, faded }
-import ./listening { compare, has_delay, paused_speech, verdicts }
+import /sim/shortwave { Fade, compressed, delayed, faded, louder, part, replayed, with_echo }
+import /sim/shortwave { with_hiss, with_static }
+import /sim/studio { silence, speech }
+import ./listening { compare, has_delay, paused_speech, replaced, verdicts }
 
 test "a slow fade that begins in a pause is too noisy to judge" {
   feed = paused_speech(each(1..5), 3.0)
@@ -10,4 +12,68 @@ test "a slow fade that begins in a pause is too noisy to judge" {
   expect not verdicts(intervals).has(:silent)
   expect verdicts(intervals, 31.0, 40.0) == [:too_noisy]
   expect verdicts(intervals, 49.4) == [:matching] and has_delay(intervals, 49.4, 99.0, 1400)
+}
+
+// These are in tenths of a second.
+type Pause = Int where 8 <= it <= 100
+type Sinking = Int where 30 <= it <= 200
+type Heard = Int where 12 <= it <= 60
+type Hiss = Int where -60 <= it <= -42
+
+// The fade takes `sinking` to reach the noise, and gets there `heard` after the pause has ended. So
+// it may begin before the pause, in it or after it.
+test "a fade that's heard sinking isn't dead air, wherever a pause falls in it" (
+  seed: u8,
+  pause: Pause,
+  sinking: Sinking,
+  heard: Heard,
+  hiss: Hiss,
+  is_processed: Bool,
+) {
+  feed = paused_speech(seed, F64(pause) / 10.0, 22.0)
+  from = 21.0 + F64(pause + heard - sinking) / 10.0
+
+  // Speech is at about -20 dB, and the fade goes on for half as far again below the noise.
+  fade = Fade { from, to: 99.0, decibels: 1.5 * F64(-20 - hiss), seconds: 0.15 * F64(sinking) }
+  sent = if is_processed { with_echo(compressed(feed)) } else { copy feed }
+  expect not verdicts(compare(faded(delayed(sent, 1.0), fade, F64(hiss)), [feed])).has(:silent)
+}
+
+test "a fade isn't dead air in speech that pauses every few seconds" {
+  feed = List.filled_by(5, seed => speech(seed, 6.0) + silence(1.2)).join([])
+  fade = Fade { from: 10.0 + 0.3 * F64(each(0..24)), to: 99.0, decibels: 45.0, seconds: 4.0 }
+  expect not verdicts(compare(faded(feed, fade, -50.0), [feed])).has(:silent)
+}
+
+test "a fade that begins in a pause isn't dead air under static, or after a replay of the pause" {
+  feed = paused_speech(each(1..4), 3.0, 20.0)
+  fade = Fade { from: 21.0, to: 99.0, decibels: 45.0, seconds: 8.0 }
+  received = if each(true, false) {
+    with_static(faded(feed, fade, -50.0))
+  } else {
+    faded(replayed(feed, 23.0, 1.0), fade, -50.0)
+  }
+
+  expect not verdicts(compare(received, [feed])).has(:silent)
+}
+
+test "a program that comes back weaker but steady can still be lost to dead air" {
+  feed = paused_speech(each(1..4), 3.0, 20.0)
+  sent = replaced(feed, 23.0, louder(part(feed, 23.0, 43.0), each(-6.0, -12.0)))
+  received = with_hiss(replaced(sent, 26.0, silence(17.0)), -55.0)
+  expect verdicts(compare(received, [feed]), 27.0, 42.0) == [:silent]
+}
+
+test "a studio that fades itself out before a pause doesn't hide dead air" {
+  ending = faded(speech(each(1..4), 20.0), Fade { from: 16.0, to: 99.0, seconds: 4.0 }, -150.0)
+  feed = ending + silence(2.0) + speech(9, 20.0)
+  intervals = compare(with_hiss(ending + silence(22.0), -50.0), [feed])
+  expect verdicts(intervals, 26.0, 41.0) == [:silent]
+}
+
+test "dead air is found again once a fade is over" {
+  feed = paused_speech(1, 3.0, 35.0)
+  sent = replaced(feed, 45.0, silence(each(3.0, 13.0)))
+  fade = Fade { from: 20.0, to: 41.0, decibels: 45.0, seconds: 8.0 }
+  expect verdicts(compare(faded(sent, fade, -50.0), [feed]), 46.0, 47.0) == [:silent]
 }
