@@ -17,7 +17,8 @@
    that includes both playings of a pause that one jump, no larger than `search_ms`, replays.
 3. A wrong program is reported only when another supplied feed matches clearly better.
 4. The intervals depend on the audio alone, and not on how it was cut into chunks or which stream came first.
-5. A gradual fade is neither dead air nor a wrong program, and the delay is found again after a fade or a jump.
+5. A fade that can be heard sinking is neither dead air nor a wrong program, whether or not the studio
+   pauses during it. The delay is found again after a fade or a jump.
 6. Real dead air is reported, also when it begins in a pause.
 7. No audio or mistaken setting crashes the monitor, and a refused call changes nothing.
 
@@ -33,7 +34,8 @@
 - A quiet of under 2 s that the studio doesn't share is too noisy to judge.
 - Once a feed has been heard, dead air has to be about 13 dB quieter than the program just before it,
   or below -80 dB. With more noise than that, or gain control that lifts the noise, it's too noisy to judge.
-- Without gain control, a fade that reaches the noise within about a second may be called silent.
+- A program that has just become much weaker may need to be further above the noise than that, since
+  it's taken to be still sinking.
 - Audio that a feed skipped or never supplied may have been a pause, or the same as another feed's.
   So it's never the ground for dead air or a wrong program. A receiver that has never been heard
   isn't called silent in the feed's first and last few seconds.

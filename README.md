@@ -71,6 +71,9 @@ int main(void) {
   jump that plays the pause again. It's silent once the quiet has outlasted the pause by the pause's
   own length, or by `search_ms` if that's less, and at most a second more. If it ends sooner, it
   isn't reported.
+- **A fade that can't be heard sinking may be called silent.** In a receiver with fixed gain, that's
+  one that reaches the noise within about a second of its start, or of the end of a studio pause.
+  Heavy static, or a jump in the same pause, now and then hides a slower one too.
 - **A jump within dead air can't be heard.** There a pause is placed by the delay last heard, so
   after such a jump, part of a pause may be labeled silent. If no delay has been heard yet, a pause
   of 2 s or more is spared at every delay, and a shorter one only at `delay_guess_ms`.
@@ -82,6 +85,7 @@ int main(void) {
 | scores | Score each feed at every delay, over the 6 s behind, around and ahead of each 200 ms block |
 | fits | Pick the delay that stands out from chance, or keep the known one |
 | silence | Learn how loud the program is, and tell dead air from a pause or a fade |
+| fades | Measure how weak the program is from a second of it, as after a pause |
 | replay | Tell when a quiet may be a pause that the network is playing again |
 | judge | Give each block its verdict, and move the search as the delay drifts |
 | timeline | Join the verdicts into intervals |
@@ -108,7 +112,8 @@ These cover calls that return. Indexes and sums that aren't proved safe are chec
 - That matches, dead air and wrong programs are found at all, and on the right samples. Edges are
   within about 0.6 s, and delays within 40 ms.
 - That a replayed pause isn't dead air, and that dead air which begins in a pause is reported in time.
-- That fades are told from dead air, and that the delay is followed through jumps and drift.
+- That fades are told from dead air, with or without a pause, and that the delay is followed through
+  jumps and drift.
 - That chunks and their order don't change the intervals, and that no input causes a panic.
 - The C callers, including two hours of audio in level memory (test/hosts.sh).
 

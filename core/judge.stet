@@ -156,6 +156,7 @@ pub fn Judge.judge_next(edit self, received: Track, feeds: [Track]) -> Ruling {
 // Compares the block's level with that of the feed that's on the air.
 fn Judge.follow_levels(edit self, received: Track, feed: Track) {
   delay = @followers[@on_air].held else return
+  if not @is_dead { @listener.follow_fade(@block, received, feed, delay) }
   if @listener.quiet_at(@block, received) is some(quiet) {
     @lull.add_quiet(quiet, received, feed, delay)
   } else {

@@ -106,7 +106,7 @@ fn Scores.add(edit self, block: Int, received: Track, feed: Track) {
   @totals.push_back(totals)
 }
 
-fn product(first: Frame, second: Frame) -> Int {
+pub fn product(first: Frame, second: Frame) -> Int {
   var sum = 0
   for band in 0..band_count { sum += Int(first.pattern[band]) * Int(second.pattern[band]) }
   sum

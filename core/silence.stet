@@ -1,4 +1,5 @@
 // Tells whether the receiver is quiet, and whether a pause in a feed explains that.
+import ./fades
 import ./frames { Span, Track }
 import ./scores { block_frames, frames_near, frames_of, view_blocks }
 
@@ -40,6 +41,8 @@ pub type Listener {
   gain: Average = Average {},
   // How far the gain was below its average in the last frames that could be heard.
   sag_db: F64 = 0.0,
+  // The same for the last second in which the program could be heard, however faintly.
+  drop_db: F64 = 0.0,
 }
 
 // The mean of about the last hundred numbers.
@@ -71,7 +74,7 @@ pub fn Listener.learn(edit self, block: Int, received: Track, feed: Track, delay
     if F64(sent) < @sent.mean { continue }
 
     // The block may have the start of dead air in it, which mustn't look like a fade.
-    level = if @level.count == 0 { heard } else { max(heard, @quiet_db()) }
+    level = if @level.count == 0 { heard } else { max(heard, @quiet_after_sag_db()) }
     @level.add(level)
     @gain.add(level - sent)
     if level == heard {
@@ -80,12 +83,33 @@ pub fn Listener.learn(edit self, block: Int, received: Track, feed: Track, delay
   }
 }
 
+// `learn` only follows a fade that matches, and sinks frame by frame. This finds one that has sunk
+// unheard, as it does during a pause.
+pub fn Listener.follow_fade(edit self, block: Int, received: Track, feed: Track, delay: Int) {
+  gain = fades.gain_near(block, received, feed, delay, @sent.mean) else return
+  drop_db = @gain.mean - F64(gain.decibels)
+
+  // Only the program itself can show that a fade is over.
+  if gain.is_certain or drop_db > @drop_db { @drop_db = drop_db }
+}
+
 // Returns the level below which a block is quiet. Without gain control, a receiver hisses alike in
 // a deep fade and in dead air. The difference is that a fade takes the program away gradually, so
 // this level sinks with it, until the hiss no longer counts as quiet.
 fn Listener.quiet_db(self) -> Int {
   if @level.count == 0 { return @silence_db }
+  min(@quiet_after_sag_db(), @quiet_after_drop_db())
+}
+
+fn Listener.quiet_after_sag_db(self) -> Int {
   max(muted_db, rounded(@level.mean - sag_weight * max(@sag_db, 0.0) - quiet_margin_db))
+}
+
+// A small drop may be an echo or a misplaced delay, so its margin starts out smaller. The margin
+// stops at the usual one, so that a program that's weak but steady can still be lost to dead air.
+fn Listener.quiet_after_drop_db(self) -> Int {
+  margin_db = min(5.0 + 0.5 * @drop_db, quiet_margin_db)
+  max(muted_db, rounded(@level.mean - @drop_db - margin_db))
 }
 
 // A quiet block of the received audio.
@@ -263,7 +287,7 @@ fn quiet_level(received: Track, block: Int, limit_db: Int) -> Int? {
 }
 
 // Returns the highest level apart from those that may be static, or none if nothing was supplied.
-fn block_level(track: Track, block: Span) -> Int? {
+pub fn block_level(track: Track, block: Span) -> Int? {
   var levels = List<Int>()
   for index in block.start..block.end {
     if track.at(index).level is some(level) { levels.push(level) }

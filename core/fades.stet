@@ -1,0 +1,82 @@
+// Measures how weak the program is, from just a second of it. That's too little for a match, but
+// it may be all that's heard between a pause and the bottom of a fade.
+import ./frames { Span, Track, pattern_length }
+import ./scores { block_frames, frames_near, frames_of, product, view_blocks }
+import ./silence { block_level }
+
+// How much louder the receiver is than the feed, in dB.
+pub data Gain {
+  decibels: Int,
+  // Whether the patterns show that it's the feed's sound. Otherwise it may be a burst of noise.
+  is_certain: Bool,
+}
+
+// A crash of static, or the edge of dead air, has fewer frames than this.
+const least_frames = 5
+
+// Returns the gain in the second around a block, if the feed's loud frames can be heard there.
+// Frames that are lost in the noise don't count, so the start of dead air is no fade.
+pub fn gain_near(block: Int, received: Track, feed: Track, delay: Int, loud_db: F64) -> Gain? {
+  span = frames_near(block)
+  is_certain = is_alike(span, received, feed, delay)
+  sinking_db = loudest_later(block, received).map(level => level + sinking_margin_db)
+
+  var gains = List<Int>()
+  for index in span.start..span.end {
+    (heard, sent) = (received.at(index), feed.at(index - delay))
+    heard_db = heard.level else continue
+    sent_db = sent.level else continue
+    if F64(sent_db) < loud_db { continue }
+
+    // Static, a fast fade or a jump spoils the patterns. But sound that's louder than all that
+    // follows it isn't the receiver's noise either.
+    agrees = is_certain and 2 * product(heard, sent) > pattern_length * pattern_length
+    if agrees or (sinking_db is some(level) and is_sustained(received, index, level)) {
+      gains.push(heard_db - sent_db)
+    }
+  }
+
+  if gains.size < least_frames { return none }
+
+  // If the delay has jumped, soft frames are set against loud ones, so this leans to the high side.
+  gains.sort()
+  Gain { decibels: gains[gains.size * 3 / 4], is_certain }
+}
+
+// Unrelated speech reaches this correlation in less than one second of a thousand. The feed still
+// does when it's no louder than the hiss.
+const least_correlation = 0.55
+
+fn is_alike(span: Span, received: Track, feed: Track, delay: Int) -> Bool {
+  var shared = 0, heard_whole = 0, sent_whole = 0
+  for index in span.start..span.end {
+    (heard, sent) = (received.at(index), feed.at(index - delay))
+    shared += product(heard, sent)
+    heard_whole += product(heard, heard)
+    sent_whole += product(sent, sent)
+  }
+
+  F64(shared) > least_correlation * (F64(heard_whole) * F64(sent_whole)).sqrt()
+}
+
+// A fade is given 2 s to sink. Other stations and wavering noise seldom drop by this margin and
+// stay there.
+const sinking_blocks = 10
+const sinking_margin_db = 4
+
+fn loudest_later(block: Int, received: Track) -> Int? {
+  var levels = List<Int>()
+  for later in block + sinking_blocks..block + view_blocks {
+    if block_level(received, frames_of(later)) is some(level) { levels.push(level) }
+  }
+
+  levels.max()
+}
+
+// Returns whether a frame reaches a level, and so does more of its block than static would.
+fn is_sustained(received: Track, index: Int, level_db: Int) -> Bool {
+  received.at(index).level is some(own)
+    and own >= level_db
+    and block_level(received, frames_of(index.floor_div(block_frames))) is some(level)
+    and level >= level_db
+}
