@@ -1,15 +1,12 @@
 # Notes
 
 ## Open questions
-- **Is a studio pause still a pause while the transmitter is dead?** We say yes, from 0.8 s. It's
-  labeled too noisy to judge, and so splits the dead air. Shorter gaps count as part of speech.
-- **What about such a pause when the delay isn't known?** Until the expected feed has been heard, a
-  pause of 2 s is spared at every delay, and a shorter one only at `delay_guess_ms`. After a jump
-  that couldn't be heard, it's spared at the old delay. So inside real dead air, a misplaced pause
-  can be labeled silent. Sparing every pause at every delay would hide a dead transmitter.
-- **What is a clear program that no feed carries?** None of the four labels fits. We use too noisy
-  to judge, since a wrong program has to be a supplied one.
-- **Does the expected feed change with the schedule?** We take it as fixed for a comparer's life.
+- **How soon is dead air reported when it begins a few seconds after a pause of 6 s or more?** It
+  sounds just like a jump back into that pause, so we wait until the quiet is too long for one. That
+  includes a jump that would land past the end of the search, which can add as much time as the
+  delay is above the search's center. We put sparing the pause ahead of a prompt alarm.
+- **Is a pause of exactly 0.8 s a pause?** We go by its measured length, which can be up to 40 ms
+  short. So inside dead air it may be labeled silent, and it takes 0.84 s to be sure.
 
 ## Rules that must always hold
 1. Every received sample is in exactly one interval, and the intervals come in order, without gaps.
@@ -27,10 +24,13 @@
 - An interval's delay is the one at its start. A change of more than 40 ms begins a new interval.
 - A shared pause is matching, with no delay if none is known yet. It doesn't end dead air or a wrong
   program: there it's too noisy to judge.
+- A studio pause of 0.8 s or more is still a pause while the transmitter is dead, so it splits the
+  dead air. Shorter gaps count as part of speech, unless the sound beside them is too soft to hear.
 - A pause in the wrong feed that was last heard isn't dead air either, however long it lasts.
 - Only sound that rises above the receiver's noise ends dead air.
 - A quiet that may be a replayed pause is too noisy to judge until its new delay is found.
-- Until a feed has been heard, a quiet of under 5 s isn't dead air if it could be one pause played twice.
+- Until a feed has been heard, a quiet of up to about 4.5 s isn't dead air if it could be one short
+  pause played twice.
 - A quiet of under 2 s that the studio doesn't share is too noisy to judge.
 - Once a feed has been heard, dead air has to be about 13 dB quieter than the program just before it,
   or below -80 dB. With more noise than that, or gain control that lifts the noise, it's too noisy to judge.
@@ -39,6 +39,7 @@
 - Audio that a feed skipped or never supplied may have been a pause, or the same as another feed's.
   So it's never the ground for dead air or a wrong program. A receiver that has never been heard
   isn't called silent in the feed's first and last few seconds.
+- The expected feed is fixed for a comparer's life.
 - Feeds that carry the same audio are no wrong program. Of several wrong feeds, the best is named.
 - It takes about 2 s of sound to match, 4 s to name a wrong program, and 5 s between jumps to follow
   each one. Less is mostly too noisy to judge.
