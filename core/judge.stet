@@ -260,9 +260,9 @@ fn Judge.may_be_replay(self, quiet: Quiet, feed: Track) -> Bool {
   held = follower.held else return quiet.may_be_doubled_pause(feed, @delays)
   if @lull.may_be_repeating(quiet) { return true }
 
-  // If the feed comes back at the same delay, there was no jump.
+  // A jump can't be heard within dead air, and there was none if the feed comes back on time.
   scores = follower.scores else panic("every feed has been scored")
-  if fits.is_heard_ahead(scores, held) { return false }
+  if @is_dead or fits.is_heard_ahead(scores, held) { return false }
 
   // The search isn't always centered on the delay, so a jump may land past its end.
   delays = Span { start: @delays.start, end: max(@delays.end, held + @reach + 1) }
