@@ -35,7 +35,8 @@
 - Once a feed has been heard, dead air has to be about 13 dB quieter than the program just before it,
   or below -80 dB. With more noise than that, or gain control that lifts the noise, it's too noisy to judge.
 - A program that has just become much weaker may need to be further above the noise than that, since
-  it's taken to be still sinking.
+  it's taken to be still sinking. A faint station or a burst of noise at the start of dead air can
+  pass for the end of a fade, and then the dead air is too noisy to judge.
 - Audio that a feed skipped or never supplied may have been a pause, or the same as another feed's.
   So it's never the ground for dead air or a wrong program. A receiver that has never been heard
   isn't called silent in the feed's first and last few seconds.

@@ -73,7 +73,7 @@ int main(void) {
   isn't reported.
 - **A fade that can't be heard sinking may be called silent.** In a receiver with fixed gain, that's
   one that reaches the noise within about a second of its start, or of the end of a studio pause.
-  Heavy static, or a jump in the same pause, now and then hides a slower one too.
+  A slower one rarely is too, mostly under heavy static or with a jump in the same pause.
 - **A jump within dead air can't be heard.** There a pause is placed by the delay last heard, so
   after such a jump, part of a pause may be labeled silent. If no delay has been heard yet, a pause
   of 2 s or more is spared at every delay, and a shorter one only at `delay_guess_ms`.

@@ -14,26 +14,29 @@ pub data Gain {
 // A crash of static, or the edge of dead air, has fewer frames than this.
 const least_frames = 5
 
+// A frame has to be this far above the noise, since the patterns of a sound outlast it.
+const least_rise_db = 2
+
 // Returns the gain in the second around a block, if the feed's loud frames can be heard there.
 // Frames that are lost in the noise don't count, so the start of dead air is no fade.
 pub fn gain_near(block: Int, received: Track, feed: Track, delay: Int, loud_db: F64) -> Gain? {
   span = frames_near(block)
   is_certain = is_alike(span, received, feed, delay)
-  sinking_db = loudest_later(block, received).map(level => level + sinking_margin_db)
+  later = levels_later(block, received)
+  noise_db = try later.min()
+  sinking_db = (try later.max()) + sinking_margin_db
 
   var gains = List<Int>()
   for index in span.start..span.end {
     (heard, sent) = (received.at(index), feed.at(index - delay))
     heard_db = heard.level else continue
     sent_db = sent.level else continue
-    if F64(sent_db) < loud_db { continue }
+    if F64(sent_db) < loud_db or heard_db < noise_db + least_rise_db { continue }
 
     // Static, a fast fade or a jump spoils the patterns. But sound that's louder than all that
     // follows it isn't the receiver's noise either.
     agrees = is_certain and 2 * product(heard, sent) > pattern_length * pattern_length
-    if agrees or (sinking_db is some(level) and is_sustained(received, index, level)) {
-      gains.push(heard_db - sent_db)
-    }
+    if agrees or is_sustained(received, index, sinking_db) { gains.push(heard_db - sent_db) }
   }
 
   if gains.size < least_frames { return none }
@@ -43,9 +46,11 @@ pub fn gain_near(block: Int, received: Track, feed: Track, delay: Int, loud_db: 
   Gain { decibels: gains[gains.size * 3 / 4], is_certain }
 }
 
-// Unrelated speech reaches this correlation in less than one second of a thousand. The feed still
-// does when it's no louder than the hiss.
-const least_correlation = 0.55
+// Hiss doesn't reach this correlation with a feed, and a program that's no louder than hiss does.
+const least_correlation = 0.42
+
+// Another station can, but its patterns are strong, and the feed seldom explains this much of them.
+const least_share = 0.55
 
 fn is_alike(span: Span, received: Track, feed: Track, delay: Int) -> Bool {
   var shared = 0, heard_whole = 0, sent_whole = 0
@@ -57,6 +62,7 @@ fn is_alike(span: Span, received: Track, feed: Track, delay: Int) -> Bool {
   }
 
   F64(shared) > least_correlation * (F64(heard_whole) * F64(sent_whole)).sqrt()
+    and F64(shared) > least_share * F64(heard_whole)
 }
 
 // A fade is given 2 s to sink. Other stations and wavering noise seldom drop by this margin and
@@ -64,13 +70,13 @@ fn is_alike(span: Span, received: Track, feed: Track, delay: Int) -> Bool {
 const sinking_blocks = 10
 const sinking_margin_db = 4
 
-fn loudest_later(block: Int, received: Track) -> Int? {
+fn levels_later(block: Int, received: Track) -> List<Int> {
   var levels = List<Int>()
   for later in block + sinking_blocks..block + view_blocks {
     if block_level(received, frames_of(later)) is some(level) { levels.push(level) }
   }
 
-  levels.max()
+  levels
 }
 
 // Returns whether a frame reaches a level, and so does more of its block than static would.

@@ -2,7 +2,7 @@
 import /aircheck { Settings }
 import /sim/shortwave { Fade, compressed, delayed, faded, louder, part, replayed, with_echo }
 import /sim/shortwave { with_hiss, with_static }
-import /sim/studio { silence, speech }
+import /sim/studio { music, silence, speech }
 import ./listening { compare, has_delay, paused_speech, replaced, verdicts }
 
 test "a slow fade that begins in a pause is too noisy to judge" {
@@ -39,6 +39,12 @@ test "a fade that's heard sinking isn't dead air, wherever a pause falls in it" 
   expect not verdicts(compare(faded(delayed(sent, 1.0), fade, F64(hiss)), [feed])).has(:silent)
 }
 
+test "a fade that comes back from a pause just above the noise isn't dead air" {
+  feed = paused_speech(211, 5.0, 22.0)
+  fade = Fade { from: 23.0, to: 99.0, decibels: 33.0, seconds: 6.3 }
+  expect not verdicts(compare(faded(delayed(feed, 1.0), fade, -42.0), [feed])).has(:silent)
+}
+
 test "a fade isn't dead air in speech that pauses every few seconds" {
   feed = List.filled_by(5, seed => speech(seed, 6.0) + silence(1.2)).join([])
   fade = Fade { from: 10.0 + 0.3 * F64(each(0..24)), to: 99.0, decibels: 45.0, seconds: 4.0 }
@@ -69,6 +75,13 @@ test "a studio that fades itself out before a pause doesn't hide dead air" {
   feed = ending + silence(2.0) + speech(9, 20.0)
   intervals = compare(with_hiss(ending + silence(22.0), -50.0), [feed])
   expect verdicts(intervals, 26.0, 41.0) == [:silent]
+}
+
+test "a note that's cut off by dead air isn't a fade" {
+  feed = music(2195, 10.0) + silence(3.35) + music(102_195, 12.0)
+  sent = replaced(with_echo(compressed(feed)), 7.04, silence(18.31))
+  intervals = compare(with_hiss(delayed(sent, 1.0), -65.0, seed: 57_750), [feed])
+  expect verdicts(intervals, 15.0, 25.0) == [:silent]
 }
 
 test "dead air is found again once a fade is over" {
