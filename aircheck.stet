@@ -64,13 +64,21 @@ pub type Comparer {
   claim @timeline.end <= @received_meter.sample_count
   // Once the audio is over, every received sample has a verdict.
   claim if @is_finished { @timeline.end == @received_meter.sample_count }
-  // A push that's accepted once is accepted until `finish`.
-  claim every method { @feeds.size == old @feeds.size }
-  claim every method except [finish] { @is_finished == old @is_finished }
+
+// Each call that edits a comparer says what it leaves alone. `claim every method` would be shorter,
+// but the C header lists such a claim as not proved, even when it is.
 
 // The rates are in samples per second, and there's one in `feed_rates` for each feed.
 export fn Comparer.new(received_rate: Int, feed_rates: [Int], settings: Settings) -> Comparer
     fails Problem {
+  claim succeeds
+    == (8000 <= received_rate <= 768_000
+      and feed_rates.all(rate => 8000 <= rate <= 768_000)
+      and 0 <= settings.expected_feed < feed_rates.size
+      and 0 <= settings.search_ms <= 120_000
+      and -100 <= settings.pause_db <= 0
+      and -100 <= settings.silence_db <= 0)
+
   claim if succeeds {
     result.feeds.size == feed_rates.size and not result.is_finished
   }
@@ -102,6 +110,7 @@ fn new_meter(rate: Int, floor_db: Int) -> Meter fails Problem {
 export fn Comparer.push_received(edit self, samples: [i16]) fails Problem {
   claim fails == old @is_finished
   claim if fails { identical(self, old self) }
+  claim @feeds.size == old @feeds.size and @is_finished == old @is_finished
   claim if succeeds { @received_count() == old @received_count() + samples.size }
   claim @timeline.taken == old @timeline.taken
 
@@ -114,6 +123,7 @@ export fn Comparer.push_received(edit self, samples: [i16]) fails Problem {
 export fn Comparer.push_feed(edit self, feed: Int, samples: [i16]) fails Problem {
   claim fails == (old @is_finished or not 0 <= feed < old @feeds.size)
   claim if fails { identical(self, old self) }
+  claim @feeds.size == old @feeds.size and @is_finished == old @is_finished
   claim @received_count() == old @received_count() and @timeline.taken == old @timeline.taken
 
   @check_feed(feed)
@@ -126,6 +136,7 @@ export fn Comparer.push_feed(edit self, feed: Int, samples: [i16]) fails Problem
 export fn Comparer.skip_feed(edit self, feed: Int, sample_count: u32) fails Problem {
   claim fails == (old @is_finished or not 0 <= feed < old @feeds.size)
   claim if fails { identical(self, old self) }
+  claim @feeds.size == old @feeds.size and @is_finished == old @is_finished
   claim @received_count() == old @received_count() and @timeline.taken == old @timeline.taken
 
   @check_feed(feed)
@@ -135,7 +146,7 @@ export fn Comparer.skip_feed(edit self, feed: Int, sample_count: u32) fails Prob
 
 // Says that all the streams are over, and judges the rest of the received audio.
 export fn Comparer.finish(edit self) {
-  claim @is_finished
+  claim @feeds.size == old @feeds.size and @is_finished
   claim @received_count() == old @received_count() and @timeline.taken == old @timeline.taken
 
   if @is_finished { return }
@@ -148,6 +159,7 @@ export fn Comparer.finish(edit self) {
 // Hands out the next interval that has ended, if there is one. Each begins where the one before it
 // ended, and after `finish` the last one ends with the last received sample.
 export fn Comparer.next_interval(edit self) -> Interval? {
+  claim @feeds.size == old @feeds.size and @is_finished == old @is_finished
   claim @received_count() == old @received_count()
   claim if result is some(interval) {
     interval.start == old @timeline.taken
