@@ -74,12 +74,36 @@ pub fn Listener.learn(edit self, block: Int, received: Track, feed: Track, delay
     if F64(sent) < @sent.mean { continue }
 
     // The block may have the start of dead air in it, which mustn't look like a fade.
+    if @level.count > 0 and is_cut_off(index, received, feed, delay) { continue }
     level = if @level.count == 0 { heard } else { max(heard, @quiet_after_sag_db()) }
+    if level > heard and is_noise(heard, block, received) { continue }
     @level.add(level)
     @gain.add(level - sent)
     if level == heard {
       @sag_db += sag_step * (@gain.mean - F64(heard - sent) - @sag_db)
     }
+  }
+}
+
+// No fade loses this much in 40 ms.
+const cut_db = 15
+
+// Returns whether the sound stops in a frame or beside it. Such a frame is partly sound, so it's
+// weak without being quiet.
+fn is_cut_off(index: Int, received: Track, feed: Track, delay: Int) -> Bool {
+  before = gain_at(index - 1, received, feed, delay) else return false
+  after = gain_at(index + 1, received, feed, delay) else return false
+  before - after > cut_db
+}
+
+fn gain_at(index: Int, received: Track, feed: Track, delay: Int) -> Int? {
+  (try received.at(index).level) - (try feed.at(index - delay).level)
+}
+
+// Returns whether a level is no more than the hiss in the 2 s that begin with a block.
+fn is_noise(level_db: Int, block: Int, received: Track) -> Bool {
+  not any later in block..block + least_dead_frames / block_frames {
+    block_level(received, frames_of(later)) is some(level) and level_db >= level + hiss_margin_db
   }
 }
 

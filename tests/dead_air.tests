@@ -33,6 +33,16 @@ test "dead air in a clean receiver isn't broken by a chance match" {
   expect verdicts(compare(received, [sound]), 14.0, 25.0) == [:silent]
 }
 
+// The frame in which the sound stops, and the hiss after it, once passed for a fade.
+test "dead air that cuts off a loud syllable isn't taken for a fade" {
+  (seed, pause, from) =
+    each((14, 1.2, 14.1), (35, 3.2, 16.0), (178, 2.5, 14.2), (96_935, 4.3, 15.9))
+  sound = speech(seed, 10.0) + silence(pause) + speech(seed + 256, 12.0)
+  sent = with_echo(compressed(replaced(sound, from, silence(22.0 + pause - from))))
+  intervals = compare(with_hiss(sent, each(-45.0, -43.0)), [sound])
+  expect verdicts(intervals, from + 1.0, 21.0 + pause) == [:silent]
+}
+
 test "a dropout of a second isn't dead air" {
   sound = speech(1, 20.0)
   expect not verdicts(compare(on_air(replaced(sound, 10.0, silence(1.0))), [sound])).has(:silent)
