@@ -7,10 +7,6 @@
   delay is above the search's center. We put sparing the pause ahead of a prompt alarm.
 - **Is a pause of exactly 0.8 s a pause?** We go by its measured length, which can be up to 40 ms
   short. So inside dead air it may be labeled silent, and it takes 0.84 s to be sure.
-- **Is it dead air if the signal dips sharply just before it stops?** An echo can take 10 dB from the
-  last syllable, which looks like the start of a fast fade. Unless the hiss is about 30 dB below the
-  program, that rare outage is too noisy to judge. Trusting such a dip less raised more false alarms
-  in fades. `stet test --for` can find one in tests/replay.tests.
 
 ## Rules that must always hold
 1. Every received sample is in exactly one interval, and the intervals come in order, without gaps.

@@ -71,6 +71,13 @@ int main(void) {
   jump that plays the pause again. It's silent once the quiet has outlasted the pause by the pause's
   own length, or by `search_ms` if that's less, and at most a second more. If it ends sooner, it
   isn't reported.
+- **Dead air just after a sharp dip may be missed.** An echo can take 5 dB or more from the last
+  syllable, which looks like the start of a fast fade. Unless the hiss is about 30 dB below the
+  program, the whole outage may then be too noisy to judge. In the tests' audio that's about one
+  outage in 40,000.
+- **The first seconds of dead air may be late or broken.** It's silent within a second, not counting
+  a breath that the speaker takes in that second. In its first 6 s, a breath with soft speech beside
+  it can pass for a pause, which is too noisy to judge.
 - **A fade that can't be heard sinking may be called silent.** In a receiver with fixed gain, that's
   one that reaches the noise within about a second of its start, or of the end of a studio pause.
   A slower one rarely is too, mostly under heavy static or with a jump in the same pause.

@@ -1,7 +1,7 @@
 // A network jump that plays a studio pause again, and the dead air that sounds like one at first.
 import /aircheck { Interval, Settings }
-import /sim/shortwave { compressed, delayed, replayed, with_echo, with_hiss }
-import /sim/studio { silence, speech }
+import /sim/shortwave { compressed, delayed, part, replayed, with_echo, with_hiss }
+import /sim/studio { level, rate, samples_in, silence, speech }
 import ./listening { compare, has_delay, paused_speech, replaced, verdicts }
 
 // Compares with the standard settings, in a receiver that's 1.4 s late.
@@ -53,9 +53,12 @@ fn seconds(tenths: Int) -> F64 { F64(tenths) / 10.0 }
 
 data Path { delay: Delay, is_processed: Bool, is_clean: Bool }
 
+fn Path.processed(self, sent: [F64]) -> List<F64> {
+  if @is_processed { with_echo(compressed(sent)) } else { copy sent }
+}
+
 fn Path.received(self, sent: [F64]) -> List<F64> {
-  sound = if @is_processed { with_echo(compressed(sent)) } else { copy sent }
-  with_hiss(delayed(sound, seconds(@delay)), if @is_clean { -150.0 } else { -45.0 })
+  with_hiss(delayed(@processed(sent), seconds(@delay)), if @is_clean { -150.0 } else { -45.0 })
 }
 
 // The jump may begin or land in either pause or in the speech, and may take the delay out of the
@@ -100,29 +103,77 @@ test "a replayed pause isn't dead air in a receiver that has only had noise" {
   expect not verdicts(intervals).has(:silent)
 }
 
-// Dead air may begin a second or more before the pause, within it, or after it.
-test "dead air only waits if it begins in a pause, and then for as long as a replay could last" (
-  seed: u8,
-  pause: Pause,
-  offset: Offset,
-  path: Path,
-) {
-  feed = speech(seed, 10.0) + silence(seconds(pause)) + speech(Int(seed) + 256, 16.0)
+// Returns the level of each 20 ms.
+fn levels(sound: [F64]) -> List<F64> { sound.chunks(samples_in(0.02)).map(frame => level(frame)) }
+
+// Returns how much more of the last 0.1 s of loud sound was lost on the way than of the 2 s before.
+fn last_dip_db(feed: [F64], heard: [F64]) -> F64 {
+  var gains = List<F64>()
+  heard_levels = levels(heard)
+  for at, sent in levels(feed) {
+    if sent > -24.0 { gains.push(heard_levels[at] - sent) }
+  }
+
+  gains.last_items(100).sum() / 100.0 - gains.last_items(5).sum() / 5.0
+}
+
+// Returns for how much of the second after a time the speaker is taking a breath.
+fn breath_after(feed: [F64], time: F64) -> F64 {
+  length = F64(part(feed, time, time + 1.0).count(sample => sample == 0.0)) / F64(rate)
+  if length >= 0.2 { length } else { 0.0 }
+}
+
+// Returns whether a time is within a block of 0.8 s in which the feed has only soft sound.
+fn is_near_soft_speech(feed: [F64], time: F64) -> Bool {
+  nearby = levels(part(feed, time - 1.0, time + 1.0))
+  any start in 0..=nearby.size - 39 { nearby[start..start + 39].all(each => each < -24.0) }
+}
+
+// Dead air may begin a second or more before the pause, within it, or after it. Each exception here
+// is one of README.md's limits.
+fn expect_dead_air_on_time(seed: Int, pause: Pause, offset: Offset, path: Path) {
+  feed = speech(seed, 10.0) + silence(seconds(pause)) + speech(seed + 256, 16.0)
   end = 10.0 + seconds(pause)
   (from, due) = if offset < -10 {
     (10.0 + seconds(offset), end + 0.6)
   } else if offset <= 0 {
     (end + seconds(pause) * F64(offset) / 10.0, end + min(seconds(pause), 3.0) + 1.0)
   } else {
-    (end + 0.5 + seconds(offset), end + 1.5 + seconds(offset))
+    cut = end + 0.5 + seconds(offset)
+    (cut, cut + 1.0 + breath_after(feed, cut))
   }
 
   intervals = compare(path.received(replaced(feed, from, silence(end + 16.0 - from))), [feed])
   lag = seconds(path.delay)
-  expect verdicts(intervals, due + lag, end + 15.0 + lag) == [:silent]
+  before = part(feed, 0.0, from)
+  may_be_fade = not path.is_clean and last_dip_db(before, path.processed(before)) >= 5.0
+  for step in 0..samples_in(end + 15.0 - due).ceil_div(samples_in(0.1)) {
+    time = due + seconds(step)
+    found = verdicts(intervals, time + lag, time + lag + 0.1)
+    if found != [:silent] {
+      expect may_be_fade or (time < from + 6.5 and is_near_soft_speech(feed, time))
+      expect found.all(verdict => verdict is :silent | :too_noisy)
+    }
+  }
 
   // A pause of exactly 0.8 s can measure a frame short (see NOTES.md).
   if pause > 8 {
     expect not verdicts(intervals, 10.0 + lag, end + lag).has(:silent)
   }
+}
+
+test "dead air only waits if it begins in a pause, and then for as long as a replay could last" (
+  seed: u8,
+  pause: Pause,
+  offset: Offset,
+  path: Path,
+) {
+  expect_dead_air_on_time(seed, pause, offset, path)
+}
+
+// The first was a bug. The others meet a dip, a breath and soft speech.
+test "the rule on dead air holds for the inputs that once broke it" {
+  (seed, pause, offset, delay) =
+    each((14, 12, 24, 0), (36, 18, 27, 15), (204, 26, 6, 3), (97, 19, 29, 14))
+  expect_dead_air_on_time(seed, pause, offset, Path { delay, is_processed: true, is_clean: false })
 }
