@@ -42,23 +42,32 @@ test "short dead air isn't taken for a jump past the search, since the feed come
   expect verdicts(monitor(replaced(feed, 30.0, silence(3.0)), feed), 32.2, 33.6) == [:silent]
 }
 
-// These are in tenths of a second. `compare` searches 3 s on either side.
+// These are in tenths of a second. A receiver with a negative delay is early.
 type Pause = Int where 8 <= it <= 50
 type Talk = Int where 3 <= it <= 30
-type Jump = Int where 1 <= it <= 30
-type Delay = Int where 0 <= it <= 28
+type Search = Int where 5 <= it <= 150
+type Jump = Int where 1 <= it <= 150
+type Delay = Int where -148 <= it <= 148
 type Offset = Int where -30 <= it <= 30
 
 fn seconds(tenths: Int) -> F64 { F64(tenths) / 10.0 }
 
-data Path { delay: Delay, is_processed: Bool, is_clean: Bool }
+data Path { search: Search, delay: Delay, is_processed: Bool, is_clean: Bool }
+
+// Returns the delay in seconds, which is kept within the search.
+fn Path.lag(self) -> F64 { seconds(@delay.clamp(2 - @search, @search - 2)) }
 
 fn Path.processed(self, sent: [F64]) -> List<F64> {
   if @is_processed { with_echo(compressed(sent)) } else { copy sent }
 }
 
-fn Path.received(self, sent: [F64]) -> List<F64> {
-  with_hiss(delayed(@processed(sent), seconds(@delay)), if @is_clean { -150.0 } else { -45.0 })
+// Returns the intervals, and the time in them at which `sent` begins. For an early receiver, the
+// feeds begin with talk that it missed. They also go on for as far as the search reaches.
+fn Path.compare(self, sent: [F64], feeds: [List<F64>]) -> (List<Interval>, F64) {
+  (early, late) = (max(-@lag(), 0.0), max(@lag(), 0.0))
+  received = with_hiss(delayed(@processed(sent), late), if @is_clean { -150.0 } else { -45.0 })
+  longer = feeds.map(feed => speech(777, early) + feed + speech(888, seconds(@search) + late))
+  (compare(received, longer, Settings { search_ms: 100 * @search }), late)
 }
 
 // The jump may begin or land in either pause or in the speech, and may take the delay out of the
@@ -80,7 +89,7 @@ test "no jump back makes a working transmitter dead, whichever feed it carries" 
   feed = before + speech(Int(seed) + 512, 8.0)
   at = 8.0 + seconds(first + talk + second + offset)
   feeds: List<List<F64>> = if is_expected { [feed] } else { [speech(999, 30.0), feed] }
-  intervals = compare(path.received(replayed(feed, at, seconds(jump))), feeds)
+  (intervals, _) = path.compare(replayed(feed, at, min(seconds(min(jump, path.search)), at)), feeds)
   expect not verdicts(intervals).has(:silent)
 }
 
@@ -137,14 +146,13 @@ fn expect_dead_air_on_time(seed: Int, pause: Pause, offset: Offset, path: Path) 
   (from, due) = if offset < -10 {
     (10.0 + seconds(offset), end + 0.6)
   } else if offset <= 0 {
-    (end + seconds(pause) * F64(offset) / 10.0, end + min(seconds(pause), 3.0) + 1.0)
+    (end + seconds(pause) * F64(offset) / 10.0, end + seconds(min(pause, path.search)) + 1.0)
   } else {
     cut = end + 0.5 + seconds(offset)
     (cut, cut + 1.0 + breath_after(feed, cut))
   }
 
-  intervals = compare(path.received(replaced(feed, from, silence(end + 16.0 - from))), [feed])
-  lag = seconds(path.delay)
+  (intervals, lag) = path.compare(replaced(feed, from, silence(end + 16.0 - from)), [feed])
   before = part(feed, 0.0, from)
   may_be_fade = not path.is_clean and last_dip_db(before, path.processed(before)) >= 5.0
   for step in 0..samples_in(end + 15.0 - due).ceil_div(samples_in(0.1)) {
@@ -175,5 +183,10 @@ test "dead air only waits if it begins in a pause, and then for as long as a rep
 test "the rule on dead air holds for the inputs that once broke it" {
   (seed, pause, offset, delay) =
     each((14, 12, 24, 0), (36, 18, 27, 15), (204, 26, 6, 3), (97, 19, 29, 14))
-  expect_dead_air_on_time(seed, pause, offset, Path { delay, is_processed: true, is_clean: false })
+  expect_dead_air_on_time(seed, pause, offset, Path {
+    search: 30,
+    delay,
+    is_processed: true,
+    is_clean: false,
+  })
 }
