@@ -198,5 +198,5 @@ fn Comparer.judge_block(edit self) {
   @timeline.extend(end, ruling.verdict, ruling.delay.map(delay => delay * frame_ms))
 
   @received.forget_before(@judge.view().start)
-  for edit feed in @feeds { feed.forget_before(@judge.first_needed()) }
+  for edit feed in @feeds { feed.forget_before(@judge.first_kept) }
 }

@@ -36,6 +36,8 @@ pub type Judge {
   // The delays that are searched, which are within `reach` frames of their middle.
   delays: Span,
   reach: Size,
+  // The feeds' frames before this one are never read again, wherever the search moves.
+  pub readonly first_kept: Int = 0,
   // For how many blocks in a row the expected feed has been heard far from that middle.
   off_center_count: Size = 0,
   followers: List<Follower>,
@@ -83,8 +85,14 @@ pub fn Judge.feed_view(self) -> Span {
   Span { start: @view().start - @delays.end, end: @view().end - @delays.start }
 }
 
-// Returns the first frame of a feed that's worth keeping, in case the search moves.
-pub fn Judge.first_needed(self) -> Int { @feed_view().start - @reach }
+// Returns the first frame of a feed that a search around `middle` would read. A jump may land up to
+// `reach` past the end of the search.
+fn Judge.first_needed(self, middle: Int) -> Int {
+  max(0, @view().start - delays_around(middle, @reach).end - @reach)
+}
+
+// The feeds are kept for long enough to move the search this many times at once, by all its reach.
+const spare_moves = 2
 
 // Judges the next block. Each track has to reach the end of its view, unless it's over.
 pub fn Judge.judge_next(edit self, received: Track, feeds: [Track]) -> Ruling {
@@ -150,6 +158,7 @@ pub fn Judge.judge_next(edit self, received: Track, feeds: [Track]) -> Ruling {
   @follow_levels(received, feeds[@on_air])
   @follow_drift(if ruling.verdict is :matching { findings[@expected].fit } else { none })
   @block += 1
+  @first_kept = max(@first_kept, @first_needed(@delays.middle()) - spare_moves * @reach)
   ruling
 }
 
@@ -171,7 +180,11 @@ const blocks_before_moving = 50
 fn Judge.follow_drift(edit self, heard: Fit?) {
   if heard is some(fit) and @is_off_center(fit) {
     @off_center_count += 1
-    if @off_center_count >= blocks_before_moving { @center_on(fit.delay) }
+
+    // A wide search could otherwise move back faster than time passes, to frames that are gone.
+    if @off_center_count >= blocks_before_moving and @first_needed(fit.delay) >= @first_kept {
+      @center_on(fit.delay)
+    }
   } else {
     @off_center_count = 0
   }

@@ -87,6 +87,16 @@ test "jumps add up past the range that's searched" {
   expect has_delay(intervals, 36.6, 53.4, -4000) and has_delay(intervals, 54.6, 72.0, -6000)
 }
 
+// The search has to wait before it moves to the third delay, and is there in time for the fourth.
+test "a wide search follows jumps back that come faster than time passes" {
+  sound = speech(13, 120.0)
+  runs = [(0.0, 100.0), (71.0, 83.0), (54.0, 66.0), (37.0, 65.0), (36.0, 48.0)]
+  received = runs.flat_map(((from, to)) => part(sound, from, to))
+  intervals = compare(with_hiss(received, -40.0), [sound], Settings { search_ms: 30_000 })
+  expect has_delay(intervals, 101.0, 111.0, 29_000) and has_delay(intervals, 113.0, 123.0, 58_000)
+  expect has_delay(intervals, 125.0, 151.0, 87_000) and has_delay(intervals, 153.0, 164.0, 116_000)
+}
+
 test "an interval signal doesn't lead the search away from the real delay" {
   bar = speech(11, 4.0)
   sound = List.filled_by(40 * 8000, at => bar[at % bar.size]) + speech(12, 15.0)

@@ -104,6 +104,21 @@ test "a replayed pause isn't dead air, though the delay leaves the range that's 
   expect not verdicts(monitor(replayed(feed, at, 10.0), feed)).has(:silent)
 }
 
+// The search moves after each of the first two jumps, and so reaches frames that are long past.
+test "a pause isn't dead air at the end of several large jumps back" {
+  (search_ms, stay) = each((10_000, 4.0), (30_000, 12.0))
+  feed = speech(1, 10.0) + silence(4.0) + speech(2, 100.0)
+  jump = F64(search_ms) / 1000.0 - 0.2
+  var at = 10.0 + 3.0 * jump - 12.0 - stay, sent = part(feed, 0.0, at)
+  for length in [12.0, stay, 20.0] {
+    sent += part(feed, at - jump, at - jump + length)
+    at += length - jump
+  }
+
+  intervals = compare(with_hiss(sent, -45.0), [feed], Settings { search_ms })
+  expect not verdicts(intervals).has(:silent)
+}
+
 test "a replayed pause isn't dead air in a receiver that has only had noise" {
   pause = each(1.2, 1.8, 3.0)
   feed = paused_speech(1, pause, 20.0)
