@@ -51,6 +51,9 @@ const frame_ms = 1000 / frames_per_second
 const received_floor_db = -90
 const floor_below_pause_db = 10
 
+// A comparer is only finishing inside `finish`.
+type Stage = open | finishing | finished
+
 // Compares one receiver with the studio's feeds.
 pub type Comparer {
   received_meter: Meter,
@@ -59,11 +62,17 @@ pub type Comparer {
   feeds: List<Track>,
   judge: Judge,
   timeline: Timeline = Timeline.new(),
-  is_finished: Bool = false,
+  stage: Stage = :open,
 }
   claim @timeline.end <= @received_meter.sample_count
   // Once the audio is over, every received sample has a verdict.
-  claim if @is_finished { @timeline.end == @received_meter.sample_count }
+  claim if @stage is :finished { @timeline.end == @received_meter.sample_count }
+  // No frame is dropped while a verdict could still depend on it.
+  claim @received.first <= max(0, 10 * @judge.block - 300)
+  claim every feed in @feeds { feed.first <= max(0, @judge.first_kept) }
+  claim @received.is_over == (@stage is not :open)
+  claim every feed in @feeds { feed.is_over == (@stage is not :open) }
+  claim @feeds.size == @judge.feed_count() and @judge.has_scored(@judge.block - 1)
 
 // Each call that edits a comparer says what it leaves alone. `claim every method` would be shorter,
 // but the C header lists such a claim as not proved, even when it is.
@@ -80,7 +89,7 @@ export fn Comparer.new(received_rate: Int, feed_rates: [Int], settings: Settings
       and -100 <= settings.silence_db <= 0)
 
   claim if succeeds {
-    result.feeds.size == feed_rates.size and not result.is_finished
+    result.feeds.size == feed_rates.size and result.stage is :open
   }
 
   claim if succeeds {
@@ -108,22 +117,22 @@ fn new_meter(rate: Int, floor_db: Int) -> Meter fails Problem {
 
 // Takes the receiver's next mono samples.
 export fn Comparer.push_received(edit self, samples: [i16]) fails Problem {
-  claim fails == old @is_finished
+  claim fails == (old @stage is not :open)
   claim if fails { identical(self, old self) }
-  claim @feeds.size == old @feeds.size and @is_finished == old @is_finished
+  claim @feeds.size == old @feeds.size and @stage == old @stage
   claim if succeeds { @received_count() == old @received_count() + samples.size }
   claim @timeline.taken == old @timeline.taken
 
-  if @is_finished { fail :finished }
+  if @stage is not :open { fail :finished }
   @received_meter.push(samples, edit @received)
   @judge_what_is_ready()
 }
 
 // Takes a feed's next mono samples.
 export fn Comparer.push_feed(edit self, feed: Int, samples: [i16]) fails Problem {
-  claim fails == (old @is_finished or not 0 <= feed < old @feeds.size)
+  claim fails == (old @stage is not :open or not 0 <= feed < old @feeds.size)
   claim if fails { identical(self, old self) }
-  claim @feeds.size == old @feeds.size and @is_finished == old @is_finished
+  claim @feeds.size == old @feeds.size and @stage == old @stage
   claim @received_count() == old @received_count() and @timeline.taken == old @timeline.taken
 
   @check_feed(feed)
@@ -134,9 +143,9 @@ export fn Comparer.push_feed(edit self, feed: Int, samples: [i16]) fails Problem
 // Says that a feed's next samples were lost, as when its connection is down. Judging waits for
 // every feed, so call this as the time passes, and not only once the feed is back.
 export fn Comparer.skip_feed(edit self, feed: Int, sample_count: u32) fails Problem {
-  claim fails == (old @is_finished or not 0 <= feed < old @feeds.size)
+  claim fails == (old @stage is not :open or not 0 <= feed < old @feeds.size)
   claim if fails { identical(self, old self) }
-  claim @feeds.size == old @feeds.size and @is_finished == old @is_finished
+  claim @feeds.size == old @feeds.size and @stage == old @stage
   claim @received_count() == old @received_count() and @timeline.taken == old @timeline.taken
 
   @check_feed(feed)
@@ -146,20 +155,30 @@ export fn Comparer.skip_feed(edit self, feed: Int, sample_count: u32) fails Prob
 
 // Says that all the streams are over, and judges the rest of the received audio.
 export fn Comparer.finish(edit self) {
-  claim @feeds.size == old @feeds.size and @is_finished
+  claim @feeds.size == old @feeds.size and @stage is :finished
   claim @received_count() == old @received_count() and @timeline.taken == old @timeline.taken
 
-  if @is_finished { return }
-  @received_meter.finish(edit @received)
-  for feed in 0..@feeds.size { @feed_meters[feed].finish(edit @feeds[feed]) }
+  if @stage is :open {
+    @received_meter.finish(edit @received)
+    for feed in 0..@feeds.size {
+      invariant @feeds.size == old @feeds.size
+      invariant every index, track in @feeds {
+        track.is_over == (index < feed) and track.first <= max(0, @judge.first_kept)
+      }
+
+      @feed_meters[feed].finish(edit @feeds[feed])
+    }
+  }
+
+  @stage = :finishing
   while @timeline.end < @received_count() { @judge_block() }
-  @is_finished = true
+  @stage = :finished
 }
 
 // Hands out the next interval that has ended, if there is one. Each begins where the one before it
 // ended, and after `finish` the last one ends with the last received sample.
 export fn Comparer.next_interval(edit self) -> Interval? {
-  claim @feeds.size == old @feeds.size and @is_finished == old @is_finished
+  claim @feeds.size == old @feeds.size and @stage == old @stage
   claim @received_count() == old @received_count()
   claim if result is some(interval) {
     interval.start == old @timeline.taken
@@ -167,10 +186,10 @@ export fn Comparer.next_interval(edit self) -> Interval? {
       and interval.end == @timeline.taken
   } else {
     @timeline.taken == old @timeline.taken
-      and (not @is_finished or @timeline.taken == @received_count())
+      and (@stage is not :finished or @timeline.taken == @received_count())
   }
 
-  @timeline.take_next(@is_finished)
+  @timeline.take_next(@stage is :finished)
 }
 
 // Shows the newest interval as far as it has been judged, so that an alarm needn't wait for its
@@ -180,12 +199,15 @@ export fn Comparer.latest_interval(self) -> Interval? { @timeline.latest() }
 fn Comparer.received_count(self) -> Size { @received_meter.sample_count }
 
 fn Comparer.check_feed(self, feed: Int) fails Problem {
-  if @is_finished { fail :finished }
+  if @stage is not :open { fail :finished }
   if not 0 <= feed < @feeds.size { fail :no_such_feed }
 }
 
 // A block waits for all the audio that could affect it, so the order of the pushes doesn't matter.
 fn Comparer.judge_what_is_ready(edit self) {
+  claim @feeds.size == old @feeds.size and @stage == old @stage
+  claim @received_count() == old @received_count() and @timeline.taken == old @timeline.taken
+
   while @received.end() >= @judge.view().end
       and @feeds.all(feed => feed.end() >= @judge.feed_view().end) {
     @judge_block()
@@ -193,6 +215,10 @@ fn Comparer.judge_what_is_ready(edit self) {
 }
 
 fn Comparer.judge_block(edit self) {
+  proved require @judge.can_read(@received, @feeds)
+  claim @feeds.size == old @feeds.size and @stage == old @stage
+  claim @received_count() == old @received_count() and @timeline.taken == old @timeline.taken
+
   end = min(@received_meter.start_of(frames_of(@judge.block).end), @received_count())
   ruling = @judge.judge_next(@received, @feeds)
   @timeline.extend(end, ruling.verdict, ruling.delay.map(delay => delay * frame_ms))

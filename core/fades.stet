@@ -20,6 +20,8 @@ const least_rise_db = 2
 // Returns the gain in the second around a block, if the feed's loud frames can be heard there.
 // Frames that are lost in the noise don't count, so the start of dead air is no fade.
 pub fn gain_near(block: Int, received: Track, feed: Track, delay: Int, loud_db: F64) -> Gain? {
+  proved require received.holds_view(10 * block) and feed.holds_view(10 * block - delay)
+
   span = frames_near(block)
   is_certain = is_alike(span, received, feed, delay)
   later = levels_later(block, received)
@@ -53,6 +55,9 @@ const least_correlation = 0.42
 const least_share = 0.55
 
 fn is_alike(span: Span, received: Track, feed: Track, delay: Int) -> Bool {
+  proved require received.holds(span.start, span.end)
+  proved require feed.holds(span.start - delay, span.end - delay)
+
   var shared = 0, heard_whole = 0, sent_whole = 0
   for index in span.start..span.end {
     (heard, sent) = (received.at(index), feed.at(index - delay))
@@ -71,6 +76,8 @@ const sinking_blocks = 10
 const sinking_margin_db = 4
 
 fn levels_later(block: Int, received: Track) -> List<Int> {
+  proved require received.holds_view(10 * block)
+
   var levels = List<Int>()
   for later in block + sinking_blocks..block + view_blocks {
     if block_level(received, frames_of(later)) is some(level) { levels.push(level) }
@@ -81,6 +88,8 @@ fn levels_later(block: Int, received: Track) -> List<Int> {
 
 // Returns whether a frame reaches a level, and so does more of its block than static would.
 fn is_sustained(received: Track, index: Int, level_db: Int) -> Bool {
+  proved require received.holds(index - 10, index + 10)
+
   received.at(index).level is some(own)
     and own >= level_db
     and block_level(received, frames_of(index.floor_div(block_frames))) is some(level)

@@ -27,41 +27,81 @@ pub fn Span.middle(self) -> Int { (@start + @end).floor_div(2) }
 pub fn Span.earlier(self, delay: Int) -> Span { Span { start: @start - delay, end: @end - delay } }
 
 // The frames of one stream that are still needed.
-pub type Track { frames: Deque<Frame> = Deque(), first: Size = 0 }
+pub type Track {
+  frames: Deque<Frame> = Deque(),
+  pub readonly first: Size = 0,
+  // Claims are about every frame that the stream has had, and not just those that are kept.
+  pub readonly history: ProofOnly<List<Frame>> = proof_only([]),
+  pub readonly is_over: ProofOnly<Bool> = proof_only(false),
+}
+  claim @history.size == @first + @frames.size
+  claim every index in @first..@history.size { @history[index] == @frames[index - @first] }
 
 pub fn Track.new() -> Track { Track {} }
 
 // Returns the number of the next frame to come.
 pub fn Track.end(self) -> Int { @first + @frames.size }
 
+// Nothing reads a frame that has been dropped, or is yet to come. Either would pass for one that
+// wasn't supplied, and the second would make a verdict depend on the order of the pushes.
 pub fn Track.at(self, index: Int) -> Frame {
+  proved require @holds(index, index + 1)
+  claim result == @frame(index)
+
   if @first <= index < @end() { @frames[index - @first] } else { missing }
 }
 
 pub fn Track.supplied_count(self, span: Span) -> Int {
+  proved require @holds(span.start, span.end)
+
   var count = 0
   for index in span.start..span.end { count += Int(@at(index).level is not none) }
   count
 }
 
-pub spec fn Track.is_supplied(self, index: Int) -> Bool {
-  @first <= index < @first + @frames.size and @frames[index - @first].level is not none
+pub fn Track.push(edit self, frame: Frame) {
+  proved require not @is_over
+  claim @history == old @history + [frame] and @first == old @first and not @is_over
+
+  @frames.push_back(frame)
+  @history = proof_only(@history + [frame])
 }
+
+// Says that no more frames will come.
+pub fn Track.close(edit self) { @is_over = proof_only(true) }
+
+pub fn Track.forget_before(edit self, index: Int) {
+  claim @first <= max(old @first, index)
+  claim @history == old @history and @is_over == old @is_over
+
+  while @first < index and @frames.pop_front() is not none { @first += 1 }
+}
+
+pub spec fn Track.frame(self, index: Int) -> Frame {
+  if 0 <= index < @history.size { @history[index] } else { missing }
+}
+
+// Whether no frame from `start` up to `end` has been dropped, or is yet to come.
+pub spec fn Track.holds(self, start: Int, end: Int) -> Bool {
+  @first <= max(start, 0) and (end <= @history.size or @is_over)
+}
+
+// The same for the 6 s on either side of a frame.
+pub spec fn Track.holds_view(self, index: Int) -> Bool { @holds(index - 300, index + 300) }
+
+// The same for a received frame, at each of the delays.
+pub spec fn Track.holds_views(self, index: Int, delays: Span) -> Bool {
+  @holds_view(index - delays.start) and @holds_view(index - (delays.end - 1))
+}
+
+pub spec fn Track.is_supplied(self, index: Int) -> Bool { @frame(index).level is not none }
 
 // Whether some frame from `start` up to `end` was supplied, and reaches a level.
 pub spec fn Track.has_sound(self, start: Int, end: Int, level_db: Int) -> Bool {
-  any index in max(start, @first)..min(end, @first + @frames.size) {
-    @frames[index - @first].level is some(level) and level >= level_db
-  }
+  any index in start..end { @frame(index).level is some(level) and level >= level_db }
 }
 
 // Whether all the frames from `start` up to `end` were supplied, and stay below a level.
 pub spec fn Track.is_pause(self, start: Int, end: Int, level_db: Int) -> Bool {
-  every index in start..end { @is_supplied(index) } and not @has_sound(start, end, level_db)
-}
-
-pub fn Track.push(edit self, frame: Frame) { @frames.push_back(frame) }
-
-pub fn Track.forget_before(edit self, index: Int) {
-  while @first < index and @frames.pop_front() is not none { @first += 1 }
+  every index in start..end { @frame(index).level is some(level) and level < level_db }
 }

@@ -17,7 +17,9 @@ type Follower {
 }
 
 fn Follower.search(edit self, delays: Span, block: Size, received: Track, feed: Track) -> Finding {
-  claim @held == old @held
+  proved require received.holds_view(10 * block) and feed.holds_views(10 * block, delays)
+  proved require @has_scored(delays, block - 1)
+  claim @held == old @held and @has_scored(delays, block)
   claim @scores is some(scores) and result.is_true_to(scores)
 
   if edit @scores is some(scores) {
@@ -27,6 +29,11 @@ fn Follower.search(edit self, delays: Span, block: Size, received: Track, feed: 
   }
 
   fits.find(@scores else panic("they have just been set"), @held)
+}
+
+// Whether the scores, if there are any, are for these delays and this block.
+spec fn Follower.has_scored(self, delays: Span, block: Int) -> Bool {
+  if @scores is some(scores) { scores.delays == delays and scores.block == block }
 }
 
 pub type Judge {
@@ -49,6 +56,25 @@ pub type Judge {
   // This follows the feed that's on the air.
   lull: Lull,
 }
+  claim @expected < @followers.size and @on_air < @followers.size
+  claim @delays.end - @delays.start == 2 * @reach + 1
+  claim every follower in @followers {
+    if follower.held is some(held) { @delays.start <= held < @delays.end }
+  }
+  claim @first_kept <= max(0, 10 * @block - 300 - @delays.end - @reach)
+
+// Whether the tracks have every frame on which the next verdict depends.
+pub spec fn Judge.can_read(self, received: Track, feeds: [Track]) -> Bool {
+  received.holds_view(10 * @block) and feeds.size == @followers.size and every feed in feeds {
+    feed.first <= max(0, @first_kept) and feed.holds_views(10 * @block, @delays)
+  }
+}
+
+pub spec fn Judge.has_scored(self, block: Int) -> Bool {
+  every follower in @followers { follower.has_scored(@delays, block) }
+}
+
+pub spec fn Judge.feed_count(self) -> Int { @followers.size }
 
 // Searches the delays that are within `reach` frames of `guess`.
 pub fn Judge.new(
@@ -59,6 +85,8 @@ pub fn Judge.new(
   listener: Listener,
 ) -> Judge {
   require expected < feed_count
+  claim result.block == 0 and result.first_kept == 0
+  claim result.feed_count() == feed_count and result.has_scored(-1)
 
   Judge {
     expected,
@@ -94,8 +122,11 @@ fn Judge.first_needed(self, middle: Int) -> Int {
 // The feeds are kept for long enough to move the search this many times at once, by all its reach.
 const spare_moves = 2
 
-// Judges the next block. Each track has to reach the end of its view, unless it's over.
 pub fn Judge.judge_next(edit self, received: Track, feeds: [Track]) -> Ruling {
+  proved require @can_read(received, feeds) and @has_scored(@block - 1)
+  claim @block == old @block + 1 and @has_scored(old @block)
+  claim @feed_count() == old @feed_count() and @first_kept >= old @first_kept
+
   spec studio = feeds[old @expected]
   spec held = (old @followers)[old @expected].held
   spec likely = held else (old @delays).middle()
@@ -164,6 +195,8 @@ pub fn Judge.judge_next(edit self, received: Track, feeds: [Track]) -> Ruling {
 
 // Compares the block's level with that of the feed that's on the air.
 fn Judge.follow_levels(edit self, received: Track, feed: Track) {
+  proved require received.holds_view(10 * @block) and feed.holds_views(10 * @block, @delays)
+
   delay = @followers[@on_air].held else return
   if not @is_dead { @listener.follow_fade(@block, received, feed, delay) }
   if @listener.quiet_at(@block, received) is some(quiet) {
@@ -196,6 +229,8 @@ fn Judge.is_off_center(self, fit: Fit) -> Bool {
 }
 
 fn Judge.center_on(edit self, delay: Int) {
+  proved require @first_kept <= max(0, 10 * @block - 300 - (delay + @reach + 1) - @reach)
+
   (@delays, @off_center_count) = (delays_around(delay, @reach), 0)
   for edit follower in @followers {
     follower.scores = none
@@ -204,6 +239,9 @@ fn Judge.center_on(edit self, delay: Int) {
 }
 
 fn Judge.search(edit self, received: Track, feeds: [Track]) -> List<Finding> {
+  proved require @can_read(received, feeds) and @has_scored(@block - 1)
+  claim @followers.size == feeds.size and @has_scored(@block)
+  claim every index in 0..feeds.size { @followers[index].held == (old @followers)[index].held }
   claim result.size == feeds.size
   claim every index in 0..feeds.size {
     @followers[index].scores is some(scores) and result[index].is_true_to(scores)
@@ -211,6 +249,12 @@ fn Judge.search(edit self, received: Track, feeds: [Track]) -> List<Finding> {
 
   var findings = List<Finding>()
   for index, feed in feeds {
+    invariant @followers.size == feeds.size and findings.size == index
+    invariant every each in 0..feeds.size {
+      @followers[each].held == (old @followers)[each].held
+        and @followers[each].has_scored(@delays, if each < index { @block } else { @block - 1 })
+    }
+
     invariant every done in 0..index {
       @followers[done].scores is some(scores) and findings[done].is_true_to(scores)
     }
@@ -222,6 +266,11 @@ fn Judge.search(edit self, received: Track, feeds: [Track]) -> List<Finding> {
 }
 
 fn Judge.decide(self, findings: [Finding], received: Track, feeds: [Track]) -> Ruling {
+  proved require @can_read(received, feeds) and findings.size == feeds.size
+  proved require every finding in findings {
+    if finding.fit is some(fit) { @delays.start <= fit.delay < @delays.end }
+  }
+
   claim if result.verdict is :other_feed(feed) {
     feed != @expected
       and feed < findings.size
@@ -259,16 +308,23 @@ fn Judge.decide(self, findings: [Finding], received: Track, feeds: [Track]) -> R
 // It takes sound to end dead air. A score doesn't show that, since patterns go on for seconds after
 // the sound stops, while the meter forgets it.
 fn Judge.is_convincing(self, fit: Fit, received: Track) -> Bool {
+  proved require received.holds_view(10 * @block)
+
   not @is_dead or (fit.is_audible() and @listener.hears_sound_near(@block, received))
 }
 
 // Returns whether the receiver is quiet where a feed has sound.
 fn Judge.is_missed(self, quiet: Quiet, feed: Size, feeds: [Track]) -> Bool {
+  proved require feed < feeds.size and feeds[feed].holds_views(quiet.block.start, @delays)
+
   quiet.is_dead_air(feeds[feed], @delays, @followers[feed].held)
 }
 
 // Returns whether one jump could have filled the quiet with pauses from the feed that's on the air.
 fn Judge.may_be_replay(self, quiet: Quiet, feed: Track) -> Bool {
+  proved require feed.holds_views(quiet.block.start, @delays)
+  proved require feed.holds_view(quiet.block.start - @delays.end - @reach)
+
   follower = @followers[@on_air]
   held = follower.held else return quiet.may_be_doubled_pause(feed, @delays)
   if @lull.may_be_repeating(quiet) { return true }
@@ -284,6 +340,11 @@ fn Judge.may_be_replay(self, quiet: Quiet, feed: Track) -> Bool {
 
 // Of the feeds that match clearly better than the expected one, returns the first of the best.
 fn Judge.best_rival(self, findings: [Finding], received: Track, feeds: [Track]) -> (Size, Fit)? {
+  proved require @can_read(received, feeds) and findings.size == feeds.size
+  proved require every finding in findings {
+    if finding.fit is some(fit) { @delays.start <= fit.delay < @delays.end }
+  }
+
   var best: (Size, Fit)? = none
   for feed, finding in findings {
     fit = finding.fit else continue
@@ -308,6 +369,10 @@ fn is_clearly_better(rival: Fit, expected: Finding) -> Bool {
 // The expected feed can't lose a comparison for audio that it didn't supply, since that may have
 // been the same as its rival's.
 fn Judge.is_fair(self, fit: Fit, rival: Track, expected: Track) -> Bool {
+  proved require rival.holds_view(10 * @block - fit.delay)
+  proved require expected.holds_views(10 * @block, @delays)
+    and @delays.start <= fit.delay < @delays.end
+
   span = fit.window.frames(@block)
   expected_delay = @followers[@expected].held else fit.delay
   4 * expected.supplied_count(span.earlier(expected_delay))

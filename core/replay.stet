@@ -22,12 +22,17 @@ pub fn Lull.new(pause_db: Int, reach: Size) -> Lull { Lull { pause_db, reach } }
 
 // Takes in a block that isn't quiet. A crash of static in a pause changes nothing.
 pub fn Lull.add_sound(edit self, block: Int, feed: Track, delay: Int) {
+  proved require feed.holds_view(10 * block - delay)
+
   if not is_all_below(feed, frames_of(block).earlier(delay), @pause_db) {
     self = Lull.new(@pause_db, @reach)
   }
 }
 
 pub fn Lull.add_quiet(edit self, quiet: Quiet, received: Track, feed: Track, delay: Int) {
+  proved require received.holds_view(quiet.block.start)
+    and feed.holds_view(quiet.block.start - delay)
+
   if @is_cut { return }
 
   sent = quiet.block.earlier(delay)
@@ -50,6 +55,8 @@ pub fn Lull.may_be_repeating(self, quiet: Quiet) -> Bool { quiet.block.start < @
 // Returns whether the feed is pausing, at one of the `delays`, for all of the quiet after the lull.
 // A jump may land in a different pause from the one that it left.
 pub fn Lull.may_have_jumped(self, quiet: Quiet, feed: Track, delays: Span) -> Bool {
+  proved require feed.holds_views(quiet.block.start, delays)
+
   rest = Span { start: max(quiet.stretch.start, @end), end: quiet.stretch.end }
   any delay in delays.start..delays.end {
     feed.at(quiet.block.start - delay).level is not none

@@ -48,14 +48,18 @@ const prior_weight = 5 * frame_weight
 
 pub type Scores {
   pub readonly delays: Span,
-  block: Int,
+  pub readonly block: Int,
   // For each boundary between the blocks in view, the running total at each delay. So a window's
   // sums are one subtraction, and each block is multiplied out once.
   totals: Deque<List<Overlap>>,
 }
+  claim every row in @totals { row.size == @delays.end - @delays.start }
 
 // Scores a block. Both tracks have to reach to the end of its view, unless they're over.
 pub fn Scores.new(delays: Span, block: Int, received: Track, feed: Track) -> Scores {
+  proved require received.holds_view(10 * block) and feed.holds_views(10 * block, delays)
+  claim result.delays == delays and result.block == block
+
   var scores = Scores { delays, block, totals: Deque() }
   scores.totals.push_back(List.filled(delays.end - delays.start, Overlap {}))
   for added in block + Window.behind.start..block + Window.ahead.end {
@@ -67,6 +71,10 @@ pub fn Scores.new(delays: Span, block: Int, received: Track, feed: Track) -> Sco
 
 // Moves on to the next block.
 pub fn Scores.advance(edit self, received: Track, feed: Track) {
+  proved require received.holds_view(10 * @block + 10)
+    and feed.holds_views(10 * @block + 10, @delays)
+  claim @delays == old @delays and @block == old @block + 1
+
   @add(@block + Window.ahead.end, received, feed)
   @totals.pop_front()
   @block += 1
@@ -91,6 +99,9 @@ fn Scores.overlap(self, start: Int, end: Int, delay: Int) -> Overlap {
 }
 
 fn Scores.add(edit self, block: Int, received: Track, feed: Track) {
+  proved require received.holds(10 * block, 10 * block + 10)
+  proved require feed.holds(10 * block - (@delays.end - 1), 10 * block + 10 - @delays.start)
+
   var totals = copy @totals[@totals.size - 1]
   span = frames_of(block)
   for index in span.start..span.end {

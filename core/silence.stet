@@ -65,6 +65,8 @@ const sag_weight = 1.5
 
 // Learns from a block in which `feed` was heard.
 pub fn Listener.learn(edit self, block: Int, received: Track, feed: Track, delay: Int) {
+  proved require received.holds_view(10 * block) and feed.holds_view(10 * block - delay)
+
   span = frames_of(block)
   for index in span.start..span.end {
     heard = received.at(index).level else continue
@@ -91,17 +93,24 @@ const cut_db = 15
 // Returns whether the sound stops in a frame or beside it. Such a frame is partly sound, so it's
 // weak without being quiet.
 fn is_cut_off(index: Int, received: Track, feed: Track, delay: Int) -> Bool {
+  proved require received.holds(index - 1, index + 2)
+  proved require feed.holds(index - delay - 1, index - delay + 2)
+
   before = gain_at(index - 1, received, feed, delay) else return false
   after = gain_at(index + 1, received, feed, delay) else return false
   before - after > cut_db
 }
 
 fn gain_at(index: Int, received: Track, feed: Track, delay: Int) -> Int? {
+  proved require received.holds(index, index + 1) and feed.holds(index - delay, index - delay + 1)
+
   (try received.at(index).level) - (try feed.at(index - delay).level)
 }
 
 // Returns whether a level is no more than the hiss in the 2 s that begin with a block.
 fn is_noise(level_db: Int, block: Int, received: Track) -> Bool {
+  proved require received.holds_view(10 * block)
+
   not any later in block..block + least_dead_frames / block_frames {
     block_level(received, frames_of(later)) is some(level) and level_db >= level + hiss_margin_db
   }
@@ -110,6 +119,8 @@ fn is_noise(level_db: Int, block: Int, received: Track) -> Bool {
 // `learn` only follows a fade that matches, and sinks frame by frame. This finds one that has sunk
 // unheard, as it does during a pause.
 pub fn Listener.follow_fade(edit self, block: Int, received: Track, feed: Track, delay: Int) {
+  proved require received.holds_view(10 * block) and feed.holds_view(10 * block - delay)
+
   gain = fades.gain_near(block, received, feed, delay, @sent.mean) else return
   drop_db = @gain.mean - F64(gain.decibels)
 
@@ -137,27 +148,28 @@ fn Listener.quiet_after_drop_db(self) -> Int {
 }
 
 // A quiet block of the received audio.
-pub data Quiet {
-  block: Span,
+pub type Quiet {
+  pub readonly block: Span,
   // The run of quiet blocks that it's in, as far as that's in view.
-  stretch: Span,
+  pub readonly stretch: Span,
   // The frames of the stretch that are well above its noise.
-  loud_count: Size,
+  pub readonly loud_count: Size,
   // A feed's frames below this level are a pause, or would be lost in the noise.
-  audible_db: Int,
+  pub readonly audible_db: Int,
   // The same for the stretch's quietest block. That's only noise, where its loudest may be speech.
-  softest_audible_db: Int,
+  pub readonly softest_audible_db: Int,
   // A received frame at this level is more than that noise.
-  faintest_sound_db: Int,
+  pub readonly faintest_sound_db: Int,
 }
+  claim @block.end == @block.start + 10
+  claim @block.start - 300 <= @stretch.start <= @block.start
+  claim @block.end <= @stretch.end <= @block.start + 300
 
 // Returns none if the block isn't quiet.
 pub fn Listener.quiet_at(self, block: Int, received: Track) -> Quiet? {
+  proved require received.holds_view(10 * block)
   claim if result is some(quiet) {
-    quiet.block == frames_of(block)
-      and quiet.audible_db >= @pause_db
-      and (block - view_blocks) * block_frames <= quiet.stretch.start <= quiet.block.start
-      and quiet.block.end <= quiet.stretch.end <= (block + view_blocks) * block_frames
+    quiet.block.start == 10 * block and quiet.audible_db >= @pause_db
   }
 
   limit_db = @quiet_db()
@@ -186,6 +198,8 @@ pub fn Listener.quiet_at(self, block: Int, received: Track) -> Quiet? {
 
 // Returns whether there's more than a steady noise in the second around the block.
 pub fn Listener.hears_sound_near(self, block: Int, received: Track) -> Bool {
+  proved require received.holds_view(10 * block)
+
   quiet = @quiet_at(block, received) else return true
   count_sound(received, frames_near(block), quiet.faintest_sound_db, 1) > 0
 }
@@ -194,6 +208,8 @@ pub fn Listener.hears_sound_near(self, block: Int, received: Track) -> Bool {
 // have jumped unheard in the quiet, so that has to hold at all the `delays`, and not just at the
 // one that's `held`. What the feed didn't supply may have been a pause.
 pub fn Quiet.is_dead_air(self, feed: Track, delays: Span, held: Int?) -> Bool {
+  proved require feed.holds_views(@block.start, delays) and delays.start < delays.end
+  proved require if held is some(delay) { delays.start <= delay < delays.end }
   spec likely = held else delays.middle()
 
   claim if result {
@@ -234,6 +250,7 @@ pub fn Quiet.is_dead_air(self, feed: Track, delays: Span, held: Int?) -> Bool {
 
 // Returns whether part of a feed has clearly more sound than the stretch does.
 pub fn Quiet.has_lost_sound(self, feed: Track, sent: Span) -> Bool {
+  proved require feed.holds(sent.start, sent.end)
   claim if result { feed.has_sound(sent.start, sent.end, @audible_db) }
 
   needed = @loud_count + least_lost_frames
@@ -242,21 +259,28 @@ pub fn Quiet.has_lost_sound(self, feed: Track, sent: Span) -> Bool {
 
 // Returns whether, at some delay, the stretch may be one pause that's played twice.
 pub fn Quiet.may_be_doubled_pause(self, feed: Track, delays: Span) -> Bool {
+  proved require feed.holds_views(@block.start, delays)
+
   half = (@stretch.end - @stretch.start - edge_frames) / 2
   @may_touch_pause(feed, delays, max(half, pause_frames))
 }
 
 // Returns whether the feed supplied the block, and is pausing in it.
 pub fn Quiet.is_shared_pause(self, feed: Track, delay: Int) -> Bool {
+  proved require feed.holds_view(@block.start - delay)
+
   feed.at(@block.start - delay).level is not none and @touches_pause(feed, delay)
 }
 
 fn Quiet.touches_pause(self, feed: Track, delay: Int) -> Bool {
+  proved require feed.holds_view(@block.start - delay)
+
   has_pause_in(feed, @block.earlier(delay), @audible_db)
 }
 
 // Returns whether some of the span is in a pause, which has no frame that reaches `level_db`.
 pub fn has_pause_in(feed: Track, span: Span, level_db: Int) -> Bool {
+  proved require feed.holds(span.start - 39, span.end + 39)
   claim if not result {
     every start in span.start - 39..span.end { feed.has_sound(start, start + 40, level_db) }
   }
@@ -272,6 +296,7 @@ pub fn has_pause_in(feed: Track, span: Span, level_db: Int) -> Bool {
 
 // Returns whether, at some delay, the block touches a pause that lasts for `length` frames.
 fn Quiet.may_touch_pause(self, feed: Track, delays: Span, length: Int) -> Bool {
+  proved require feed.holds_views(@block.start, delays) and length <= 290
   claim if not result {
     every start in @block.start - delays.end - length + 2..@block.end - delays.start {
       not feed.is_pause(start, start + length, @audible_db)
@@ -287,6 +312,7 @@ fn Quiet.may_touch_pause(self, feed: Track, delays: Span, length: Int) -> Bool {
 }
 
 pub fn is_all_below(track: Track, span: Span, level_db: Int) -> Bool {
+  proved require track.holds(span.start, span.end)
   claim if track.is_pause(span.start, span.end, level_db) { result }
 
   every index in span.start..span.end { track.at(index).level is some(level) and level < level_db }
@@ -294,6 +320,7 @@ pub fn is_all_below(track: Track, span: Span, level_db: Int) -> Bool {
 
 // Counts the frames that reach a level, and stops at `enough`.
 pub fn count_sound(track: Track, span: Span, level_db: Int, enough: Int) -> Size {
+  proved require track.holds(span.start, span.end)
   claim if result > 0 { track.has_sound(span.start, span.end, level_db) }
 
   var count: Size = 0
@@ -306,12 +333,16 @@ pub fn count_sound(track: Track, span: Span, level_db: Int, enough: Int) -> Size
 }
 
 fn quiet_level(received: Track, block: Int, limit_db: Int) -> Int? {
+  proved require received.holds(10 * block, 10 * block + 10)
+
   level = try block_level(received, frames_of(block))
   if level < limit_db { level } else { none }
 }
 
 // Returns the highest level apart from those that may be static, or none if nothing was supplied.
 pub fn block_level(track: Track, block: Span) -> Int? {
+  proved require track.holds(block.start, block.end)
+
   var levels = List<Int>()
   for index in block.start..block.end {
     if track.at(index).level is some(level) { levels.push(level) }
