@@ -1,7 +1,7 @@
 // Compares studio audio with a distant receiver's noisy copy of it. Push each stream's samples as
 // they come, in chunks of any size, and take labeled intervals of the received audio.
-import ./core/frames { Track, frames_per_second }
-import ./core/judge { Judge }
+import ./core/frames { Track, all_continue, frames_per_second }
+import ./core/judge { Judge, memory_lasts }
 import ./core/meter { Meter, SampleRate }
 import ./core/scores { frames_of }
 import ./core/silence { Listener }
@@ -72,7 +72,7 @@ pub type Comparer {
   claim every feed in @feeds { feed.first <= max(0, @judge.first_kept) }
   claim @received.is_over == (@stage is not :open)
   claim every feed in @feeds { feed.is_over == (@stage is not :open) }
-  claim @feeds.size == @judge.feed_count() and @judge.has_scored(@judge.block - 1)
+  claim @judge.has_scored(@judge.block - 1, @received, @feeds)
 
 // Each call that edits a comparer says what it leaves alone. `claim every method` would be shorter,
 // but the C header lists such a claim as not proved, even when it is.
@@ -125,6 +125,7 @@ export fn Comparer.push_received(edit self, samples: [i16]) fails Problem {
 
   if @stage is not :open { fail :finished }
   @received_meter.push(samples, edit @received)
+  proof memory_lasts(@judge, old @received, old @feeds, @received, @feeds)
   @judge_what_is_ready()
 }
 
@@ -137,6 +138,7 @@ export fn Comparer.push_feed(edit self, feed: Int, samples: [i16]) fails Problem
 
   @check_feed(feed)
   @feed_meters[feed].push(samples, edit @feeds[feed])
+  proof memory_lasts(@judge, old @received, old @feeds, @received, @feeds)
   @judge_what_is_ready()
 }
 
@@ -150,6 +152,7 @@ export fn Comparer.skip_feed(edit self, feed: Int, sample_count: u32) fails Prob
 
   @check_feed(feed)
   @feed_meters[feed].skip(sample_count, edit @feeds[feed])
+  proof memory_lasts(@judge, old @received, old @feeds, @received, @feeds)
   @judge_what_is_ready()
 }
 
@@ -161,7 +164,7 @@ export fn Comparer.finish(edit self) {
   if @stage is :open {
     @received_meter.finish(edit @received)
     for feed in 0..@feeds.size {
-      invariant @feeds.size == old @feeds.size
+      invariant all_continue(@feeds, old @feeds)
       invariant every index, track in @feeds {
         track.is_over == (index < feed) and track.first <= max(0, @judge.first_kept)
       }
@@ -170,6 +173,7 @@ export fn Comparer.finish(edit self) {
     }
   }
 
+  proof memory_lasts(@judge, old @received, old @feeds, @received, @feeds)
   @stage = :finishing
   while @timeline.end < @received_count() { @judge_block() }
   @stage = :finished
@@ -225,4 +229,5 @@ fn Comparer.judge_block(edit self) {
 
   @received.forget_before(@judge.view().start)
   for edit feed in @feeds { feed.forget_before(@judge.first_kept) }
+  proof memory_lasts(@judge, old @received, old @feeds, @received, @feeds)
 }

@@ -1,6 +1,6 @@
 // Picks the delay, if there is one, at which a feed is really heard in a block.
-import ./frames { Span }
-import ./scores { Score, Scores, Window }
+import ./frames { Span, Track }
+import ./scores { Score, Scores, Window, plain_score }
 
 // A delay, in frames, at which a feed is heard.
 pub data Fit {
@@ -75,15 +75,27 @@ pub fn find(scores: Scores, held: Int?) -> Finding {
 }
 
 pub spec fn Fit.is_true_to(self, scores: Scores) -> Bool {
-  scores.delays.has(@delay) and @score == scores.at(@window, @delay)
+  scores.delays.has(@delay) and @score == scores.exact(@window, @delay)
 }
 
 pub spec fn Finding.is_true_to(self, scores: Scores) -> Bool {
   (if @fit is some(fit) { fit.is_true_to(scores) }) and every window: Window {
     every delay in scores.delays.start..scores.delays.end {
-      scores.at(window, delay) <= @top(window)
+      scores.exact(window, delay) <= @top(window)
     }
   }
+}
+
+// The same, for the scores that the streams' whole histories give a block.
+pub spec fn Finding.is_plain(self, received: Track, feed: Track, block: Int, delays: Span) -> Bool {
+  (if @fit is some(fit) {
+    delays.has(fit.delay) and fit.score == plain_score(received, feed, block, fit.window, fit.delay)
+  })
+    and every window: Window {
+      every delay in delays.start..delays.end {
+        plain_score(received, feed, block, window, delay) <= @top(window)
+      }
+    }
 }
 
 // Returns whether no other delay would do as well, as one would in a loop.
@@ -122,8 +134,8 @@ fn Fit.covers_block(self, scores: Scores) -> Bool {
 fn best_fit(scores: Scores, window: Window, delays: Span) -> Fit {
   require delays.start < delays.end
   claim result.window == window and delays.has(result.delay)
-  claim result.score == scores.at(window, result.delay)
-  claim every delay in delays.start..delays.end { scores.at(window, delay) <= result.score }
+  claim result.score == scores.exact(window, result.delay)
+  claim every delay in delays.start..delays.end { scores.exact(window, delay) <= result.score }
 
   middle = delays.middle()
   var delay = middle, score = scores.at(window, middle)

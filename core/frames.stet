@@ -81,9 +81,22 @@ pub spec fn Track.frame(self, index: Int) -> Frame {
   if 0 <= index < @history.size { @history[index] } else { missing }
 }
 
+// Whether this is a later state of a track.
+pub spec fn Track.continues(self, earlier: Track) -> Bool {
+  earlier.history.is_prefix_of(@history)
+    and if earlier.is_over { @is_over and @history.size == earlier.history.size }
+}
+
+pub spec fn all_continue(tracks: [Track], earlier: [Track]) -> Bool {
+  tracks.size == earlier.size and every index, track in tracks { track.continues(earlier[index]) }
+}
+
+// Whether the frames before `end` can no longer change.
+pub spec fn Track.is_settled(self, end: Int) -> Bool { end <= @history.size or @is_over }
+
 // Whether no frame from `start` up to `end` has been dropped, or is yet to come.
 pub spec fn Track.holds(self, start: Int, end: Int) -> Bool {
-  @first <= max(start, 0) and (end <= @history.size or @is_over)
+  @first <= max(start, 0) and @is_settled(end)
 }
 
 // The same for the 6 s on either side of a frame.

@@ -1,8 +1,12 @@
 // Gives each block of the received audio a verdict, and remembers the delays from one to the next.
+part proofs/judge
+
 import ./fits { Finding, Fit }
-import ./frames { Span, Track }
+import ./frames { Span, Track, all_continue }
 import ./replay { Lull }
-import ./scores { Scores, Window, block_frames, frames_of, view_blocks }
+import ./scores {
+  Scores, Window, block_frames, plain_score, scores_are_plain, scores_last, view_blocks,
+}
 import ./silence { Listener, Quiet }
 import ./timeline { Verdict }
 
@@ -18,9 +22,9 @@ type Follower {
 
 fn Follower.search(edit self, delays: Span, block: Size, received: Track, feed: Track) -> Finding {
   proved require received.holds_view(10 * block) and feed.holds_views(10 * block, delays)
-  proved require @has_scored(delays, block - 1)
-  claim @held == old @held and @has_scored(delays, block)
-  claim @scores is some(scores) and result.is_true_to(scores)
+  proved require @has_scored(delays, block - 1, received, feed)
+  claim @held == old @held and @has_scored(delays, block, received, feed)
+  claim result.is_plain(received, feed, block, delays)
 
   if edit @scores is some(scores) {
     scores.advance(received, feed)
@@ -28,12 +32,16 @@ fn Follower.search(edit self, delays: Span, block: Size, received: Track, feed: 
     @scores = Scores.new(delays, block, received, feed)
   }
 
-  fits.find(@scores else panic("they have just been set"), @held)
-}
+  scores = @scores else panic("they have just been set")
+  prove every window: Window {
+    every delay in delays.start..delays.end {
+      scores.exact(window, delay) == plain_score(received, feed, block, window, delay)
+    }
+  } by {
+    scores_are_plain(scores, received, feed, window, delay)
+  }
 
-// Whether the scores, if there are any, are for these delays and this block.
-spec fn Follower.has_scored(self, delays: Span, block: Int) -> Bool {
-  if @scores is some(scores) { scores.delays == delays and scores.block == block }
+  fits.find(scores, @held)
 }
 
 pub type Judge {
@@ -70,12 +78,6 @@ pub spec fn Judge.can_read(self, received: Track, feeds: [Track]) -> Bool {
   }
 }
 
-pub spec fn Judge.has_scored(self, block: Int) -> Bool {
-  every follower in @followers { follower.has_scored(@delays, block) }
-}
-
-pub spec fn Judge.feed_count(self) -> Int { @followers.size }
-
 // Searches the delays that are within `reach` frames of `guess`.
 pub fn Judge.new(
   feed_count: Size,
@@ -86,7 +88,11 @@ pub fn Judge.new(
 ) -> Judge {
   require expected < feed_count
   claim result.block == 0 and result.first_kept == 0
-  claim result.feed_count() == feed_count and result.has_scored(-1)
+  claim every received: Track {
+    every feeds: List<Track> {
+      if feeds.size == feed_count { result.has_scored(-1, received, feeds) }
+    }
+  }
 
   Judge {
     expected,
@@ -123,9 +129,9 @@ fn Judge.first_needed(self, middle: Int) -> Int {
 const spare_moves = 2
 
 pub fn Judge.judge_next(edit self, received: Track, feeds: [Track]) -> Ruling {
-  proved require @can_read(received, feeds) and @has_scored(@block - 1)
-  claim @block == old @block + 1 and @has_scored(old @block)
-  claim @feed_count() == old @feed_count() and @first_kept >= old @first_kept
+  proved require @can_read(received, feeds) and @has_scored(@block - 1, received, feeds)
+  claim @block == old @block + 1 and @has_scored(old @block, received, feeds)
+  claim @first_kept >= old @first_kept
 
   spec studio = feeds[old @expected]
   spec held = (old @followers)[old @expected].held
@@ -164,16 +170,12 @@ pub fn Judge.judge_next(edit self, received: Track, feeds: [Track]) -> Ruling {
   // A wrong program is another feed, which scores at least 20 points more at the delay that's
   // reported than the expected feed does at any delay.
   claim if result.verdict is :other_feed(feed) {
-    feed != @expected
-      and feed < feeds.size
-      and result.delay is some(heard)
-      and @followers[feed].scores is some(rival)
-      and @followers[@expected].scores is some(own)
-      and any window: Window {
-        every delay in own.delays.start..own.delays.end {
-          rival.at(window, heard) >= own.at(window, delay) + 20
-        }
+    feed != @expected and feed < feeds.size and result.delay is some(heard) and any window: Window {
+      every delay in old @delays.start..old @delays.end {
+        plain_score(received, feeds[feed], old @block, window, heard)
+          >= plain_score(received, studio, old @block, window, delay) + 20
       }
+    }
   }
 
   findings = @search(received, feeds)
@@ -239,12 +241,12 @@ fn Judge.center_on(edit self, delay: Int) {
 }
 
 fn Judge.search(edit self, received: Track, feeds: [Track]) -> List<Finding> {
-  proved require @can_read(received, feeds) and @has_scored(@block - 1)
-  claim @followers.size == feeds.size and @has_scored(@block)
+  proved require @can_read(received, feeds) and @has_scored(@block - 1, received, feeds)
+  claim @has_scored(@block, received, feeds)
   claim every index in 0..feeds.size { @followers[index].held == (old @followers)[index].held }
   claim result.size == feeds.size
   claim every index in 0..feeds.size {
-    @followers[index].scores is some(scores) and result[index].is_true_to(scores)
+    result[index].is_plain(received, feeds[index], @block, @delays)
   }
 
   var findings = List<Finding>()
@@ -252,11 +254,16 @@ fn Judge.search(edit self, received: Track, feeds: [Track]) -> List<Finding> {
     invariant @followers.size == feeds.size and findings.size == index
     invariant every each in 0..feeds.size {
       @followers[each].held == (old @followers)[each].held
-        and @followers[each].has_scored(@delays, if each < index { @block } else { @block - 1 })
+        and @followers[each].has_scored(
+          @delays,
+          if each < index { @block } else { @block - 1 },
+          received,
+          feeds[each],
+        )
     }
 
     invariant every done in 0..index {
-      @followers[done].scores is some(scores) and findings[done].is_true_to(scores)
+      findings[done].is_plain(received, feeds[done], @block, @delays)
     }
 
     findings.push(@followers[index].search(@delays, @block, received, feed))

@@ -33,7 +33,7 @@ pub fn Meter.start_of(self, frame: Size) -> Int { (frame * @rate).ceil_div(frame
 // Measures more samples, and adds each frame that they complete to `track`.
 pub fn Meter.push(edit self, samples: [i16], edit track: Track) {
   proved require not track.is_over
-  claim track.first == old track.first and not track.is_over
+  claim track.continues(old track) and track.first == old track.first and not track.is_over
 
   var done = 0
   while done < samples.size {
@@ -49,7 +49,7 @@ pub fn Meter.push(edit self, samples: [i16], edit track: Track) {
 // Passes over samples that were lost. Each frame that they touch is missing.
 pub fn Meter.skip(edit self, lost_count: Size, edit track: Track) {
   proved require not track.is_over
-  claim track.first == old track.first and not track.is_over
+  claim track.continues(old track) and track.first == old track.first and not track.is_over
 
   var done = 0
   while done < lost_count {
@@ -64,7 +64,7 @@ pub fn Meter.skip(edit self, lost_count: Size, edit track: Track) {
 // Adds the last, short frame, if there is one. Nothing can be pushed afterward.
 pub fn Meter.finish(edit self, edit track: Track) {
   proved require not track.is_over
-  claim track.first == old track.first and track.is_over
+  claim track.continues(old track) and track.first == old track.first and track.is_over
 
   if @heard_count > 0 { track.push(@close_frame()) }
   track.close()

@@ -1,4 +1,6 @@
 // Scores how well one feed's patterns agree with the received ones, at every delay in a range.
+part proofs/scores
+
 import ./frames { Frame, Span, Track, band_count, pattern_length }
 
 // The received audio is judged in blocks of 200 ms.
@@ -52,6 +54,7 @@ pub type Scores {
   // For each boundary between the blocks in view, the running total at each delay. So a window's
   // sums are one subtraction, and each block is multiplied out once.
   totals: Deque<List<Overlap>>,
+  first_block: ProofOnly<Int>,
 }
   claim every row in @totals { row.size == @delays.end - @delays.start }
 
@@ -59,10 +62,14 @@ pub type Scores {
 pub fn Scores.new(delays: Span, block: Int, received: Track, feed: Track) -> Scores {
   proved require received.holds_view(10 * block) and feed.holds_views(10 * block, delays)
   claim result.delays == delays and result.block == block
+  claim result.is_true_to(received, feed)
 
-  var scores = Scores { delays, block, totals: Deque() }
+  var scores = Scores { delays, block, totals: Deque(), first_block: proof_only(block) }
   scores.totals.push_back(List.filled(delays.end - delays.start, Overlap {}))
   for added in block + Window.behind.start..block + Window.ahead.end {
+    invariant scores.first_block == block and scores.totals.size == added - block + 30
+    invariant scores.has_totals(block - 29, received, feed)
+
     scores.add(added, received, feed)
   }
 
@@ -73,7 +80,8 @@ pub fn Scores.new(delays: Span, block: Int, received: Track, feed: Track) -> Sco
 pub fn Scores.advance(edit self, received: Track, feed: Track) {
   proved require received.holds_view(10 * @block + 10)
     and feed.holds_views(10 * @block + 10, @delays)
-  claim @delays == old @delays and @block == old @block + 1
+  proved require @is_true_to(received, feed)
+  claim @delays == old @delays and @block == old @block + 1 and @is_true_to(received, feed)
 
   @add(@block + Window.ahead.end, received, feed)
   @totals.pop_front()
@@ -81,6 +89,8 @@ pub fn Scores.advance(edit self, received: Track, feed: Track) {
 }
 
 pub fn Scores.at(self, window: Window, delay: Int) -> Score {
+  claim result == @exact(window, delay)
+
   overlap = @overlap(window.start, window.end, delay)
   100 * overlap.shared / max(overlap.whole, least_evidence)
 }
@@ -102,12 +112,27 @@ fn Scores.add(edit self, block: Int, received: Track, feed: Track) {
   proved require received.holds(10 * block, 10 * block + 10)
   proved require feed.holds(10 * block - (@delays.end - 1), 10 * block + 10 - @delays.start)
 
+  spec first = block + 1 - old @totals.size
+
+  proved require @origin() <= 10 * block and @has_totals(first, received, feed)
+  claim @totals.size == old @totals.size + 1 and @has_totals(first, received, feed)
+
   var totals = copy @totals[@totals.size - 1]
   span = frames_of(block)
   for index in span.start..span.end {
+    invariant totals.size == @delays.end - @delays.start
+    invariant every each, total in totals {
+      total.is_sum(received, feed, @origin(), index, @delays.start + each)
+    }
+
     heard = received.at(index)
     if heard.level is none { continue }
     for offset in 0..totals.size {
+      invariant totals.size == @delays.end - @delays.start
+      invariant every each, total in totals {
+        total.is_sum(received, feed, @origin(), index + Int(each < offset), @delays.start + each)
+      }
+
       sent = feed.at(index - @delays.start - offset)
       totals[offset].shared += product(heard, sent)
       totals[offset].whole += product(sent, sent)
@@ -118,7 +143,47 @@ fn Scores.add(edit self, block: Int, received: Track, feed: Track) {
 }
 
 pub fn product(first: Frame, second: Frame) -> Int {
+  claim result == plain_product(first, second)
+
   var sum = 0
   for band in 0..band_count { sum += Int(first.pattern[band]) * Int(second.pattern[band]) }
+  sum
+}
+
+// What a feed scores at a delay, in one of a block's windows. This is worked
+// out from the streams' whole histories, with no running totals.
+pub spec fn plain_score(
+  received: Track,
+  feed: Track,
+  block: Int,
+  window: Window,
+  delay: Int,
+) -> Int {
+  opaque
+
+  sums = plain_sums(received, feed, 10 * (block + window.start), 10 * (block + window.end), delay)
+  100 * sums.shared / max(sums.whole, 150 * 127 * 127)
+}
+
+spec data Sums { shared: Int, whole: Int }
+
+spec fn plain_sums(received: Track, feed: Track, start: Int, end: Int, delay: Int) -> Sums {
+  decreases end - start
+
+  if end <= start { return Sums { shared: 0, whole: 0 } }
+  before = plain_sums(received, feed, start, end - 1, delay)
+  if not received.is_supplied(end - 1) { return before }
+  (heard, sent) = (received.frame(end - 1), feed.frame(end - 1 - delay))
+  Sums {
+    shared: before.shared + plain_product(heard, sent),
+    whole: before.whole + plain_product(sent, sent),
+  }
+}
+
+spec fn plain_product(first: Frame, second: Frame) -> Int {
+  opaque
+
+  var sum = 0
+  for band in 0..6 { sum += Int(first.pattern[band]) * Int(second.pattern[band]) }
   sum
 }
