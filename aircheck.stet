@@ -72,7 +72,7 @@ pub type Comparer {
   claim every feed in @feeds { feed.first <= max(0, @judge.first_kept) }
   claim @received.is_over == (@stage is not :open)
   claim every feed in @feeds { feed.is_over == (@stage is not :open) }
-  claim @judge.has_scored(@judge.block - 1, @received, @feeds)
+  claim @judge.is_true_to(@received, @feeds)
 
 // Each call that edits a comparer says what it leaves alone. `claim every method` would be shorter,
 // but the C header lists such a claim as not proved, even when it is.

@@ -118,3 +118,9 @@ pub spec fn Track.has_sound(self, start: Int, end: Int, level_db: Int) -> Bool {
 pub spec fn Track.is_pause(self, start: Int, end: Int, level_db: Int) -> Bool {
   every index in start..end { @frame(index).level is some(level) and level < level_db }
 }
+
+// What's true of settled frames stays true.
+pub proof fn frames_last(track: Track, later: Track, settled: Int) {
+  require later.continues(track) and track.is_settled(settled)
+  claim every index in 0..settled { later.frame(index) == track.frame(index) }
+}

@@ -4,6 +4,7 @@ part proofs/judge
 import ./fits { Finding, Fit }
 import ./frames { Span, Track, all_continue }
 import ./replay { Lull }
+import ./rules { Case, Entry, Setup, case_of, recall, rules_last }
 import ./scores {
   Scores, Window, block_frames, plain_score, scores_are_plain, scores_last, view_blocks,
 }
@@ -63,7 +64,13 @@ pub type Judge {
   is_dead: Bool = false,
   // This follows the feed that's on the air.
   lull: Lull,
+  // For the proofs: what the judge was asked to do, and what became of each block so far.
+  pub readonly setup: ProofOnly<Setup>,
+  pub readonly log: ProofOnly<List<Entry>> = proof_only([]),
 }
+  claim @expected == @setup.expected
+    and @reach == @setup.reach
+    and @listener.pause_db == @setup.pause_db
   claim @expected < @followers.size and @on_air < @followers.size
   claim @delays.end - @delays.start == 2 * @reach + 1
   claim every follower in @followers {
@@ -88,9 +95,10 @@ pub fn Judge.new(
 ) -> Judge {
   require expected < feed_count
   claim result.block == 0 and result.first_kept == 0
+  claim result.setup == Setup { expected, guess, reach, pause_db: listener.pause_db }
   claim every received: Track {
     every feeds: List<Track> {
-      if feeds.size == feed_count { result.has_scored(-1, received, feeds) }
+      if feeds.size == feed_count { result.is_true_to(received, feeds) }
     }
   }
 
@@ -102,6 +110,7 @@ pub fn Judge.new(
     listener,
     on_air: expected,
     lull: Lull.new(listener.pause_db, reach),
+    setup: proof_only(Setup { expected, guess, reach, pause_db: listener.pause_db }),
   }
 }
 
@@ -129,57 +138,16 @@ fn Judge.first_needed(self, middle: Int) -> Int {
 const spare_moves = 2
 
 pub fn Judge.judge_next(edit self, received: Track, feeds: [Track]) -> Ruling {
-  proved require @can_read(received, feeds) and @has_scored(@block - 1, received, feeds)
-  claim @block == old @block + 1 and @has_scored(old @block, received, feeds)
-  claim @first_kept >= old @first_kept
-
-  spec studio = feeds[old @expected]
-  spec held = (old @followers)[old @expected].held
-  spec likely = held else (old @delays).middle()
-  spec first = 10 * old @block
-
-  // At the delay that's being followed, or else the guess, dead air doesn't touch any 0.8 s without
-  // studio sound.
-  claim if result.verdict is :silent {
-    every start in first - likely - 39..first - likely + 10 {
-      studio.has_sound(start, start + 40, @listener.pause_db)
-    }
-  }
-
-  // Until a delay is known, it doesn't touch a studio pause of 2 s at any delay.
-  claim if result.verdict is :silent and held is none {
-    every start in first - (old @delays.end - 1) - 99..first - old @delays.start + 10 {
-      not studio.is_pause(start, start + 100, @listener.pause_db)
-    }
-  }
-
-  // And there's no delay at which the receiver's quiet could be the studio's.
-  claim if result.verdict is :silent {
-    (old @listener).quiet_at(old @block, received) is some(quiet)
-      and every delay in old @delays.start..old @delays.end {
-        if held is none or studio.is_supplied(first - delay) {
-          studio.has_sound(
-            quiet.stretch.start - delay,
-            quiet.stretch.end - delay,
-            @listener.pause_db,
-          )
-        }
-      }
-  }
-
-  // A wrong program is another feed, which scores at least 20 points more at the delay that's
-  // reported than the expected feed does at any delay.
-  claim if result.verdict is :other_feed(feed) {
-    feed != @expected and feed < feeds.size and result.delay is some(heard) and any window: Window {
-      every delay in old @delays.start..old @delays.end {
-        plain_score(received, feeds[feed], old @block, window, heard)
-          >= plain_score(received, studio, old @block, window, delay) + 20
-      }
-    }
-  }
+  proved require @can_read(received, feeds) and @is_true_to(received, feeds)
+  claim @is_true_to(received, feeds)
+  claim @log.size == old @log.size + 1 and (old @log).is_prefix_of(@log)
+  claim @log[old @log.size].verdict == result.verdict and @log[old @log.size].delay == result.delay
+  claim @setup == old @setup and @first_kept >= old @first_kept
 
   findings = @search(received, feeds)
-  ruling = @decide(findings, received, feeds)
+  quiet = @listener.quiet_at(@block, received)
+  ruling = @decide(findings, quiet, received, feeds)
+  spec entry = @entry(quiet, ruling)
   if ruling.verdict is :silent { @is_dead = true }
   if ruling.delay is some(delay) {
     feed = if ruling.verdict is :other_feed(other) { other } else { @expected }
@@ -191,6 +159,7 @@ pub fn Judge.judge_next(edit self, received: Track, feeds: [Track]) -> Ruling {
   @follow_levels(received, feeds[@on_air])
   @follow_drift(if ruling.verdict is :matching { findings[@expected].fit } else { none })
   @block += 1
+  @log = proof_only(@log + [entry])
   @first_kept = max(@first_kept, @first_needed(@delays.middle()) - spare_moves * @reach)
   ruling
 }
@@ -213,6 +182,17 @@ const blocks_before_moving = 50
 
 // Lost packets and unequal clocks add up, and would take the delay out of any fixed range.
 fn Judge.follow_drift(edit self, heard: Fit?) {
+  proved require if heard is some(fit) {
+    @on_air == @expected and @followers[@expected].held == fit.delay
+  }
+
+  claim @followers.size == old @followers.size
+  claim @followers[@on_air].held == (old @followers)[@on_air].held
+  claim @followers[@expected].held == (old @followers)[@expected].held
+  claim heard is not none or @delays == old @delays
+  claim (@delays == old @delays and identical(@followers, old @followers))
+    or every follower in @followers { follower.scores is none }
+
   if heard is some(fit) and @is_off_center(fit) {
     @off_center_count += 1
 
@@ -232,6 +212,10 @@ fn Judge.is_off_center(self, fit: Fit) -> Bool {
 
 fn Judge.center_on(edit self, delay: Int) {
   proved require @first_kept <= max(0, 10 * @block - 300 - (delay + @reach + 1) - @reach)
+  claim @followers.size == old @followers.size
+  claim every index, follower in @followers {
+    follower.scores is none and if (old @followers)[index].held == delay { follower.held == delay }
+  }
 
   (@delays, @off_center_count) = (delays_around(delay, @reach), 0)
   for edit follower in @followers {
@@ -272,18 +256,39 @@ fn Judge.search(edit self, received: Track, feeds: [Track]) -> List<Finding> {
   findings
 }
 
-fn Judge.decide(self, findings: [Finding], received: Track, feeds: [Track]) -> Ruling {
+fn Judge.decide(
+  self,
+  findings: [Finding],
+  found_quiet: Quiet?,
+  received: Track,
+  feeds: [Track],
+) -> Ruling {
   proved require @can_read(received, feeds) and findings.size == feeds.size
-  proved require every finding in findings {
-    if finding.fit is some(fit) { @delays.start <= fit.delay < @delays.end }
+  proved require every index, finding in findings {
+    finding.is_plain(received, feeds[index], @block, @delays)
   }
 
+  proved require @recalls_log()
+  proved require if found_quiet is some(quiet) {
+    quiet.block.start == 10 * @block and quiet.audible_db >= @setup.pause_db
+  }
+
+  claim Case {
+    past: @log,
+    entry: @entry(found_quiet, result),
+    setup: @setup,
+    received,
+    feeds,
+  }.keeps_rules()
+
+  claim if result.delay is some(delay) { @delays.start <= delay < @delays.end }
   claim if result.verdict is :other_feed(feed) {
-    feed != @expected
-      and feed < findings.size
-      and findings[feed].fit is some(fit)
-      and result.delay == fit.delay
-      and fit.score >= findings[@expected].top(fit.window) + 20
+    feed != @expected and feed < feeds.size and result.delay is not none
+  }
+
+  claim if result.verdict is :silent | :too_noisy { result.delay is none }
+  claim if result.verdict is :matching and findings[@expected].fit is some(fit) {
+    result.delay == fit.delay
   }
 
   if @best_rival(findings, received, feeds) is some((feed, fit)) {
@@ -294,7 +299,7 @@ fn Judge.decide(self, findings: [Finding], received: Track, feeds: [Track]) -> R
     return Ruling { verdict: :matching, delay: fit.delay }
   }
 
-  quiet = @listener.quiet_at(@block, received) else return Ruling { verdict: :too_noisy }
+  quiet = found_quiet else return Ruling { verdict: :too_noisy }
   if @is_missed(quiet, @expected, feeds)
       and (@on_air == @expected or @is_missed(quiet, @on_air, feeds))
       and not @may_be_replay(quiet, feeds[@on_air]) {

@@ -212,6 +212,7 @@ pub fn Quiet.is_dead_air(self, feed: Track, delays: Span, held: Int?) -> Bool {
   proved require if held is some(delay) { delays.start <= delay < delays.end }
   spec likely = held else delays.middle()
 
+  claim if result { @stretch.end - @stretch.start >= 100 }
   claim if result {
     every start in @block.start - likely - 39..@block.end - likely {
       feed.has_sound(start, start + 40, @audible_db)

@@ -8,10 +8,34 @@ spec fn Follower.has_scored(self, delays: Span, block: Int, received: Track, fee
   }
 }
 
-pub spec fn Judge.has_scored(self, block: Int, received: Track, feeds: [Track]) -> Bool {
+spec fn Judge.has_scored(self, block: Int, received: Track, feeds: [Track]) -> Bool {
   feeds.size == @followers.size and every index, follower in @followers {
     follower.has_scored(@delays, block, received, feeds[index])
   }
+}
+
+// Whether what the judge remembers is what its verdicts have shown.
+spec fn Judge.recalls_log(self) -> Bool {
+  memory = recall(@log, @expected)
+  @log.size == @block
+    and @expected < @followers.size
+    and @on_air < @followers.size
+    and @followers[@expected].held == memory.held
+    and @on_air == memory.on_air
+    and @followers[@on_air].held == memory.on_air_delay
+    and @is_dead == memory.is_dead
+    and (memory.held is not none or @delays.start == @setup.guess - @reach)
+}
+
+spec fn Judge.entry(self, quiet: Quiet?, ruling: Ruling) -> Entry {
+  Entry { delays: @delays, quiet, verdict: ruling.verdict, delay: ruling.delay }
+}
+
+// Whether every verdict so far keeps the rules, and the judge is ready for the next block.
+pub spec fn Judge.is_true_to(self, received: Track, feeds: [Track]) -> Bool {
+  @has_scored(@block - 1, received, feeds)
+    and @recalls_log()
+    and every block in 0..@log.size { case_of(block, @log, @setup, received, feeds).keeps_rules() }
 }
 
 // Neither more audio nor forgetting old audio makes the judge's memory wrong.
@@ -23,8 +47,14 @@ pub proof fn memory_lasts(
   later_feeds: [Track],
 ) {
   require later_received.continues(received) and all_continue(later_feeds, feeds)
-  require judge.has_scored(judge.block - 1, received, feeds)
-  claim judge.has_scored(judge.block - 1, later_received, later_feeds)
+  require judge.is_true_to(received, feeds)
+  claim judge.is_true_to(later_received, later_feeds)
+
+  prove every block in 0..judge.log.size {
+    case_of(block, judge.log, judge.setup, later_received, later_feeds).keeps_rules()
+  } by {
+    rules_last(case_of(block, judge.log, judge.setup, received, feeds), later_received, later_feeds)
+  }
 
   prove every index, follower in judge.followers {
     if follower.scores is some(scores) { scores.is_true_to(later_received, later_feeds[index]) }

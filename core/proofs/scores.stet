@@ -130,3 +130,28 @@ pub proof fn scores_last(
     )
   }
 }
+
+pub proof fn score_lasts(
+  received: Track,
+  feed: Track,
+  later_received: Track,
+  later_feed: Track,
+  block: Int,
+  window: Window,
+  delay: Int,
+) {
+  require later_received.continues(received) and received.is_settled(10 * block + 300)
+  require later_feed.continues(feed) and feed.is_settled(10 * block + 300 - delay)
+  claim plain_score(later_received, later_feed, block, window, delay)
+    == plain_score(received, feed, block, window, delay)
+
+  sums_last(
+    received,
+    feed,
+    later_received,
+    later_feed,
+    10 * (block + window.start),
+    10 * (block + window.end),
+    delay,
+  )
+}

@@ -1,0 +1,59 @@
+// Proves that audio which comes after a verdict can't make it break a rule.
+part of rules
+
+spec fn Case.later(self, received: Track, feeds: [Track]) -> Case {
+  Case { ..self, received, feeds }
+}
+
+pub proof fn rules_last(case: Case, received: Track, feeds: [Track]) {
+  require case.keeps_rules()
+    and received.continues(case.received)
+    and all_continue(feeds, case.feeds)
+  claim case.later(received, feeds).keeps_rules()
+
+  spec later = case.later(received, feeds)
+  spec (expected, memory) = (case.setup.expected, case.memory())
+  if case.entry.verdict is :silent {
+    no_pause_lasts(case, later, expected, memory.held)
+    no_pause_lasts(case, later, memory.on_air, memory.on_air_delay)
+  }
+
+  if case.entry.verdict is :other_feed(_) {
+    prove every index in 0..feeds.size {
+      every window: Window {
+        every delay in case.entry.delays.start..case.entry.delays.end {
+          plain_score(received, feeds[index], case.past.size, window, delay)
+            == plain_score(case.received, case.feeds[index], case.past.size, window, delay)
+        }
+      }
+    } by {
+      score_lasts(
+        case.received,
+        case.feeds[index],
+        received,
+        feeds[index],
+        case.past.size,
+        window,
+        delay,
+      )
+    }
+  }
+
+  prove later.is_searched() and later.is_settled()
+  prove later.spares_pauses()
+  prove later.names_only_a_clear_winner()
+}
+
+spec fn Case.continues(self, case: Case) -> Bool {
+  identical(self, case.later(@received, @feeds))
+    and @received.continues(case.received)
+    and all_continue(@feeds, case.feeds)
+}
+
+proof fn no_pause_lasts(case: Case, later: Case, index: Int, held: Int?) {
+  require later.continues(case) and case.is_settled() and 0 <= index < case.feeds.size
+  require case.is_no_pause_in(case.feed(index), held)
+  claim later.is_no_pause_in(later.feed(index), held)
+
+  frames_last(case.feed(index), later.feed(index), case.first() + 300 - case.entry.delays.start)
+}

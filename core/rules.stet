@@ -1,0 +1,158 @@
+// The rules that each verdict is proved to keep. Nothing here is built or run. The numbers are
+// written out, and not taken from the code that they judge: a frame is 20 ms, and a block is 10.
+part proofs/rules
+
+import ./frames { Span, Track, all_continue, frames_last }
+import ./scores { Window, plain_score, score_lasts }
+import ./silence { Quiet }
+import ./timeline { Verdict }
+
+// The caller's settings, with times in frames.
+pub spec data Setup { expected: Int, guess: Int, reach: Int, pause_db: Int }
+
+// What became of one block.
+pub spec data Entry {
+  // The delays that were searched.
+  delays: Span,
+  // This is none if the receiver wasn't quiet.
+  quiet: Quiet?,
+  verdict: Verdict,
+  // The delay at which a feed was heard.
+  delay: Int?,
+}
+
+// What the verdicts so far have shown.
+pub spec data Memory {
+  // The delay at which the expected feed was last heard.
+  held: Int?,
+  // The feed that was heard last, or else the expected one, and its delay then.
+  on_air: Int,
+  on_air_delay: Int?,
+  // Whether there has been dead air since.
+  is_dead: Bool,
+}
+
+pub spec fn recall(log: [Entry], expected: Int) -> Memory {
+  claim if result.on_air_delay is none { result.on_air == expected and result.held is none }
+
+  last = log.last()
+    else return Memory { held: none, on_air: expected, on_air_delay: none, is_dead: false }
+  before = recall(log[..log.size - 1], expected)
+  if last.delay is none {
+    Memory { ..before, is_dead: before.is_dead or last.verdict is :silent }
+  } else if last.verdict is :other_feed(feed) {
+    Memory { held: before.held, on_air: feed, on_air_delay: last.delay, is_dead: false }
+  } else {
+    Memory { held: last.delay, on_air: expected, on_air_delay: last.delay, is_dead: false }
+  }
+}
+
+// A block's entry, with those of all the blocks before it, and the audio that it's judged by.
+pub spec data Case {
+  past: List<Entry>,
+  entry: Entry,
+  setup: Setup,
+  received: Track,
+  feeds: List<Track>,
+}
+
+pub spec fn Case.keeps_rules(self) -> Bool {
+  opaque
+
+  @is_searched() and @is_settled() and @spares_pauses() and @names_only_a_clear_winner()
+}
+
+// The block's first frame.
+pub spec fn Case.first(self) -> Int { 10 * @past.size }
+
+pub spec fn Case.memory(self) -> Memory { recall(@past, @setup.expected) }
+
+pub spec fn Case.feed(self, index: Int) -> Track { @feeds.get(index) else @received }
+
+// The search is as wide as the caller asked. It has the delay last heard in it, or else it's around
+// the guess.
+pub spec fn Case.is_searched(self) -> Bool {
+  0 <= @setup.expected < @feeds.size
+    and 0 <= @memory().on_air < @feeds.size
+    and @entry.delays.end - @entry.delays.start == 2 * @setup.reach + 1
+    and (if @memory().on_air_delay is some(delay) {
+      @entry.delays.start <= delay < @entry.delays.end
+    })
+    and if @memory().held is some(held) {
+      @entry.delays.start <= held < @entry.delays.end
+    } else {
+      @entry.delays.start == @setup.guess - @setup.reach
+    }
+}
+
+// No verdict is given until all the audio within 6 s of the block has come, at every delay.
+pub spec fn Case.is_settled(self) -> Bool {
+  @received.is_settled(@first() + 300)
+    and every feed in @feeds { feed.is_settled(@first() + 300 - @entry.delays.start) }
+}
+
+// Dead air is no pause in the expected feed, or in a wrong one that's on the air.
+pub spec fn Case.spares_pauses(self) -> Bool {
+  if @entry.verdict is :silent {
+    @is_no_pause_in(@feed(@setup.expected), @memory().held)
+      and @is_no_pause_in(@feed(@memory().on_air), @memory().on_air_delay)
+  }
+}
+
+pub spec fn Case.is_no_pause_in(self, feed: Track, held: Int?) -> Bool {
+  (first, delays, pause_db) = (@first(), @entry.delays, @setup.pause_db)
+  likely = held else @setup.guess
+  quiet = @entry.quiet else return false
+
+  // At the delay last heard, or else the guess, the block touches no 0.8 s without sound.
+  touches_no_pause = every start in first - likely - 39..first - likely + 10 {
+    feed.has_sound(start, start + 40, pause_db)
+  }
+
+  // Until a delay is known, it touches no pause of 2 s at any delay.
+  touches_no_long_pause = every start in first - (delays.end - 1) - 99..first - delays.start + 10 {
+    not feed.is_pause(start, start + 100, pause_db)
+  }
+
+  // And there's no delay at which the receiver's quiet could be the feed's.
+  has_lost_sound = every delay in delays.start..delays.end {
+    if held is none or feed.is_supplied(first - delay) {
+      feed.has_sound(quiet.stretch.start - delay, quiet.stretch.end - delay, pause_db)
+    }
+  }
+
+  quiet.block.start == first
+    and quiet.stretch.end - quiet.stretch.start >= 100
+    and touches_no_pause
+    and (held is not none or touches_no_long_pause)
+    and has_lost_sound
+}
+
+// A wrong program is another feed. Over the same 6 s, it scores at least 20 points more at the
+// delay that's reported than the expected feed does at any delay.
+pub spec fn Case.names_only_a_clear_winner(self) -> Bool {
+  if @entry.verdict is :other_feed(rival) {
+    rival != @setup.expected
+      and rival < @feeds.size
+      and @entry.delay is some(heard)
+      and @entry.delays.start <= heard < @entry.delays.end
+      and any window: Window {
+        every delay in @entry.delays.start..@entry.delays.end {
+          plain_score(@received, @feed(rival), @past.size, window, heard)
+            >= plain_score(@received, @feed(@setup.expected), @past.size, window, delay) + 20
+        }
+      }
+  }
+}
+
+pub spec fn case_of(
+  block: Int,
+  log: [Entry],
+  setup: Setup,
+  received: Track,
+  feeds: [Track],
+) -> Case {
+  require 0 <= block < log.size
+
+  Case { past: log[..block], entry: log[block], setup, received, feeds }
+}
