@@ -1,11 +1,14 @@
 // Compares studio audio with a distant receiver's noisy copy of it. Push each stream's samples as
 // they come, in chunks of any size, and take labeled intervals of the received audio.
+part proofs/aircheck
+
 import ./core/frames { Track, all_continue, frames_per_second }
 import ./core/judge { Judge, memory_lasts }
 import ./core/meter { Meter, SampleRate }
+import ./core/rules { Entry, Setup, case_of }
 import ./core/scores { frames_of }
 import ./core/silence { Listener }
-import ./core/timeline { Timeline }
+import ./core/timeline { Label, Timeline }
 
 pub type Interval = timeline.Interval
 pub type Verdict = timeline.Verdict
@@ -67,11 +70,7 @@ pub type Comparer {
   claim @timeline.end <= @received_meter.sample_count
   // Once the audio is over, every received sample has a verdict.
   claim if @stage is :finished { @timeline.end == @received_meter.sample_count }
-  // No frame is dropped while a verdict could still depend on it.
-  claim @received.first <= max(0, 10 * @judge.block - 300)
-  claim every feed in @feeds { feed.first <= max(0, @judge.first_kept) }
-  claim @received.is_over == (@stage is not :open)
-  claim every feed in @feeds { feed.is_over == (@stage is not :open) }
+  claim @is_in_step()
   claim @judge.is_true_to(@received, @feeds)
 
 // Each call that edits a comparer says what it leaves alone. `claim every method` would be shorter,
@@ -96,6 +95,8 @@ export fn Comparer.new(received_rate: Int, feed_rates: [Int], settings: Settings
     result.timeline.taken == 0 and result.received_meter.sample_count == 0
   }
 
+  claim if succeeds { result.is_set_up(received_rate, feed_rates, settings) }
+
   if not 0 <= settings.expected_feed < feed_rates.size { fail :no_such_feed }
   if not 0 <= settings.search_ms <= max_search_ms { fail :bad_search }
   if not (-100 <= settings.pause_db <= 0 and -100 <= settings.silence_db <= 0) { fail :bad_level }
@@ -119,8 +120,9 @@ fn new_meter(rate: Int, floor_db: Int) -> Meter fails Problem {
 export fn Comparer.push_received(edit self, samples: [i16]) fails Problem {
   claim fails == (old @stage is not :open)
   claim if fails { identical(self, old self) }
-  claim @feeds.size == old @feeds.size and @stage == old @stage
+  claim @continues(old self) and @stage == old @stage
   claim if succeeds { @received_count() == old @received_count() + samples.size }
+  claim identical(@feed_meters, old @feed_meters)
   claim @timeline.taken == old @timeline.taken
 
   if @stage is not :open { fail :finished }
@@ -133,8 +135,9 @@ export fn Comparer.push_received(edit self, samples: [i16]) fails Problem {
 export fn Comparer.push_feed(edit self, feed: Int, samples: [i16]) fails Problem {
   claim fails == (old @stage is not :open or not 0 <= feed < old @feeds.size)
   claim if fails { identical(self, old self) }
-  claim @feeds.size == old @feeds.size and @stage == old @stage
+  claim @continues(old self) and @stage == old @stage
   claim @received_count() == old @received_count() and @timeline.taken == old @timeline.taken
+  claim if succeeds { @has_fed_only(feed, samples.size, old self) }
 
   @check_feed(feed)
   @feed_meters[feed].push(samples, edit @feeds[feed])
@@ -147,8 +150,9 @@ export fn Comparer.push_feed(edit self, feed: Int, samples: [i16]) fails Problem
 export fn Comparer.skip_feed(edit self, feed: Int, sample_count: u32) fails Problem {
   claim fails == (old @stage is not :open or not 0 <= feed < old @feeds.size)
   claim if fails { identical(self, old self) }
-  claim @feeds.size == old @feeds.size and @stage == old @stage
+  claim @continues(old self) and @stage == old @stage
   claim @received_count() == old @received_count() and @timeline.taken == old @timeline.taken
+  claim if succeeds { @has_fed_only(feed, sample_count, old self) }
 
   @check_feed(feed)
   @feed_meters[feed].skip(sample_count, edit @feeds[feed])
@@ -158,13 +162,14 @@ export fn Comparer.skip_feed(edit self, feed: Int, sample_count: u32) fails Prob
 
 // Says that all the streams are over, and judges the rest of the received audio.
 export fn Comparer.finish(edit self) {
-  claim @feeds.size == old @feeds.size and @stage is :finished
+  claim @continues(old self) and @stage is :finished
   claim @received_count() == old @received_count() and @timeline.taken == old @timeline.taken
 
   if @stage is :open {
     @received_meter.finish(edit @received)
     for feed in 0..@feeds.size {
-      invariant all_continue(@feeds, old @feeds)
+      invariant all_continue(@feeds, old @feeds) and @feed_meters.size == @feeds.size
+      invariant every index, meter in @feed_meters { meter.rate == (old @feed_meters)[index].rate }
       invariant every index, track in @feeds {
         track.is_over == (index < feed) and track.first <= max(0, @judge.first_kept)
       }
@@ -182,7 +187,7 @@ export fn Comparer.finish(edit self) {
 // Hands out the next interval that has ended, if there is one. Each begins where the one before it
 // ended, and after `finish` the last one ends with the last received sample.
 export fn Comparer.next_interval(edit self) -> Interval? {
-  claim @feeds.size == old @feeds.size and @stage == old @stage
+  claim @continues(old self) and @stage == old @stage
   claim @received_count() == old @received_count()
   claim if result is some(interval) {
     interval.start == old @timeline.taken
@@ -193,12 +198,21 @@ export fn Comparer.next_interval(edit self) -> Interval? {
       and (@stage is not :finished or @timeline.taken == @received_count())
   }
 
+  // Each of its samples has the verdict of a block that keeps the rules on pauses and wrong
+  // programs.
+  claim if result is some(interval) { @bears_out(interval) }
+
   @timeline.take_next(@stage is :finished)
 }
 
 // Shows the newest interval as far as it has been judged, so that an alarm needn't wait for its
 // end. `next_interval` hands it out later, with the same start and verdict.
-export fn Comparer.latest_interval(self) -> Interval? { @timeline.latest() }
+export fn Comparer.latest_interval(self) -> Interval? {
+  // It keeps the same rules as those that are handed out.
+  claim if result is some(interval) { @bears_out(interval) }
+
+  @timeline.latest()
+}
 
 fn Comparer.received_count(self) -> Size { @received_meter.sample_count }
 
@@ -209,7 +223,8 @@ fn Comparer.check_feed(self, feed: Int) fails Problem {
 
 // A block waits for all the audio that could affect it, so the order of the pushes doesn't matter.
 fn Comparer.judge_what_is_ready(edit self) {
-  claim @feeds.size == old @feeds.size and @stage == old @stage
+  claim identical(@feed_meters, old @feed_meters)
+  claim @continues(old self) and @stage == old @stage
   claim @received_count() == old @received_count() and @timeline.taken == old @timeline.taken
 
   while @received.end() >= @judge.view().end
@@ -220,14 +235,79 @@ fn Comparer.judge_what_is_ready(edit self) {
 
 fn Comparer.judge_block(edit self) {
   proved require @judge.can_read(@received, @feeds)
-  claim @feeds.size == old @feeds.size and @stage == old @stage
+  claim identical(@feed_meters, old @feed_meters)
+  claim @continues(old self) and @stage == old @stage
   claim @received_count() == old @received_count() and @timeline.taken == old @timeline.taken
 
   end = min(@received_meter.start_of(frames_of(@judge.block).end), @received_count())
   ruling = @judge.judge_next(@received, @feeds)
   @timeline.extend(end, ruling.verdict, ruling.delay.map(delay => delay * frame_ms))
+  proof labels_grow(
+    old @timeline.labels,
+    old @judge.log,
+    @timeline.labels,
+    @judge.log,
+    @received_meter.rate,
+  )
 
   @received.forget_before(@judge.view().start)
   for edit feed in @feeds { feed.forget_before(@judge.first_kept) }
   proof memory_lasts(@judge, old @received, old @feeds, @received, @feeds)
+}
+
+// Whether each sample of an interval has the verdict of its block of 200 ms, and its delay within
+// 40 ms, and that block keeps the rules in core/rules.stet on all the audio that has been pushed.
+spec fn Comparer.bears_out(self, interval: Interval) -> Bool {
+  every sample in interval.start..interval.end {
+    block = 5 * sample / @received_meter.rate
+    0 <= block < @judge.log.size
+      and interval.has_label(label_of(@judge.log[block]))
+      and case_of(block, @judge.log, @judge.setup, @received, @feeds).keeps_rules()
+  }
+}
+
+spec fn label_of(entry: Entry) -> Label {
+  if entry.delay is some(delay) {
+    Label { verdict: entry.verdict, delay_ms: 20 * delay }
+  } else {
+    Label { verdict: entry.verdict, delay_ms: none }
+  }
+}
+
+// Whether the rules are those for the caller's settings.
+spec fn Comparer.is_set_up(
+  self,
+  received_rate: Int,
+  feed_rates: [Int],
+  settings: Settings,
+) -> Bool {
+  @received_meter.rate == received_rate
+    and @feed_meters.size == feed_rates.size
+    and (every index, meter in @feed_meters { meter.rate == feed_rates[index] })
+    and @judge.setup == Setup {
+      expected: settings.expected_feed,
+      guess: Int(settings.delay_guess_ms) / 20,
+      reach: (settings.search_ms + 19) / 20,
+      pause_db: settings.pause_db,
+    }
+}
+
+// Whether this is a later state of a comparer. It has the same feeds and settings, and its audio
+// and verdicts have only been added to.
+spec fn Comparer.continues(self, earlier: Comparer) -> Bool {
+  @judge.setup == earlier.judge.setup
+    and @received_meter.rate == earlier.received_meter.rate
+    and @feed_meters.size == earlier.feed_meters.size
+    and (every index, meter in @feed_meters { meter.rate == earlier.feed_meters[index].rate })
+    and @received.continues(earlier.received)
+    and all_continue(@feeds, earlier.feeds)
+    and earlier.judge.log.is_prefix_of(@judge.log)
+}
+
+// Whether one feed is further on by so many samples, and the others are where they were.
+spec fn Comparer.has_fed_only(self, feed: Int, count: Int, earlier: Comparer) -> Bool {
+  @feed_meters.size == earlier.feed_meters.size and every index, meter in @feed_meters {
+    meter.sample_count
+      == earlier.feed_meters[index].sample_count + if index == feed { count } else { 0 }
+  }
 }

@@ -30,13 +30,21 @@ pub fn Meter.new(rate: SampleRate, floor: Int) -> Meter {
 // Returns the first sample of a frame. Frames differ by a sample if 20 ms isn't a whole number.
 pub fn Meter.start_of(self, frame: Size) -> Int { (frame * @rate).ceil_div(frames_per_second) }
 
+// Whether the track has a frame for each whole 20 ms of the samples, and no more.
+pub spec fn Meter.has_filled(self, track: Track) -> Bool {
+  track.history.size == @frame and @frame * @rate <= 50 * @sample_count < (@frame + 1) * @rate
+}
+
 // Measures more samples, and adds each frame that they complete to `track`.
 pub fn Meter.push(edit self, samples: [i16], edit track: Track) {
-  proved require not track.is_over
+  proved require @has_filled(track) and not track.is_over
   claim track.continues(old track) and track.first == old track.first and not track.is_over
+  claim @sample_count == old @sample_count + samples.size and @has_filled(track)
 
   var done = 0
   while done < samples.size {
+    invariant @has_filled(track)
+
     count = min(samples.size - done, @room())
     @filters.add_energy(samples[done..done + count], edit @energy)
     @heard_count += count
@@ -48,11 +56,14 @@ pub fn Meter.push(edit self, samples: [i16], edit track: Track) {
 
 // Passes over samples that were lost. Each frame that they touch is missing.
 pub fn Meter.skip(edit self, lost_count: Size, edit track: Track) {
-  proved require not track.is_over
+  proved require @has_filled(track) and not track.is_over
   claim track.continues(old track) and track.first == old track.first and not track.is_over
+  claim @sample_count == old @sample_count + lost_count and @has_filled(track)
 
   var done = 0
   while done < lost_count {
+    invariant @has_filled(track)
+
     count = min(lost_count - done, @room())
     @has_gap = true
     @sample_count += count

@@ -25,6 +25,23 @@ pub data Interval {
 // A delay that wavers by no more than this doesn't begin a new interval.
 const delay_tolerance_ms = 40
 
+// What one sample was found to be.
+pub spec data Label { verdict: Verdict, delay_ms: Int? }
+
+pub spec fn Interval.has_label(self, label: Label) -> Bool {
+  @verdict == label.verdict
+    and if @delay_ms is some(own) {
+      label.delay_ms is some(other) and -40 <= own - other <= 40
+    } else {
+      label.delay_ms is none
+    }
+}
+
+// Whether an interval says of each of its samples what that sample's label does.
+pub spec fn Interval.agrees_with(self, labels: [Label]) -> Bool {
+  @end <= labels.size and every sample in @start..@end { @has_label(labels[sample]) }
+}
+
 pub type Timeline {
   // The last of these can still grow.
   intervals: Deque<Interval> = Deque(),
@@ -32,7 +49,10 @@ pub type Timeline {
   pub readonly taken: Size = 0,
   // The samples before this have a verdict.
   pub readonly end: Size = 0,
+  pub readonly labels: ProofOnly<List<Label>> = proof_only([]),
 }
+  claim @labels.size == @end
+  claim every i in 0..@intervals.size { @intervals[i].agrees_with(@labels) }
   // The intervals run from `taken` to `end`, and each begins where the one before it ends.
   claim if @intervals.size == 0 {
     @taken == @end
@@ -51,6 +71,8 @@ pub fn Timeline.extend(edit self, end: Size, verdict: Verdict, delay_ms: Int?) {
   claim @latest() is some(latest) and latest.verdict == verdict and latest.start <= old @end
 
   // No earlier sample's verdict changes.
+  claim (old @labels).is_prefix_of(@labels)
+  claim every sample in old @end..end { @labels[sample] == Label { verdict, delay_ms } }
   claim every i in 0..old @intervals.size {
     @intervals[i].start == (old @intervals)[i].start
       and @intervals[i].verdict == (old @intervals)[i].verdict
@@ -64,18 +86,26 @@ pub fn Timeline.extend(edit self, end: Size, verdict: Verdict, delay_ms: Int?) {
     @intervals.push_back(Interval { start: @end, end, verdict, delay_ms })
   }
 
+  @labels = proof_only(@labels + range_list(@end, end).map(_ => Label { verdict, delay_ms }))
   @end = end
 }
 
 // Returns the newest interval that hasn't been handed out.
 pub fn Timeline.latest(self) -> Interval? {
+  claim if result is some(interval) {
+    interval.end == @end and interval.agrees_with(@labels)
+  } else {
+    @taken == @end
+  }
+
   if @intervals.is_empty() { none } else { @intervals[@intervals.size - 1] }
 }
 
 // Hands out the oldest interval. The newest is held back until the audio `is_over`, so that where
 // intervals end doesn't depend on when they're asked for.
 pub fn Timeline.take_next(edit self, is_over: Bool) -> Interval? {
-  claim @end == old @end
+  claim @end == old @end and @labels == old @labels
+  claim if result is some(interval) { interval.agrees_with(@labels) }
   claim if result is some(interval) {
     interval.start == old @taken and interval.start < interval.end and interval.end == @taken
   } else {
