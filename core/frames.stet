@@ -114,6 +114,20 @@ pub spec fn Track.has_sound(self, start: Int, end: Int, level_db: Int) -> Bool {
   any index in start..end { @frame(index).level is some(level) and level >= level_db }
 }
 
+pub spec fn Track.sound_count(self, start: Int, end: Int, level_db: Int) -> Int {
+  decreases end - start
+  claim result >= 0 and (result > 0) == @has_sound(start, end, level_db)
+
+  if end <= start { return 0 }
+  is_sound = @frame(end - 1).level is some(level) and level >= level_db
+  @sound_count(start, end - 1, level_db) + Int(is_sound)
+}
+
+// Whether some frame from `start` up to `end` is in 0.8 s that has no sound.
+pub spec fn Track.touches_pause(self, start: Int, end: Int, level_db: Int) -> Bool {
+  any first in start - 39..end { not @has_sound(first, first + 40, level_db) }
+}
+
 // Whether all the frames from `start` up to `end` were supplied, and stay below a level.
 pub spec fn Track.is_pause(self, start: Int, end: Int, level_db: Int) -> Bool {
   every index in start..end { @frame(index).level is some(level) and level < level_db }
@@ -123,4 +137,21 @@ pub spec fn Track.is_pause(self, start: Int, end: Int, level_db: Int) -> Bool {
 pub proof fn frames_last(track: Track, later: Track, settled: Int) {
   require later.continues(track) and track.is_settled(settled)
   claim every index in 0..settled { later.frame(index) == track.frame(index) }
+}
+
+pub proof fn count_lasts(track: Track, later: Track, start: Int, end: Int, level_db: Int) {
+  require later.continues(track) and track.is_settled(end)
+  claim later.sound_count(start, end, level_db) == track.sound_count(start, end, level_db)
+  decreases end - start
+
+  if start < end { count_lasts(track, later, start, end - 1, level_db) }
+}
+
+pub proof fn count_splits(track: Track, start: Int, middle: Int, end: Int, level_db: Int) {
+  require start <= middle <= end
+  claim track.sound_count(start, end, level_db)
+    == track.sound_count(start, middle, level_db) + track.sound_count(middle, end, level_db)
+  decreases end - middle
+
+  if middle < end { count_splits(track, start, middle, end - 1, level_db) }
 }

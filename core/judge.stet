@@ -3,8 +3,8 @@ part proofs/judge
 
 import ./fits { Finding, Fit }
 import ./frames { Span, Track, all_continue }
-import ./replay { Lull }
-import ./rules { Case, Entry, Setup, case_of, recall, rules_last }
+import ./replay { Lull, step_of }
+import ./rules { Case, Entry, Followed, Setup, case_of, recall, rules_last, wait_after }
 import ./scores {
   Scores, Window, block_frames, plain_score, scores_are_plain, scores_last, view_blocks,
 }
@@ -71,6 +71,7 @@ pub type Judge {
   claim @expected == @setup.expected
     and @reach == @setup.reach
     and @listener.pause_db == @setup.pause_db
+  claim @lull.reach == @reach and @lull.pause_db == @setup.pause_db
   claim @expected < @followers.size and @on_air < @followers.size
   claim @delays.end - @delays.start == 2 * @reach + 1
   claim every follower in @followers {
@@ -147,7 +148,7 @@ pub fn Judge.judge_next(edit self, received: Track, feeds: [Track]) -> Ruling {
   findings = @search(received, feeds)
   quiet = @listener.quiet_at(@block, received)
   ruling = @decide(findings, quiet, received, feeds)
-  spec entry = @entry(quiet, ruling)
+  spec judged = self
   if ruling.verdict is :silent { @is_dead = true }
   if ruling.delay is some(delay) {
     feed = if ruling.verdict is :other_feed(other) { other } else { @expected }
@@ -156,7 +157,13 @@ pub fn Judge.judge_next(edit self, received: Track, feeds: [Track]) -> Ruling {
     @listener.learn(@block, received, feeds[feed], delay)
   }
 
-  @follow_levels(received, feeds[@on_air])
+  followed = @follow_levels(received, feeds[@on_air])
+  spec entry = judged.entry(quiet, ruling, followed)
+  spec case = Case { past: @log, entry, setup: @setup, received, feeds }
+  prove case.has_fair_verdict()
+  prove case.has_true_step()
+  prove case.keeps_rules()
+
   @follow_drift(if ruling.verdict is :matching { findings[@expected].fit } else { none })
   @block += 1
   @log = proof_only(@log + [entry])
@@ -165,16 +172,28 @@ pub fn Judge.judge_next(edit self, received: Track, feeds: [Track]) -> Ruling {
 }
 
 // Compares the block's level with that of the feed that's on the air.
-fn Judge.follow_levels(edit self, received: Track, feed: Track) {
+fn Judge.follow_levels(edit self, received: Track, feed: Track) -> ProofOnly<Followed> {
   proved require received.holds_view(10 * @block) and feed.holds_views(10 * @block, @delays)
+  claim @lull.wait() == (old @lull).wait().after(result.step, @block, @reach)
+  claim result.step
+    == if @followers[@on_air].held is some(delay) {
+      step_of(@block, result.quiet, received, feed, delay, @setup.pause_db)
+    } else {
+      :nothing
+    }
 
-  delay = @followers[@on_air].held else return
+  delay = @followers[@on_air].held else return proof_only(Followed { step: :nothing, quiet: none })
   if not @is_dead { @listener.follow_fade(@block, received, feed, delay) }
-  if @listener.quiet_at(@block, received) is some(quiet) {
+  found = @listener.quiet_at(@block, received)
+  if found is some(quiet) {
     @lull.add_quiet(quiet, received, feed, delay)
   } else {
     @lull.add_sound(@block, feed, delay)
   }
+
+  proof_only(
+    Followed { step: step_of(@block, found, received, feed, delay, @setup.pause_db), quiet: found }
+  )
 }
 
 // A chance match or a repeated jingle mustn't lead the search away, so it only moves after 10 s.
@@ -273,13 +292,15 @@ fn Judge.decide(
     quiet.block.start == 10 * @block and quiet.audible_db >= @setup.pause_db
   }
 
-  claim Case {
-    past: @log,
-    entry: @entry(found_quiet, result),
-    setup: @setup,
-    received,
-    feeds,
-  }.keeps_rules()
+  claim every followed: Followed {
+    Case {
+      past: @log,
+      entry: @entry(found_quiet, result, followed),
+      setup: @setup,
+      received,
+      feeds,
+    }.has_fair_verdict()
+  }
 
   claim if result.delay is some(delay) { @delays.start <= delay < @delays.end }
   claim if result.verdict is :other_feed(feed) {

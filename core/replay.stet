@@ -1,13 +1,15 @@
 // Tells when the receiver's quiet may be a pause that a network jump is playing again.
+part proofs/replay
+
 import ./frames { Span, Track }
 import ./scores { block_frames, frames_of }
 import ./silence { Quiet, count_sound, has_pause_in, is_all_below, static_frames }
 
 // What the feed has been doing, at the delay last heard, since the receiver went quiet.
 pub type Lull {
-  pause_db: Int,
+  pub readonly pause_db: Int,
   // The largest jump, in frames.
-  reach: Size,
+  pub readonly reach: Size,
   // For how many frames the feed has had nothing to hear, and the received frame that ended them.
   length: Size = 0,
   end: Int = 0,
@@ -23,6 +25,9 @@ pub fn Lull.new(pause_db: Int, reach: Size) -> Lull { Lull { pause_db, reach } }
 // Takes in a block that isn't quiet. A crash of static in a pause changes nothing.
 pub fn Lull.add_sound(edit self, block: Int, feed: Track, delay: Int) {
   proved require feed.holds_view(10 * block - delay)
+  claim @wait()
+    == (old self).wait().after(step_of(block, none, feed, feed, delay, @pause_db), block, @reach)
+  claim @pause_db == old @pause_db and @reach == old @reach
 
   if not is_all_below(feed, frames_of(block).earlier(delay), @pause_db) {
     self = Lull.new(@pause_db, @reach)
@@ -32,6 +37,12 @@ pub fn Lull.add_sound(edit self, block: Int, feed: Track, delay: Int) {
 pub fn Lull.add_quiet(edit self, quiet: Quiet, received: Track, feed: Track, delay: Int) {
   proved require received.holds_view(quiet.block.start)
     and feed.holds_view(quiet.block.start - delay)
+  claim every block: Int {
+    if quiet.block.start == 10 * block {
+      @wait() == (old self).wait()
+        .after(step_of(block, quiet, received, feed, delay, @pause_db), block, @reach)
+    }
+  }
 
   if @is_cut { return }
 

@@ -2,7 +2,8 @@
 // written out, and not taken from the code that they judge: a frame is 20 ms, and a block is 10.
 part proofs/rules
 
-import ./frames { Span, Track, all_continue, frames_last }
+import ./frames { Span, Track, all_continue, count_lasts, frames_last }
+import ./replay { Step, Wait, step_of }
 import ./scores { Window, plain_score, score_lasts }
 import ./silence { Quiet }
 import ./timeline { Verdict }
@@ -19,7 +20,11 @@ pub spec data Entry {
   verdict: Verdict,
   // The delay at which a feed was heard.
   delay: Int?,
+  followed: Followed,
 }
+
+// The block's step, and its quiet once the levels had been learned from it.
+pub spec data Followed { step: Step, quiet: Quiet? }
 
 // What the verdicts so far have shown.
 pub spec data Memory {
@@ -47,6 +52,13 @@ pub spec fn recall(log: [Entry], expected: Int) -> Memory {
   }
 }
 
+pub spec fn wait_after(log: [Entry], reach: Int) -> Wait {
+  claim 0 <= result.end <= 10 * log.size and result.length >= 0
+
+  last = log.last() else return Wait {}
+  wait_after(log[..log.size - 1], reach).after(last.followed.step, log.size - 1, reach)
+}
+
 // A block's entry, with those of all the blocks before it, and the audio that it's judged by.
 pub spec data Case {
   past: List<Entry>,
@@ -57,6 +69,12 @@ pub spec data Case {
 }
 
 pub spec fn Case.keeps_rules(self) -> Bool {
+  opaque
+
+  @has_fair_verdict() and @has_true_step()
+}
+
+pub spec fn Case.has_fair_verdict(self) -> Bool {
   opaque
 
   @is_searched() and @is_settled() and @spares_pauses() and @names_only_a_clear_winner()
@@ -143,6 +161,24 @@ pub spec fn Case.names_only_a_clear_winner(self) -> Bool {
         }
       }
   }
+}
+
+// The block's step is taken from the feed that's on the air after its verdict.
+pub spec fn Case.has_true_step(self) -> Bool {
+  opaque
+
+  memory = recall(@past + [@entry], @setup.expected)
+  delay = memory.on_air_delay else return @entry.followed.step is :nothing
+  0 <= memory.on_air < @feeds.size
+    and @entry.delays.start <= delay
+    and @entry.followed.step == step_of(
+      @past.size,
+      @entry.followed.quiet,
+      @received,
+      @feed(memory.on_air),
+      delay,
+      @setup.pause_db,
+    )
 }
 
 pub spec fn case_of(

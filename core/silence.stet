@@ -1,6 +1,6 @@
 // Tells whether the receiver is quiet, and whether a pause in a feed explains that.
 import ./fades
-import ./frames { Span, Track }
+import ./frames { Span, Track, count_splits }
 import ./scores { block_frames, frames_near, frames_of, view_blocks }
 
 // Dead air lasts at least 2 s.
@@ -252,7 +252,7 @@ pub fn Quiet.is_dead_air(self, feed: Track, delays: Span, held: Int?) -> Bool {
 // Returns whether part of a feed has clearly more sound than the stretch does.
 pub fn Quiet.has_lost_sound(self, feed: Track, sent: Span) -> Bool {
   proved require feed.holds(sent.start, sent.end)
-  claim if result { feed.has_sound(sent.start, sent.end, @audible_db) }
+  claim result == (feed.sound_count(sent.start, sent.end, @audible_db) >= @loud_count + 20)
 
   needed = @loud_count + least_lost_frames
   count_sound(feed, sent, @audible_db, needed) >= needed
@@ -282,9 +282,7 @@ fn Quiet.touches_pause(self, feed: Track, delay: Int) -> Bool {
 // Returns whether some of the span is in a pause, which has no frame that reaches `level_db`.
 pub fn has_pause_in(feed: Track, span: Span, level_db: Int) -> Bool {
   proved require feed.holds(span.start - 39, span.end + 39)
-  claim if not result {
-    every start in span.start - 39..span.end { feed.has_sound(start, start + 40, level_db) }
-  }
+  claim result == feed.touches_pause(span.start, span.end, level_db)
 
   for start in span.start - pause_frames + 1..span.end {
     if count_sound(feed, Span { start, end: start + pause_frames }, level_db, 1) == 0 {
@@ -314,7 +312,7 @@ fn Quiet.may_touch_pause(self, feed: Track, delays: Span, length: Int) -> Bool {
 
 pub fn is_all_below(track: Track, span: Span, level_db: Int) -> Bool {
   proved require track.holds(span.start, span.end)
-  claim if track.is_pause(span.start, span.end, level_db) { result }
+  claim result == track.is_pause(span.start, span.end, level_db)
 
   every index in span.start..span.end { track.at(index).level is some(level) and level < level_db }
 }
@@ -322,11 +320,15 @@ pub fn is_all_below(track: Track, span: Span, level_db: Int) -> Bool {
 // Counts the frames that reach a level, and stops at `enough`.
 pub fn count_sound(track: Track, span: Span, level_db: Int, enough: Int) -> Size {
   proved require track.holds(span.start, span.end)
-  claim if result > 0 { track.has_sound(span.start, span.end, level_db) }
+  proved require enough > 0
+  claim result == min(track.sound_count(span.start, span.end, level_db), enough)
 
   var count: Size = 0
   for index in span.start..span.end {
+    invariant count == track.sound_count(span.start, index, level_db) and count < enough
+
     if track.at(index).level is some(level) and level >= level_db { count += 1 }
+    proof count_splits(track, span.start, index + 1, span.end, level_db)
     if count >= enough { break }
   }
 

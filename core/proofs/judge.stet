@@ -24,11 +24,12 @@ spec fn Judge.recalls_log(self) -> Bool {
     and @on_air == memory.on_air
     and @followers[@on_air].held == memory.on_air_delay
     and @is_dead == memory.is_dead
+    and @lull.wait() == wait_after(@log, @reach)
     and (memory.held is not none or @delays.start == @setup.guess - @reach)
 }
 
-spec fn Judge.entry(self, quiet: Quiet?, ruling: Ruling) -> Entry {
-  Entry { delays: @delays, quiet, verdict: ruling.verdict, delay: ruling.delay }
+spec fn Judge.entry(self, quiet: Quiet?, ruling: Ruling, followed: Followed) -> Entry {
+  Entry { delays: @delays, quiet, verdict: ruling.verdict, delay: ruling.delay, followed }
 }
 
 // Whether every verdict so far keeps the rules, and the judge is ready for the next block.

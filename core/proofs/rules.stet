@@ -11,6 +11,41 @@ pub proof fn rules_last(case: Case, received: Track, feeds: [Track]) {
     and all_continue(feeds, case.feeds)
   claim case.later(received, feeds).keeps_rules()
 
+  prove case.has_fair_verdict() and case.has_true_step()
+  prove case.is_settled()
+
+  verdict_lasts(case, received, feeds)
+  step_lasts(case, case.later(received, feeds))
+}
+
+proof fn step_lasts(case: Case, later: Case) {
+  require later.continues(case) and case.is_settled() and case.has_true_step()
+  claim later.has_true_step()
+
+  spec memory = recall(case.past + [case.entry], case.setup.expected)
+  if memory.on_air_delay is some(delay) {
+    spec (feed, later_feed, sent) =
+      (case.feed(memory.on_air), later.feed(memory.on_air), case.first() - delay)
+    frames_last(feed, later_feed, sent + 300)
+    if case.entry.followed.quiet is some(quiet) {
+      count_lasts(feed, later_feed, sent, sent + 10, quiet.softest_audible_db)
+      count_lasts(
+        case.received,
+        later.received,
+        case.first(),
+        case.first() + 10,
+        quiet.faintest_sound_db,
+      )
+    }
+  }
+}
+
+proof fn verdict_lasts(case: Case, received: Track, feeds: [Track]) {
+  require case.has_fair_verdict()
+    and received.continues(case.received)
+    and all_continue(feeds, case.feeds)
+  claim case.later(received, feeds).has_fair_verdict()
+
   spec later = case.later(received, feeds)
   spec (expected, memory) = (case.setup.expected, case.memory())
   if case.entry.verdict is :silent {
