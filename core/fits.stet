@@ -103,6 +103,12 @@ pub fn Fit.is_unique(self, scores: Scores) -> Bool { @lead(scores) >= for_held_d
 
 // Returns whether the feed is heard near a delay, and at no other, in the 6 s after the block.
 pub fn is_heard_ahead(scores: Scores, delay: Int) -> Bool {
+  claim if result {
+    any heard in max(delay - 2, scores.delays.start)..min(delay + 3, scores.delays.end) {
+      scores.exact(:ahead, heard) >= 27
+    }
+  }
+
   best_fit(scores, :ahead, near(delay, drift_frames, scores.delays)).is_unique(scores)
 }
 
@@ -113,6 +119,8 @@ fn Fit.meets(self, standard: Standard, scores: Scores) -> Bool {
 // Returns how far this is ahead of the best delay that isn't near it. A lead over a high score
 // counts for less, since chance scores scatter more widely in such a program.
 fn Fit.lead(self, scores: Scores) -> Int {
+  claim result <= max(0, @score - 15)
+
   var runner_up = least_runner_up
   for other in scores.delays.start..scores.delays.end {
     if (other - @delay).abs() > peak_radius {

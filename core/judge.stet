@@ -4,7 +4,9 @@ part proofs/judge
 import ./fits { Finding, Fit }
 import ./frames { Span, Track, all_continue }
 import ./replay { Lull, step_of }
-import ./rules { Case, Entry, Followed, Setup, case_of, recall, rules_last, wait_after }
+import ./rules {
+  Case, Entry, Followed, Setup, case_of, recall, rules_last, wait_after, waits_for_replays,
+}
 import ./scores {
   Scores, Window, block_frames, plain_score, scores_are_plain, scores_last, view_blocks,
 }
@@ -287,7 +289,7 @@ fn Judge.decide(
     finding.is_plain(received, feeds[index], @block, @delays)
   }
 
-  proved require @recalls_log()
+  proved require @recalls_log() and @has_scored(@block, received, feeds)
   proved require if found_quiet is some(quiet) {
     quiet.block.start == 10 * @block and quiet.audible_db >= @setup.pause_db
   }
@@ -310,6 +312,21 @@ fn Judge.decide(
   claim if result.verdict is :silent | :too_noisy { result.delay is none }
   claim if result.verdict is :matching and findings[@expected].fit is some(fit) {
     result.delay == fit.delay
+  }
+
+  proof waits_for_replays(@log, @reach)
+  prove if @followers[@on_air].scores is some(scores) {
+    every delay in @delays.start..@delays.end {
+      scores.exact(:ahead, delay) == plain_score(received, feeds[@on_air], @block, :ahead, delay)
+    }
+  } by {
+    if @followers[@on_air].scores is some(scores) {
+      prove every delay in @delays.start..@delays.end {
+        scores.exact(:ahead, delay) == plain_score(received, feeds[@on_air], @block, :ahead, delay)
+      } by {
+        scores_are_plain(scores, received, feeds[@on_air], :ahead, delay)
+      }
+    }
   }
 
   if @best_rival(findings, received, feeds) is some((feed, fit)) {
@@ -357,6 +374,7 @@ fn Judge.is_missed(self, quiet: Quiet, feed: Size, feeds: [Track]) -> Bool {
 fn Judge.may_be_replay(self, quiet: Quiet, feed: Track) -> Bool {
   proved require feed.holds_views(quiet.block.start, @delays)
   proved require feed.holds_view(quiet.block.start - @delays.end - @reach)
+  proved require @lull.wait().end <= quiet.block.start
 
   follower = @followers[@on_air]
   held = follower.held else return quiet.may_be_doubled_pause(feed, @delays)

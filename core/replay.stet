@@ -1,7 +1,7 @@
 // Tells when the receiver's quiet may be a pause that a network jump is playing again.
 part proofs/replay
 
-import ./frames { Span, Track }
+import ./frames { Span, Track, count_splits }
 import ./scores { block_frames, frames_of }
 import ./silence { Quiet, count_sound, has_pause_in, is_all_below, static_frames }
 
@@ -66,9 +66,34 @@ pub fn Lull.may_be_repeating(self, quiet: Quiet) -> Bool { quiet.block.start < @
 // Returns whether the feed is pausing, at one of the `delays`, for all of the quiet after the lull.
 // A jump may land in a different pause from the one that it left.
 pub fn Lull.may_have_jumped(self, quiet: Quiet, feed: Track, delays: Span) -> Bool {
-  proved require feed.holds_views(quiet.block.start, delays)
+  proved require feed.holds_views(quiet.block.start, delays) and @wait().end <= quiet.block.start
+  claim if quiet.will_lose_sound(feed, delays) { not result }
+  claim if not result {
+    every delay in delays.start..delays.end {
+      if feed.is_supplied(quiet.block.start - delay) {
+        feed.has_sound(
+          max(quiet.stretch.start, @end) - delay,
+          quiet.stretch.end - delay,
+          quiet.audible_db,
+        )
+      }
+    }
+  }
 
   rest = Span { start: max(quiet.stretch.start, @end), end: quiet.stretch.end }
+  prove every delay in delays.start..delays.end {
+    feed.sound_count(rest.start - delay, rest.end - delay, quiet.audible_db)
+      >= feed.sound_count(quiet.block.start - delay, rest.end - delay, quiet.audible_db)
+  } by {
+    count_splits(
+      feed,
+      rest.start - delay,
+      quiet.block.start - delay,
+      rest.end - delay,
+      quiet.audible_db,
+    )
+  }
+
   any delay in delays.start..delays.end {
     feed.at(quiet.block.start - delay).level is not none
       and not quiet.has_lost_sound(feed, rest.earlier(delay))

@@ -1,6 +1,6 @@
 // The rules that each verdict is proved to keep. Nothing here is built or run. The numbers are
 // written out, and not taken from the code that they judge: a frame is 20 ms, and a block is 10.
-part proofs/rules
+part proofs/rules, proofs/waiting
 
 import ./frames { Span, Track, all_continue, count_lasts, frames_last }
 import ./replay { Step, Wait, step_of }
@@ -77,7 +77,12 @@ pub spec fn Case.keeps_rules(self) -> Bool {
 pub spec fn Case.has_fair_verdict(self) -> Bool {
   opaque
 
-  @is_searched() and @is_settled() and @spares_pauses() and @names_only_a_clear_winner()
+  @is_searched()
+    and @is_settled()
+    and @spares_pauses()
+    and @spares_replays()
+    and @stops_waiting()
+    and @names_only_a_clear_winner()
 }
 
 // The block's first frame.
@@ -105,7 +110,8 @@ pub spec fn Case.is_searched(self) -> Bool {
 
 // No verdict is given until all the audio within 6 s of the block has come, at every delay.
 pub spec fn Case.is_settled(self) -> Bool {
-  @received.is_settled(@first() + 300)
+  (if @entry.quiet is some(quiet) { quiet.block.start == @first() })
+    and @received.is_settled(@first() + 300)
     and every feed in @feeds { feed.is_settled(@first() + 300 - @entry.delays.start) }
 }
 
@@ -139,11 +145,99 @@ pub spec fn Case.is_no_pause_in(self, feed: Track, held: Int?) -> Bool {
     }
   }
 
-  quiet.block.start == first
-    and quiet.stretch.end - quiet.stretch.start >= 100
+  quiet.stretch.end - quiet.stretch.start >= 100
     and touches_no_pause
     and (held is not none or touches_no_long_pause)
     and has_lost_sound
+}
+
+// Dead air isn't a pause that one jump, no larger than the search's reach, may be playing again.
+pub spec fn Case.spares_replays(self) -> Bool {
+  opaque
+
+  if @entry.verdict is not :silent { return true }
+  quiet = @entry.quiet else return false
+  (first, delays, feed) = (@first(), @entry.delays, @feed(@memory().on_air))
+  held = @memory().on_air_delay else {
+    // With no delay to go by, the block touches no pause that's half as long as its quiet, less 0.6
+    // s.
+    length = max((quiet.stretch.end - quiet.stretch.start - 30) / 2, 40)
+    return every start in first - delays.end - length + 2..first - delays.start + 10 {
+      not feed.is_pause(start, start + length, @setup.pause_db)
+    }
+  }
+
+  // Nor can a jump have landed in another pause, even past the end of the search. That's not asked
+  // within dead air, or if the feed scores better than noise at its old delay in the next 6 s.
+  rest = max(quiet.stretch.start, wait_after(@past, @setup.reach).end)
+  has_lost_sound = every delay in delays.start..max(delays.end, held + @setup.reach + 1) {
+    if feed.is_supplied(first - delay) {
+      feed.has_sound(rest - delay, quiet.stretch.end - delay, @setup.pause_db)
+    }
+  }
+
+  comes_back = any delay in max(held - 2, delays.start)..min(held + 3, delays.end) {
+    plain_score(@received, feed, @past.size, :ahead, delay) >= 27
+  }
+
+  not is_in_replay(@past, @setup.reach, false)
+    and (has_lost_sound or @memory().is_dead or comes_back)
+}
+
+// The sparing ends. Once the quiet has outlasted any replay, and the expected feed has 0.4 s more
+// sound than the rest of that quiet at every delay, it's dead air unless a feed is heard in it.
+pub spec fn Case.stops_waiting(self) -> Bool {
+  opaque
+
+  quiet = @entry.quiet else return true
+  held = @memory().held else return true
+  (first, delays, feed) = (@first(), @entry.delays, @feed(@setup.expected))
+  has_lost_sound = every delay in delays.start..max(delays.end, held + @setup.reach + 1) {
+    if feed.is_supplied(first - delay) {
+      feed.sound_count(first - delay, quiet.stretch.end - delay, quiet.audible_db)
+        >= quiet.loud_count + 20
+    }
+  }
+
+  is_due = @memory().on_air == @setup.expected
+    and quiet.stretch.end - quiet.stretch.start >= 100
+    and not feed.touches_pause(first - held, first - held + 10, quiet.audible_db)
+    and has_lost_sound
+    and not is_in_replay(@past, @setup.reach, true)
+  not is_due or @entry.verdict is :silent or @entry.delay is not none
+}
+
+// Whether the next block begins within a second playing of a pause in the log. That lasts as long
+// as the pause did, or for `reach` frames if that's less.
+pub spec fn is_in_replay(log: [Entry], reach: Int, allows_static: Bool) -> Bool {
+  any from in 0..log.size {
+    any to in from + 1..=log.size {
+      is_last_lull(log, from, to, allows_static)
+        and 10 * (log.size - to) < min(10 * (to - from), reach)
+    }
+  }
+}
+
+// Whether the receiver shared a pause for the blocks from `from` up to `to`, no sound had gone
+// missing by then, and it hasn't had the feed's sound since.
+pub spec fn is_last_lull(log: [Entry], from: Int, to: Int, allows_static: Bool) -> Bool {
+  0 <= from < to <= log.size
+    and log[to - 1].followed.step is :pause
+    and (every block in from..to { is_lull(log[block].followed.step, allows_static) })
+    and not has_loss(log, to)
+    and every block in to..log.size { log[block].followed.step is not :sound }
+}
+
+pub spec fn is_lull(step: Step, allows_static: Bool) -> Bool {
+  step is :pause | :gap or (allows_static and step is :nothing)
+}
+
+// Whether the feed's sound went missing before a block, and the receiver hadn't had it since.
+pub spec fn has_loss(log: [Entry], end: Int) -> Bool {
+  any lost in 0..min(end, log.size) {
+    log[lost].followed.step is :loss
+      and every block in lost..min(end, log.size) { log[block].followed.step is not :sound }
+  }
 }
 
 // A wrong program is another feed. Over the same 6 s, it scores at least 20 points more at the

@@ -233,6 +233,13 @@ pub fn Quiet.is_dead_air(self, feed: Track, delays: Span, held: Int?) -> Bool {
     }
   }
 
+  claim if held is some(delay)
+      and @stretch.end - @stretch.start >= 100
+      and not feed.touches_pause(@block.start - delay, @block.end - delay, @audible_db)
+      and @will_lose_sound(feed, delays) {
+    result
+  }
+
   if @stretch.end - @stretch.start < least_dead_frames { return false }
   if @touches_pause(feed, held else delays.middle()) { return false }
 
@@ -243,10 +250,26 @@ pub fn Quiet.is_dead_air(self, feed: Track, delays: Span, held: Int?) -> Bool {
   for delay in delays.start..delays.end {
     // Or else the first and last seconds of the feed would excuse any quiet near them.
     if held is not none and feed.at(@block.start - delay).level is none { continue }
+    proof count_splits(
+      feed,
+      @stretch.start - delay,
+      @block.start - delay,
+      @stretch.end - delay,
+      @audible_db,
+    )
     if not @has_lost_sound(feed, @stretch.earlier(delay)) { return false }
   }
 
   true
+}
+
+// Whether, from the block on, the feed has 0.4 s more sound than the stretch at each of the delays.
+pub spec fn Quiet.will_lose_sound(self, feed: Track, delays: Span) -> Bool {
+  every delay in delays.start..delays.end {
+    if feed.is_supplied(@block.start - delay) {
+      feed.sound_count(@block.start - delay, @stretch.end - delay, @audible_db) >= @loud_count + 20
+    }
+  }
 }
 
 // Returns whether part of a feed has clearly more sound than the stretch does.

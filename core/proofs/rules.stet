@@ -53,29 +53,11 @@ proof fn verdict_lasts(case: Case, received: Track, feeds: [Track]) {
     no_pause_lasts(case, later, memory.on_air, memory.on_air_delay)
   }
 
-  if case.entry.verdict is :other_feed(_) {
-    prove every index in 0..feeds.size {
-      every window: Window {
-        every delay in case.entry.delays.start..case.entry.delays.end {
-          plain_score(received, feeds[index], case.past.size, window, delay)
-            == plain_score(case.received, case.feeds[index], case.past.size, window, delay)
-        }
-      }
-    } by {
-      score_lasts(
-        case.received,
-        case.feeds[index],
-        received,
-        feeds[index],
-        case.past.size,
-        window,
-        delay,
-      )
-    }
-  }
-
+  all_scores_last(case, later)
   prove later.is_searched() and later.is_settled()
   prove later.spares_pauses()
+  sparing_lasts(case, later)
+  stopping_lasts(case, later)
   prove later.names_only_a_clear_winner()
 }
 
@@ -91,4 +73,58 @@ proof fn no_pause_lasts(case: Case, later: Case, index: Int, held: Int?) {
   claim later.is_no_pause_in(later.feed(index), held)
 
   frames_last(case.feed(index), later.feed(index), case.first() + 300 - case.entry.delays.start)
+}
+
+proof fn all_scores_last(case: Case, later: Case) {
+  require later.continues(case) and case.is_settled()
+  claim every index in 0..case.feeds.size {
+    every window: Window {
+      every delay in case.entry.delays.start..case.entry.delays.end {
+        plain_score(later.received, later.feeds[index], case.past.size, window, delay)
+          == plain_score(case.received, case.feeds[index], case.past.size, window, delay)
+      }
+    }
+  } by {
+    score_lasts(
+      case.received,
+      case.feeds[index],
+      later.received,
+      later.feeds[index],
+      case.past.size,
+      window,
+      delay,
+    )
+  }
+}
+
+proof fn sparing_lasts(case: Case, later: Case) {
+  require later.continues(case)
+    and case.is_searched()
+    and case.is_settled()
+    and case.spares_replays()
+  claim later.spares_replays()
+
+  spec index = case.memory().on_air
+  all_scores_last(case, later)
+  frames_last(case.feed(index), later.feed(index), case.first() + 300 - case.entry.delays.start)
+}
+
+proof fn stopping_lasts(case: Case, later: Case) {
+  require later.continues(case)
+    and case.is_searched()
+    and case.is_settled()
+    and case.stops_waiting()
+  claim later.stops_waiting()
+
+  spec (feed, later_feed) = (case.feed(case.setup.expected), later.feed(case.setup.expected))
+  spec (first, delays) = (case.first(), case.entry.delays)
+  frames_last(feed, later_feed, first + 300 - delays.start)
+  if case.entry.quiet is some(quiet) {
+    prove every delay in delays.start..delays.end + case.setup.reach {
+      later_feed.sound_count(first - delay, quiet.stretch.end - delay, quiet.audible_db)
+        == feed.sound_count(first - delay, quiet.stretch.end - delay, quiet.audible_db)
+    } by {
+      count_lasts(feed, later_feed, first - delay, quiet.stretch.end - delay, quiet.audible_db)
+    }
+  }
 }
