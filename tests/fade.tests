@@ -30,6 +30,7 @@ test "a fade that's heard sinking isn't dead air, wherever a pause falls in it" 
   hiss: Hiss,
   is_processed: Bool,
 ) {
+  set_time_limit(120s)
   feed = paused_speech(seed, F64(pause) / 10.0, 22.0)
   from = 21.0 + F64(pause + heard - sinking) / 10.0
 

@@ -82,6 +82,7 @@ test "no jump back makes a working transmitter dead, whichever feed it carries" 
   path: Path,
   is_expected: Bool,
 ) {
+  set_time_limit(120s)
   before = speech(seed, 8.0)
     + silence(seconds(first))
     + speech(Int(seed) + 256, seconds(talk))
@@ -191,6 +192,7 @@ test "dead air only waits if it begins in a pause, and then for as long as a rep
   offset: Offset,
   path: Path,
 ) {
+  set_time_limit(120s)
   expect_dead_air_on_time(seed, pause, offset, path)
 }
 

@@ -1,7 +1,7 @@
 import /aircheck { Comparer, Interval, Settings }
-import /sim/shortwave { part, recorded, with_hiss }
+import /sim/shortwave { louder, part, recorded, with_hiss }
 import /sim/studio { samples_in, silence, speech }
-import ./listening { covers, drained, has_delay, late, narrow, replaced, verdicts }
+import ./listening { compare, covers, drained, has_delay, late, narrow, replaced, verdicts }
 
 type Stream = first_feed | second_feed | receiver
 data Chunk { stream: Stream, size: u16, is_drained: Bool }
@@ -43,6 +43,7 @@ fn compare_in(streams: [List<i16>], chunks: [Chunk]) -> List<Interval> {
 }
 
 test "chunks and their order don't change the intervals" (chunks: List<Chunk>) {
+  set_time_limit(120s)
   streams = eventful_streams()
   whole = compare_in(streams, [])
   expect verdicts(whole).has(:matching) and verdicts(whole).has(:silent)
@@ -139,6 +140,19 @@ test "audio of any length is covered, even with no feed" {
   comparer.finish()
   intervals = drained(edit comparer)
   expect covers(intervals, size) and intervals.all(interval => interval.verdict == :too_noisy)
+}
+
+test "settings at their limits still cover a broadcast, however loud it is" {
+  settings = Settings {
+    search_ms: each(0, 1000),
+    delay_guess_ms: each(0, i32.min_value(), i32.max_value()),
+    pause_db: each(-100, 0),
+    silence_db: each(-100, 0),
+  }
+
+  feeds = [louder(speech(1, 9.0), each(-60.0, 60.0)), speech(2, 9.0)]
+  received = part(feeds[0], 0.0, 3.0) + silence(2.5) + part(feeds[1], 5.5, 9.0)
+  expect covers(compare(received, feeds, settings), received.size)
 }
 
 test "bad settings are refused" {

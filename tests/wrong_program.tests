@@ -1,5 +1,6 @@
 import /aircheck { Settings }
-import /sim/shortwave { compressed, louder, mixed, part, with_echo, with_hiss }
+import /sim/shortwave { Fade, compressed, faded, faded_with_gain_control, louder, mixed, part }
+import /sim/shortwave { replayed, with_echo, with_hiss }
 import /sim/studio { music, silence, speech }
 import ./listening { compare, has_delay, late, narrow, replaced, verdicts }
 
@@ -71,4 +72,44 @@ test "a wrong program that begins in a studio pause is reported at once" {
   intervals = compare(on_air(part(feeds[0], 0.0, 11.0) + part(feeds[1], 11.0, 25.0)), feeds)
   expect verdicts(intervals, 1.6, 11.4) == [:matching]
   expect verdicts(intervals, 12.6) == [:other_feed(1)]
+}
+
+type Depth = Int where 0 <= it <= 50
+type Hiss = Int where -60 <= it <= -30
+
+// These are in tenths of a second.
+type Sinking = Int where 1 <= it <= 60
+type Jump = Int where 0 <= it <= 18
+
+// The rivals are another language, other music, and a louder copy of the program that comes later.
+test "the right program is never a wrong one, through any fade and a jump within it" (
+  seed: u8,
+  is_music: Bool,
+  depth: Depth,
+  sinking: Sinking,
+  hiss: Hiss,
+  jump: Jump,
+  has_gain_control: Bool,
+) {
+  set_time_limit(120s)
+  feed = if is_music { music(seed, 28.0) } else { speech(seed, 28.0) }
+  sent = late(replayed(feed, 12.0, F64(jump) / 10.0), 1.0)
+  fade = Fade { from: 7.0, to: 19.0, decibels: F64(depth), seconds: F64(sinking) / 10.0 }
+  received = if has_gain_control {
+    faded_with_gain_control(sent, fade, F64(hiss))
+  } else {
+    faded(sent, fade, F64(hiss))
+  }
+
+  feeds = [feed, speech(1000, 28.0), music(1000, 28.0), louder(late(feed, 0.51), 6.0)]
+  intervals = compare(received, feeds)
+  expect not verdicts(intervals).any(verdict => verdict is :other_feed(_))
+
+  // A beat makes many delays look partly right, so in music a new one can take a few seconds more.
+  is_found = has_delay(intervals, 20.0, 28.0, 1000 + 100 * jump)
+    or (is_music and any second in 20..28 {
+      has_delay(intervals, F64(second), F64(second + 1), 1000 + 100 * jump)
+    })
+
+  expect is_found
 }
