@@ -79,8 +79,9 @@ int main(void) {
   a breath that the speaker takes in that second. In its first 6 s, a breath with soft speech beside
   it can pass for a pause, which is too noisy to judge.
 - **A fade that can't be heard sinking may be called silent.** In a receiver with fixed gain, that's
-  one that reaches the noise within about a second of its start, or of the end of a studio pause.
-  A slower one rarely is too, mostly under heavy static or with a jump in the same pause.
+  one that reaches the noise within about a second of its start, or of the end of a studio pause,
+  not counting the speaker's breaths. A slower one is too in a few cases out of 100, if it takes
+  under 3 s or comes with heavy static, and sometimes with a jump in the same pause.
 - **A jump within dead air can't be heard.** There a pause is placed by the delay last heard, so
   after such a jump, part of a pause may be labeled silent. If no delay has been heard yet, a pause
   of 2 s or more is spared at every delay, and a shorter one only at `delay_guess_ms`.

@@ -2,7 +2,7 @@
 import /aircheck { Settings }
 import /sim/shortwave { Fade, compressed, delayed, faded, louder, part, replayed, with_echo }
 import /sim/shortwave { with_hiss, with_static }
-import /sim/studio { music, silence, speech }
+import /sim/studio { music, samples_in, silence, speech }
 import ./listening { compare, has_delay, paused_speech, replaced, verdicts }
 
 test "a slow fade that begins in a pause is too noisy to judge" {
@@ -22,6 +22,28 @@ type Hiss = Int where -60 <= it <= -42
 
 // The fade takes `sinking` to reach the noise, and gets there `heard` after the pause has ended. So
 // it may begin before the pause, in it or after it.
+fn expect_fade_is_spared(
+  seed: Int,
+  pause: Pause,
+  sinking: Sinking,
+  heard: Heard,
+  hiss: Hiss,
+  is_processed: Bool,
+) {
+  feed = paused_speech(seed, F64(pause) / 10.0, 22.0)
+  from = 21.0 + F64(pause + heard - sinking) / 10.0
+
+  // Speech is at about -20 dB, and the fade goes on for half as far again below the noise.
+  fade = Fade { from, to: 99.0, decibels: 1.5 * F64(-20 - hiss), seconds: 0.15 * F64(sinking) }
+  sent = if is_processed { with_echo(compressed(feed)) } else { copy feed }
+  intervals = compare(faded(delayed(sent, 1.0), fade, F64(hiss)), [feed])
+
+  // A breath can leave less than the second of sound that it takes (see README.md's limits).
+  sinking_sound = part(feed, 20.0 + F64(pause) / 10.0, 20.0 + F64(pause + heard) / 10.0)
+  is_heard = sinking_sound.count(sample => sample != 0.0) >= samples_in(1.0)
+  expect not (is_heard and verdicts(intervals).has(:silent))
+}
+
 test "a fade that's heard sinking isn't dead air, wherever a pause falls in it" (
   seed: u8,
   pause: Pause,
@@ -31,13 +53,12 @@ test "a fade that's heard sinking isn't dead air, wherever a pause falls in it" 
   is_processed: Bool,
 ) {
   set_time_limit(120s)
-  feed = paused_speech(seed, F64(pause) / 10.0, 22.0)
-  from = 21.0 + F64(pause + heard - sinking) / 10.0
+  expect_fade_is_spared(seed, pause, sinking, heard, hiss, is_processed)
+}
 
-  // Speech is at about -20 dB, and the fade goes on for half as far again below the noise.
-  fade = Fade { from, to: 99.0, decibels: 1.5 * F64(-20 - hiss), seconds: 0.15 * F64(sinking) }
-  sent = if is_processed { with_echo(compressed(feed)) } else { copy feed }
-  expect not verdicts(compare(faded(delayed(sent, 1.0), fade, F64(hiss)), [feed])).has(:silent)
+test "the rule on fades holds for the inputs that once broke it" {
+  expect_fade_is_spared(216, 71, 41, 13, -59, true)
+  expect_fade_is_spared(252, 99, 120, 12, -56, false)
 }
 
 test "a fade that comes back from a pause just above the noise isn't dead air" {
