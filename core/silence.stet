@@ -78,7 +78,12 @@ pub fn Listener.learn(edit self, block: Int, received: Track, feed: Track, delay
     // The block may have the start of dead air in it, which mustn't look like a fade.
     if @level.count > 0 and is_cut_off(index, received, feed, delay) { continue }
     level = if @level.count == 0 { heard } else { max(heard, @quiet_after_sag_db()) }
-    if level > heard and is_noise(heard, block, received) { continue }
+
+    // But once a fade has been heard sinking, the noise is the bottom of that fade.
+    if level > heard and @drop_db < quiet_margin_db and is_noise(heard, block, received) {
+      continue
+    }
+
     @level.add(level)
     @gain.add(level - sent)
     if level == heard {

@@ -59,6 +59,7 @@ test "a fade that's heard sinking isn't dead air, wherever a pause falls in it" 
 test "the rule on fades holds for the inputs that once broke it" {
   expect_fade_is_spared(216, 71, 41, 13, -59, true)
   expect_fade_is_spared(252, 99, 120, 12, -56, false)
+  expect_fade_is_spared(217, 72, 30, 20, -60, false)
 }
 
 test "a fade that comes back from a pause just above the noise isn't dead air" {
