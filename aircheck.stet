@@ -169,7 +169,6 @@ export fn Comparer.finish(edit self) {
     @received_meter.finish(edit @received)
     for feed in 0..@feeds.size {
       invariant all_continue(@feeds, old @feeds) and @feed_meters.size == @feeds.size
-      invariant every index, meter in @feed_meters { meter.rate == (old @feed_meters)[index].rate }
       invariant every index, track in @feeds {
         track.is_over == (index < feed) and track.first <= max(0, @judge.first_kept)
       }

@@ -36,14 +36,7 @@ fn Follower.search(edit self, delays: Span, block: Size, received: Track, feed: 
   }
 
   scores = @scores else panic("they have just been set")
-  prove every window: Window {
-    every delay in delays.start..delays.end {
-      scores.exact(window, delay) == plain_score(received, feed, block, window, delay)
-    }
-  } by {
-    scores_are_plain(scores, received, feed, window, delay)
-  }
-
+  proof scores_are_plain(scores, received, feed)
   fits.find(scores, @held)
 }
 
@@ -140,6 +133,7 @@ fn Judge.first_needed(self, middle: Int) -> Int {
 // The feeds are kept for long enough to move the search this many times at once, by all its reach.
 const spare_moves = 2
 
+// Judges the next block, and logs it. `is_true_to` says that the whole log keeps the rules.
 pub fn Judge.judge_next(edit self, received: Track, feeds: [Track]) -> Ruling {
   proved require @can_read(received, feeds) and @is_true_to(received, feeds)
   claim @is_true_to(received, feeds)
@@ -162,8 +156,6 @@ pub fn Judge.judge_next(edit self, received: Track, feeds: [Track]) -> Ruling {
   followed = @follow_levels(received, feeds[@on_air])
   spec entry = judged.entry(quiet, ruling, followed)
   spec case = Case { past: @log, entry, setup: @setup, received, feeds }
-  prove case.has_fair_verdict()
-  prove case.has_true_step()
   prove case.keeps_rules()
 
   @follow_drift(if ruling.verdict is :matching { findings[@expected].fit } else { none })
@@ -173,7 +165,8 @@ pub fn Judge.judge_next(edit self, received: Track, feeds: [Track]) -> Ruling {
   ruling
 }
 
-// Compares the block's level with that of the feed that's on the air.
+// Compares the block's level with that of the feed that's on the air. The result is only for
+// the log.
 fn Judge.follow_levels(edit self, received: Track, feed: Track) -> ProofOnly<Followed> {
   proved require received.holds_view(10 * @block) and feed.holds_views(10 * @block, @delays)
   claim @lull.wait() == (old @lull).wait().after(result.step, @block, @reach)
@@ -257,19 +250,6 @@ fn Judge.search(edit self, received: Track, feeds: [Track]) -> List<Finding> {
   var findings = List<Finding>()
   for index, feed in feeds {
     invariant @followers.size == feeds.size and findings.size == index
-    invariant every each in 0..feeds.size {
-      @followers[each].held == (old @followers)[each].held
-        and @followers[each].has_scored(
-          @delays,
-          if each < index { @block } else { @block - 1 },
-          received,
-          feeds[each],
-        )
-    }
-
-    invariant every done in 0..index {
-      findings[done].is_plain(received, feeds[done], @block, @delays)
-    }
 
     findings.push(@followers[index].search(@delays, @block, received, feed))
   }
@@ -315,19 +295,7 @@ fn Judge.decide(
   }
 
   proof waits_for_replays(@log, @reach)
-  prove if @followers[@on_air].scores is some(scores) {
-    every delay in @delays.start..@delays.end {
-      scores.exact(:ahead, delay) == plain_score(received, feeds[@on_air], @block, :ahead, delay)
-    }
-  } by {
-    if @followers[@on_air].scores is some(scores) {
-      prove every delay in @delays.start..@delays.end {
-        scores.exact(:ahead, delay) == plain_score(received, feeds[@on_air], @block, :ahead, delay)
-      } by {
-        scores_are_plain(scores, received, feeds[@on_air], :ahead, delay)
-      }
-    }
-  }
+  proof on_air_scores_are_plain(self, received, feeds)
 
   if @best_rival(findings, received, feeds) is some((feed, fit)) {
     return Ruling { verdict: :other_feed(feed), delay: fit.delay }

@@ -43,8 +43,6 @@ pub fn Meter.push(edit self, samples: [i16], edit track: Track) {
 
   var done = 0
   while done < samples.size {
-    invariant @has_filled(track)
-
     count = min(samples.size - done, @room())
     @filters.add_energy(samples[done..done + count], edit @energy)
     @heard_count += count
@@ -62,8 +60,6 @@ pub fn Meter.skip(edit self, lost_count: Size, edit track: Track) {
 
   var done = 0
   while done < lost_count {
-    invariant @has_filled(track)
-
     count = min(lost_count - done, @room())
     @has_gap = true
     @sample_count += count

@@ -1,7 +1,7 @@
 // Tells when the receiver's quiet may be a pause that a network jump is playing again.
 part proofs/replay
 
-import ./frames { Span, Track, count_splits }
+import ./frames { Span, Track }
 import ./scores { block_frames, frames_of }
 import ./silence { Quiet, count_sound, has_pause_in, is_all_below, static_frames }
 
@@ -81,18 +81,6 @@ pub fn Lull.may_have_jumped(self, quiet: Quiet, feed: Track, delays: Span) -> Bo
   }
 
   rest = Span { start: max(quiet.stretch.start, @end), end: quiet.stretch.end }
-  prove every delay in delays.start..delays.end {
-    feed.sound_count(rest.start - delay, rest.end - delay, quiet.audible_db)
-      >= feed.sound_count(quiet.block.start - delay, rest.end - delay, quiet.audible_db)
-  } by {
-    count_splits(
-      feed,
-      rest.start - delay,
-      quiet.block.start - delay,
-      rest.end - delay,
-      quiet.audible_db,
-    )
-  }
 
   any delay in delays.start..delays.end {
     feed.at(quiet.block.start - delay).level is not none

@@ -4,7 +4,7 @@ part proofs/rules, proofs/waiting
 
 import ./frames { Span, Track, all_continue, count_lasts, frames_last }
 import ./replay { Step, Wait, step_of }
-import ./scores { Window, plain_score, score_lasts }
+import ./scores { Window, plain_score }
 import ./silence { Quiet }
 import ./timeline { Verdict }
 
@@ -159,8 +159,7 @@ pub spec fn Case.spares_replays(self) -> Bool {
   quiet = @entry.quiet else return false
   (first, delays, feed) = (@first(), @entry.delays, @feed(@memory().on_air))
   held = @memory().on_air_delay else {
-    // With no delay to go by, the block touches no pause that's half as long as its quiet, less 0.6
-    // s.
+    // With no delay to go by, the block touches no pause that would fill its quiet if played twice.
     length = max((quiet.stretch.end - quiet.stretch.start - 30) / 2, 40)
     return every start in first - delays.end - length + 2..first - delays.start + 10 {
       not feed.is_pause(start, start + length, @setup.pause_db)

@@ -68,7 +68,6 @@ pub fn Scores.new(delays: Span, block: Int, received: Track, feed: Track) -> Sco
   scores.totals.push_back(List.filled(delays.end - delays.start, Overlap {}))
   for added in block + Window.behind.start..block + Window.ahead.end {
     invariant scores.first_block == block and scores.totals.size == added - block + 30
-    invariant scores.has_totals(block - 29, received, feed)
 
     scores.add(added, received, feed)
   }
@@ -120,15 +119,9 @@ fn Scores.add(edit self, block: Int, received: Track, feed: Track) {
   var totals = copy @totals[@totals.size - 1]
   span = frames_of(block)
   for index in span.start..span.end {
-    invariant totals.size == @delays.end - @delays.start
-    invariant every each, total in totals {
-      total.is_sum(received, feed, @origin(), index, @delays.start + each)
-    }
-
     heard = received.at(index)
     if heard.level is none { continue }
     for offset in 0..totals.size {
-      invariant totals.size == @delays.end - @delays.start
       invariant every each, total in totals {
         total.is_sum(received, feed, @origin(), index + Int(each < offset), @delays.start + each)
       }

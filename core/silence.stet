@@ -356,7 +356,6 @@ pub fn count_sound(track: Track, span: Span, level_db: Int, enough: Int) -> Size
     invariant count == track.sound_count(span.start, index, level_db) and count < enough
 
     if track.at(index).level is some(level) and level >= level_db { count += 1 }
-    proof count_splits(track, span.start, index + 1, span.end, level_db)
     if count >= enough { break }
   }
 

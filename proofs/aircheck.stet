@@ -52,6 +52,4 @@ proof fn labels_grow(
   require log.size * rate <= 5 * labels.size and 5 * more.size <= longer.size * rate + 4
   require every sample in labels.size..more.size { more[sample] == label_of(longer[log.size]) }
   claim is_labeled(more, longer, rate)
-
-  prove every sample in labels.size..more.size { 5 * sample / rate == log.size }
 }

@@ -65,3 +65,18 @@ pub proof fn memory_lasts(
     }
   }
 }
+
+proof fn on_air_scores_are_plain(judge: Judge, received: Track, feeds: [Track]) {
+  require judge.has_scored(judge.block, received, feeds)
+
+  spec feed = feeds[judge.on_air]
+  claim if judge.followers[judge.on_air].scores is some(scores) {
+    every delay in judge.delays.start..judge.delays.end {
+      scores.exact(:ahead, delay) == plain_score(received, feed, judge.block, :ahead, delay)
+    }
+  }
+
+  if judge.followers[judge.on_air].scores is some(scores) {
+    scores_are_plain(scores, received, feed)
+  }
+}

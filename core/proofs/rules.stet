@@ -11,9 +11,6 @@ pub proof fn rules_last(case: Case, received: Track, feeds: [Track]) {
     and all_continue(feeds, case.feeds)
   claim case.later(received, feeds).keeps_rules()
 
-  prove case.has_fair_verdict() and case.has_true_step()
-  prove case.is_settled()
-
   verdict_lasts(case, received, feeds)
   step_lasts(case, case.later(received, feeds))
 }
@@ -54,8 +51,6 @@ proof fn verdict_lasts(case: Case, received: Track, feeds: [Track]) {
   }
 
   all_scores_last(case, later)
-  prove later.is_searched() and later.is_settled()
-  prove later.spares_pauses()
   sparing_lasts(case, later)
   stopping_lasts(case, later)
   prove later.names_only_a_clear_winner()
@@ -71,8 +66,6 @@ proof fn no_pause_lasts(case: Case, later: Case, index: Int, held: Int?) {
   require later.continues(case) and case.is_settled() and 0 <= index < case.feeds.size
   require case.is_no_pause_in(case.feed(index), held)
   claim later.is_no_pause_in(later.feed(index), held)
-
-  frames_last(case.feed(index), later.feed(index), case.first() + 300 - case.entry.delays.start)
 }
 
 proof fn all_scores_last(case: Case, later: Case) {
@@ -84,16 +77,6 @@ proof fn all_scores_last(case: Case, later: Case) {
           == plain_score(case.received, case.feeds[index], case.past.size, window, delay)
       }
     }
-  } by {
-    score_lasts(
-      case.received,
-      case.feeds[index],
-      later.received,
-      later.feeds[index],
-      case.past.size,
-      window,
-      delay,
-    )
   }
 }
 
@@ -115,16 +98,4 @@ proof fn stopping_lasts(case: Case, later: Case) {
     and case.is_settled()
     and case.stops_waiting()
   claim later.stops_waiting()
-
-  spec (feed, later_feed) = (case.feed(case.setup.expected), later.feed(case.setup.expected))
-  spec (first, delays) = (case.first(), case.entry.delays)
-  frames_last(feed, later_feed, first + 300 - delays.start)
-  if case.entry.quiet is some(quiet) {
-    prove every delay in delays.start..delays.end + case.setup.reach {
-      later_feed.sound_count(first - delay, quiet.stretch.end - delay, quiet.audible_db)
-        == feed.sound_count(first - delay, quiet.stretch.end - delay, quiet.audible_db)
-    } by {
-      count_lasts(feed, later_feed, first - delay, quiet.stretch.end - delay, quiet.audible_db)
-    }
-  }
 }

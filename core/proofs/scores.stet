@@ -61,20 +61,23 @@ proof fn sums_split(received: Track, feed: Track, start: Int, middle: Int, end: 
   if middle < end { sums_split(received, feed, start, middle, end - 1, delay) }
 }
 
-pub proof fn scores_are_plain(
-  scores: Scores,
-  received: Track,
-  feed: Track,
-  window: Window,
-  delay: Int,
-) {
-  require scores.is_true_to(received, feed) and scores.delays.start <= delay < scores.delays.end
-
-  spec start = 10 * (scores.block + window.start)
-  spec end = 10 * (scores.block + window.end)
-  claim scores.exact(window, delay) == plain_score(received, feed, scores.block, window, delay)
-
-  sums_split(received, feed, scores.origin(), start, end, delay)
+pub proof fn scores_are_plain(scores: Scores, received: Track, feed: Track) {
+  require scores.is_true_to(received, feed)
+  claim every window: Window {
+    every delay in scores.delays.start..scores.delays.end {
+      scores.exact(window, delay) == plain_score(received, feed, scores.block, window, delay)
+    }
+  } by {
+    // A window's sums are the totals at its end, less those at its start.
+    sums_split(
+      received,
+      feed,
+      scores.origin(),
+      10 * (scores.block + window.start),
+      10 * (scores.block + window.end),
+      delay,
+    )
+  }
 }
 
 proof fn sums_last(
@@ -129,29 +132,4 @@ pub proof fn scores_last(
       scores.delays.start + offset,
     )
   }
-}
-
-pub proof fn score_lasts(
-  received: Track,
-  feed: Track,
-  later_received: Track,
-  later_feed: Track,
-  block: Int,
-  window: Window,
-  delay: Int,
-) {
-  require later_received.continues(received) and received.is_settled(10 * block + 300)
-  require later_feed.continues(feed) and feed.is_settled(10 * block + 300 - delay)
-  claim plain_score(later_received, later_feed, block, window, delay)
-    == plain_score(received, feed, block, window, delay)
-
-  sums_last(
-    received,
-    feed,
-    later_received,
-    later_feed,
-    10 * (block + window.start),
-    10 * (block + window.end),
-    delay,
-  )
 }

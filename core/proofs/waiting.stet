@@ -16,34 +16,13 @@ pub proof fn waits_for_replays(log: [Entry], reach: Int) {
     waits_long_enough(log, from, to, reach)
   }
 
-  spec cause = cause_of(log, reach)
   has_cause(log, reach)
-  prove if is_waiting {
-    is_last_lull(log, cause.from, cause.to, true)
-      and 10 * (log.size - cause.to) < min(10 * (cause.to - cause.from), reach)
-  }
 }
 
 proof fn is_cut_by_loss(log: [Entry], reach: Int) {
   claim wait_after(log, reach).is_cut == has_loss(log, log.size)
 
-  if log.size > 0 {
-    is_cut_by_loss(log[..log.size - 1], reach)
-    loss_stays(log, log.size - 1)
-    loss_step(log, log.size)
-  }
-}
-
-proof fn loss_stays(log: [Entry], end: Int) {
-  require 0 <= end < log.size
-  claim has_loss(log[..log.size - 1], end) == has_loss(log, end)
-}
-
-proof fn loss_step(log: [Entry], end: Int) {
-  require 0 < end <= log.size
-
-  spec step = log[end - 1].followed.step
-  claim has_loss(log, end) == (step is :loss or (step is not :sound and has_loss(log, end - 1)))
+  if log.size > 0 { is_cut_by_loss(log[..log.size - 1], reach) }
 }
 
 proof fn measures_lull(log: [Entry], from: Int, reach: Int) {
@@ -52,8 +31,6 @@ proof fn measures_lull(log: [Entry], from: Int, reach: Int) {
   claim wait_after(log, reach).length >= 10 * (log.size - from)
 
   if from < log.size {
-    loss_stays(log, log.size - 1)
-    loss_step(log, log.size)
     is_cut_by_loss(log[..log.size - 1], reach)
     measures_lull(log[..log.size - 1], from, reach)
   }
@@ -64,7 +41,6 @@ proof fn waits_long_enough(log: [Entry], from: Int, to: Int, reach: Int) {
   claim wait_after(log, reach).replay_end >= 10 * to + min(10 * (to - from), reach)
 
   if to < log.size {
-    loss_stays(log, to)
     waits_long_enough(log[..log.size - 1], from, to, reach)
   } else {
     measures_lull(log, from, reach)
@@ -98,6 +74,5 @@ proof fn has_cause(log: [Entry], reach: Int) {
     spec before = log[..log.size - 1]
     has_cause(before, reach)
     is_cut_by_loss(log, reach)
-    if wait_after(before, reach).replay_end != 0 { loss_stays(log, cause_of(before, reach).to) }
   }
 }
