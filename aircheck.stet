@@ -70,7 +70,10 @@ pub type Comparer {
   claim @timeline.end <= @received_meter.sample_count
   // Once the audio is over, every received sample has a verdict.
   claim if @stage is :finished { @timeline.end == @received_meter.sample_count }
+  // No frame has been dropped that a verdict could still need, and each sample has its block's
+  // label.
   claim @is_in_step()
+  // Every verdict so far keeps the rules in core/rules.stet.
   claim @judge.is_true_to(@received, @feeds)
 
 // Each call that edits a comparer says what it leaves alone. `claim every method` would be shorter,
@@ -197,8 +200,8 @@ export fn Comparer.next_interval(edit self) -> Interval? {
       and (@stage is not :finished or @timeline.taken == @received_count())
   }
 
-  // Each of its samples has the verdict of a block that keeps the rules on pauses and wrong
-  // programs.
+  // Each of its samples has the verdict of a block that keeps the rules on pauses, replays
+  // and wrong programs.
   claim if result is some(interval) { @bears_out(interval) }
 
   @timeline.take_next(@stage is :finished)
@@ -207,6 +210,12 @@ export fn Comparer.next_interval(edit self) -> Interval? {
 // Shows the newest interval as far as it has been judged, so that an alarm needn't wait for its
 // end. `next_interval` hands it out later, with the same start and verdict.
 export fn Comparer.latest_interval(self) -> Interval? {
+  claim if result is some(interval) {
+    interval.end == @timeline.end
+  } else {
+    @timeline.taken == @timeline.end
+  }
+
   // It keeps the same rules as those that are handed out.
   claim if result is some(interval) { @bears_out(interval) }
 

@@ -239,8 +239,8 @@ pub spec fn has_loss(log: [Entry], end: Int) -> Bool {
   }
 }
 
-// A wrong program is another feed. Over the same 6 s, it scores at least 20 points more at the
-// delay that's reported than the expected feed does at any delay.
+// A wrong program is another feed. Over the same 6 s with the block in it, it scores at least 20
+// points more at the delay that's reported than the expected feed does at any delay.
 pub spec fn Case.names_only_a_clear_winner(self) -> Bool {
   if @entry.verdict is :other_feed(rival) {
     rival != @setup.expected
@@ -248,10 +248,12 @@ pub spec fn Case.names_only_a_clear_winner(self) -> Bool {
       and @entry.delay is some(heard)
       and @entry.delays.start <= heard < @entry.delays.end
       and any window: Window {
-        every delay in @entry.delays.start..@entry.delays.end {
-          plain_score(@received, @feed(rival), @past.size, window, heard)
-            >= plain_score(@received, @feed(@setup.expected), @past.size, window, delay) + 20
-        }
+        window.start <= 0 < window.end
+          and window.end - window.start == 30
+          and every delay in @entry.delays.start..@entry.delays.end {
+            plain_score(@received, @feed(rival), @past.size, window, heard)
+              >= plain_score(@received, @feed(@setup.expected), @past.size, window, delay) + 20
+          }
       }
   }
 }
