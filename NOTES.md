@@ -43,7 +43,7 @@
 - The expected feed is fixed for a comparer's life.
 - Feeds that carry the same audio are no wrong program. Of several wrong feeds, the best is named.
 - It takes about 2 s of sound to match, 4 s to name a wrong program, and 5 s between jumps to follow
-  each one. Less is mostly too noisy to judge.
+  each one. Less is mostly too noisy to judge. In noisy music with a beat, a new delay can take longer.
 - A steady tone has no pattern of loudness, so it's too noisy to judge.
 - In a loop, such as an interval signal, the delay may be off by whole repeats.
 - The search moves to the expected feed's delay once that has been a quarter of `search_ms` off

@@ -73,8 +73,8 @@ int main(void) {
   isn't reported.
 - **Dead air just after a sharp dip may be missed.** An echo can take 5 dB or more from the last
   syllable, which looks like the start of a fast fade. Unless the hiss is about 30 dB below the
-  program, the whole outage may then be too noisy to judge. In the tests' audio that's about one
-  outage in 40,000.
+  program, the whole outage may then be too noisy to judge. With the tests' echo and hiss, that's up
+  to about one outage in 10,000.
 - **The first seconds of dead air may be late or broken.** It's silent within a second, not counting
   a breath that the speaker takes in that second. In its first 6 s, a breath with soft speech beside
   it can pass for a pause, which is too noisy to judge.
@@ -97,33 +97,60 @@ int main(void) {
 | replay | Tell when a quiet may be a pause that the network is playing again |
 | judge | Give each block its verdict, and move the search as the delay drifts |
 | timeline | Join the verdicts into intervals |
+| rules, proofs/ | State what each verdict is proved to keep, and hold the longer proofs. None of it runs |
 
 Four feeds at 8 kHz take about a thousandth of a core.
 
 ## What's proved
 - **Coverage.** The first interval starts at sample 0, each starts where the one before ended, and
   none is empty. After `finish`, they run out exactly at the last received sample.
-- **Pauses.** A block that's called dead air touches no 0.8 s in which the expected feed's measured
-  level stays under `pause_db`, at the delay last heard, or else the guess. Until that feed has been
-  heard, it touches no such pause of 2 s at any delay that's searched. And in case of an unheard
-  jump, the feed has sound during the receiver's quiet stretch at every searched delay for which it
-  supplied the block. Measuring the levels, and finding the delay and that stretch, are only tested.
-- **Wrong program.** A block is only given to another supplied feed, which scores at least 20 points
-  (of about 100) more than the expected feed does at any searched delay, over the same 6 s. That the
-  scores reflect the audio is only tested.
-- **Refusals.** A push or a skip is refused only after `finish` or for a feed that doesn't exist, and
-  then it changes nothing.
+- **Refusals.** Settings are refused only if they're out of range. A push or a skip is refused only
+  after `finish` or for a feed that doesn't exist, and then it changes nothing.
+- **No frame is read after it's dropped, or before it has come.** Each stream has one frame for each
+  20 ms of the samples that were pushed or skipped for it.
 
-These cover calls that return. Indexes and sums that aren't proved safe are checked at run time.
+The rest is proved of every sample in every interval that `next_interval` or `latest_interval`
+gives, for the caller's settings. The sample has the verdict of its 200 ms block, and that block's
+delay within 40 ms. The rules are in core/rules.stet. They're about all the frames that were ever
+measured, including those that have since been dropped, and later audio can't undo them.
+
+- **Pauses.** Dead air touches no 0.8 s in which the expected feed stays under `pause_db`, at the
+  delay last heard, or else the guess. Until that feed has been heard, it touches no such pause of 2 s
+  at any delay that's searched. The receiver's quiet stretch lasts at least 2 s, and the feed has sound
+  in it at every searched delay for which it supplied the block. All that holds for a wrong feed
+  that's on the air too.
+- **Replayed pauses.** Once the receiver has shared a pause with a feed that was heard, nothing is
+  dead air for as many blocks again, or for `search_ms` if that's less. That stops if the receiver has
+  the feed's sound, and doesn't start if that sound had already gone missing. Nor is a block dead air
+  if a jump back of up to `search_ms` could have put the rest of the quiet in another pause, unless
+  dead air has already been reported, or the feed scores at least 27 points at its old delay in the
+  next 6 s. Until a feed is heard, dead air touches no pause that would fill its quiet if played twice.
+- **The sparing ends.** Say that the expected feed was the last one heard, and no such replay could
+  still be going on. Then a block in a quiet of 2 s is dead air, unless a feed is heard in it or it
+  touches a pause, if at every delay that a jump could reach, the feed has 0.4 s more audible sound
+  ahead than the quiet has.
+- **Wrong program.** It's another supplied feed, which scores at least 20 points (of about 100) more
+  than the expected feed does at any searched delay, over the same 6 s. The scores are the plain sums
+  over the frames.
+
+The proofs start from the frames, and take three judgments as given: whether and at which delay a
+feed is heard, which blocks of the receiver are quiet, and how loud a sound has to be to be audible
+there. They cover calls that return. Indexes and sums that aren't proved safe are checked at run time.
 
 ## What's only tested
-- That matches, dead air and wrong programs are found at all, and on the right samples. Edges are
-  within about 0.6 s, and delays within 40 ms.
-- That a replayed pause isn't dead air, and that dead air which begins in a pause is reported in time.
-- That fades are told from dead air, with or without a pause, and that the delay is followed through
+- That the frames' levels and patterns reflect the audio, and those three judgments.
+- So also that matches, dead air and wrong programs are found at all, and on the right samples. Edges
+  are mostly within 0.6 s, and delays within 40 ms.
+- That a replayed pause is spared under static, and that dead air is reported in time, within the
+  limits above. The generated tests use searches from 0.5 s to 15 s, and early and late receivers.
+- That fades are told from dead air and from a wrong program, and that the delay is followed through
   jumps and drift.
-- That chunks and their order don't change the intervals, and that no input causes a panic.
-- The C callers, including two hours of audio in level memory (test/hosts.sh).
+- That chunks and their order don't change the intervals, and that an interval which was shown by
+  `latest_interval` can only grow.
+- That verdicts come as soon as their audio is in, and not only at `finish`.
+- That no input causes a panic.
+- The C callers, including two hours of audio in level memory (test/hosts.sh). slow/release.sh checks
+  that a release's header lists every claim as proved.
 
 **All the test audio is synthetic** (sim/), so try real recordings before you trust the thresholds.
 On that audio, speech still matches under noise that's 4 dB louder than it is. NOTES.md lists what
