@@ -154,13 +154,13 @@ pub fn Judge.judge_next(edit self, received: Track, feeds: [Track]) -> Ruling {
   }
 
   followed = @follow_levels(received, feeds[@on_air])
-  spec entry = judged.entry(quiet, ruling, followed)
-  spec case = Case { past: @log, entry, setup: @setup, received, feeds }
+  spec case = judged.case(quiet, ruling, followed, received, feeds)
+  prove case.has_fair_verdict()
   prove case.keeps_rules()
 
   @follow_drift(if ruling.verdict is :matching { findings[@expected].fit } else { none })
   @block += 1
-  @log = proof_only(@log + [entry])
+  @log = proof_only(@log + [case.entry])
   @first_kept = max(@first_kept, @first_needed(@delays.middle()) - spare_moves * @reach)
   ruling
 }
@@ -274,16 +274,14 @@ fn Judge.decide(
     quiet.block.start == 10 * @block and quiet.audible_db >= @setup.pause_db
   }
 
-  claim every followed: Followed {
-    Case {
-      past: @log,
-      entry: @entry(found_quiet, result, followed),
-      setup: @setup,
-      received,
-      feeds,
-    }.has_fair_verdict()
-  }
+  // The rules are claimed one at a time, since that's much quicker to prove.
+  spec case = @case(found_quiet, result, Followed { step: :nothing, quiet: none }, received, feeds)
 
+  claim case.is_searched() and case.is_settled()
+  claim case.spares_pauses()
+  claim case.spares_replays()
+  claim case.stops_waiting()
+  claim case.names_only_a_clear_winner()
   claim if result.delay is some(delay) { @delays.start <= delay < @delays.end }
   claim if result.verdict is :other_feed(feed) {
     feed != @expected and feed < feeds.size and result.delay is not none

@@ -28,8 +28,17 @@ spec fn Judge.recalls_log(self) -> Bool {
     and (memory.held is not none or @delays.start == @setup.guess - @reach)
 }
 
-spec fn Judge.entry(self, quiet: Quiet?, ruling: Ruling, followed: Followed) -> Entry {
-  Entry { delays: @delays, quiet, verdict: ruling.verdict, delay: ruling.delay, followed }
+// The next block's case, if this is what becomes of it.
+spec fn Judge.case(
+  self,
+  quiet: Quiet?,
+  ruling: Ruling,
+  followed: Followed,
+  received: Track,
+  feeds: [Track],
+) -> Case {
+  entry = Entry { delays: @delays, quiet, verdict: ruling.verdict, delay: ruling.delay, followed }
+  Case { past: @log, entry, setup: @setup, received, feeds }
 }
 
 // Whether every verdict so far keeps the rules, and the judge is ready for the next block.
