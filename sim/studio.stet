@@ -50,6 +50,23 @@ pub fn music(seed: Int, seconds: F64) -> List<F64> {
   sound
 }
 
+// An organ that holds each chord for `length` seconds. Its loudness changes mostly as the notes
+// beat against each other, which is often faster than a frame.
+pub fn chords(seed: Int, seconds: F64, length: F64 = 2.0) -> List<F64> {
+  var rng = random.new(seed), sound = silence(seconds)
+  for start in 0..sound.size by samples_in(length) {
+    for _ in 0..6 {
+      turn = tau * 220.0 * (F64(rng.below(30)) / 12.0).exp2() / F64(rate)
+      for at in start..min(start + samples_in(length), sound.size) {
+        phase = turn * F64(at)
+        sound[at] += 0.05 * phase.sin() * (1.0 + phase.cos())
+      }
+    }
+  }
+
+  sound
+}
+
 // Returns the power of a sound in dB, where 0 is a square wave at full scale.
 pub fn level(sound: [F64]) -> F64 { 10.0 * (sound.sum(x => x * x) / F64(sound.size)).log10() }
 

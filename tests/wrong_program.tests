@@ -1,7 +1,7 @@
 import /aircheck { Settings }
 import /sim/shortwave { Fade, compressed, faded, faded_with_gain_control, louder, mixed, part }
 import /sim/shortwave { replayed, with_echo, with_hiss }
-import /sim/studio { music, silence, speech }
+import /sim/studio { chords, music, silence, speech }
 import ./listening { compare, has_delay, late, narrow, replaced, verdicts }
 
 fn on_air(sound: [F64]) -> List<F64> { with_hiss(with_echo(compressed(late(sound, 1.0))), -34.0) }
@@ -26,6 +26,12 @@ test "a feed that carries the same audio is no rival, even at another level or d
   sound = music(1, 20.0)
   twin = each(sound, louder(sound, 10.0), late(sound, 0.51))
   expect verdicts(compare(on_air(sound), [sound, twin]), 1.6) == [:matching]
+}
+
+test "a feed with the same chords or applause is no rival, though it's half a frame apart" {
+  sound = each(chords(4, 20.0), with_hiss(silence(20.0), -20.0, seed: 1))
+  intervals = compare(with_hiss(late(sound, 1.0), -45.0), [late(sound, 0.01), sound])
+  expect not verdicts(intervals).has(:other_feed(1))
 }
 
 test "a shared tune isn't a wrong program until the feeds part" {
