@@ -119,3 +119,45 @@ test "the right program is never a wrong one, through any fade and a jump within
 
   expect is_found
 }
+
+type Program = talk | plucked | organ | applause
+
+fn Program.played(self, seed: Int, seconds: F64) -> List<F64> {
+  match self {
+    :talk => speech(seed, seconds)
+    :plucked => music(seed, seconds)
+    :organ => chords(seed, seconds)
+    :applause => with_hiss(silence(seconds), -20.0, seed)
+  }
+}
+
+type Seconds = Int where 0 <= it <= 12
+type Samples = Int where 0 <= it <= 8000
+type Gain = Int where -10 <= it <= 6
+
+// The rival's frames line up with the receiver's, which is the most that they can do for it.
+test "the right program is never a wrong one, whatever the feeds share and however they line up" (
+  seed: u8,
+  program: Program,
+  lead_in: Seconds,
+  length: Seconds,
+  offset: Samples,
+  gain: Gain,
+  is_processed: Bool,
+) {
+  set_time_limit(120s)
+  common = program.played(seed, 2.0 + F64(length))
+  expected = speech(1000 + Int(seed), F64(lead_in)) + common + speech(2000 + Int(seed), 6.0)
+  rival = speech(3000 + Int(seed), F64(lead_in)) + common + speech(4000 + Int(seed), 6.0)
+  received = if is_processed { on_air(expected) } else { with_hiss(late(expected, 1.0), -45.0) }
+  feeds = [late(expected, F64(offset) / 8000.0), louder(rival, F64(gain))]
+  expect not verdicts(compare(received, feeds)).has(:other_feed(1))
+}
+
+// Held chords beat so evenly that no delay may stand out, so they're left out as the wrong program.
+test "a wrong program is named, whatever kind of sound the expected feed has" {
+  expected = each(Program.all).played(1, 12.0)
+  other = each(Program.talk, :plucked, :applause).played(2, 12.0)
+  intervals = compare(with_hiss(late(other, 1.0), -45.0), [expected, other])
+  expect verdicts(intervals, 2.0) == [:other_feed(1)]
+}
