@@ -41,7 +41,8 @@
   So it's never the ground for dead air or a wrong program. A receiver that has never been heard
   isn't called silent in the feed's first and last few seconds.
 - The expected feed is fixed for a comparer's life.
-- Feeds that carry the same audio are no wrong program. Of several wrong feeds, the best is named.
+- Feeds that carry the same audio are no wrong program, even if only the other one can be matched.
+  Then it's too noisy to judge. Of several wrong feeds, the best is named.
 - It takes about 2 s of sound to match, 4 s to name a wrong program, and 5 s between jumps to follow
   each one. Less is mostly too noisy to judge. In noisy music with a beat, a new delay can take longer.
 - A steady tone has no pattern of loudness, so it's too noisy to judge.

@@ -92,6 +92,7 @@ int main(void) {
 | meter, frames | Reduce each 20 ms to a level, and a pattern of which of six bands grew louder or softer |
 | scores | Score each feed at every delay, over the 6 s behind, around and ahead of each 200 ms block |
 | fits | Pick the delay that stands out from chance, or keep the known one |
+| twins | Tell when two feeds carry the same audio, so that neither is a wrong program |
 | silence | Learn how loud the program is, and tell dead air from a pause or a fade |
 | fades | Measure how weak the program is from a second of it, as after a pause |
 | replay | Tell when a quiet may be a pause that the network is playing again |

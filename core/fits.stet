@@ -57,7 +57,7 @@ pub fn find(scores: Scores, held: Int?) -> Finding {
   var best: Fit? = none, best_rank = 0
   for peak in peaks {
     if held is some(delay) {
-      kept = best_fit(scores, peak.window, near(delay, drift_frames, scores.delays))
+      kept = best_fit(scores, peak.window, near(delay, scores.delays))
 
       // The bonus keeps the delay from hopping between the repeats of a loop.
       rank = kept.score + kept.nearby + 2 * held_slack
@@ -109,7 +109,7 @@ pub fn is_heard_ahead(scores: Scores, delay: Int) -> Bool {
     }
   }
 
-  best_fit(scores, :ahead, near(delay, drift_frames, scores.delays)).is_unique(scores)
+  best_fit(scores, :ahead, near(delay, scores.delays)).is_unique(scores)
 }
 
 fn Fit.meets(self, standard: Standard, scores: Scores) -> Bool {
@@ -158,6 +158,10 @@ fn best_fit(scores: Scores, window: Window, delays: Span) -> Fit {
   Fit { delay, window, score, nearby: scores.nearby_at(delay, 0) }
 }
 
-fn near(delay: Int, radius: Int, limits: Span) -> Span {
-  Span { start: max(delay - radius, limits.start), end: min(delay + radius + 1, limits.end) }
+// Returns the delays to which a known one may have drifted.
+pub fn near(delay: Int, limits: Span) -> Span {
+  Span {
+    start: max(delay - drift_frames, limits.start),
+    end: min(delay + drift_frames + 1, limits.end),
+  }
 }

@@ -12,6 +12,7 @@ import ./scores {
 }
 import ./silence { Listener, Quiet }
 import ./timeline { Verdict }
+import ./twins { is_twin }
 
 // A block's verdict, and the delay in frames of the feed that was heard in it.
 pub data Ruling { verdict: Verdict, delay: Int? = none }
@@ -369,6 +370,7 @@ fn Judge.best_rival(self, findings: [Finding], received: Track, feeds: [Track]) 
     if not @is_convincing(fit, received) { continue }
     if not @is_fair(fit, feeds[feed], feeds[@expected]) { continue }
     if best is some((_, leader)) and leader.score >= fit.score { continue }
+    if @is_shared(fit, feeds[feed], feeds[@expected]) { continue }
     best = (feed, fit)
   }
 
@@ -394,4 +396,24 @@ fn Judge.is_fair(self, fit: Fit, rival: Track, expected: Track) -> Bool {
   expected_delay = @followers[@expected].held else fit.delay
   4 * expected.supplied_count(span.earlier(expected_delay))
     >= 3 * rival.supplied_count(span.earlier(fit.delay))
+}
+
+// Feeds may share just a jingle, so they're also compared for this many blocks on each side.
+const side_blocks = 10
+
+// Returns whether the expected feed has its rival's audio: in the fit's window at any delay, or on
+// one side of the block at the delay last heard.
+fn Judge.is_shared(self, fit: Fit, rival: Track, expected: Track) -> Bool {
+  proved require rival.holds_view(10 * @block - fit.delay)
+  proved require expected.holds_views(10 * @block, @delays)
+    and @delays.start <= fit.delay < @delays.end
+
+  if @followers[@expected].held is some(held) {
+    for first in [@block + 1 - side_blocks, @block] {
+      side = Span { start: first * block_frames, end: (first + side_blocks) * block_frames }
+      if is_twin(side, rival, fit.delay, expected, fits.near(held, @delays)) { return true }
+    }
+  }
+
+  is_twin(fit.window.frames(@block), rival, fit.delay, expected, @delays)
 }

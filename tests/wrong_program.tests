@@ -43,7 +43,7 @@ test "a shared tune isn't a wrong program until the feeds part" {
 }
 
 test "two languages over the same music are told apart" {
-  bed = louder(music(1, 20.0), -10.0)
+  bed = louder(music(1, 20.0), each(-10.0, 6.0))
   feeds = [mixed(bed, speech(1, 20.0)), mixed(bed, speech(2, 20.0))]
   expect verdicts(compare(on_air(feeds[0]), feeds), 1.6) == [:matching]
   expect verdicts(compare(on_air(feeds[1]), feeds), 1.6) == [:other_feed(1)]
