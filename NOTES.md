@@ -37,8 +37,10 @@
 - A program that has just become much weaker may need to be further above the noise than that, since
   it's taken to be still sinking. A faint station or a burst of noise at the start of dead air can
   pass for the end of a fade, and then the dead air is too noisy to judge.
-- Audio that a feed skipped or never supplied may have been a pause, or the same as another feed's.
-  So it's never the ground for dead air or a wrong program. A receiver that has never been heard
+- Audio that a feed skipped may have been a pause, or the same as another feed's. So it's never the
+  ground for dead air or a wrong program, and a skip of several seconds can hold off either alarm
+  within `search_ms` of it. Audio from before a feed's start or after its end is treated like that
+  only at the delay last heard. A receiver that has never been heard
   isn't called silent in the feed's first and last few seconds.
 - The expected feed is fixed for a comparer's life.
 - Feeds that carry the same audio are no wrong program, even if only the other one can be matched.

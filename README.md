@@ -118,7 +118,7 @@ measured, including those that have since been dropped, and later audio can't un
 - **Pauses.** Dead air touches no 0.8 s in which the expected feed stays under `pause_db`, at the
   delay last heard, or else the guess. Until that feed has been heard, it touches no such pause of 2 s
   at any delay that's searched. The receiver's quiet stretch lasts at least 2 s, and the feed has sound
-  in it at every searched delay for which it supplied the block. All that holds for a wrong feed
+  in it at every searched delay that puts the block within the feed. Skipped audio counts as a pause. All that holds for a wrong feed
   that's on the air too.
 - **Replayed pauses.** Once the receiver has shared a pause with a feed that was heard, nothing is
   dead air for as many blocks again, or for `search_ms` if that's less. That stops if the receiver has

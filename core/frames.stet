@@ -12,6 +12,8 @@ pub data Frame {
   level: Int?,
   // Which bands have just grown louder or softer. It doesn't depend on the gain.
   pattern: [i8; band_count],
+  // Whether this frame was skipped, or its pattern is still thrown off by one that was.
+  is_unsure: Bool = false,
 }
 
 pub const missing = Frame { level: none, pattern: [0; band_count] }
@@ -49,6 +51,14 @@ pub fn Track.at(self, index: Int) -> Frame {
   claim result == @frame(index)
 
   if @first <= index < @end() { @frames[index - @first] } else { missing }
+}
+
+// Returns whether a frame is within the stream, whether it was supplied or skipped.
+pub fn Track.has_frame(self, index: Int) -> Bool {
+  proved require @holds(index, index + 1)
+  claim result == @is_within(index)
+
+  0 <= index < @end()
 }
 
 pub fn Track.supplied_count(self, span: Span) -> Int {
@@ -107,6 +117,8 @@ pub spec fn Track.holds_views(self, index: Int, delays: Span) -> Bool {
   @holds_view(index - delays.start) and @holds_view(index - (delays.end - 1))
 }
 
+pub spec fn Track.is_within(self, index: Int) -> Bool { 0 <= index < @history.size }
+
 pub spec fn Track.is_supplied(self, index: Int) -> Bool { @frame(index).level is not none }
 
 // Whether some frame from `start` up to `end` was supplied, and reaches a level.
@@ -128,9 +140,12 @@ pub spec fn Track.touches_pause(self, start: Int, end: Int, level_db: Int) -> Bo
   any first in start - 39..end { not @has_sound(first, first + 40, level_db) }
 }
 
-// Whether all the frames from `start` up to `end` were supplied, and stay below a level.
+// Whether all the frames from `start` up to `end` are within the stream, and none is known to reach
+// a level. One that was skipped may have been part of a pause.
 pub spec fn Track.is_pause(self, start: Int, end: Int, level_db: Int) -> Bool {
-  every index in start..end { @frame(index).level is some(level) and level < level_db }
+  every index in start..end {
+    @is_within(index) and if @frame(index).level is some(level) { level < level_db }
+  }
 }
 
 // What's true of settled frames stays true.

@@ -408,12 +408,15 @@ fn Judge.is_shared(self, fit: Fit, rival: Track, expected: Track) -> Bool {
   proved require expected.holds_views(10 * @block, @delays)
     and @delays.start <= fit.delay < @delays.end
 
+  pause_db = @listener.pause_db
   if @followers[@expected].held is some(held) {
     for first in [@block + 1 - side_blocks, @block] {
       side = Span { start: first * block_frames, end: (first + side_blocks) * block_frames }
-      if is_twin(side, rival, fit.delay, expected, fits.near(held, @delays)) { return true }
+      if is_twin(side, rival, fit.delay, expected, fits.near(held, @delays), pause_db) {
+        return true
+      }
     }
   }
 
-  is_twin(fit.window.frames(@block), rival, fit.delay, expected, @delays)
+  is_twin(fit.window.frames(@block), rival, fit.delay, expected, @delays, pause_db)
 }

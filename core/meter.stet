@@ -15,6 +15,8 @@ pub type Meter {
   pub readonly sample_count: Size = 0,
   filters: Filters,
   contour: Contour,
+  // For how many more frames a skip throws the patterns off.
+  unsure_count: Size = 0,
   // The rest describes the frame that's being filled.
   frame: Size = 0,
   energy: Bands = [0.0; band_count],
@@ -79,13 +81,21 @@ pub fn Meter.finish(edit self, edit track: Track) {
 
 fn Meter.room(self) -> Int { @start_of(@frame + 1) - @sample_count }
 
+// A pattern is measured against the frames before it. So each that's skipped throws off a few more,
+// for up to a second.
+const unsure_per_skipped = 3
+const most_unsure = 50
+
 fn Meter.close_frame(edit self) -> Frame {
-  var frame = missing
-  if not @has_gap {
+  var frame = Frame { ..missing, is_unsure: true }
+  if @has_gap {
+    @unsure_count = min(@unsure_count + unsure_per_skipped, most_unsure)
+  } else {
     var power = copy @energy
     for edit band in power { band /= F64(@heard_count) }
     level = decibels(power.sum() + digital_silence).round().to_int() else panic("power is finite")
-    frame = Frame { level, pattern: @contour.next_pattern(power) }
+    frame = Frame { level, pattern: @contour.next_pattern(power), is_unsure: @unsure_count > 0 }
+    if @unsure_count > 0 { @unsure_count -= 1 }
   }
 
   @frame += 1

@@ -3,7 +3,7 @@ part proofs/replay
 
 import ./frames { Span, Track }
 import ./scores { block_frames, frames_of }
-import ./silence { Quiet, count_sound, has_pause_in, is_all_below, static_frames }
+import ./silence { Quiet, count_sound, has_pause_in, may_be_pause, static_frames }
 
 // What the feed has been doing, at the delay last heard, since the receiver went quiet.
 pub type Lull {
@@ -29,7 +29,7 @@ pub fn Lull.add_sound(edit self, block: Int, feed: Track, delay: Int) {
     == (old self).wait().after(step_of(block, none, feed, feed, delay, @pause_db), block, @reach)
   claim @pause_db == old @pause_db and @reach == old @reach
 
-  if not is_all_below(feed, frames_of(block).earlier(delay), @pause_db) {
+  if not may_be_pause(feed, frames_of(block).earlier(delay), @pause_db) {
     self = Lull.new(@pause_db, @reach)
   }
 }
@@ -70,7 +70,7 @@ pub fn Lull.may_have_jumped(self, quiet: Quiet, feed: Track, delays: Span) -> Bo
   claim if quiet.will_lose_sound(feed, delays) { not result }
   claim if not result {
     every delay in delays.start..delays.end {
-      if feed.is_supplied(quiet.block.start - delay) {
+      if feed.is_within(quiet.block.start - delay) {
         feed.has_sound(
           max(quiet.stretch.start, @end) - delay,
           quiet.stretch.end - delay,
@@ -83,7 +83,7 @@ pub fn Lull.may_have_jumped(self, quiet: Quiet, feed: Track, delays: Span) -> Bo
   rest = Span { start: max(quiet.stretch.start, @end), end: quiet.stretch.end }
 
   any delay in delays.start..delays.end {
-    feed.at(quiet.block.start - delay).level is not none
+    feed.has_frame(quiet.block.start - delay)
       and not quiet.has_lost_sound(feed, rest.earlier(delay))
   }
 }

@@ -140,7 +140,7 @@ pub spec fn Case.is_no_pause_in(self, feed: Track, held: Int?) -> Bool {
 
   // And there's no delay at which the receiver's quiet could be the feed's.
   has_lost_sound = every delay in delays.start..delays.end {
-    if held is none or feed.is_supplied(first - delay) {
+    if held is none or feed.is_within(first - delay) {
       feed.has_sound(quiet.stretch.start - delay, quiet.stretch.end - delay, pause_db)
     }
   }
@@ -170,7 +170,7 @@ pub spec fn Case.spares_replays(self) -> Bool {
   // within dead air, or if the feed scores better than noise at its old delay in the next 6 s.
   rest = max(quiet.stretch.start, wait_after(@past, @setup.reach).end)
   has_lost_sound = every delay in delays.start..max(delays.end, held + @setup.reach + 1) {
-    if feed.is_supplied(first - delay) {
+    if feed.is_within(first - delay) {
       feed.has_sound(rest - delay, quiet.stretch.end - delay, @setup.pause_db)
     }
   }
@@ -192,7 +192,7 @@ pub spec fn Case.stops_waiting(self) -> Bool {
   held = @memory().held else return true
   (first, delays, feed) = (@first(), @entry.delays, @feed(@setup.expected))
   has_lost_sound = every delay in delays.start..max(delays.end, held + @setup.reach + 1) {
-    if feed.is_supplied(first - delay) {
+    if feed.is_within(first - delay) {
       feed.sound_count(first - delay, quiet.stretch.end - delay, quiet.audible_db)
         >= quiet.loud_count + 20
     }

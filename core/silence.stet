@@ -232,7 +232,7 @@ pub fn Quiet.is_dead_air(self, feed: Track, delays: Span, held: Int?) -> Bool {
 
   claim if result {
     every delay in delays.start..delays.end {
-      if held is none or feed.is_supplied(@block.start - delay) {
+      if held is none or feed.is_within(@block.start - delay) {
         feed.has_sound(@stretch.start - delay, @stretch.end - delay, @audible_db)
       }
     }
@@ -254,7 +254,7 @@ pub fn Quiet.is_dead_air(self, feed: Track, delays: Span, held: Int?) -> Bool {
 
   for delay in delays.start..delays.end {
     // Or else the first and last seconds of the feed would excuse any quiet near them.
-    if held is not none and feed.at(@block.start - delay).level is none { continue }
+    if held is not none and not feed.has_frame(@block.start - delay) { continue }
     proof count_splits(
       feed,
       @stretch.start - delay,
@@ -271,7 +271,7 @@ pub fn Quiet.is_dead_air(self, feed: Track, delays: Span, held: Int?) -> Bool {
 // Whether, from the block on, the feed has 0.4 s more sound than the stretch at each of the delays.
 pub spec fn Quiet.will_lose_sound(self, feed: Track, delays: Span) -> Bool {
   every delay in delays.start..delays.end {
-    if feed.is_supplied(@block.start - delay) {
+    if feed.is_within(@block.start - delay) {
       feed.sound_count(@block.start - delay, @stretch.end - delay, @audible_db) >= @loud_count + 20
     }
   }
@@ -332,17 +332,19 @@ fn Quiet.may_touch_pause(self, feed: Track, delays: Span, length: Int) -> Bool {
 
   first = @block.earlier(delays.end - 1).start - length + 1
   for start in first..@block.earlier(delays.start).end {
-    if is_all_below(feed, Span { start, end: start + length }, @audible_db) { return true }
+    if may_be_pause(feed, Span { start, end: start + length }, @audible_db) { return true }
   }
 
   false
 }
 
-pub fn is_all_below(track: Track, span: Span, level_db: Int) -> Bool {
+pub fn may_be_pause(track: Track, span: Span, level_db: Int) -> Bool {
   proved require track.holds(span.start, span.end)
   claim result == track.is_pause(span.start, span.end, level_db)
 
-  every index in span.start..span.end { track.at(index).level is some(level) and level < level_db }
+  every index in span.start..span.end {
+    track.has_frame(index) and not (track.at(index).level is some(level) and level >= level_db)
+  }
 }
 
 // Counts the frames that reach a level, and stops at `enough`.

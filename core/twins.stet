@@ -1,7 +1,7 @@
 // Tells whether two feeds carry the same audio. Their scores can't show that. The loudness of
 // chords or applause changes faster than a frame, so the feed whose frames line up best with the
 // receiver's can score far more than its twin. Summed over a block, their patterns still agree.
-import ./frames { Span, Track, band_count, pattern_length }
+import ./frames { Frame, Span, Track, band_count, pattern_length }
 import ./scores { block_frames }
 
 // What each frame adds to a strength or a difference, if a full pattern lasts for a whole block.
@@ -17,16 +17,23 @@ fn most_difference(feed: Track, span: Span) -> Int {
   min(whole * 3 / 100, strength(feed, span) * 2 / 5 + whole / 250)
 }
 
-// Returns whether some received blocks would have the same audio from `feed` at `delay` as from
+// Returns whether some received blocks may have the same audio from `feed` at `delay` as from
 // `other` at one of the `delays`.
-pub fn is_twin(blocks: Span, feed: Track, delay: Int, other: Track, delays: Span) -> Bool {
+pub fn is_twin(
+  blocks: Span,
+  feed: Track,
+  delay: Int,
+  other: Track,
+  delays: Span,
+  pause_db: Int,
+) -> Bool {
   proved require feed.holds(blocks.start - delay, blocks.end - delay)
   proved require other.holds(blocks.start - (delays.end - 1), blocks.end - delays.start)
 
   span = blocks.earlier(delay)
   limit = most_difference(feed, span)
   any other_delay in delays.start..delays.end {
-    difference(feed, span, other, other_delay - delay, limit) < limit
+    difference(feed, span, other, other_delay - delay, pause_db, limit) < limit
   }
 }
 
@@ -50,7 +57,7 @@ fn strength(feed: Track, span: Span) -> Int {
 }
 
 // Adds up the squared difference between the feeds' patterns in each block, and stops at `enough`.
-fn difference(feed: Track, span: Span, other: Track, lag: Int, enough: Int) -> Int {
+fn difference(feed: Track, span: Span, other: Track, lag: Int, pause_db: Int, enough: Int) -> Int {
   proved require feed.holds(span.start, span.end)
   proved require other.holds(span.start - lag, span.end - lag)
 
@@ -59,6 +66,7 @@ fn difference(feed: Track, span: Span, other: Track, lag: Int, enough: Int) -> I
     var sums = [0; band_count]
     for index in start..min(start + block_frames, span.end) {
       (first, second) = (feed.at(index), other.at(index - lag))
+      if not can_differ(first, second, pause_db) { continue }
       for band in 0..band_count {
         sums[band] += Int(first.pattern[band]) - Int(second.pattern[band])
       }
@@ -69,4 +77,12 @@ fn difference(feed: Track, span: Span, other: Track, lag: Int, enough: Int) -> I
   }
 
   total
+}
+
+// What either feed skipped may have been the same. The pattern of a pause is left from the sound
+// before it, which may have been skipped too.
+fn can_differ(first: Frame, second: Frame, pause_db: Int) -> Bool {
+  not first.is_unsure
+    and not second.is_unsure
+    and [first, second].any(frame => frame.level is some(level) and level >= pause_db)
 }

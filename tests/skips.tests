@@ -48,6 +48,33 @@ fn has_alarm(intervals: [Interval]) -> Bool {
 
 // The network jumps as the first pause ends, or forward into it. The receiver may have had only
 // noise before that pause.
+fn expect_no_alarm_from_skip(
+  seed: Int,
+  first: Pause,
+  talk: Talk,
+  second: Pause,
+  jump: Jump,
+  is_heard: Bool,
+  start: Start,
+  lost: LostFrames,
+) {
+  feed = speech(seed, 8.0)
+    + silence(F64(first) / 10.0)
+    + speech(seed + 256, F64(talk) / 10.0)
+    + silence(F64(second) / 10.0)
+    + speech(seed + 512, 16.0)
+  at = 8.0 + F64(if jump > 0 { first } else { jump }) / 10.0
+  var sent = replayed(feed, at, F64(jump) / 10.0)
+  if not is_heard {
+    sent = replaced(sent, 0.0, with_hiss(silence(min(at, 8.0)), -25.0))
+  }
+
+  received = with_hiss(delayed(sent, 1.0), -55.0)
+
+  intervals = compare_skipping(received, [feed, feed], 7.0 + F64(start) / 10.0, F64(lost) / 50.0)
+  expect not has_alarm(intervals) or has_alarm(compare(received, [feed, feed]))
+}
+
 test "skipped audio never raises an alarm about a working transmitter" (
   seed: u8,
   first: Pause,
@@ -59,21 +86,13 @@ test "skipped audio never raises an alarm about a working transmitter" (
   lost: LostFrames,
 ) {
   set_time_limit(120s)
-  feed = speech(seed, 8.0)
-    + silence(F64(first) / 10.0)
-    + speech(Int(seed) + 256, F64(talk) / 10.0)
-    + silence(F64(second) / 10.0)
-    + speech(Int(seed) + 512, 16.0)
-  at = 8.0 + F64(if jump > 0 { first } else { jump }) / 10.0
-  var sent = replayed(feed, at, F64(jump) / 10.0)
-  if not is_heard {
-    sent = replaced(sent, 0.0, with_hiss(silence(min(at, 8.0)), -25.0))
-  }
+  expect_no_alarm_from_skip(seed, first, talk, second, jump, is_heard, start, lost)
+}
 
-  received = with_hiss(delayed(sent, 1.0), -55.0)
-
-  intervals = compare_skipping(received, [feed, feed], 7.0 + F64(start) / 10.0, F64(lost) / 50.0)
-  expect not has_alarm(intervals) or has_alarm(compare(received, [feed, feed]))
+test "twins don't differ by the patterns that a skip has thrown off" {
+  expect_no_alarm_from_skip(225, 40, 9, 35, 9, false, 43, 85)
+  expect_no_alarm_from_skip(47, 27, 5, 26, -24, true, 67, 86)
+  expect_no_alarm_from_skip(160, 19, 7, 54, -23, false, 30, 25)
 }
 
 test "a feed that loses a packet now and then still shows dead air and a wrong program" {

@@ -3,9 +3,9 @@ part of replay
 
 // What a block shows of the feed that's on the air, at the delay last heard.
 pub spec type Step =
-  // The receiver has sound, and the feed isn't known to be pausing.
+  // The receiver has sound, and the feed can't be pausing.
   | sound
-  // The receiver has a crash of static in a pause, or no feed has been heard yet.
+  // The receiver has a crash of static in what may be a pause, or no feed has been heard yet.
   | nothing
   // In the rest, the receiver is quiet. The feed has nothing to hear, and touches a pause of 0.8
   // s...
