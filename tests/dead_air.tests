@@ -1,6 +1,6 @@
 import /aircheck { Settings }
 import /sim/shortwave { compressed, louder, part, with_echo, with_hiss, with_static }
-import /sim/studio { samples_in, silence, speech }
+import /sim/studio { samples_in, silence, speech, tone }
 import ./listening { compare, has_delay, late, replaced, verdicts }
 
 fn on_air(sound: [F64], hiss: F64 = -42.0) -> List<F64> {
@@ -41,6 +41,12 @@ test "dead air that cuts off a loud syllable isn't taken for a fade" {
   sent = with_echo(compressed(replaced(sound, from, silence(22.0 + pause - from))))
   intervals = compare(with_hiss(sent, each(-45.0, -43.0)), [sound])
   expect verdicts(intervals, from + 1.0, 21.0 + pause) == [:silent]
+}
+
+test "dead air within a steady tone is found" {
+  sound = speech(1, 10.0) + tone(1000.0, 8.0) + speech(2, 10.0)
+  intervals = compare(with_hiss(replaced(sound, 12.0, silence(4.0)), -50.0), [sound])
+  expect verdicts(intervals, 12.6, 15.4) == [:silent]
 }
 
 test "a dropout of a second isn't dead air" {

@@ -35,6 +35,23 @@ pub fn compare(received: [F64], feeds: [List<F64>], settings: Settings = narrow)
   intervals
 }
 
+// Skips `seconds` of the first feed, which is the expected one, beginning at `from`.
+pub fn compare_skipping(
+  received: [F64],
+  feeds: [List<F64>],
+  from: F64,
+  seconds: F64,
+) -> List<Interval> {
+  var comparer = Comparer.new(rate, feeds.map(_ => rate), narrow)
+  comparer.push_feed(0, recorded(feeds[0][..samples_in(from)]))
+  comparer.skip_feed(0, u32(samples_in(seconds)))
+  comparer.push_feed(0, recorded(feeds[0][samples_in(from) + samples_in(seconds)..]))
+  for index in 1..feeds.size { comparer.push_feed(index, recorded(feeds[index])) }
+  comparer.push_received(recorded(received))
+  comparer.finish()
+  drained(edit comparer)
+}
+
 pub fn covers(intervals: [Interval], sample_count: Int) -> Bool {
   var end = 0
   for interval in intervals {

@@ -2,23 +2,8 @@
 import /aircheck { Comparer, Interval }
 import /sim/shortwave { delayed, part, recorded, replayed, with_hiss }
 import /sim/studio { rate, samples_in, silence, speech }
-import ./listening { compare, drained, late, narrow, paused_speech, replaced, verdicts }
-
-// Skips `seconds` of the first feed, which is the expected one, beginning at `from`.
-fn compare_skipping(
-  received: [F64],
-  feeds: [List<F64>],
-  from: F64,
-  seconds: F64,
-) -> List<Interval> {
-  var comparer = Comparer.new(rate, feeds.map(_ => rate), narrow)
-  comparer.push_feed(0, recorded(feeds[0][..samples_in(from)]))
-  comparer.skip_feed(0, u32(samples_in(seconds)))
-  comparer.push_feed(0, recorded(feeds[0][samples_in(from) + samples_in(seconds)..]))
-  for index in 1..feeds.size { comparer.push_feed(index, recorded(feeds[index])) }
-  comparer.push_received(recorded(received))
-  comparer.finish()
-  drained(edit comparer)
+import ./listening {
+  compare, compare_skipping, drained, late, narrow, paused_speech, replaced, verdicts,
 }
 
 test "a feed doesn't lose to its twin when it skips part of a short announcement" {
@@ -32,6 +17,13 @@ test "one lost packet doesn't make a replayed pause dead air, before any feed ha
   sent = replaced(replayed(feed, 21.5, 1.5), 0.0, with_hiss(silence(20.0), -25.0))
   intervals = compare_skipping(with_hiss(delayed(sent, 1.4), -55.0), [feed], 20.7, 0.02)
   expect not verdicts(intervals).has(:silent)
+}
+
+test "dead air or another station isn't a match while the feed is skipped" {
+  feed = speech(1, 28.0)
+  sent = replaced(feed, 10.0, each(silence(8.0), speech(2, 8.0)))
+  intervals = compare_skipping(with_hiss(sent, -50.0), [feed], 10.0, 8.0)
+  expect verdicts(intervals, 10.6, 17.4) == [:too_noisy]
 }
 
 // These are in tenths of a second.
