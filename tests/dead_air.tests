@@ -1,7 +1,9 @@
 import /aircheck { Settings }
 import /sim/shortwave { compressed, louder, part, with_echo, with_hiss, with_static }
 import /sim/studio { samples_in, silence, speech, tone }
-import ./listening { compare, has_delay, late, replaced, verdicts }
+import ./listening {
+  Program, compare, compare_skipping, has_delay, late, narrow, replaced, verdicts,
+}
 
 fn on_air(sound: [F64], hiss: F64 = -42.0) -> List<F64> {
   with_hiss(with_echo(compressed(late(sound, 1.0))), hiss)
@@ -137,4 +139,29 @@ test "short pauses don't hide a receiver that's dead from the start, but a long 
   intervals = compare(silence(31.0), [sound])
   expect verdicts(intervals, 1.0, 2.5) == [:silent] and verdicts(intervals, 23.0, 30.0) == [:silent]
   expect verdicts(intervals, 12.1, 21.9) == [:too_noisy]
+}
+
+type Outage = Int where 30 <= it <= 90
+type Margin = Int where 0 <= it <= 30
+
+// The sound begins `margin` before the outage, and ends as long after it.
+test "no feed is heard in dead air, whatever it has then or has skipped" (
+  seed: u8,
+  program: Program,
+  outage: Outage,
+  margin: Margin,
+  is_skipped: Bool,
+  is_expected: Bool,
+) {
+  set_time_limit(120s)
+  (from, length) = (8.0 + F64(margin) / 10.0, F64(outage) / 10.0)
+  feed = speech(seed, 8.0)
+    + program.played(Int(seed) + 256, length + F64(margin) / 5.0)
+    + speech(Int(seed) + 512, 8.0)
+  settings = Settings { ..narrow, expected_feed: if is_expected { 0 } else { 1 } }
+  received = with_hiss(replaced(feed, from, silence(length)), -55.0)
+  skipped = if is_skipped { length } else { 0.0 }
+  intervals = compare_skipping(received, [feed, speech(999, 32.0)], from, skipped, settings)
+  expect verdicts(intervals, from + 1.0, from + length - 1.0)
+    .all(verdict => verdict is :silent | :too_noisy)
 }

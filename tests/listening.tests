@@ -1,10 +1,22 @@
 // Helpers that run a comparer over simulated sound, and check what it reports.
 import /aircheck { Comparer, Interval, Settings, Verdict }
-import /sim/shortwave { delayed, recorded }
-import /sim/studio { rate, samples_in, silence, speech }
+import /sim/shortwave { delayed, recorded, with_hiss }
+import /sim/studio { chords, music, rate, samples_in, silence, speech, tone }
 
 // A search of 3 s keeps the tests quick.
 pub const narrow = Settings { search_ms: 3000 }
+
+pub type Program = talk | plucked | organ | applause | steady_tone
+
+pub fn Program.played(self, seed: Int, seconds: F64) -> List<F64> {
+  match self {
+    :talk => speech(seed, seconds)
+    :plucked => music(seed, seconds)
+    :organ => chords(seed, seconds)
+    :applause => with_hiss(silence(seconds), -20.0, seed)
+    :steady_tone => tone(400.0 + F64(seed % 1000), seconds)
+  }
+}
 
 // Returns speech with a pause that begins at 20 s, and then `rest` seconds more of speech.
 pub fn paused_speech(seed: Int, pause: F64, rest: F64 = 50.0) -> List<F64> {
@@ -35,14 +47,15 @@ pub fn compare(received: [F64], feeds: [List<F64>], settings: Settings = narrow)
   intervals
 }
 
-// Skips `seconds` of the first feed, which is the expected one, beginning at `from`.
+// Skips `seconds` of the first feed, beginning at `from`.
 pub fn compare_skipping(
   received: [F64],
   feeds: [List<F64>],
   from: F64,
   seconds: F64,
+  settings: Settings = narrow,
 ) -> List<Interval> {
-  var comparer = Comparer.new(rate, feeds.map(_ => rate), narrow)
+  var comparer = Comparer.new(rate, feeds.map(_ => rate), settings)
   comparer.push_feed(0, recorded(feeds[0][..samples_in(from)]))
   comparer.skip_feed(0, u32(samples_in(seconds)))
   comparer.push_feed(0, recorded(feeds[0][samples_in(from) + samples_in(seconds)..]))

@@ -2,7 +2,7 @@ import /aircheck { Settings }
 import /sim/shortwave { Fade, compressed, faded, faded_with_gain_control, louder, mixed, part }
 import /sim/shortwave { replayed, with_echo, with_hiss }
 import /sim/studio { chords, music, silence, speech }
-import ./listening { compare, has_delay, late, narrow, replaced, verdicts }
+import ./listening { Program, compare, has_delay, late, narrow, replaced, verdicts }
 
 fn on_air(sound: [F64]) -> List<F64> { with_hiss(with_echo(compressed(late(sound, 1.0))), -34.0) }
 
@@ -118,17 +118,6 @@ test "the right program is never a wrong one, through any fade and a jump within
     })
 
   expect is_found
-}
-
-type Program = talk | plucked | organ | applause
-
-fn Program.played(self, seed: Int, seconds: F64) -> List<F64> {
-  match self {
-    :talk => speech(seed, seconds)
-    :plucked => music(seed, seconds)
-    :organ => chords(seed, seconds)
-    :applause => with_hiss(silence(seconds), -20.0, seed)
-  }
 }
 
 type Seconds = Int where 0 <= it <= 12
