@@ -47,7 +47,9 @@
   Then it's too noisy to judge. Of several wrong feeds, the best is named.
 - It takes about 2 s of sound to match, 4 s to name a wrong program, and 5 s between jumps to follow
   each one. Less is mostly too noisy to judge. In noisy music with a beat, a new delay can take longer.
-- A steady tone has no pattern of loudness, so it's too noisy to judge.
+- A steady tone has no pattern of loudness, so it's too noisy to judge, apart from its first and last
+  5 s beside a match. Dead air is found in it as usual.
+- Where a feed has skipped more than about a second, it isn't heard, even in a pause.
 - In a loop, such as an interval signal, the delay may be off by whole repeats.
 - The search moves to the expected feed's delay once that has been a quarter of `search_ms` off
   center for 10 s. The other feeds are only found while they're within `search_ms` of its center.

@@ -8,7 +8,7 @@ import ./rules {
   Case, Entry, Followed, Setup, case_of, recall, rules_last, wait_after, waits_for_replays,
 }
 import ./scores {
-  Scores, Window, block_frames, plain_score, scores_are_plain, scores_last, view_blocks,
+  Scores, Window, block_frames, frames_of, plain_score, scores_are_plain, scores_last, view_blocks,
 }
 import ./silence { Listener, Quiet }
 import ./timeline { Verdict }
@@ -296,11 +296,12 @@ fn Judge.decide(
   proof waits_for_replays(@log, @reach)
   proof on_air_scores_are_plain(self, received, feeds)
 
-  if @best_rival(findings, received, feeds) is some((feed, fit)) {
+  if @best_rival(findings, found_quiet, received, feeds) is some((feed, fit)) {
     return Ruling { verdict: :other_feed(feed), delay: fit.delay }
   }
 
-  if findings[@expected].fit is some(fit) and @is_convincing(fit, received) {
+  if findings[@expected].fit is some(fit)
+      and @is_convincing(fit, found_quiet, received, feeds[@expected]) {
     return Ruling { verdict: :matching, delay: fit.delay }
   }
 
@@ -315,6 +316,7 @@ fn Judge.decide(
   held = @followers[@expected].held
   if @on_air == @expected
       and not @is_dead
+      and findings[@expected].fit is none
       and quiet.is_shared_pause(feeds[@expected], held else @delays.middle()) {
     return Ruling { verdict: :matching, delay: held }
   }
@@ -322,12 +324,24 @@ fn Judge.decide(
   Ruling { verdict: :too_noisy }
 }
 
-// It takes sound to end dead air. A score doesn't show that, since patterns go on for seconds after
-// the sound stops, while the meter forgets it.
-fn Judge.is_convincing(self, fit: Fit, received: Track) -> Bool {
-  proved require received.holds_view(10 * @block)
+// Returns whether a fit shows that its feed is on the air in this very block.
+fn Judge.is_convincing(self, fit: Fit, found_quiet: Quiet?, received: Track, feed: Track) -> Bool {
+  proved require received.holds_view(10 * @block) and feed.holds_view(10 * @block - fit.delay)
+  proved require if found_quiet is some(quiet) { quiet.block.start == 10 * @block }
 
-  not @is_dead or (fit.is_audible() and @listener.hears_sound_near(@block, received))
+  // It takes sound to end dead air. A score doesn't show that, since patterns go on for seconds
+  // after the sound stops, while the meter forgets it.
+  if @is_dead {
+    return fit.is_audible() and @listener.hears_sound_near(@block, received)
+  }
+
+  if fit.is_audible() { return true }
+
+  // The feed has no pattern here, so the fit comes from the seconds around the block. That will do
+  // in a pause, but not for audio that's unknown, or for a steady sound that the receiver lacks.
+  feed.supplied_count(frames_of(@block).earlier(fit.delay)) > 0
+    and not (found_quiet is some(quiet)
+      and quiet.is_dead_air(feed, delays_around(fit.delay, 0), fit.delay))
 }
 
 // Returns whether the receiver is quiet where a feed has sound.
@@ -357,7 +371,14 @@ fn Judge.may_be_replay(self, quiet: Quiet, feed: Track) -> Bool {
 }
 
 // Of the feeds that match clearly better than the expected one, returns the first of the best.
-fn Judge.best_rival(self, findings: [Finding], received: Track, feeds: [Track]) -> (Size, Fit)? {
+fn Judge.best_rival(
+  self,
+  findings: [Finding],
+  found_quiet: Quiet?,
+  received: Track,
+  feeds: [Track],
+) -> (Size, Fit)? {
+  proved require if found_quiet is some(quiet) { quiet.block.start == 10 * @block }
   proved require @can_read(received, feeds) and findings.size == feeds.size
   proved require every finding in findings {
     if finding.fit is some(fit) { @delays.start <= fit.delay < @delays.end }
@@ -367,7 +388,7 @@ fn Judge.best_rival(self, findings: [Finding], received: Track, feeds: [Track]) 
   for feed, finding in findings {
     fit = finding.fit else continue
     if feed == @expected or not is_clearly_better(fit, findings[@expected]) { continue }
-    if not @is_convincing(fit, received) { continue }
+    if not @is_convincing(fit, found_quiet, received, feeds[feed]) { continue }
     if not @is_fair(fit, feeds[feed], feeds[@expected]) { continue }
     if best is some((_, leader)) and leader.score >= fit.score { continue }
     if @is_shared(fit, feeds[feed], feeds[@expected]) { continue }
