@@ -128,6 +128,26 @@ test "a replayed pause isn't dead air in a receiver that has only had noise" {
   expect not verdicts(intervals).has(:silent)
 }
 
+// Loud noise drowns the program from `from` until the pause begins, and then the pause is replayed.
+fn expect_replay_after_noise_is_spared(
+  seed: Int,
+  noise_seed: Int,
+  from: F64,
+  pause: Pause,
+  jump: Int,
+) {
+  feed = speech(seed, 16.0) + silence(seconds(pause)) + speech(seed + 512, 10.0)
+  sent = replayed(feed, 16.0 + seconds(pause), seconds(min(jump, pause)))
+  drowned = replaced(sent, from, with_hiss(silence(16.0 - from), -25.0, noise_seed))
+  expect not verdicts(compare(with_hiss(delayed(drowned, 1.0), -55.0), [feed])).has(:silent)
+}
+
+test "the delay after a replay isn't taken up before the pause, where the noise stops" {
+  expect_replay_after_noise_is_spared(121, 20_329, 8.0, 27, 15)
+  expect_replay_after_noise_is_spared(111, 20_482, 0.0, 31, 14)
+  expect_replay_after_noise_is_spared(54, 22_811, 0.0, 33, 12)
+}
+
 // Returns the level of each 20 ms.
 fn levels(sound: [F64]) -> List<F64> { sound.chunks(samples_in(0.02)).map(frame => level(frame)) }
 
