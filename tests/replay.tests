@@ -148,6 +148,20 @@ test "the delay after a replay isn't taken up before the pause, where the noise 
   expect_replay_after_noise_is_spared(54, 22_811, 0.0, 33, 12)
 }
 
+type ShortJump = Int where 5 <= it <= 18
+
+test "no replayed pause is dead air after noise, whether or not the feed was heard before it" (
+  seed: u8,
+  noise_seed: u16,
+  was_heard: Bool,
+  pause: Pause,
+  jump: ShortJump,
+) {
+  set_time_limit(120s)
+  from = if was_heard { 8.0 } else { 0.0 }
+  expect_replay_after_noise_is_spared(seed, noise_seed, from, pause, jump)
+}
+
 // Returns the level of each 20 ms.
 fn levels(sound: [F64]) -> List<F64> { sound.chunks(samples_in(0.02)).map(frame => level(frame)) }
 
