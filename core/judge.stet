@@ -301,7 +301,7 @@ fn Judge.decide(
   }
 
   if findings[@expected].fit is some(fit)
-      and @is_convincing(fit, found_quiet, received, feeds[@expected]) {
+      and @is_convincing(fit, found_quiet, received, @expected, feeds) {
     return Ruling { verdict: :matching, delay: fit.delay }
   }
 
@@ -325,9 +325,24 @@ fn Judge.decide(
 }
 
 // Returns whether a fit shows that its feed is on the air in this very block.
-fn Judge.is_convincing(self, fit: Fit, found_quiet: Quiet?, received: Track, feed: Track) -> Bool {
-  proved require received.holds_view(10 * @block) and feed.holds_view(10 * @block - fit.delay)
+fn Judge.is_convincing(
+  self,
+  fit: Fit,
+  found_quiet: Quiet?,
+  received: Track,
+  index: Size,
+  feeds: [Track],
+) -> Bool {
+  proved require index < feeds.size and feeds[index].holds_view(10 * @block - fit.delay)
+  proved require received.holds_view(10 * @block)
   proved require if found_quiet is some(quiet) { quiet.block.start == 10 * @block }
+
+  // Any noise that stops is like the end of a sentence. That can let in a delay from the far side
+  // of the quiet, which would misplace a pause that a jump replays there.
+  is_known = @followers[index].held is some(held) and fits.near(held, @delays).has(fit.delay)
+  if fit.window is :ahead and not is_known and @listener.falls_quiet_near(@block, received) {
+    return false
+  }
 
   // It takes sound to end dead air. A score doesn't show that, since patterns go on for seconds
   // after the sound stops, while the meter forgets it.
@@ -339,6 +354,7 @@ fn Judge.is_convincing(self, fit: Fit, found_quiet: Quiet?, received: Track, fee
 
   // The feed has no pattern here, so the fit comes from the seconds around the block. That will do
   // in a pause, but not for audio that's unknown, or for a steady sound that the receiver lacks.
+  feed = feeds[index]
   feed.supplied_count(frames_of(@block).earlier(fit.delay)) > 0
     and not (found_quiet is some(quiet)
       and quiet.is_dead_air(feed, delays_around(fit.delay, 0), fit.delay))
@@ -388,7 +404,7 @@ fn Judge.best_rival(
   for feed, finding in findings {
     fit = finding.fit else continue
     if feed == @expected or not is_clearly_better(fit, findings[@expected]) { continue }
-    if not @is_convincing(fit, found_quiet, received, feeds[feed]) { continue }
+    if not @is_convincing(fit, found_quiet, received, feed, feeds) { continue }
     if not @is_fair(fit, feeds[feed], feeds[@expected]) { continue }
     if best is some((_, leader)) and leader.score >= fit.score { continue }
     if @is_shared(fit, feeds[feed], feeds[@expected]) { continue }

@@ -209,6 +209,19 @@ pub fn Listener.hears_sound_near(self, block: Int, received: Track) -> Bool {
   count_sound(received, frames_near(block), quiet.faintest_sound_db, 1) > 0
 }
 
+// Returns whether a quiet that's long enough for dead air begins in the second around the block.
+pub fn Listener.falls_quiet_near(self, block: Int, received: Track) -> Bool {
+  proved require received.holds_view(10 * block)
+
+  limit_db = @quiet_db()
+  any first in block - 2..=block + 3 {
+    quiet_level(received, first - 1, limit_db) is none
+      and every later in first..first + least_dead_frames / block_frames {
+        quiet_level(received, later, limit_db) is not none
+      }
+  }
+}
+
 // Returns whether the stretch is long, and `feed` has sound that's missing from it. The delay may
 // have jumped unheard in the quiet, so that has to hold at all the `delays`, and not just at the
 // one that's `held`. What the feed didn't supply may have been a pause.
