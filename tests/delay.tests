@@ -87,6 +87,13 @@ test "jumps add up past the range that's searched" {
   expect has_delay(intervals, 36.6, 53.4, -4000) and has_delay(intervals, 54.6, 72.0, -6000)
 }
 
+test "a receiver that was disconnected for 9 s is found again, though it had lost 2 s before" {
+  sound = speech(1, 60.0) + silence(4.0) + speech(2, 8.0)
+  received = part(sound, 0.0, 15.0) + part(sound, 17.0, 35.0) + part(sound, 44.0, 72.0)
+  intervals = compare(with_hiss(received, -45.0), [sound], Settings {})
+  expect not verdicts(intervals).has(:silent) and has_delay(intervals, 34.0, 61.0, -11_000)
+}
+
 // The search has to wait before it moves to the third delay, and is there in time for the fourth.
 test "a wide search follows jumps back that come faster than time passes" {
   sound = speech(13, 120.0)
