@@ -1,7 +1,7 @@
 import /aircheck { Comparer, Interval, Settings }
 import /sim/shortwave { Fade, compressed, faded, faded_with_gain_control, louder, part, recorded }
-import /sim/shortwave { stretched, with_echo, with_hiss, with_static }
-import /sim/studio { music, silence, speech }
+import /sim/shortwave { replayed, stretched, with_echo, with_hiss, with_static }
+import /sim/studio { music, samples_in, silence, speech }
 import ./listening { compare, drained, has_delay, late, narrow, verdicts }
 
 test "a processed, echoing, noisy copy matches" {
@@ -92,6 +92,27 @@ test "a receiver that was disconnected for 9 s is found again, though it had los
   received = part(sound, 0.0, 15.0) + part(sound, 17.0, 35.0) + part(sound, 44.0, 72.0)
   intervals = compare(with_hiss(received, -45.0), [sound], Settings {})
   expect not verdicts(intervals).has(:silent) and has_delay(intervals, 34.0, 61.0, -11_000)
+}
+
+type SearchMs = Int where 500 <= it <= 6000
+type Percent = Int where -100 <= it <= 100
+
+// The delay and the jump are drawn as shares of the search, less the 60 ms that a delay may be off.
+test "any jump within the search is followed, wherever the delay had settled" (
+  seed: u8,
+  search_ms: SearchMs,
+  delay: Percent,
+  jump: Percent,
+) {
+  set_time_limit(120s)
+  (delay_ms, jump_ms) = ((search_ms - 60) * delay / 100, (search_ms - 60) * jump / 100)
+  sound = speech(seed, 38.0) + silence(3.0) + speech(Int(seed) + 256, 4.0)
+  sent = replayed(sound, 24.0, F64(jump_ms) / 1000.0)
+  received = sent[samples_in(6.0 - F64(delay_ms) / 1000.0)..]
+  intervals =
+    compare(with_hiss(received, -45.0), [sound], Settings { search_ms, delay_guess_ms: -6000 })
+  from = 19.0 + F64(delay_ms) / 1000.0
+  expect has_delay(intervals, from, 99.0, delay_ms + jump_ms - 6000)
 }
 
 // The search has to wait before it moves to the third delay, and is there in time for the fourth.
