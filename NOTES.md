@@ -51,7 +51,7 @@
   5 s beside a match. Dead air is found in it as usual.
 - Where a feed has skipped more than about a second, it isn't heard, even in a pause.
 - In a loop, such as an interval signal, the delay may be off by whole repeats.
-- The search moves to the expected feed's delay once that has been a quarter of `search_ms` off
-  center for 10 s. The other feeds are only found while they're within `search_ms` of its center.
+- The search moves to the expected feed's delay once that has been heard more than 40 ms off center
+  for 10 s in a row. So jumps that come sooner add up. The other feeds are only found while they're within `search_ms` of its center.
 - A search of over 10 s waits longer to move if jumps back have added up to more than twice
   `search_ms` plus the time that they took, since the feeds' older audio is gone by then.

@@ -62,7 +62,8 @@ int main(void) {
 - A verdict waits for 6 s more of the receiver, and about `search_ms` more than that of every feed.
   `next_interval` gives an interval once it has ended, so raise alarms from `latest_interval`.
 - While a feed's connection is down, call `skip_feed` for the time that passes, or judging waits.
-- After the receiver has been disconnected for longer than `search_ms`, finish and make a new comparer.
+- After the receiver has been disconnected for about `search_ms` or longer, finish and make a new
+  comparer. Gaps add up until the program has matched for 10 s in a row.
 - Memory stays level while the streams keep pace. One that runs ahead keeps 4 to 8 MB for each hour.
   If memory runs out, the process ends, unless the call is inside `aircheck_TRY`.
 

@@ -50,7 +50,7 @@ pub type Judge {
   reach: Size,
   // The feeds' frames before this one are never read again, wherever the search moves.
   pub readonly first_kept: Int = 0,
-  // For how many blocks in a row the expected feed has been heard far from that middle.
+  // For how many blocks in a row the expected feed has been heard away from that middle.
   off_center_count: Size = 0,
   followers: List<Follower>,
   listener: Listener,
@@ -220,9 +220,13 @@ fn Judge.follow_drift(edit self, heard: Fit?) {
   }
 }
 
+// However far the delay is off center, the largest jump that can be followed is that much smaller.
+// So the search only stays put while it wavers.
+const wavering_frames = 2
+
 fn Judge.is_off_center(self, fit: Fit) -> Bool {
   scores = @followers[@expected].scores else panic("a feed that fits has been scored")
-  (fit.delay - @delays.middle()).abs() > @reach / 4 and fit.is_unique(scores)
+  (fit.delay - @delays.middle()).abs() > min(@reach / 4, wavering_frames) and fit.is_unique(scores)
 }
 
 fn Judge.center_on(edit self, delay: Int) {

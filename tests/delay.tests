@@ -112,7 +112,9 @@ test "any jump within the search is followed, wherever the delay had settled" (
   intervals =
     compare(with_hiss(received, -45.0), [sound], Settings { search_ms, delay_guess_ms: -6000 })
   from = 19.0 + F64(delay_ms) / 1000.0
-  expect has_delay(intervals, from, 99.0, delay_ms + jump_ms - 6000)
+
+  // A delay is rounded to a frame, and a change of 40 ms doesn't begin a new interval.
+  expect has_delay(intervals, from, 99.0, delay_ms + jump_ms - 6000, within_ms: 60)
 }
 
 // The search has to wait before it moves to the third delay, and is there in time for the fourth.

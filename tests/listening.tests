@@ -82,11 +82,17 @@ pub fn verdicts(intervals: [Interval], from: F64 = 0.0, to: F64 = 1e6) -> List<V
   found
 }
 
-// Returns whether a feed is heard all the way between two times, within 40 ms of a delay.
-pub fn has_delay(intervals: [Interval], from: F64, to: F64, delay_ms: Int) -> Bool {
+// Returns whether a feed is heard all the way between two times, near a delay.
+pub fn has_delay(
+  intervals: [Interval],
+  from: F64,
+  to: F64,
+  delay_ms: Int,
+  within_ms: Int = 40,
+) -> Bool {
   found = touching(intervals, from, to)
   not found.is_empty()
-    and found.all(each => each.delay_ms is some(ms) and (ms - delay_ms).abs() <= 40)
+    and found.all(each => each.delay_ms is some(ms) and (ms - delay_ms).abs() <= within_ms)
 }
 
 fn touching(intervals: [Interval], from: F64, to: F64) -> List<Interval> {

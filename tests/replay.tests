@@ -37,9 +37,11 @@ test "a second pause in dead air doesn't put off the alarm" {
   expect verdicts(intervals, 32.0, 45.4) == [:silent]
 }
 
+// The search hasn't yet moved to the delay, so a jump of 5 s back into the pause would leave it.
 test "short dead air isn't taken for a jump past the search, since the feed comes back on time" {
-  feed = paused_speech(1, 3.0, 25.0)
-  expect verdicts(monitor(replaced(feed, 30.0, silence(3.0)), feed), 32.2, 33.6) == [:silent]
+  feed = speech(1, 3.0) + silence(3.0) + speech(2, 20.0)
+  received = with_hiss(delayed(replaced(feed, 8.0, silence(3.0)), 1.4), -45.0)
+  expect verdicts(compare(received, [feed], Settings { search_ms: 5000 }), 10.2, 11.6) == [:silent]
 }
 
 // These are in tenths of a second. A receiver with a negative delay is early.
