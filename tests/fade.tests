@@ -2,7 +2,7 @@
 import /aircheck { Settings }
 import /sim/shortwave { Fade, compressed, delayed, faded, louder, part, replayed, with_echo }
 import /sim/shortwave { with_hiss, with_static }
-import /sim/studio { music, samples_in, silence, speech }
+import /sim/studio { music, samples_in, silence, speech, tone }
 import ./listening { compare, has_delay, paused_speech, replaced, verdicts }
 
 test "a slow fade that begins in a pause is too noisy to judge" {
@@ -112,4 +112,10 @@ test "dead air is found again once a fade is over" {
   sent = replaced(feed, 45.0, silence(each(3.0, 13.0)))
   fade = Fade { from: 20.0, to: 41.0, decibels: 45.0, seconds: 8.0 }
   expect verdicts(compare(faded(sent, fade, -50.0), [feed]), 46.0, 47.0) == [:silent]
+}
+
+test "a slow fade in a steady tone isn't dead air" {
+  feed = speech(1, 10.0) + tone(1000.0, 40.0)
+  fade = Fade { from: 15.0, to: 99.0, decibels: 15.0, seconds: 20.0 }
+  expect not verdicts(compare(faded(feed, fade, -55.0), [feed])).has(:silent)
 }
