@@ -3,7 +3,7 @@ import /aircheck { Settings }
 import /sim/shortwave { Fade, compressed, delayed, faded, louder, part, replayed, with_echo }
 import /sim/shortwave { with_hiss, with_static }
 import /sim/studio { music, samples_in, silence, speech, tone }
-import ./listening { compare, has_delay, paused_speech, replaced, verdicts }
+import ./listening { Program, compare, has_delay, paused_speech, replaced, verdicts }
 
 test "a slow fade that begins in a pause is too noisy to judge" {
   feed = paused_speech(each(1..5), 3.0)
@@ -118,4 +118,27 @@ test "a slow fade in a steady tone isn't dead air" {
   feed = speech(1, 10.0) + tone(1000.0, 40.0)
   fade = Fade { from: 15.0, to: 99.0, decibels: 15.0, seconds: 20.0 }
   expect not verdicts(compare(faded(feed, fade, -55.0), [feed])).has(:silent)
+}
+
+type SlowSeconds = Int where 5 <= it <= 40
+type Depth = Int where 5 <= it <= 45
+
+test "no slow fade is dead air, whatever kind of sound it's in" (
+  seed: u8,
+  program: Program,
+  seconds: SlowSeconds,
+  depth: Depth,
+  hiss: Hiss,
+) {
+  set_time_limit(120s)
+  feed = speech(seed, 8.0) + program.played(Int(seed) + 256, 14.0 + F64(seconds))
+  fade = Fade { from: 14.0, to: 999.0, decibels: F64(depth), seconds: F64(seconds) }
+  expect not verdicts(compare(faded(delayed(feed, 1.01), fade, F64(hiss)), [feed])).has(:silent)
+}
+
+test "dead air is still found after a slow fade in a steady sound has stopped sinking" {
+  feed = speech(1, 8.0) + each(Program.organ, :applause, :steady_tone).played(2, 42.0)
+  fade = Fade { from: 14.0, to: 99.0, decibels: 10.0, seconds: 15.0 }
+  intervals = compare(faded(replaced(feed, 36.0, silence(14.0)), fade, -65.0), [feed])
+  expect verdicts(intervals, 37.0, 49.0) == [:silent]
 }
