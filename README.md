@@ -83,6 +83,9 @@ int main(void) {
   one that reaches the noise within about a second of its start, or of the end of a studio pause,
   not counting the speaker's breaths. A slower one is too in a few cases out of 100, if it takes
   under 3 s or comes with heavy static, and sometimes with a jump in the same pause.
+- **So may a fade that can't be measured against the feed.** That's one that sinks while the feed is
+  skipped, or before any feed has been heard, or slowly in a steady sound that's some 6 dB softer
+  than the program before it.
 - **A jump within dead air can't be heard.** There a pause is placed by the delay last heard, so
   after such a jump, part of a pause may be labeled silent. If no delay has been heard yet, a pause
   of 2 s or more is spared at every delay, and a shorter one only at `delay_guess_ms`.
@@ -95,7 +98,7 @@ int main(void) {
 | fits | Pick the delay that stands out from chance, or keep the known one |
 | twins | Tell when two feeds carry the same audio, so that neither is a wrong program |
 | silence | Learn how loud the program is, and tell dead air from a pause or a fade |
-| fades | Measure how weak the program is from a second of it, as after a pause |
+| fades | Measure how weak the program is from a second of it, as after a pause or in a tone |
 | replay | Tell when a quiet may be a pause that the network is playing again |
 | judge | Give each block its verdict, and move the search as the delay drifts |
 | timeline | Join the verdicts into intervals |

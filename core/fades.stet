@@ -48,6 +48,32 @@ pub fn gain_near(block: Int, received: Track, feed: Track, delay: Int, loud_db: 
   Gain { decibels: gains[gains.size * 3 / 4], is_certain }
 }
 
+// A steady sound, or a slow fade in one, changes by no more than this in a second.
+const steady_db = 4
+
+// Returns the gain in the second around a block, if the feed and the receiver are both steady
+// there. Such sound has too little pattern to show that it's the feed's, and hiss is steady too.
+pub fn steady_gain_near(block: Int, received: Track, feed: Track, delay: Int) -> Gain? {
+  proved require received.holds_view(10 * block) and feed.holds_view(10 * block - delay)
+
+  heard_db = try steady_level(received, frames_near(block))
+  sent_db = try steady_level(feed, frames_near(block).earlier(delay))
+  Gain { decibels: heard_db - sent_db, is_certain: false }
+}
+
+// Returns the level of the loudest block in a span, if the others are close to it.
+fn steady_level(track: Track, span: Span) -> Int? {
+  proved require track.holds(span.start, span.end)
+
+  var levels = List<Int>()
+  for start in span.start..span.end by block_frames {
+    levels.push(try block_level(track, Span { start, end: min(start + block_frames, span.end) }))
+  }
+
+  loudest = try levels.max()
+  if levels.all(level => level >= loudest - steady_db) { loudest } else { none }
+}
+
 // Hiss doesn't reach this correlation with a feed, and a program that's no louder than hiss does.
 const least_correlation = 0.42
 

@@ -122,11 +122,19 @@ fn is_noise(level_db: Int, block: Int, received: Track) -> Bool {
 }
 
 // `learn` only follows a fade that matches, and sinks frame by frame. This finds one that has sunk
-// unheard, as it does during a pause.
+// unheard, as it does during a pause, or that's in a sound too steady to match.
 pub fn Listener.follow_fade(edit self, block: Int, received: Track, feed: Track, delay: Int) {
   proved require received.holds_view(10 * block) and feed.holds_view(10 * block - delay)
 
-  gain = fades.gain_near(block, received, feed, delay, @sent.mean) else return
+  var found = fades.gain_near(block, received, feed, delay, @sent.mean)
+
+  // Dead air is quiet at once. A steady sound that isn't has only sunk a little since it was last
+  // measured.
+  if found is none and quiet_level(received, block, @quiet_db()) is none {
+    found = fades.steady_gain_near(block, received, feed, delay)
+  }
+
+  gain = found else return
   drop_db = @gain.mean - F64(gain.decibels)
 
   // Only the program itself can show that a fade is over.
