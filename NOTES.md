@@ -49,7 +49,8 @@
   each one. Less is mostly too noisy to judge. In noisy music with a beat, a new delay can take longer.
 - A steady tone has no pattern of loudness, so it's too noisy to judge, apart from its first and last
   5 s beside a match. Dead air is found in it as usual.
-- Where a feed has skipped more than about a second, it isn't heard, even in a pause.
+- Audio that a feed skipped or never supplied isn't a match, apart from about half a second at each
+  end of it. So a late receiver's first interval is usually too noisy to judge.
 - In a loop, such as an interval signal, the delay may be off by whole repeats.
 - The search moves to the expected feed's delay once that has been heard more than 40 ms off center
   for 10 s in a row. So jumps that come sooner add up. The other feeds are only found while they're within `search_ms` of its center.

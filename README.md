@@ -17,9 +17,11 @@ finds the delay, follows it through fades and network jumps, and labels every re
     dist/make-demo
     dist/monitor 12000:dist/demo/received.raw 48000:dist/demo/english.raw 44100:dist/demo/french.raw
 
-The demo has a studio pause at 12 s, a fade, dead air, the wrong language and a lost packet:
+The demo's receiver starts before the feeds. Then come a studio pause at 12 s, a fade, dead air, the
+wrong language and a lost packet:
 
-       0.00   26.80  matching, delay 1400 ms
+       0.00    1.00  too noisy to judge
+       1.00   26.80  matching, delay 1400 ms
       26.80   38.60  too noisy to judge
       38.60   51.60  matching, delay 1400 ms
       51.60   61.40  silent

@@ -15,7 +15,8 @@ english=48000:dist/demo/english.raw
 french=44100:dist/demo/french.raw
 
 cat > dist/expected.txt <<END
-   0.00   26.80  matching, delay 1400 ms
+   0.00    1.00  too noisy to judge
+   1.00   26.80  matching, delay 1400 ms
   26.80   38.60  too noisy to judge
   38.60   51.60  matching, delay 1400 ms
   51.60   61.40  silent
