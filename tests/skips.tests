@@ -87,6 +87,10 @@ test "twins don't differ by the patterns that a skip has thrown off" {
   expect_no_alarm_from_skip(160, 19, 7, 54, -23, false, 30, 25)
 }
 
+test "the delay after a replay isn't taken up early, where a skip passes for a pause at that delay" {
+  expect_no_alarm_from_skip(103, 15, 3, 9, 15, false, 6, 5)
+}
+
 test "a feed that loses a packet now and then still shows dead air and a wrong program" {
   (feed, other) = (speech(1, 36.0), speech(2, 36.0))
   sent = part(feed, 0.0, 8.0) + silence(10.0) + part(other, 18.0, 36.0)
