@@ -28,7 +28,7 @@
   dead air. Shorter gaps count as part of speech, unless the sound beside them is too soft to hear.
 - A pause in the wrong feed that was last heard isn't dead air either, however long it lasts.
 - Only sound that rises above the receiver's noise ends dead air.
-- A quiet that may be a replayed pause is too noisy to judge until its new delay is found.
+- A quiet that may be a replayed pause is too noisy to judge until the sound comes back.
 - Until a feed has been heard, a quiet of up to about 4.5 s isn't dead air if it could be one short
   pause played twice.
 - A quiet of under 2 s that the studio doesn't share is too noisy to judge.

@@ -341,12 +341,9 @@ fn Judge.is_convincing(
   proved require received.holds_view(10 * @block)
   proved require if found_quiet is some(quiet) { quiet.block.start == 10 * @block }
 
-  // Any noise that stops is like the end of a sentence. That can let in a delay from the far side
-  // of the quiet, which would misplace a pause that a jump replays there.
+  feed = feeds[index]
   is_known = @followers[index].held is some(held) and fits.near(held, @delays).has(fit.delay)
-  if fit.window is :ahead and not is_known and @listener.falls_quiet_near(@block, received) {
-    return false
-  }
+  if not is_known and @may_be_early(fit, found_quiet, received, feed) { return false }
 
   // It takes sound to end dead air. A score doesn't show that, since patterns go on for seconds
   // after the sound stops, while the meter forgets it.
@@ -358,10 +355,22 @@ fn Judge.is_convincing(
 
   // The feed has no pattern here, so the fit comes from the seconds around the block. That will do
   // in a pause, but not for audio that's unknown, or for a steady sound that the receiver lacks.
-  feed = feeds[index]
   feed.supplied_count(frames_of(@block).earlier(fit.delay)) > 0
     and not (found_quiet is some(quiet)
       and quiet.is_dead_air(feed, delays_around(fit.delay, 0), fit.delay))
+}
+
+// Returns whether a new delay may belong to the far side of a quiet. Taking it up before its jump
+// would misplace a pause that the jump replays.
+fn Judge.may_be_early(self, fit: Fit, found_quiet: Quiet?, received: Track, feed: Track) -> Bool {
+  proved require received.holds_view(10 * @block) and feed.holds_view(10 * @block - fit.delay)
+  proved require if found_quiet is some(quiet) { quiet.block.start == 10 * @block }
+
+  // Any noise that stops has the pattern of a sentence that ends, and leaves it for seconds.
+  if fit.window is :ahead and @listener.falls_quiet_near(@block, received) { return true }
+  quiet = found_quiet else return false
+  quiet.has_lost_sound(feed, quiet.stretch.earlier(fit.delay))
+    and not @listener.hears_sound_near(@block, received)
 }
 
 // Returns whether the receiver is quiet where a feed has sound.

@@ -223,7 +223,8 @@ pub fn Listener.falls_quiet_near(self, block: Int, received: Track) -> Bool {
 
   limit_db = @quiet_db()
   any first in block - 2..=block + 3 {
-    quiet_level(received, first - 1, limit_db) is none
+    block_level(received, frames_of(first - 1)) is some(before)
+      and before >= limit_db
       and every later in first..first + least_dead_frames / block_frames {
         quiet_level(received, later, limit_db) is not none
       }
