@@ -3,7 +3,7 @@ import /aircheck { Settings }
 import /sim/shortwave { Fade, compressed, delayed, faded, louder, part, replayed, with_echo }
 import /sim/shortwave { with_hiss, with_static }
 import /sim/studio { music, samples_in, silence, speech, tone }
-import ./listening { Program, compare, has_delay, paused_speech, replaced, verdicts }
+import ./listening { Program, compare, has_delay, late, paused_speech, replaced, verdicts }
 
 test "a slow fade that begins in a pause is too noisy to judge" {
   feed = paused_speech(each(1..5), 3.0)
@@ -141,4 +141,12 @@ test "dead air is still found after a slow fade in a steady sound has stopped si
   fade = Fade { from: 14.0, to: 99.0, decibels: 10.0, seconds: 15.0 }
   intervals = compare(faded(replaced(feed, 36.0, silence(14.0)), fade, -65.0), [feed])
   expect verdicts(intervals, 37.0, 49.0) == [:silent]
+}
+
+test "the last weak match of a fast fade isn't taken for a lost tone" {
+  seed = each(214, 306, 565)
+  feed = speech(seed, 26.0)
+  fade = Fade { from: 13.0 + F64(seed % 5), to: 99.0, decibels: 45.0, seconds: 2.25 }
+  received = faded(with_echo(compressed(late(feed, 1.0))), fade, -50.0)
+  expect not verdicts(compare(received, [feed])).has(:silent)
 }
