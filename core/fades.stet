@@ -62,7 +62,7 @@ pub fn steady_gain_near(block: Int, received: Track, feed: Track, delay: Int) ->
 }
 
 // Returns the level of the loudest block in a span, if the others are close to it.
-fn steady_level(track: Track, span: Span) -> Int? {
+pub fn steady_level(track: Track, span: Span) -> Int? {
   proved require track.holds(span.start, span.end)
 
   var levels = List<Int>()

@@ -1,6 +1,7 @@
 // Gives each block of the received audio a verdict, and remembers the delays from one to the next.
 part proofs/judge
 
+import ./fades
 import ./fits { Finding, Fit }
 import ./frames { Span, Track, all_continue }
 import ./replay { Lull, step_of }
@@ -8,7 +9,8 @@ import ./rules {
   Case, Entry, Followed, Setup, case_of, recall, rules_last, wait_after, waits_for_replays,
 }
 import ./scores {
-  Scores, Window, block_frames, frames_of, plain_score, scores_are_plain, scores_last, view_blocks,
+  Scores, Window, block_frames, frames_near, frames_of, plain_score, scores_are_plain, scores_last,
+  view_blocks,
 }
 import ./silence { Listener, Quiet }
 import ./timeline { Verdict }
@@ -353,11 +355,12 @@ fn Judge.is_convincing(
 
   if fit.is_audible() { return true }
 
-  // The feed has no pattern here, so the fit comes from the seconds around the block. That will do
-  // in a pause, but not for audio that's unknown, or for a steady sound that the receiver lacks.
-  feed.supplied_count(frames_of(@block).earlier(fit.delay)) > 0
-    and not (found_quiet is some(quiet)
-      and quiet.is_dead_air(feed, delays_around(fit.delay, 0), fit.delay))
+  // The fit comes from the seconds around the block. That will do in a pause or a fade, but not for
+  // audio that's unknown, or for a steady sound that the receiver lacks.
+  if feed.supplied_count(frames_of(@block).earlier(fit.delay)) == 0 { return false }
+  quiet = found_quiet else return true
+  fades.steady_level(feed, frames_near(@block).earlier(fit.delay)) is none
+    or not quiet.is_dead_air(feed, delays_around(fit.delay, 0), fit.delay)
 }
 
 // Returns whether a new delay may belong to the far side of a quiet. Taking it up before its jump
