@@ -74,6 +74,8 @@ int main(void) {
   jump that plays the pause again. It's silent once the quiet has outlasted the pause by the pause's
   own length, or by `search_ms` if that's less, and at most a second more. If it ends sooner, it
   isn't reported.
+- **Short dead air near a studio pause may be missed,** if the pause is at least as long and within
+  `search_ms` of it. It sounds like a jump into that pause.
 - **Dead air just after a sharp dip may be missed.** An echo can take 5 dB or more from the last
   syllable, which looks like the start of a fast fade. Unless the hiss is about 30 dB below the
   program, the whole outage may then be too noisy to judge. With the tests' echo and hiss, that's up
@@ -83,11 +85,17 @@ int main(void) {
   it can pass for a pause, which is too noisy to judge.
 - **A fade that can't be heard sinking may be called silent.** In a receiver with fixed gain, that's
   one that reaches the noise within about a second of its start, or of the end of a studio pause,
-  not counting the speaker's breaths. A slower one is too in a few cases out of 100, if it takes
-  under 3 s or comes with heavy static, and sometimes with a jump in the same pause.
+  not counting the speaker's breaths. One that takes 1.5 s is too, about once in 100 times. With
+  heavy static it's 10 in 100, and still about 1 in 100 at 3 s. A jump in the same pause can also do it.
 - **So may a fade that can't be measured against the feed.** That's one that sinks while the feed is
   skipped, or before any feed has been heard, or slowly in a steady sound that's some 6 dB softer
   than the program before it.
+- **Once the delay has left the search, it's lost.** The program is then too noisy to judge, and a
+  studio pause of 2 s or more may be called silent. So if nothing has matched for minutes, make a
+  new comparer.
+- **A narrow search can mistake music.** A station that wasn't supplied, playing in exactly a feed's
+  tempo, passed for that feed about 35% of the time with a search of 0 ms, 7% with 1 s, and 0.3% with
+  the standard 10 s. Keep `search_ms` at 5 s or more, where it was never called a wrong program.
 - **A jump within dead air can't be heard.** There a pause is placed by the delay last heard, so
   after such a jump, part of a pause may be labeled silent. If no delay has been heard yet, a pause
   of 2 s or more is spared at every delay, and a shorter one only at `delay_guess_ms`.
@@ -106,7 +114,7 @@ int main(void) {
 | timeline | Join the verdicts into intervals |
 | rules, proofs/ | State what each verdict is proved to keep, and hold the longer proofs. None of it runs |
 
-Four feeds at 8 kHz take about a thousandth of a core.
+Four feeds at 8 kHz take about a thousandth of a core, and up to twice that during a wrong program.
 
 ## What's proved
 - **Coverage.** The first interval starts at sample 0, each starts where the one before ended, and
@@ -140,6 +148,7 @@ measured, including those that have since been dropped, and later audio can't un
   than the expected feed does at any searched delay, over the same 6 s. The scores are the plain sums
   over the frames.
 
+Nothing is proved of `matching`, and the rules on pauses only cover the delays that are searched.
 The proofs start from the frames, and take three judgments as given: whether and at which delay a
 feed is heard, which blocks of the receiver are quiet, and how loud a sound has to be to be audible
 there. They cover calls that return. Indexes and sums that aren't proved safe are checked at run time.
@@ -148,6 +157,8 @@ there. They cover calls that return. Indexes and sums that aren't proved safe ar
 - That the frames' levels and patterns reflect the audio, and those three judgments.
 - So also that matches, dead air and wrong programs are found at all, and on the right samples. Edges
   are mostly within 0.6 s, and delays within 40 ms.
+- That a feed with the same audio as the expected one is no wrong program, though it may score more,
+  and that skipped audio is no match and no wrong program.
 - That a replayed pause is spared under static, and that dead air is reported in time, within the
   limits above. The generated tests use searches from 0.5 s to 15 s, and early and late receivers.
 - That fades are told from dead air and from a wrong program, and that the delay is followed through

@@ -22,6 +22,7 @@ pub data Settings {
   delay_guess_ms: i32 = 0,
   // How far to search on either side, from 0 to `max_search_ms`. The search begins around the
   // guess, and moves with the delay, so this is also about the largest jump that can be followed.
+  // Below about 5,000, other music in a feed's tempo can pass for that feed.
   search_ms: Int = 10_000,
   // A feed that's below this level, in dB from full scale, is pausing. From -100 to 0.
   pause_db: Int = -45,
@@ -30,7 +31,7 @@ pub data Settings {
   silence_db: Int = -45,
 }
 
-// Time and memory grow with the range that's searched, and so does the risk of a chance match.
+// Time and memory grow with the range that's searched.
 export const max_search_ms = 120_000
 
 // Why a call was refused. A refused call changes nothing.
