@@ -2,7 +2,7 @@
 import /aircheck { Settings }
 import /sim/shortwave { Fade, compressed, delayed, faded, louder, part, replayed, with_echo }
 import /sim/shortwave { with_hiss, with_static }
-import /sim/studio { music, samples_in, silence, speech, tone }
+import /sim/studio { chords, music, samples_in, silence, speech, tone }
 import ./listening { Program, compare, has_delay, late, paused_speech, replaced, verdicts }
 
 test "a slow fade that begins in a pause is too noisy to judge" {
@@ -134,6 +134,13 @@ test "no slow fade is dead air, whatever kind of sound it's in" (
   feed = speech(seed, 8.0) + program.played(Int(seed) + 256, 14.0 + F64(seconds))
   fade = Fade { from: 14.0, to: 999.0, decibels: F64(depth), seconds: F64(seconds) }
   expect not verdicts(compare(faded(delayed(feed, 1.01), fade, F64(hiss)), [feed])).has(:silent)
+}
+
+test "a fade of 6 to 8 dB a second in held chords isn't dead air" {
+  (seed, depth, hiss) = each((3, 29.0, -44.0), (244, 40.0, -49.0))
+  feed = speech(seed, 8.0) + chords(seed + 256, 19.0)
+  fade = Fade { from: 14.0, to: 99.0, decibels: depth, seconds: 5.0 }
+  expect not verdicts(compare(faded(delayed(feed, 1.01), fade, hiss), [feed])).has(:silent)
 }
 
 test "dead air is still found after a slow fade in a steady sound has stopped sinking" {
