@@ -88,8 +88,8 @@ int main(void) {
   not counting the speaker's breaths. One that takes 1.5 s is too, about once in 100 times. With
   heavy static it's 10 in 100, and still about 1 in 100 at 3 s. A jump in the same pause can also do it.
 - **So may a fade that can't be measured against the feed.** That's one that sinks while the feed is
-  skipped, or before any feed has been heard, or slowly in a steady sound that's some 6 dB softer
-  than the program before it.
+  skipped, or before any feed has been heard, or in a steady sound that's softer than the program
+  before it. That takes some 6 dB if the fade is slow, and less if it's fast.
 - **Once the delay has left the search, it's lost.** The program is then too noisy to judge, and a
   studio pause of 2 s or more may be called silent. So if nothing has matched for minutes, make a
   new comparer.

@@ -48,30 +48,35 @@ pub fn gain_near(block: Int, received: Track, feed: Track, delay: Int, loud_db: 
   Gain { decibels: gains[gains.size * 3 / 4], is_certain }
 }
 
-// A steady sound, or a slow fade in one, changes by no more than this in a second.
+// A steady sound changes by no more than this in a second.
 const steady_db = 4
+
+// A fade in one may sink by this much. The start of dead air loses more.
+const steady_fade_db = 10
 
 // Returns the gain in the second around a block, if the feed and the receiver are both steady
 // there. Such sound has too little pattern to show that it's the feed's, and hiss is steady too.
 pub fn steady_gain_near(block: Int, received: Track, feed: Track, delay: Int) -> Gain? {
   proved require received.holds_view(10 * block) and feed.holds_view(10 * block - delay)
 
-  heard_db = try steady_level(received, frames_near(block))
-  sent_db = try steady_level(feed, frames_near(block).earlier(delay))
+  if not is_steady(feed, frames_near(block).earlier(delay)) { return none }
+  if not is_steady(received, frames_near(block), steady_fade_db) { return none }
+  heard_db = try block_level(received, frames_of(block))
+  sent_db = try block_level(feed, frames_of(block).earlier(delay))
   Gain { decibels: heard_db - sent_db, is_certain: false }
 }
 
-// Returns the level of the loudest block in a span, if the others are close to it.
-pub fn steady_level(track: Track, span: Span) -> Int? {
+// Returns whether every block in a span was supplied, and their levels are within a range.
+pub fn is_steady(track: Track, span: Span, range_db: Int = steady_db) -> Bool {
   proved require track.holds(span.start, span.end)
 
   var levels = List<Int>()
   for start in span.start..span.end by block_frames {
-    levels.push(try block_level(track, Span { start, end: min(start + block_frames, span.end) }))
+    block = Span { start, end: min(start + block_frames, span.end) }
+    levels.push(block_level(track, block) else return false)
   }
 
-  loudest = try levels.max()
-  if levels.all(level => level >= loudest - steady_db) { loudest } else { none }
+  levels.all(first => levels.all(second => first - second <= range_db))
 }
 
 // Hiss doesn't reach this correlation with a feed, and a program that's no louder than hiss does.

@@ -359,7 +359,7 @@ fn Judge.is_convincing(
   // audio that's unknown, or for a steady sound that the receiver lacks.
   if feed.supplied_count(frames_of(@block).earlier(fit.delay)) == 0 { return false }
   quiet = found_quiet else return true
-  fades.steady_level(feed, frames_near(@block).earlier(fit.delay)) is none
+  not fades.is_steady(feed, frames_near(@block).earlier(fit.delay))
     or not quiet.is_dead_air(feed, delays_around(fit.delay, 0), fit.delay)
 }
 
