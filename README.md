@@ -114,7 +114,7 @@ int main(void) {
 | timeline | Join the verdicts into intervals |
 | rules, proofs/ | State what each verdict is proved to keep, and hold the longer proofs. None of it runs |
 
-Four feeds at 8 kHz take about a thousandth of a core, and up to twice that during a wrong program.
+Four feeds at 8 kHz take about a thousandth of a core, or twice that during a wrong program.
 
 ## What's proved
 - **Coverage.** The first interval starts at sample 0, each starts where the one before ended, and
@@ -132,8 +132,8 @@ measured, including those that have since been dropped, and later audio can't un
 - **Pauses.** Dead air touches no 0.8 s in which the expected feed stays under `pause_db`, at the
   delay last heard, or else the guess. Until that feed has been heard, it touches no such pause of 2 s
   at any delay that's searched. The receiver's quiet stretch lasts at least 2 s, and the feed has sound
-  in it at every searched delay that puts the block within the feed. Skipped audio counts as a pause. All that holds for a wrong feed
-  that's on the air too.
+  in it at every searched delay that puts the block within the feed. Skipped audio counts as a
+  pause. All that holds for a wrong feed that's on the air too.
 - **Replayed pauses.** Once the receiver has shared a pause with a feed that was heard, nothing is
   dead air for as many blocks again, or for `search_ms` if that's less. That stops if the receiver has
   the feed's sound, and doesn't start if that sound had already gone missing. Nor is a block dead air
@@ -149,6 +149,7 @@ measured, including those that have since been dropped, and later audio can't un
   over the frames.
 
 Nothing is proved of `matching`, and the rules on pauses only cover the delays that are searched.
+
 The proofs start from the frames, and take three judgments as given: whether and at which delay a
 feed is heard, which blocks of the receiver are quiet, and how loud a sound has to be to be audible
 there. They cover calls that return. Indexes and sums that aren't proved safe are checked at run time.
