@@ -60,6 +60,9 @@ test "the rule on fades holds for the inputs that once broke it" {
   expect_fade_is_spared(216, 71, 41, 13, -59, true)
   expect_fade_is_spared(252, 99, 120, 12, -56, false)
   expect_fade_is_spared(217, 72, 30, 20, -60, false)
+  expect_fade_is_spared(121, 10, 30, 16, -53, true)
+  expect_fade_is_spared(252, 22, 40, 18, -57, true)
+  expect_fade_is_spared(216, 30, 30, 16, -59, true)
 }
 
 test "a fade that comes back from a pause just above the noise isn't dead air" {
