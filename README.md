@@ -86,8 +86,7 @@ int main(void) {
 - **A fade that can't be heard sinking may be called silent.** In a receiver with fixed gain, that's
   one that reaches the noise within about a second of its start, or of the end of a studio pause,
   not counting the speaker's breaths. One that takes 1.5 s is too, about once in 100 times. With
-  heavy static it's 10 in 100, and still about 1 in 100 at 3 s. A jump in the same pause can also do
-  it, and rarely so can reaching the noise within 2 s of the pause's end.
+  heavy static it's 10 in 100, and still about 1 in 100 at 3 s. A jump in the same pause can also do it.
 - **So may a fade that can't be measured against the feed.** That's one that sinks while the feed is
   skipped, or before any feed has been heard, or in a steady sound that's softer than the program
   before it. That takes some 6 dB if the fade is slow, and less if it's fast.

@@ -153,10 +153,11 @@ fn Listener.quiet_after_sag_db(self) -> Int {
   max(muted_db, rounded(@level.mean - sag_weight * max(@sag_db, 0.0) - quiet_margin_db))
 }
 
-// A small drop may be an echo or a misplaced delay, so its margin starts out smaller. The margin
-// stops at the usual one, so that a program that's weak but steady can still be lost to dead air.
+// A small drop may be an echo or a misplaced delay, so its margin starts out smaller. A large one
+// may have sunk further since it was measured. But past 12 dB the margin grows only slowly, so that
+// a program that's weak but steady can still be lost to dead air.
 fn Listener.quiet_after_drop_db(self) -> Int {
-  margin_db = min(5.0 + 0.5 * @drop_db, quiet_margin_db)
+  margin_db = min(5.0 + 0.5 * @drop_db, 8.0 + 0.25 * @drop_db)
   max(muted_db, rounded(@level.mean - @drop_db - margin_db))
 }
 
