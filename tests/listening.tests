@@ -23,6 +23,17 @@ pub fn paused_speech(seed: Int, pause: F64, rest: F64 = 50.0) -> List<F64> {
   speech(seed, 20.0) + silence(pause) + speech(seed + 256, rest)
 }
 
+// Returns `seconds` of a program that has new speech and a pause, by turns.
+pub fn bulletins(seed: Int, talk: F64, pause: F64, seconds: F64) -> List<F64> {
+  var sound = List<F64>()
+  while sound.size < samples_in(seconds) {
+    sound += speech(seed + sound.size, talk) + silence(pause)
+  }
+
+  sound.truncate(samples_in(seconds))
+  sound
+}
+
 // Returns the sound as it arrives `seconds` late, for as long as the original lasts.
 pub fn late(sound: [F64], seconds: F64) -> List<F64> { copy delayed(sound, seconds)[..sound.size] }
 
@@ -45,6 +56,11 @@ pub fn compare(received: [F64], feeds: [List<F64>], settings: Settings = narrow)
   intervals = drained(edit comparer)
   expect covers(intervals, received.size)
   intervals
+}
+
+// Compares with the standard settings, in a receiver that's 1.4 s late.
+pub fn monitor(sent: [F64], feeds: [List<F64>]) -> List<Interval> {
+  compare(with_hiss(delayed(sent, 1.4), -45.0), feeds, Settings {})
 }
 
 // Skips `seconds` of the first feed, beginning at `from`.

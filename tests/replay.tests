@@ -2,38 +2,33 @@
 import /aircheck { Interval, Settings }
 import /sim/shortwave { compressed, delayed, part, replayed, with_echo, with_hiss }
 import /sim/studio { level, rate, samples_in, silence, speech }
-import ./listening { compare, has_delay, paused_speech, replaced, verdicts }
-
-// Compares with the standard settings, in a receiver that's 1.4 s late.
-fn monitor(sent: [F64], feed: [F64]) -> List<Interval> {
-  compare(with_hiss(delayed(sent, 1.4), -45.0), [feed], Settings {})
-}
+import ./listening { compare, has_delay, monitor, paused_speech, replaced, verdicts }
 
 test "a pause that the network plays again isn't dead air, and the new delay is followed" {
   (pause, jump, found, delay_ms) =
     each((3.0, 2.0, 27.4, 3400), (1.5, 1.5, 25.4, 2900), (9.0, 8.0, 39.4, 9400))
 
   feed = paused_speech(each(1, 2), pause)
-  intervals = monitor(replayed(feed, 20.0 + pause, jump), feed)
+  intervals = monitor(replayed(feed, 20.0 + pause, jump), [feed])
   expect not verdicts(intervals).has(:silent)
   expect verdicts(intervals, found) == [:matching] and has_delay(intervals, found, 99.0, delay_ms)
 }
 
 test "dead air that begins in a pause is silent once it's too long for a replay" {
   feed = paused_speech(each(1, 2), 3.0)
-  intervals = monitor(replaced(feed, 20.0, silence(33.0)), feed)
+  intervals = monitor(replaced(feed, 20.0, silence(33.0)), [feed])
   expect not verdicts(intervals, 21.4, 24.4).has(:silent)
   expect verdicts(intervals, 28.4, 53.4) == [:silent]
 }
 
 test "dead air that begins soon after a pause is silent at once" {
   feed = paused_speech(each(1, 2), 3.0)
-  expect verdicts(monitor(replaced(feed, 25.0, silence(10.0)), feed), 27.4, 35.4) == [:silent]
+  expect verdicts(monitor(replaced(feed, 25.0, silence(10.0)), [feed]), 27.4, 35.4) == [:silent]
 }
 
 test "a second pause in dead air doesn't put off the alarm" {
   feed = speech(1, 20.0) + silence(3.0) + speech(2, 4.0) + silence(3.0) + speech(3, 20.0)
-  intervals = monitor(replaced(feed, 20.0, silence(25.0)), feed)
+  intervals = monitor(replaced(feed, 20.0, silence(25.0)), [feed])
   expect verdicts(intervals, 32.0, 45.4) == [:silent]
 }
 
@@ -98,13 +93,13 @@ test "no jump back makes a working transmitter dead, whichever feed it carries" 
 
 test "a jump from a short pause into a long one isn't dead air" {
   feed = speech(1, 12.0) + silence(5.0) + speech(2, 3.0) + silence(1.0) + speech(3, 10.0)
-  expect not verdicts(monitor(replayed(feed, 21.0, 9.0), feed)).has(:silent)
+  expect not verdicts(monitor(replayed(feed, 21.0, 9.0), [feed])).has(:silent)
 }
 
 test "a replayed pause isn't dead air, though the delay leaves the range that's searched" {
   (pause, at) = each((12.0, 32.0), (3.0, 30.0))
   feed = paused_speech(1, pause, 15.0)
-  expect not verdicts(monitor(replayed(feed, at, 10.0), feed)).has(:silent)
+  expect not verdicts(monitor(replayed(feed, at, 10.0), [feed])).has(:silent)
 }
 
 // The search moves after each of the first two jumps, and so reaches frames that are long past.
