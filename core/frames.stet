@@ -61,10 +61,10 @@ pub fn Track.has_frame(self, index: Int) -> Bool {
   0 <= index < @end()
 }
 
-pub fn Track.supplied_count(self, span: Span) -> Int {
+pub fn Track.supplied_count(self, span: Span) -> Size {
   proved require @holds(span.start, span.end)
 
-  var count = 0
+  var count: Size = 0
   for index in span.start..span.end { count += Int(@at(index).level is not none) }
   count
 }

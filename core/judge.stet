@@ -1,9 +1,11 @@
 // Gives each block of the received audio a verdict, and remembers the delays from one to the next.
 part proofs/judge
 
+import ./doubt { Doubt, telling_count }
 import ./fades
 import ./fits { Finding, Fit }
 import ./frames { Span, Track, all_continue }
+import ./hush { Hush }
 import ./replay { Lull, step_of }
 import ./rules {
   Case, Entry, Followed, Setup, case_of, recall, rules_last, wait_after, waits_for_replays,
@@ -17,7 +19,14 @@ import ./timeline { Verdict }
 import ./twins { is_twin }
 
 // A block's verdict, and the delay in frames of the feed that was heard in it.
-pub data Ruling { verdict: Verdict, delay: Int? = none }
+pub data Ruling {
+  verdict: Verdict,
+  delay: Int? = none,
+  // Whether the feed fits the audio, and doesn't merely share a pause with it.
+  is_heard: Bool = false,
+  // Whether the block would be dead air, if the delay weren't in doubt.
+  is_withheld: Bool = false,
+}
 
 type Follower {
   // The delay at which this feed was last heard.
@@ -58,10 +67,12 @@ pub type Judge {
   listener: Listener,
   // The feed that was heard last, or the expected one until any has been.
   on_air: Size,
-  // Whether there has been dead air since then.
+  // Whether there has been dead air since then, even if its alarm was withheld.
   is_dead: Bool = false,
   // This follows the feed that's on the air.
   lull: Lull,
+  doubt: Doubt = Doubt.new(),
+  hush: Hush = Hush.new(),
   // For the proofs: what the judge was asked to do, and what became of each block so far.
   pub readonly setup: ProofOnly<Setup>,
   pub readonly log: ProofOnly<List<Entry>> = proof_only([]),
@@ -148,7 +159,9 @@ pub fn Judge.judge_next(edit self, received: Track, feeds: [Track]) -> Ruling {
   quiet = @listener.quiet_at(@block, received)
   ruling = @decide(findings, quiet, received, feeds)
   spec judged = self
-  if ruling.verdict is :silent { @is_dead = true }
+  @follow_doubt(ruling, quiet, feeds[@expected])
+  @hush.add(quiet)
+  if ruling.verdict is :silent or ruling.is_withheld { @is_dead = true }
   if ruling.delay is some(delay) {
     feed = if ruling.verdict is :other_feed(other) { other } else { @expected }
     (@on_air, @is_dead) = (feed, false)
@@ -166,6 +179,25 @@ pub fn Judge.judge_next(edit self, received: Track, feeds: [Track]) -> Ruling {
   @log = proof_only(@log + [case.entry])
   @first_kept = max(@first_kept, @first_needed(@delays.middle()) - spare_moves * @reach)
   ruling
+}
+
+fn Judge.follow_doubt(edit self, ruling: Ruling, found_quiet: Quiet?, expected: Track) {
+  proved require expected.holds_views(10 * @block, @delays)
+
+  has_sound = if found_quiet is some(quiet) { quiet.is_brief() } else { true }
+  if ruling.is_heard {
+    // A match is carried through a pause, where any two programs that have just stopped are alike.
+    if has_sound { @doubt.add_heard() }
+  } else if has_sound {
+    @doubt.add_unheard(telling_count(@block, expected, @likely_delay(), @listener.pause_db))
+  } else {
+    @doubt.add_unheard(0)
+  }
+}
+
+// Returns the expected feed's last delay, or else the wrong feed's, or else the guess.
+fn Judge.likely_delay(self) -> Int {
+  @followers[@expected].held else @followers[@on_air].held else @delays.middle()
 }
 
 // Compares the block's level with that of the feed that's on the air. The result is only for
@@ -303,19 +335,20 @@ fn Judge.decide(
   proof on_air_scores_are_plain(self, received, feeds)
 
   if @best_rival(findings, found_quiet, received, feeds) is some((feed, fit)) {
-    return Ruling { verdict: :other_feed(feed), delay: fit.delay }
+    return Ruling { verdict: :other_feed(feed), delay: fit.delay, is_heard: true }
   }
 
   if findings[@expected].fit is some(fit)
       and @is_convincing(fit, found_quiet, received, @expected, feeds) {
-    return Ruling { verdict: :matching, delay: fit.delay }
+    return Ruling { verdict: :matching, delay: fit.delay, is_heard: true }
   }
 
   quiet = found_quiet else return Ruling { verdict: :too_noisy }
   if @is_missed(quiet, @expected, feeds)
       and (@on_air == @expected or @is_missed(quiet, @on_air, feeds))
       and not @may_be_replay(quiet, feeds[@on_air]) {
-    return Ruling { verdict: :silent }
+    is_withheld = @doubt.is_raised() and @hush.may_be_short_pause(quiet)
+    return Ruling { verdict: if is_withheld { :too_noisy } else { :silent }, is_withheld }
   }
 
   // A pause doesn't end dead air or a wrong program, since it shows nothing about either.

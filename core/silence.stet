@@ -28,7 +28,7 @@ const audible_margin_db = 6
 const hiss_margin_db = 3
 
 // The soft edges of speech can add 0.6 s to the quiet of a pause.
-const edge_frames = 30
+pub const edge_frames = 30
 
 // Knows how loud the program is in the receiver when it's there.
 pub type Listener {
@@ -231,6 +231,9 @@ pub fn Listener.falls_quiet_near(self, block: Int, received: Track) -> Bool {
       }
   }
 }
+
+// Returns whether the stretch is only a gap between words.
+pub fn Quiet.is_brief(self) -> Bool { @stretch.end - @stretch.start < pause_frames }
 
 // Returns whether the stretch is long, and `feed` has sound that's missing from it. The delay may
 // have jumped unheard in the quiet, so that has to hold at all the `delays`, and not just at the
