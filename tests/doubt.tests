@@ -16,8 +16,9 @@ test "studio pauses aren't dead air if the delay is never found" {
   expect not verdicts(intervals).has(:silent)
 }
 
+// With seed 11, the start of the station once passed for a fade.
 test "dead air after an unknown station is reported 20 s late" {
-  seed = each(1..3)
+  seed = each(1, 2, 11)
   feed = speech(seed, 120.0)
   intervals = monitor(part(feed, 0.0, 30.0) + speech(seed + 1000, 30.0) + silence(60.0), [feed])
   expect not verdicts(intervals, 0.0, 80.4).has(:silent)
