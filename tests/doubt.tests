@@ -152,3 +152,19 @@ test "dead air waits for 20 s if the delay is in doubt, and otherwise doesn't" (
   if unmatched + settling < 10.0 { expect verdicts(intervals, from, from + 2.0).has(:silent) }
   expect verdicts(intervals, from + 21.0, from + 29.0) == [:silent]
 }
+
+type Station = Int where 150 <= it <= 220
+
+test "no unknown station hides the dead air that follows it" (
+  seed: u16,
+  is_music: Bool,
+  station: Station,
+) {
+  set_time_limit(120s)
+  length = F64(station) / 10.0
+  feed = speech(seed, 35.0 + length)
+  program: Program = if is_music { :plucked } else { :talk }
+  sent = part(feed, 0.0, 8.0) + program.played(100_000 + seed, length) + silence(27.0)
+  intervals = compare(with_hiss(sent, -45.0), [feed])
+  expect verdicts(intervals, 29.0 + length, 34.0 + length) == [:silent]
+}
