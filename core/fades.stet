@@ -103,7 +103,7 @@ fn is_alike(span: Span, received: Track, feed: Track, delay: Int) -> Bool {
 
 // A fade is given 2 s to sink. Other stations and wavering noise seldom drop by this margin and
 // stay there.
-const sinking_blocks = 10
+pub const sinking_blocks = 10
 const sinking_margin_db = 4
 
 fn levels_later(block: Int, received: Track) -> List<Int> {

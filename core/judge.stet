@@ -213,7 +213,10 @@ fn Judge.follow_levels(edit self, received: Track, feed: Track) -> ProofOnly<Fol
     }
 
   delay = @followers[@on_air].held else return proof_only(Followed { step: :nothing, quiet: none })
-  if not @is_dead { @listener.follow_fade(@block, received, feed, delay) }
+  if not @is_dead {
+    @listener.follow_fade(@block, received, feed, delay, @doubt.is_raised())
+  }
+
   found = @listener.quiet_at(@block, received)
   if found is some(quiet) {
     @lull.add_quiet(quiet, received, feed, delay)

@@ -1,5 +1,5 @@
 // Tells whether the receiver is quiet, and whether a pause in a feed explains that.
-import ./fades
+import ./fades { Gain, sinking_blocks }
 import ./frames { Span, Track, count_splits }
 import ./scores { block_frames, frames_near, frames_of, view_blocks }
 
@@ -43,6 +43,8 @@ pub type Listener {
   sag_db: F64 = 0.0,
   // The same for the last second in which the program could be heard, however faintly.
   drop_db: F64 = 0.0,
+  // The block in which either was last measured.
+  measured_block: Int = 0,
 }
 
 // The mean of about the last hundred numbers.
@@ -67,6 +69,7 @@ const sag_weight = 1.5
 pub fn Listener.learn(edit self, block: Int, received: Track, feed: Track, delay: Int) {
   proved require received.holds_view(10 * block) and feed.holds_view(10 * block - delay)
 
+  @measured_block = block
   span = frames_of(block)
   for index in span.start..span.end {
     heard = received.at(index).level else continue
@@ -123,10 +126,29 @@ fn is_noise(level_db: Int, block: Int, received: Track) -> Bool {
 
 // `learn` only follows a fade that matches, and sinks frame by frame. This finds one that has sunk
 // unheard, as it does during a pause, or that's in a sound too steady to match.
-pub fn Listener.follow_fade(edit self, block: Int, received: Track, feed: Track, delay: Int) {
+pub fn Listener.follow_fade(
+  edit self,
+  block: Int,
+  received: Track,
+  feed: Track,
+  delay: Int,
+  is_in_doubt: Bool,
+) {
   proved require received.holds_view(10 * block) and feed.holds_view(10 * block - delay)
 
+  // A soft moment in another station, set against a loud one in the feed, measures like a fade. It
+  // was none if the receiver is loud just afterward.
+  if 0 < block - @measured_block <= sinking_blocks and @is_loud(block, received) {
+    (@sag_db, @drop_db) = (0.0, 0.0)
+  }
+
+  // Nothing follows that station's last moments, so in doubt they're judged by what came before.
   var found = fades.gain_near(block, received, feed, delay, @sent.mean)
+  if is_in_doubt
+      and found is some(Gain { is_certain: false, .. })
+      and any earlier in block - sinking_blocks..=block { @is_loud(earlier, received) } {
+    found = none
+  }
 
   // Dead air is quiet at once. A steady sound that isn't has only sunk a little since it was last
   // measured.
@@ -138,7 +160,17 @@ pub fn Listener.follow_fade(edit self, block: Int, received: Track, feed: Track,
   drop_db = @gain.mean - F64(gain.decibels)
 
   // Only the program itself can show that a fade is over.
-  if gain.is_certain or drop_db > @drop_db { @drop_db = drop_db }
+  if gain.is_certain or drop_db > @drop_db { (@drop_db, @measured_block) = (drop_db, block) }
+}
+
+// A block is loud if it's within this many dB of the loud parts of the program.
+const loud_margin_db = 6.0
+
+fn Listener.is_loud(self, block: Int, received: Track) -> Bool {
+  proved require received.holds(10 * block, 10 * block + 10)
+
+  block_level(received, frames_of(block)) is some(level)
+    and F64(level) >= @level.mean - loud_margin_db
 }
 
 // Returns the level below which a block is quiet. Without gain control, a receiver hisses alike in
