@@ -2,7 +2,7 @@ import /aircheck { Settings }
 import /sim/shortwave { Fade, compressed, faded, faded_with_gain_control, louder, mixed, part }
 import /sim/shortwave { replayed, with_echo, with_hiss }
 import /sim/studio { chords, music, silence, speech }
-import ./listening { Program, compare, has_delay, late, narrow, replaced, verdicts }
+import ./listening { Program, compare, has_delay, late, monitor, narrow, replaced, verdicts }
 
 fn on_air(sound: [F64]) -> List<F64> { with_hiss(with_echo(compressed(late(sound, 1.0))), -34.0) }
 
@@ -149,4 +149,13 @@ test "a wrong program is named, whatever kind of sound the expected feed has" {
   other = each(Program.talk, :plucked, :applause).played(2, 12.0)
   intervals = compare(with_hiss(late(other, 1.0), -45.0), [expected, other])
   expect verdicts(intervals, 2.0) == [:other_feed(1)]
+}
+
+// Seeds 44 and 198 once matched in the pause by chance, and 322 just after it.
+test "a pause that both feeds share doesn't end a wrong program" {
+  seed = each(1, 44, 198, 322)
+  feeds = [(seed, 100_000 + seed), (200_000 + 2 * seed, 300_000 + 3 * seed)]
+    .map(((before, after)) => speech(before, 40.0) + silence(4.0) + speech(after, 30.0))
+  intervals = monitor(part(feeds[0], 0.0, 20.0) + part(feeds[1], 20.0, 74.0), feeds)
+  expect verdicts(intervals, 23.0).all(verdict => verdict is :other_feed(1) | :too_noisy)
 }
