@@ -154,8 +154,48 @@ test "a wrong program is named, whatever kind of sound the expected feed has" {
 // Seeds 44 and 198 once matched in the pause by chance, and 322 just after it.
 test "a pause that both feeds share doesn't end a wrong program" {
   seed = each(1, 44, 198, 322)
-  feeds = [(seed, 100_000 + seed), (200_000 + 2 * seed, 300_000 + 3 * seed)]
-    .map(((before, after)) => speech(before, 40.0) + silence(4.0) + speech(after, 30.0))
+  feeds = [(seed, 100_000 + seed), (200_000 + 2 * seed, 300_000 + 3 * seed)].map(
+    ((before, after)) => speech(before, 40.0) + silence(4.0) + speech(after, 30.0)
+  )
   intervals = monitor(part(feeds[0], 0.0, 20.0) + part(feeds[1], 20.0, 74.0), feeds)
   expect verdicts(intervals, 23.0).all(verdict => verdict is :other_feed(1) | :too_noisy)
+}
+
+// The last is dead air whose alarm is held back, since it follows an unknown station.
+type Fault = wrong_language | dead_air | dead_air_in_doubt
+
+// This is in tenths of a second.
+type Pause = Int where 9 <= it <= 80
+
+test "no pause turns dead air or a wrong program into a match, even if the fault ends in it" (
+  seed: u16,
+  fault: Fault,
+  pause: Pause,
+  is_mended: Bool,
+) {
+  set_time_limit(120s)
+  end = 32.0 + F64(pause) / 10.0
+  feeds = [0, 100_000].map(offset => {
+    speech(offset + seed, 32.0) + silence(end - 32.0) + speech(200_000 + offset + seed, 8.0)
+  })
+
+  faulty = match fault {
+    :wrong_language => part(feeds[1], 8.0, 32.0)
+    :dead_air => silence(24.0)
+    :dead_air_in_doubt => speech(400_000 + seed, 16.0) + silence(8.0)
+  }
+
+  rest = if is_mended {
+    part(feeds[0], 32.0, end + 8.0)
+  } else if fault is :wrong_language {
+    part(feeds[1], 32.0, end + 8.0)
+  } else {
+    silence(end - 24.0)
+  }
+
+  intervals = compare(with_hiss(part(feeds[0], 0.0, 8.0) + faulty + rest, -45.0), feeds)
+  expect not verdicts(intervals, 30.0, if is_mended { end } else { 99.0 }).has(:matching)
+  if is_mended {
+    expect verdicts(intervals, end + 1.0, end + 7.0) == [:matching]
+  }
 }
