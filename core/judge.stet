@@ -4,7 +4,7 @@ part proofs/judge
 import ./doubt { Doubt, telling_count }
 import ./fades
 import ./fits { Finding, Fit }
-import ./frames { Span, Track, all_continue }
+import ./frames { Span, Track, all_continue, frames_per_second }
 import ./hush { Hush }
 import ./replay { Lull, step_of }
 import ./rules {
@@ -14,7 +14,7 @@ import ./scores {
   Scores, Window, block_frames, frames_near, frames_of, plain_score, scores_are_plain, scores_last,
   view_blocks,
 }
-import ./silence { Listener, Quiet }
+import ./silence { Listener, Quiet, has_pause_in }
 import ./timeline { Verdict }
 import ./twins { is_twin }
 
@@ -342,7 +342,8 @@ fn Judge.decide(
   }
 
   if findings[@expected].fit is some(fit)
-      and @is_convincing(fit, found_quiet, received, @expected, feeds) {
+      and @is_convincing(fit, found_quiet, received, @expected, feeds)
+      and not @ends_alarm_by_pause(fit, findings[@on_air], feeds[@expected]) {
     return Ruling { verdict: :matching, delay: fit.delay, is_heard: true }
   }
 
@@ -397,6 +398,22 @@ fn Judge.is_convincing(
   quiet = found_quiet else return true
   not fades.is_steady(feed, frames_near(@block).earlier(fit.delay))
     or not quiet.is_dead_air(feed, delays_around(fit.delay, 0), fit.delay)
+}
+
+// Returns whether the expected feed's fit would end dead air or a wrong program because of a pause.
+// All sound stops and starts much alike, so a pause and its edges can fit any feed that shares it.
+fn Judge.ends_alarm_by_pause(self, fit: Fit, on_air: Finding, feed: Track) -> Bool {
+  proved require feed.holds_view(10 * @block - fit.delay)
+
+  var sent = frames_of(@block).earlier(fit.delay)
+  if @on_air != @expected {
+    // Just after the pause, the scores can show which feed has come back. Just before it they
+    // can't.
+    sent.end += frames_per_second
+    if on_air.top(fit.window) >= fit.score + clear_margin { sent.start -= frames_per_second }
+  }
+
+  (@is_dead or @on_air != @expected) and has_pause_in(feed, sent, @listener.pause_db)
 }
 
 // Returns whether a new delay may belong to the far side of a quiet. Taking it up before its jump
