@@ -1,6 +1,8 @@
 // Dead air that goes on for a long time, while the expected feed's delay isn't there to go by.
+import /aircheck { Interval }
+import /sim/shortwave { delayed, part, replayed, with_hiss }
 import /sim/studio { silence, speech }
-import ./listening { monitor, verdicts }
+import ./listening { bulletins, compare, monitor, replaced, verdicts }
 
 fn paused_at_two_minutes(seed: Int) -> List<F64> {
   speech(seed, 120.0) + silence(5.0) + speech(seed + 256, 75.0)
@@ -20,4 +22,76 @@ test "a wrong feed's pause of 15 s isn't dead air" {
   seed = each(1..4)
   wrong = speech(seed + 1000, 60.0) + silence(15.0) + speech(seed + 2000, 125.0)
   expect not verdicts(monitor(wrong, [paused_at_two_minutes(seed), wrong])).has(:silent)
+}
+
+// Expects the times from `from` to `to` to be silent while a feed of `bulletins` has sound, and too
+// noisy to judge while it pauses. The feed is placed `lag` late.
+fn expect_silent_between_pauses(
+  intervals: [Interval],
+  talk: F64,
+  pause: F64,
+  lag: F64,
+  from: F64,
+  to: F64,
+) {
+  var start = lag
+  while start < to {
+    (end, next) = (start + talk, start + talk + pause)
+
+    // The talk may end in a breath, which adds to the pause.
+    (first, last) = (max(start + 0.6, from), min(end - 1.0, to))
+    if first < last { expect verdicts(intervals, first, last) == [:silent] }
+    if from < next and end < to {
+      expect verdicts(intervals, max(end, from), min(next, to)) == [:too_noisy]
+    }
+
+    start = next
+  }
+}
+
+// These are in tenths of a second.
+type Talk = Int where 40 <= it <= 150
+type Pause = Int where 10 <= it <= 80
+type Delay = Int where 0 <= it <= 28
+type Idle = Int where 20 <= it <= 400
+type Jump = Int where 0 <= it <= 20
+
+fn seconds(tenths: Int) -> F64 { F64(tenths) / 10.0 }
+
+test "a wrong feed's pause is spared for 20 s and no longer, and the expected feed's always is" (
+  seed: u8,
+  talk: Talk,
+  pause: Pause,
+  delay: Delay,
+  idle: Idle,
+  jump: Jump,
+  was_expected_heard: Bool,
+) {
+  set_time_limit(120s)
+  expected = bulletins(seed, seconds(talk), seconds(pause), 75.0)
+  wrong = speech(1000 + seed, 24.0) + silence(seconds(idle)) + speech(2000 + seed, 8.0)
+  var sent = replayed(wrong, 24.0 + seconds(idle), seconds(jump))
+  if was_expected_heard { sent = replaced(sent, 0.0, part(expected, 0.0, 12.0)) }
+  intervals = compare(with_hiss(delayed(sent, seconds(delay)), -55.0), [expected, wrong])
+
+  (from, to) = (24.0 + seconds(delay), 24.0 + seconds(delay + idle + jump))
+  expect not verdicts(intervals, 0.0, from + 19.0).has(:silent)
+
+  // The last of an outage may be missed near a longer pause (see README.md's limits).
+  if from + 20.6 < to - 3.0 {
+    expect_silent_between_pauses(
+      intervals,
+      seconds(talk),
+      seconds(pause),
+      seconds(delay),
+      from + 20.6,
+      to - 3.0,
+    )
+  }
+}
+
+test "a long pause in both feeds isn't dead air, though the network plays some of it again" {
+  feeds = [1, 2].map(seed => speech(seed, 20.0) + silence(25.0) + speech(seed + 256, 20.0))
+  sent = replayed(part(feeds[1], 0.0, 30.0) + part(feeds[0], 30.0, 65.0), 45.0, each(0.0, 3.0, 8.0))
+  expect not verdicts(monitor(sent, feeds)).has(:silent)
 }
