@@ -348,9 +348,7 @@ fn Judge.decide(
   }
 
   quiet = found_quiet else return Ruling { verdict: :too_noisy }
-  if @is_missed(quiet, @expected, feeds)
-      and (@on_air == @expected or @is_missed(quiet, @on_air, feeds))
-      and not @may_be_replay(quiet, feeds[@on_air]) {
+  if @is_dead_air(quiet, feeds) {
     is_withheld = @doubt.is_raised() and @hush.may_be_short_pause(quiet)
     return Ruling { verdict: if is_withheld { :too_noisy } else { :silent }, is_withheld }
   }
@@ -386,7 +384,7 @@ fn Judge.is_convincing(
 
   // It takes sound to end dead air. A score doesn't show that, since patterns go on for seconds
   // after the sound stops, while the meter forgets it.
-  if @is_dead {
+  if @is_dead or @has_waited_enough() {
     return fit.is_audible() and @listener.hears_sound_near(@block, received)
   }
 
@@ -427,6 +425,20 @@ fn Judge.may_be_early(self, fit: Fit, found_quiet: Quiet?, received: Track, feed
   quiet = found_quiet else return false
   quiet.has_lost_sound(feed, quiet.stretch.earlier(fit.delay))
     and not @listener.hears_sound_near(@block, received)
+}
+
+// Returns whether the quiet has gone on too long for anything but the expected feed's pauses to
+// excuse it.
+fn Judge.has_waited_enough(self) -> Bool { @on_air != @expected and @hush.is_long() }
+
+fn Judge.is_dead_air(self, quiet: Quiet, feeds: [Track]) -> Bool {
+  if @has_waited_enough() {
+    return quiet.is_dead_air(feeds[@expected], @delays, @likely_delay())
+  }
+
+  @is_missed(quiet, @expected, feeds)
+    and (@on_air == @expected or @is_missed(quiet, @on_air, feeds))
+    and not @may_be_replay(quiet, feeds[@on_air])
 }
 
 // Returns whether the receiver is quiet where a feed has sound.
