@@ -1,7 +1,7 @@
 // Dead air that goes on for a long time, while the expected feed's delay isn't there to go by.
-import /aircheck { Interval }
+import /aircheck { Interval, Settings }
 import /sim/shortwave { delayed, part, replayed, with_hiss }
-import /sim/studio { silence, speech }
+import /sim/studio { music, samples_in, silence, speech }
 import ./listening { bulletins, compare, monitor, replaced, verdicts }
 
 fn paused_at_two_minutes(seed: Int) -> List<F64> {
@@ -94,4 +94,23 @@ test "a long pause in both feeds isn't dead air, though the network plays some o
   feeds = [1, 2].map(seed => speech(seed, 20.0) + silence(25.0) + speech(seed + 256, 20.0))
   sent = replayed(part(feeds[1], 0.0, 30.0) + part(feeds[0], 30.0, 65.0), 45.0, each(0.0, 3.0, 8.0))
   expect not verdicts(monitor(sent, feeds)).has(:silent)
+}
+
+test "a transmitter that never comes on is silent after 30 s, though the studio keeps pausing" {
+  (seed, is_tune) = (each(1..3), each(true, false))
+  signal = music(seed, 10.0) + silence(3.0)
+  feed = if is_tune {
+    List.filled_by(samples_in(300.0), at => signal[at % signal.size])
+  } else {
+    bulletins(seed, 20.0, 3.0, 300.0)
+  }
+
+  intervals = monitor(silence(300.0), [feed])
+  expect_silent_between_pauses(intervals, if is_tune { 10.0 } else { 20.0 }, 3.0, 0.0, 31.0, 285.0)
+}
+
+test "a late receiver isn't silent when the studio begins with a long pause" {
+  feed = silence(60.0) + speech(each(1..4), 40.0)
+  intervals = compare(with_hiss(delayed(feed, 8.0), -45.0), [feed], Settings {})
+  expect not verdicts(intervals).has(:silent)
 }
