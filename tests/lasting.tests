@@ -2,7 +2,7 @@
 import /aircheck { Interval, Settings }
 import /sim/shortwave { delayed, part, replayed, with_hiss }
 import /sim/studio { music, samples_in, silence, speech }
-import ./listening { bulletins, compare, monitor, replaced, verdicts }
+import ./listening { bulletins, compare, monitor, narrow, replaced, verdicts }
 
 fn paused_at_two_minutes(seed: Int) -> List<F64> {
   speech(seed, 120.0) + silence(5.0) + speech(seed + 256, 75.0)
@@ -113,4 +113,59 @@ test "a late receiver isn't silent when the studio begins with a long pause" {
   feed = silence(60.0) + speech(each(1..4), 40.0)
   intervals = compare(with_hiss(delayed(feed, 8.0), -45.0), [feed], Settings {})
   expect not verdicts(intervals).has(:silent)
+}
+
+// What the receiver has for 14 s before it goes dead, if it has anything.
+type Opening = nothing | unknown_station | wrong_feed
+type Gap = Int where 10 <= it <= 200
+
+test "lasting dead air is reported, however long the studio's pauses are" (
+  seed: u8,
+  opening: Opening,
+  talk: Talk,
+  gap: Gap,
+  delay: Delay,
+) {
+  set_time_limit(120s)
+  (expected, other) = (bulletins(seed, seconds(talk), seconds(gap), 100.0), speech(999, 100.0))
+  sent = match opening {
+    :nothing => silence(0.0)
+    :unknown_station => speech(1000 + seed, 14.0)
+    :wrong_feed => part(other, 0.0, 14.0)
+  }
+
+  received = with_hiss(delayed(sent + silence(86.0), seconds(delay)), -55.0)
+  settings = Settings { ..narrow, delay_guess_ms: i32(100 * delay) }
+  intervals = compare(received, [expected, other], settings)
+
+  // The first sound that's sure to be missing is sent within a gap of the search's near end.
+  sure = if opening is :nothing { 0.0 } else { 17.0 + seconds(gap) }
+  from = sure + seconds(delay) + 3.0 + 21.0
+  expect_silent_between_pauses(intervals, seconds(talk), seconds(gap), seconds(delay), from, 84.0)
+}
+
+type Greeting = Int where 0 <= it <= 15
+type LongPause = Int where 100 <= it <= 400
+
+// The greeting is too short to match, but the receiver has it.
+test "a working transmitter isn't dead in a long pause, though no feed has been heard yet" (
+  seed: u8,
+  greeting: Greeting,
+  pause: LongPause,
+  delay: Delay,
+) {
+  set_time_limit(120s)
+  feed = speech(seed, seconds(greeting)) + silence(seconds(pause)) + speech(256 + seed, 10.0)
+  intervals = compare(with_hiss(delayed(feed, seconds(delay)), -55.0), [feed])
+  expect not verdicts(intervals).has(:silent)
+}
+
+test "a dead start isn't reported before the studio's sound is 20 s overdue" {
+  feed = silence(15.0) + bulletins(each(1..4), 10.0, 3.0, 60.0)
+  expect not verdicts(monitor(silence(75.0), [feed]), 0.0, 45.0).has(:silent)
+}
+
+test "a pause in a dead start isn't a match, though no alarm has been raised yet" {
+  feed = speech(each(1..4), 2.0) + silence(58.0)
+  expect verdicts(monitor(silence(58.0), [feed]), 31.0) == [:too_noisy]
 }
