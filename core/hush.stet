@@ -1,6 +1,7 @@
 // Times the quiet that the receiver is in, which may reach much further back than a block's view.
+import ./frames { Span, Track }
 import ./scores { block_frames }
-import ./silence { Quiet, edge_frames }
+import ./silence { Quiet, count_sound, edge_frames, static_frames }
 
 // A quiet that the audio can't explain is given 20 s.
 const patience_blocks = 100
@@ -8,17 +9,39 @@ const patience_blocks = 100
 pub type Hush {
   // How many quiet blocks in a row came just before the next one.
   pub readonly count: Size = 0,
+  // Whether the receiver had sound before them, or has been quiet from the start.
+  pub readonly follows_sound: Bool = false,
+  // How many of them have passed since the studio's sound was first due, at the latest delay.
+  pub readonly overdue_count: Size = 0,
+  // Whether some of that sound is missing at every delay. The rest may have come before the quiet.
+  pub readonly has_missed_sound: Bool = false,
 }
 
 pub fn Hush.new() -> Hush { Hush {} }
 
-// Takes in the next block.
-pub fn Hush.add(edit self, found: Quiet?) {
-  @count = if found is none { 0 } else { @count + 1 }
+pub fn Hush.add_sound(edit self) { self = Hush { follows_sound: true } }
+
+// Takes in a quiet block. `delays` are those at which the expected `feed` is searched for.
+pub fn Hush.add_quiet(edit self, quiet: Quiet, feed: Track, delays: Span) {
+  proved require feed.holds_views(quiet.block.start, delays)
+
+  // Less sound than this could be split between two blocks, and pass for static in both.
+  latest = delays.end - 1
+  is_due = count_sound(feed, quiet.block.earlier(latest), quiet.audible_db, block_frames)
+    > 2 * static_frames
+  if is_due or @overdue_count > 0 { @overdue_count += 1 }
+  if is_due and (not @follows_sound or @count * block_frames >= latest - delays.start) {
+    @has_missed_sound = true
+  }
+
+  @count += 1
 }
 
 // Returns whether the next block is past the first 20 s of the quiet.
 pub fn Hush.is_long(self) -> Bool { @count >= patience_blocks }
+
+// Returns whether it's also 20 s past the latest time at which the studio's sound could have come.
+pub fn Hush.is_overdue(self) -> Bool { @has_missed_sound and @overdue_count >= patience_blocks }
 
 // Returns whether the next block may be in a pause of under 20 s, with the soft speech beside it.
 pub fn Hush.may_be_short_pause(self, quiet: Quiet) -> Bool {

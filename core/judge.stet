@@ -160,7 +160,12 @@ pub fn Judge.judge_next(edit self, received: Track, feeds: [Track]) -> Ruling {
   ruling = @decide(findings, quiet, received, feeds)
   spec judged = self
   @follow_doubt(ruling, quiet, feeds[@expected])
-  @hush.add(quiet)
+  if quiet is some(found) {
+    @hush.add_quiet(found, feeds[@expected], @delays)
+  } else {
+    @hush.add_sound()
+  }
+
   if ruling.verdict is :silent or ruling.is_withheld { @is_dead = true }
   if ruling.delay is some(delay) {
     feed = if ruling.verdict is :other_feed(other) { other } else { @expected }
@@ -357,6 +362,7 @@ fn Judge.decide(
   held = @followers[@expected].held
   if @on_air == @expected
       and not @is_dead
+      and not @has_waited_enough()
       and findings[@expected].fit is none
       and quiet.is_shared_pause(feeds[@expected], held else @delays.middle()) {
     return Ruling { verdict: :matching, delay: held }
@@ -411,7 +417,8 @@ fn Judge.ends_alarm_by_pause(self, fit: Fit, on_air: Finding, feed: Track) -> Bo
     if on_air.top(fit.window) >= fit.score + clear_margin { sent.start -= frames_per_second }
   }
 
-  (@is_dead or @on_air != @expected) and has_pause_in(feed, sent, @listener.pause_db)
+  has_alarm = @on_air != @expected or @is_dead or @has_waited_enough()
+  has_alarm and has_pause_in(feed, sent, @listener.pause_db)
 }
 
 // Returns whether a new delay may belong to the far side of a quiet. Taking it up before its jump
@@ -429,11 +436,17 @@ fn Judge.may_be_early(self, fit: Fit, found_quiet: Quiet?, received: Track, feed
 
 // Returns whether the quiet has gone on too long for anything but the expected feed's pauses to
 // excuse it.
-fn Judge.has_waited_enough(self) -> Bool { @on_air != @expected and @hush.is_long() }
+fn Judge.has_waited_enough(self) -> Bool {
+  if @on_air != @expected { return @hush.is_long() }
+  @followers[@expected].held is none and @hush.is_overdue()
+}
 
 fn Judge.is_dead_air(self, quiet: Quiet, feeds: [Track]) -> Bool {
   if @has_waited_enough() {
-    return quiet.is_dead_air(feeds[@expected], @delays, @likely_delay())
+    // Until the feed's sound is overdue, the quiet may be its own pause, lengthened by a jump.
+    delay = @likely_delay()
+    delays = if @hush.is_overdue() { delays_around(delay, 0) } else { @delays }
+    return quiet.is_dead_air(feeds[@expected], delays, delay)
   }
 
   @is_missed(quiet, @expected, feeds)
