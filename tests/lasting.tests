@@ -1,6 +1,6 @@
 // Dead air that goes on for a long time, while the expected feed's delay isn't there to go by.
 import /aircheck { Interval, Settings }
-import /sim/shortwave { delayed, part, replayed, with_hiss }
+import /sim/shortwave { delayed, louder, part, replayed, with_hiss, with_static }
 import /sim/studio { music, samples_in, silence, speech }
 import ./listening { bulletins, compare, monitor, narrow, replaced, verdicts }
 
@@ -168,4 +168,19 @@ test "a dead start isn't reported before the studio's sound is 20 s overdue" {
 test "a pause in a dead start isn't a match, though no alarm has been raised yet" {
   feed = speech(each(1..4), 2.0) + silence(58.0)
   expect verdicts(monitor(silence(58.0), [feed]), 31.0) == [:too_noisy]
+}
+
+// The hiss is about 1.5 dB below `silence_db`, so a block of it can reach that level.
+test "hiss that wavers doesn't start the 20 s again" (seed: u8, has_static: Bool) {
+  set_time_limit(120s)
+  var received = with_hiss(silence(60.0), -45.0, seed)
+  for at in [15.0, 30.0, 45.0] {
+    received = replaced(received, at, louder(part(received, at, at + 0.2), 2.0))
+  }
+
+  if has_static { received = with_static(received) }
+  intervals = compare(received, [bulletins(seed, 4.0, 3.0, 70.0)], narrow)
+  for start in 28..56 by 7 {
+    expect verdicts(intervals, F64(start), F64(start + 4)).has(:silent)
+  }
 }
