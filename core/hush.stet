@@ -1,7 +1,7 @@
 // Times the quiet that the receiver is in, which may reach much further back than a block's view.
 import ./frames { Span, Track }
-import ./scores { block_frames }
-import ./silence { Quiet, count_sound, edge_frames, static_frames }
+import ./scores { block_frames, frames_of }
+import ./silence { Quiet, block_level, count_sound, edge_frames, least_dead_frames, static_frames }
 
 // A quiet that the audio can't explain is given 20 s.
 const patience_blocks = 100
@@ -15,11 +15,25 @@ pub type Hush {
   pub readonly overdue_count: Size = 0,
   // Whether some of that sound is missing at every delay. The rest may have come before the quiet.
   pub readonly has_missed_sound: Bool = false,
+  // A block below this level is still the receiver's noise. It's none in the quiet's first 2 s.
+  sound_db: Int? = none,
 }
 
 pub fn Hush.new() -> Hush { Hush {} }
 
-pub fn Hush.add_sound(edit self) { self = Hush { follows_sound: true } }
+// Takes in a block that isn't quiet. Hiss that has only wavered over the limit doesn't end a quiet.
+pub fn Hush.add_sound(edit self, block: Int, received: Track) {
+  proved require received.holds_view(10 * block)
+
+  if @sound_db is some(limit)
+      and block_level(received, frames_of(block)) is some(level)
+      and level < limit {
+    @count += 1
+    if @overdue_count > 0 { @overdue_count += 1 }
+  } else {
+    self = Hush { follows_sound: true }
+  }
+}
 
 // Takes in a quiet block. `delays` are those at which the expected `feed` is searched for.
 pub fn Hush.add_quiet(edit self, quiet: Quiet, feed: Track, delays: Span) {
@@ -35,6 +49,7 @@ pub fn Hush.add_quiet(edit self, quiet: Quiet, feed: Track, delays: Span) {
   }
 
   @count += 1
+  if @count * block_frames >= least_dead_frames { @sound_db = quiet.clear_sound_db() }
 }
 
 // Returns whether the next block is past the first 20 s of the quiet.

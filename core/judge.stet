@@ -163,7 +163,7 @@ pub fn Judge.judge_next(edit self, received: Track, feeds: [Track]) -> Ruling {
   if quiet is some(found) {
     @hush.add_quiet(found, feeds[@expected], @delays)
   } else {
-    @hush.add_sound()
+    @hush.add_sound(@block, received)
   }
 
   if ruling.verdict is :silent or ruling.is_withheld { @is_dead = true }

@@ -4,7 +4,7 @@ import ./frames { Span, Track, count_splits }
 import ./scores { block_frames, frames_near, frames_of, view_blocks }
 
 // Dead air lasts at least 2 s.
-const least_dead_frames = 100
+pub const least_dead_frames = 100
 
 // A lull of 0.8 s is a pause. Shorter ones are part of speech.
 const pause_frames = 40
@@ -263,6 +263,9 @@ pub fn Listener.falls_quiet_near(self, block: Int, received: Track) -> Bool {
       }
   }
 }
+
+// Returns the received level at which a sound stands out from the stretch's noise.
+pub fn Quiet.clear_sound_db(self) -> Int { @faintest_sound_db - hiss_margin_db + audible_margin_db }
 
 // Returns whether the stretch is only a gap between words.
 pub fn Quiet.is_brief(self) -> Bool { @stretch.end - @stretch.start < pause_frames }
