@@ -201,8 +201,8 @@ export fn Comparer.next_interval(edit self) -> Interval? {
       and (@stage is not :finished or @timeline.taken == @received_count())
   }
 
-  // Each of its samples has the verdict of a block that keeps the rules on pauses, replays
-  // and wrong programs.
+  // Each of its samples has the verdict of a block that keeps the rules on pauses, replays,
+  // long quiets and wrong programs.
   claim if result is some(interval) { @bears_out(interval) }
 
   @timeline.take_next(@stage is :finished)

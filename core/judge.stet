@@ -8,7 +8,8 @@ import ./frames { Span, Track, all_continue, frames_per_second }
 import ./hush { Hush }
 import ./replay { Lull, step_of }
 import ./rules {
-  Case, Entry, Followed, Setup, case_of, recall, rules_last, wait_after, waits_for_replays,
+  Case, Entry, Followed, Setup, Timed, case_of, has_missed_sound, heard_blocks, is_sound_due,
+  quiet_start, recall, rules_last, unmatched_frames, wait_after, waits_for_replays,
 }
 import ./scores {
   Scores, Window, block_frames, frames_near, frames_of, plain_score, scores_are_plain, scores_last,
@@ -24,7 +25,7 @@ pub data Ruling {
   delay: Int? = none,
   // Whether the feed fits the audio, and doesn't merely share a pause with it.
   is_heard: Bool = false,
-  // Whether the block would be dead air, if the delay weren't in doubt.
+  // Whether the block would be silent, if the delay weren't in doubt.
   is_withheld: Bool = false,
 }
 
@@ -159,13 +160,7 @@ pub fn Judge.judge_next(edit self, received: Track, feeds: [Track]) -> Ruling {
   quiet = @listener.quiet_at(@block, received)
   ruling = @decide(findings, quiet, received, feeds)
   spec judged = self
-  @follow_doubt(ruling, quiet, feeds[@expected])
-  if quiet is some(found) {
-    @hush.add_quiet(found, feeds[@expected], @delays)
-  } else {
-    @hush.add_sound(@block, received)
-  }
-
+  timed = @keep_time(ruling, quiet, received, feeds[@expected])
   if ruling.verdict is :silent or ruling.is_withheld { @is_dead = true }
   if ruling.delay is some(delay) {
     feed = if ruling.verdict is :other_feed(other) { other } else { @expected }
@@ -175,7 +170,7 @@ pub fn Judge.judge_next(edit self, received: Track, feeds: [Track]) -> Ruling {
   }
 
   followed = @follow_levels(received, feeds[@on_air])
-  spec case = judged.case(quiet, ruling, followed, received, feeds)
+  spec case = judged.case(quiet, ruling, timed, followed, received, feeds)
   prove case.has_fair_verdict()
   prove case.keeps_rules()
 
@@ -186,18 +181,49 @@ pub fn Judge.judge_next(edit self, received: Track, feeds: [Track]) -> Ruling {
   ruling
 }
 
-fn Judge.follow_doubt(edit self, ruling: Ruling, found_quiet: Quiet?, expected: Track) {
-  proved require expected.holds_views(10 * @block, @delays)
+// Adds the block to the doubt and to the quiet. The result is only for the log.
+fn Judge.keep_time(
+  edit self,
+  ruling: Ruling,
+  found_quiet: Quiet?,
+  received: Track,
+  expected: Track,
+) -> ProofOnly<Timed> {
+  proved require received.holds_view(10 * @block) and expected.holds_views(10 * @block, @delays)
+  proved require if found_quiet is some(quiet) { quiet.block.start == 10 * @block }
+  proved require has_timed(@doubt, @hush, @log, @reach)
+  claim every entry: Entry {
+    if identical(entry.quiet, found_quiet)
+        and entry.is_heard == ruling.is_heard
+        and entry.timed == result {
+      has_timed(@doubt, @hush, @log + [entry], @reach)
+    }
+  }
+
+  claim found_quiet is none or result.is_hushed
+  claim result.is_due == is_sound_due(found_quiet, expected, @delays)
 
   has_sound = if found_quiet is some(quiet) { quiet.is_brief() } else { true }
-  if ruling.is_heard {
-    // A match is carried through a pause, where any two programs that have just stopped are alike.
-    if has_sound { @doubt.add_heard() }
+  var frame_count: Size = 0
+  if not ruling.is_heard {
+    if has_sound {
+      frame_count = telling_count(@block, expected, @likely_delay(), @listener.pause_db)
+    }
+
+    @doubt.add_unheard(frame_count)
   } else if has_sound {
-    @doubt.add_unheard(telling_count(@block, expected, @likely_delay(), @listener.pause_db))
-  } else {
-    @doubt.add_unheard(0)
+    // A pause adds nothing, since any two programs that have just stopped are alike.
+    @doubt.add_heard()
   }
+
+  if found_quiet is some(quiet) {
+    @hush.add_quiet(quiet, expected, @delays)
+  } else {
+    @hush.add_sound(@block, received)
+  }
+
+  spec is_due = is_sound_due(found_quiet, expected, @delays)
+  proof_only(Timed { telling_count: frame_count, is_hushed: @hush.count > 0, is_due })
 }
 
 // Returns the expected feed's last delay, or else the wrong feed's, or else the guess.
@@ -322,12 +348,17 @@ fn Judge.decide(
   }
 
   // The rules are claimed one at a time, since that's much quicker to prove.
-  spec case = @case(found_quiet, result, Followed { step: :nothing, quiet: none }, received, feeds)
+  spec untimed = Timed { telling_count: 0, is_hushed: false, is_due: false }
+  spec unfollowed = Followed { step: :nothing, quiet: none }
+  spec case = @case(found_quiet, result, untimed, unfollowed, received, feeds)
 
   claim case.is_searched() and case.is_settled()
   claim case.spares_pauses()
   claim case.spares_replays()
   claim case.stops_waiting()
+  claim case.waits_only_in_doubt()
+  claim case.reports_a_lasting_quiet()
+  claim case.keeps_alarms_through_pauses()
   claim case.names_only_a_clear_winner()
   claim if result.delay is some(delay) { @delays.start <= delay < @delays.end }
   claim if result.verdict is :other_feed(feed) {
@@ -362,7 +393,7 @@ fn Judge.decide(
   held = @followers[@expected].held
   if @on_air == @expected
       and not @is_dead
-      and not @has_waited_enough()
+      and not @is_lasting_quiet()
       and findings[@expected].fit is none
       and quiet.is_shared_pause(feeds[@expected], held else @delays.middle()) {
     return Ruling { verdict: :matching, delay: held }
@@ -390,7 +421,7 @@ fn Judge.is_convincing(
 
   // It takes sound to end dead air. A score doesn't show that, since patterns go on for seconds
   // after the sound stops, while the meter forgets it.
-  if @is_dead or @has_waited_enough() {
+  if @is_dead or @is_lasting_quiet() {
     return fit.is_audible() and @listener.hears_sound_near(@block, received)
   }
 
@@ -411,13 +442,12 @@ fn Judge.ends_alarm_by_pause(self, fit: Fit, on_air: Finding, feed: Track) -> Bo
 
   var sent = frames_of(@block).earlier(fit.delay)
   if @on_air != @expected {
-    // Just after the pause, the scores can show which feed has come back. Just before it they
-    // can't.
+    // Only after the pause can the scores show which feed is on the air beside it.
     sent.end += frames_per_second
     if on_air.top(fit.window) >= fit.score + clear_margin { sent.start -= frames_per_second }
   }
 
-  has_alarm = @on_air != @expected or @is_dead or @has_waited_enough()
+  has_alarm = @on_air != @expected or @is_dead or @is_lasting_quiet()
   has_alarm and has_pause_in(feed, sent, @listener.pause_db)
 }
 
@@ -436,13 +466,20 @@ fn Judge.may_be_early(self, fit: Fit, found_quiet: Quiet?, received: Track, feed
 
 // Returns whether the quiet has gone on too long for anything but the expected feed's pauses to
 // excuse it.
-fn Judge.has_waited_enough(self) -> Bool {
+fn Judge.is_lasting_quiet(self) -> Bool {
   if @on_air != @expected { return @hush.is_long() }
   @followers[@expected].held is none and @hush.is_overdue()
 }
 
 fn Judge.is_dead_air(self, quiet: Quiet, feeds: [Track]) -> Bool {
-  if @has_waited_enough() {
+  proved require feeds.size == @followers.size and every feed in feeds {
+    feed.holds_views(quiet.block.start, @delays)
+      and feed.holds_view(quiet.block.start - @delays.end - @reach)
+  }
+
+  proved require @lull.wait().end <= quiet.block.start
+
+  if @is_lasting_quiet() {
     // Until the feed's sound is overdue, the quiet may be its own pause, lengthened by a jump.
     delay = @likely_delay()
     delays = if @hush.is_overdue() { delays_around(delay, 0) } else { @delays }

@@ -20,7 +20,29 @@ pub spec data Entry {
   verdict: Verdict,
   // The delay at which a feed was heard.
   delay: Int?,
+  // Whether that feed fit the audio, and didn't merely share a pause with it.
+  is_heard: Bool,
+  // Whether the block was dead air, but isn't reported as that.
+  is_withheld: Bool,
+  timed: Timed,
   followed: Followed,
+}
+
+pub spec fn Entry.is_dead_air(self) -> Bool { @verdict is :silent or @is_withheld }
+
+// A quiet of under 0.8 s is part of the sound around it.
+pub spec fn Entry.has_sound(self) -> Bool {
+  if @quiet is some(quiet) { quiet.stretch.end - quiet.stretch.start < 40 } else { true }
+}
+
+// What a block adds to a doubt, and to a long quiet.
+pub spec data Timed {
+  // Its frames, less those in which the expected feed was a steady tone or was skipped.
+  telling_count: Int,
+  // Whether it's quiet, or is only the noise of the quiet before it.
+  is_hushed: Bool,
+  // Whether it's quiet, and the expected feed has sound for it at the latest searched delay.
+  is_due: Bool,
 }
 
 // The block's step, and its quiet once the levels had been learned from it.
@@ -33,7 +55,7 @@ pub spec data Memory {
   // The feed that was heard last, or else the expected one, and its delay then.
   on_air: Int,
   on_air_delay: Int?,
-  // Whether there has been dead air since.
+  // Whether there has been dead air since, even if it was withheld.
   is_dead: Bool,
 }
 
@@ -44,7 +66,7 @@ pub spec fn recall(log: [Entry], expected: Int) -> Memory {
     else return Memory { held: none, on_air: expected, on_air_delay: none, is_dead: false }
   before = recall(log[..log.size - 1], expected)
   if last.delay is none {
-    Memory { ..before, is_dead: before.is_dead or last.verdict is :silent }
+    Memory { ..before, is_dead: before.is_dead or last.is_dead_air() }
   } else if last.verdict is :other_feed(feed) {
     Memory { held: before.held, on_air: feed, on_air_delay: last.delay, is_dead: false }
   } else {
@@ -59,6 +81,38 @@ pub spec fn wait_after(log: [Entry], reach: Int) -> Wait {
   wait_after(log[..log.size - 1], reach).after(last.followed.step, log.size - 1, reach)
 }
 
+// For how many blocks of sound in a row a feed has been heard.
+pub spec fn heard_blocks(log: [Entry]) -> Int {
+  claim result >= 0
+
+  last = log.last() else return 0
+  if last.is_heard { heard_blocks(log[..log.size - 1]) + Int(last.has_sound()) } else { 0 }
+}
+
+// The frames of sound that have matched no feed, since one was last heard for 2 s in a row.
+pub spec fn unmatched_frames(log: [Entry]) -> Int {
+  last = log.last() else return 0
+  if heard_blocks(log) >= 10 { return 0 }
+  added = if last.has_sound() and not last.is_heard { last.timed.telling_count } else { 0 }
+  unmatched_frames(log[..log.size - 1]) + added
+}
+
+// The first block of the quiet that the log ends in.
+pub spec fn quiet_start(log: [Entry]) -> Int {
+  claim 0 <= result <= log.size
+
+  last = log.last() else return 0
+  if last.timed.is_hushed { quiet_start(log[..log.size - 1]) } else { log.size }
+}
+
+// Whether, in that quiet, the studio had sound that can't have arrived before it at any delay.
+pub spec fn has_missed_sound(log: [Entry], reach: Int) -> Bool {
+  start = quiet_start(log)
+  any block in start..log.size {
+    log[block].timed.is_due and (start == 0 or 10 * (block - start) >= 2 * reach)
+  }
+}
+
 // A block's entry, with those of all the blocks before it, and the audio that it's judged by.
 pub spec data Case {
   past: List<Entry>,
@@ -71,7 +125,7 @@ pub spec data Case {
 pub spec fn Case.keeps_rules(self) -> Bool {
   opaque
 
-  @has_fair_verdict() and @has_true_step()
+  @has_fair_verdict() and @has_true_step() and @is_truly_timed()
 }
 
 pub spec fn Case.has_fair_verdict(self) -> Bool {
@@ -82,6 +136,9 @@ pub spec fn Case.has_fair_verdict(self) -> Bool {
     and @spares_pauses()
     and @spares_replays()
     and @stops_waiting()
+    and @waits_only_in_doubt()
+    and @reports_a_lasting_quiet()
+    and @keeps_alarms_through_pauses()
     and @names_only_a_clear_winner()
 }
 
@@ -92,11 +149,47 @@ pub spec fn Case.memory(self) -> Memory { recall(@past, @setup.expected) }
 
 pub spec fn Case.feed(self, index: Int) -> Track { @feeds.get(index) else @received }
 
+// The expected feed's last delay, or else the wrong feed's, or else the guess.
+pub spec fn Case.likely_delay(self) -> Int {
+  @memory().held else @memory().on_air_delay else @setup.guess
+}
+
+pub spec fn Case.is_in_doubt(self) -> Bool { unmatched_frames(@past) >= 500 }
+
+// For how many frames the receiver had been quiet when the block began.
+pub spec fn Case.quiet_frames(self) -> Int { @first() - 10 * quiet_start(@past) }
+
+// Whether it has stayed quiet for 20 s past the latest searched time at which the studio's sound
+// could have arrived.
+pub spec fn Case.is_overdue(self) -> Bool {
+  has_missed_sound(@past, @setup.reach)
+    and any block in quiet_start(@past)..@past.size - 99 { @past[block].timed.is_due }
+}
+
+// Whether the quiet has lasted 20 s after a wrong feed, or is overdue before any feed is heard.
+pub spec fn Case.is_lasting(self) -> Bool {
+  if @memory().on_air != @setup.expected {
+    @quiet_frames() >= 1000
+  } else {
+    @memory().held is none and @is_overdue()
+  }
+}
+
+// The delays at which a lasting quiet may be a pause in the expected feed.
+pub spec fn Case.lasting_delays(self) -> Span {
+  if @is_overdue() {
+    Span { start: @likely_delay(), end: @likely_delay() + 1 }
+  } else {
+    @entry.delays
+  }
+}
+
 // The search is as wide as the caller asked. It has the delay last heard in it, or else it's around
 // the guess.
 pub spec fn Case.is_searched(self) -> Bool {
   0 <= @setup.expected < @feeds.size
     and 0 <= @memory().on_air < @feeds.size
+    and @setup.reach >= 0
     and @entry.delays.end - @entry.delays.start == 2 * @setup.reach + 1
     and (if @memory().on_air_delay is some(delay) {
       @entry.delays.start <= delay < @entry.delays.end
@@ -115,16 +208,20 @@ pub spec fn Case.is_settled(self) -> Bool {
     and every feed in @feeds { feed.is_settled(@first() + 300 - @entry.delays.start) }
 }
 
-// Dead air is no pause in the expected feed, or in a wrong one that's on the air.
+// Dead air is no pause in the expected feed. Unless the quiet is a lasting one, it's no pause in a
+// wrong feed that's on the air either.
 pub spec fn Case.spares_pauses(self) -> Bool {
-  if @entry.verdict is :silent {
-    @is_no_pause_in(@feed(@setup.expected), @memory().held)
-      and @is_no_pause_in(@feed(@memory().on_air), @memory().on_air_delay)
+  if not @entry.is_dead_air() { return true }
+  if @is_lasting() {
+    return @is_no_pause_in(@feed(@setup.expected), @likely_delay(), @lasting_delays())
   }
+
+  @is_no_pause_in(@feed(@setup.expected), @memory().held, @entry.delays)
+    and @is_no_pause_in(@feed(@memory().on_air), @memory().on_air_delay, @entry.delays)
 }
 
-pub spec fn Case.is_no_pause_in(self, feed: Track, held: Int?) -> Bool {
-  (first, delays, pause_db) = (@first(), @entry.delays, @setup.pause_db)
+pub spec fn Case.is_no_pause_in(self, feed: Track, held: Int?, delays: Span) -> Bool {
+  (first, pause_db) = (@first(), @setup.pause_db)
   likely = held else @setup.guess
   quiet = @entry.quiet else return false
 
@@ -152,10 +249,11 @@ pub spec fn Case.is_no_pause_in(self, feed: Track, held: Int?) -> Bool {
 }
 
 // Dead air isn't a pause that one jump, no larger than the search's reach, may be playing again.
+// That's not asked of a lasting quiet.
 pub spec fn Case.spares_replays(self) -> Bool {
   opaque
 
-  if @entry.verdict is not :silent { return true }
+  if not @entry.is_dead_air() or @is_lasting() { return true }
   quiet = @entry.quiet else return false
   (first, delays, feed) = (@first(), @entry.delays, @feed(@memory().on_air))
   held = @memory().on_air_delay else {
@@ -203,7 +301,54 @@ pub spec fn Case.stops_waiting(self) -> Bool {
     and not feed.touches_pause(first - held, first - held + 10, quiet.audible_db)
     and has_lost_sound
     and not is_in_replay(@past, @setup.reach, true)
-  not is_due or @entry.verdict is :silent or @entry.delay is not none
+  not is_due or @entry.is_dead_air() or @entry.delay is not none
+}
+
+// In doubt, nothing is silent in the first 20 s of a quiet, or in a quiet that ends within 0.6 s of
+// those. No other dead air is withheld.
+pub spec fn Case.waits_only_in_doubt(self) -> Bool {
+  opaque
+
+  if not @entry.is_dead_air() { return true }
+  quiet = @entry.quiet else return false
+  is_early = @quiet_frames() < 1000 or @quiet_frames() + quiet.stretch.end - @first() <= 1030
+  if @is_in_doubt() and is_early { @entry.verdict is :too_noisy } else { @entry.verdict is :silent }
+}
+
+// A lasting quiet is dead air where the expected feed has 0.4 s more sound than the rest of it, and
+// isn't pausing, unless a feed is heard in it.
+pub spec fn Case.reports_a_lasting_quiet(self) -> Bool {
+  opaque
+
+  quiet = @entry.quiet else return true
+  (first, likely, feed) = (@first(), @likely_delay(), @feed(@setup.expected))
+  has_lost_sound = every delay in @lasting_delays().start..@lasting_delays().end {
+    if feed.is_within(first - delay) {
+      feed.sound_count(first - delay, quiet.stretch.end - delay, quiet.audible_db)
+        >= quiet.loud_count + 20
+    }
+  }
+
+  is_due = @is_lasting()
+    and quiet.stretch.end - quiet.stretch.start >= 100
+    and not feed.touches_pause(first - likely, first - likely + 10, quiet.audible_db)
+    and has_lost_sound
+  not is_due or @entry.is_dead_air() or @entry.is_heard
+}
+
+// After dead air, a wrong program or a lasting quiet, it takes the expected feed's sound to match:
+// the feed is heard, and at that delay the block touches no pause.
+pub spec fn Case.keeps_alarms_through_pauses(self) -> Bool {
+  opaque
+
+  if @entry.verdict is :matching
+      and (@memory().is_dead or @memory().on_air != @setup.expected or @is_lasting()) {
+    @entry.is_heard
+      and @entry.delay is some(delay)
+      and @entry.delays.start <= delay
+      and not @feed(@setup.expected)
+        .touches_pause(@first() - delay, @first() - delay + 10, @setup.pause_db)
+  }
 }
 
 // Whether the next block begins within a second playing of a pause in the log. That lasts as long
@@ -274,6 +419,21 @@ pub spec fn Case.has_true_step(self) -> Bool {
       delay,
       @setup.pause_db,
     )
+}
+
+// Every quiet block adds to the quiet, and sound is due in just those where the feed has it.
+pub spec fn Case.is_truly_timed(self) -> Bool {
+  opaque
+
+  (@entry.quiet is none or @entry.timed.is_hushed)
+    and @entry.timed.is_due == is_sound_due(@entry.quiet, @feed(@setup.expected), @entry.delays)
+}
+
+// Whether a block is quiet, and at the latest delay the feed has over 0.12 s of sound for it.
+pub spec fn is_sound_due(found: Quiet?, feed: Track, delays: Span) -> Bool {
+  quiet = found else return false
+  sent = quiet.block.start - (delays.end - 1)
+  feed.sound_count(sent, sent + 10, quiet.audible_db) > 6
 }
 
 pub spec fn case_of(

@@ -26,6 +26,21 @@ spec fn Judge.recalls_log(self) -> Bool {
     and @is_dead == memory.is_dead
     and @lull.wait() == wait_after(@log, @reach)
     and (memory.held is not none or @delays.start == @setup.guess - @reach)
+    and has_timed(@doubt, @hush, @log, @reach)
+}
+
+// Whether the doubt and the quiet are those that the log shows.
+spec fn has_timed(doubt: Doubt, hush: Hush, log: [Entry], reach: Int) -> Bool {
+  start = quiet_start(log)
+  first_due = log.size - hush.overdue_count
+  doubt.heard_count == heard_blocks(log)
+    and doubt.unmatched_count == unmatched_frames(log)
+    and hush.count == log.size - start
+    and hush.follows_sound == (start > 0)
+    and hush.has_missed_sound == has_missed_sound(log, reach)
+    and start <= first_due
+    and (first_due == log.size or log[first_due].timed.is_due)
+    and every block in start..first_due { not log[block].timed.is_due }
 }
 
 // The next block's case, if this is what becomes of it.
@@ -33,11 +48,22 @@ spec fn Judge.case(
   self,
   quiet: Quiet?,
   ruling: Ruling,
+  timed: Timed,
   followed: Followed,
   received: Track,
   feeds: [Track],
 ) -> Case {
-  entry = Entry { delays: @delays, quiet, verdict: ruling.verdict, delay: ruling.delay, followed }
+  entry = Entry {
+    delays: @delays,
+    quiet,
+    verdict: ruling.verdict,
+    delay: ruling.delay,
+    is_heard: ruling.is_heard,
+    is_withheld: ruling.is_withheld,
+    timed,
+    followed,
+  }
+
   Case { past: @log, entry, setup: @setup, received, feeds }
 }
 

@@ -13,6 +13,18 @@ pub proof fn rules_last(case: Case, received: Track, feeds: [Track]) {
 
   verdict_lasts(case, received, feeds)
   step_lasts(case, case.later(received, feeds))
+  timing_lasts(case, case.later(received, feeds))
+}
+
+proof fn timing_lasts(case: Case, later: Case) {
+  require later.continues(case) and case.is_searched() and case.is_settled()
+  require case.is_truly_timed()
+  claim later.is_truly_timed()
+
+  if case.entry.quiet is some(quiet) {
+    spec (index, sent) = (case.setup.expected, case.first() - (case.entry.delays.end - 1))
+    count_lasts(case.feed(index), later.feed(index), sent, sent + 10, quiet.audible_db)
+  }
 }
 
 proof fn step_lasts(case: Case, later: Case) {
@@ -44,15 +56,13 @@ proof fn verdict_lasts(case: Case, received: Track, feeds: [Track]) {
   claim case.later(received, feeds).has_fair_verdict()
 
   spec later = case.later(received, feeds)
-  spec (expected, memory) = (case.setup.expected, case.memory())
-  if case.entry.verdict is :silent {
-    no_pause_lasts(case, later, expected, memory.held)
-    no_pause_lasts(case, later, memory.on_air, memory.on_air_delay)
-  }
-
+  pauses_last(case, later)
   all_scores_last(case, later)
   sparing_lasts(case, later)
   stopping_lasts(case, later)
+  doubt_lasts(case, later)
+  reporting_lasts(case, later)
+  alarms_last(case, later)
   prove later.names_only_a_clear_winner()
 }
 
@@ -62,10 +72,27 @@ spec fn Case.continues(self, case: Case) -> Bool {
     and all_continue(@feeds, case.feeds)
 }
 
-proof fn no_pause_lasts(case: Case, later: Case, index: Int, held: Int?) {
+proof fn pauses_last(case: Case, later: Case) {
+  require later.continues(case) and case.is_searched() and case.is_settled()
+  require case.spares_pauses()
+  claim later.spares_pauses()
+
+  spec (expected, memory) = (case.setup.expected, case.memory())
+  if case.entry.is_dead_air() {
+    if case.is_lasting() {
+      no_pause_lasts(case, later, expected, case.likely_delay(), case.lasting_delays())
+    } else {
+      no_pause_lasts(case, later, expected, memory.held, case.entry.delays)
+      no_pause_lasts(case, later, memory.on_air, memory.on_air_delay, case.entry.delays)
+    }
+  }
+}
+
+proof fn no_pause_lasts(case: Case, later: Case, index: Int, held: Int?, delays: Span) {
   require later.continues(case) and case.is_settled() and 0 <= index < case.feeds.size
-  require case.is_no_pause_in(case.feed(index), held)
-  claim later.is_no_pause_in(later.feed(index), held)
+  require case.entry.delays.start <= delays.start
+  require case.is_no_pause_in(case.feed(index), held, delays)
+  claim later.is_no_pause_in(later.feed(index), held, delays)
 }
 
 proof fn all_scores_last(case: Case, later: Case) {
@@ -98,4 +125,38 @@ proof fn stopping_lasts(case: Case, later: Case) {
     and case.is_settled()
     and case.stops_waiting()
   claim later.stops_waiting()
+}
+
+proof fn doubt_lasts(case: Case, later: Case) {
+  require later.continues(case) and case.waits_only_in_doubt()
+  claim later.waits_only_in_doubt()
+}
+
+proof fn reporting_lasts(case: Case, later: Case) {
+  require later.continues(case) and case.is_searched() and case.is_settled()
+  require case.reports_a_lasting_quiet()
+  claim later.reports_a_lasting_quiet()
+
+  if case.entry.quiet is some(quiet) {
+    spec (feed, later_feed) = (case.feed(case.setup.expected), later.feed(case.setup.expected))
+    frames_last(feed, later_feed, case.first() + 300 - case.entry.delays.start)
+    prove every delay in case.entry.delays.start..case.entry.delays.end {
+      later_feed.sound_count(case.first() - delay, quiet.stretch.end - delay, quiet.audible_db)
+        == feed.sound_count(case.first() - delay, quiet.stretch.end - delay, quiet.audible_db)
+    } by {
+      count_lasts(
+        feed,
+        later_feed,
+        case.first() - delay,
+        quiet.stretch.end - delay,
+        quiet.audible_db,
+      )
+    }
+  }
+}
+
+proof fn alarms_last(case: Case, later: Case) {
+  require later.continues(case) and case.is_searched() and case.is_settled()
+  require case.keeps_alarms_through_pauses()
+  claim later.keeps_alarms_through_pauses()
 }
