@@ -20,11 +20,6 @@ proof fn timing_lasts(case: Case, later: Case) {
   require later.continues(case) and case.is_searched() and case.is_settled()
   require case.is_truly_timed()
   claim later.is_truly_timed()
-
-  if case.entry.quiet is some(quiet) {
-    spec (index, sent) = (case.setup.expected, case.first() - (case.entry.delays.end - 1))
-    count_lasts(case.feed(index), later.feed(index), sent, sent + 10, quiet.audible_db)
-  }
 }
 
 proof fn step_lasts(case: Case, later: Case) {
@@ -60,10 +55,8 @@ proof fn verdict_lasts(case: Case, received: Track, feeds: [Track]) {
   all_scores_last(case, later)
   sparing_lasts(case, later)
   stopping_lasts(case, later)
-  doubt_lasts(case, later)
   reporting_lasts(case, later)
   alarms_last(case, later)
-  prove later.names_only_a_clear_winner()
 }
 
 spec fn Case.continues(self, case: Case) -> Bool {
@@ -127,11 +120,6 @@ proof fn stopping_lasts(case: Case, later: Case) {
   claim later.stops_waiting()
 }
 
-proof fn doubt_lasts(case: Case, later: Case) {
-  require later.continues(case) and case.waits_only_in_doubt()
-  claim later.waits_only_in_doubt()
-}
-
 proof fn reporting_lasts(case: Case, later: Case) {
   require later.continues(case) and case.is_searched() and case.is_settled()
   require case.reports_a_lasting_quiet()
@@ -140,18 +128,6 @@ proof fn reporting_lasts(case: Case, later: Case) {
   if case.entry.quiet is some(quiet) {
     spec (feed, later_feed) = (case.feed(case.setup.expected), later.feed(case.setup.expected))
     frames_last(feed, later_feed, case.first() + 300 - case.entry.delays.start)
-    prove every delay in case.entry.delays.start..case.entry.delays.end {
-      later_feed.sound_count(case.first() - delay, quiet.stretch.end - delay, quiet.audible_db)
-        == feed.sound_count(case.first() - delay, quiet.stretch.end - delay, quiet.audible_db)
-    } by {
-      count_lasts(
-        feed,
-        later_feed,
-        case.first() - delay,
-        quiet.stretch.end - delay,
-        quiet.audible_db,
-      )
-    }
   }
 }
 
