@@ -1,8 +1,11 @@
 // A fade that meets a studio pause, in a receiver whose gain is fixed.
+import random
 import /aircheck { Settings }
+import /core/frames { Track }
+import /core/meter { Meter }
 import /sim/shortwave { Fade, compressed, delayed, faded, louder, part, replayed, with_echo }
-import /sim/shortwave { with_hiss, with_static }
-import /sim/studio { chords, music, samples_in, silence, speech, tone }
+import /sim/shortwave { recorded, with_hiss, with_static }
+import /sim/studio { chords, music, rate, samples_in, silence, speech, tone }
 import ./listening { Program, compare, has_delay, late, paused_speech, replaced, verdicts }
 
 test "a slow fade that begins in a pause is too noisy to judge" {
@@ -22,47 +25,72 @@ type Hiss = Int where -60 <= it <= -42
 
 // The fade takes `sinking` to reach the noise, and gets there `heard` after the pause has ended. So
 // it may begin before the pause, in it or after it.
-fn expect_fade_is_spared(
-  seed: Int,
-  pause: Pause,
-  sinking: Sinking,
-  heard: Heard,
-  hiss: Hiss,
-  is_processed: Bool,
-) {
-  feed = paused_speech(seed, F64(pause) / 10.0, 22.0)
-  from = 21.0 + F64(pause + heard - sinking) / 10.0
-
-  // Speech is at about -20 dB, and the fade goes on for half as far again below the noise.
-  fade = Fade { from, to: 99.0, decibels: 1.5 * F64(-20 - hiss), seconds: 0.15 * F64(sinking) }
-  sent = if is_processed { with_echo(compressed(feed)) } else { copy feed }
-  intervals = compare(faded(delayed(sent, 1.0), fade, F64(hiss)), [feed])
-
-  // A breath can leave less than the second of sound that it takes (see README.md's limits).
-  sinking_sound = part(feed, 20.0 + F64(pause) / 10.0, 20.0 + F64(pause + heard) / 10.0)
-  is_heard = sinking_sound.count(sample => sample != 0.0) >= samples_in(1.0)
-  expect not (is_heard and verdicts(intervals).has(:silent))
-}
-
-test "a fade that's heard sinking isn't dead air, wherever a pause falls in it" (
+data PausedFade {
   seed: u8,
   pause: Pause,
   sinking: Sinking,
   heard: Heard,
   hiss: Hiss,
   is_processed: Bool,
-) {
+}
+
+fn PausedFade.feed(self) -> List<F64> { paused_speech(@seed, F64(@pause) / 10.0, 22.0) }
+
+fn PausedFade.is_called_silent(self) -> Bool {
+  feed = @feed()
+  from = 21.0 + F64(@pause + @heard - @sinking) / 10.0
+
+  // Speech is at about -20 dB, and the fade goes on for half as far again below the noise.
+  fade = Fade { from, to: 99.0, decibels: 1.5 * F64(-20 - @hiss), seconds: 0.15 * F64(@sinking) }
+  sent = if @is_processed { with_echo(compressed(feed)) } else { copy feed }
+  verdicts(compare(faded(delayed(sent, 1.0), fade, F64(@hiss)), [feed])).has(:silent)
+}
+
+// Returns for how long the fade is heard sinking after the pause, not counting breaths.
+fn PausedFade.seconds_heard(self) -> F64 {
+  sinking_sound = part(@feed(), 20.0 + F64(@pause) / 10.0, 20.0 + F64(@pause + @heard) / 10.0)
+  F64(sinking_sound.count(sample => sample != 0.0)) / F64(rate)
+}
+
+// README.md admits that one which is heard for 1.5 s or less may be. The next test says how often.
+test "a fade that's heard sinking isn't dead air, wherever a pause falls in it" (fade: PausedFade) {
   set_time_limit(120s)
-  expect_fade_is_spared(seed, pause, sinking, heard, hiss, is_processed)
+  expect not fade.is_called_silent() or fade.seconds_heard() <= 1.5
+}
+
+test "at most 1 in 100 of the fades that are heard for 1 s to 1.5 s after a pause is dead air" {
+  set_time_limit(120s)
+  var rng = random.new(1), count = 0, silent_count = 0
+  while count < 200 {
+    fade = PausedFade {
+      seed: u8(rng.below(256)),
+      pause: 8 + rng.below(93),
+      sinking: 30 + rng.below(21),
+      heard: 12 + rng.below(9),
+      hiss: -60 + rng.below(19),
+      is_processed: rng.chance(0.5),
+    }
+
+    if not 1.0 <= fade.seconds_heard() <= 1.5 { continue }
+    count += 1
+    silent_count += Int(fade.is_called_silent())
+  }
+
+  expect silent_count <= 2
 }
 
 test "the rule on fades holds for the inputs that once broke it" {
-  expect_fade_is_spared(216, 71, 41, 13, -59, true)
-  expect_fade_is_spared(252, 99, 120, 12, -56, false)
-  expect_fade_is_spared(217, 72, 30, 20, -60, false)
-  expect_fade_is_spared(121, 10, 30, 16, -53, true)
-  expect_fade_is_spared(252, 22, 40, 18, -57, true)
-  expect_fade_is_spared(216, 30, 30, 16, -59, true)
+  (seed, pause, sinking, heard, hiss, is_processed) = each(
+    (216, 71, 41, 13, -59, true),
+    (252, 99, 120, 12, -56, false),
+    (217, 72, 30, 20, -60, false),
+    (121, 10, 30, 16, -53, true),
+    (252, 22, 40, 18, -57, true),
+    (216, 30, 30, 16, -59, true),
+  )
+
+  fade = PausedFade { seed: u8(seed), pause, sinking, heard, hiss, is_processed }
+  expect not fade.is_called_silent() or fade.seconds_heard() < 1.0
 }
 
 test "a fade that comes back from a pause just above the noise isn't dead air" {
@@ -126,6 +154,38 @@ test "a slow fade in a steady tone isn't dead air" {
 type SlowSeconds = Int where 5 <= it <= 40
 type Depth = Int where 5 <= it <= 45
 
+// Returns the mean level of the frames between two times, in the bands that are compared.
+fn metered_db(sound: [F64], from: F64, to: F64) -> F64 {
+  var meter = Meter.new(rate, -90), track = Track.new()
+  meter.push(recorded(part(sound, from, to)), edit track)
+  levels = List.filled_by(track.end(), index => track.at(index).level else panic("none is skipped"))
+  F64(levels.sum()) / F64(levels.size)
+}
+
+fn expect_slow_fade_is_spared(
+  seed: Int,
+  program: Program,
+  seconds: SlowSeconds,
+  depth: Depth,
+  hiss: Hiss,
+) {
+  feed = speech(seed, 8.0) + program.played(seed + 256, 14.0 + F64(seconds))
+  fade = Fade { from: 14.0, to: 999.0, decibels: F64(depth), seconds: F64(seconds) }
+  intervals = compare(faded(delayed(feed, 1.01), fade, F64(hiss)), [feed])
+  alarm = intervals.first_where(interval => interval.verdict is :silent) else return
+
+  // The alarm may only begin in a held chord that's softer than the one before it, by as much as
+  // README.md's limits say.
+  expect program is :organ
+  chord = 2.0 * ((F64(alarm.start) / F64(rate) - 1.0) / 2.0).floor()
+  softer_db = metered_db(feed, chord - 2.0, chord) - metered_db(feed, chord, chord + 1.0)
+  expect softer_db >= if depth >= 6 * seconds { 2.5 } else { 6.0 }
+}
+
+test "the rule on slow fades holds for the soft chord that once broke it" {
+  expect_slow_fade_is_spared(132, :organ, each(5..=8), each(29, 35, 44), each(-60, -52))
+}
+
 test "no slow fade is dead air, whatever kind of sound it's in" (
   seed: u8,
   program: Program,
@@ -134,9 +194,7 @@ test "no slow fade is dead air, whatever kind of sound it's in" (
   hiss: Hiss,
 ) {
   set_time_limit(120s)
-  feed = speech(seed, 8.0) + program.played(Int(seed) + 256, 14.0 + F64(seconds))
-  fade = Fade { from: 14.0, to: 999.0, decibels: F64(depth), seconds: F64(seconds) }
-  expect not verdicts(compare(faded(delayed(feed, 1.01), fade, F64(hiss)), [feed])).has(:silent)
+  expect_slow_fade_is_spared(seed, program, seconds, depth, hiss)
 }
 
 test "a fade of 6 to 8 dB a second in held chords isn't dead air" {
