@@ -1,4 +1,4 @@
-// Dead air that goes on for a long time, while the expected feed's delay isn't there to go by.
+// Dead air that goes on for a long time, and that pauses could otherwise excuse for good.
 import /aircheck { Interval, Settings }
 import /sim/shortwave { delayed, louder, part, replayed, with_hiss, with_static }
 import /sim/studio { music, samples_in, silence, speech }
@@ -183,4 +183,11 @@ test "hiss that wavers doesn't start the 20 s again" (seed: u8, has_static: Bool
   for start in 28..56 by 7 {
     expect verdicts(intervals, F64(start), F64(start + 4)).has(:silent)
   }
+}
+
+test "dead air after the expected feed is reported in the end, though the studio mostly pauses" {
+  seed = each(1..3)
+  feed = speech(seed, 20.0) + bulletins(seed + 256, 5.0, 15.0, 140.0)
+  intervals = monitor(part(feed, 0.0, 21.0) + silence(139.0), [feed])
+  expect_silent_between_pauses(intervals, 5.0, 15.0, 1.4, 100.0, 150.0)
 }
