@@ -191,3 +191,24 @@ test "dead air after the expected feed is reported in the end, though the studio
   intervals = monitor(part(feed, 0.0, 21.0) + silence(139.0), [feed])
   expect_silent_between_pauses(intervals, 5.0, 15.0, 1.4, 100.0, 150.0)
 }
+
+type ShortTalk = Int where 10 <= it <= 50
+
+test "no pattern of pauses hides lasting dead air after the expected feed" (
+  seed: u8,
+  talk: ShortTalk,
+  gap: Gap,
+  delay: Delay,
+) {
+  set_time_limit(120s)
+  feed = speech(seed, 8.0) + bulletins(256 + seed, seconds(talk), seconds(gap), 100.0)
+  sent = part(feed, 0.0, 8.0) + silence(100.0)
+  intervals =
+    compare(with_hiss(delayed(sent, seconds(delay)), -55.0), [feed], Settings { search_ms: 6000 })
+  expect verdicts(intervals, 0.0, 100.0).has(:silent)
+}
+
+test "a long pause still matches in a receiver that's so soft that it's always quiet" {
+  feed = speech(1, 60.0) + silence(4.0) + speech(2, 10.0)
+  expect verdicts(compare(louder(feed, -65.0), [feed]), 2.0, 73.0) == [:matching]
+}
