@@ -13,8 +13,11 @@ pub type Hush {
   pub readonly follows_sound: Bool = false,
   // How many of them have passed since the studio's sound was first due, at the latest delay.
   pub readonly overdue_count: Size = 0,
-  // Whether some of that sound is missing at every delay. The rest may have come before the quiet.
-  pub readonly has_missed_sound: Bool = false,
+  // The same for sound that's missing at every delay. Until then, it may have come before the
+  // quiet.
+  pub readonly missed_count: Size = 0,
+  // Whether the usual rules have found dead air in the quiet, or a feed after its first 20 s.
+  pub readonly is_explained: Bool = false,
   // A block below this level is still the receiver's noise. It's none in the quiet's first 2 s.
   sound_db: Int? = none,
 }
@@ -28,8 +31,7 @@ pub fn Hush.add_sound(edit self, block: Int, received: Track) {
   if @sound_db is some(limit)
       and block_level(received, frames_of(block)) is some(level)
       and level < limit {
-    @count += 1
-    if @overdue_count > 0 { @overdue_count += 1 }
+    @count_block(false, false)
   } else {
     self = Hush { follows_sound: true }
   }
@@ -43,20 +45,30 @@ pub fn Hush.add_quiet(edit self, quiet: Quiet, feed: Track, delays: Span) {
   latest = delays.end - 1
   is_due = count_sound(feed, quiet.block.earlier(latest), quiet.audible_db, block_frames)
     > 2 * static_frames
-  if is_due or @overdue_count > 0 { @overdue_count += 1 }
-  if is_due and (not @follows_sound or @count * block_frames >= latest - delays.start) {
-    @has_missed_sound = true
-  }
-
-  @count += 1
+  is_missed = is_due and (not @follows_sound or @count * block_frames >= latest - delays.start)
+  @count_block(is_due, is_missed)
   if @count * block_frames >= least_dead_frames { @sound_db = quiet.clear_sound_db() }
 }
+
+fn Hush.count_block(edit self, is_due: Bool, is_missed: Bool) {
+  @count += 1
+  if is_due or @overdue_count > 0 { @overdue_count += 1 }
+  if is_missed or @missed_count > 0 { @missed_count += 1 }
+}
+
+pub fn Hush.explain(edit self) { @is_explained = true }
 
 // Returns whether the next block is past the first 20 s of the quiet.
 pub fn Hush.is_long(self) -> Bool { @count >= patience_blocks }
 
 // Returns whether it's also 20 s past the latest time at which the studio's sound could have come.
-pub fn Hush.is_overdue(self) -> Bool { @has_missed_sound and @overdue_count >= patience_blocks }
+pub fn Hush.is_overdue(self) -> Bool { @missed_count > 0 and @overdue_count >= patience_blocks }
+
+// Returns whether nothing explains the quiet, though sound has been missing for 20 s longer than a
+// jump of `reach` frames could account for.
+pub fn Hush.is_overlooked(self, reach: Size) -> Bool {
+  not @is_explained and (@missed_count - patience_blocks) * block_frames >= reach
+}
 
 // Returns whether the next block may be in a pause of under 20 s, with the soft speech beside it.
 pub fn Hush.may_be_short_pause(self, quiet: Quiet) -> Bool {

@@ -8,8 +8,8 @@ import ./frames { Span, Track, all_continue, frames_per_second }
 import ./hush { Hush }
 import ./replay { Lull, step_of }
 import ./rules {
-  Case, Entry, Followed, Setup, Timed, case_of, has_missed_sound, heard_blocks, is_sound_due,
-  quiet_start, recall, rules_last, unmatched_frames, wait_after, waits_for_replays,
+  Case, Entry, Followed, Setup, Timed, case_of, heard_blocks, is_explained, is_sound_due,
+  missed_blocks, quiet_start, recall, rules_last, unmatched_frames, wait_after, waits_for_replays,
 }
 import ./scores {
   Scores, Window, block_frames, frames_near, frames_of, plain_score, scores_are_plain, scores_last,
@@ -28,6 +28,8 @@ pub data Ruling {
   // Whether the block would be silent, if the delay weren't in doubt.
   is_withheld: Bool = false,
 }
+
+fn Ruling.is_dead_air(self) -> Bool { @verdict is :silent or @is_withheld }
 
 type Follower {
   // The delay at which this feed was last heard.
@@ -161,7 +163,7 @@ pub fn Judge.judge_next(edit self, received: Track, feeds: [Track]) -> Ruling {
   ruling = @decide(findings, quiet, received, feeds)
   spec judged = self
   timed = @keep_time(ruling, quiet, received, feeds[@expected])
-  if ruling.verdict is :silent or ruling.is_withheld { @is_dead = true }
+  if ruling.is_dead_air() { @is_dead = true }
   if ruling.delay is some(delay) {
     feed = if ruling.verdict is :other_feed(other) { other } else { @expected }
     (@on_air, @is_dead) = (feed, false)
@@ -195,6 +197,7 @@ fn Judge.keep_time(
   claim every entry: Entry {
     if identical(entry.quiet, found_quiet)
         and entry.is_heard == ruling.is_heard
+        and entry.is_dead_air() == ruling.is_dead_air()
         and entry.timed == result {
       has_timed(@doubt, @hush, @log + [entry], @reach)
     }
@@ -216,6 +219,8 @@ fn Judge.keep_time(
     @doubt.add_heard()
   }
 
+  explains = ruling.is_dead_air() or (ruling.is_heard and @hush.is_long())
+  if explains and not @hush.is_overlooked(@reach) { @hush.explain() }
   if found_quiet is some(quiet) {
     @hush.add_quiet(quiet, expected, @delays)
   } else {
@@ -468,7 +473,7 @@ fn Judge.may_be_early(self, fit: Fit, found_quiet: Quiet?, received: Track, feed
 // excuse it.
 fn Judge.is_lasting_quiet(self) -> Bool {
   if @on_air != @expected { return @hush.is_long() }
-  @followers[@expected].held is none and @hush.is_overdue()
+  if @followers[@expected].held is none { @hush.is_overdue() } else { @hush.is_overlooked(@reach) }
 }
 
 fn Judge.is_dead_air(self, quiet: Quiet, feeds: [Track]) -> Bool {

@@ -105,12 +105,29 @@ pub spec fn quiet_start(log: [Entry]) -> Int {
   if last.timed.is_hushed { quiet_start(log[..log.size - 1]) } else { log.size }
 }
 
-// Whether, in that quiet, the studio had sound that can't have arrived before it at any delay.
-pub spec fn has_missed_sound(log: [Entry], reach: Int) -> Bool {
-  start = quiet_start(log)
-  any block in start..log.size {
-    log[block].timed.is_due and (start == 0 or 10 * (block - start) >= 2 * reach)
-  }
+// For how many of its blocks sound has been missing that can't have arrived before it at any delay.
+pub spec fn missed_blocks(log: [Entry], reach: Int) -> Int {
+  claim result >= 0
+
+  last = log.last() else return 0
+  if not last.timed.is_hushed { return 0 }
+  (before, start) = (missed_blocks(log[..log.size - 1], reach), quiet_start(log))
+  is_missed = last.timed.is_due and (start == 0 or 10 * (log.size - 1 - start) >= 2 * reach)
+  if is_missed or before > 0 { before + 1 } else { 0 }
+}
+
+// Whether that's 20 s more than a jump could account for.
+pub spec fn is_long_missed(log: [Entry], reach: Int) -> Bool {
+  10 * missed_blocks(log, reach) >= 1000 + reach
+}
+
+// Whether, before then, dead air was found in the quiet, or a feed was heard after its first 20 s.
+pub spec fn is_explained(log: [Entry], reach: Int) -> Bool {
+  last = log.last() else return false
+  before = log[..log.size - 1]
+  explains = last.is_dead_air() or (last.is_heard and before.size - quiet_start(before) >= 100)
+  last.timed.is_hushed
+    and (is_explained(before, reach) or (explains and not is_long_missed(before, reach)))
 }
 
 // A block's entry, with those of all the blocks before it, and the audio that it's judged by.
@@ -162,16 +179,19 @@ pub spec fn Case.quiet_frames(self) -> Int { @first() - 10 * quiet_start(@past) 
 // Whether it has stayed quiet for 20 s past the latest searched time at which the studio's sound
 // could have arrived.
 pub spec fn Case.is_overdue(self) -> Bool {
-  has_missed_sound(@past, @setup.reach)
+  missed_blocks(@past, @setup.reach) > 0
     and any block in quiet_start(@past)..@past.size - 99 { @past[block].timed.is_due }
 }
 
-// Whether the quiet has lasted 20 s after a wrong feed, or is overdue before any feed is heard.
+// Whether the quiet has lasted 20 s after a wrong feed, or is overdue before any feed is heard, or
+// has gone unexplained for longer still after the expected feed.
 pub spec fn Case.is_lasting(self) -> Bool {
   if @memory().on_air != @setup.expected {
     @quiet_frames() >= 1000
+  } else if @memory().held is none {
+    @is_overdue()
   } else {
-    @memory().held is none and @is_overdue()
+    is_long_missed(@past, @setup.reach) and not is_explained(@past, @setup.reach)
   }
 }
 

@@ -37,7 +37,9 @@ spec fn has_timed(doubt: Doubt, hush: Hush, log: [Entry], reach: Int) -> Bool {
     and doubt.unmatched_count == unmatched_frames(log)
     and hush.count == log.size - start
     and hush.follows_sound == (start > 0)
-    and hush.has_missed_sound == has_missed_sound(log, reach)
+    and hush.missed_count == missed_blocks(log, reach)
+    and hush.missed_count <= hush.overdue_count
+    and hush.is_explained == is_explained(log, reach)
     and start <= first_due
     and (first_due == log.size or log[first_due].timed.is_due)
     and every block in start..first_due { not log[block].timed.is_due }
