@@ -1,51 +1,53 @@
 # Notes
 
 ## Open questions
-- **Should a pause be spared once the delay is lost?** After jumps that leave the search, nothing
-  matches again, and each long studio pause is called dead air, against rule 2. It sounds just like
-  an unknown station that falls silent. We could raise no alarm after a long time without a match,
-  and would then miss dead air that follows such a station or jamming.
-- **Should a fade that's hard to follow be spared, at the cost of missed outages?** Some fast fades,
-  and those that can't be measured against the feed, are called dead air, against rule 5. README.md
-  says which, and how often. We put reporting dead air first.
-- **Should dead air be reported if it may be a pause that's somewhere else?** Three kinds never are,
-  against rule 6, since we put sparing a pause first:
-  - An outage that's no longer than a studio pause within `search_ms` of it. We could report it if
-    the feed then comes back on time, and risk an alarm at a jump there and back.
-  - A transmitter that's dead from the start, while the feed keeps pausing for 2 s or more, as an
-    interval signal does. Its pauses are even called matching. We could report a quiet that has
-    outlasted every pause.
-  - A transmitter that's left on a wrong feed after that feed's program has ended. We could limit
-    how long a wrong feed's pause is spared.
-- **Should a narrow search ask for a better score?** It has few other delays to show what chance can
-  score, so unknown music in a feed's own tempo can pass for that feed. README.md advises a wide
-  search. Asking for more would lose weak signals, and scoring more delays would lose noisy loops.
-- **How soon is dead air reported when it begins a few seconds after a pause of 6 s or more?** It
-  sounds just like a jump back into that pause, so we wait until the quiet is too long for one. That
-  includes a jump that would land past the end of the search, which can add as much time as the
-  delay is above the search's center, until the search has moved. We put sparing the pause ahead of a prompt alarm.
-- **Is a pause of exactly 0.8 s a pause?** We go by its measured length, which can be up to 40 ms
-  short. So inside dead air it may be labeled silent, and it takes 0.84 s to be sure.
+- **Should a short burst of sound start the 20 s again?** It does, since it may be a word between two
+  pauses. So crashes of static that last 0.1 s or more, and come under 20 s apart, keep the rules on
+  a lasting quiet from applying. They also add up to a doubt, and then the alarm stops. Ignoring them
+  would call a short pause dead air while the delay is in doubt, so we put rule 2 first.
+- **Is a fourth rule wanted for lasting dead air after the expected feed?** Studio pauses of about
+  12 s or more could hide it for good, against rule 6, so we added one (see below). The claim that
+  dead air is no pause at any searched delay gives way there too.
 
 ## Rules that must always hold
 1. Every received sample is in exactly one interval, and the intervals come in order, without gaps.
-2. A pause that is also in the studio feed is never called dead air. While the transmitter is working,
-   that includes both playings of a pause that one jump, no larger than `search_ms`, replays.
+2. A pause of 0.84 s or more in the expected feed is never called dead air, at the delay by which
+   it's placed. While the transmitter is working, that includes both playings of a pause that one jump,
+   no larger than `search_ms`, replays. While the delay is in doubt, no pause of under 20 s is called
+   dead air, wherever it falls. A pause of exactly 0.8 s can measure short, and be taken for speech.
 3. A wrong program is reported only when another supplied feed matches clearly better.
 4. The intervals depend on the audio alone, and not on how it was cut into chunks or which stream came first.
-5. A fade that can be heard sinking is neither dead air nor a wrong program, whether or not the studio
-   pauses during it. The delay is found again after a fade or a jump.
-6. Real dead air is reported, also when it begins in a pause.
+5. A fade is no wrong program. Nor is it dead air, whether or not the studio pauses during it, unless
+   it's hard to follow: too fast, or not measurable against the feed, as README.md's limits say. The
+   delay is found again after a fade, or a jump within the search.
+6. Lasting dead air is reported in the end, whichever feed was last heard, or none, and also when it
+   begins in a pause. A short outage near a longer pause may be missed, and dead air just after a long
+   pause may be late. This needs an unbroken quiet that isn't taken for the bottom of a fade.
 7. No audio or mistaken setting crashes the monitor, and a refused call changes nothing.
+8. A pause never turns dead air or a wrong program into matching.
 
 ## Other rules
 - Intervals end on multiples of 200 ms, apart from the last, and delays are multiples of 20 ms.
 - An interval's delay is the one at its start. A change of more than 40 ms begins a new interval.
-- A shared pause is matching, with no delay if none is known yet. It doesn't end dead air or a wrong
-  program: there it's too noisy to judge.
+- A shared pause is matching, with no delay if none is known yet. In dead air or a wrong program it's
+  too noisy to judge, even if the fault ends during it, or its alarm is being held back by a doubt.
+  A wrong program doesn't end in the second before a pause, or in the second after one if it still
+  scores clearly better.
 - A studio pause of 0.8 s or more is still a pause while the transmitter is dead, so it splits the
   dead air. Shorter gaps count as part of speech, unless the sound beside them is too soft to hear.
-- A pause in the wrong feed that was last heard isn't dead air either, however long it lasts.
+- Toward a doubt, gaps of under 0.8 s count as sound. A pause adds nothing to the 2 s of a feed that
+  end one. Held chords mostly count as a steady tone, but music, applause and an idle feed don't.
+- In doubt, a quiet that's over within 20.6 s isn't silent at all, since soft speech adds to a pause.
+- Once a quiet has lasted 2 s, only a sound 6 dB above its noise starts its 20 s again.
+- In the first 20 s of a quiet after a wrong feed, an expected feed that hasn't been heard has its
+  pauses placed as if no feed had. After that they're placed by the wrong feed's delay, and a jump is
+  allowed for until the expected feed's sound is overdue, as in a dead start.
+- The studio's sound is only overdue if some of it can't have arrived before the quiet began, at any
+  searched delay. So after other sound, a dead start takes at least twice `search_ms` to report.
+- If nothing has been reported in a quiet after the expected feed, pauses are placed by its last delay
+  alone once its sound has been missing at every searched delay for `search_ms` and 20 s more.
+- Dead air that begins a few seconds after a pause of 6 s or more waits until the quiet is too long
+  for a jump back into that pause, even one that would land past the end of the search.
 - Only sound that rises above the receiver's noise ends dead air.
 - A quiet that may be a replayed pause is too noisy to judge until the sound comes back.
 - Until a feed has been heard, a quiet of up to about 4.5 s isn't dead air if it could be one short
@@ -55,12 +57,13 @@
   or below -80 dB. With more noise than that, or gain control that lifts the noise, it's too noisy to judge.
 - A program that has just become much weaker may need to be further above the noise than that, since
   it's taken to be still sinking. A faint station or a burst of noise at the start of dead air can
-  pass for the end of a fade, and then the dead air is too noisy to judge.
+  pass for the end of a fade, and then the dead air is too noisy to judge. A fade is forgotten if
+  the receiver is within 6 dB of the program's usual level in the 2 s after it was last measured.
 - Audio that a feed skipped may have been a pause, or the same as another feed's. So it's never the
   ground for dead air or a wrong program, and a skip of several seconds can hold off either alarm
   within `search_ms` of it. Audio from before a feed's start or after its end is treated like that
   only at the delay last heard. A receiver that has never been heard isn't called silent in the
-  feed's first and last few seconds.
+  feed's first few seconds, or in its last few unless its sound is overdue.
 - The expected feed is fixed for a comparer's life.
 - Feeds that carry the same audio are no wrong program, even if only the other one can be matched.
   Then it's too noisy to judge. Of several wrong feeds, the best is named.

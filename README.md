@@ -69,36 +69,69 @@ int main(void) {
 - Memory stays level while the streams keep pace. One that runs ahead keeps 4 to 8 MB for each hour.
   If memory runs out, the process ends, unless the call is inside `aircheck_TRY`.
 
+## When the audio can't tell
+Three faults each have a simple rule, and each rule has a cost.
+
+- **A lost delay** sounds like an unknown station. The delay is *in doubt* once the receiver has had
+  10 s of sound that matches no feed, since a feed was last heard for 2 s in a row, or since the start.
+  Time in which the expected feed is a steady tone or is skipped doesn't count. Hearing a feed for 2 s
+  in a row ends the doubt. In doubt, the first 20 s of a quiet are never silent.
+
+  So dead air after an unknown station, jamming or a long fade is 20 s late, and a shorter outage is
+  missed. A pause can still be called silent before the doubt arises, or after its first 20 s.
+- **A transmitter that's left on a finished feed** sounds like a pause in that feed. A wrong feed's
+  pause is spared for the first 20 s of the quiet only, replayed or not. The expected feed's pauses
+  are still spared. They're placed by its last delay, or by the wrong feed's if it has none.
+
+  So the alarm is 20 s late, and a longer pause in a wrong program is silent. If the feeds' delays
+  differ, part of a pause in the expected feed may be silent too.
+- **A transmitter that never comes on** sounds like a pause at some delay. Until a feed has been heard,
+  the studio's sound is *overdue* once the receiver has stayed quiet for 20 s past the latest searched
+  time at which it could have arrived. While that quiet lasts, it's silent, apart from pauses. Those
+  are placed by `delay_guess_ms` alone, and are too noisy to judge.
+
+  So under an interval signal the alarm takes 30 s with the standard search, and until then the gaps
+  are matching. A pause is misplaced by as much as the guess is wrong.
+
+Any sound starts the 20 s again, even a crash of static that lasts 0.1 s. So frequent crashes can
+hide these faults. In any dead air they also add up to a doubt, and then the alarm stops.
+
 ## Limits
 - **Dead air that begins in a studio pause is reported late,** since at first it sounds like a network
   jump that plays the pause again. It's silent once the quiet has outlasted the pause by the pause's
   own length, or by `search_ms` if that's less, and at most a second more. If it ends sooner, it
   isn't reported.
 - **Short dead air near a studio pause may be missed,** if the pause is at least as long and within
-  `search_ms` of it. It sounds like a jump into that pause.
+  `search_ms` of it. It sounds like a jump into that pause. For the same reason, dead air just after
+  a pause of 6 s or more may be late. If the studio has little but pauses of 12 s or more, the alarm
+  takes 50 s with the standard search, and up to two of those pauses more.
 - **Dead air just after a sharp dip may be missed.** An echo can take 5 dB or more from the last
   syllable, which looks like the start of a fast fade. Unless the hiss is about 30 dB below the
   program, the whole outage may then be too noisy to judge. With the tests' echo and hiss, that's up
-  to about one outage in 10,000.
+  to about one outage in 10,000. The end of an unknown station can look the same, about 1 time in 200,
+  if it's on for too short a time to raise a doubt.
 - **The first seconds of dead air may be late or broken.** It's silent within a second, not counting
   a breath that the speaker takes in that second. In its first 6 s, a breath with soft speech beside
-  it can pass for a pause, which is too noisy to judge.
+  it can pass for a pause, which is too noisy to judge. Until a feed has been heard, so is a moment in
+  which the hiss reaches `silence_db`.
 - **A fade that can't be heard sinking may be called silent.** In a receiver with fixed gain, that's
   one that reaches the noise within about a second of its start, or of the end of a studio pause,
   not counting the speaker's breaths. One that takes 1.5 s is too, about once in 100 times. With
   heavy static it's 10 in 100, and still about 1 in 100 at 3 s. A jump in the same pause can also do it.
 - **So may a fade that can't be measured against the feed.** That's one that sinks while the feed is
   skipped, or before any feed has been heard, or in a steady sound that's softer than the program
-  before it. That takes some 6 dB if the fade is slow, and less if it's fast.
-- **Once the delay has left the search, it's lost.** The program is then too noisy to judge, and a
-  studio pause of 2 s or more may be called silent. So if nothing has matched for minutes, make a
-  new comparer.
+  before it. That takes some 6 dB if the fade is slow, and 2.5 dB if it sinks by 6 dB a second or more.
+  It's also one that sinks within about 3 s while the delay is in doubt, once the quiet has lasted 20 s.
+- **Once the delay has left the search, it's lost.** The program is then too noisy to judge, so if
+  nothing has matched for minutes, make a new comparer.
+- **A pause of exactly 0.8 s can measure short,** and be silent inside dead air.
 - **A narrow search can mistake music.** A station that wasn't supplied, playing in exactly a feed's
   tempo, passed for that feed about 35% of the time with a search of 0 ms, 7% with 1 s, and 0.3% with
   the standard 10 s. Keep `search_ms` at 5 s or more, where it was never called a wrong program.
 - **A jump within dead air can't be heard.** There a pause is placed by the delay last heard, so
   after such a jump, part of a pause may be labeled silent. If no delay has been heard yet, a pause
-  of 2 s or more is spared at every delay, and a shorter one only at `delay_guess_ms`.
+  of 2 s or more is spared at every delay until the studio's sound is overdue, and a shorter one only
+  at `delay_guess_ms`.
 
 ## How it works
 | In core/ | Its job |
@@ -110,6 +143,8 @@ int main(void) {
 | silence | Learn how loud the program is, and tell dead air from a pause or a fade |
 | fades | Measure how weak the program is from a second of it, as after a pause or in a tone |
 | replay | Tell when a quiet may be a pause that the network is playing again |
+| doubt | Tell when so much sound has matched no feed that the delay may be lost |
+| hush | Time a long quiet, and tell when the studio's sound is overdue in it |
 | judge | Give each block its verdict, and move the search as the delay drifts |
 | timeline | Join the verdicts into intervals |
 | rules, proofs/ | State what each verdict is proved to keep, and hold the longer proofs. None of it runs |
@@ -129,35 +164,53 @@ gives, for the caller's settings. The sample has the verdict of its 200 ms block
 delay within 40 ms. The rules are in core/rules.stet. They're about all the frames that were ever
 measured, including those that have since been dropped, and later audio can't undo them.
 
-- **Pauses.** Dead air touches no 0.8 s in which the expected feed stays under `pause_db`, at the
-  delay last heard, or else the guess. Until that feed has been heard, it touches no such pause of 2 s
-  at any delay that's searched. The receiver's quiet stretch lasts at least 2 s, and the feed has sound
-  in it at every searched delay that puts the block within the feed. Skipped audio counts as a
-  pause. All that holds for a wrong feed that's on the air too.
-- **Replayed pauses.** Once the receiver has shared a pause with a feed that was heard, nothing is
-  dead air for as many blocks again, or for `search_ms` if that's less. That stops if the receiver has
-  the feed's sound, and doesn't start if that sound had already gone missing. Nor is a block dead air
-  if a jump back of up to `search_ms` could have put the rest of the quiet in another pause, unless
-  dead air has already been reported, or the feed scores at least 27 points at its old delay in the
-  next 6 s. Until a feed is heard, dead air touches no pause that would fill its quiet if played twice.
+Dead air here includes what a doubt holds back. A *lasting* quiet is one that's past its first 20 s
+after a wrong feed, or overdue before any feed is heard. So is one after the expected feed, if nothing
+was reported by the time that its sound had been missing at every delay for `search_ms` and 20 s more.
+
+- **Pauses.** Outside a lasting quiet, dead air touches no 0.8 s in which the expected feed stays
+  under `pause_db`, at the delay last heard, or else the guess. Until that feed has been heard, it
+  touches no such pause of 2 s at any delay that's searched. The receiver's quiet stretch lasts at
+  least 2 s, and the feed has sound in it at every searched delay that puts the block within the feed.
+  Skipped audio counts as a pause. All that holds for a wrong feed that's on the air too.
+- **Replayed pauses,** outside a lasting quiet. Once the receiver has shared a pause with a feed that
+  was heard, nothing is dead air for as many blocks again, or for `search_ms` if that's less. That
+  stops if the receiver has the feed's sound, and doesn't start if that sound had already gone
+  missing. Nor is a block dead air if a jump back of up to `search_ms` could have put the rest of the
+  quiet in another pause, unless dead air has already been reported, or the feed scores at least 27
+  points at its old delay in the next 6 s. Until a feed is heard, dead air touches no pause that would
+  fill its quiet if played twice.
 - **The sparing ends.** Say that the expected feed was the last one heard, and no such replay could
   still be going on. Then a block in a quiet of 2 s is dead air, unless a feed is heard in it or it
   touches a pause, if at every delay that a jump could reach, the feed has 0.4 s more audible sound
   ahead than the quiet has.
+- **Doubt.** In doubt, nothing is silent in the first 20 s of a quiet, or in one that's over within
+  20.6 s. All other dead air is silent.
+- **A lasting quiet.** Its dead air touches no 0.8 s pause in the expected feed, at that feed's last
+  delay, or else the wrong feed's, or else the guess. A block in 2 s of such a quiet is dead air if the
+  feed has 0.4 s more audible sound ahead than the quiet has, unless a feed is heard in it or it touches
+  a pause. That sound has to be there at every searched delay until it's overdue, and then at that one.
+- **A pause ends no alarm.** After dead air or a wrong program, or in a lasting quiet, a block is only
+  matching if the expected feed is heard in it, and at that delay it touches no 0.8 s pause.
 - **Wrong program.** It's another supplied feed, which scores at least 20 points (of about 100) more
   than the expected feed does at any searched delay, over the same 6 s. The scores are the plain sums
   over the frames.
 
-Nothing is proved of `matching`, and the rules on pauses only cover the delays that are searched.
+Nothing else is proved of `matching`. Apart from the rule on doubt, those on pauses only cover the
+delays that are searched.
 
-The proofs start from the frames, and take three judgments as given: whether and at which delay a
-feed is heard, which blocks of the receiver are quiet, and how loud a sound has to be to be audible
-there. They cover calls that return. Indexes and sums that aren't proved safe are checked at run time.
+The proofs start from the frames, and take five judgments as given: whether and at which delay a feed
+is heard, which blocks of the receiver are quiet, which others are only the noise of a quiet, how loud
+a sound has to be to be audible there, and how much of a block the expected feed skipped or filled
+with a steady tone. They cover calls that return. Indexes and sums that aren't proved safe are checked
+at run time.
 
 ## What's only tested
-- That the frames' levels and patterns reflect the audio, and those three judgments.
+- That the frames' levels and patterns reflect the audio, and those five judgments.
 - So also that matches, dead air and wrong programs are found at all, and on the right samples. Edges
   are mostly within 0.6 s, and delays within 40 ms.
+- That a lost delay raises a doubt, that the quiet of a pause of under 20 s is then short enough to be
+  spared, and that lasting dead air is reported in the end.
 - That a feed with the same audio as the expected one is no wrong program, though it may score more,
   and that skipped audio is no match and no wrong program.
 - That a replayed pause is spared under static, and that dead air is reported in time, within the
@@ -172,5 +225,5 @@ there. They cover calls that return. Indexes and sums that aren't proved safe ar
   that a release's header lists every claim as proved.
 
 **All the test audio is synthetic** (sim/), so try real recordings before you trust the thresholds.
-On that audio, speech still matches under noise that's 4 dB louder than it is. NOTES.md lists what
-can't be told apart.
+On that audio, speech still matches under noise that's 4 dB louder than it is. NOTES.md lists the
+finer rules.

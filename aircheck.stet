@@ -18,7 +18,8 @@ pub data Settings {
   // The feed that should be on the air, counted from 0.
   expected_feed: Int = 0,
   // About how much later the audio comes in the received stream than in the feeds, with each
-  // counted from its own first sample. It may be negative.
+  // counted from its own first sample. It may be negative. It also places the studio's pauses while
+  // a transmitter is dead from the start.
   delay_guess_ms: i32 = 0,
   // How far to search on either side, from 0 to `max_search_ms`. The search begins around the
   // guess, and moves with the delay, so this is also about the largest jump that can be followed.
