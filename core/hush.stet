@@ -13,8 +13,7 @@ pub type Hush {
   pub readonly follows_sound: Bool = false,
   // How many of them have passed since the studio's sound was first due, at the latest delay.
   pub readonly overdue_count: Size = 0,
-  // The same for sound that's missing at every delay. Until then, it may have come before the
-  // quiet.
+  // The same for sound that can't have come before the quiet, at any delay.
   pub readonly missed_count: Size = 0,
   // Whether the usual rules have found dead air in the quiet, or a feed after its first 20 s.
   pub readonly is_explained: Bool = false,
@@ -31,7 +30,7 @@ pub fn Hush.add_sound(edit self, block: Int, received: Track) {
   if @sound_db is some(limit)
       and block_level(received, frames_of(block)) is some(level)
       and level < limit {
-    @count_block(false, false)
+    @count_block(is_due: false, is_missed: false)
   } else {
     self = Hush { follows_sound: true }
   }
@@ -56,6 +55,7 @@ fn Hush.count_block(edit self, is_due: Bool, is_missed: Bool) {
   if is_missed or @missed_count > 0 { @missed_count += 1 }
 }
 
+// Notes that the quiet hasn't been overlooked.
 pub fn Hush.explain(edit self) { @is_explained = true }
 
 // Returns whether the next block is past the first 20 s of the quiet.
