@@ -48,6 +48,25 @@ pub fn with_static(take sound: List<F64>) -> List<F64> {
   sound
 }
 
+// A longer crash of static, which is white noise from the time `at`.
+pub data Crash { at: F64, seconds: F64 = 0.4, decibels: F64 = -20.0 }
+
+// Returns a crash for every `period` seconds between two times.
+pub fn crashes_every(period: F64, from: F64, to: F64) -> List<Crash> {
+  count = samples_in(to - from).ceil_div(samples_in(period))
+  List.filled_by(count, index => Crash { at: from + period * F64(index) })
+}
+
+pub fn with_crashes(take sound: List<F64>, crashes: [Crash]) -> List<F64> {
+  for index, crash in crashes {
+    start = samples_in(crash.at)
+    noise = with_hiss(silence(crash.seconds), crash.decibels, seed: index + 1)
+    for at in start..min(start + noise.size, sound.size) { sound[at] += noise[at - start] }
+  }
+
+  sound
+}
+
 // Adds a second path that's 1 ms longer and drifts in phase, so notches move through the sound.
 pub fn with_echo(sound: [F64]) -> List<F64> {
   lag = samples_in(0.001)

@@ -32,6 +32,23 @@ test "dead air is reported at once if the program was heard after the unknown st
   expect verdicts(monitor(sent, [feed]), 77.4, 120.4) == [:silent]
 }
 
+test "an unknown station after dead air puts off the next alarm" {
+  seed = each(1..4)
+  feed = speech(seed, 150.0)
+  sent = part(feed, 0.0, 30.0) + silence(30.0) + speech(seed + 1000, 30.0) + silence(60.0)
+  intervals = monitor(sent, [feed])
+  expect verdicts(intervals, 32.4, 60.4) == [:silent]
+  expect not verdicts(intervals, 62.4, 110.4).has(:silent)
+  expect verdicts(intervals, 112.4, 150.0) == [:silent]
+}
+
+test "studio pauses aren't dead air once a delay that was lost in dead air is in doubt" {
+  feed = bulletins(each(1..4), 30.0, 3.0, 300.0)
+  intervals = monitor(part(feed, 0.0, 40.0) + silence(15.0) + part(feed, 67.0, 300.0), [feed])
+  expect verdicts(intervals, 42.4, 55.4) == [:silent]
+  expect not verdicts(intervals, 57.4).has(:silent)
+}
+
 test "a long steady tone doesn't put off the alarm" {
   feed = speech(each(1..3), 30.0) + tone(1000.0, 90.0)
   expect verdicts(monitor(part(feed, 0.0, 60.0) + silence(60.0), [feed]), 62.4, 120.4) == [:silent]

@@ -1,0 +1,65 @@
+// Crashes of static that are long enough to count as sound, and break up dead air.
+import random
+import /aircheck { Interval, Settings }
+import /sim/shortwave { Crash, crashes_every, delayed, part, with_crashes, with_hiss }
+import /sim/studio { rate, samples_in, silence, speech }
+import ./listening { bulletins, compare, verdicts }
+
+// Compares with the standard settings, in a receiver that's 1.4 s late.
+fn monitor_through(crashes: [Crash], sent: [F64], feed: List<F64>) -> List<Interval> {
+  compare(with_crashes(with_hiss(delayed(sent, 1.4), -45.0), crashes), [feed], Settings {})
+}
+
+// Expects so many `seconds` of each whole minute between two times to be silent.
+fn expect_silent_each_minute(intervals: [Interval], seconds: F64, from: F64, to: F64) {
+  minute = samples_in(60.0)
+  for start in samples_in(from)..=samples_in(to) - minute by minute {
+    silent_count = intervals
+      .filter(interval => interval.verdict is :silent)
+      .sum(interval => max(0, min(interval.end, start + minute) - max(interval.start, start)))
+    expect F64(silent_count) / F64(rate) >= seconds
+  }
+}
+
+test "dead air is silent to the end between regular crashes, which are too noisy to judge" {
+  set_time_limit(120s)
+  seed = each(1..3)
+  (feed, crashes) = (speech(seed, 600.0), crashes_every(5.0, 0.1 * F64(seed), 600.0))
+  intervals = monitor_through(crashes, part(feed, 0.0, 60.0) + silence(540.0), feed)
+  expect_silent_each_minute(intervals, 45.0, 61.0, 601.0)
+  for crash in crashes.filter(crash => crash.at > 65.0) {
+    expect verdicts(intervals, crash.at + 0.1, crash.at + 0.3) == [:too_noisy]
+  }
+}
+
+test "dead air is silent to the end between random crashes" {
+  set_time_limit(120s)
+  seed = each(1..3)
+  var rng = random.new(seed)
+  crashes = List.filled_by(180, _ => Crash {
+    at: 900.0 * rng.float(),
+    seconds: 0.05 + 0.45 * rng.float(),
+    decibels: -35.0 + 20.0 * rng.float(),
+  })
+
+  feed = speech(seed, 900.0)
+  intervals = monitor_through(crashes, part(feed, 0.0, 60.0) + silence(840.0), feed)
+  expect_silent_each_minute(intervals, 40.0, 61.0, 901.0)
+}
+
+test "crashes don't stop an alarm that an unknown station had put off" {
+  set_time_limit(120s)
+  seed = each(1..4)
+  feed = speech(seed, 300.0)
+  sent = part(feed, 0.0, 30.0) + speech(seed + 1000, 30.0) + silence(240.0)
+  intervals = monitor_through(crashes_every(5.0, 100.0, 300.0), sent, feed)
+  expect not verdicts(intervals, 0.0, 80.4).has(:silent)
+  expect_silent_each_minute(intervals, 45.0, 100.0, 300.0)
+}
+
+test "crashes don't make dead air of the studio's pauses while the delay is lost" {
+  set_time_limit(120s)
+  feed = bulletins(each(1..4), 30.0, 5.0, 300.0)
+  sent = part(feed, 0.0, 37.0) + part(feed, 49.0, 300.0)
+  expect not verdicts(monitor_through(crashes_every(5.0, 0.0, 300.0), sent, feed)).has(:silent)
+}
