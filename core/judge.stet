@@ -196,6 +196,7 @@ fn Judge.keep_time(
   proved require has_timed(@doubt, @hush, @log, @reach)
   claim every entry: Entry {
     if identical(entry.quiet, found_quiet)
+        and entry.verdict == ruling.verdict
         and entry.is_heard == ruling.is_heard
         and entry.is_dead_air() == ruling.is_dead_air()
         and entry.timed == result {

@@ -89,10 +89,11 @@ pub spec fn heard_blocks(log: [Entry]) -> Int {
   if last.is_heard { heard_blocks(log[..log.size - 1]) + Int(last.has_sound()) } else { 0 }
 }
 
-// The frames of sound that have matched no feed, since one was last heard for 2 s in a row.
+// The frames of sound that have matched no feed, since one was last heard for 2 s in a row, or a
+// block was labeled silent. Dead air that's withheld isn't labeled so.
 pub spec fn unmatched_frames(log: [Entry]) -> Int {
   last = log.last() else return 0
-  if heard_blocks(log) >= 10 { return 0 }
+  if heard_blocks(log) >= 10 or last.verdict is :silent { return 0 }
   added = if last.has_sound() and not last.is_heard { last.timed.telling_count } else { 0 }
   unmatched_frames(log[..log.size - 1]) + added
 }

@@ -63,3 +63,37 @@ test "crashes don't make dead air of the studio's pauses while the delay is lost
   sent = part(feed, 0.0, 37.0) + part(feed, 49.0, 300.0)
   expect not verdicts(monitor_through(crashes_every(5.0, 0.0, 300.0), sent, feed)).has(:silent)
 }
+
+// These are in hundredths of a second.
+type Length = Int where 5 <= it <= 150
+type Quiet = Int where 200 <= it <= 300
+
+type Decibels = Int where -35 <= it <= -10
+
+// Each crash comes after a quiet. There are enough for most storms to have over 10 s of sound.
+type Storm = [(Quiet, Length, Decibels); 14]
+
+// Returns the storm's crashes, with `spare` seconds added to each quiet.
+fn crashes_of(storm: Storm, from: F64, spare: F64 = 0.0) -> List<Crash> {
+  var crashes = List<Crash>(), end = from
+  for (quiet, length, decibels) in storm {
+    (at, seconds) = (end + F64(quiet) / 100.0 + spare, F64(length) / 100.0)
+    crashes.push(Crash { at, seconds, decibels: F64(decibels) })
+    end = at + seconds
+  }
+
+  crashes
+}
+
+// A quiet of 2.2 s has 2 s of whole blocks in it.
+test "every quiet between the crashes of a storm is dead air" (seed: u8, storm: Storm) {
+  set_time_limit(120s)
+  crashes = crashes_of(storm, 12.0, spare: 0.2)
+  end = crashes[crashes.size - 1].at + 2.0
+  feed = speech(seed, end + 3.0)
+  sent = part(feed, 0.0, 8.0) + silence(end - 8.0)
+  intervals = compare(with_crashes(with_hiss(sent, -45.0), crashes), [feed])
+  for crash in crashes {
+    expect verdicts(intervals, crash.at - 2.0, crash.at).has(:silent)
+  }
+}

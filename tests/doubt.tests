@@ -109,14 +109,15 @@ test "no pause of under 20 s is dead air, however the delay was lost" (
 type Scene = program | glimpse | station | over_tone | over_skip
 type Seconds = Int where 4 <= it <= 13
 
-// Returns the seconds that matched no feed since one last matched for 2 s. `counts` says of each
-// second whether it can count.
+// Returns the seconds that matched no feed since one last matched for 2 s, or anything was silent.
+// `counts` says of each second whether it can count.
 fn unmatched_seconds(intervals: [Interval], counts: [Bool]) -> F64 {
   var heard = 0, unmatched = 0
   for fifth in 0..5 * counts.size {
-    is_heard = verdicts(intervals, F64(fifth) / 5.0, F64(fifth + 1) / 5.0) == [:matching]
+    found = verdicts(intervals, F64(fifth) / 5.0, F64(fifth + 1) / 5.0)
+    is_heard = found == [:matching]
     heard = if is_heard { heard + 1 } else { 0 }
-    if heard >= 10 { unmatched = 0 }
+    if heard >= 10 or found == [:silent] { unmatched = 0 }
     if not is_heard and counts[fifth / 5] { unmatched += 1 }
   }
 
@@ -168,6 +169,34 @@ test "dead air waits for 20 s if the delay is in doubt, and otherwise doesn't" (
 
   if unmatched + settling < 10.0 { expect verdicts(intervals, from, from + 2.0).has(:silent) }
   expect verdicts(intervals, from + 21.0, from + 29.0) == [:silent]
+}
+
+// In doubt, only a long outage outlasts the wait.
+test "dead air that's reported ends a doubt, and dead air that's held back doesn't" (
+  seed: u8,
+  rounds: [(Seconds, Bool); 3],
+) {
+  set_time_limit(120s)
+  var sent = speech(seed, 8.0), counts = List.filled(8, true), outages = List<(Int, Bool)>()
+  for index, (station, is_long) in rounds {
+    outage = if is_long { 23 } else { 4 }
+    sent += speech(5000 + 256 * index + seed, F64(station)) + silence(F64(outage))
+    counts.grow_by(station, true)
+    outages.push((counts.size, is_long))
+    counts.grow_by(outage, false)
+  }
+
+  intervals = compare(with_hiss(sent, -60.0), [speech(seed, F64(counts.size) + 4.0)])
+  for (start, is_long) in outages {
+    // The station may end in a breath, which is silent along with the outage.
+    (from, unmatched) = (F64(start), unmatched_seconds(intervals, counts[..start - 1]) + 1.0)
+    is_prompt = verdicts(intervals, from, from + 4.0).has(:silent)
+    if unmatched >= 11.0 { expect not is_prompt }
+    if unmatched < 10.0 { expect is_prompt }
+    if is_long {
+      expect verdicts(intervals, from + 21.0, from + 22.0) == [:silent]
+    }
+  }
 }
 
 type Station = Int where 150 <= it <= 220
