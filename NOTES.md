@@ -1,14 +1,5 @@
 # Notes
 
-## Open questions
-- **Should a short burst of sound start the 20 s again?** It does, since it may be a word between two
-  pauses. So crashes of static that last 0.1 s or more, and come under 20 s apart, keep the rules on
-  a lasting quiet from applying. They also add up to a doubt, and then the alarm stops. Ignoring them
-  would call a short pause dead air while the delay is in doubt, so we put rule 2 first.
-- **Is a fourth rule wanted for lasting dead air after the expected feed?** Studio pauses of about
-  12 s or more could hide it for good, against rule 6, so we added one (see below). The claim that
-  dead air is no pause at any searched delay gives way there too.
-
 ## Rules that must always hold
 1. Every received sample is in exactly one interval, and the intervals come in order, without gaps.
 2. A pause of 0.84 s or more in the expected feed is never called dead air, at the delay by which

@@ -73,12 +73,14 @@ int main(void) {
 Three faults each have a simple rule, and each rule has a cost.
 
 - **A lost delay** sounds like an unknown station. The delay is *in doubt* once the receiver has had
-  10 s of sound that matches no feed, since a feed was last heard for 2 s in a row, or since the start.
-  Time in which the expected feed is a steady tone or is skipped doesn't count. Hearing a feed for 2 s
-  in a row ends the doubt. In doubt, the first 20 s of a quiet are never silent.
+  10 s of sound that matches no feed. Time in which the expected feed is a steady tone or is skipped
+  doesn't count. In doubt, the first 20 s of a quiet are never silent. Hearing a feed for 2 s in a row
+  ends any doubt, and starts the 10 s again from zero. So does whatever is labeled silent, but not dead
+  air that's being held back.
 
   So dead air after an unknown station, jamming or a long fade is 20 s late, and a shorter outage is
-  missed. A pause can still be called silent before the doubt arises, or after its first 20 s.
+  missed. A pause can still be called silent before the doubt arises, or after its first 20 s. If the
+  delay was lost before or during dead air, a pause may be called silent until the doubt arises again.
 - **A transmitter that's left on a finished feed** sounds like a pause in that feed. A wrong feed's
   pause is spared for the first 20 s of the quiet only, replayed or not. The expected feed's pauses
   are still spared. They're placed by its last delay, or by the wrong feed's if it has none.
@@ -93,10 +95,10 @@ Three faults each have a simple rule, and each rule has a cost.
   So under an interval signal the alarm takes 30 s with the standard search, and until then the gaps
   are matching. A pause is misplaced by as much as the guess is wrong.
 
-Any sound starts the 20 s again, even a crash of static that lasts 0.1 s. So frequent crashes can
-hide these faults. In any dead air they also add up to a doubt, and then the alarm stops.
-
 ## Limits
+- **Frequent crashes of static may hide those three faults:** dead air that begins in doubt, a finished
+  wrong feed or a dead start. Any sound starts the 20 s again, even a crash that lasts 0.1 s, since it
+  may be a word between two pauses.
 - **Dead air that begins in a studio pause is reported late,** since at first it sounds like a network
   jump that plays the pause again. It's silent once the quiet has outlasted the pause by the pause's
   own length, or by `search_ms` if that's less, and at most a second more. If it ends sooner, it
@@ -185,7 +187,8 @@ was reported by the time that its sound had been missing at every delay for `sea
   touches a pause, if at every delay that a jump could reach, the feed has 0.4 s more audible sound
   ahead than the quiet has.
 - **Doubt.** In doubt, nothing is silent in the first 20 s of a quiet, or in one that's over within
-  20.6 s. All other dead air is silent.
+  20.6 s. All other dead air is silent. A doubt arises and ends just as described above, so a silent
+  block ends it, and one that's held back doesn't.
 - **A lasting quiet.** Its dead air touches no 0.8 s pause in the expected feed, at that feed's last
   delay, or else the wrong feed's, or else the guess. A block in 2 s of such a quiet is dead air if the
   feed has 0.4 s more audible sound ahead than the quiet has, unless a feed is heard in it or it touches

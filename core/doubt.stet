@@ -11,7 +11,8 @@ const sure_blocks = 10
 pub type Doubt {
   // For how many blocks of sound in a row a feed has been heard.
   pub readonly heard_count: Size = 0,
-  // The frames of sound that have matched no feed since that was last enough.
+  // The frames of sound that have matched no feed since that was last enough, or a block was
+  // silent.
   pub readonly unmatched_count: Size = 0,
 }
 
@@ -29,6 +30,9 @@ pub fn Doubt.add_heard(edit self) {
 pub fn Doubt.add_unheard(edit self, frame_count: Size) {
   (@heard_count, @unmatched_count) = (0, @unmatched_count + frame_count)
 }
+
+// Takes in a block that's labeled silent. An alarm that has been raised isn't put off again.
+pub fn Doubt.add_silent(edit self) { self = Doubt.new() }
 
 // Counts the frames of a block in which a working transmitter would show the feed's delay.
 pub fn telling_count(block: Int, feed: Track, delay: Int, pause_db: Int) -> Size {

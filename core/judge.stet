@@ -193,6 +193,7 @@ fn Judge.keep_time(
 ) -> ProofOnly<Timed> {
   proved require received.holds_view(10 * @block) and expected.holds_views(10 * @block, @delays)
   proved require if found_quiet is some(quiet) { quiet.block.start == 10 * @block }
+  proved require if ruling.verdict is :silent { not ruling.is_heard }
   proved require has_timed(@doubt, @hush, @log, @reach)
   claim every entry: Entry {
     if identical(entry.quiet, found_quiet)
@@ -209,7 +210,9 @@ fn Judge.keep_time(
 
   has_sound = if found_quiet is some(quiet) { quiet.is_brief() } else { true }
   var frame_count: Size = 0
-  if not ruling.is_heard {
+  if ruling.verdict is :silent {
+    @doubt.add_silent()
+  } else if not ruling.is_heard {
     if has_sound {
       frame_count = telling_count(@block, expected, @likely_delay(), @listener.pause_db)
     }
