@@ -64,6 +64,26 @@ test "crashes don't make dead air of the studio's pauses while the delay is lost
   expect not verdicts(monitor_through(crashes_every(5.0, 0.0, 300.0), sent, feed)).has(:silent)
 }
 
+// Between the crashes, there's only room for quiets that fit in a pause at some delay.
+test "the alarm comes back after crashes among the studio's pauses" {
+  set_time_limit(120s)
+  (seed, talk) = (each(1..3), each(0.0, 15.0))
+  feed = speech(seed, 40.0) + bulletins(seed + 256, talk, 5.0, 140.0) + speech(seed + 512, 80.0)
+  sent = part(feed, 0.0, 15.0) + silence(245.0)
+  intervals = monitor_through(crashes_every(5.0, 0.0, 260.0), sent, feed)
+  expect verdicts(intervals, 16.4, 20.0).has(:silent)
+  expect_silent_each_minute(intervals, 45.0, 195.0, 255.0)
+}
+
+// Each of these quiets begins and ends in the middle of a block, so it measures 1.8 s.
+test "the alarm comes back after crashes that are just 2 s apart" {
+  feed = speech(each(1..3), 150.0)
+  crashes = crashes_every(2.4, 25.1, 80.0) + crashes_every(5.0, 85.0, 150.0)
+  intervals = monitor_through(crashes, part(feed, 0.0, 15.0) + silence(135.0), feed)
+  expect verdicts(intervals, 17.4, 25.0) == [:silent]
+  expect_silent_each_minute(intervals, 45.0, 85.0, 145.0)
+}
+
 // These are in hundredths of a second.
 type Length = Int where 5 <= it <= 150
 type Quiet = Int where 200 <= it <= 300
