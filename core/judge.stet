@@ -366,6 +366,7 @@ fn Judge.decide(
   claim case.spares_replays()
   claim case.stops_waiting()
   claim case.waits_only_in_doubt()
+  claim case.keeps_alarms_through_crashes()
   claim case.reports_a_lasting_quiet()
   claim case.keeps_alarms_through_pauses()
   claim case.names_only_a_clear_winner()

@@ -35,6 +35,11 @@ pub spec fn Entry.has_sound(self) -> Bool {
   if @quiet is some(quiet) { quiet.stretch.end - quiet.stretch.start < 40 } else { true }
 }
 
+// A quiet of 2 s may have only 1.8 s of whole blocks in it.
+pub spec fn Entry.is_long_quiet(self) -> Bool {
+  @quiet is some(quiet) and quiet.stretch.end - quiet.stretch.start >= 90
+}
+
 // What a block adds to a doubt, and to a long quiet.
 pub spec data Timed {
   // Its frames, less those in which the expected feed was a steady tone or was skipped.
@@ -155,6 +160,7 @@ pub spec fn Case.has_fair_verdict(self) -> Bool {
     and @spares_replays()
     and @stops_waiting()
     and @waits_only_in_doubt()
+    and @keeps_alarms_through_crashes()
     and @reports_a_lasting_quiet()
     and @keeps_alarms_through_pauses()
     and @names_only_a_clear_winner()
@@ -334,6 +340,26 @@ pub spec fn Case.waits_only_in_doubt(self) -> Bool {
   quiet = @entry.quiet else return false
   is_early = @quiet_frames() < 1000 or @quiet_frames() + quiet.stretch.end - @first() <= 1030
   if @is_in_doubt() and is_early { @entry.verdict is :too_noisy } else { @entry.verdict is :silent }
+}
+
+// Once dead air has been reported, none is withheld while the receiver has nothing but crashes.
+pub spec fn Case.keeps_alarms_through_crashes(self) -> Bool {
+  opaque
+
+  every alarm in 0..@past.size {
+    if has_only_crashes_since(@past, alarm) { not @entry.is_withheld }
+  }
+}
+
+// Whether a block was silent, and since then no feed has been heard for 2 s in a row, and no 2 s
+// have passed without some of a long quiet.
+pub spec fn has_only_crashes_since(log: [Entry], alarm: Int) -> Bool {
+  0 <= alarm < log.size
+    and log[alarm].verdict is :silent
+    and (every end in alarm + 1..=log.size { heard_blocks(log[..end]) < 10 })
+    and every start in alarm + 1..log.size - 9 {
+      any block in start..start + 10 { log[block].is_long_quiet() }
+    }
 }
 
 // A lasting quiet is dead air where the expected feed has 0.4 s more sound than the rest of it, and

@@ -117,3 +117,26 @@ test "every quiet between the crashes of a storm is dead air" (seed: u8, storm: 
     expect verdicts(intervals, crash.at - 2.0, crash.at).has(:silent)
   }
 }
+
+// These are in seconds. With no talk, the studio is idle.
+type Talk = Int where 0 <= it <= 8
+type Pause = Int where 1 <= it <= 8
+
+// In doubt, the quiet after the storm would be held back.
+test "no storm puts off the alarm that was raised before it, whatever the studio does" (
+  seed: u8,
+  storm: Storm,
+  talk: Talk,
+  pause: Pause,
+) {
+  set_time_limit(120s)
+  crashes = crashes_of(storm, 12.0)
+  end = crashes[crashes.size - 1].at + 2.0
+  feed = speech(seed, 15.0)
+    + bulletins(256 + seed, F64(talk), F64(pause), end - 15.0)
+    + speech(512 + seed, 13.0)
+  sent = part(feed, 0.0, 8.0) + silence(end + 2.0)
+  intervals = compare(with_crashes(with_hiss(sent, -45.0), crashes), [feed])
+  expect verdicts(intervals, 8.0, 12.0).has(:silent)
+  expect verdicts(intervals, end + 7.0, end + 9.0) == [:silent]
+}
