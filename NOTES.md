@@ -1,5 +1,12 @@
 # Notes
 
+## Open questions
+- **Is a second change to the rule on doubt wanted?** The ticket on crashes asked for one, but that
+  alone doesn't keep rule 9. While the studio pauses, nothing is silent, so crashes would still add up
+  to a doubt, and the alarm would never come back. So after an alarm, a quiet of 2 s also starts the
+  10 s again, if under 2 s have been counted. It never ends a doubt. The cost is that lone words after
+  dead air raise no doubt, until there's 2 s of sound without such a quiet.
+
 ## Rules that must always hold
 1. Every received sample is in exactly one interval, and the intervals come in order, without gaps.
 2. A pause of 0.84 s or more in the expected feed is never called dead air, at the delay by which
@@ -16,6 +23,8 @@
    pause may be late. This needs an unbroken quiet that isn't taken for the bottom of a fade.
 7. No audio or mistaken setting crashes the monitor, and a refused call changes nothing.
 8. A pause never turns dead air or a wrong program into matching.
+9. Once dead air has been reported, crashes of static with quiets of 2 s or more between them never
+   raise a doubt, however long the outage lasts. A crash is a sound that measures under 2 s.
 
 ## Other rules
 - Intervals end on multiples of 200 ms, apart from the last, and delays are multiples of 20 ms.

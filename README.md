@@ -76,7 +76,8 @@ Three faults each have a simple rule, and each rule has a cost.
   10 s of sound that matches no feed. Time in which the expected feed is a steady tone or is skipped
   doesn't count. In doubt, the first 20 s of a quiet are never silent. Hearing a feed for 2 s in a row
   ends any doubt, and starts the 10 s again from zero. So does whatever is labeled silent, but not dead
-  air that's being held back.
+  air that's being held back. After an alarm, a quiet of 2 s does too, if under 2 s have been counted.
+  So crashes of static don't add up, even while the studio pauses and nothing is silent.
 
   So dead air after an unknown station, jamming or a long fade is 20 s late, and a shorter outage is
   missed. A pause can still be called silent before the doubt arises, or after its first 20 s. If the
@@ -189,6 +190,8 @@ was reported by the time that its sound had been missing at every delay for `sea
 - **Doubt.** In doubt, nothing is silent in the first 20 s of a quiet, or in one that's over within
   20.6 s. All other dead air is silent. A doubt arises and ends just as described above, so a silent
   block ends it, and one that's held back doesn't.
+- **Crashes put off no alarm.** After a silent block, no dead air is held back while every run of sound
+  is under 2 s, with quiets of 1.8 s or more between them, until a feed has been heard for 2 s in a row.
 - **A lasting quiet.** Its dead air touches no 0.8 s pause in the expected feed, at that feed's last
   delay, or else the wrong feed's, or else the guess. A block in 2 s of such a quiet is dead air if the
   feed has 0.4 s more audible sound ahead than the quiet has, unless a feed is heard in it or it touches
@@ -214,6 +217,7 @@ at run time.
   are mostly within 0.6 s, and delays within 40 ms.
 - That a lost delay raises a doubt, that the quiet of a pause of under 20 s is then short enough to be
   spared, and that lasting dead air is reported in the end.
+- That a quiet of 2 s between crashes measures at least 1.8 s, and that dead air is found there.
 - That a feed with the same audio as the expected one is no wrong program, though it may score more,
   and that skipped audio is no match and no wrong program.
 - That a replayed pause is spared under static, and that dead air is reported in time, within the

@@ -8,8 +8,9 @@ import ./frames { Span, Track, all_continue, frames_per_second }
 import ./hush { Hush }
 import ./replay { Lull, step_of }
 import ./rules {
-  Case, Entry, Followed, Setup, Timed, case_of, heard_blocks, is_explained, is_sound_due,
-  missed_blocks, quiet_start, recall, rules_last, unmatched_frames, wait_after, waits_for_replays,
+  Case, Entry, Followed, Setup, Timed, case_of, crashes_raise_no_doubt, follows_alarm, heard_blocks,
+  is_explained, is_sound_due, missed_blocks, quiet_start, recall, rules_last, unmatched_frames,
+  wait_after, waits_for_replays,
 }
 import ./scores {
   Scores, Window, block_frames, frames_near, frames_of, plain_score, scores_are_plain, scores_last,
@@ -226,6 +227,7 @@ fn Judge.keep_time(
   explains = ruling.is_dead_air() or (ruling.is_heard and @hush.is_long())
   if explains and not @hush.is_overlooked(@reach) { @hush.explain() }
   if found_quiet is some(quiet) {
+    @doubt.add_quiet(quiet)
     @hush.add_quiet(quiet, expected, @delays)
   } else {
     @hush.add_sound(@block, received)
@@ -381,6 +383,7 @@ fn Judge.decide(
   }
 
   proof waits_for_replays(@log, @reach)
+  proof crashes_raise_no_doubt(@log)
   proof on_air_scores_are_plain(self, received, feeds)
 
   if @best_rival(findings, found_quiet, received, feeds) is some((feed, fit)) {

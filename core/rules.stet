@@ -1,6 +1,6 @@
 // The rules that each verdict is proved to keep. Nothing here is built or run. The numbers are
 // written out, and not taken from the code that they judge: a frame is 20 ms, and a block is 10.
-part proofs/rules, proofs/waiting
+part proofs/crashes, proofs/rules, proofs/waiting
 
 import ./frames { Span, Track, all_continue, count_lasts, frames_last }
 import ./replay { Step, Wait, step_of }
@@ -94,13 +94,21 @@ pub spec fn heard_blocks(log: [Entry]) -> Int {
   if last.is_heard { heard_blocks(log[..log.size - 1]) + Int(last.has_sound()) } else { 0 }
 }
 
+// Whether a block has been labeled silent since a feed was last heard for 2 s in a row.
+pub spec fn follows_alarm(log: [Entry]) -> Bool {
+  last = log.last() else return false
+  heard_blocks(log) < 10 and (last.verdict is :silent or follows_alarm(log[..log.size - 1]))
+}
+
 // The frames of sound that have matched no feed, since one was last heard for 2 s in a row, or a
-// block was labeled silent. Dead air that's withheld isn't labeled so.
+// block was labeled silent. Dead air that's withheld isn't labeled so. After an alarm, a long quiet
+// also starts them again, if they haven't come to 2 s.
 pub spec fn unmatched_frames(log: [Entry]) -> Int {
   last = log.last() else return 0
   if heard_blocks(log) >= 10 or last.verdict is :silent { return 0 }
-  added = if last.has_sound() and not last.is_heard { last.timed.telling_count } else { 0 }
-  unmatched_frames(log[..log.size - 1]) + added
+  before = unmatched_frames(log[..log.size - 1])
+  if follows_alarm(log) and last.is_long_quiet() and before < 100 { return 0 }
+  before + if last.has_sound() and not last.is_heard { last.timed.telling_count } else { 0 }
 }
 
 // The first block of the quiet that the log ends in.

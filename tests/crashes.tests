@@ -3,7 +3,7 @@ import random
 import /aircheck { Interval, Settings }
 import /sim/shortwave { Crash, crashes_every, delayed, part, with_crashes, with_hiss }
 import /sim/studio { rate, samples_in, silence, speech }
-import ./listening { bulletins, compare, verdicts }
+import ./listening { bulletins, compare, replaced, verdicts }
 
 // Compares with the standard settings, in a receiver that's 1.4 s late.
 fn monitor_through(crashes: [Crash], sent: [F64], feed: List<F64>) -> List<Interval> {
@@ -82,6 +82,26 @@ test "the alarm comes back after crashes that are just 2 s apart" {
   intervals = monitor_through(crashes, part(feed, 0.0, 15.0) + silence(135.0), feed)
   expect verdicts(intervals, 17.4, 25.0) == [:silent]
   expect_silent_each_minute(intervals, 45.0, 85.0, 145.0)
+}
+
+// Returns whether dead air is reported at once after 60 s of crashes, in which the studio is idle.
+// Before them, the receiver is dead for the 6 s from `outage`, if there is one.
+fn is_prompt_after_crashes(seed: Int, outage: F64?, length: F64, quiet: F64) -> Bool {
+  feed = speech(seed, 30.0) + silence(60.0) + speech(seed + 256, 20.0)
+  var sent = part(feed, 0.0, 30.0) + silence(76.0)
+  if outage is some(from) { sent = replaced(sent, from, silence(6.0)) }
+  crashes =
+    crashes_every(length + quiet, 33.0, 90.0).map(crash => Crash { ..crash, seconds: length })
+  intervals = compare(with_crashes(with_hiss(sent, -45.0), crashes), [feed])
+  verdicts(intervals, 95.0, 105.0).has(:silent)
+}
+
+test "noise still raises a doubt if it's no mere crash, or if there's no alarm to keep" {
+  seed = each(1..3)
+  expect is_prompt_after_crashes(seed, outage: 24.0, length: 1.5, quiet: 2.0)
+  expect not is_prompt_after_crashes(seed, outage: 24.0, length: 2.0, quiet: 2.0)
+  expect not is_prompt_after_crashes(seed, outage: 24.0, length: 1.5, quiet: 1.5)
+  expect not is_prompt_after_crashes(seed, outage: each(none, 10.0), length: 1.5, quiet: 2.0)
 }
 
 // These are in hundredths of a second.

@@ -35,6 +35,8 @@ spec fn has_timed(doubt: Doubt, hush: Hush, log: [Entry], reach: Int) -> Bool {
   first_due = log.size - hush.overdue_count
   doubt.heard_count == heard_blocks(log)
     and doubt.unmatched_count == unmatched_frames(log)
+    and doubt.follows_alarm == follows_alarm(log)
+    and (every entry in log { 0 <= entry.timed.telling_count <= 10 })
     and hush.count == log.size - start
     and hush.follows_sound == (start > 0)
     and hush.missed_count == missed_blocks(log, reach)
