@@ -104,6 +104,16 @@ test "noise still raises a doubt if it's no mere crash, or if there's no alarm t
   expect not is_prompt_after_crashes(seed, outage: each(none, 10.0), length: 1.5, quiet: 2.0)
 }
 
+// The program is still in the 6 s behind each of these crashes, which by chance is a little like
+// it.
+test "a crash soon after the alarm isn't taken for the program, fading" {
+  (seed, at) = each((71, 15.0), (269, 15.0), (295, 14.5))
+  feed = speech(seed, 30.0)
+  intervals =
+    monitor_through([Crash { at, decibels: -32.0 }], part(feed, 0.0, 10.0) + silence(20.0), feed)
+  expect verdicts(intervals, 12.4, 30.0) == [:silent, :too_noisy, :silent]
+}
+
 // These are in hundredths of a second.
 type Length = Int where 5 <= it <= 150
 type Quiet = Int where 200 <= it <= 300
