@@ -3,7 +3,7 @@ import random
 import /aircheck { Interval, Settings }
 import /sim/shortwave { Crash, crashes_every, delayed, part, with_crashes, with_hiss }
 import /sim/studio { rate, samples_in, silence, speech }
-import ./listening { bulletins, compare, replaced, verdicts }
+import ./listening { bulletins, compare, narrow, replaced, verdicts }
 
 // Compares with the standard settings, in a receiver that's 1.4 s late.
 fn monitor_through(crashes: [Crash], sent: [F64], feed: List<F64>) -> List<Interval> {
@@ -169,4 +169,30 @@ test "no storm puts off the alarm that was raised before it, whatever the studio
   intervals = compare(with_crashes(with_hiss(sent, -45.0), crashes), [feed])
   expect verdicts(intervals, 8.0, 12.0).has(:silent)
   expect verdicts(intervals, end + 7.0, end + 9.0) == [:silent]
+}
+
+// The feed is still in view behind a crash that comes this soon.
+type Soon = Int where 240 <= it <= 400
+
+test "no crash ends an alarm that has just been raised" (
+  seed: u16,
+  is_expected: Bool,
+  soon: Soon,
+  length: Length,
+  decibels: Decibels,
+) {
+  set_time_limit(120s)
+  crash = Crash {
+    at: 8.0 + F64(soon) / 100.0,
+    seconds: F64(length) / 100.0,
+    decibels: F64(decibels),
+  }
+
+  settings = Settings { ..narrow, expected_feed: if is_expected { 0 } else { 1 } }
+  for speaker in 4 * Int(seed)..4 * Int(seed) + 4 {
+    feeds = [speech(speaker, 20.0), speech(-1, 20.0)]
+    received = with_crashes(with_hiss(part(feeds[0], 0.0, 8.0) + silence(9.0), -45.0), [crash])
+    found = verdicts(compare(received, feeds, settings), 9.4)
+    expect found == [:silent, :too_noisy, :silent] or found == [:silent]
+  }
 }
