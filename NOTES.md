@@ -48,7 +48,8 @@
   alone once its sound has been missing at every searched delay for `search_ms` and 20 s more.
 - Dead air that begins a few seconds after a pause of 6 s or more waits until the quiet is too long
   for a jump back into that pause, even one that would land past the end of the search.
-- Only sound that rises above the receiver's noise ends dead air.
+- Only sound that rises above the receiver's noise ends dead air. In its first seconds, that sound has
+  to be clearly the feed's, so a return of under about 0.7 s is mostly too noisy to judge, like a crash.
 - A quiet that may be a replayed pause is too noisy to judge until the sound comes back.
 - Until a feed has been heard, a quiet of up to about 4.5 s isn't dead air if it could be one short
   pause played twice.

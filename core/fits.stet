@@ -43,6 +43,9 @@ const held_slack = 10
 // A window that scores well may still reach across the edge of a fade or a jump.
 const least_nearby_score = 25
 
+// A crash of static reaches that about once in 100 times, but stays well short of this.
+const sure_nearby_score = 50
+
 // Looks for the feed near the delay at which it was last heard, which is `held`, and everywhere
 // else.
 pub fn find(scores: Scores, held: Int?) -> Finding {
@@ -133,6 +136,9 @@ fn Fit.lead(self, scores: Scores) -> Int {
 
 // Returns whether the feed's sound is in the block, and it isn't just a pause near such sound.
 pub fn Fit.is_audible(self) -> Bool { @nearby >= least_nearby_score }
+
+// Returns whether the second around the block is too like the feed to be a burst of noise.
+pub fn Fit.is_unmistakable(self) -> Bool { @nearby >= sure_nearby_score }
 
 fn Fit.covers_block(self, scores: Scores) -> Bool {
   scores.nearby_at(@delay, @score) >= max(least_nearby_score, @score / 2)

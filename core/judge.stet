@@ -432,6 +432,9 @@ fn Judge.is_convincing(
   is_known = @followers[index].held is some(held) and fits.near(held, @delays).has(fit.delay)
   if not is_known and @may_be_early(fit, found_quiet, received, feed) { return false }
 
+  // What's behind a crash of static may be the program from before the dead air.
+  if @is_dead and fit.window is :behind and not fit.is_unmistakable() { return false }
+
   // It takes sound to end dead air. A score doesn't show that, since patterns go on for seconds
   // after the sound stops, while the meter forgets it.
   if @is_dead or @is_lasting_quiet() {

@@ -111,7 +111,9 @@ test "a crash soon after the alarm isn't taken for the program, fading" {
   feed = speech(seed, 30.0)
   intervals =
     monitor_through([Crash { at, decibels: -32.0 }], part(feed, 0.0, 10.0) + silence(20.0), feed)
-  expect verdicts(intervals, 12.4, 30.0) == [:silent, :too_noisy, :silent]
+  expect verdicts(intervals, 12.4, at) == [:silent]
+  expect not verdicts(intervals, at).has(:matching)
+  expect verdicts(intervals, at + 0.6, 30.0) == [:silent]
 }
 
 // These are in hundredths of a second.
