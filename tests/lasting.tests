@@ -58,6 +58,45 @@ type Jump = Int where 0 <= it <= 20
 
 fn seconds(tenths: Int) -> F64 { F64(tenths) / 10.0 }
 
+fn expect_wrong_pause_is_spared_for_20_s(
+  seed: Int,
+  talk: Talk,
+  pause: Pause,
+  delay: Delay,
+  idle: Idle,
+  jump: Jump,
+  was_expected_heard: Bool,
+) {
+  expected = bulletins(seed, seconds(talk), seconds(pause), 75.0)
+  wrong = speech(1000 + seed, 24.0) + silence(seconds(idle)) + speech(2000 + seed, 8.0)
+  var sent = replayed(wrong, 24.0 + seconds(idle), seconds(jump))
+  if was_expected_heard { sent = replaced(sent, 0.0, part(expected, 0.0, 12.0)) }
+  intervals = compare(with_hiss(delayed(sent, seconds(delay)), -55.0), [expected, wrong])
+
+  (from, to) = (24.0 + seconds(delay), 24.0 + seconds(delay + idle + jump))
+  expect not verdicts(intervals, 0.0, from + 19.0).has(:silent)
+
+  // The wrong feed's delay after the jump can be heard a few seconds ahead. Then that's the one
+  // that places the pauses of an expected feed that has none.
+  is_jump_heard = intervals.any(
+    each => samples_in(from) < each.start < samples_in(from + 20.6)
+      and each.delay_ms == 100 * (delay + jump)
+  )
+  lag = if is_jump_heard and not was_expected_heard { delay + jump } else { delay }
+
+  // The last of an outage may be missed near a longer pause (see README.md's limits).
+  if from + 20.6 < to - 3.0 {
+    expect_silent_between_pauses(
+      intervals,
+      seconds(talk),
+      seconds(pause),
+      seconds(lag),
+      from + 20.6,
+      to - 3.0,
+    )
+  }
+}
+
 test "a wrong feed's pause is spared for 20 s and no longer, and the expected feed's always is" (
   seed: u8,
   talk: Talk,
@@ -68,26 +107,11 @@ test "a wrong feed's pause is spared for 20 s and no longer, and the expected fe
   was_expected_heard: Bool,
 ) {
   set_time_limit(120s)
-  expected = bulletins(seed, seconds(talk), seconds(pause), 75.0)
-  wrong = speech(1000 + seed, 24.0) + silence(seconds(idle)) + speech(2000 + seed, 8.0)
-  var sent = replayed(wrong, 24.0 + seconds(idle), seconds(jump))
-  if was_expected_heard { sent = replaced(sent, 0.0, part(expected, 0.0, 12.0)) }
-  intervals = compare(with_hiss(delayed(sent, seconds(delay)), -55.0), [expected, wrong])
+  expect_wrong_pause_is_spared_for_20_s(seed, talk, pause, delay, idle, jump, was_expected_heard)
+}
 
-  (from, to) = (24.0 + seconds(delay), 24.0 + seconds(delay + idle + jump))
-  expect not verdicts(intervals, 0.0, from + 19.0).has(:silent)
-
-  // The last of an outage may be missed near a longer pause (see README.md's limits).
-  if from + 20.6 < to - 3.0 {
-    expect_silent_between_pauses(
-      intervals,
-      seconds(talk),
-      seconds(pause),
-      seconds(delay),
-      from + 20.6,
-      to - 3.0,
-    )
-  }
+test "a wrong feed's new delay places the expected feed's pauses, once it has been heard" {
+  expect_wrong_pause_is_spared_for_20_s(0, 40, 40, 0, idle: 228, jump: 9, was_expected_heard: false)
 }
 
 test "a long pause in both feeds isn't dead air, though the network plays some of it again" {
