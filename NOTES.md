@@ -6,6 +6,9 @@
   to a doubt, and the alarm would never come back. So after an alarm, a quiet of 2 s also starts the
   10 s again, if under 2 s have been counted. It never ends a doubt. The cost is that lone words after
   dead air raise no doubt, until there's 2 s of sound without such a quiet.
+- **Should the rule on fades give way to crashes?** A soft crash in the first seconds of dead air can
+  pass for the end of a fade, and then no alarm is raised (see README.md's limits). The same ticket
+  keeps the other rules as they are, so this stays. A stricter rule would risk calling fades silent.
 
 ## Rules that must always hold
 1. Every received sample is in exactly one interval, and the intervals come in order, without gaps.
@@ -16,8 +19,8 @@
 3. A wrong program is reported only when another supplied feed matches clearly better.
 4. The intervals depend on the audio alone, and not on how it was cut into chunks or which stream came first.
 5. A fade is no wrong program. Nor is it dead air, whether or not the studio pauses during it, unless
-   it's hard to follow: too fast, or not measurable against the feed, as README.md's limits say. The
-   delay is found again after a fade, or a jump within the search.
+   it's hard to follow: too fast, not measurable against the feed, or begun at a jump, as README.md's
+   limits say. The delay is found again after a fade, or a jump within the search.
 6. Lasting dead air is reported in the end, whichever feed was last heard, or none, and also when it
    begins in a pause. A short outage near a longer pause may be missed, and dead air just after a long
    pause may be late. This needs an unbroken quiet that isn't taken for the bottom of a fade.

@@ -113,6 +113,11 @@ Three faults each have a simple rule, and each rule has a cost.
   program, the whole outage may then be too noisy to judge. With the tests' echo and hiss, that's up
   to about one outage in 10,000. The end of an unknown station can look the same, about 1 time in 200,
   if it's on for too short a time to raise a doubt.
+- **So may dead air that begins with a soft crash of static,** within about 3 s and before the alarm.
+  That looks like the end of a fade too. With 12 random crashes a minute, at -35 dB to -15 dB, about
+  1 outage in 170 is too noisy to judge for minutes, or to its end.
+- **Each quiet between crashes is judged by itself.** It isn't silent if it measures under 2 s, as one
+  of up to 2.2 s can, or if the studio has a pause as long within `search_ms` of it.
 - **The first seconds of dead air may be late or broken.** It's silent within a second, not counting
   a breath that the speaker takes in that second. In its first 6 s, a breath with soft speech beside
   it can pass for a pause, which is too noisy to judge. Until a feed has been heard, so is a moment in
@@ -125,6 +130,8 @@ Three faults each have a simple rule, and each rule has a cost.
   skipped, or before any feed has been heard, or in a steady sound that's softer than the program
   before it. That takes some 6 dB if the fade is slow, and 2.5 dB if it sinks by 6 dB a second or more.
   It's also one that sinks within about 3 s while the delay is in doubt, once the quiet has lasted 20 s.
+- **So may a fade that begins just as the network jumps.** One of 45 dB in 4 s was silent in 24 of 60
+  runs after a 2 s jump back.
 - **Once the delay has left the search, it's lost.** The program is then too noisy to judge, so if
   nothing has matched for minutes, make a new comparer.
 - **A pause of exactly 0.8 s can measure short,** and be silent inside dead air.
