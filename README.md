@@ -76,10 +76,13 @@ Three faults each have a simple rule, and each rule has a cost.
   10 s of sound that matches no feed. Time in which the expected feed is a steady tone or is skipped
   doesn't count. In doubt, the first 20 s of a quiet are never silent. Hearing a feed for 2 s in a row
   ends any doubt, and starts the 10 s again from zero. So does whatever is labeled silent, but not dead
-  air that's being held back. After an alarm, a quiet of 2 s does too, if under 2 s have been counted.
-  So crashes of static don't add up, even while the studio pauses and nothing is silent.
+  air that's being held back.
 
-  So dead air after an unknown station, jamming or a long fade is 20 s late, and a shorter outage is
+  After an alarm, crashes of static don't add up even while nothing is silent, as when the studio
+  pauses. Until a feed is heard for 2 s in a row, a quiet that measures 1.8 s or more starts the 10 s
+  again, if under 2 s of them have been counted.
+
+  Dead air after an unknown station, jamming or a long fade is 20 s late, and a shorter outage is
   missed. A pause can still be called silent before the doubt arises, or after its first 20 s. If the
   delay was lost before or during dead air, a pause may be called silent until the doubt arises again.
 - **A transmitter that's left on a finished feed** sounds like a pause in that feed. A wrong feed's
@@ -116,8 +119,8 @@ Three faults each have a simple rule, and each rule has a cost.
 - **So may dead air that begins with a soft crash of static,** within about 3 s and before the alarm.
   That looks like the end of a fade too. With 12 random crashes a minute, at -35 dB to -15 dB, about
   1 outage in 170 is too noisy to judge for minutes, or to its end.
-- **Each quiet between crashes is judged by itself.** It isn't silent if it measures under 2 s, as one
-  of up to 2.2 s can, or if the studio has a pause as long within `search_ms` of it.
+- **Each quiet between crashes is judged by itself.** It's too noisy to judge if it measures under 2 s,
+  as one of up to 2.2 s can. It may be too if the studio has a pause as long within `search_ms` of it.
 - **The first seconds of dead air may be late or broken.** It's silent within a second, not counting
   a breath that the speaker takes in that second. In its first 6 s, a breath with soft speech beside
   it can pass for a pause, which is too noisy to judge. Until a feed has been heard, so is a moment in

@@ -17,7 +17,7 @@ pub type Doubt {
   // The frames of sound that have matched no feed since that was last enough, or a block was
   // silent.
   pub readonly unmatched_count: Size = 0,
-  // Whether the count began at a silent block.
+  // Whether a block has been silent since a feed was last heard for long enough.
   pub readonly follows_alarm: Bool = false,
 }
 
@@ -36,7 +36,7 @@ pub fn Doubt.add_unheard(edit self, frame_count: Size) {
   (@heard_count, @unmatched_count) = (0, @unmatched_count + frame_count)
 }
 
-// Takes in a block that's labeled silent. An alarm that has been raised isn't put off again.
+// Takes in a block that's labeled silent, which ends any doubt.
 pub fn Doubt.add_silent(edit self) { self = Doubt { follows_alarm: true } }
 
 // Takes in a quiet block. After an alarm, crashes mustn't add up even if the quiets between them
