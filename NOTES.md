@@ -1,14 +1,7 @@
 # Notes
 
 ## Open questions
-- **Is a second change to the rule on doubt wanted?** The ticket on crashes asked for one, but that
-  alone doesn't keep rule 9. While the studio pauses, nothing is silent, so crashes would still add up
-  to a doubt, and the alarm would never come back. So after an alarm, a quiet of 2 s also starts the
-  10 s again, if under 2 s have been counted. It never ends a doubt. The cost is that lone words after
-  dead air raise no doubt, until there's 2 s of sound without such a quiet.
-- **Should the rule on fades give way to crashes?** A soft crash in the first seconds of dead air can
-  pass for the end of a fade, and then no alarm is raised (see README.md's limits). The same ticket
-  keeps the other rules as they are, so this stays. A stricter rule would risk calling fades silent.
+None.
 
 ## Rules that must always hold
 1. Every received sample is in exactly one interval, and the intervals come in order, without gaps.
@@ -17,7 +10,8 @@
    no larger than `search_ms`, replays. While the delay is in doubt, no pause of under 20 s is called
    dead air, wherever it falls. A pause of exactly 0.8 s can measure short, and be taken for speech.
 3. A wrong program is reported only when another supplied feed matches clearly better.
-4. The intervals depend on the audio alone, and not on how it was cut into chunks or which stream came first.
+4. The intervals depend on the audio and the schedule alone, and not on how the audio was cut into
+   chunks, which stream came first, or how early a change was given.
 5. A fade is no wrong program. Nor is it dead air, whether or not the studio pauses during it, unless
    it's hard to follow: too fast, not measurable against the feed, or begun at a jump, as README.md's
    limits say. The delay is found again after a fade, or a jump within the search.
@@ -28,6 +22,10 @@
 8. A pause never turns dead air or a wrong program into matching.
 9. Once dead air has been reported, crashes of static with quiets of 2 s or more between them never
    raise a doubt, however long the outage lasts. A crash is a sound that measures under 2 s.
+   A sign-on forgets the alarm.
+10. Every sample is judged against what the schedule expects for it, and its interval says what that
+    was. Nothing is silent or matching while nothing is expected.
+11. A change causes no dead air and no wrong program, if a working transmitter follows it within 4 s.
 
 ## Other rules
 - Intervals end on multiples of 200 ms, apart from the last, and delays are multiples of 20 ms.
@@ -68,7 +66,10 @@
   within `search_ms` of it. Audio from before a feed's start or after its end is treated like that
   only at the delay last heard. A receiver that has never been heard isn't called silent in the
   feed's first few seconds, or in its last few unless its sound is overdue.
-- The expected feed is fixed for a comparer's life.
+- A change at sample 0 is a change from the setting, with a changeover like any other.
+- Where changeovers overlap, everything that's expected within 5 s is excused.
+- In a changeover, a third feed has to match clearly better than both the old feed and the new.
+- A feed that's excused in a changeover still counts as heard, though its delay isn't shown.
 - Feeds that carry the same audio are no wrong program, even if only the other one can be matched.
   Then it's too noisy to judge. Of several wrong feeds, the best is named.
 - It takes about 2 s of sound to match, 4 s to name a wrong program, and 5 s between jumps to follow
