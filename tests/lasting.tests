@@ -41,7 +41,7 @@ fn expect_silent_between_pauses(
     // The talk may end in a breath, which adds to the pause.
     (first, last) = (max(start + 0.6, from), min(end - 1.0, to))
     if first < last { expect verdicts(intervals, first, last) == [:silent] }
-    if from < next and end < to {
+    if samples_in(from) < samples_in(next) and samples_in(end) < samples_in(to) {
       expect verdicts(intervals, max(end, from), min(next, to)) == [:too_noisy]
     }
 
@@ -143,14 +143,13 @@ test "a late receiver isn't silent when the studio begins with a long pause" {
 type Opening = nothing | unknown_station | wrong_feed
 type Gap = Int where 10 <= it <= 200
 
-test "lasting dead air is reported, however long the studio's pauses are" (
-  seed: u8,
+fn expect_lasting_dead_air_is_reported(
+  seed: Int,
   opening: Opening,
   talk: Talk,
   gap: Gap,
   delay: Delay,
 ) {
-  set_time_limit(120s)
   (expected, other) = (bulletins(seed, seconds(talk), seconds(gap), 100.0), speech(999, 100.0))
   sent = match opening {
     :nothing => silence(0.0)
@@ -166,6 +165,21 @@ test "lasting dead air is reported, however long the studio's pauses are" (
   sure = if opening is :nothing { 0.0 } else { 17.0 + seconds(gap) }
   from = sure + seconds(delay) + 3.0 + 21.0
   expect_silent_between_pauses(intervals, seconds(talk), seconds(gap), seconds(delay), from, 84.0)
+}
+
+test "lasting dead air is reported, however long the studio's pauses are" (
+  seed: u8,
+  opening: Opening,
+  talk: Talk,
+  gap: Gap,
+  delay: Delay,
+) {
+  set_time_limit(120s)
+  expect_lasting_dead_air_is_reported(seed, opening, talk, gap, delay)
+}
+
+test "lasting dead air is reported up to a pause that begins just as the checked times end" {
+  expect_lasting_dead_air_is_reported(0, :wrong_feed, talk: 56, gap: 56, delay: 0)
 }
 
 type Greeting = Int where 0 <= it <= 15
