@@ -6,7 +6,8 @@ import ./core/frames { Track, all_continue, frames_per_second }
 import ./core/judge { Judge, memory_lasts }
 import ./core/meter { Meter, SampleRate }
 import ./core/rules { Entry, Setup, case_of }
-import ./core/scores { frames_of }
+import ./core/schedule { Schedule }
+import ./core/scores { block_frames, frames_of }
 import ./core/silence { Listener }
 import ./core/timeline { Label, Timeline }
 
@@ -15,7 +16,7 @@ pub type Verdict = timeline.Verdict
 
 // Start from `Settings.standard`, and change what you need.
 pub data Settings {
-  // The feed that should be on the air, counted from 0.
+  // The feed that should be on the air at first, counted from 0.
   expected_feed: Int = 0,
   // About how much later the audio comes in the received stream than in the feeds, with each
   // counted from its own first sample. It may be negative. It also places the studio's pauses while
@@ -46,6 +47,8 @@ pub type Problem =
   | no_such_feed
   // `finish` has been called.
   | finished
+  // A change's sample has already been pushed.
+  | too_late
 
 export fn Settings.standard() -> Settings { Settings {} }
 
@@ -65,6 +68,7 @@ pub type Comparer {
   received: Track = Track.new(),
   feed_meters: List<Meter>,
   feeds: List<Track>,
+  schedule: Schedule,
   judge: Judge,
   timeline: Timeline = Timeline.new(),
   stage: Stage = :open,
@@ -113,6 +117,7 @@ export fn Comparer.new(received_rate: Int, feed_rates: [Int], settings: Settings
     received_meter: new_meter(received_rate, received_floor_db),
     feed_meters: feed_rates.map(rate => new_meter(rate, settings.pause_db - floor_below_pause_db)),
     feeds: List.filled(feed_rates.size, Track.new()),
+    schedule: Schedule.new(settings.expected_feed),
     judge: Judge.new(feed_rates.size, settings.expected_feed, guess, reach, listener),
   }
 }
@@ -163,6 +168,25 @@ export fn Comparer.skip_feed(edit self, feed: Int, sample_count: u32) fails Prob
   @feed_meters[feed].skip(sample_count, edit @feeds[feed])
   proof memory_lasts(@judge, old @received, old @feeds, @received, @feeds)
   @judge_what_is_ready()
+}
+
+// Says which feed should be on the air from a received sample on, or that none should. That takes
+// effect at the first multiple of 200 ms at or after the sample, and replaces any change that was
+// given for the same moment. Changes may come in any order, until their sample has been pushed.
+export fn Comparer.expect_from(edit self, sample: Int, feed: Int?) fails Problem {
+  if @stage is not :open { fail :finished }
+  if feed is some(index) { @check_feed(index) }
+  if sample < @received_count() { fail :too_late }
+  @schedule.change(first_block_from(sample, @received_meter.rate), feed.map(index => Size(index)))
+}
+
+const blocks_per_second = frames_per_second / block_frames
+
+// The whole seconds are counted apart, since even the largest sample mustn't overflow.
+fn first_block_from(sample: Int, rate: SampleRate) -> Size {
+  require sample >= 0
+
+  blocks_per_second * (sample / rate) + (blocks_per_second * (sample % rate)).ceil_div(rate)
 }
 
 // Says that all the streams are over, and judges the rest of the received audio.
@@ -250,8 +274,10 @@ fn Comparer.judge_block(edit self) {
   claim @received_count() == old @received_count() and @timeline.taken == old @timeline.taken
 
   end = min(@received_meter.start_of(frames_of(@judge.block).end), @received_count())
-  ruling = @judge.judge_next(@received, @feeds)
-  @timeline.extend(end, ruling.verdict, ruling.delay.map(delay => delay * frame_ms))
+  outlook = @schedule.take_next()
+  ruling = @judge.judge_next(outlook, @received, @feeds)
+  delay_ms = ruling.delay.map(delay => delay * frame_ms)
+  @timeline.extend(end, ruling.verdict, delay_ms, outlook.expected())
   proof labels_grow(
     old @timeline.labels,
     old @judge.log,
@@ -277,11 +303,8 @@ spec fn Comparer.bears_out(self, interval: Interval) -> Bool {
 }
 
 spec fn label_of(entry: Entry) -> Label {
-  if entry.delay is some(delay) {
-    Label { verdict: entry.verdict, delay_ms: 20 * delay }
-  } else {
-    Label { verdict: entry.verdict, delay_ms: none }
-  }
+  label = Label { verdict: entry.verdict, delay_ms: none, expected_feed: entry.outlook.expected() }
+  if entry.delay is some(delay) { Label { ..label, delay_ms: 20 * delay } } else { label }
 }
 
 // Whether the rules are those for the caller's settings.

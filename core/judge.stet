@@ -12,13 +12,14 @@ import ./rules {
   is_explained, is_sound_due, missed_blocks, quiet_start, recall, rules_last, unmatched_frames,
   wait_after, waits_for_replays,
 }
+import ./schedule { Outlook }
 import ./scores {
   Scores, Window, block_frames, frames_near, frames_of, plain_score, scores_are_plain, scores_last,
   view_blocks,
 }
 import ./silence { Listener, Quiet, has_pause_in }
 import ./timeline { Verdict }
-import ./twins { is_twin }
+import ./twins { is_idle, is_twin }
 
 // A block's verdict, and the delay in frames of the feed that was heard in it.
 pub data Ruling {
@@ -59,7 +60,9 @@ fn Follower.search(edit self, delays: Span, block: Size, received: Track, feed: 
 pub type Judge {
   // The block that's to be judged next.
   pub readonly block: Size = 0,
+  // The feed that's expected, or that was until the transmitter went off the air.
   expected: Size,
+  is_off_air: Bool = false,
   // The delays that are searched, which are within `reach` frames of their middle.
   delays: Span,
   reach: Size,
@@ -152,16 +155,17 @@ fn Judge.first_needed(self, middle: Int) -> Int {
 const spare_moves = 2
 
 // Judges the next block, and logs it. `is_true_to` says that the whole log keeps the rules.
-pub fn Judge.judge_next(edit self, received: Track, feeds: [Track]) -> Ruling {
+pub fn Judge.judge_next(edit self, outlook: Outlook, received: Track, feeds: [Track]) -> Ruling {
   proved require @can_read(received, feeds) and @is_true_to(received, feeds)
   claim @is_true_to(received, feeds)
   claim @log.size == old @log.size + 1 and (old @log).is_prefix_of(@log)
   claim @log[old @log.size].verdict == result.verdict and @log[old @log.size].delay == result.delay
   claim @setup == old @setup and @first_kept >= old @first_kept
 
+  @follow_schedule(outlook.expected())
   findings = @search(received, feeds)
   quiet = @listener.quiet_at(@block, received)
-  ruling = @decide(findings, quiet, received, feeds)
+  ruling = @decide(outlook, findings, quiet, received, feeds)
   spec judged = self
   timed = @keep_time(ruling, quiet, received, feeds[@expected])
   if ruling.is_dead_air() { @is_dead = true }
@@ -173,7 +177,7 @@ pub fn Judge.judge_next(edit self, received: Track, feeds: [Track]) -> Ruling {
   }
 
   followed = @follow_levels(received, feeds[@on_air])
-  spec case = judged.case(quiet, ruling, timed, followed, received, feeds)
+  spec case = judged.case(outlook, quiet, ruling, timed, followed, received, feeds)
   prove case.has_fair_verdict()
   prove case.keeps_rules()
 
@@ -182,6 +186,34 @@ pub fn Judge.judge_next(edit self, received: Track, feeds: [Track]) -> Ruling {
   @log = proof_only(@log + [case.entry])
   @first_kept = max(@first_kept, @first_needed(@delays.middle()) - spare_moves * @reach)
   ruling
+}
+
+// Takes up what's expected in the next block.
+fn Judge.follow_schedule(edit self, expected: Size?) {
+  feed = expected else {
+    if not @is_off_air { @sign_off() }
+    return
+  }
+
+  if feed == @expected and not @is_off_air { return }
+  if @is_off_air { @sign_on() }
+
+  // The network may have jumped since any feed but the last was heard.
+  if @followers[@on_air].held is none { @on_air = feed }
+  if @on_air != feed { @followers[feed].held = none }
+  (@expected, @off_center_count) = (feed, 0)
+}
+
+// Ends any alarm, doubt or quiet. None of them begins again until a feed is expected.
+fn Judge.sign_off(edit self) {
+  (@is_off_air, @is_dead) = (true, false)
+  (@lull, @doubt, @hush) = (Lull.new(@listener.pause_db, @reach), Doubt.new(), Hush.new())
+}
+
+// Forgets the delays and the levels, which still served to find a wrong program.
+fn Judge.sign_on(edit self) {
+  (@is_off_air, @listener) = (false, @listener.fresh())
+  for edit follower in @followers { follower.held = none }
 }
 
 // Adds the block to the doubt and to the quiet. The result is only for the log.
@@ -208,6 +240,10 @@ fn Judge.keep_time(
 
   claim found_quiet is none or result.is_hushed
   claim result.is_due == is_sound_due(found_quiet, expected, @delays)
+
+  if @is_off_air {
+    return proof_only(Timed { telling_count: 0, is_hushed: false, is_due: false })
+  }
 
   has_sound = if found_quiet is some(quiet) { quiet.is_brief() } else { true }
   var frame_count: Size = 0
@@ -258,6 +294,8 @@ fn Judge.follow_levels(edit self, received: Track, feed: Track) -> ProofOnly<Fol
   if not @is_dead {
     @listener.follow_fade(@block, received, feed, delay, @doubt.is_raised())
   }
+
+  if @is_off_air { return proof_only(Followed { step: :nothing, quiet: none }) }
 
   found = @listener.quiet_at(@block, received)
   if found is some(quiet) {
@@ -343,6 +381,7 @@ fn Judge.search(edit self, received: Track, feeds: [Track]) -> List<Finding> {
 
 fn Judge.decide(
   self,
+  outlook: Outlook,
   findings: [Finding],
   found_quiet: Quiet?,
   received: Track,
@@ -361,7 +400,7 @@ fn Judge.decide(
   // The rules are claimed one at a time, since that's much quicker to prove.
   spec untimed = Timed { telling_count: 0, is_hushed: false, is_due: false }
   spec unfollowed = Followed { step: :nothing, quiet: none }
-  spec case = @case(found_quiet, result, untimed, unfollowed, received, feeds)
+  spec case = @case(outlook, found_quiet, result, untimed, unfollowed, received, feeds)
 
   claim case.is_searched() and case.is_settled()
   claim case.spares_pauses()
@@ -386,9 +425,11 @@ fn Judge.decide(
   proof crashes_raise_no_doubt(@log)
   proof on_air_scores_are_plain(self, received, feeds)
 
-  if @best_rival(findings, found_quiet, received, feeds) is some((feed, fit)) {
+  if @best_rival(outlook.expected(), findings, found_quiet, received, feeds) is some((feed, fit)) {
     return Ruling { verdict: :other_feed(feed), delay: fit.delay, is_heard: true }
   }
+
+  if @is_off_air { return Ruling { verdict: :off_air } }
 
   if findings[@expected].fit is some(fit)
       and @is_convincing(fit, found_quiet, received, @expected, feeds)
@@ -536,6 +577,7 @@ fn Judge.may_be_replay(self, quiet: Quiet, feed: Track) -> Bool {
 // Of the feeds that match clearly better than the expected one, returns the first of the best.
 fn Judge.best_rival(
   self,
+  expected: Size?,
   findings: [Finding],
   found_quiet: Quiet?,
   received: Track,
@@ -550,18 +592,33 @@ fn Judge.best_rival(
   var best: (Size, Fit)? = none
   for feed, finding in findings {
     fit = finding.fit else continue
-    if feed == @expected or not is_clearly_better(fit, findings[@expected]) { continue }
-    if not @is_convincing(fit, found_quiet, received, feed, feeds) { continue }
-    if not @is_fair(fit, feeds[feed], feeds[@expected]) { continue }
     if best is some((_, leader)) and leader.score >= fit.score { continue }
-    if @is_shared(fit, feeds[feed], feeds[@expected]) { continue }
-    best = (feed, fit)
+    if not @beats(feed, fit, expected, findings, feeds) { continue }
+    if @is_convincing(fit, found_quiet, received, feed, feeds) { best = (feed, fit) }
   }
 
   best
 }
 
 const clear_margin = 20
+
+// Returns whether a rival's fit is clearly better than an expected feed's, or than an idle feed's
+// if none is expected.
+fn Judge.beats(
+  self,
+  rival: Size,
+  fit: Fit,
+  expected: Size?,
+  findings: [Finding],
+  feeds: [Track],
+) -> Bool {
+  feed = expected else return fit.score >= clear_margin
+    and not is_idle(fit.window.frames(@block), feeds[rival], fit.delay, @listener.pause_db)
+  rival != feed
+    and is_clearly_better(fit, findings[feed])
+    and @is_fair(fit, feeds[rival], feeds[feed])
+    and not @is_shared(fit, feeds[rival], feeds[feed])
+}
 
 fn is_clearly_better(rival: Fit, expected: Finding) -> Bool {
   // Feeds often share a tune before they part, and a window sees the parting seconds ahead.

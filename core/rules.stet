@@ -4,6 +4,7 @@ part proofs/crashes, proofs/rules, proofs/waiting
 
 import ./frames { Span, Track, all_continue, count_lasts, frames_last }
 import ./replay { Step, Wait, step_of }
+import ./schedule { Outlook }
 import ./scores { Window, plain_score }
 import ./silence { Quiet }
 import ./timeline { Verdict }
@@ -13,6 +14,8 @@ pub spec data Setup { expected: Int, guess: Int, reach: Int, pause_db: Int }
 
 // What became of one block.
 pub spec data Entry {
+  // What the schedule expected in it, and around it.
+  outlook: Outlook,
   // The delays that were searched.
   delays: Span,
   // This is none if the receiver wasn't quiet.

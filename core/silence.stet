@@ -59,6 +59,9 @@ pub fn Listener.new(pause_db: Int, silence_db: Int) -> Listener {
   Listener { pause_db, silence_db }
 }
 
+// Returns a listener with the same settings that has learned nothing.
+pub fn Listener.fresh(self) -> Listener { Listener.new(@pause_db, @silence_db) }
+
 // How far the sag moves toward each frame's.
 const sag_step = 0.25
 

@@ -10,6 +10,8 @@ pub type Verdict =
   | other_feed(Size)
   // There's no telling, as in a fade or under interference.
   | too_noisy
+  // Nothing is expected, and there's no wrong program.
+  | off_air
 
 // A run of received samples, counted from the first one that was pushed.
 pub data Interval {
@@ -20,16 +22,19 @@ pub data Interval {
   verdict: Verdict,
   // How much later the audio comes in the received stream than in its feed, if a feed was heard.
   delay_ms: Int?,
+  // The feed that should have been on the air, if any.
+  expected_feed: Size?,
 }
 
 // A delay that wavers by no more than this doesn't begin a new interval.
 const delay_tolerance_ms = 40
 
 // What one sample was found to be.
-pub spec data Label { verdict: Verdict, delay_ms: Int? }
+pub spec data Label { verdict: Verdict, delay_ms: Int?, expected_feed: Size? }
 
 pub spec fn Interval.has_label(self, label: Label) -> Bool {
   @verdict == label.verdict
+    and @expected_feed == label.expected_feed
     and if @delay_ms is some(own) {
       label.delay_ms is some(other) and -40 <= own - other <= 40
     } else {
@@ -65,14 +70,23 @@ pub type Timeline {
 pub fn Timeline.new() -> Timeline { Timeline {} }
 
 // Gives a verdict to the samples from the timeline's end up to `end`.
-pub fn Timeline.extend(edit self, end: Size, verdict: Verdict, delay_ms: Int?) {
+pub fn Timeline.extend(
+  edit self,
+  end: Size,
+  verdict: Verdict,
+  delay_ms: Int?,
+  expected_feed: Size?,
+) {
   require end > @end
   claim @end == end and @taken == old @taken
   claim @latest() is some(latest) and latest.verdict == verdict and latest.start <= old @end
 
   // No earlier sample's verdict changes.
   claim (old @labels).is_prefix_of(@labels)
-  claim every sample in old @end..end { @labels[sample] == Label { verdict, delay_ms } }
+  claim every sample in old @end..end {
+    @labels[sample] == Label { verdict, delay_ms, expected_feed }
+  }
+
   claim every i in 0..old @intervals.size {
     @intervals[i].start == (old @intervals)[i].start
       and @intervals[i].verdict == (old @intervals)[i].verdict
@@ -80,13 +94,15 @@ pub fn Timeline.extend(edit self, end: Size, verdict: Verdict, delay_ms: Int?) {
 
   if @latest() is some(latest)
       and latest.verdict == verdict
+      and latest.expected_feed == expected_feed
       and is_close(latest.delay_ms, delay_ms) {
     @intervals[@intervals.size - 1].end = end
   } else {
-    @intervals.push_back(Interval { start: @end, end, verdict, delay_ms })
+    @intervals.push_back(Interval { start: @end, end, verdict, delay_ms, expected_feed })
   }
 
-  @labels = proof_only(@labels + range_list(@end, end).map(_ => Label { verdict, delay_ms }))
+  spec label = Label { verdict, delay_ms, expected_feed }
+  @labels = proof_only(@labels + range_list(@end, end).map(_ => label))
   @end = end
 }
 

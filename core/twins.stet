@@ -37,6 +37,15 @@ pub fn is_twin(
   }
 }
 
+// Returns whether a feed would be the twin of an idle one.
+pub fn is_idle(blocks: Span, feed: Track, delay: Int, pause_db: Int) -> Bool {
+  proved require feed.holds(blocks.start - delay, blocks.end - delay)
+
+  var idle = Track.new()
+  idle.close()
+  is_twin(blocks, feed, delay, idle, Span { start: 0, end: 1 }, pause_db)
+}
+
 // Adds up the square of the feed's pattern in each block.
 fn strength(feed: Track, span: Span) -> Int {
   proved require feed.holds(span.start, span.end)

@@ -50,6 +50,7 @@ spec fn has_timed(doubt: Doubt, hush: Hush, log: [Entry], reach: Int) -> Bool {
 // The next block's case, if this is what becomes of it.
 spec fn Judge.case(
   self,
+  outlook: Outlook,
   quiet: Quiet?,
   ruling: Ruling,
   timed: Timed,
@@ -58,6 +59,7 @@ spec fn Judge.case(
   feeds: [Track],
 ) -> Case {
   entry = Entry {
+    outlook,
     delays: @delays,
     quiet,
     verdict: ruling.verdict,

@@ -36,6 +36,7 @@ static void fail_problem(aircheck_Problem problem) {
     [aircheck_Problem_bad_level] = "a level isn't from -100 to 0 dB",
     [aircheck_Problem_no_such_feed] = "there's no such feed",
     [aircheck_Problem_finished] = "the comparison is over",
+    [aircheck_Problem_too_late] = "a change comes too late",
   };
   fail("refused", messages[problem]);
 }
@@ -98,6 +99,7 @@ static void print_intervals(aircheck_Comparer *comparer, int64_t rate) {
       case aircheck_Verdict_silent: printf("silent"); break;
       case aircheck_Verdict_other_feed: printf("carrying feed %lld", (long long)interval.verdict.other_feed); break;
       case aircheck_Verdict_too_noisy: printf("too noisy to judge"); break;
+      case aircheck_Verdict_off_air: printf("off air"); break;
     }
     if (interval.delay_ms.is_some) printf(", delay %lld ms", (long long)interval.delay_ms.value);
     printf("\n");
