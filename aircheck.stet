@@ -276,7 +276,7 @@ fn Comparer.judge_block(edit self) {
   end = min(@received_meter.start_of(frames_of(@judge.block).end), @received_count())
   outlook = @schedule.take_next()
   ruling = @judge.judge_next(outlook, @received, @feeds)
-  delay_ms = ruling.delay.map(delay => delay * frame_ms)
+  delay_ms = ruling.shown_delay().map(delay => delay * frame_ms)
   @timeline.extend(end, ruling.verdict, delay_ms, outlook.expected())
   proof labels_grow(
     old @timeline.labels,
@@ -304,7 +304,11 @@ spec fn Comparer.bears_out(self, interval: Interval) -> Bool {
 
 spec fn label_of(entry: Entry) -> Label {
   label = Label { verdict: entry.verdict, delay_ms: none, expected_feed: entry.outlook.expected() }
-  if entry.delay is some(delay) { Label { ..label, delay_ms: 20 * delay } } else { label }
+  if entry.verdict is :matching | :other_feed(_) and entry.delay is some(delay) {
+    Label { ..label, delay_ms: 20 * delay }
+  } else {
+    label
+  }
 }
 
 // Whether the rules are those for the caller's settings.

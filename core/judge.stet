@@ -25,10 +25,17 @@ import ./twins { is_idle, is_twin }
 pub data Ruling {
   verdict: Verdict,
   delay: Int? = none,
+  // That feed, if it isn't the expected one. It's a wrong program, unless a changeover excuses it.
+  rival: Size? = none,
   // Whether the feed fits the audio, and doesn't merely share a pause with it.
   is_heard: Bool = false,
   // Whether the block would be silent, if the delay weren't in doubt.
   is_withheld: Bool = false,
+}
+
+// Returns the delay that the caller is given. An excused feed has none.
+pub fn Ruling.shown_delay(self) -> Int? {
+  if @verdict is :matching | :other_feed(_) { @delay } else { none }
 }
 
 fn Ruling.is_dead_air(self) -> Bool { @verdict is :silent or @is_withheld }
@@ -170,7 +177,7 @@ pub fn Judge.judge_next(edit self, outlook: Outlook, received: Track, feeds: [Tr
   timed = @keep_time(ruling, quiet, received, feeds[@expected])
   if ruling.is_dead_air() { @is_dead = true }
   if ruling.delay is some(delay) {
-    feed = if ruling.verdict is :other_feed(other) { other } else { @expected }
+    feed = ruling.rival else @expected
     (@on_air, @is_dead) = (feed, false)
     @followers[feed].held = delay
     @listener.learn(@block, received, feeds[feed], delay)
@@ -425,8 +432,8 @@ fn Judge.decide(
   proof crashes_raise_no_doubt(@log)
   proof on_air_scores_are_plain(self, received, feeds)
 
-  if @best_rival(outlook.expected(), findings, found_quiet, received, feeds) is some((feed, fit)) {
-    return Ruling { verdict: :other_feed(feed), delay: fit.delay, is_heard: true }
+  if @rule_on_rivals(outlook, findings, found_quiet, received, feeds) is some(ruling) {
+    return ruling
   }
 
   if @is_off_air { return Ruling { verdict: :off_air } }
@@ -438,7 +445,7 @@ fn Judge.decide(
   }
 
   quiet = found_quiet else return Ruling { verdict: :too_noisy }
-  if @is_dead_air(quiet, feeds) {
+  if @is_dead_air(quiet, feeds) and not @is_excused(outlook, quiet, feeds) {
     is_withheld = @doubt.is_raised() and @hush.may_be_short_pause(quiet)
     return Ruling { verdict: if is_withheld { :too_noisy } else { :silent }, is_withheld }
   }
@@ -548,6 +555,24 @@ fn Judge.is_dead_air(self, quiet: Quiet, feeds: [Track]) -> Bool {
     and not @may_be_replay(quiet, feeds[@on_air])
 }
 
+// Returns whether a changeover lets the transmitter be off, or on another feed that's pausing.
+fn Judge.is_excused(self, outlook: Outlook, quiet: Quiet, feeds: [Track]) -> Bool {
+  for allowed in outlook.allowed() {
+    feed = allowed else return true
+    if feed == @expected { continue }
+    if not quiet.is_dead_air(feeds[feed], @delays, @placing_delay(feed)) { return true }
+  }
+
+  false
+}
+
+// Returns the delay that places the pauses of a feed that isn't expected. Unless it's on the air,
+// that's as if it had never been heard.
+fn Judge.placing_delay(self, feed: Size) -> Int? {
+  if feed == @on_air { return @followers[feed].held }
+  if @is_lasting_quiet() { @likely_delay() } else { none }
+}
+
 // Returns whether the receiver is quiet where a feed has sound.
 fn Judge.is_missed(self, quiet: Quiet, feed: Size, feeds: [Track]) -> Bool {
   proved require feed < feeds.size and feeds[feed].holds_views(quiet.block.start, @delays)
@@ -574,10 +599,33 @@ fn Judge.may_be_replay(self, quiet: Quiet, feed: Track) -> Bool {
   @lull.may_have_jumped(quiet, feed, delays)
 }
 
-// Of the feeds that match clearly better than the expected one, returns the first of the best.
+// Returns none unless another feed is heard in place of what's expected. In a changeover, that's
+// excused unless it also beats whatever else is allowed.
+fn Judge.rule_on_rivals(
+  self,
+  outlook: Outlook,
+  findings: [Finding],
+  found_quiet: Quiet?,
+  received: Track,
+  feeds: [Track],
+) -> Ruling? {
+  heard = try @best_rival([outlook.expected()], findings, found_quiet, received, feeds)
+  wrong = if outlook.is_changeover() {
+    @best_rival(outlook.allowed(), findings, found_quiet, received, feeds)
+  } else {
+    some(heard)
+  }
+
+  (feed, fit) = wrong else heard
+  excuse: Verdict = if @is_off_air { :off_air } else { :too_noisy }
+  verdict: Verdict = if wrong is none { excuse } else { :other_feed(feed) }
+  Ruling { verdict, delay: fit.delay, rival: feed, is_heard: true }
+}
+
+// Of the feeds that match clearly better than all that's allowed, returns the first of the best.
 fn Judge.best_rival(
   self,
-  expected: Size?,
+  allowed: [Size?],
   findings: [Finding],
   found_quiet: Quiet?,
   received: Track,
@@ -593,7 +641,7 @@ fn Judge.best_rival(
   for feed, finding in findings {
     fit = finding.fit else continue
     if best is some((_, leader)) and leader.score >= fit.score { continue }
-    if not @beats(feed, fit, expected, findings, feeds) { continue }
+    if not allowed.all(each => @beats(feed, fit, each, findings, feeds)) { continue }
     if @is_convincing(fit, found_quiet, received, feed, feeds) { best = (feed, fit) }
   }
 
@@ -602,22 +650,23 @@ fn Judge.best_rival(
 
 const clear_margin = 20
 
-// Returns whether a rival's fit is clearly better than an expected feed's, or than an idle feed's
-// if none is expected.
+// Returns whether a rival's fit is clearly better than an allowed feed's, or than an idle feed's if
+// the transmitter may be off.
 fn Judge.beats(
   self,
   rival: Size,
   fit: Fit,
-  expected: Size?,
+  allowed: Size?,
   findings: [Finding],
   feeds: [Track],
 ) -> Bool {
-  feed = expected else return fit.score >= clear_margin
+  feed = allowed else return fit.score >= clear_margin
     and not is_idle(fit.window.frames(@block), feeds[rival], fit.delay, @listener.pause_db)
+  held = if feed == @expected or feed == @on_air { @followers[feed].held } else { none }
   rival != feed
     and is_clearly_better(fit, findings[feed])
-    and @is_fair(fit, feeds[rival], feeds[feed])
-    and not @is_shared(fit, feeds[rival], feeds[feed])
+    and @is_fair(fit, feeds[rival], feeds[feed], held)
+    and not @is_shared(fit, feeds[rival], feeds[feed], held)
 }
 
 fn is_clearly_better(rival: Fit, expected: Finding) -> Bool {
@@ -628,13 +677,13 @@ fn is_clearly_better(rival: Fit, expected: Finding) -> Bool {
 
 // The expected feed can't lose a comparison for audio that it didn't supply, since that may have
 // been the same as its rival's.
-fn Judge.is_fair(self, fit: Fit, rival: Track, expected: Track) -> Bool {
+fn Judge.is_fair(self, fit: Fit, rival: Track, expected: Track, held: Int?) -> Bool {
   proved require rival.holds_view(10 * @block - fit.delay)
   proved require expected.holds_views(10 * @block, @delays)
     and @delays.start <= fit.delay < @delays.end
 
   span = fit.window.frames(@block)
-  expected_delay = @followers[@expected].held else fit.delay
+  expected_delay = held else fit.delay
   4 * expected.supplied_count(span.earlier(expected_delay))
     >= 3 * rival.supplied_count(span.earlier(fit.delay))
 }
@@ -644,16 +693,16 @@ const side_blocks = 10
 
 // Returns whether the expected feed has its rival's audio: in the fit's window at any delay, or on
 // one side of the block at the delay last heard.
-fn Judge.is_shared(self, fit: Fit, rival: Track, expected: Track) -> Bool {
+fn Judge.is_shared(self, fit: Fit, rival: Track, expected: Track, held: Int?) -> Bool {
   proved require rival.holds_view(10 * @block - fit.delay)
   proved require expected.holds_views(10 * @block, @delays)
     and @delays.start <= fit.delay < @delays.end
 
   pause_db = @listener.pause_db
-  if @followers[@expected].held is some(held) {
+  if held is some(delay) {
     for first in [@block + 1 - side_blocks, @block] {
       side = Span { start: first * block_frames, end: (first + side_blocks) * block_frames }
-      if is_twin(side, rival, fit.delay, expected, fits.near(held, @delays), pause_db) {
+      if is_twin(side, rival, fit.delay, expected, fits.near(delay, @delays), pause_db) {
         return true
       }
     }

@@ -18,6 +18,18 @@ pub fn Outlook.at(self, offset: Int) -> Size? {
 
 pub fn Outlook.expected(self) -> Size? { @at(0) }
 
+pub fn Outlook.is_changeover(self) -> Bool {
+  any offset in -changeover_blocks..=changeover_blocks { @at(offset) != @expected() }
+}
+
+// Returns what a transmitter that follows the schedule may be on. That's just what's expected,
+// unless the block is in a changeover.
+pub fn Outlook.allowed(self) -> List<Size?> {
+  var found = List<Size?>()
+  for offset in -changeover_blocks..=changeover_blocks { found.push_unique(@at(offset)) }
+  found
+}
+
 pub data Change { feed: Size? }
 
 pub type Schedule {

@@ -6,11 +6,58 @@ import ./scheduled { Change, follow, has_alarm, slots, studios }
 
 const to_feed_1 = [Change { at: 60.0, feed: 1 }]
 
+test "a transmitter that follows the schedule within 4 s raises no alarm" {
+  (day, at) = (studios(each(1..3), [1.4, 3.4, 1.4]), each(-4.0, 0.0, 4.0))
+  heard = day[0].heard(0.0, 60.0 + at)
+    + day[1].heard(60.0 + at, 120.0 + at)
+    + day[2].heard(120.0 + at, 180.0)
+  intervals = follow(heard, day, [Change { at: 60.0, feed: 1 }, Change { at: 120.0, feed: 2 }])
+  expect not has_alarm(intervals)
+  expect slots(intervals) == [(0, some(0)), (480_000, some(1)), (960_000, some(2))]
+  for (from, to, delay_ms) in [(2.0, 55.0, 1400), (65.0, 115.0, 3400), (125.0, 180.0, 1400)] {
+    expect verdicts(intervals, from, to) == [:matching] and has_delay(intervals, from, to, delay_ms)
+  }
+}
+
+test "a missed change is a wrong program once the changeover has ended" {
+  day = studios(each(1..3), [1.4, 1.4, 1.4])
+  intervals = follow(day[0].heard(0.0, 100.0) + day[1].heard(100.0, 180.0), day, to_feed_1)
+  expect verdicts(intervals, 60.0, 65.0) == [:too_noisy]
+  expect intervals.all(each => each.verdict is not :too_noisy or each.delay_ms is none)
+  expect verdicts(intervals, 65.6, 99.4) == [:other_feed(0)]
+  expect verdicts(intervals, 100.6) == [:matching]
+}
+
+test "a third feed is a wrong program at once" {
+  day = studios(each(1..3), [1.4, 1.4, 1.4])
+  intervals = follow(day[0].heard(0.0, 60.0) + day[2].heard(60.0, 180.0), day, to_feed_1)
+  expect verdicts(intervals, 60.6) == [:other_feed(2)]
+}
+
+test "a third feed with the old feed's audio, or the new one's, is excused with it" {
+  var day = studios(1, [1.4, 1.4], 75.0)
+  day.push(day[each(0, 1)])
+  at = each(56.0, 64.0)
+  expect not has_alarm(follow(day[0].heard(0.0, at) + day[1].heard(at, 75.0), day, to_feed_1))
+}
+
+test "dead air in a changeover is silent, apart from a pause in either feed" {
+  var day = studios(each(1..3), [1.4, 1.4], 80.0)
+  day[1].idle(56.0, 57.0)
+  day[0].idle(62.0, 63.0)
+  intervals = follow(day[0].heard(0.0, 40.0) + silence(40.0), day, to_feed_1)
+  expect verdicts(intervals, 56.0, 57.0) == [:too_noisy]
+  expect verdicts(intervals, 62.0, 63.0) == [:too_noisy]
+  for (from, to) in [(41.0, 55.2), (57.8, 61.2), (63.8, 75.0)] {
+    expect verdicts(intervals, from, to) == [:silent]
+  }
+}
+
 test "a transmitter that's left on a finished feed at a change is silent after 20 s" {
   var day = studios(each(1..3), [1.4, 1.4, 1.4])
   day[0].idle(58.0, 180.0)
   intervals = follow(day[0].heard(0.0, 180.0), day, to_feed_1)
-  expect not verdicts(intervals, 0.0, 77.0).has(:silent)
+  expect not verdicts(intervals, 0.0, 77.0).has(:silent) and not has_alarm(intervals, 0.0, 65.0)
   expect verdicts(intervals, 79.0) == [:silent]
 }
 
@@ -31,7 +78,7 @@ test "the search follows the new feed through lost audio" {
     + day[1].heard(132.0, 162.0)
     + day[1].heard(168.0, 198.0)
   intervals = follow(heard, day, to_feed_1)
-  expect not has_alarm(intervals, 65.0)
+  expect not has_alarm(intervals)
   expect verdicts(intervals, 152.0) == [:matching] and has_delay(intervals, 152.0, 180.0, -16_600)
 }
 
@@ -41,6 +88,6 @@ test "a feed's pauses aren't placed by a delay from before another feed was hear
   sent = day[0].heard(0.0, 60.0) + day[1].heard(60.0, 134.0) + day[0].heard(134.0, 174.0)
   changes = [Change { at: 60.0, feed: 1 }, Change { at: 140.0, feed: 0 }]
   intervals = follow(replayed(sent, 100.0, 6.0), day, changes)
-  expect not verdicts(intervals).has(:silent)
+  expect not has_alarm(intervals)
   expect verdicts(intervals, 150.0) == [:matching] and has_delay(intervals, 150.0, 180.0, 7400)
 }

@@ -4,6 +4,14 @@ import /sim/studio { samples_in, silence, speech }
 import ./listening { has_delay, verdicts }
 import ./scheduled { Change, Studio, follow, has_alarm, slots, studios }
 
+test "a transmitter that stays on is a wrong program once the changeover has ended" {
+  day = studios(each(1..3), [1.4, 1.4, 1.4])
+  intervals = follow(day[0].heard(0.0, 180.0), day, [Change { at: 60.0, feed: none }])
+  expect verdicts(intervals, 60.0, 65.0) == [:off_air]
+  expect intervals.all(each => each.verdict is not :off_air or each.delay_ms is none)
+  expect verdicts(intervals, 65.6) == [:other_feed(0)]
+}
+
 test "only a supplied feed is a wrong program off the air, and the sign-on finds a new delay" {
   set_time_limit(120s)
   seed = each(1..3)
@@ -18,7 +26,7 @@ test "only a supplied feed is a wrong program off the air, and the sign-on finds
     + Studio { ..day[0], delay: 5.4 }.heard(300.0, 360.0)
   intervals = follow(heard, day, [Change { at: 60.0, feed: none }, Change { at: 300.0, feed: 0 }])
   expect slots(intervals) == [(0, some(0)), (samples_in(60.0), none), (samples_in(300.0), some(0))]
-  expect verdicts(intervals, 60.6, 179.4) == [:off_air]
+  expect verdicts(intervals, 60.0, 179.4) == [:off_air]
   expect verdicts(intervals, 180.6, 209.4) == [:other_feed(2)]
   expect verdicts(intervals, 210.6, 299.4) == [:off_air]
   expect verdicts(intervals, 307.0) == [:matching] and has_delay(intervals, 307.0, 360.0, 5400)
@@ -26,6 +34,26 @@ test "only a supplied feed is a wrong program off the air, and the sign-on finds
 }
 
 const off_for_a_minute = [Change { at: 60.0, feed: none }, Change { at: 120.0, feed: 1 }]
+
+// The receiver has feed 0 until 56 s, and another station from 60 s to 120 s.
+fn until_sign_on(seed: Int, day: [Studio]) -> List<F64> {
+  day[0].heard(0.0, 56.0) + silence(4.0) + speech(900_000 + seed, 60.0)
+}
+
+test "a transmitter that signs off early and on late raises no alarm" {
+  seed = each(1..3)
+  day = studios(seed, [1.4, 1.4, 1.4])
+  heard = until_sign_on(seed, day) + silence(4.0) + day[1].heard(124.0, 180.0)
+  intervals = follow(heard, day, off_for_a_minute)
+  expect not has_alarm(intervals) and verdicts(intervals, 126.0) == [:matching]
+}
+
+test "a transmitter that doesn't sign on is silent after the changeover, with no earlier doubt" {
+  seed = each(1..3)
+  day = studios(seed, [1.4, 1.4, 1.4])
+  intervals = follow(until_sign_on(seed, day) + silence(60.0), day, off_for_a_minute)
+  expect not has_alarm(intervals, 0.0, 125.0) and verdicts(intervals, 127.0) == [:silent]
+}
 
 // After a loud program, a hiss at -35 dB is quiet. In a new comparer it's above `silence_db`.
 test "a level from before a sign-on doesn't count" {
