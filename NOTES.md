@@ -69,6 +69,8 @@ None.
 - A change at sample 0 is a change from the setting, with a changeover like any other.
 - Where changeovers overlap, everything that's expected within 5 s is excused.
 - In a changeover, a third feed has to match clearly better than both the old feed and the new.
+- From the first change on, a wrong program only begins in its feed's own sound, whichever feed that
+  is. One that's barely above the noise may take a few seconds longer to name.
 - A feed that's excused in a changeover still counts as heard, though its delay isn't shown.
 - Feeds that carry the same audio are no wrong program, even if only the other one can be matched.
   Then it's too noisy to judge. Of several wrong feeds, the best is named.

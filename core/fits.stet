@@ -140,6 +140,11 @@ pub fn Fit.is_audible(self) -> Bool { @nearby >= least_nearby_score }
 // Returns whether the second around the block is too like the feed to be a burst of noise.
 pub fn Fit.is_unmistakable(self) -> Bool { @nearby >= sure_nearby_score }
 
+// Returns whether the feed is heard both before the block and after it, however weakly.
+pub fn Fit.is_surrounded(self, scores: Scores) -> Bool {
+  min(scores.at(:behind, @delay), scores.at(:ahead, @delay)) >= least_nearby_score
+}
+
 fn Fit.covers_block(self, scores: Scores) -> Bool {
   scores.nearby_at(@delay, @score) >= max(least_nearby_score, @score / 2)
 }

@@ -70,6 +70,8 @@ pub type Judge {
   // The feed that's expected, or that was until the transmitter went off the air.
   expected: Size,
   is_off_air: Bool = false,
+  // The block in which the latest change took effect.
+  changed_at: Size? = none,
   // The delays that are searched, which are within `reach` frames of their middle.
   delays: Span,
   reach: Size,
@@ -81,7 +83,9 @@ pub type Judge {
   listener: Listener,
   // The feed that was heard last, or the expected one until any has been.
   on_air: Size,
-  // Whether there has been dead air since then, even if its alarm was withheld.
+  // The wrong program in the block before, if there was one.
+  named: Size? = none,
+  // Whether there has been dead air since a feed was heard, even if its alarm was withheld.
   is_dead: Bool = false,
   // This follows the feed that's on the air.
   lull: Lull,
@@ -176,6 +180,7 @@ pub fn Judge.judge_next(edit self, outlook: Outlook, received: Track, feeds: [Tr
   spec judged = self
   timed = @keep_time(ruling, quiet, received, feeds[@expected])
   if ruling.is_dead_air() { @is_dead = true }
+  @named = if ruling.verdict is :other_feed(other) { other } else { none }
   if ruling.delay is some(delay) {
     feed = ruling.rival else @expected
     (@on_air, @is_dead) = (feed, false)
@@ -197,12 +202,13 @@ pub fn Judge.judge_next(edit self, outlook: Outlook, received: Track, feeds: [Tr
 
 // Takes up what's expected in the next block.
 fn Judge.follow_schedule(edit self, expected: Size?) {
+  if expected == (if @is_off_air { none } else { some(@expected) }) { return }
+  @changed_at = @block
   feed = expected else {
-    if not @is_off_air { @sign_off() }
+    @sign_off()
     return
   }
 
-  if feed == @expected and not @is_off_air { return }
   if @is_off_air { @sign_on() }
 
   // The network may have jumped since any feed but the last was heard.
@@ -642,10 +648,27 @@ fn Judge.best_rival(
     fit = finding.fit else continue
     if best is some((_, leader)) and leader.score >= fit.score { continue }
     if not allowed.all(each => @beats(feed, fit, each, findings, feeds)) { continue }
-    if @is_convincing(fit, found_quiet, received, feed, feeds) { best = (feed, fit) }
+    if not @is_convincing(fit, found_quiet, received, feed, feeds) { continue }
+    if @changed_at is none or feed == @named or @is_sounding(fit, received, feed, feeds) {
+      best = (feed, fit)
+    }
   }
 
   best
+}
+
+// Returns whether a rival's own sound is in this very block. Once changes have begun, it takes that
+// to make it a wrong program. A fit's window reaches 6 s through a pause, so it may have the old
+// feed's last words in it, or the first words of a feed whose change has yet to be given.
+fn Judge.is_sounding(self, fit: Fit, received: Track, rival: Size, feeds: [Track]) -> Bool {
+  proved require rival < feeds.size and feeds[rival].holds_view(10 * @block - fit.delay)
+  proved require received.holds_view(10 * @block)
+
+  // Beside those words, another station can pass for the feed by chance.
+  scores = @followers[rival].scores else panic("a feed that fits has been scored")
+  (fit.is_unmistakable() or (fit.is_audible() and fit.is_surrounded(scores)))
+    and not has_pause_in(feeds[rival], frames_of(@block).earlier(fit.delay), @listener.pause_db)
+    and @listener.hears_sound_near(@block, received)
 }
 
 const clear_margin = 20

@@ -1,5 +1,5 @@
-// A change from one feed to another. These are the ticket's cases, whose edges may be 0.6 s off.
-import /sim/shortwave { replayed }
+// A change from one feed to another. The edges may be 0.6 s off.
+import /sim/shortwave { replayed, with_hiss }
 import /sim/studio { samples_in, silence }
 import ./listening { has_delay, verdicts }
 import ./scheduled { Change, follow, has_alarm, slots, studios }
@@ -90,4 +90,27 @@ test "a feed's pauses aren't placed by a delay from before another feed was hear
   intervals = follow(replayed(sent, 100.0, 6.0), day, changes)
   expect not has_alarm(intervals)
   expect verdicts(intervals, 150.0) == [:matching] and has_delay(intervals, 150.0, 180.0, 7400)
+}
+
+test "idle studios at a change raise no alarm, and the new feed matches once it speaks" {
+  var day = studios(each(1..3), [1.4, 3.4, 1.4])
+  (stop, start, at) = each((30.0, 70.0, 60.0), (64.0, 70.0, 64.0), (180.0, 90.0, 56.0))
+  day[0].idle(stop, 180.0)
+  day[1].idle(0.0, start)
+  intervals = follow(day[0].heard(0.0, at) + day[1].heard(at, 180.0), day, to_feed_1)
+  expect not has_alarm(intervals) and verdicts(intervals, start + 2.0) == [:matching]
+}
+
+test "the old feed is a wrong program once it speaks again, and then through its pauses" {
+  var day = studios(each(1..3), [1.4, 1.4], 90.0)
+  day[0].idle(63.0, 72.0)
+  day[0].idle(80.0, 81.5)
+  intervals = follow(day[0].heard(0.0, 90.0), day, to_feed_1)
+  expect not has_alarm(intervals, 0.0, 71.4) and verdicts(intervals, 72.6) == [:other_feed(0)]
+}
+
+test "a missed change is a wrong program in a noisy receiver too" {
+  day = studios(each(1..3), [1.4, 1.4], 90.0)
+  intervals = follow(with_hiss(day[0].heard(0.0, 90.0), -26.0, seed: 1), day, to_feed_1)
+  expect not has_alarm(intervals, 0.0, 65.0) and verdicts(intervals, 65.0, 67.0).has(:other_feed(0))
 }

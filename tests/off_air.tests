@@ -55,6 +55,14 @@ test "a transmitter that doesn't sign on is silent after the changeover, with no
   expect not has_alarm(intervals, 0.0, 125.0) and verdicts(intervals, 127.0) == [:silent]
 }
 
+test "the pause before an early sign-on's first words is no wrong program" {
+  var day = studios(each(1..3), [1.4, 1.4], 130.0)
+  day[1].idle(0.0, 116.0)
+  heard = day[0].heard(0.0, 60.0) + silence(56.0) + day[1].heard(116.0, 130.0)
+  intervals = follow(heard, day, off_for_a_minute)
+  expect verdicts(intervals, 60.0) == [:off_air, :matching]
+}
+
 // After a loud program, a hiss at -35 dB is quiet. In a new comparer it's above `silence_db`.
 test "a level from before a sign-on doesn't count" {
   day = studios(1, [1.4, 1.4], 140.0)
