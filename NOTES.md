@@ -71,6 +71,9 @@ None.
 - In a changeover, a third feed has to match clearly better than both the old feed and the new.
 - From the first change on, a wrong program only begins in its feed's own sound, whichever feed that
   is. One that's barely above the noise may take a few seconds longer to name.
+- After a change, a feed's sound is only overdue if some of it can't have arrived in the changeover
+  or before it, at any searched delay. That takes 5 s and twice `search_ms` from the change.
+  A quiet that was already overdue stays so, but a jump is allowed for until then.
 - A feed that's excused in a changeover still counts as heard, though its delay isn't shown.
 - Feeds that carry the same audio are no wrong program, even if only the other one can be matched.
   Then it's too noisy to judge. Of several wrong feeds, the best is named.

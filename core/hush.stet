@@ -1,5 +1,6 @@
 // Times the quiet that the receiver is in, which may reach much further back than a block's view.
 import ./frames { Span, Track }
+import ./schedule { changeover_blocks }
 import ./scores { block_frames, frames_of }
 import ./silence { Quiet, block_level, count_sound, edge_frames, least_dead_frames, static_frames }
 
@@ -15,6 +16,8 @@ pub type Hush {
   pub readonly overdue_count: Size = 0,
   // The same for sound that can't have come before the quiet, at any delay.
   pub readonly missed_count: Size = 0,
+  // Whether any of that sound has been the present feed's, since the last changeover.
+  pub readonly misses_feed: Bool = false,
   // Whether the usual rules have found dead air in the quiet, or a feed after its first 20 s.
   pub readonly is_explained: Bool = false,
   // A block below this level is still the receiver's noise. It's none in the quiet's first 2 s.
@@ -32,19 +35,39 @@ pub fn Hush.add_sound(edit self, block: Int, received: Track) {
       and level < limit {
     @count_block(is_due: false, is_missed: false)
   } else {
-    self = Hush { follows_sound: true }
+    @end()
   }
 }
 
+pub fn Hush.end(edit self) { self = Hush { follows_sound: true } }
+
+// Which of the expected feed's sound a transmitter that follows the schedule owes the receiver.
+pub type Debt =
+  // None, since what would arrive now at the latest delay was sent before its slot began.
+  | nothing
+  // It's in the slot, but at some delay it comes in a changeover, when the switch may not be made.
+  | maybe
+  | all
+
+// `age` is the number of blocks since the latest change, if there has been one.
+pub fn Debt.new(age: Int?, is_changeover: Bool, reach: Size) -> Debt {
+  if age is some(blocks) {
+    if blocks * block_frames < reach { return :nothing }
+    if (blocks - changeover_blocks) * block_frames < 2 * reach { return :maybe }
+  }
+
+  if is_changeover { :maybe } else { :all }
+}
+
 // Takes in a quiet block. `delays` are those at which the expected `feed` is searched for.
-pub fn Hush.add_quiet(edit self, quiet: Quiet, feed: Track, delays: Span) {
+pub fn Hush.add_quiet(edit self, quiet: Quiet, feed: Track, delays: Span, debt: Debt) {
   proved require feed.holds_views(quiet.block.start, delays)
 
   // Less sound than this could be split between two blocks, and pass for static in both.
   latest = delays.end - 1
-  is_due = count_sound(feed, quiet.block.earlier(latest), quiet.audible_db, block_frames)
-    > 2 * static_frames
-  is_missed = is_due and (not @follows_sound or @count * block_frames >= latest - delays.start)
+  sound_count = count_sound(feed, quiet.block.earlier(latest), quiet.audible_db, block_frames)
+  is_due = debt is not :nothing and sound_count > 2 * static_frames
+  is_missed = is_due and debt is :all and (not @follows_sound or @count * block_frames >= latest - delays.start)
   @count_block(is_due, is_missed)
   if @count * block_frames >= least_dead_frames { @sound_db = quiet.clear_sound_db() }
 }
@@ -53,7 +76,11 @@ fn Hush.count_block(edit self, is_due: Bool, is_missed: Bool) {
   @count += 1
   if is_due or @overdue_count > 0 { @overdue_count += 1 }
   if is_missed or @missed_count > 0 { @missed_count += 1 }
+  if is_missed { @misses_feed = true }
 }
+
+// Takes in a changeover. The quiet carries on, but the new feed's sound has yet to be missed.
+pub fn Hush.change_feed(edit self) { @misses_feed = false }
 
 // Notes that the quiet hasn't been overlooked.
 pub fn Hush.explain(edit self) { @is_explained = true }

@@ -5,7 +5,7 @@ import ./doubt { Doubt, telling_count }
 import ./fades
 import ./fits { Finding, Fit }
 import ./frames { Span, Track, all_continue, frames_per_second }
-import ./hush { Hush }
+import ./hush { Debt, Hush }
 import ./replay { Lull, step_of }
 import ./rules {
   Case, Entry, Followed, Setup, Timed, case_of, crashes_raise_no_doubt, follows_alarm, heard_blocks,
@@ -178,7 +178,7 @@ pub fn Judge.judge_next(edit self, outlook: Outlook, received: Track, feeds: [Tr
   quiet = @listener.quiet_at(@block, received)
   ruling = @decide(outlook, findings, quiet, received, feeds)
   spec judged = self
-  timed = @keep_time(ruling, quiet, received, feeds[@expected])
+  timed = @keep_time(outlook, ruling, quiet, received, feeds[@expected])
   if ruling.is_dead_air() { @is_dead = true }
   @named = if ruling.verdict is :other_feed(other) { other } else { none }
   if ruling.delay is some(delay) {
@@ -220,7 +220,8 @@ fn Judge.follow_schedule(edit self, expected: Size?) {
 // Ends any alarm, doubt or quiet. None of them begins again until a feed is expected.
 fn Judge.sign_off(edit self) {
   (@is_off_air, @is_dead) = (true, false)
-  (@lull, @doubt, @hush) = (Lull.new(@listener.pause_db, @reach), Doubt.new(), Hush.new())
+  (@lull, @doubt) = (Lull.new(@listener.pause_db, @reach), Doubt.new())
+  @hush.end()
 }
 
 // Forgets the delays and the levels, which still served to find a wrong program.
@@ -232,6 +233,7 @@ fn Judge.sign_on(edit self) {
 // Adds the block to the doubt and to the quiet. The result is only for the log.
 fn Judge.keep_time(
   edit self,
+  outlook: Outlook,
   ruling: Ruling,
   found_quiet: Quiet?,
   received: Track,
@@ -275,12 +277,15 @@ fn Judge.keep_time(
 
   explains = ruling.is_dead_air() or (ruling.is_heard and @hush.is_long())
   if explains and not @hush.is_overlooked(@reach) { @hush.explain() }
+  debt = Debt.new(@changed_at.map(first => @block - first), outlook.is_changeover(), @reach)
   if found_quiet is some(quiet) {
     @doubt.add_quiet(quiet)
-    @hush.add_quiet(quiet, expected, @delays)
+    @hush.add_quiet(quiet, expected, @delays, debt)
   } else {
     @hush.add_sound(@block, received)
   }
+
+  if outlook.is_changeover() { @hush.change_feed() }
 
   spec is_due = is_sound_due(found_quiet, expected, @delays)
   proof_only(Timed { telling_count: frame_count, is_hushed: @hush.count > 0, is_due })
@@ -552,7 +557,8 @@ fn Judge.is_dead_air(self, quiet: Quiet, feeds: [Track]) -> Bool {
   if @is_lasting_quiet() {
     // Until the feed's sound is overdue, the quiet may be its own pause, lengthened by a jump.
     delay = @likely_delay()
-    delays = if @hush.is_overdue() { delays_around(delay, 0) } else { @delays }
+    is_overdue = @hush.is_overdue() and @hush.misses_feed
+    delays = if is_overdue { delays_around(delay, 0) } else { @delays }
     return quiet.is_dead_air(feeds[@expected], delays, delay)
   }
 

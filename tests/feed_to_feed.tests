@@ -1,7 +1,7 @@
 // A change from one feed to another. The edges may be 0.6 s off.
 import /sim/shortwave { replayed, with_hiss }
 import /sim/studio { samples_in, silence }
-import ./listening { has_delay, verdicts }
+import ./listening { bulletins, has_delay, verdicts }
 import ./scheduled { Change, follow, has_alarm, slots, studios }
 
 const to_feed_1 = [Change { at: 60.0, feed: 1 }]
@@ -113,4 +113,30 @@ test "a missed change is a wrong program in a noisy receiver too" {
   day = studios(each(1..3), [1.4, 1.4], 90.0)
   intervals = follow(with_hiss(day[0].heard(0.0, 90.0), -26.0, seed: 1), day, to_feed_1)
   expect not has_alarm(intervals, 0.0, 65.0) and verdicts(intervals, 65.0, 67.0).has(:other_feed(0))
+}
+
+test "sound that the new feed had before the switch isn't overdue" {
+  var day = studios(each(1..3), [1.4, 3.4], 120.0)
+  day[0].idle(30.0, 120.0)
+  day[1].idle(each(55.0, 58.0), 110.0)
+  expect not has_alarm(follow(day[0].heard(0.0, 64.0) + day[1].heard(64.0, 120.0), day, to_feed_1))
+}
+
+test "overdue sound in the old feed doesn't misplace the new feed's pause" {
+  var day = studios(each(1..3), [1.4, 3.4], 100.0)
+  day[1].idle(0.0, 90.0)
+  heard = day[0].heard(0.0, 10.0) + silence(50.0) + day[1].heard(60.0, 100.0)
+  intervals = follow(heard, day, to_feed_1)
+  expect verdicts(intervals, 11.0, 55.0) == [:silent] and not has_alarm(intervals, 55.0)
+}
+
+// Each studio talks from the start of every 12 s, for 9 s.
+test "a dead start keeps its time through a change, and its alarm" {
+  var day = studios(1, [0.0, 0.0], 80.0)
+  for index in 0..2 { day[index].sound = bulletins(index, 9.0, 3.0, 80.0) }
+  intervals = follow(silence(80.0), day, [Change { at: each(20.0, 40.0), feed: 1 }])
+  expect not has_alarm(intervals, 0.0, 29.4)
+  for (from, to) in [(30.6, 32.0), (36.6, 44.0), (48.6, 56.0), (60.6, 68.0)] {
+    expect verdicts(intervals, from, to) == [:silent]
+  }
 }

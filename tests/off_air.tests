@@ -1,7 +1,7 @@
 // Signing off, and on again. The edges may be 0.6 s off.
 import /sim/shortwave { louder, with_hiss }
 import /sim/studio { samples_in, silence, speech }
-import ./listening { has_delay, verdicts }
+import ./listening { bulletins, has_delay, verdicts }
 import ./scheduled { Change, Studio, follow, has_alarm, slots, studios }
 
 test "a transmitter that stays on is a wrong program once the changeover has ended" {
@@ -61,6 +61,25 @@ test "the pause before an early sign-on's first words is no wrong program" {
   heard = day[0].heard(0.0, 60.0) + silence(56.0) + day[1].heard(116.0, 130.0)
   intervals = follow(heard, day, off_for_a_minute)
   expect verdicts(intervals, 60.0) == [:off_air, :matching]
+}
+
+// The talk that begins at the sign-on is due by 131.4 s, at the latest searched delay.
+test "a dead start is timed from the sign-on, though the studio keeps pausing" {
+  var day = studios(each(1..3), [1.4, 1.4])
+  day[1].sound = bulletins(1, 9.0, 3.0, 180.0)
+  intervals = follow(day[0].heard(0.0, 60.0) + silence(120.0), day, off_for_a_minute)
+  expect not has_alarm(intervals, 0.0, 150.8) and verdicts(intervals, 152.0, 153.4) == [:silent]
+}
+
+test "sound that's sent before a late sign-on isn't overdue" {
+  var day = studios(each(1..3), [1.4, 3.4])
+  day[1].idle(124.0, 170.0)
+  intervals = follow(
+    day[0].heard(0.0, 60.0) + silence(64.0) + day[1].heard(124.0, 180.0),
+    day,
+    off_for_a_minute,
+  )
+  expect not has_alarm(intervals) and verdicts(intervals, 172.0) == [:matching]
 }
 
 // After a loud program, a hiss at -35 dB is quiet. In a new comparer it's above `silence_db`.
