@@ -69,11 +69,13 @@ None.
 - A change at sample 0 is a change from the setting, with a changeover like any other.
 - Where changeovers overlap, everything that's expected within 5 s is excused.
 - In a changeover, a third feed has to match clearly better than both the old feed and the new.
-- From the first change on, a wrong program only begins in its feed's own sound, whichever feed that
+- From the first changeover on, a wrong program only begins in its feed's own sound, whichever feed that
   is. One that's barely above the noise may take a few seconds longer to name.
 - After a change, a feed's sound is only overdue if some of it can't have arrived in the changeover
   or before it, at any searched delay. That takes 5 s and twice `search_ms` from the change.
   A quiet that was already overdue stays so, but a jump is allowed for until then.
+- A quiet isn't dead air if a switch within the changeover could have filled it with pauses, one from
+  each feed. That holds until 6 s after the changeover, and can hide dead air of up to about 3 s.
 - A feed that's excused in a changeover still counts as heard, though its delay isn't shown.
 - Feeds that carry the same audio are no wrong program, even if only the other one can be matched.
   Then it's too noisy to judge. Of several wrong feeds, the best is named.

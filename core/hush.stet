@@ -67,7 +67,9 @@ pub fn Hush.add_quiet(edit self, quiet: Quiet, feed: Track, delays: Span, debt: 
   latest = delays.end - 1
   sound_count = count_sound(feed, quiet.block.earlier(latest), quiet.audible_db, block_frames)
   is_due = debt is not :nothing and sound_count > 2 * static_frames
-  is_missed = is_due and debt is :all and (not @follows_sound or @count * block_frames >= latest - delays.start)
+  is_missed = is_due
+    and debt is :all
+    and (not @follows_sound or @count * block_frames >= latest - delays.start)
   @count_block(is_due, is_missed)
   if @count * block_frames >= least_dead_frames { @sound_db = quiet.clear_sound_db() }
 }

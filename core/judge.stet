@@ -18,6 +18,7 @@ import ./scores {
   view_blocks,
 }
 import ./silence { Listener, Quiet, has_pause_in }
+import ./switch { may_be_switch }
 import ./timeline { Verdict }
 import ./twins { is_idle, is_twin }
 
@@ -567,7 +568,8 @@ fn Judge.is_dead_air(self, quiet: Quiet, feeds: [Track]) -> Bool {
     and not @may_be_replay(quiet, feeds[@on_air])
 }
 
-// Returns whether a changeover lets the transmitter be off, or on another feed that's pausing.
+// Returns whether a changeover lets the transmitter be off, or on another feed that's pausing, or
+// have been so earlier in the quiet.
 fn Judge.is_excused(self, outlook: Outlook, quiet: Quiet, feeds: [Track]) -> Bool {
   for allowed in outlook.allowed() {
     feed = allowed else return true
@@ -575,7 +577,7 @@ fn Judge.is_excused(self, outlook: Outlook, quiet: Quiet, feeds: [Track]) -> Boo
     if not quiet.is_dead_air(feeds[feed], @delays, @placing_delay(feed)) { return true }
   }
 
-  false
+  may_be_switch(outlook, quiet, feeds, @delays)
 }
 
 // Returns the delay that places the pauses of a feed that isn't expected. Unless it's on the air,
@@ -621,9 +623,10 @@ fn Judge.rule_on_rivals(
   received: Track,
   feeds: [Track],
 ) -> Ruling? {
-  heard = try @best_rival([outlook.expected()], findings, found_quiet, received, feeds)
+  needs_sound = @changed_at is not none or outlook.is_changeover()
+  heard = try @best_rival([outlook.expected()], needs_sound, findings, found_quiet, received, feeds)
   wrong = if outlook.is_changeover() {
-    @best_rival(outlook.allowed(), findings, found_quiet, received, feeds)
+    @best_rival(outlook.allowed(), needs_sound, findings, found_quiet, received, feeds)
   } else {
     some(heard)
   }
@@ -638,6 +641,7 @@ fn Judge.rule_on_rivals(
 fn Judge.best_rival(
   self,
   allowed: [Size?],
+  needs_sound: Bool,
   findings: [Finding],
   found_quiet: Quiet?,
   received: Track,
@@ -655,7 +659,7 @@ fn Judge.best_rival(
     if best is some((_, leader)) and leader.score >= fit.score { continue }
     if not allowed.all(each => @beats(feed, fit, each, findings, feeds)) { continue }
     if not @is_convincing(fit, found_quiet, received, feed, feeds) { continue }
-    if @changed_at is none or feed == @named or @is_sounding(fit, received, feed, feeds) {
+    if not needs_sound or feed == @named or @is_sounding(fit, received, feed, feeds) {
       best = (feed, fit)
     }
   }

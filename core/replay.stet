@@ -80,10 +80,5 @@ pub fn Lull.may_have_jumped(self, quiet: Quiet, feed: Track, delays: Span) -> Bo
     }
   }
 
-  rest = Span { start: max(quiet.stretch.start, @end), end: quiet.stretch.end }
-
-  any delay in delays.start..delays.end {
-    feed.has_frame(quiet.block.start - delay)
-      and not quiet.has_lost_sound(feed, rest.earlier(delay))
-  }
+  quiet.may_have_paused(feed, max(quiet.stretch.start, @end), delays)
 }

@@ -350,6 +350,18 @@ pub fn Quiet.has_lost_sound(self, feed: Track, sent: Span) -> Bool {
   count_sound(feed, sent, @audible_db, needed) >= needed
 }
 
+// Returns whether the feed is pausing, at one of the delays, from a received frame to the end of
+// the stretch.
+pub fn Quiet.may_have_paused(self, feed: Track, start: Int, delays: Span) -> Bool {
+  proved require feed.holds_views(@block.start, delays) and @stretch.start <= start
+  claim if start <= @block.start and @will_lose_sound(feed, delays) { not result }
+
+  rest = Span { start, end: @stretch.end }
+  any delay in delays.start..delays.end {
+    feed.has_frame(@block.start - delay) and not @has_lost_sound(feed, rest.earlier(delay))
+  }
+}
+
 // Returns whether, at some delay, the stretch may be one pause that's played twice.
 pub fn Quiet.may_be_doubled_pause(self, feed: Track, delays: Span) -> Bool {
   proved require feed.holds_views(@block.start, delays)
