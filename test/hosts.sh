@@ -30,6 +30,23 @@ diff dist/expected.txt dist/actual.txt
 dist/monitor -e 1 -g 1000 -s 2000 $received $french $english > dist/actual.txt
 sed 's/feed 1/feed 0/' dist/expected.txt | diff - dist/actual.txt
 
+cat > dist/expected.txt <<END
+   0.00    1.00  too noisy to judge, expected feed 0
+   1.00   26.80  matching, delay 1400 ms, expected feed 0
+  26.80   38.60  too noisy to judge, expected feed 0
+  38.60   51.60  matching, delay 1400 ms, expected feed 0
+  51.60   60.00  silent, expected feed 0
+  60.00   61.40  silent, expected feed 1
+  61.40   80.00  matching, delay 1400 ms, expected feed 1
+  80.00   81.40  too noisy to judge, expected feed 0
+  81.40  100.00  matching, delay 1400 ms, expected feed 0
+ 100.00  105.00  off air, expected nothing
+ 105.00  106.60  carrying feed 0, delay 1400 ms, expected nothing
+ 106.60  120.90  carrying feed 0, delay 900 ms, expected nothing
+END
+dist/monitor -c 60:1 -c 80:0 -c 100:off $received $english $french > dist/actual.txt
+diff dist/expected.txt dist/actual.txt
+
 # Takes the exit code, a part of the message, and the monitor's arguments.
 expect_refusal() {
   expected=$1 message=$2 code=0
@@ -43,6 +60,9 @@ printf odd > dist/odd.raw
 expect_refusal 2 usage $received
 expect_refusal 2 usage dist/demo/received.raw $english
 expect_refusal 1 "no such feed" -e 1 $received $english
+for change in 60 60: :1 60:on nan:1 1e30:1; do expect_refusal 2 usage -c $change $received $english; done
+expect_refusal 1 "no such feed" -c 60:1 $received $english
+expect_refusal 1 "too late" -c -1:off $received $english
 expect_refusal 1 "a rate isn't" 4000:dist/demo/received.raw $english
 expect_refusal 1 "absent.raw" 8000:dist/absent.raw $english
 expect_refusal 1 "middle of a sample" 8000:dist/odd.raw $english

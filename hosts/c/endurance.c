@@ -42,15 +42,24 @@ static aircheck_I16Slice play(int program, int64_t tick, int rate, int noise) {
 typedef struct {
   int rate, feed_count, seconds, search_ms, delay_ticks;
   int ticks_per_loss;  // The receiver's connection loses a tick this often. Zero means never.
+  int ticks_per_slot;  // The schedule moves on to the next feed this often. Zero means never.
 } Run;
 
 typedef struct { int64_t end, matching, last_delay_ms; } Tally;
 
-static void drain(aircheck_Comparer *comparer, Tally *tally) {
+// Returns the feed that's expected, and is on the air, at a received sample.
+static int scheduled(Run run, int64_t sample) {
+  if (!run.ticks_per_slot) return 0;
+  return (int)(sample * TICKS_PER_SECOND / run.rate / run.ticks_per_slot % run.feed_count);
+}
+
+static void drain(aircheck_Comparer *comparer, Run run, Tally *tally) {
   aircheck_IntervalOrNone next;
   while ((next = aircheck_Comparer_next_interval(comparer)).is_some) {
     aircheck_Interval interval = next.value;
     EXPECT(interval.start == tally->end && interval.end > interval.start);
+    EXPECT(interval.expected_feed.is_some && interval.expected_feed.value == scheduled(run, interval.start));
+    EXPECT(interval.expected_feed.value == scheduled(run, interval.end - 1));
     tally->end = interval.end;
     if (interval.verdict.kind == aircheck_Verdict_too_noisy) continue;
     EXPECT(interval.verdict.kind == aircheck_Verdict_matching && interval.delay_ms.is_some);
@@ -59,7 +68,7 @@ static void drain(aircheck_Comparer *comparer, Tally *tally) {
   }
 }
 
-// Expects the first feed to be followed to the end.
+// Expects the scheduled feeds to be followed to the end.
 static void follow(Run run) {
   aircheck_Settings settings = aircheck_Settings_standard();
   settings.search_ms = run.search_ms;
@@ -78,14 +87,17 @@ static void follow(Run run) {
       delay_ticks--;
       continue;
     }
-    aircheck_I16Slice chunk = play(0, tick - run.delay_ticks, run.rate, 8000);
+    // Most of these changes have no effect, but they're all kept until they have passed.
+    aircheck_IntOrNone feed = {.is_some = true, .value = scheduled(run, received)};
+    if (run.ticks_per_slot) EXPECT_OK(aircheck_Comparer_expect_from(&made.ok, received, feed));
+    aircheck_I16Slice chunk = play((int)feed.value, tick - run.delay_ticks, run.rate, 8000);
     EXPECT_OK(aircheck_Comparer_push_received(&made.ok, chunk));
     received += (int64_t)chunk.size;
-    drain(&made.ok, &tally);
+    drain(&made.ok, run, &tally);
   }
 
   aircheck_Comparer_finish(&made.ok);
-  drain(&made.ok, &tally);
+  drain(&made.ok, run, &tally);
   aircheck_drop_Comparer(&made.ok);
 
   int64_t heard = received - (int64_t)run.delay_ticks * run.rate / TICKS_PER_SECOND;
@@ -97,6 +109,15 @@ static long peak_memory(void) {
   struct rusage usage;
   EXPECT(getrusage(RUSAGE_SELF, &usage) == 0);
   return usage.ru_maxrss;
+}
+
+static void test_hours_of_changes_in_steady_memory(void) {
+  Run run = {.rate = 8000, .feed_count = 2, .seconds = 300, .search_ms = 2000, .delay_ticks = 10, .ticks_per_slot = 1200};
+  follow(run);
+  long early = peak_memory();
+  run.seconds = 2 * 3600;
+  follow(run);
+  EXPECT(peak_memory() <= early * 5 / 4);
 }
 
 static void test_hours_of_lost_packets_in_steady_memory(void) {
@@ -120,6 +141,10 @@ static void test_mistakes_are_refused(void) {
   EXPECT_OK(aircheck_Comparer_push_received(&made.ok, nothing));
   aircheck_NothingOrProblem result = aircheck_Comparer_skip_feed(&made.ok, INT64_MIN, 1);
   EXPECT(result.kind == aircheck_NothingOrProblem_failed && result.failed == aircheck_Problem_no_such_feed);
+  aircheck_IntOrNone off = {.is_some = false};
+  EXPECT_OK(aircheck_Comparer_expect_from(&made.ok, INT64_MAX, off));
+  result = aircheck_Comparer_expect_from(&made.ok, -1, off);
+  EXPECT(result.kind == aircheck_NothingOrProblem_failed && result.failed == aircheck_Problem_too_late);
 
   aircheck_Comparer_finish(&made.ok);
   result = aircheck_Comparer_push_received(&made.ok, nothing);
@@ -129,7 +154,9 @@ static void test_mistakes_are_refused(void) {
 }
 
 int main(void) {
-  test_hours_of_lost_packets_in_steady_memory();  // This is first, since it reads the peak memory.
+  // These come first, the smaller one before the larger, since they read the peak memory.
+  test_hours_of_changes_in_steady_memory();
+  test_hours_of_lost_packets_in_steady_memory();
   test_mistakes_are_refused();
   follow((Run){.rate = MAX_RATE, .feed_count = 2, .seconds = 30, .search_ms = 10000, .delay_ticks = 5});
   follow((Run){.rate = 8000, .feed_count = 2, .seconds = 400, .search_ms = aircheck_max_search_ms, .delay_ticks = 1190});

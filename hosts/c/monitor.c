@@ -1,5 +1,6 @@
 // A small monitor, with files in place of connections. It prints a line for each interval.
 #include <errno.h>
+#include <math.h>
 #include <stdio.h>
 #include <stdlib.h>
 #include <string.h>
@@ -7,8 +8,9 @@
 #include "aircheck.h"
 
 static const char usage[] =
-  "usage: monitor [-e FEED] [-g GUESS_MS] [-s SEARCH_MS] RATE:RECEIVED RATE:FEED...\n"
-  "Each file has raw mono samples, signed 16-bit little-endian, at RATE samples a second.";
+  "usage: monitor [-e FEED] [-g GUESS_MS] [-s SEARCH_MS] [-c SECONDS:FEED]... RATE:RECEIVED RATE:FEED...\n"
+  "Each file has raw mono samples, signed 16-bit little-endian, at RATE samples a second.\n"
+  "Each -c changes the expected feed at a time in the received audio. With SECONDS:off, none is expected.";
 
 enum { MAX_CHUNK = 4096 };
 
@@ -18,6 +20,11 @@ typedef struct {
   int64_t rate;
   int64_t position;
 } Stream;
+
+typedef struct {
+  double seconds;
+  aircheck_IntOrNone feed;
+} Change;
 
 static void fail(const char *what, const char *why) {
   fprintf(stderr, "monitor: %s: %s\n", what, why);
@@ -51,6 +58,22 @@ static int32_t parse_number(const char *text, char end) {
   long long number = strtoll(text, &rest, 10);
   if (rest == text || *rest != end || number < INT32_MIN || number > INT32_MAX) fail_usage();
   return (int32_t)number;
+}
+
+static Change parse_change(const char *text) {
+  char *rest;
+  Change change = {.seconds = strtod(text, &rest)};
+  if (rest == text || *rest != ':') fail_usage();
+  change.feed.is_some = strcmp(rest + 1, "off") != 0;
+  if (change.feed.is_some) change.feed.value = parse_number(rest + 1, '\0');
+  return change;
+}
+
+// Returns the sample that's playing at a time. A decimal fraction can fall just short of it.
+static int64_t sample_at(double seconds, int64_t rate) {
+  double sample = floor(seconds * (double)rate + 0.001);
+  if (!(fabs(sample) < 0x1p63)) fail_usage();
+  return (int64_t)sample;
 }
 
 static Stream open_stream(const char *argument) {
@@ -89,7 +112,7 @@ static int next_stream(const Stream *streams, int count) {
   return next;
 }
 
-static void print_intervals(aircheck_Comparer *comparer, int64_t rate) {
+static void print_intervals(aircheck_Comparer *comparer, int64_t rate, bool shows_expected) {
   aircheck_IntervalOrNone next;
   while ((next = aircheck_Comparer_next_interval(comparer)).is_some) {
     aircheck_Interval interval = next.value;
@@ -102,6 +125,10 @@ static void print_intervals(aircheck_Comparer *comparer, int64_t rate) {
       case aircheck_Verdict_off_air: printf("off air"); break;
     }
     if (interval.delay_ms.is_some) printf(", delay %lld ms", (long long)interval.delay_ms.value);
+    if (shows_expected) {
+      if (interval.expected_feed.is_some) printf(", expected feed %lld", (long long)interval.expected_feed.value);
+      else printf(", expected nothing");
+    }
     printf("\n");
     if (fflush(stdout) != 0) fail("standard output", strerror(errno));
   }
@@ -109,8 +136,11 @@ static void print_intervals(aircheck_Comparer *comparer, int64_t rate) {
 
 int main(int argc, char **argv) {
   aircheck_Settings settings = aircheck_Settings_standard();
-  for (int option; (option = getopt(argc, argv, "e:g:s:")) != -1;) {
-    if (option == 'e') settings.expected_feed = parse_number(optarg, '\0');
+  Change changes[argc];
+  int change_count = 0;
+  for (int option; (option = getopt(argc, argv, "c:e:g:s:")) != -1;) {
+    if (option == 'c') changes[change_count++] = parse_change(optarg);
+    else if (option == 'e') settings.expected_feed = parse_number(optarg, '\0');
     else if (option == 'g') settings.delay_guess_ms = parse_number(optarg, '\0');
     else if (option == 's') settings.search_ms = parse_number(optarg, '\0');
     else fail_usage();
@@ -130,16 +160,19 @@ int main(int argc, char **argv) {
   aircheck_ComparerOrProblem made = aircheck_Comparer_new(rates[0], feed_rates, &settings);
   if (made.kind == aircheck_ComparerOrProblem_failed) fail_problem(made.failed);
   aircheck_Comparer *comparer = &made.ok;
+  for (int i = 0; i < change_count; i++) {
+    check(aircheck_Comparer_expect_from(comparer, sample_at(changes[i].seconds, rates[0]), changes[i].feed));
+  }
 
   for (int i; (i = next_stream(streams, count)) >= 0;) {
     int16_t samples[MAX_CHUNK];
     aircheck_I16Slice chunk = {samples, read_chunk(&streams[i], samples)};
     if (i == 0) check(aircheck_Comparer_push_received(comparer, chunk));
     else check(aircheck_Comparer_push_feed(comparer, i - 1, chunk));
-    print_intervals(comparer, rates[0]);
+    print_intervals(comparer, rates[0], change_count > 0);
   }
 
   aircheck_Comparer_finish(comparer);
-  print_intervals(comparer, rates[0]);
+  print_intervals(comparer, rates[0], change_count > 0);
   aircheck_drop_Comparer(comparer);
 }
