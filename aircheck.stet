@@ -3,10 +3,10 @@
 part proofs/aircheck
 
 import ./core/frames { Track, all_continue, frames_per_second }
-import ./core/judge { Judge, memory_lasts }
+import ./core/judge { Judge, has_feeds, memory_lasts }
 import ./core/meter { Meter, SampleRate }
 import ./core/rules { Entry, Setup, case_of }
-import ./core/schedule { Schedule }
+import ./core/schedule { Outlook, Plan, Schedule, past_stays }
 import ./core/scores { block_frames, frames_of }
 import ./core/silence { Listener }
 import ./core/timeline { Label, Timeline }
@@ -81,6 +81,8 @@ pub type Comparer {
   claim @is_in_step()
   // Every verdict so far keeps the rules in core/rules.stet.
   claim @judge.is_true_to(@received, @feeds)
+  // Each was judged by the schedule as it now stands, so no change has come too late to count.
+  claim @keeps_plan()
 
 // Each call that edits a comparer says what it leaves alone. `claim every method` would be shorter,
 // but the C header lists such a claim as not proved, even when it is.
@@ -174,10 +176,29 @@ export fn Comparer.skip_feed(edit self, feed: Int, sample_count: u32) fails Prob
 // effect at the first multiple of 200 ms at or after the sample, and replaces any change that was
 // given for the same moment. Changes may come in any order, until their sample has been pushed.
 export fn Comparer.expect_from(edit self, sample: Int, feed: Int?) fails Problem {
+  spec is_feed_known = if feed is some(index) { 0 <= index < old @feeds.size }
+  claim if old @stage is not :open {
+    fails :finished
+  } else if not is_feed_known {
+    fails :no_such_feed
+  } else if sample < old @received_count() {
+    fails :too_late
+  } else {
+    succeeds
+  }
+
+  claim if fails { identical(self, old self) }
+  claim identical(self, Comparer { ..old self, schedule: @schedule })
+  claim if succeeds {
+    @schedule.plan.adds(old @schedule.plan, (5 * sample).ceil_div(@received_meter.rate), feed)
+  }
+
   if @stage is not :open { fail :finished }
   if feed is some(index) { @check_feed(index) }
   if sample < @received_count() { fail :too_late }
-  @schedule.change(first_block_from(sample, @received_meter.rate), feed.map(index => Size(index)))
+  block = first_block_from(sample, @received_meter.rate)
+  @schedule.change(block, feed.map(index => Size(index)))
+  proof outlooks_stay(@judge.log, @schedule.plan, old @schedule.plan, block, feed)
 }
 
 const blocks_per_second = frames_per_second / block_frames
@@ -185,6 +206,7 @@ const blocks_per_second = frames_per_second / block_frames
 // The whole seconds are counted apart, since even the largest sample mustn't overflow.
 fn first_block_from(sample: Int, rate: SampleRate) -> Size {
   require sample >= 0
+  claim (result - 1) * rate < 5 * sample <= result * rate
 
   blocks_per_second * (sample / rate) + (blocks_per_second * (sample % rate)).ceil_div(rate)
 }
@@ -275,6 +297,7 @@ fn Comparer.judge_block(edit self) {
 
   end = min(@received_meter.start_of(frames_of(@judge.block).end), @received_count())
   outlook = @schedule.take_next()
+  proof feeds_exist(outlook, @schedule.plan, @judge.block, @feeds.size)
   ruling = @judge.judge_next(outlook, @received, @feeds)
   delay_ms = ruling.shown_delay().map(delay => delay * frame_ms)
   @timeline.extend(end, ruling.verdict, delay_ms, outlook.expected())
@@ -293,17 +316,20 @@ fn Comparer.judge_block(edit self) {
 
 // Whether each sample of an interval has the verdict of its block of 200 ms, and its delay within
 // 40 ms, and that block keeps the rules in core/rules.stet on all the audio that has been pushed.
+// The interval has to say what the caller's changes expect there, and the rules go by those too.
 spec fn Comparer.bears_out(self, interval: Interval) -> Bool {
   every sample in interval.start..interval.end {
     block = 5 * sample / @received_meter.rate
     0 <= block < @judge.log.size
       and interval.has_label(label_of(@judge.log[block]))
+      and interval.expected_feed == @schedule.plan.at(block)
+      and @judge.log[block].outlook.is_true_to(@schedule.plan, block)
       and case_of(block, @judge.log, @judge.setup, @received, @feeds).keeps_rules()
   }
 }
 
 spec fn label_of(entry: Entry) -> Label {
-  label = Label { verdict: entry.verdict, delay_ms: none, expected_feed: entry.outlook.expected() }
+  label = Label { verdict: entry.verdict, delay_ms: none, expected_feed: entry.expected() }
   if entry.verdict is :matching | :other_feed(_) and entry.delay is some(delay) {
     Label { ..label, delay_ms: 20 * delay }
   } else {
@@ -321,6 +347,8 @@ spec fn Comparer.is_set_up(
   @received_meter.rate == received_rate
     and @feed_meters.size == feed_rates.size
     and (every index, meter in @feed_meters { meter.rate == feed_rates[index] })
+    and @schedule.plan.first_feed == settings.expected_feed
+    and (every block: Int { not @schedule.plan.changes.has(block) })
     and @judge.setup == Setup {
       expected: settings.expected_feed,
       guess: Int(settings.delay_guess_ms) / 20,
@@ -329,10 +357,11 @@ spec fn Comparer.is_set_up(
     }
 }
 
-// Whether this is a later state of a comparer. It has the same feeds and settings, and its audio
-// and verdicts have only been added to.
+// Whether this is a later state of a comparer. It has the same feeds, settings and changes, and its
+// audio and verdicts have only been added to.
 spec fn Comparer.continues(self, earlier: Comparer) -> Bool {
   @judge.setup == earlier.judge.setup
+    and identical(@schedule.plan, earlier.schedule.plan)
     and @received_meter.rate == earlier.received_meter.rate
     and @feed_meters.size == earlier.feed_meters.size
     and (every index, meter in @feed_meters { meter.rate == earlier.feed_meters[index].rate })

@@ -41,6 +41,8 @@ pub fn Hush.add_sound(edit self, block: Int, received: Track) {
 
 pub fn Hush.end(edit self) { self = Hush { follows_sound: true } }
 
+pub spec fn Hush.has_ended(self) -> Bool { self == Hush { follows_sound: true } }
+
 // Which of the expected feed's sound a transmitter that follows the schedule owes the receiver.
 pub type Debt =
   // None, since what would arrive now at the latest delay was sent before its slot began.

@@ -6,11 +6,11 @@ import ./fades
 import ./fits { Finding, Fit }
 import ./frames { Span, Track, all_continue, frames_per_second }
 import ./hush { Debt, Hush }
-import ./replay { Lull, step_of }
+import ./replay { Lull, Wait, step_of }
 import ./rules {
-  Case, Entry, Followed, Setup, Timed, case_of, crashes_raise_no_doubt, follows_alarm, heard_blocks,
-  is_explained, is_sound_due, missed_blocks, quiet_start, recall, rules_last, unmatched_frames,
-  wait_after, waits_for_replays,
+  Case, Entry, Followed, Memory, Setup, Timed, case_of, crashes_raise_no_doubt, follows_alarm,
+  heard_blocks, is_explained, is_sound_due, missed_blocks, misses_feed, quiet_start, recall,
+  rules_last, unmatched_frames, wait_after, waits_for_replays,
 }
 import ./schedule { Outlook }
 import ./scores {
@@ -96,9 +96,7 @@ pub type Judge {
   pub readonly setup: ProofOnly<Setup>,
   pub readonly log: ProofOnly<List<Entry>> = proof_only([]),
 }
-  claim @expected == @setup.expected
-    and @reach == @setup.reach
-    and @listener.pause_db == @setup.pause_db
+  claim @reach == @setup.reach and @listener.pause_db == @setup.pause_db
   claim @lull.reach == @reach and @lull.pause_db == @setup.pause_db
   claim @expected < @followers.size and @on_air < @followers.size
   claim @delays.end - @delays.start == 2 * @reach + 1
@@ -169,12 +167,14 @@ const spare_moves = 2
 // Judges the next block, and logs it. `is_true_to` says that the whole log keeps the rules.
 pub fn Judge.judge_next(edit self, outlook: Outlook, received: Track, feeds: [Track]) -> Ruling {
   proved require @can_read(received, feeds) and @is_true_to(received, feeds)
+  proved require has_feeds(outlook, feeds.size)
   claim @is_true_to(received, feeds)
   claim @log.size == old @log.size + 1 and (old @log).is_prefix_of(@log)
   claim @log[old @log.size].verdict == result.verdict and @log[old @log.size].delay == result.delay
+  claim @log[old @log.size].outlook == outlook
   claim @setup == old @setup and @first_kept >= old @first_kept
 
-  @follow_schedule(outlook.expected())
+  @follow_schedule(outlook)
   findings = @search(received, feeds)
   quiet = @listener.quiet_at(@block, received)
   ruling = @decide(outlook, findings, quiet, received, feeds)
@@ -202,7 +202,14 @@ pub fn Judge.judge_next(edit self, outlook: Outlook, received: Track, feeds: [Tr
 }
 
 // Takes up what's expected in the next block.
-fn Judge.follow_schedule(edit self, expected: Size?) {
+fn Judge.follow_schedule(edit self, outlook: Outlook) {
+  proved require @recalls_log() and has_feeds(outlook, @followers.size)
+  claim @is_ready_for(outlook) and @followers.size == old @followers.size
+  claim every index, follower in @followers {
+    identical(follower.scores, (old @followers)[index].scores)
+  }
+
+  expected = outlook.expected()
   if expected == (if @is_off_air { none } else { some(@expected) }) { return }
   @changed_at = @block
   feed = expected else {
@@ -213,8 +220,8 @@ fn Judge.follow_schedule(edit self, expected: Size?) {
   if @is_off_air { @sign_on() }
 
   // The network may have jumped since any feed but the last was heard.
-  if @followers[@on_air].held is none { @on_air = feed }
   if @on_air != feed { @followers[feed].held = none }
+  if @followers[@on_air].held is none { @on_air = feed }
   (@expected, @off_center_count) = (feed, 0)
 }
 
@@ -227,6 +234,11 @@ fn Judge.sign_off(edit self) {
 
 // Forgets the delays and the levels, which still served to find a wrong program.
 fn Judge.sign_on(edit self) {
+  claim not @is_off_air and @followers.size == old @followers.size
+  claim every index, follower in @followers {
+    follower.held is none and identical(follower.scores, (old @followers)[index].scores)
+  }
+
   (@is_off_air, @listener) = (false, @listener.fresh())
   for edit follower in @followers { follower.held = none }
 }
@@ -243,9 +255,12 @@ fn Judge.keep_time(
   proved require received.holds_view(10 * @block) and expected.holds_views(10 * @block, @delays)
   proved require if found_quiet is some(quiet) { quiet.block.start == 10 * @block }
   proved require if ruling.verdict is :silent { not ruling.is_heard }
-  proved require has_timed(@doubt, @hush, @log, @reach)
+  proved require @is_off_air == (outlook.feeds[55] is none)
+  proved require if @is_off_air { @is_at_rest() } else { has_timed(@doubt, @hush, @log, @reach) }
+  claim if @is_off_air { @is_at_rest() }
   claim every entry: Entry {
     if identical(entry.quiet, found_quiet)
+        and entry.outlook == outlook
         and entry.verdict == ruling.verdict
         and entry.is_heard == ruling.is_heard
         and entry.is_dead_air() == ruling.is_dead_air()
@@ -254,12 +269,23 @@ fn Judge.keep_time(
     }
   }
 
-  claim found_quiet is none or result.is_hushed
-  claim result.is_due == is_sound_due(found_quiet, expected, @delays)
-
-  if @is_off_air {
-    return proof_only(Timed { telling_count: 0, is_hushed: false, is_due: false })
+  spec is_in_slot = if (old @changed_at) is some(first) { 10 * (old @block - first) >= old @reach }
+  spec is_clear = if (old @changed_at) is some(first) {
+    10 * (old @block - first) >= 250 + 2 * old @reach
   }
+
+  spec is_due = is_in_slot and is_sound_due(found_quiet, expected, old @delays)
+  spec is_owed = is_clear and not outlook.is_changeover()
+  claim 0 <= result.telling_count <= 10
+  claim if @is_off_air {
+    not result.is_hushed
+  } else {
+    (found_quiet is none or result.is_hushed)
+      and result.is_due == is_due
+      and result.is_owed == is_owed
+  }
+
+  if @is_off_air { return proof_only(untimed()) }
 
   has_sound = if found_quiet is some(quiet) { quiet.is_brief() } else { true }
   var frame_count: Size = 0
@@ -288,8 +314,7 @@ fn Judge.keep_time(
 
   if outlook.is_changeover() { @hush.change_feed() }
 
-  spec is_due = is_sound_due(found_quiet, expected, @delays)
-  proof_only(Timed { telling_count: frame_count, is_hushed: @hush.count > 0, is_due })
+  proof_only(Timed { telling_count: frame_count, is_hushed: @hush.count > 0, is_due, is_owed })
 }
 
 // Returns the expected feed's last delay, or else the wrong feed's, or else the guess.
@@ -301,20 +326,24 @@ fn Judge.likely_delay(self) -> Int {
 // the log.
 fn Judge.follow_levels(edit self, received: Track, feed: Track) -> ProofOnly<Followed> {
   proved require received.holds_view(10 * @block) and feed.holds_views(10 * @block, @delays)
+  proved require if @is_off_air { @lull.wait() == Wait {} }
   claim @lull.wait() == (old @lull).wait().after(result.step, @block, @reach)
   claim result.step
-    == if @followers[@on_air].held is some(delay) {
+    == if @is_off_air {
+      :sound
+    } else if @followers[@on_air].held is some(delay) {
       step_of(@block, result.quiet, received, feed, delay, @setup.pause_db)
     } else {
       :nothing
     }
 
-  delay = @followers[@on_air].held else return proof_only(Followed { step: :nothing, quiet: none })
+  spec unfollowed = Followed { step: if @is_off_air { :sound } else { :nothing }, quiet: none }
+  delay = @followers[@on_air].held else return proof_only(unfollowed)
   if not @is_dead {
     @listener.follow_fade(@block, received, feed, delay, @doubt.is_raised())
   }
 
-  if @is_off_air { return proof_only(Followed { step: :nothing, quiet: none }) }
+  if @is_off_air { return proof_only(unfollowed) }
 
   found = @listener.quiet_at(@block, received)
   if found is some(quiet) {
@@ -411,15 +440,15 @@ fn Judge.decide(
     finding.is_plain(received, feeds[index], @block, @delays)
   }
 
-  proved require @recalls_log() and @has_scored(@block, received, feeds)
+  proved require @is_ready_for(outlook) and @has_scored(@block, received, feeds)
+  proved require has_feeds(outlook, feeds.size)
   proved require if found_quiet is some(quiet) {
     quiet.block.start == 10 * @block and quiet.audible_db >= @setup.pause_db
   }
 
   // The rules are claimed one at a time, since that's much quicker to prove.
-  spec untimed = Timed { telling_count: 0, is_hushed: false, is_due: false }
   spec unfollowed = Followed { step: :nothing, quiet: none }
-  spec case = @case(outlook, found_quiet, result, untimed, unfollowed, received, feeds)
+  spec case = @case(outlook, found_quiet, result, untimed(), unfollowed, received, feeds)
 
   claim case.is_searched() and case.is_settled()
   claim case.spares_pauses()
@@ -430,12 +459,12 @@ fn Judge.decide(
   claim case.reports_a_lasting_quiet()
   claim case.keeps_alarms_through_pauses()
   claim case.names_only_a_clear_winner()
+  claim case.keeps_the_schedule()
+  claim case.spares_a_changeover()
+  claim case.names_only_by_sound()
   claim if result.delay is some(delay) { @delays.start <= delay < @delays.end }
-  claim if result.verdict is :other_feed(feed) {
-    feed != @expected and feed < feeds.size and result.delay is not none
-  }
-
-  claim if result.verdict is :silent | :too_noisy { result.delay is none }
+  claim if result.rival is some(feed) { feed < feeds.size and result.delay is not none }
+  claim if result.verdict is :silent { result.delay is none and not result.is_heard }
   claim if result.verdict is :matching and findings[@expected].fit is some(fit) {
     result.delay == fit.delay
   }
@@ -571,13 +600,29 @@ fn Judge.is_dead_air(self, quiet: Quiet, feeds: [Track]) -> Bool {
 // Returns whether a changeover lets the transmitter be off, or on another feed that's pausing, or
 // have been so earlier in the quiet.
 fn Judge.is_excused(self, outlook: Outlook, quiet: Quiet, feeds: [Track]) -> Bool {
+  proved require feeds.size == @followers.size and has_feeds(outlook, feeds.size)
+  proved require every feed in feeds { feed.holds_views(quiet.block.start, @delays) }
+  claim if not result {
+    every index in 30..81 {
+      outlook.feeds[index] is some(feed)
+        and (feed == @expected or quiet.is_dead_air(feeds[feed], @delays, @placing_delay(feed)))
+    }
+  }
+
+  claim if outlook.feeds[55] == @expected
+      and not outlook.is_changeover()
+      and (@hush.misses_feed or quiet.will_lose_sound(feeds[@expected], @delays)) {
+    not result
+  }
+
   for allowed in outlook.allowed() {
     feed = allowed else return true
     if feed == @expected { continue }
     if not quiet.is_dead_air(feeds[feed], @delays, @placing_delay(feed)) { return true }
   }
 
-  may_be_switch(outlook, quiet, feeds, @delays)
+  // No switch explains a quiet that has missed sound since the changeover.
+  not @hush.misses_feed and may_be_switch(outlook, quiet, feeds, @delays)
 }
 
 // Returns the delay that places the pauses of a feed that isn't expected. Unless it's on the air,
@@ -623,6 +668,9 @@ fn Judge.rule_on_rivals(
   received: Track,
   feeds: [Track],
 ) -> Ruling? {
+  proved require @can_compare(findings, found_quiet, received, feeds)
+  proved require has_feeds(outlook, feeds.size)
+
   needs_sound = @changed_at is not none or outlook.is_changeover()
   heard = try @best_rival([outlook.expected()], needs_sound, findings, found_quiet, received, feeds)
   wrong = if outlook.is_changeover() {
@@ -647,10 +695,22 @@ fn Judge.best_rival(
   received: Track,
   feeds: [Track],
 ) -> (Size, Fit)? {
-  proved require if found_quiet is some(quiet) { quiet.block.start == 10 * @block }
-  proved require @can_read(received, feeds) and findings.size == feeds.size
-  proved require every finding in findings {
-    if finding.fit is some(fit) { @delays.start <= fit.delay < @delays.end }
+  proved require @can_compare(findings, found_quiet, received, feeds)
+  proved require every each in allowed {
+    if each is some(feed) { feed < feeds.size }
+  }
+
+  claim if result is some((feed, fit)) {
+    feed < feeds.size
+      and findings[feed].fit == fit
+      and (every each in allowed { outscores(feed, fit, each, findings) })
+      and if needs_sound and @named != feed {
+        not feeds[feed].touches_pause(
+          10 * @block - fit.delay,
+          10 * @block - fit.delay + 10,
+          @setup.pause_db,
+        )
+      }
   }
 
   var best: (Size, Fit)? = none
@@ -693,6 +753,10 @@ fn Judge.beats(
   findings: [Finding],
   feeds: [Track],
 ) -> Bool {
+  proved require every track in feeds { track.holds_views(10 * @block, @delays) }
+  proved require @delays.start <= fit.delay < @delays.end
+  claim if result { outscores(rival, fit, allowed, findings) }
+
   feed = allowed else return fit.score >= clear_margin
     and not is_idle(fit.window.frames(@block), feeds[rival], fit.delay, @listener.pause_db)
   held = if feed == @expected or feed == @on_air { @followers[feed].held } else { none }
@@ -714,6 +778,7 @@ fn Judge.is_fair(self, fit: Fit, rival: Track, expected: Track, held: Int?) -> B
   proved require rival.holds_view(10 * @block - fit.delay)
   proved require expected.holds_views(10 * @block, @delays)
     and @delays.start <= fit.delay < @delays.end
+  proved require if held is some(delay) { @delays.start <= delay < @delays.end }
 
   span = fit.window.frames(@block)
   expected_delay = held else fit.delay
@@ -730,6 +795,7 @@ fn Judge.is_shared(self, fit: Fit, rival: Track, expected: Track, held: Int?) ->
   proved require rival.holds_view(10 * @block - fit.delay)
   proved require expected.holds_views(10 * @block, @delays)
     and @delays.start <= fit.delay < @delays.end
+  proved require if held is some(delay) { @delays.start <= delay < @delays.end }
 
   pause_db = @listener.pause_db
   if held is some(delay) {

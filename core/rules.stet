@@ -9,7 +9,7 @@ import ./scores { Window, plain_score }
 import ./silence { Quiet }
 import ./timeline { Verdict }
 
-// The caller's settings, with times in frames.
+// The caller's settings, with times in frames. `expected` is the feed that's expected at first.
 pub spec data Setup { expected: Int, guess: Int, reach: Int, pause_db: Int }
 
 // What became of one block.
@@ -23,12 +23,24 @@ pub spec data Entry {
   verdict: Verdict,
   // The delay at which a feed was heard.
   delay: Int?,
+  // That feed, if it wasn't the expected one.
+  rival: Int?,
   // Whether that feed fit the audio, and didn't merely share a pause with it.
   is_heard: Bool,
   // Whether the block was dead air, but isn't reported as that.
   is_withheld: Bool,
   timed: Timed,
   followed: Followed,
+}
+
+// The feed that the schedule expects in the block, if any.
+pub spec fn Entry.expected(self) -> Int? { @outlook.feeds[55] }
+
+pub spec fn Entry.is_off_air(self) -> Bool { @expected() is none }
+
+// Whether there's a change within 5 s. `30..81` is the part of the outlook that's so near.
+pub spec fn Entry.is_changeover(self) -> Bool {
+  any index in 30..81 { @outlook.feeds[index] != @outlook.feeds[55] }
 }
 
 pub spec fn Entry.is_dead_air(self) -> Bool { @verdict is :silent or @is_withheld }
@@ -51,35 +63,59 @@ pub spec data Timed {
   is_hushed: Bool,
   // Whether it's quiet, and the expected feed has sound for it at the latest searched delay.
   is_due: Bool,
+  // Whether no switch could account for that sound going missing.
+  is_owed: Bool,
 }
 
 // The block's step, and its quiet once the levels had been learned from it.
 pub spec data Followed { step: Step, quiet: Quiet? }
 
-// What the verdicts so far have shown.
+// What the schedule and the verdicts so far have shown.
 pub spec data Memory {
+  // The feed that's expected, or that was until the transmitter went off the air.
+  expected: Int,
+  is_off_air: Bool = false,
+  // The block in which the latest change took effect.
+  changed_at: Int? = none,
   // The delay at which the expected feed was last heard.
-  held: Int?,
+  held: Int? = none,
   // The feed that was heard last, or else the expected one, and its delay then.
   on_air: Int,
-  on_air_delay: Int?,
+  on_air_delay: Int? = none,
   // Whether there has been dead air since, even if it was withheld.
-  is_dead: Bool,
+  is_dead: Bool = false,
 }
 
-pub spec fn recall(log: [Entry], expected: Int) -> Memory {
-  claim if result.on_air_delay is none { result.on_air == expected and result.held is none }
-
-  last = log.last()
-    else return Memory { held: none, on_air: expected, on_air_delay: none, is_dead: false }
-  before = recall(log[..log.size - 1], expected)
-  if last.delay is none {
-    Memory { ..before, is_dead: before.is_dead or last.is_dead_air() }
-  } else if last.verdict is :other_feed(feed) {
-    Memory { held: before.held, on_air: feed, on_air_delay: last.delay, is_dead: false }
-  } else {
-    Memory { held: last.delay, on_air: expected, on_air_delay: last.delay, is_dead: false }
+// A sign-on forgets everything. From feed to feed, the new one only has a delay if it was heard
+// last.
+pub spec fn Memory.expecting(self, expected: Int?, block: Int) -> Memory {
+  feed = expected else {
+    if @is_off_air { return self }
+    return Memory { ..self, is_off_air: true, changed_at: block, is_dead: false }
   }
+
+  if @is_off_air {
+    return Memory { expected: feed, changed_at: block, on_air: feed }
+  }
+
+  if feed == @expected { return self }
+  on_air = if @on_air_delay is none { feed } else { @on_air }
+  held = if on_air == feed { @on_air_delay } else { none }
+  Memory { ..self, expected: feed, changed_at: block, held, on_air }
+}
+
+pub spec fn recall(log: [Entry], first_feed: Int) -> Memory {
+  claim if result.on_air_delay is none { result.on_air == result.expected and result.held is none }
+
+  last = log.last() else return Memory { expected: first_feed, on_air: first_feed }
+  before = recall(log[..log.size - 1], first_feed).expecting(last.expected(), log.size - 1)
+  if last.delay is none {
+    return Memory { ..before, is_dead: before.is_dead or last.is_dead_air() }
+  }
+
+  on_air = last.rival else before.expected
+  held = if on_air == before.expected { last.delay } else { before.held }
+  Memory { ..before, held, on_air, on_air_delay: last.delay, is_dead: false }
 }
 
 pub spec fn wait_after(log: [Entry], reach: Int) -> Wait {
@@ -94,21 +130,24 @@ pub spec fn heard_blocks(log: [Entry]) -> Int {
   claim result >= 0
 
   last = log.last() else return 0
-  if last.is_heard { heard_blocks(log[..log.size - 1]) + Int(last.has_sound()) } else { 0 }
+  if not last.is_heard or last.is_off_air() { return 0 }
+  heard_blocks(log[..log.size - 1]) + Int(last.has_sound())
 }
 
-// Whether a block has been labeled silent since a feed was last heard for 2 s in a row.
+// Whether a block has been labeled silent since a feed was last heard for 2 s in a row, or
+// nothing was expected.
 pub spec fn follows_alarm(log: [Entry]) -> Bool {
   last = log.last() else return false
+  if last.is_off_air() { return false }
   heard_blocks(log) < 10 and (last.verdict is :silent or follows_alarm(log[..log.size - 1]))
 }
 
 // The frames of sound that have matched no feed, since one was last heard for 2 s in a row, or a
 // block was labeled silent. Dead air that's withheld isn't labeled so. After an alarm, a long quiet
-// also starts them again, if they haven't come to 2 s.
+// also starts them again, if they haven't come to 2 s. There are none off the air.
 pub spec fn unmatched_frames(log: [Entry]) -> Int {
   last = log.last() else return 0
-  if heard_blocks(log) >= 10 or last.verdict is :silent { return 0 }
+  if heard_blocks(log) >= 10 or last.verdict is :silent or last.is_off_air() { return 0 }
   before = unmatched_frames(log[..log.size - 1])
   if follows_alarm(log) and last.is_long_quiet() and before < 100 { return 0 }
   before + if last.has_sound() and not last.is_heard { last.timed.telling_count } else { 0 }
@@ -128,9 +167,25 @@ pub spec fn missed_blocks(log: [Entry], reach: Int) -> Int {
 
   last = log.last() else return 0
   if not last.timed.is_hushed { return 0 }
-  (before, start) = (missed_blocks(log[..log.size - 1], reach), quiet_start(log))
-  is_missed = last.timed.is_due and (start == 0 or 10 * (log.size - 1 - start) >= 2 * reach)
-  if is_missed or before > 0 { before + 1 } else { 0 }
+  before = missed_blocks(log[..log.size - 1], reach)
+  if ends_in_miss(log, reach) or before > 0 { before + 1 } else { 0 }
+}
+
+// Whether such sound is missing from the last block.
+pub spec fn ends_in_miss(log: [Entry], reach: Int) -> Bool {
+  last = log.last() else return false
+  start = quiet_start(log)
+  last.timed.is_due
+    and last.timed.is_owed
+    and (start == 0 or 10 * (log.size - 1 - start) >= 2 * reach)
+}
+
+// Whether some has been missing from the quiet since the last changeover.
+pub spec fn misses_feed(log: [Entry], reach: Int) -> Bool {
+  last = log.last() else return false
+  last.timed.is_hushed
+    and not last.is_changeover()
+    and (ends_in_miss(log, reach) or misses_feed(log[..log.size - 1], reach))
 }
 
 // Whether that's 20 s more than a jump could account for.
@@ -175,18 +230,31 @@ pub spec fn Case.has_fair_verdict(self) -> Bool {
     and @reports_a_lasting_quiet()
     and @keeps_alarms_through_pauses()
     and @names_only_a_clear_winner()
+    and @keeps_the_schedule()
+    and @spares_a_changeover()
+    and @names_only_by_sound()
 }
 
 // The block's first frame.
 pub spec fn Case.first(self) -> Int { 10 * @past.size }
 
-pub spec fn Case.memory(self) -> Memory { recall(@past, @setup.expected) }
+pub spec fn Case.memory(self) -> Memory {
+  recall(@past, @setup.expected).expecting(@entry.expected(), @past.size)
+}
+
+pub spec fn Case.expected(self) -> Int { @memory().expected }
+
+// The middle of the search. It's the caller's guess until an expected feed has been heard.
+pub spec fn Case.guess(self) -> Int { @entry.delays.start + @setup.reach }
+
+// Whether the schedule may excuse a quiet that would otherwise be dead air.
+pub spec fn Case.may_be_excused(self) -> Bool { @entry.is_off_air() or @entry.is_changeover() }
 
 pub spec fn Case.feed(self, index: Int) -> Track { @feeds.get(index) else @received }
 
 // The expected feed's last delay, or else the wrong feed's, or else the guess.
 pub spec fn Case.likely_delay(self) -> Int {
-  @memory().held else @memory().on_air_delay else @setup.guess
+  @memory().held else @memory().on_air_delay else @guess()
 }
 
 pub spec fn Case.is_in_doubt(self) -> Bool { unmatched_frames(@past) >= 500 }
@@ -204,7 +272,7 @@ pub spec fn Case.is_overdue(self) -> Bool {
 // Whether the quiet has lasted 20 s after a wrong feed, or is overdue before any feed is heard, or
 // has gone unexplained for longer still after the expected feed.
 pub spec fn Case.is_lasting(self) -> Bool {
-  if @memory().on_air != @setup.expected {
+  if @memory().on_air != @expected() {
     @quiet_frames() >= 1000
   } else if @memory().held is none {
     @is_overdue()
@@ -215,25 +283,26 @@ pub spec fn Case.is_lasting(self) -> Bool {
 
 // The delays at which a lasting quiet may be a pause in the expected feed.
 pub spec fn Case.lasting_delays(self) -> Span {
-  if @is_overdue() {
+  if @is_overdue() and misses_feed(@past, @setup.reach) {
     Span { start: @likely_delay(), end: @likely_delay() + 1 }
   } else {
     @entry.delays
   }
 }
 
-// The search is as wide as the caller asked. It has the delay last heard in it, or else it's around
-// the guess.
+// The search is as wide as the caller asked, and has the delays last heard in it. It begins around
+// the guess, and only moves once the expected feed has matched at a delay.
 pub spec fn Case.is_searched(self) -> Bool {
-  0 <= @setup.expected < @feeds.size
+  0 <= @expected() < @feeds.size
     and 0 <= @memory().on_air < @feeds.size
     and @setup.reach >= 0
     and @entry.delays.end - @entry.delays.start == 2 * @setup.reach + 1
     and (if @memory().on_air_delay is some(delay) {
       @entry.delays.start <= delay < @entry.delays.end
     })
-    and if @memory().held is some(held) {
-      @entry.delays.start <= held < @entry.delays.end
+    and (if @memory().held is some(held) { @entry.delays.start <= held < @entry.delays.end })
+    and if @past.last() is some(last) {
+      @entry.delays == last.delays or (last.verdict is :matching and last.delay is not none)
     } else {
       @entry.delays.start == @setup.guess - @setup.reach
     }
@@ -251,16 +320,16 @@ pub spec fn Case.is_settled(self) -> Bool {
 pub spec fn Case.spares_pauses(self) -> Bool {
   if not @entry.is_dead_air() { return true }
   if @is_lasting() {
-    return @is_no_pause_in(@feed(@setup.expected), @likely_delay(), @lasting_delays())
+    return @is_no_pause_in(@feed(@expected()), @likely_delay(), @lasting_delays())
   }
 
-  @is_no_pause_in(@feed(@setup.expected), @memory().held, @entry.delays)
+  @is_no_pause_in(@feed(@expected()), @memory().held, @entry.delays)
     and @is_no_pause_in(@feed(@memory().on_air), @memory().on_air_delay, @entry.delays)
 }
 
 pub spec fn Case.is_no_pause_in(self, feed: Track, held: Int?, delays: Span) -> Bool {
   (first, pause_db) = (@first(), @setup.pause_db)
-  likely = held else @setup.guess
+  likely = held else @guess()
   quiet = @entry.quiet else return false
 
   // At the delay last heard, or else the guess, the block touches no 0.8 s without sound.
@@ -326,7 +395,7 @@ pub spec fn Case.stops_waiting(self) -> Bool {
 
   quiet = @entry.quiet else return true
   held = @memory().held else return true
-  (first, delays, feed) = (@first(), @entry.delays, @feed(@setup.expected))
+  (first, delays, feed) = (@first(), @entry.delays, @feed(@expected()))
   has_lost_sound = every delay in delays.start..max(delays.end, held + @setup.reach + 1) {
     if feed.is_within(first - delay) {
       feed.sound_count(first - delay, quiet.stretch.end - delay, quiet.audible_db)
@@ -334,12 +403,12 @@ pub spec fn Case.stops_waiting(self) -> Bool {
     }
   }
 
-  is_due = @memory().on_air == @setup.expected
+  is_due = @memory().on_air == @expected()
     and quiet.stretch.end - quiet.stretch.start >= 100
     and not feed.touches_pause(first - held, first - held + 10, quiet.audible_db)
     and has_lost_sound
     and not is_in_replay(@past, @setup.reach, true)
-  not is_due or @entry.is_dead_air() or @entry.delay is not none
+  not is_due or @may_be_excused() or @entry.is_dead_air() or @entry.delay is not none
 }
 
 // In doubt, nothing is silent in the first 20 s of a quiet, or in a quiet that ends within 0.6 s of
@@ -362,11 +431,12 @@ pub spec fn Case.keeps_alarms_through_crashes(self) -> Bool {
   }
 }
 
-// Whether a block was silent, and since then no feed has been heard for 2 s in a row, and no 2 s
-// have passed without some of a long quiet.
+// Whether a block was silent, and since then a feed has always been expected, none has been heard
+// for 2 s in a row, and no 2 s have passed without some of a long quiet.
 pub spec fn has_only_crashes_since(log: [Entry], alarm: Int) -> Bool {
   0 <= alarm < log.size
     and log[alarm].verdict is :silent
+    and (every block in alarm..log.size { not log[block].is_off_air() })
     and (every end in alarm + 1..=log.size { heard_blocks(log[..end]) < 10 })
     and every start in alarm + 1..log.size - 9 {
       any block in start..start + 10 { log[block].is_long_quiet() }
@@ -379,7 +449,7 @@ pub spec fn Case.reports_a_lasting_quiet(self) -> Bool {
   opaque
 
   quiet = @entry.quiet else return true
-  (first, likely, feed) = (@first(), @likely_delay(), @feed(@setup.expected))
+  (first, likely, feed) = (@first(), @likely_delay(), @feed(@expected()))
   has_lost_sound = every delay in @lasting_delays().start..@lasting_delays().end {
     if feed.is_within(first - delay) {
       feed.sound_count(first - delay, quiet.stretch.end - delay, quiet.audible_db)
@@ -391,7 +461,7 @@ pub spec fn Case.reports_a_lasting_quiet(self) -> Bool {
     and quiet.stretch.end - quiet.stretch.start >= 100
     and not feed.touches_pause(first - likely, first - likely + 10, quiet.audible_db)
     and has_lost_sound
-  not is_due or @entry.is_dead_air() or @entry.is_heard
+  not is_due or @may_be_excused() or @entry.is_dead_air() or @entry.is_heard
 }
 
 // After dead air, a wrong program or a lasting quiet, it takes the expected feed's sound to match:
@@ -400,11 +470,11 @@ pub spec fn Case.keeps_alarms_through_pauses(self) -> Bool {
   opaque
 
   if @entry.verdict is :matching
-      and (@memory().is_dead or @memory().on_air != @setup.expected or @is_lasting()) {
+      and (@memory().is_dead or @memory().on_air != @expected() or @is_lasting()) {
     @entry.is_heard
       and @entry.delay is some(delay)
       and @entry.delays.start <= delay
-      and not @feed(@setup.expected)
+      and not @feed(@expected())
         .touches_pause(@first() - delay, @first() - delay + 10, @setup.pause_db)
   }
 }
@@ -442,29 +512,81 @@ pub spec fn has_loss(log: [Entry], end: Int) -> Bool {
   }
 }
 
-// A wrong program is another feed. Over the same 6 s with the block in it, it scores at least 20
-// points more at the delay that's reported than the expected feed does at any delay.
+// A wrong program is a feed that isn't expected within 5 s. Over the same 6 s with the block in it,
+// it scores at least 20 points more at the delay that's reported than each feed that is does at any
+// delay. In place of nothing there's an idle feed, which scores 0.
 pub spec fn Case.names_only_a_clear_winner(self) -> Bool {
   if @entry.verdict is :other_feed(rival) {
-    rival != @setup.expected
-      and rival < @feeds.size
+    rival < @feeds.size
       and @entry.delay is some(heard)
       and @entry.delays.start <= heard < @entry.delays.end
       and any window: Window {
         window.start <= 0 < window.end
           and window.end - window.start == 30
-          and every delay in @entry.delays.start..@entry.delays.end {
-            plain_score(@received, @feed(rival), @past.size, window, heard)
-              >= plain_score(@received, @feed(@setup.expected), @past.size, window, delay) + 20
-          }
+          and every index in 30..81 { @beats(rival, heard, window, @entry.outlook.feeds[index]) }
       }
   }
+}
+
+pub spec fn Case.beats(self, rival: Int, heard: Int, window: Window, allowed: Int?) -> Bool {
+  score = plain_score(@received, @feed(rival), @past.size, window, heard)
+  feed = allowed else return score >= 20
+  rival != feed
+    and 0 <= feed < @feeds.size
+    and every delay in @entry.delays.start..@entry.delays.end {
+      score >= plain_score(@received, @feed(feed), @past.size, window, delay) + 20
+    }
+}
+
+// Nothing is silent or matching while nothing is expected, and nothing is off air at other times.
+// Another feed that's heard is a wrong program, unless it's in a changeover.
+pub spec fn Case.keeps_the_schedule(self) -> Bool {
+  is_excused = @entry.rival is none or @entry.is_changeover()
+  match @entry.verdict {
+    :matching | :silent => not @entry.is_off_air() and @entry.rival is none
+    :too_noisy => not @entry.is_off_air() and is_excused
+    :off_air => @entry.is_off_air() and is_excused
+    :other_feed(feed) => @entry.rival is some(rival) and rival == feed
+  }
+}
+
+// Within 5 s of a change, dead air is no pause in the other feed either. If nothing is expected on
+// one side of it, there's no dead air at all.
+pub spec fn Case.spares_a_changeover(self) -> Bool {
+  opaque
+
+  not @entry.is_dead_air() or every index in 30..81 {
+    @entry.outlook.feeds[index] is some(feed)
+      and feed < @feeds.size
+      and (feed == @expected() or @is_no_pause_in(@feed(feed), @placing_delay(feed), @entry.delays))
+  }
+}
+
+// A feed that's neither expected nor on the air has its pauses placed as if it had never been
+// heard.
+pub spec fn Case.placing_delay(self, feed: Int) -> Int? {
+  if feed == @memory().on_air { return @memory().on_air_delay }
+  if @is_lasting() { @likely_delay() } else { none }
+}
+
+// From the first changeover on, no wrong program begins in a pause of its feed.
+pub spec fn Case.names_only_by_sound(self) -> Bool {
+  opaque
+
+  :other_feed(rival) = @entry.verdict else return true
+  if @memory().changed_at is none and not @entry.is_changeover() { return true }
+  if @past.last() is some(last) and last.verdict == @entry.verdict { return true }
+  rival < @feeds.size
+    and @entry.delay is some(delay)
+    and @entry.delays.start <= delay
+    and not @feed(rival).touches_pause(@first() - delay, @first() - delay + 10, @setup.pause_db)
 }
 
 // The block's step is taken from the feed that's on the air after its verdict.
 pub spec fn Case.has_true_step(self) -> Bool {
   opaque
 
+  if @entry.is_off_air() { return @entry.followed.step is :sound }
   memory = recall(@past + [@entry], @setup.expected)
   delay = memory.on_air_delay else return @entry.followed.step is :nothing
   0 <= memory.on_air < @feeds.size
@@ -479,12 +601,20 @@ pub spec fn Case.has_true_step(self) -> Bool {
     )
 }
 
-// Every quiet block adds to the quiet, and sound is due in just those where the feed has it.
+// While a feed is expected, every quiet block adds to the quiet. Sound is due in just those where
+// the feed has it, and didn't send it before its slot. It's owed unless it could have arrived in
+// the changeover, or before it.
 pub spec fn Case.is_truly_timed(self) -> Bool {
   opaque
 
-  (@entry.quiet is none or @entry.timed.is_hushed)
-    and @entry.timed.is_due == is_sound_due(@entry.quiet, @feed(@setup.expected), @entry.delays)
+  (timed, changed_at) = (@entry.timed, @memory().changed_at)
+  if @entry.is_off_air() { return not timed.is_hushed }
+  is_in_slot = if changed_at is some(block) { @first() - 10 * block >= @setup.reach }
+  is_clear = if changed_at is some(block) { @first() - 10 * block >= 250 + 2 * @setup.reach }
+  (@entry.quiet is none or timed.is_hushed)
+    and timed.is_due
+      == (is_in_slot and is_sound_due(@entry.quiet, @feed(@expected()), @entry.delays))
+    and timed.is_owed == (is_clear and not @entry.is_changeover())
 }
 
 // Whether a block is quiet, and at the latest delay the feed has over 0.12 s of sound for it.

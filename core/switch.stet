@@ -11,9 +11,18 @@ const changeover_frames = changeover_blocks * block_frames
 // have been quiet for the whole stretch. It may as well stay on each feed while that's pausing.
 pub fn may_be_switch(outlook: Outlook, quiet: Quiet, feeds: [Track], delays: Span) -> Bool {
   proved require every feed in feeds { feed.holds_views(quiet.block.start, delays) }
+  claim if outlook.feeds[55] is some(feed)
+      and feed < feeds.size
+      and not outlook.is_changeover()
+      and quiet.will_lose_sound(feeds[feed], delays) {
+    not result
+  }
 
   var start = quiet.stretch.start, has_change = false
   for offset in 1 - recent_blocks..changeover_blocks + 1 {
+    invariant quiet.stretch.start <= start <= quiet.stretch.end
+    invariant outlook.is_changeover() or start <= quiet.block.start
+
     before = outlook.at(offset - 1)
     if outlook.at(offset) == before { continue }
     change = quiet.block.start + offset * block_frames

@@ -33,6 +33,56 @@ spec fn Comparer.has_labeled_each_block(self) -> Bool {
     and is_labeled(@timeline.labels, @judge.log, rate)
 }
 
+// Whether every block so far had the plan's outlook, and the plan only has feeds that exist.
+spec fn Comparer.keeps_plan(self) -> Bool {
+  @schedule.block == @judge.block
+    and is_planned(@judge.log, @schedule.plan)
+    and has_only_feeds(@schedule.plan, @feeds.size)
+    // An outlook reaches 5 s ahead, and the receiver is further ahead than that.
+    and (@stage is not :open
+      or @judge.block == 0
+      or 10 * @judge.block + 290 <= @received.history.size)
+}
+
+spec fn is_planned(log: [Entry], plan: Plan) -> Bool {
+  every block, entry in log { entry.outlook.is_true_to(plan, block) }
+}
+
+spec fn has_only_feeds(plan: Plan, count: Int) -> Bool {
+  plan.first_feed < count and every block: Int {
+    if plan.changes.get(block) is some(change) and change.feed is some(feed) { feed < count }
+  }
+}
+
+proof fn feeds_exist(outlook: Outlook, plan: Plan, block: Int, count: Int) {
+  require outlook.is_true_to(plan, block) and has_only_feeds(plan, count)
+  claim has_feeds(outlook, count)
+
+  prove every index in 0..81 {
+    if plan.at(block - 55 + index) is some(feed) { feed < count }
+  } by {
+    feed_exists(plan, block - 55 + index, count)
+  }
+}
+
+proof fn feed_exists(plan: Plan, block: Int, count: Int) {
+  require has_only_feeds(plan, count)
+  claim if plan.at(block) is some(feed) { feed < count }
+  decreases block + 1
+
+  if block >= 0 { feed_exists(plan, block - 1, count) }
+}
+
+proof fn outlooks_stay(log: [Entry], plan: Plan, earlier: Plan, changed: Int, feed: Int?) {
+  require is_planned(log, earlier) and plan.adds(earlier, changed, feed)
+  require log.size == 0 or changed >= log.size + 25
+  claim is_planned(log, plan)
+
+  prove every past in -55..changed { plan.at(past) == earlier.at(past) } by {
+    past_stays(plan, earlier, changed, feed, past)
+  }
+}
+
 // Whether each sample has the label of its block.
 spec fn is_labeled(labels: [Label], log: [Entry], rate: SampleRate) -> Bool {
   every sample, label in labels {

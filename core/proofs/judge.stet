@@ -16,17 +16,52 @@ spec fn Judge.has_scored(self, block: Int, received: Track, feeds: [Track]) -> B
 
 // Whether what the judge remembers is what its verdicts have shown.
 spec fn Judge.recalls_log(self) -> Bool {
-  memory = recall(@log, @expected)
+  @recalls(recall(@log, @setup.expected))
+    and @lull.wait() == wait_after(@log, @reach)
+    and has_timed(@doubt, @hush, @log, @reach)
+    and if @is_off_air { @is_at_rest() }
+}
+
+// The same, once the judge has taken up what's expected in the next block.
+spec fn Judge.is_ready_for(self, outlook: Outlook) -> Bool {
+  @recalls(recall(@log, @setup.expected).expecting(outlook.feeds[55], @block))
+    and if @is_off_air {
+      @is_at_rest()
+    } else {
+      @lull.wait() == wait_after(@log, @reach) and has_timed(@doubt, @hush, @log, @reach)
+    }
+}
+
+spec fn Judge.recalls(self, memory: Memory) -> Bool {
   @log.size == @block
     and @expected < @followers.size
     and @on_air < @followers.size
+    and @expected == memory.expected
+    and @is_off_air == memory.is_off_air
+    and @changed_at == memory.changed_at
     and @followers[@expected].held == memory.held
     and @on_air == memory.on_air
     and @followers[@on_air].held == memory.on_air_delay
     and @is_dead == memory.is_dead
-    and @lull.wait() == wait_after(@log, @reach)
-    and (memory.held is not none or @delays.start == @setup.guess - @reach)
-    and has_timed(@doubt, @hush, @log, @reach)
+    and (every entry in @log { 0 <= entry.timed.telling_count <= 10 })
+    and if @log.last() is some(last) {
+      @named == (if last.verdict is :other_feed(feed) { some(feed) } else { none })
+        and (@delays == last.delays or (last.verdict is :matching and last.delay is not none))
+    } else {
+      @named is none and @delays.start == @setup.guess - @reach
+    }
+}
+
+// Whether there's no alarm, lull, doubt or quiet, as is so off the air.
+spec fn Judge.is_at_rest(self) -> Bool {
+  not @is_dead and @lull.wait() == Wait {} and @doubt == Doubt.new() and @hush.has_ended()
+}
+
+// Whether all the feeds in an outlook exist.
+pub spec fn has_feeds(outlook: Outlook, count: Int) -> Bool {
+  every index in 0..81 {
+    if outlook.feeds[index] is some(feed) { feed < count }
+  }
 }
 
 // Whether the doubt and the quiet are those that the log shows.
@@ -36,15 +71,41 @@ spec fn has_timed(doubt: Doubt, hush: Hush, log: [Entry], reach: Int) -> Bool {
   doubt.heard_count == heard_blocks(log)
     and doubt.unmatched_count == unmatched_frames(log)
     and doubt.follows_alarm == follows_alarm(log)
-    and (every entry in log { 0 <= entry.timed.telling_count <= 10 })
     and hush.count == log.size - start
     and hush.follows_sound == (start > 0)
     and hush.missed_count == missed_blocks(log, reach)
     and hush.missed_count <= hush.overdue_count
+    and hush.misses_feed == misses_feed(log, reach)
     and hush.is_explained == is_explained(log, reach)
     and start <= first_due
     and (first_due == log.size or log[first_due].timed.is_due)
     and every block in start..first_due { not log[block].timed.is_due }
+}
+
+spec fn untimed() -> Timed {
+  Timed { telling_count: 0, is_hushed: false, is_due: false, is_owed: false }
+}
+
+// Whether the feeds' findings can be set against each other.
+spec fn Judge.can_compare(
+  self,
+  findings: [Finding],
+  found_quiet: Quiet?,
+  received: Track,
+  feeds: [Track],
+) -> Bool {
+  @can_read(received, feeds)
+    and findings.size == feeds.size
+    and (if found_quiet is some(quiet) { quiet.block.start == 10 * @block })
+    and every finding in findings {
+      if finding.fit is some(fit) { @delays.start <= fit.delay < @delays.end }
+    }
+}
+
+// Whether a rival's fit is 20 points above an allowed feed's top score, or an idle feed's.
+spec fn outscores(rival: Int, fit: Fit, allowed: Size?, findings: [Finding]) -> Bool {
+  feed = allowed else return fit.score >= 20
+  rival != feed and feed < findings.size and fit.score >= findings[feed].top(fit.window) + 20
 }
 
 // The next block's case, if this is what becomes of it.
@@ -64,6 +125,7 @@ spec fn Judge.case(
     quiet,
     verdict: ruling.verdict,
     delay: ruling.delay,
+    rival: ruling.rival,
     is_heard: ruling.is_heard,
     is_withheld: ruling.is_withheld,
     timed,

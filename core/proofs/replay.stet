@@ -3,7 +3,7 @@ part of replay
 
 // What a block shows of the feed that's on the air, at the delay last heard.
 pub spec type Step =
-  // The receiver has sound, and the feed can't be pausing.
+  // The receiver has sound, and the feed can't be pausing. Or else nothing is expected.
   | sound
   // The receiver has a crash of static in what may be a pause, or no feed has been heard yet.
   | nothing

@@ -27,7 +27,7 @@ proof fn step_lasts(case: Case, later: Case) {
   claim later.has_true_step()
 
   spec memory = recall(case.past + [case.entry], case.setup.expected)
-  if memory.on_air_delay is some(delay) {
+  if not case.entry.is_off_air() and memory.on_air_delay is some(delay) {
     spec (feed, later_feed, sent) =
       (case.feed(memory.on_air), later.feed(memory.on_air), case.first() - delay)
     frames_last(feed, later_feed, sent + 300)
@@ -57,6 +57,9 @@ proof fn verdict_lasts(case: Case, received: Track, feeds: [Track]) {
   stopping_lasts(case, later)
   reporting_lasts(case, later)
   alarms_last(case, later)
+  changeover_lasts(case, later)
+  naming_lasts(case, later)
+  winner_lasts(case, later)
 }
 
 spec fn Case.continues(self, case: Case) -> Bool {
@@ -70,7 +73,7 @@ proof fn pauses_last(case: Case, later: Case) {
   require case.spares_pauses()
   claim later.spares_pauses()
 
-  spec (expected, memory) = (case.setup.expected, case.memory())
+  spec (expected, memory) = (case.expected(), case.memory())
   if case.entry.is_dead_air() {
     if case.is_lasting() {
       no_pause_lasts(case, later, expected, case.likely_delay(), case.lasting_delays())
@@ -126,7 +129,7 @@ proof fn reporting_lasts(case: Case, later: Case) {
   claim later.reports_a_lasting_quiet()
 
   if case.entry.quiet is some(quiet) {
-    spec (feed, later_feed) = (case.feed(case.setup.expected), later.feed(case.setup.expected))
+    spec (feed, later_feed) = (case.feed(case.expected()), later.feed(case.expected()))
     frames_last(feed, later_feed, case.first() + 300 - case.entry.delays.start)
   }
 }
@@ -135,4 +138,31 @@ proof fn alarms_last(case: Case, later: Case) {
   require later.continues(case) and case.is_searched() and case.is_settled()
   require case.keeps_alarms_through_pauses()
   claim later.keeps_alarms_through_pauses()
+}
+
+proof fn changeover_lasts(case: Case, later: Case) {
+  require later.continues(case) and case.is_settled() and case.spares_a_changeover()
+  claim later.spares_a_changeover()
+
+  prove every feed in 0..case.feeds.size {
+    if case.is_no_pause_in(case.feed(feed), case.placing_delay(feed), case.entry.delays) {
+      later.is_no_pause_in(later.feed(feed), case.placing_delay(feed), case.entry.delays)
+    }
+  } by {
+    if case.is_no_pause_in(case.feed(feed), case.placing_delay(feed), case.entry.delays) {
+      no_pause_lasts(case, later, feed, case.placing_delay(feed), case.entry.delays)
+    }
+  }
+}
+
+proof fn naming_lasts(case: Case, later: Case) {
+  require later.continues(case) and case.is_settled() and case.names_only_by_sound()
+  claim later.names_only_by_sound()
+}
+
+proof fn winner_lasts(case: Case, later: Case) {
+  require later.continues(case) and case.is_settled() and case.names_only_a_clear_winner()
+  claim later.names_only_a_clear_winner()
+
+  all_scores_last(case, later)
 }
