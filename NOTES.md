@@ -76,6 +76,9 @@ None.
   A quiet that was already overdue stays so, but a jump is allowed for until then.
 - A quiet isn't dead air if a switch within the changeover could have filled it with pauses, one from
   each feed. That holds until 6 s after the changeover, and can hide dead air of up to about 3 s.
+- Until the first feed has been heard or a change has come, the last 6 s of a quiet that may be a long
+  pause in that feed wait for 10 s more of the receiver, and not 6 s, if there are other feeds.
+  If the first change is that near, the rule above already holds there.
 - A feed that's excused in a changeover still counts as heard, though its delay isn't shown.
 - Feeds that carry the same audio are no wrong program, even if only the other one can be matched.
   Then it's too noisy to judge. Of several wrong feeds, the best is named.

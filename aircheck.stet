@@ -6,7 +6,7 @@ import ./core/frames { Track, all_continue, frames_per_second }
 import ./core/judge { Judge, has_feeds, memory_lasts }
 import ./core/meter { Meter, SampleRate }
 import ./core/rules { Entry, Setup, case_of }
-import ./core/schedule { Outlook, Plan, Schedule, past_stays }
+import ./core/schedule { Outlook, Plan, Schedule, past_stays, warning_blocks }
 import ./core/scores { block_frames, frames_of }
 import ./core/silence { Listener }
 import ./core/timeline { Label, Timeline }
@@ -277,7 +277,8 @@ fn Comparer.check_feed(self, feed: Int) fails Problem {
   if not 0 <= feed < @feeds.size { fail :no_such_feed }
 }
 
-// A block waits for all the audio that could affect it, so the order of the pushes doesn't matter.
+// A block waits for all the audio and changes that could affect it, so the order of the calls
+// doesn't matter.
 fn Comparer.judge_what_is_ready(edit self) {
   claim identical(@feed_meters, old @feed_meters)
   claim @continues(old self) and @stage == old @stage
@@ -285,6 +286,8 @@ fn Comparer.judge_what_is_ready(edit self) {
 
   while @received.end() >= @judge.view().end
       and @feeds.all(feed => feed.end() >= @judge.feed_view().end) {
+    may_change = @received.end() < frames_of(@judge.block + warning_blocks).start
+    if may_change and @judge.needs_warning(@received, @feeds) { break }
     @judge_block()
   }
 }
@@ -296,6 +299,7 @@ fn Comparer.judge_block(edit self) {
   claim @received_count() == old @received_count() and @timeline.taken == old @timeline.taken
 
   end = min(@received_meter.start_of(frames_of(@judge.block).end), @received_count())
+  if @schedule.is_first_change_near() and @judge.needs_warning(@received, @feeds) { @judge.warn() }
   outlook = @schedule.take_next()
   proof feeds_exist(outlook, @schedule.plan, @judge.block, @feeds.size)
   ruling = @judge.judge_next(outlook, @received, @feeds)

@@ -73,6 +73,8 @@ pub type Judge {
   is_off_air: Bool = false,
   // The block in which the latest change took effect.
   changed_at: Size? = none,
+  // Whether the first change is known to be near, even if its changeover hasn't begun.
+  is_warned: Bool = false,
   // The delays that are searched, which are within `reach` frames of their middle.
   delays: Span,
   reach: Size,
@@ -200,6 +202,22 @@ pub fn Judge.judge_next(edit self, outlook: Outlook, received: Track, feeds: [Tr
   @first_kept = max(@first_kept, @first_needed(@delays.middle()) - spare_moves * @reach)
   ruling
 }
+
+// Returns whether the next verdict may depend on a first change that's beyond its outlook. If the
+// first feed has been idle all along, the pause before another feed's first words passes for a
+// wrong program. A feed that has been heard shares that pause instead.
+pub fn Judge.needs_warning(self, received: Track, feeds: [Track]) -> Bool {
+  proved require @can_read(received, feeds)
+
+  @changed_at is none
+    and @followers[@expected].held is none
+    and feeds.size > 1
+    and @listener.quiet_at(@block, received) is some(quiet)
+    and quiet.stretch.end < @view().end
+    and quiet.may_be_long_pause(feeds[@expected], @delays)
+}
+
+pub fn Judge.warn(edit self) { @is_warned = true }
 
 // Takes up what's expected in the next block.
 fn Judge.follow_schedule(edit self, outlook: Outlook) {
@@ -671,7 +689,7 @@ fn Judge.rule_on_rivals(
   proved require @can_compare(findings, found_quiet, received, feeds)
   proved require has_feeds(outlook, feeds.size)
 
-  needs_sound = @changed_at is not none or outlook.is_changeover()
+  needs_sound = @is_warned or @changed_at is not none or outlook.is_changeover()
   heard = try @best_rival([outlook.expected()], needs_sound, findings, found_quiet, received, feeds)
   wrong = if outlook.is_changeover() {
     @best_rival(outlook.allowed(), needs_sound, findings, found_quiet, received, feeds)

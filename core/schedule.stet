@@ -6,6 +6,9 @@ pub const changeover_blocks = 25
 // The 6 s that are in view behind a block may have the end of a changeover in them.
 pub const recent_blocks = 55
 
+// A transmitter may switch 4 s early, and that's in view 6 s before.
+pub const warning_blocks = 50
+
 // What's expected in each block from 11 s before one block until 5 s after it: a feed, or none.
 pub data Outlook { feeds: [Size?; 81] }
 
@@ -106,6 +109,13 @@ pub fn Schedule.change(edit self, block: Size, feed: Size?) {
   @changes[block] = Change { feed }
   @plan = proof_only(Plan { ..@plan, changes: @plan.changes.with_entry(block, Change { feed }) })
   proof past_stays(@plan, old @plan, block, feed, @block - 56)
+}
+
+// Returns whether the first change is within 10 s of the next block's start, if none has passed.
+pub fn Schedule.is_first_change_near(self) -> Bool {
+  any block in @block..@block + warning_blocks {
+    @changes.get(block) is some(change) and change.feed != @earlier
+  }
 }
 
 // Returns the next block's outlook, and moves on.

@@ -314,7 +314,7 @@ pub fn Quiet.is_dead_air(self, feed: Track, delays: Span, held: Int?) -> Bool {
 
   // Shorter pauses are so common that allowing for them at every delay would hide a dead
   // transmitter.
-  if held is none and @may_touch_pause(feed, delays, least_dead_frames) { return false }
+  if held is none and @may_be_long_pause(feed, delays) { return false }
 
   for delay in delays.start..delays.end {
     // Or else the first and last seconds of the feed would excuse any quiet near them.
@@ -368,6 +368,13 @@ pub fn Quiet.may_be_doubled_pause(self, feed: Track, delays: Span) -> Bool {
 
   half = (@stretch.end - @stretch.start - edge_frames) / 2
   @may_touch_pause(feed, delays, max(half, pause_frames))
+}
+
+// Returns whether, at some delay, the block touches a pause that's as long as dead air.
+pub fn Quiet.may_be_long_pause(self, feed: Track, delays: Span) -> Bool {
+  proved require feed.holds_views(@block.start, delays)
+
+  @may_touch_pause(feed, delays, least_dead_frames)
 }
 
 // Returns whether the feed supplied the block, and is pausing in it.

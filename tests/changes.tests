@@ -2,8 +2,8 @@
 import /aircheck { Comparer, Interval, Settings }
 import /sim/shortwave { recorded, with_hiss }
 import /sim/studio { samples_in, silence }
-import ./listening { drained }
-import ./scheduled { Studio, slots, studios }
+import ./listening { drained, verdicts }
+import ./scheduled { Studio, has_alarm, slots, studios }
 
 test "a change is refused after the finish, or else for its feed, or else if it's too late" {
   var comparer = Comparer.new(8000, [8000, 8000, 8000], Settings {})
@@ -70,6 +70,19 @@ test "two changes give the same intervals, the later one first or each at the la
   early = [Given { sample: 960_000, feed: 2 }, Given { sample: 480_000, feed: 1 }]
   expect compare_giving(heard, day, early)
     == compare_giving(heard, day, early.map(change => Given { ..change, pushed: change.sample }))
+}
+
+// Without the change, the pause before feed 1's first words is a wrong program too.
+test "an early switch from a first feed that never spoke is no alarm, however late it's given" {
+  var day = studios(each(1..3), [1.4, 1.4], 30.0)
+  at = each(16.0, 18.0)
+  day[0].idle(0.0, 30.0)
+  day[1].idle(0.0, at)
+  (heard, change) = (day[1].heard(0.0, 30.0), Given { sample: 160_000, feed: 1 })
+  intervals = compare_giving(heard, day, [change])
+  expect not has_alarm(intervals)
+  expect compare_giving(heard, day, [Given { ..change, pushed: 160_000 }]) == intervals
+  expect verdicts(compare_giving(heard, day, []), at - 3.0) == [:other_feed(1)]
 }
 
 type Sample = Int where 0 <= it <= 240_000

@@ -1,6 +1,6 @@
 // A change from one feed to another. The edges may be 0.6 s off.
 import /sim/shortwave { replayed, with_hiss }
-import /sim/studio { samples_in, silence }
+import /sim/studio { samples_in, silence, speech }
 import ./listening { bulletins, has_delay, verdicts }
 import ./scheduled { Change, follow, has_alarm, slots, studios }
 
@@ -139,4 +139,12 @@ test "a dead start keeps its time through a change, and its alarm" {
   for (from, to) in [(30.6, 32.0), (36.6, 44.0), (48.6, 56.0), (60.6, 68.0)] {
     expect verdicts(intervals, from, to) == [:silent]
   }
+}
+
+test "a doubt carries on through a change" {
+  seed = each(1..3)
+  day = studios(seed, [1.4, 1.4], 100.0)
+  heard = day[0].heard(0.0, 30.0) + speech(900_000 + seed, 28.0) + silence(42.0)
+  intervals = follow(heard, day, to_feed_1)
+  expect not has_alarm(intervals, 0.0, 77.0) and verdicts(intervals, 79.0) == [:silent]
 }

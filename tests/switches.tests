@@ -47,7 +47,7 @@ test "no change causes an alarm, if the transmitter follows it within 4 s" (
       (switch.feed.map(feed => Int(feed)), max(start, at + seconds(switch.lateness)))
     for index, feed in [old_feed, new_feed] {
       (before, after) = switch.pauses[index]
-      from = max(made - seconds(before), 6.0)
+      from = max(made - seconds(before), 0.0)
       if feed is some(paused) { day[paused].idle(from, made + seconds(after)) }
     }
 
