@@ -1,7 +1,9 @@
 # Notes
 
 ## Open questions
-None.
+- **Is a fade that begins at a switch an acceptable limit?** The new feed sinks before it can be
+  matched, so about half of such fades are silent, though the transmitter followed the change. It's
+  the known limit on a fade that begins at a jump. Sparing it would hide dead air after a switch.
 
 ## Rules that must always hold
 1. Every received sample is in exactly one interval, and the intervals come in order, without gaps.
@@ -13,11 +15,12 @@ None.
 4. The intervals depend on the audio and the schedule alone, and not on how the audio was cut into
    chunks, which stream came first, or how early a change was given.
 5. A fade is no wrong program. Nor is it dead air, whether or not the studio pauses during it, unless
-   it's hard to follow: too fast, not measurable against the feed, or begun at a jump, as README.md's
-   limits say. The delay is found again after a fade, or a jump within the search.
+   it's hard to follow: too fast, not measurable against the feed, or begun at a jump or a switch,
+   as README.md's limits say. The delay is found again after a fade, or a jump within the search.
 6. Lasting dead air is reported in the end, whichever feed was last heard, or none, and also when it
    begins in a pause. A short outage near a longer pause may be missed, and dead air just after a long
-   pause may be late. This needs an unbroken quiet that isn't taken for the bottom of a fade.
+   pause may be late. This needs an unbroken quiet that isn't taken for the bottom of a fade, and a
+   slot that's long enough for its feed's sound to be overdue.
 7. No audio or mistaken setting crashes the monitor, and a refused call changes nothing.
 8. A pause never turns dead air or a wrong program into matching.
 9. Once dead air has been reported, crashes of static with quiets of 2 s or more between them never
@@ -26,6 +29,7 @@ None.
 10. Every sample is judged against what the schedule expects for it, and its interval says what that
     was. Nothing is silent or matching while nothing is expected.
 11. A change causes no dead air and no wrong program, if a working transmitter follows it within 4 s.
+    README.md's limits on fades and on unknown stations still apply.
 
 ## Other rules
 - Intervals end on multiples of 200 ms, apart from the last, and delays are multiples of 20 ms.
@@ -69,8 +73,8 @@ None.
 - A change at sample 0 is a change from the setting, with a changeover like any other.
 - Where changeovers overlap, everything that's expected within 5 s is excused.
 - In a changeover, a third feed has to match clearly better than both the old feed and the new.
-- From the first changeover on, a wrong program only begins in its feed's own sound, whichever feed that
-  is. One that's barely above the noise may take a few seconds longer to name.
+- From the first changeover on, a wrong program only begins in its feed's own sound, whichever feed
+  that is, since a change to it may be yet to be given. Then it goes on through pauses as usual.
 - After a change, a feed's sound is only overdue if some of it can't have arrived in the changeover
   or before it, at any searched delay. That takes 5 s and twice `search_ms` from the change.
   A quiet that was already overdue stays so, but a jump is allowed for until then.
@@ -78,7 +82,7 @@ None.
   each feed. That holds until 6 s after the changeover, and can hide dead air of up to about 3 s.
 - Until the first feed has been heard or a change has come, the last 6 s of a quiet that may be a long
   pause in that feed wait for 10 s more of the receiver, and not 6 s, if there are other feeds.
-  If the first change is that near, the rule above already holds there.
+  If the first change is within those 10 s, a wrong program already has to begin in its sound.
 - A feed that's excused in a changeover still counts as heard, though its delay isn't shown.
 - Feeds that carry the same audio are no wrong program, even if only the other one can be matched.
   Then it's too noisy to judge. Of several wrong feeds, the best is named.

@@ -9,6 +9,7 @@ finds the delay, follows it through fades and network jumps, and labels every re
 | `silent` | Dead air: the receiver is quiet for 2 s or more while the studio has sound. |
 | `other_feed` | The wrong program, with the number of the feed that's heard. |
 | `too_noisy` | There's no telling, as in a fade, or with a station that wasn't supplied. |
+| `off_air` | The schedule expects nothing, and there's no wrong program. |
 
 ## Try it
     stet release aircheck.stet --lib c -o dist/c
@@ -29,6 +30,22 @@ wrong language and a lost packet:
       81.40  106.60  matching, delay 1400 ms
      106.60  120.90  matching, delay 900 ms
 
+With a schedule, each line says what was expected. Here the French is planned from 60 s to 80 s, and
+the transmitter should be off from 100 s:
+
+    dist/monitor -c 60:1 -c 80:0 -c 100:off \
+      12000:dist/demo/received.raw 48000:dist/demo/english.raw 44100:dist/demo/french.raw
+
+    ...
+      51.60   60.00  silent, expected feed 0
+      60.00   61.40  silent, expected feed 1
+      61.40   80.00  matching, delay 1400 ms, expected feed 1
+      80.00   81.40  too noisy to judge, expected feed 0
+      81.40  100.00  matching, delay 1400 ms, expected feed 0
+     100.00  105.00  off air, expected nothing
+     105.00  106.60  carrying feed 0, delay 1400 ms, expected nothing
+     106.60  120.90  carrying feed 0, delay 900 ms, expected nothing
+
 ## Call it
 Samples are mono and 16-bit, and each stream has its own rate. dist/c/aircheck.h describes each call
 and setting, and hosts/c/monitor.c is a whole caller.
@@ -37,11 +54,16 @@ and setting, and hosts/c/monitor.c is a whole caller.
 #include "aircheck.h"
 
 int main(void) {
-  aircheck_Settings settings = aircheck_Settings_standard();  // Feed 0 is expected.
+  aircheck_Settings settings = aircheck_Settings_standard();  // Feed 0 is expected at first.
   int64_t feed_rates[] = {48000, 44100};
   aircheck_ComparerOrProblem made = aircheck_Comparer_new(12000, (aircheck_IntSlice){feed_rates, 2}, &settings);
   if (made.kind != aircheck_ComparerOrProblem_ok) return 1;
   aircheck_Comparer *comparer = &made.ok;
+
+  // The schedule has feed 1 after an hour, and a sign-off after two.
+  aircheck_IntOrNone french = {.is_some = true, .value = 1}, off = {.is_some = false};
+  if (aircheck_Comparer_expect_from(comparer, 3600 * 12000, french).kind != aircheck_NothingOrProblem_ok) return 1;
+  if (aircheck_Comparer_expect_from(comparer, 7200 * 12000, off).kind != aircheck_NothingOrProblem_ok) return 1;
 
   // Push chunks as they arrive, in any size and order.
   int16_t samples[1200] = {0};
@@ -63,11 +85,52 @@ int main(void) {
   is 10 s by default, or set `delay_guess_ms`.
 - A verdict waits for 6 s more of the receiver, and about `search_ms` more than that of every feed.
   `next_interval` gives an interval once it has ended, so raise alarms from `latest_interval`.
+  Until the first feed has been heard, the end of a long pause in it can wait for 10 s of the receiver.
 - While a feed's connection is down, call `skip_feed` for the time that passes, or judging waits.
 - After the receiver has been disconnected for about `search_ms` or longer, finish and make a new
   comparer. Gaps add up until the program has matched for 10 s in a row.
-- Memory stays level while the streams keep pace. One that runs ahead keeps 4 to 8 MB for each hour.
+- Memory stays level as changes pass, and while the streams keep pace. A stream that runs ahead keeps
+  4 to 8 MB for each hour.
   If memory runs out, the process ends, unless the call is inside `aircheck_TRY`.
+
+## Follow a schedule
+`expect_from` takes a received sample, and what's expected from then on: a feed, or nothing. The
+change takes effect at the first multiple of 200 ms at or after that sample, and begins a new interval.
+Each interval's `expected_feed` says what was expected.
+
+Give changes in any order, at any time before their sample is pushed. After that they're refused as
+`too_late`. One for the same moment replaces the earlier one, and a change to what's already expected
+has no effect, so that's how to cancel one. To start off the air, change to nothing at sample 0.
+
+- **From feed to feed,** the rules apply to whichever is expected, and the search follows it. A doubt,
+  a quiet and dead air carry on. The feed that was heard last still counts as on the air. Unless that's
+  the new feed, its pauses are placed as if it had never been heard, with the middle of the search
+  as the guess.
+- **A changeover** lasts for 5 s on each side of a change, so a transmitter may switch 4 s early or
+  late. In it neither the old feed nor the new is a wrong program, and a pause in either isn't dead
+  air. If either is nothing, no quiet is. What's excused is too noisy to judge, or off air if nothing
+  is expected. Afterward, it takes the old feed's sound to make it a wrong program.
+- **Off the air,** a supplied feed is a wrong program if it would be one against an idle feed. All else
+  is `off_air`, with no delay, and the search stays put.
+- **At a sign-on,** judging starts as in a new comparer, whose guess is the middle of the search. So a
+  transmitter that doesn't come on is a dead start, timed from the sign-on.
+
+Its limits are these:
+- **A change's time is the receiver's count of samples.** Lost or replayed audio moves that against the
+  clock, so work out each change's sample shortly before it's due. Allow for the delay too.
+- **Faults are reported late or missed near a change.** A missed change is 5 s late, or 20 s if the old
+  feed has finished. Dead air within 5 s of a sign-off or a sign-on isn't reported. In any changeover,
+  dead air of up to about 3 s can pass for a breath in each feed. With a change every 10 s, it's
+  always a changeover.
+- **The search isn't moved off the air,** or by a wrong program. A feed is only found if its delay is
+  within `search_ms` of the middle, which is where the last matching feed left it.
+- **A new feed's sound can't be overdue for 5 s and twice `search_ms`.** In a shorter slot, dead air
+  that needs that rule isn't reported, unless the quiet was already overdue.
+- **A fade that begins as the transmitter switches may be called silent,** like one at a jump. One of
+  45 dB in 4 s was in 20 of 40 runs, and in 9 of 40 if it began a second sooner.
+- **A station that wasn't supplied can pass for a feed** for a second or two, mostly when it's heard
+  just as the transmitter signs off. That was a wrong program in about 1 of 100 such runs.
+- **A weak wrong program may be named a few seconds late,** from the first changeover on.
 
 ## When the audio can't tell
 Three faults each have a simple rule, and each rule has a cost.
@@ -159,6 +222,8 @@ Three faults each have a simple rule, and each rule has a cost.
 | doubt | Tell when so much sound has matched no feed that the delay may be lost |
 | hush | Time a long quiet, and tell when the studio's sound is overdue in it |
 | judge | Give each block its verdict, and move the search as the delay drifts |
+| schedule | Keep the changes until they have passed, and tell what's expected around a block |
+| switch | Tell when a quiet may be a switch from one feed's pause to another's |
 | timeline | Join the verdicts into intervals |
 | rules, proofs/ | State what each verdict is proved to keep, and hold the longer proofs. None of it runs |
 
@@ -168,19 +233,27 @@ Four feeds at 8 kHz take about a thousandth of a core, or twice that during a wr
 - **Coverage.** The first interval starts at sample 0, each starts where the one before ended, and
   none is empty. After `finish`, they run out exactly at the last received sample.
 - **Refusals.** Settings are refused only if they're out of range. A push or a skip is refused only
-  after `finish` or for a feed that doesn't exist, and then it changes nothing.
+  after `finish` or for a feed that doesn't exist, and then it changes nothing. The same goes for a
+  change, which is also refused if its sample has been pushed. Its reasons come in that order.
 - **No frame is read after it's dropped, or before it has come.** Each stream has one frame for each
   20 ms of the samples that were pushed or skipped for it.
 
 The rest is proved of every sample in every interval that `next_interval` or `latest_interval`
 gives, for the caller's settings. The sample has the verdict of its 200 ms block, and that block's
-delay within 40 ms. The rules are in core/rules.stet. They're about all the frames that were ever
+delay within 40 ms, if one is shown. The rules are in core/rules.stet. They're about all the frames that were ever
 measured, including those that have since been dropped, and later audio can't undo them.
 
-Dead air here includes what a doubt holds back. A *lasting* quiet is one that's past its first 20 s
+The expected feed is the one that the schedule gives for the sample. What's remembered across a change
+is as described above. Dead air here includes what a doubt holds back. A *lasting* quiet is one that's past its first 20 s
 after a wrong feed, or overdue before any feed is heard. So is one after the expected feed, if nothing
 was reported by the time that its sound had been missing at every delay for `search_ms` and 20 s more.
 
+- **The schedule.** The interval says what the accepted changes expect for the sample, each from its
+  first multiple of 200 ms, and the verdict goes by that. Nothing is silent or matching while nothing
+  is expected, and nothing is off air at other times. The search only moves after a matching block.
+- **Changeovers.** A feed that's expected within 5 s is no wrong program. Dead air there keeps the next
+  rule for each such feed, and there's none if nothing is expected within 5 s. From the first changeover
+  on, no wrong program begins in a block that touches a 0.8 s pause in its feed.
 - **Pauses.** Outside a lasting quiet, dead air touches no 0.8 s in which the expected feed stays
   under `pause_db`, at the delay last heard, or else the guess. Until that feed has been heard, it
   touches no such pause of 2 s at any delay that's searched. The receiver's quiet stretch lasts at
@@ -193,24 +266,26 @@ was reported by the time that its sound had been missing at every delay for `sea
   quiet in another pause, unless dead air has already been reported, or the feed scores at least 27
   points at its old delay in the next 6 s. Until a feed is heard, dead air touches no pause that would
   fill its quiet if played twice.
-- **The sparing ends.** Say that the expected feed was the last one heard, and no such replay could
-  still be going on. Then a block in a quiet of 2 s is dead air, unless a feed is heard in it or it
+- **The sparing ends.** Say that the expected feed was the last one heard, no such replay could still
+  be going on, and it's no changeover. Then a block in a quiet of 2 s is dead air, unless a feed is heard in it or it
   touches a pause, if at every delay that a jump could reach, the feed has 0.4 s more audible sound
   ahead than the quiet has.
 - **Doubt.** In doubt, nothing is silent in the first 20 s of a quiet, or in one that's over within
   20.6 s. All other dead air is silent. A doubt arises and ends just as described above, so a silent
   block ends it, and one that's held back doesn't.
 - **Crashes put off no alarm.** After a silent block, no dead air is held back while every run of sound
-  is under 2 s, with quiets of 1.8 s or more between them, until a feed has been heard for 2 s in a row.
+  is under 2 s, with quiets of 1.8 s or more between them, until a feed has been heard for 2 s in a row
+  or nothing is expected.
 - **A lasting quiet.** Its dead air touches no 0.8 s pause in the expected feed, at that feed's last
   delay, or else the wrong feed's, or else the guess. A block in 2 s of such a quiet is dead air if the
   feed has 0.4 s more audible sound ahead than the quiet has, unless a feed is heard in it or it touches
-  a pause. That sound has to be there at every searched delay until it's overdue, and then at that one.
+  a pause, or it's in a changeover. That sound has to be there at every searched delay until it's
+  overdue, and then at that one.
 - **A pause ends no alarm.** After dead air or a wrong program, or in a lasting quiet, a block is only
   matching if the expected feed is heard in it, and at that delay it touches no 0.8 s pause.
 - **Wrong program.** It's another supplied feed, which scores at least 20 points (of about 100) more
-  than the expected feed does at any searched delay, over the same 6 s. The scores are the plain sums
-  over the frames.
+  than the expected feed does at any searched delay, over the same 6 s. In a changeover it does so
+  against each feed, and nothing counts as a score of 0. The scores are the plain sums over the frames.
 
 Nothing else is proved of `matching`. Apart from the rule on doubt, those on pauses only cover the
 delays that are searched.
@@ -225,6 +300,8 @@ at run time.
 - That the frames' levels and patterns reflect the audio, and those five judgments.
 - So also that matches, dead air and wrong programs are found at all, and on the right samples. Edges
   are mostly within 0.6 s, and delays within 40 ms.
+- That a transmitter that follows a change within 4 s raises no alarm, that other dead air in a
+  changeover is reported, and that a sign-on forgets the levels.
 - That a lost delay raises a doubt, that the quiet of a pause of under 20 s is then short enough to be
   spared, and that lasting dead air is reported in the end.
 - That a quiet of 2 s between crashes measures at least 1.8 s, and that dead air is found there.
@@ -234,11 +311,11 @@ at run time.
   limits above. The generated tests use searches from 0.5 s to 15 s, and early and late receivers.
 - That fades are told from dead air and from a wrong program, and that the delay is followed through
   jumps and drift.
-- That chunks and their order don't change the intervals, and that an interval which was shown by
-  `latest_interval` can only grow.
+- That chunks, their order and how early a change is given don't change the intervals, and that an
+  interval which was shown by `latest_interval` can only grow.
 - That verdicts come as soon as their audio is in, and not only at `finish`.
 - That no input causes a panic.
-- The C callers, including two hours of audio in level memory (test/hosts.sh). slow/release.sh checks
+- The C callers, including two hours of audio and of changes in level memory (test/hosts.sh). slow/release.sh checks
   that a release's header lists every claim as proved.
 
 **All the test audio is synthetic** (sim/), so try real recordings before you trust the thresholds.
