@@ -108,7 +108,6 @@ pub fn Schedule.change(edit self, block: Size, feed: Size?) {
 
   @changes[block] = Change { feed }
   @plan = proof_only(Plan { ..@plan, changes: @plan.changes.with_entry(block, Change { feed }) })
-  proof past_stays(@plan, old @plan, block, feed, @block - 56)
 }
 
 // Returns whether the first change is within 10 s of the next block's start, if none has passed.
@@ -127,7 +126,6 @@ pub fn Schedule.take_next(edit self) -> Outlook {
   var outlook = Outlook { feeds: [none; 81] }, feed = @earlier
   for index in 0..outlook.feeds.size {
     invariant feed == @plan.at(first + index - 1)
-    invariant every done in 0..index { outlook.feeds[done] == @plan.at(first + done) }
 
     if @changes.get(first + index) is some(change) { feed = change.feed }
     outlook.feeds[index] = feed

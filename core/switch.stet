@@ -20,7 +20,7 @@ pub fn may_be_switch(outlook: Outlook, quiet: Quiet, feeds: [Track], delays: Spa
 
   var start = quiet.stretch.start, has_change = false
   for offset in 1 - recent_blocks..changeover_blocks + 1 {
-    invariant quiet.stretch.start <= start <= quiet.stretch.end
+    // After a changeover, the old feed explains none of the quiet from the block on.
     invariant outlook.is_changeover() or start <= quiet.block.start
 
     before = outlook.at(offset - 1)

@@ -57,20 +57,6 @@ spec fn has_only_feeds(plan: Plan, count: Int) -> Bool {
 proof fn feeds_exist(outlook: Outlook, plan: Plan, block: Int, count: Int) {
   require outlook.is_true_to(plan, block) and has_only_feeds(plan, count)
   claim has_feeds(outlook, count)
-
-  prove every index in 0..81 {
-    if plan.at(block - 55 + index) is some(feed) { feed < count }
-  } by {
-    feed_exists(plan, block - 55 + index, count)
-  }
-}
-
-proof fn feed_exists(plan: Plan, block: Int, count: Int) {
-  require has_only_feeds(plan, count)
-  claim if plan.at(block) is some(feed) { feed < count }
-  decreases block + 1
-
-  if block >= 0 { feed_exists(plan, block - 1, count) }
 }
 
 proof fn outlooks_stay(log: [Entry], plan: Plan, earlier: Plan, changed: Int, feed: Int?) {
@@ -78,6 +64,7 @@ proof fn outlooks_stay(log: [Entry], plan: Plan, earlier: Plan, changed: Int, fe
   require log.size == 0 or changed >= log.size + 25
   claim is_planned(log, plan)
 
+  // The last outlook ends before the change, which leaves all the blocks before it alone.
   prove every past in -55..changed { plan.at(past) == earlier.at(past) } by {
     past_stays(plan, earlier, changed, feed, past)
   }

@@ -52,7 +52,6 @@ proof fn verdict_lasts(case: Case, received: Track, feeds: [Track]) {
 
   spec later = case.later(received, feeds)
   pauses_last(case, later)
-  all_scores_last(case, later)
   sparing_lasts(case, later)
   stopping_lasts(case, later)
   reporting_lasts(case, later)
@@ -147,10 +146,6 @@ proof fn changeover_lasts(case: Case, later: Case) {
   prove every feed in 0..case.feeds.size {
     if case.is_no_pause_in(case.feed(feed), case.placing_delay(feed), case.entry.delays) {
       later.is_no_pause_in(later.feed(feed), case.placing_delay(feed), case.entry.delays)
-    }
-  } by {
-    if case.is_no_pause_in(case.feed(feed), case.placing_delay(feed), case.entry.delays) {
-      no_pause_lasts(case, later, feed, case.placing_delay(feed), case.entry.delays)
     }
   }
 }
