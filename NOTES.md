@@ -1,9 +1,9 @@
 # Notes
 
 ## Open questions
-- **Is a fade that begins at a switch an acceptable limit?** The new feed sinks before it can be
-  matched, so about half of such fades are silent, though the transmitter followed the change. It's
-  the known limit on a fade that begins at a jump. Sparing it would hide dead air after a switch.
+- **Should a studio pause in an outage still drop the alarm?** The ticket on lapses would join it into
+  the dead air around it, but SPEC.md and rule 2 say that a pause is never called dead air. So a lapse
+  with a pause in it isn't joined, and the operator is paged again after each one.
 
 ## Rules that must always hold
 1. Every received sample is in exactly one interval, and the intervals come in order, without gaps.
@@ -30,8 +30,13 @@
     was. Nothing is silent or matching while nothing is expected.
 11. A change causes no dead air and no wrong program, if a working transmitter follows it within 4 s.
     README.md's limits on fades and on unknown stations still apply.
+12. Joining lapses only gives another verdict to samples that are too noisy to judge, and only that of
+    both their neighbors. It changes nothing that later verdicts go by, and gives way to rules 2 and 8.
+13. An interval that has been shown keeps its start and verdict, and can only grow.
+14. With `longest_lapse_ms` at 0, nothing is joined or held back, and no time is spent on it.
 
 ## Other rules
+Apart from those on lapses, these give the verdicts before any lapse is joined.
 - Intervals end on multiples of 200 ms, apart from the last, and delays are multiples of 20 ms.
 - An interval's delay is the one at its start. A change of more than 40 ms begins a new interval.
 - A shared pause is matching, with no delay if none is known yet. In dead air or a wrong program it's
@@ -99,3 +104,11 @@
   and the other feeds are only found while they're within `search_ms` of its center.
 - A search of over 10 s waits longer to move if jumps back have added up to more than twice
   `search_ms` plus the time that they took, since the feeds' older audio is gone by then.
+- A lapse's length is its number of 200 ms blocks, even at a rate where those differ by a sample.
+- A lapse isn't joined into dead air if any of it touches a pause in the expected feed, even under a
+  crash of static. The pause is placed as it is for dead air, and skipped audio counts as one. Another
+  feed's pause doesn't count, nor does speech that's only too soft to hear.
+- A lapse isn't joined into a match if it has such a pause after a fault: dead air that a doubt holds
+  back, a lasting quiet, or another feed that a changeover excuses. Other pauses and skips are joined.
+- A lapse shows as soon as one of its blocks rules out joining it. It's late by no more than the
+  setting in judged audio, so any wait for 10 s of the receiver comes on top.
