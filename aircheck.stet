@@ -70,7 +70,7 @@ pub type Comparer {
   feeds: List<Track>,
   schedule: Schedule,
   judge: Judge,
-  timeline: Timeline = Timeline.new(),
+  timeline: Timeline = Timeline.new(0),
   stage: Stage = :open,
 }
   claim @timeline.end <= @received_meter.sample_count

@@ -26,6 +26,10 @@ pub data Interval {
   expected_feed: Size?,
 }
 
+fn Interval.takes_lapses(self) -> Bool {
+  @verdict is :silent or (@verdict is :matching and @delay_ms is not none)
+}
+
 // A delay that wavers by no more than this doesn't begin a new interval.
 const delay_tolerance_ms = 40
 
@@ -48,34 +52,47 @@ pub spec fn Interval.agrees_with(self, labels: [Label]) -> Bool {
 }
 
 pub type Timeline {
+  // A lapse is a stretch that's too noisy to judge. One of up to this many samples may be joined.
+  pub readonly longest_lapse: Size,
   // The last of these can still grow.
   intervals: Deque<Interval> = Deque(),
   // The samples before this have been handed out.
   pub readonly taken: Size = 0,
+  // The samples before this are in an interval. Any after it are a lapse that may still be joined.
+  pub readonly shown: Size = 0,
   // The samples before this have a verdict.
   pub readonly end: Size = 0,
   pub readonly labels: ProofOnly<List<Label>> = proof_only([]),
 }
-  claim @labels.size == @end
+  claim @labels.size == @end and @shown <= @end <= @shown + @longest_lapse
   claim every i in 0..@intervals.size { @intervals[i].agrees_with(@labels) }
-  // The intervals run from `taken` to `end`, and each begins where the one before it ends.
+  // The intervals run from `taken` to `shown`, and each begins where the one before it ends.
   claim if @intervals.size == 0 {
-    @taken == @end
+    @taken == @shown == @end
   } else {
-    @intervals[0].start == @taken and @intervals[@intervals.size - 1].end == @end
+    @intervals[0].start == @taken and @intervals[@intervals.size - 1].end == @shown
   }
-  claim every i in 0..@intervals.size { @intervals[i].start < @intervals[i].end <= @end }
+  claim every i in 0..@intervals.size { @intervals[i].start < @intervals[i].end <= @shown }
   claim every i in 1..@intervals.size { @intervals[i].start == @intervals[i - 1].end }
 
-pub fn Timeline.new() -> Timeline { Timeline {} }
+pub fn Timeline.new(longest_lapse: Size) -> Timeline { Timeline { longest_lapse } }
 
-// Gives a verdict to the samples from the timeline's end up to `end`.
+// Returns the verdict that the next samples could be joined as, if they're too noisy to judge.
+pub fn Timeline.joinable_verdict(self) -> Verdict? {
+  if @end - @shown >= @longest_lapse { return none }
+  latest = try @latest()
+  if latest.takes_lapses() { latest.verdict } else { none }
+}
+
+// Gives a verdict to the samples from the timeline's end up to `end`. If they're too noisy to
+// judge, `joins_as` is the verdict that they may take from their neighbors.
 pub fn Timeline.extend(
   edit self,
   end: Size,
   verdict: Verdict,
   delay_ms: Int?,
   expected_feed: Size?,
+  joins_as: Verdict? = none,
 ) {
   require end > @end
   claim @end == end and @taken == old @taken
@@ -92,13 +109,17 @@ pub fn Timeline.extend(
       and @intervals[i].verdict == (old @intervals)[i].verdict
   }
 
-  if @latest() is some(latest)
-      and latest.verdict == verdict
-      and latest.expected_feed == expected_feed
-      and is_close(latest.delay_ms, delay_ms) {
-    @intervals[@intervals.size - 1].end = end
-  } else {
-    @intervals.push_back(Interval { start: @end, end, verdict, delay_ms, expected_feed })
+  next = Interval { start: @end, end, verdict, delay_ms, expected_feed }
+  if not @may_join(next, joins_as) {
+    // If the latest interval goes on, it grows over any lapse.
+    if not @goes_on_with(next) { @show_lapse() }
+    if @goes_on_with(next) {
+      @intervals[@intervals.size - 1].end = end
+    } else {
+      @intervals.push_back(next)
+    }
+
+    @shown = end
   }
 
   spec label = Label { verdict, delay_ms, expected_feed }
@@ -106,10 +127,42 @@ pub fn Timeline.extend(
   @end = end
 }
 
+// Returns whether some more samples leave a lapse that may still be joined.
+fn Timeline.may_join(self, next: Interval, joins_as: Verdict?) -> Bool {
+  next.verdict is :too_noisy
+    and next.end - @shown <= @longest_lapse
+    and @latest() is some(latest)
+    and latest.takes_lapses()
+    and latest.verdict == joins_as
+    and latest.expected_feed == next.expected_feed
+}
+
+fn Timeline.goes_on_with(self, next: Interval) -> Bool {
+  @latest() is some(latest)
+    and latest.verdict == next.verdict
+    and latest.expected_feed == next.expected_feed
+    and is_close(latest.delay_ms, next.delay_ms)
+}
+
+// Gives up on joining the lapse at the end, if there is one, and makes it an interval of its own.
+pub fn Timeline.show_lapse(edit self) {
+  if @shown == @end { return }
+  expected_feed = @intervals[@intervals.size - 1].expected_feed
+  @intervals.push_back(Interval {
+    start: @shown,
+    end: @end,
+    verdict: :too_noisy,
+    delay_ms: none,
+    expected_feed,
+  })
+
+  @shown = @end
+}
+
 // Returns the newest interval that hasn't been handed out.
 pub fn Timeline.latest(self) -> Interval? {
   claim if result is some(interval) {
-    interval.end == @end and interval.agrees_with(@labels)
+    interval.end == @shown and interval.agrees_with(@labels)
   } else {
     @taken == @end
   }
@@ -120,6 +173,7 @@ pub fn Timeline.latest(self) -> Interval? {
 // Hands out the oldest interval. The newest is held back until the audio `is_over`, so that where
 // intervals end doesn't depend on when they're asked for.
 pub fn Timeline.take_next(edit self, is_over: Bool) -> Interval? {
+  proved require not is_over or @shown == @end
   claim @end == old @end and @labels == old @labels
   claim if result is some(interval) { interval.agrees_with(@labels) }
   claim if result is some(interval) {
