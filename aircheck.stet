@@ -31,10 +31,17 @@ pub data Settings {
   // The receiver is quiet below this level, until a feed has been heard in it and shows how loud
   // the program should be. From -100 to 0.
   silence_db: Int = -45,
+  // A lapse is a stretch that's too noisy to judge. One that's no longer than this joins two
+  // neighbors that are both silent, or both matching at the same delay. That can hide a dropout
+  // that's too short to be dead air. From 0, which joins none, to `max_lapse_ms`.
+  longest_lapse_ms: Int = 0,
 }
 
 // Time and memory grow with the range that's searched.
 export const max_search_ms = 120_000
+
+// A lapse may show this much later, while it waits to be joined.
+export const max_lapse_ms = 5000
 
 // Why a call was refused. A refused call changes nothing.
 pub type Problem =
@@ -49,6 +56,8 @@ pub type Problem =
   | finished
   // A change's sample has already been pushed.
   | too_late
+  // `longest_lapse_ms` isn't from 0 to `max_lapse_ms`.
+  | bad_lapse
 
 export fn Settings.standard() -> Settings { Settings {} }
 
@@ -70,12 +79,12 @@ pub type Comparer {
   feeds: List<Track>,
   schedule: Schedule,
   judge: Judge,
-  timeline: Timeline = Timeline.new(0),
+  timeline: Timeline,
   stage: Stage = :open,
 }
   claim @timeline.end <= @received_meter.sample_count
   // Once the audio is over, every received sample has a verdict.
-  claim if @stage is :finished { @timeline.end == @received_meter.sample_count }
+  claim if @stage is :finished { @timeline.shown == @received_meter.sample_count }
   // No frame has been dropped that a verdict could still need, and each sample has its block's
   // label.
   claim @is_in_step()
@@ -96,7 +105,8 @@ export fn Comparer.new(received_rate: Int, feed_rates: [Int], settings: Settings
       and 0 <= settings.expected_feed < feed_rates.size
       and 0 <= settings.search_ms <= 120_000
       and -100 <= settings.pause_db <= 0
-      and -100 <= settings.silence_db <= 0)
+      and -100 <= settings.silence_db <= 0
+      and 0 <= settings.longest_lapse_ms <= 5000)
 
   claim if succeeds {
     result.feeds.size == feed_rates.size and result.stage is :open
@@ -111,16 +121,20 @@ export fn Comparer.new(received_rate: Int, feed_rates: [Int], settings: Settings
   if not 0 <= settings.expected_feed < feed_rates.size { fail :no_such_feed }
   if not 0 <= settings.search_ms <= max_search_ms { fail :bad_search }
   if not (-100 <= settings.pause_db <= 0 and -100 <= settings.silence_db <= 0) { fail :bad_level }
+  if not 0 <= settings.longest_lapse_ms <= max_lapse_ms { fail :bad_lapse }
 
   guess = Int(settings.delay_guess_ms) / frame_ms
   reach = settings.search_ms.ceil_div(frame_ms)
   listener = Listener.new(settings.pause_db, settings.silence_db)
+  received_meter = new_meter(received_rate, received_floor_db)
   Comparer {
-    received_meter: new_meter(received_rate, received_floor_db),
+    received_meter,
     feed_meters: feed_rates.map(rate => new_meter(rate, settings.pause_db - floor_below_pause_db)),
     feeds: List.filled(feed_rates.size, Track.new()),
     schedule: Schedule.new(settings.expected_feed),
     judge: Judge.new(feed_rates.size, settings.expected_feed, guess, reach, listener),
+    // This rounds up, since blocks differ by a sample if 200 ms isn't a whole number of them.
+    timeline: Timeline.new((settings.longest_lapse_ms * received_rate).ceil_div(1000)),
   }
 }
 
@@ -231,6 +245,7 @@ export fn Comparer.finish(edit self) {
   proof memory_lasts(@judge, old @received, old @feeds, @received, @feeds)
   @stage = :finishing
   while @timeline.end < @received_count() { @judge_block() }
+  @timeline.show_lapse()
   @stage = :finished
 }
 
@@ -256,10 +271,11 @@ export fn Comparer.next_interval(edit self) -> Interval? {
 }
 
 // Shows the newest interval as far as it has been judged, so that an alarm needn't wait for its
-// end. `next_interval` hands it out later, with the same start and verdict.
+// end. `next_interval` hands it out later, with the same start and verdict. While a lapse may still
+// be joined, this stays the interval before it.
 export fn Comparer.latest_interval(self) -> Interval? {
   claim if result is some(interval) {
-    interval.end == @timeline.end
+    interval.end == @timeline.shown
   } else {
     @timeline.taken == @timeline.end
   }
@@ -302,9 +318,9 @@ fn Comparer.judge_block(edit self) {
   if @schedule.is_first_change_near() and @judge.needs_warning(@received, @feeds) { @judge.warn() }
   outlook = @schedule.take_next()
   proof feeds_exist(outlook, @schedule.plan, @judge.block, @feeds.size)
-  ruling = @judge.judge_next(outlook, @received, @feeds)
+  ruling = @judge.judge_next(outlook, @timeline.joinable_verdict(), @received, @feeds)
   delay_ms = ruling.shown_delay().map(delay => delay * frame_ms)
-  @timeline.extend(end, ruling.verdict, delay_ms, outlook.expected())
+  @timeline.extend(end, ruling.verdict, delay_ms, outlook.expected(), ruling.joins_as)
   proof labels_grow(
     old @timeline.labels,
     old @judge.log,

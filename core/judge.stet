@@ -17,7 +17,7 @@ import ./scores {
   Scores, Window, block_frames, frames_near, frames_of, plain_score, scores_are_plain, scores_last,
   view_blocks,
 }
-import ./silence { Listener, Quiet, has_pause_in }
+import ./silence { Listener, Quiet, has_pause_in, least_dead_frames, may_touch_pause }
 import ./switch { may_be_switch }
 import ./timeline { Verdict }
 import ./twins { is_idle, is_twin }
@@ -32,6 +32,8 @@ pub data Ruling {
   is_heard: Bool = false,
   // Whether the block would be silent, if the delay weren't in doubt.
   is_withheld: Bool = false,
+  // If it's too noisy to judge, the verdict that it may take from its neighbors.
+  joins_as: Verdict? = none,
 }
 
 // Returns the delay that the caller is given. An excused feed has none.
@@ -167,7 +169,14 @@ fn Judge.first_needed(self, middle: Int) -> Int {
 const spare_moves = 2
 
 // Judges the next block, and logs it. `is_true_to` says that the whole log keeps the rules.
-pub fn Judge.judge_next(edit self, outlook: Outlook, received: Track, feeds: [Track]) -> Ruling {
+// `joinable` is the verdict that a lapse here could be joined as, which only affects `joins_as`.
+pub fn Judge.judge_next(
+  edit self,
+  outlook: Outlook,
+  joinable: Verdict?,
+  received: Track,
+  feeds: [Track],
+) -> Ruling {
   proved require @can_read(received, feeds) and @is_true_to(received, feeds)
   proved require has_feeds(outlook, feeds.size)
   claim @is_true_to(received, feeds)
@@ -180,6 +189,14 @@ pub fn Judge.judge_next(edit self, outlook: Outlook, received: Track, feeds: [Tr
   findings = @search(received, feeds)
   quiet = @listener.quiet_at(@block, received)
   ruling = @decide(outlook, findings, quiet, received, feeds)
+  joins_as = if ruling.verdict is :too_noisy
+      and joinable is some(verdict)
+      and @may_join(verdict, quiet, feeds[@expected]) {
+    joinable
+  } else {
+    none
+  }
+
   spec judged = self
   timed = @keep_time(outlook, ruling, quiet, received, feeds[@expected])
   if ruling.is_dead_air() { @is_dead = true }
@@ -200,7 +217,33 @@ pub fn Judge.judge_next(edit self, outlook: Outlook, received: Track, feeds: [Tr
   @block += 1
   @log = proof_only(@log + [case.entry])
   @first_kept = max(@first_kept, @first_needed(@delays.middle()) - spare_moves * @reach)
-  ruling
+  Ruling { ..ruling, joins_as }
+}
+
+// Returns whether a block that's too noisy to judge may take its neighbors' verdict. No pause may
+// become dead air that way, and none may make a match of a fault.
+fn Judge.may_join(self, verdict: Verdict, found_quiet: Quiet?, feed: Track) -> Bool {
+  proved require feed.holds_views(10 * @block, @delays)
+  proved require if found_quiet is some(quiet) { quiet.block.start == 10 * @block }
+
+  if (verdict is :silent or @has_alarm()) and @may_be_pausing(feed) { return false }
+
+  // Dead air is too noisy to judge if it may be a pause from another time. But a match at the same
+  // delay afterward would show that it wasn't.
+  not (verdict is :matching
+    and found_quiet is some(quiet)
+    and quiet.begins_dead_air(feed, @likely_delay()))
+}
+
+// Returns whether the block touches a pause in the expected feed, placed as it is for dead air. The
+// receiver needn't be quiet, since a crash of static may cover the pause.
+fn Judge.may_be_pausing(self, feed: Track) -> Bool {
+  proved require feed.holds_views(10 * @block, @delays)
+
+  (block, pause_db) = (frames_of(@block), @listener.pause_db)
+  placed = if @is_lasting_quiet() { some(@likely_delay()) } else { @followers[@expected].held }
+  has_pause_in(feed, block.earlier(placed else @delays.middle()), pause_db)
+    or (placed is none and may_touch_pause(feed, block, @delays, least_dead_frames, pause_db))
 }
 
 // Returns whether the next verdict may depend on a first change that's beyond its outlook. If the
@@ -570,9 +613,10 @@ fn Judge.ends_alarm_by_pause(self, fit: Fit, on_air: Finding, feed: Track) -> Bo
     if on_air.top(fit.window) >= fit.score + clear_margin { sent.start -= frames_per_second }
   }
 
-  has_alarm = @on_air != @expected or @is_dead or @is_lasting_quiet()
-  has_alarm and has_pause_in(feed, sent, @listener.pause_db)
+  @has_alarm() and has_pause_in(feed, sent, @listener.pause_db)
 }
+
+fn Judge.has_alarm(self) -> Bool { @on_air != @expected or @is_dead or @is_lasting_quiet() }
 
 // Returns whether a new delay may belong to the far side of a quiet. Taking it up before its jump
 // would misplace a pause that the jump replays.

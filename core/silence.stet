@@ -332,6 +332,16 @@ pub fn Quiet.is_dead_air(self, feed: Track, delays: Span, held: Int?) -> Bool {
   true
 }
 
+// Returns whether the 2 s that begin with the block are all dead air, if the delay hasn't jumped.
+pub fn Quiet.begins_dead_air(self, feed: Track, delay: Int) -> Bool {
+  proved require feed.holds_view(@block.start - delay)
+
+  span = Span { start: @block.start, end: @block.start + least_dead_frames }
+  span.end <= @stretch.end
+    and not has_pause_in(feed, span.earlier(delay), @audible_db)
+    and @has_lost_sound(feed, @stretch.earlier(delay))
+}
+
 // Whether, from the block on, the feed has 0.4 s more sound than the stretch at each of the delays.
 pub spec fn Quiet.will_lose_sound(self, feed: Track, delays: Span) -> Bool {
   every delay in delays.start..delays.end {
@@ -367,14 +377,14 @@ pub fn Quiet.may_be_doubled_pause(self, feed: Track, delays: Span) -> Bool {
   proved require feed.holds_views(@block.start, delays)
 
   half = (@stretch.end - @stretch.start - edge_frames) / 2
-  @may_touch_pause(feed, delays, max(half, pause_frames))
+  may_touch_pause(feed, @block, delays, max(half, pause_frames), @audible_db)
 }
 
 // Returns whether, at some delay, the block touches a pause that's as long as dead air.
 pub fn Quiet.may_be_long_pause(self, feed: Track, delays: Span) -> Bool {
   proved require feed.holds_views(@block.start, delays)
 
-  @may_touch_pause(feed, delays, least_dead_frames)
+  may_touch_pause(feed, @block, delays, least_dead_frames, @audible_db)
 }
 
 // Returns whether the feed supplied the block, and is pausing in it.
@@ -404,18 +414,19 @@ pub fn has_pause_in(feed: Track, span: Span, level_db: Int) -> Bool {
   false
 }
 
-// Returns whether, at some delay, the block touches a pause that lasts for `length` frames.
-fn Quiet.may_touch_pause(self, feed: Track, delays: Span, length: Int) -> Bool {
-  proved require feed.holds_views(@block.start, delays) and length <= 290
+// Returns whether, at some delay, a block touches a pause that lasts for `length` frames.
+pub fn may_touch_pause(feed: Track, block: Span, delays: Span, length: Int, level_db: Int) -> Bool {
+  proved require feed.holds_views(block.start, delays) and length <= 290
+  proved require block.end == block.start + 10
   claim if not result {
-    every start in @block.start - delays.end - length + 2..@block.end - delays.start {
-      not feed.is_pause(start, start + length, @audible_db)
+    every start in block.start - delays.end - length + 2..block.end - delays.start {
+      not feed.is_pause(start, start + length, level_db)
     }
   }
 
-  first = @block.earlier(delays.end - 1).start - length + 1
-  for start in first..@block.earlier(delays.start).end {
-    if may_be_pause(feed, Span { start, end: start + length }, @audible_db) { return true }
+  first = block.earlier(delays.end - 1).start - length + 1
+  for start in first..block.earlier(delays.start).end {
+    if may_be_pause(feed, Span { start, end: start + length }, level_db) { return true }
   }
 
   false

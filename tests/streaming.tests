@@ -148,6 +148,7 @@ test "settings at their limits still cover a broadcast, however loud it is" {
     delay_guess_ms: each(0, i32.min_value(), i32.max_value()),
     pause_db: each(-100, 0),
     silence_db: each(-100, 0),
+    longest_lapse_ms: each(0, 5000),
   }
 
   feeds = [louder(speech(1, 9.0), each(-60.0, 60.0)), speech(2, 9.0)]
@@ -163,4 +164,5 @@ test "bad settings are refused" {
   expect Comparer.new(8000, [8000], Settings { search_ms: each(-1, 120_001) }) fails :bad_search
   expect Comparer.new(8000, [8000], Settings { pause_db: each(-101, 1) }) fails :bad_level
   expect Comparer.new(8000, [8000], Settings { silence_db: each(-101, 1) }) fails :bad_level
+  expect Comparer.new(8000, [8000], Settings { longest_lapse_ms: each(-1, 5001) }) fails :bad_lapse
 }

@@ -44,6 +44,7 @@ static void fail_problem(aircheck_Problem problem) {
     [aircheck_Problem_no_such_feed] = "there's no such feed",
     [aircheck_Problem_finished] = "the comparison is over",
     [aircheck_Problem_too_late] = "a change comes too late",
+    [aircheck_Problem_bad_lapse] = "the longest lapse isn't from 0 to 5000 ms",
   };
   fail("refused", messages[problem]);
 }
