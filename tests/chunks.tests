@@ -176,3 +176,16 @@ test "a broadcast with every scene and the usual rates gives the same intervals 
     expect Monitor.new(streams, settings).run([], slowest) == whole
   }
 }
+
+test "lapses are joined alike in any order" {
+  set_time_limit(120s)
+  scenes: List<Scene> = [:talk, :expected_feed_lost, :talk, :dead_air_in_pause, :talk]
+  var streams = streams_of(scenes, 1, [8000, 8000, 11_025], 600)
+  streams[0].lost.push((22 * 8000, 24 * 8000))
+  settings = Settings { search_ms: 1500, longest_lapse_ms: 3000 }
+  whole = Monitor.new(streams, settings).run([], none)
+  expect whole.size < Monitor.new(streams, Settings { search_ms: 1500 }).run([], none).size
+  for slowest in Source.all {
+    expect Monitor.new(streams, settings).run([], slowest) == whole
+  }
+}

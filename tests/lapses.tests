@@ -1,6 +1,6 @@
 // Short lapses are joined to like neighbors. All the times here are the receiver's.
 import /aircheck { Comparer, Interval, Settings }
-import /sim/shortwave { crashes_every, recorded, with_crashes, with_hiss }
+import /sim/shortwave { crashes_every, part, recorded, with_crashes, with_hiss }
 import /sim/studio { rate, samples_in, silence }
 import ./listening { covers, drained, has_delay, replaced, verdicts }
 import ./scheduled { Change, Studio, follow, studios }
@@ -25,8 +25,9 @@ fn interval_at(intervals: [Interval], seconds: F64) -> Interval {
 // The intervals of a run, and the latest one after each push of 200 ms.
 data Watch { intervals: List<Interval> = [], shown: List<Interval?> = [] }
 
-fn watch(heard: [F64], day: [Studio], settings: Settings) -> Watch {
+fn watch(heard: [F64], day: [Studio], settings: Settings, changes: [Change] = []) -> Watch {
   var comparer = Comparer.new(rate, day.map(_ => rate), settings), seen = Watch {}
+  for change in changes { comparer.expect_from(samples_in(change.at), change.feed) }
   for index, studio in day { comparer.push_feed(index, recorded(studio.sound)) }
   for chunk in recorded(with_hiss(heard, -55.0)).chunks(samples_in(0.2)) {
     comparer.push_received(chunk)
@@ -162,4 +163,77 @@ test "a lapse at the end of the audio isn't joined, and is the latest interval a
   latest = comparer.latest_interval()
   lapse = interval_at(drained(edit comparer), 31.0)
   expect lapse.verdict == :too_noisy and lapse.end == samples_in(32.0) and latest == lapse
+}
+
+type Trouble =
+  | noise
+  | dropout
+  | crackling_outage
+  | studio_pause
+  | wrong_program
+  | lost_packet
+  | change
+
+type Tenths = Int where 1 <= it <= 60
+type LapseMs = Int where 0 <= it <= 5000
+data Mishap { trouble: Trouble, after: Tenths, length: Tenths }
+
+// Returns what's heard, the studios and the changes of a minute with the mishaps in it.
+fn troubled(seed: Int, mishaps: [Mishap]) -> (List<F64>, List<Studio>, List<Change>) {
+  var day = studios(seed, [1.4, 1.4], 60.0), changes = List<Change>()
+  var heard = day[0].heard(0.0, 60.0), at = 6.0
+  for mishap in mishaps {
+    (from, length) = (at + F64(mishap.after - 1) / 10.0, F64(mishap.length) / 10.0)
+    at = from + length
+    match mishap.trouble {
+      :noise => heard = replaced(heard, from, noise(length))
+      :dropout => heard = replaced(heard, from, silence(length))
+      :crackling_outage => {
+        heard = replaced(heard, from, silence(3.0) + noise(length / 2.0) + silence(3.0))
+      }
+      :studio_pause => {
+        day[0].idle(from, at)
+        heard = replaced(heard, from, silence(length))
+      }
+      :wrong_program => heard = replaced(heard, from, day[1].heard(from, at))
+      :lost_packet =>
+        heard = part(heard, 0.0, from) + part(heard, from + 0.04, 60.0) + silence(0.04)
+      :change => changes.push(Change { at: from, feed: if changes.size % 2 == 0 { 1 } else { 0 } })
+    }
+  }
+
+  (heard, day, changes)
+}
+
+test "only short lapses get another verdict, from both neighbors, and only lapses show later" (
+  seed: u8,
+  mishaps: [Mishap; 4],
+  longest_lapse_ms: LapseMs,
+) {
+  set_time_limit(120s)
+  (heard, day, changes) = troubled(seed, mishaps)
+  plain = watch(heard, day, Settings { search_ms: 2000 }, changes)
+  joined = watch(heard, day, Settings { search_ms: 2000, longest_lapse_ms }, changes)
+  longest = longest_lapse_ms * rate / 1000
+  for index, before in plain.intervals {
+    covering = joined.intervals.filter(each => each.start < before.end and each.end > before.start)
+    expect covering.all(each => each.expected_feed == before.expected_feed)
+    if covering.all(each => each.verdict == before.verdict) { continue }
+    expect before.verdict == :too_noisy and before.end - before.start <= longest
+    expect covering.size == 1 and covering[0].start < before.start and covering[0].end > before.end
+    expect plain.intervals[index - 1].verdict == covering[0].verdict
+    expect plain.intervals[index + 1].verdict == covering[0].verdict
+  }
+
+  for push, shown in joined.shown {
+    expect (shown is none) == (plain.shown[push] is none)
+    (latest, today) = (shown else continue, plain.shown[push] else continue)
+    expect (latest.verdict, latest.end) == (today.verdict, today.end)
+      or (today.verdict is :too_noisy
+        and latest.end == today.start
+        and today.end - today.start <= longest)
+    expect joined.intervals.any(
+      each => each.end >= latest.end and each == Interval { ..latest, end: each.end }
+    )
+  }
 }
