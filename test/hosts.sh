@@ -27,6 +27,17 @@ END
 dist/monitor $received $english $french > dist/actual.txt
 diff dist/expected.txt dist/actual.txt
 
+# The demo has no short lapse, so a second of its program is then muted.
+dist/monitor -l 3000 $received $english $french > dist/actual.txt
+diff dist/expected.txt dist/actual.txt
+
+cp dist/demo/received.raw dist/dropout.raw
+dd if=/dev/zero of=dist/dropout.raw bs=24000 seek=45 count=1 conv=notrunc 2> /dev/null
+dist/monitor -l 0 12000:dist/dropout.raw $english $french > dist/actual.txt
+grep -q '^  45\... .* too noisy' dist/actual.txt
+dist/monitor -l 5000 12000:dist/dropout.raw $english $french > dist/actual.txt
+diff dist/expected.txt dist/actual.txt
+
 dist/monitor -e 1 -g 1000 -s 2000 $received $french $english > dist/actual.txt
 sed 's/feed 1/feed 0/' dist/expected.txt | diff - dist/actual.txt
 
@@ -63,6 +74,8 @@ expect_refusal 1 "no such feed" -e 1 $received $english
 for change in 60 60: :1 60:on nan:1 1e30:1; do expect_refusal 2 usage -c $change $received $english; done
 expect_refusal 1 "no such feed" -c 60:1 $received $english
 expect_refusal 1 "too late" -c -1:off $received $english
+for lapse in -1 5001; do expect_refusal 1 "longest lapse" -l $lapse $received $english; done
+expect_refusal 2 usage -l 3s $received $english
 expect_refusal 1 "a rate isn't" 4000:dist/demo/received.raw $english
 expect_refusal 1 "absent.raw" 8000:dist/absent.raw $english
 expect_refusal 1 "middle of a sample" 8000:dist/odd.raw $english

@@ -43,6 +43,7 @@ typedef struct {
   int rate, feed_count, seconds, search_ms, delay_ticks;
   int ticks_per_loss;  // The receiver's connection loses a tick this often. Zero means never.
   int ticks_per_slot;  // The schedule moves on to the next feed this often. Zero means never.
+  int ticks_per_lapse;  // Another station covers the program for 3 s this often. Zero means never.
 } Run;
 
 typedef struct { int64_t end, matching, last_delay_ms; } Tally;
@@ -72,6 +73,7 @@ static void drain(aircheck_Comparer *comparer, Run run, Tally *tally) {
 static void follow(Run run) {
   aircheck_Settings settings = aircheck_Settings_standard();
   settings.search_ms = run.search_ms;
+  if (run.ticks_per_lapse) settings.longest_lapse_ms = aircheck_max_lapse_ms;
   int64_t rates[MAX_FEEDS] = {run.rate, run.rate, run.rate, run.rate};
   aircheck_IntSlice feed_rates = {rates, (size_t)run.feed_count};
   aircheck_ComparerOrProblem made = aircheck_Comparer_new(run.rate, feed_rates, &settings);
@@ -90,7 +92,8 @@ static void follow(Run run) {
     // Most of these changes have no effect, but they're all kept until they have passed.
     aircheck_IntOrNone feed = {.is_some = true, .value = scheduled(run, received)};
     if (run.ticks_per_slot) EXPECT_OK(aircheck_Comparer_expect_from(&made.ok, received, feed));
-    aircheck_I16Slice chunk = play((int)feed.value, tick - run.delay_ticks, run.rate, 8000);
+    bool is_covered = run.ticks_per_lapse && (tick + run.ticks_per_lapse / 2) % run.ticks_per_lapse < 30;
+    aircheck_I16Slice chunk = play(is_covered ? run.feed_count : (int)feed.value, tick - run.delay_ticks, run.rate, 8000);
     EXPECT_OK(aircheck_Comparer_push_received(&made.ok, chunk));
     received += (int64_t)chunk.size;
     drain(&made.ok, run, &tally);
@@ -160,4 +163,8 @@ int main(void) {
   test_mistakes_are_refused();
   follow((Run){.rate = MAX_RATE, .feed_count = 2, .seconds = 30, .search_ms = 10000, .delay_ticks = 5});
   follow((Run){.rate = 8000, .feed_count = 2, .seconds = 400, .search_ms = aircheck_max_search_ms, .delay_ticks = 1190});
+
+  // A tenth of each of these is lapses, so they only match throughout if those are joined.
+  follow((Run){.rate = MAX_RATE, .feed_count = 2, .seconds = 30, .search_ms = 10000, .delay_ticks = 5, .ticks_per_lapse = 300});
+  follow((Run){.rate = 8000, .feed_count = 2, .seconds = 2 * 3600, .search_ms = 10000, .delay_ticks = 5, .ticks_per_lapse = 300});
 }

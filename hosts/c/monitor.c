@@ -8,8 +8,9 @@
 #include "aircheck.h"
 
 static const char usage[] =
-  "usage: monitor [-e FEED] [-g GUESS_MS] [-s SEARCH_MS] [-c SECONDS:FEED]... RATE:RECEIVED RATE:FEED...\n"
+  "usage: monitor [-e FEED] [-g GUESS_MS] [-l LAPSE_MS] [-s SEARCH_MS] [-c SECONDS:FEED]... RATE:RECEIVED RATE:FEED...\n"
   "Each file has raw mono samples, signed 16-bit little-endian, at RATE samples a second.\n"
+  "With -l, a stretch of up to LAPSE_MS that's too noisy to judge is joined to like neighbors.\n"
   "Each -c changes the expected feed at a time in the received audio. With SECONDS:off, none is expected.";
 
 enum { MAX_CHUNK = 4096 };
@@ -139,10 +140,11 @@ int main(int argc, char **argv) {
   aircheck_Settings settings = aircheck_Settings_standard();
   Change changes[argc];
   int change_count = 0;
-  for (int option; (option = getopt(argc, argv, "c:e:g:s:")) != -1;) {
+  for (int option; (option = getopt(argc, argv, "c:e:g:l:s:")) != -1;) {
     if (option == 'c') changes[change_count++] = parse_change(optarg);
     else if (option == 'e') settings.expected_feed = parse_number(optarg, '\0');
     else if (option == 'g') settings.delay_guess_ms = parse_number(optarg, '\0');
+    else if (option == 'l') settings.longest_lapse_ms = parse_number(optarg, '\0');
     else if (option == 's') settings.search_ms = parse_number(optarg, '\0');
     else fail_usage();
   }
