@@ -276,6 +276,10 @@ export fn Comparer.next_interval(edit self) -> Interval? {
 export fn Comparer.latest_interval(self) -> Interval? {
   claim if result is some(interval) {
     interval.end == @timeline.shown
+      and @timeline.end - @timeline.longest_lapse <= interval.end
+      and every sample in interval.end..@timeline.end {
+        interval.may_cover(@timeline.labels[sample])
+      }
   } else {
     @timeline.taken == @timeline.end
   }
@@ -337,11 +341,14 @@ fn Comparer.judge_block(edit self) {
 // Whether each sample of an interval has the verdict of its block of 200 ms, and its delay within
 // 40 ms, and that block keeps the rules in core/rules.stet on all the audio that has been pushed.
 // The interval has to say what the caller's changes expect there, and the rules go by those too.
+// A sample in a short lapse may have its neighbors' verdict instead, if its block joins as that.
 spec fn Comparer.bears_out(self, interval: Interval) -> Bool {
   every sample in interval.start..interval.end {
     block = 5 * sample / @received_meter.rate
     0 <= block < @judge.log.size
-      and interval.has_label(label_of(@judge.log[block]))
+      and (interval.has_label(label_of(@judge.log[block]))
+        or (interval.may_cover(label_of(@judge.log[block]))
+          and interval.joins(sample, @timeline.labels, @timeline.longest_lapse)))
       and interval.expected_feed == @schedule.plan.at(block)
       and @judge.log[block].outlook.is_true_to(@schedule.plan, block)
       and case_of(block, @judge.log, @judge.setup, @received, @feeds).keeps_rules()
@@ -349,7 +356,13 @@ spec fn Comparer.bears_out(self, interval: Interval) -> Bool {
 }
 
 spec fn label_of(entry: Entry) -> Label {
-  label = Label { verdict: entry.verdict, delay_ms: none, expected_feed: entry.expected() }
+  label = Label {
+    verdict: entry.verdict,
+    delay_ms: none,
+    expected_feed: entry.expected(),
+    joins_as: entry.joins_as,
+  }
+
   if entry.verdict is :matching | :other_feed(_) and entry.delay is some(delay) {
     Label { ..label, delay_ms: 20 * delay }
   } else {
@@ -367,6 +380,7 @@ spec fn Comparer.is_set_up(
   @received_meter.rate == received_rate
     and @feed_meters.size == feed_rates.size
     and (every index, meter in @feed_meters { meter.rate == feed_rates[index] })
+    and @timeline.longest_lapse == (settings.longest_lapse_ms * received_rate + 999) / 1000
     and @schedule.plan.first_feed == settings.expected_feed
     and (every block: Int { not @schedule.plan.changes.has(block) })
     and @judge.setup == Setup {
@@ -381,6 +395,7 @@ spec fn Comparer.is_set_up(
 // audio and verdicts have only been added to.
 spec fn Comparer.continues(self, earlier: Comparer) -> Bool {
   @judge.setup == earlier.judge.setup
+    and @timeline.longest_lapse == earlier.timeline.longest_lapse
     and identical(@schedule.plan, earlier.schedule.plan)
     and @received_meter.rate == earlier.received_meter.rate
     and @feed_meters.size == earlier.feed_meters.size

@@ -182,19 +182,17 @@ pub fn Judge.judge_next(
   claim @is_true_to(received, feeds)
   claim @log.size == old @log.size + 1 and (old @log).is_prefix_of(@log)
   claim @log[old @log.size].verdict == result.verdict and @log[old @log.size].delay == result.delay
-  claim @log[old @log.size].outlook == outlook
+  claim @log[old @log.size].outlook == outlook and @log[old @log.size].joins_as == result.joins_as
   claim @setup == old @setup and @first_kept >= old @first_kept
 
   @follow_schedule(outlook)
   findings = @search(received, feeds)
   quiet = @listener.quiet_at(@block, received)
-  ruling = @decide(outlook, findings, quiet, received, feeds)
-  joins_as = if ruling.verdict is :too_noisy
+  var ruling = @decide(outlook, findings, quiet, received, feeds)
+  if ruling.verdict is :too_noisy
       and joinable is some(verdict)
       and @may_join(verdict, quiet, feeds[@expected]) {
-    joinable
-  } else {
-    none
+    ruling.joins_as = verdict
   }
 
   spec judged = self
@@ -211,13 +209,14 @@ pub fn Judge.judge_next(
   followed = @follow_levels(received, feeds[@on_air])
   spec case = judged.case(outlook, quiet, ruling, timed, followed, received, feeds)
   prove case.has_fair_verdict()
+  prove case.joins_fairly()
   prove case.keeps_rules()
 
   @follow_drift(if ruling.verdict is :matching { findings[@expected].fit } else { none })
   @block += 1
   @log = proof_only(@log + [case.entry])
   @first_kept = max(@first_kept, @first_needed(@delays.middle()) - spare_moves * @reach)
-  Ruling { ..ruling, joins_as }
+  ruling
 }
 
 // Returns whether a block that's too noisy to judge may take its neighbors' verdict. No pause may
@@ -511,7 +510,7 @@ fn Judge.decide(
   spec unfollowed = Followed { step: :nothing, quiet: none }
   spec case = @case(outlook, found_quiet, result, untimed(), unfollowed, received, feeds)
 
-  claim case.is_searched() and case.is_settled()
+  claim case.is_searched() and case.is_settled() and result.joins_as is none
   claim case.spares_pauses()
   claim case.spares_replays()
   claim case.stops_waiting()

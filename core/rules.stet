@@ -29,6 +29,8 @@ pub spec data Entry {
   is_heard: Bool,
   // Whether the block was dead air, but isn't reported as that.
   is_withheld: Bool,
+  // The verdict that it may take from its neighbors, as part of a lapse.
+  joins_as: Verdict?,
   timed: Timed,
   followed: Followed,
 }
@@ -214,7 +216,7 @@ pub spec data Case {
 pub spec fn Case.keeps_rules(self) -> Bool {
   opaque
 
-  @has_fair_verdict() and @has_true_step() and @is_truly_timed()
+  @has_fair_verdict() and @has_true_step() and @is_truly_timed() and @joins_fairly()
 }
 
 pub spec fn Case.has_fair_verdict(self) -> Bool {
@@ -580,6 +582,42 @@ pub spec fn Case.names_only_by_sound(self) -> Bool {
     and @entry.delay is some(delay)
     and @entry.delays.start <= delay
     and not @feed(rival).touches_pause(@first() - delay, @first() - delay + 10, @setup.pause_db)
+}
+
+// Joining a lapse calls no pause dead air. Nor does it make a match of a pause after a fault, or of
+// 2 s of quiet in which the expected feed has audible sound and no pause.
+pub spec fn Case.joins_fairly(self) -> Bool {
+  opaque
+
+  verdict = @entry.joins_as else return true
+  if verdict is :silent { return @is_clear_of_pauses() }
+  (sent, feed) = (@first() - @likely_delay(), @feed(@expected()))
+  has_fault = @memory().is_dead or @memory().on_air != @expected() or @is_lasting()
+  begins_dead_air = @entry.quiet is some(quiet)
+    and quiet.stretch.end >= @first() + 100
+    and not feed.touches_pause(sent, sent + 100, quiet.audible_db)
+    and feed.sound_count(
+      quiet.stretch.start - @likely_delay(),
+      quiet.stretch.end - @likely_delay(),
+      quiet.audible_db,
+    ) >= quiet.loud_count + 20
+  if verdict is :matching {
+    not begins_dead_air and (not has_fault or @is_clear_of_pauses())
+  }
+}
+
+// Whether the block touches no pause in the expected feed, placed as it is for dead air: none of
+// 0.8 s at the known delay, or else the guess, and until one is known, none of 2 s at any delay.
+pub spec fn Case.is_clear_of_pauses(self) -> Bool {
+  (first, delays, feed) = (@first(), @entry.delays, @feed(@expected()))
+  placed = if @is_lasting() { some(@likely_delay()) } else { @memory().held }
+  sent = first - (placed else @guess())
+  touches_no_long_pause = every start in first - (delays.end - 1) - 99..first - delays.start + 10 {
+    not feed.is_pause(start, start + 100, @setup.pause_db)
+  }
+
+  not feed.touches_pause(sent, sent + 10, @setup.pause_db)
+    and (placed is not none or touches_no_long_pause)
 }
 
 // The block's step is taken from the feed that's on the air after its verdict.

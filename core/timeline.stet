@@ -1,4 +1,5 @@
 // Joins the verdicts on the received audio into intervals, and hands those out in order.
+part proofs/timeline
 
 // What the receiver heard.
 pub type Verdict =
@@ -33,8 +34,8 @@ fn Interval.takes_lapses(self) -> Bool {
 // A delay that wavers by no more than this doesn't begin a new interval.
 const delay_tolerance_ms = 40
 
-// What one sample was found to be.
-pub spec data Label { verdict: Verdict, delay_ms: Int?, expected_feed: Size? }
+// What one sample was found to be, and the verdict that it may take from its neighbors.
+pub spec data Label { verdict: Verdict, delay_ms: Int?, expected_feed: Size?, joins_as: Verdict? }
 
 pub spec fn Interval.has_label(self, label: Label) -> Bool {
   @verdict == label.verdict
@@ -46,9 +47,38 @@ pub spec fn Interval.has_label(self, label: Label) -> Bool {
     }
 }
 
-// Whether an interval says of each of its samples what that sample's label does.
-pub spec fn Interval.agrees_with(self, labels: [Label]) -> Bool {
-  @end <= labels.size and every sample in @start..@end { @has_label(labels[sample]) }
+// Whether a sample with this label may be part of a lapse within the interval.
+pub spec fn Interval.may_cover(self, label: Label) -> Bool {
+  (@verdict is :silent or (@verdict is :matching and @delay_ms is not none))
+    and label == Label {
+      verdict: :too_noisy,
+      delay_ms: none,
+      expected_feed: @expected_feed,
+      joins_as: @verdict,
+    }
+}
+
+// Whether the samples from `from` up to `to` are a lapse, with the interval's label on both sides.
+spec fn Interval.has_lapse(self, from: Int, to: Int, labels: [Label]) -> Bool {
+  @start < from < to < @end <= labels.size
+    and @has_label(labels[from - 1])
+    and @has_label(labels[to])
+    and every sample in from..to { @may_cover(labels[sample]) }
+}
+
+// Whether a sample is in such a lapse, of no more than `longest` samples.
+pub spec fn Interval.joins(self, sample: Int, labels: [Label], longest: Int) -> Bool {
+  any from in @start..=sample {
+    any to in sample + 1..=from + longest { @has_lapse(from, to, labels) }
+  }
+}
+
+// Whether an interval says of each of its samples what that sample's label does, apart from those
+// in the lapses that it joins.
+pub spec fn Interval.agrees_with(self, labels: [Label], longest: Int) -> Bool {
+  @end <= labels.size and every sample in @start..@end {
+    @has_label(labels[sample]) or (@may_cover(labels[sample]) and @joins(sample, labels, longest))
+  }
 }
 
 pub type Timeline {
@@ -65,7 +95,10 @@ pub type Timeline {
   pub readonly labels: ProofOnly<List<Label>> = proof_only([]),
 }
   claim @labels.size == @end and @shown <= @end <= @shown + @longest_lapse
-  claim every i in 0..@intervals.size { @intervals[i].agrees_with(@labels) }
+  claim every i in 0..@intervals.size { @intervals[i].agrees_with(@labels, @longest_lapse) }
+  claim every sample in @shown..@end {
+    @intervals.size > 0 and @intervals[@intervals.size - 1].may_cover(@labels[sample])
+  }
   // The intervals run from `taken` to `shown`, and each begins where the one before it ends.
   claim if @intervals.size == 0 {
     @taken == @shown == @end
@@ -95,26 +128,46 @@ pub fn Timeline.extend(
   joins_as: Verdict? = none,
 ) {
   require end > @end
-  claim @end == end and @taken == old @taken
-  claim @latest() is some(latest) and latest.verdict == verdict and latest.start <= old @end
+  proved require if verdict is :too_noisy { delay_ms is none }
+  claim @end == end and @taken == old @taken and @longest_lapse == old @longest_lapse
+
+  // Only a lapse is held back.
+  claim if @shown == end {
+    @latest() is some(latest) and latest.verdict == verdict and latest.start <= old @end
+  } else {
+    verdict is :too_noisy and @shown == old @shown
+  }
 
   // No earlier sample's verdict changes.
   claim (old @labels).is_prefix_of(@labels)
   claim every sample in old @end..end {
-    @labels[sample] == Label { verdict, delay_ms, expected_feed }
+    @labels[sample] == Label { verdict, delay_ms, expected_feed, joins_as }
   }
 
-  claim every i in 0..old @intervals.size {
-    @intervals[i].start == (old @intervals)[i].start
-      and @intervals[i].verdict == (old @intervals)[i].verdict
-  }
+  // An interval can only grow.
+  claim every i in 0..old @intervals.size { @intervals[i].has_grown_from((old @intervals)[i]) }
 
+  spec label = Label { verdict, delay_ms, expected_feed, joins_as }
+  spec labels = @labels + range_list(@end, end).map(_ => label)
   next = Interval { start: @end, end, verdict, delay_ms, expected_feed }
-  if not @may_join(next, joins_as) {
-    // If the latest interval goes on, it grows over any lapse.
-    if not @goes_on_with(next) { @show_lapse() }
+  is_held = @may_join(next, joins_as)
+  if not is_held and not @goes_on_with(next) { @show_lapse() }
+  prove every i in 0..@intervals.size { @intervals[i].agrees_with(labels, @longest_lapse) } by {
+    agreement_lasts(@intervals[i], @labels, labels, @longest_lapse)
+  }
+
+  if not is_held {
     if @goes_on_with(next) {
+      // This takes in any lapse that's still held back.
+      spec latest = @intervals[@intervals.size - 1]
       @intervals[@intervals.size - 1].end = end
+      proof agreement_grows(
+        latest,
+        @intervals[@intervals.size - 1],
+        @labels,
+        labels,
+        @longest_lapse,
+      )
     } else {
       @intervals.push_back(next)
     }
@@ -122,8 +175,7 @@ pub fn Timeline.extend(
     @shown = end
   }
 
-  spec label = Label { verdict, delay_ms, expected_feed }
-  @labels = proof_only(@labels + range_list(@end, end).map(_ => label))
+  @labels = proof_only(labels)
   @end = end
 }
 
@@ -146,6 +198,11 @@ fn Timeline.goes_on_with(self, next: Interval) -> Bool {
 
 // Gives up on joining the lapse at the end, if there is one, and makes it an interval of its own.
 pub fn Timeline.show_lapse(edit self) {
+  claim @shown == @end and @end == old @end and @taken == old @taken
+  claim @labels == old @labels and @longest_lapse == old @longest_lapse
+  claim @intervals.size >= old @intervals.size
+  claim every i in 0..old @intervals.size { @intervals[i] == (old @intervals)[i] }
+
   if @shown == @end { return }
   expected_feed = @intervals[@intervals.size - 1].expected_feed
   @intervals.push_back(Interval {
@@ -162,7 +219,7 @@ pub fn Timeline.show_lapse(edit self) {
 // Returns the newest interval that hasn't been handed out.
 pub fn Timeline.latest(self) -> Interval? {
   claim if result is some(interval) {
-    interval.end == @shown and interval.agrees_with(@labels)
+    interval.end == @shown and interval.agrees_with(@labels, @longest_lapse)
   } else {
     @taken == @end
   }
@@ -175,7 +232,8 @@ pub fn Timeline.latest(self) -> Interval? {
 pub fn Timeline.take_next(edit self, is_over: Bool) -> Interval? {
   proved require not is_over or @shown == @end
   claim @end == old @end and @labels == old @labels
-  claim if result is some(interval) { interval.agrees_with(@labels) }
+  claim @shown == old @shown and @longest_lapse == old @longest_lapse
+  claim if result is some(interval) { interval.agrees_with(@labels, @longest_lapse) }
   claim if result is some(interval) {
     interval.start == old @taken and interval.start < interval.end and interval.end == @taken
   } else {

@@ -128,6 +128,7 @@ spec fn Judge.case(
     rival: ruling.rival,
     is_heard: ruling.is_heard,
     is_withheld: ruling.is_withheld,
+    joins_as: ruling.joins_as,
     timed,
     followed,
   }

@@ -14,6 +14,26 @@ pub proof fn rules_last(case: Case, received: Track, feeds: [Track]) {
   verdict_lasts(case, received, feeds)
   step_lasts(case, case.later(received, feeds))
   timing_lasts(case, case.later(received, feeds))
+  joining_lasts(case, case.later(received, feeds))
+}
+
+proof fn joining_lasts(case: Case, later: Case) {
+  require later.continues(case) and case.is_searched() and case.is_settled()
+  require case.joins_fairly()
+  claim later.joins_fairly()
+
+  spec (feed, later_feed) = (case.feed(case.expected()), later.feed(case.expected()))
+  frames_last(feed, later_feed, case.first() + 300 - case.entry.delays.start)
+  if case.entry.quiet is some(quiet) {
+    spec delay = case.likely_delay()
+    count_lasts(
+      feed,
+      later_feed,
+      quiet.stretch.start - delay,
+      quiet.stretch.end - delay,
+      quiet.audible_db,
+    )
+  }
 }
 
 proof fn timing_lasts(case: Case, later: Case) {
