@@ -4,6 +4,12 @@
 - **Should a studio pause in an outage still drop the alarm?** The ticket on lapses would join it into
   the dead air around it, but SPEC.md and rule 2 say that a pause is never called dead air. So a lapse
   with a pause in it isn't joined, and the operator is paged again after each one.
+- **May unreported dead air be joined into a match?** Near a long pause, dead air of 2 s to 5 s is too
+  noisy to judge. Joining it would let a pause turn it into matching, against rule 8, and the ticket
+  only speaks of hiding shorter dropouts. So it isn't joined, even where a doubt or a changeover spared it.
+- **Is one matching block enough of a neighbor?** It is today, by the ticket's rule. But noise that's
+  followed by a wrong program ends in a chance match for about 2 speeches in 100, and is then joined.
+  The ticket's case 5 leaves such speeches out only where the delay changes.
 
 ## Rules that must always hold
 1. Every received sample is in exactly one interval, and the intervals come in order, without gaps.

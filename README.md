@@ -132,6 +132,30 @@ Its limits are these:
   just as the transmitter signs off. That was a wrong program in about 1 of 100 such runs.
 - **A weak wrong program may be named a few seconds late,** from the first changeover on.
 
+## Join short lapses
+A *lapse* is a stretch that's too noisy to judge, such as a short fade or a crash of static in dead air.
+To keep those from breaking an interval, set the longest one to join, from 0 to 5,000 ms:
+```c
+settings.longest_lapse_ms = 3000;  // It's 0 by default. The small caller takes it as `-l 3000`.
+```
+A value outside that range is refused as `bad_lapse`. A lapse within the setting becomes one interval
+with its two neighbors, if both are silent, or both are matching with delays within 40 ms, and the same feed
+is expected throughout. That interval keeps the earlier one's start and delay, and can be joined again.
+Matching with no delay isn't joined, nor is a lapse at the start or the end of the audio.
+
+While a lapse may still be joined, `latest_interval` stays the one before it, and `next_interval` keeps
+that back. So a lapse can show later by up to the setting. No other verdict does.
+
+- **It can hide a dropout that's too short to be dead air.** The same goes for anything else that's
+  briefly too noisy to judge, such as jamming, a skip in the feed, or a wrong program too short to name.
+- **A studio pause still splits dead air,** since a pause is never called that. The alarm drops for each
+  pause of 0.8 s or more in the expected feed, and for audio that it skipped.
+- **A quiet of 2 s in the studio's sound isn't joined into a match,** even where it isn't reported as
+  dead air, as near a long pause. Nor is a pause that follows a fault. Dead air that's too noisy to
+  count as quiet can be, as under gain control.
+- **A neighbor may be a single block that matched by chance.** After 2 s of noise and then a wrong
+  program, the noise is joined into the match before it in about 2 of 100 runs.
+
 ## When the audio can't tell
 Three faults each have a simple rule, and each rule has a cost.
 
@@ -224,7 +248,7 @@ Three faults each have a simple rule, and each rule has a cost.
 | judge | Give each block its verdict, and move the search as the delay drifts |
 | schedule | Keep the changes until they have passed, and tell what's expected around a block |
 | switch | Tell when a quiet may be a switch from one feed's pause to another's |
-| timeline | Join the verdicts into intervals |
+| timeline | Join the verdicts into intervals, and hold back a lapse while it may be joined too |
 | rules, proofs/ | State what each verdict is proved to keep, and hold the longer proofs. None of it runs |
 
 Four feeds at 8 kHz take about a thousandth of a core, or twice that during a wrong program.
@@ -240,14 +264,28 @@ Four feeds at 8 kHz take about a thousandth of a core, or twice that during a wr
 
 The rest is proved of every sample in every interval that `next_interval` or `latest_interval`
 gives, for the caller's settings. The sample has the verdict of its 200 ms block, and that block's
-delay within 40 ms, if one is shown. The rules are in core/rules.stet. They're about all the frames that were ever
-measured, including those that have since been dropped, and later audio can't undo them.
+delay within 40 ms, if one is shown, unless it's in a joined lapse. The rules are in core/rules.stet.
+They're about all the frames that were ever measured, including those that have since been dropped,
+and later audio can't undo them. Apart from the first three below, they're about each block's own verdict,
+which is still too noisy to judge in a joined lapse.
 
 The expected feed is the one that the schedule gives for the sample. What's remembered across a change
 is as described above. Dead air here includes what a doubt holds back. A *lasting* quiet is one that's past its first 20 s
 after a wrong feed, or overdue before any feed is heard. So is one after the expected feed, if nothing
 was reported by the time that its sound had been missing at every delay for `search_ms` and 20 s more.
 
+- **Lapses.** A sample only has another verdict than its block's in a stretch that's all too noisy to
+  judge, and no longer than the setting, rounded up to a sample. The samples on both sides of it have
+  the interval's verdict, which is silent, or matching within 40 ms of the interval's delay. The same
+  feed is expected throughout. The latest interval ends with the last judged sample, unless all that
+  follows it could still be such a lapse.
+- **Pauses in lapses.** No block that's joined into dead air touches a 0.8 s pause in the expected feed,
+  placed as the rules below place it, nor one of 2 s at any delay where they spare that. The same goes
+  for a block that's joined into a match after dead air or another feed, or in a lasting quiet. Other
+  feeds' pauses may be joined.
+- **Dead air in lapses.** No block that's joined into a match begins 2 s of a quiet in which the expected
+  feed has no pause, at its last delay, if the feed has 0.4 s more audible sound than that whole quiet.
+  Here sound that's too soft to hear counts as a pause.
 - **The schedule.** The interval says what the accepted changes expect for the sample, each from its
   first multiple of 200 ms, and the verdict goes by that. Nothing is silent or matching while nothing
   is expected, and nothing is off air at other times. The search only moves after a matching block.
@@ -313,6 +351,8 @@ at run time.
   jumps and drift.
 - That chunks, their order and how early a change is given don't change the intervals, and that an
   interval which was shown by `latest_interval` can only grow.
+- That short lapses are joined at all, that joining changes no later verdict, and that nothing but a
+  lapse shows later for it.
 - That verdicts come as soon as their audio is in, and not only at `finish`.
 - That no input causes a panic.
 - The C callers, including two hours of audio and of changes in level memory (test/hosts.sh). slow/release.sh checks
