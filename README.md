@@ -262,79 +262,94 @@ Four feeds at 8 kHz take about a thousandth of a core, or twice that during a wr
 - **No frame is read after it's dropped, or before it has come.** Each stream has one frame for each
   20 ms of the samples that were pushed or skipped for it.
 
-The rest is proved of every sample in every interval that `next_interval` or `latest_interval`
-gives, for the caller's settings. The sample has the verdict of its 200 ms block, and that block's
-delay within 40 ms, if one is shown, unless it's in a joined lapse. The rules are in core/rules.stet.
-They're about all the frames that were ever measured, including those that have since been dropped,
-and later audio can't undo them. Apart from the first three below, they're about each block's own verdict,
-which is still too noisy to judge in a joined lapse.
+The rules below are proved of every interval that `next_interval` or `latest_interval` gives, for the
+caller's settings, and later audio can't undo them. They're stated in core/rules.stet.
 
-The expected feed is the one that the schedule gives for the sample. What's remembered across a change
-is as described above. Dead air here includes what a doubt holds back. A *lasting* quiet is one that's past its first 20 s
-after a wrong feed, or overdue before any feed is heard. So is one after the expected feed, if nothing
-was reported by the time that its sound had been missing at every delay for `search_ms` and 20 s more.
+**They don't prove that a real outage is reported, or that `matching` means the program is on the air.**
+They start from the frames, and take five of the library's judgments as given:
+- whether a feed is heard, and at which delay;
+- which blocks of the receiver are quiet;
+- which others are only the noise of a quiet;
+- how loud a sound has to be to be audible there;
+- how much of a block the expected feed skipped, or filled with a steady tone.
 
-- **Lapses.** A sample only has another verdict than its block's in a stretch that's all too noisy to
-  judge, and no longer than the setting, rounded up to a sample. The samples on both sides of it have
-  the interval's verdict, which is silent, or matching within 40 ms of the interval's delay. The same
-  feed is expected throughout. The latest interval ends with the last judged sample, unless all that
+So an outage that isn't judged quiet can go unreported with every rule kept. REVIEWS.md has examples.
+
+The rules use these words:
+- A *block* is 200 ms of the received audio, and gets one verdict before any lapse is joined.
+- *Dead air* is a block that the library takes for that. It's silent, unless a doubt holds it back.
+- A feed's *pause* is 0.8 s or more that's under `pause_db` or was skipped. Pauses are only allowed for
+  at the delays that are searched, except in the rule on doubt.
+- A feed is *missed* at a delay if, in the rest of a quiet, it has 0.4 s more audible sound than the
+  receiver has in all of that quiet. Only the 6 s on each side of the block count.
+- A quiet is *lasting* once it's past its first 20 s after a wrong feed, or is overdue before any feed
+  is heard. After the expected feed, it's lasting if nothing was reported by the time that the feed's
+  sound had been missing at every delay for `search_ms` and 20 s more.
+
+### The schedule and wrong programs
+- **The schedule.** An interval says what the accepted changes expect, each from its first multiple of
+  200 ms, and the verdict goes by that. Nothing is silent or matching while nothing is expected, and
+  nothing is off air at other times. The search only moves after a matching block.
+- **A wrong program** is another supplied feed. It scores at least 20 points (of about 100) more than
+  the expected feed does at any searched delay, over the same 6 s. In a changeover, it beats each feed
+  that's expected within 5 s by that much. Where nothing is expected, it scores at least 20.
+- **Changeovers.** A feed that's expected within 5 s of a block is no wrong program there, and its
+  pauses are spared as below. There's no dead air within 5 s of a time when nothing is expected. From the
+  first changeover on, no wrong program begins in a pause of its feed. Before that, one can.
+
+### What isn't dead air
+- **A quiet of under 2 s.**
+- **A pause,** outside a lasting quiet. Dead air touches no pause in the expected feed, at the delay last
+  heard, or else the guess. Until that feed has been heard, it touches no pause of 2 s at any delay. The
+  feed also has sound in the quiet at every delay that puts the block within the feed. All that holds
+  for a wrong feed that's on the air too.
+- **A pause in a lasting quiet,** if it's the expected feed's. It's placed by that feed's last delay, or
+  else the wrong feed's, or else the guess.
+- **A replayed pause,** outside a lasting quiet.
+  - Once the receiver has shared a pause with a feed that was heard, nothing is dead air for as long
+    again, or for `search_ms` if that's less. That stops if the receiver has the feed's sound, and doesn't
+    start if that sound had already gone missing.
+  - A block isn't dead air if a jump back of up to `search_ms` could have put the rest of the quiet in
+    another pause. That doesn't hold once dead air has begun, or if the feed scores at least 27 points at
+    its old delay in the next 6 s.
+  - Until a feed is heard, dead air touches no pause that would fill its quiet if played twice.
+
+### What is dead air
+The first two rules are about a block in a quiet of 2 s or more, while a feed is expected and there's no
+changeover. They leave out a block that touches a pause, or 0.8 s that's too soft to hear.
+- **If the expected feed was heard last,** and no replay could still be going on, the block is dead air
+  if the feed is missed at every delay that a jump could reach. The exception is a block that the library
+  matches to a feed, even as a shared pause. That such a match is right is only tested.
+- **In a lasting quiet,** the block is dead air if the expected feed is missed at every delay, unless a
+  feed is heard in it. Once the feed's sound is overdue, the delay that places its pauses is enough.
+- **Only a doubt holds dead air back.** In doubt, nothing is silent in the first 20 s of a quiet, or in
+  one that's over within 20.6 s. A doubt arises and ends as described above, so a silent block ends it,
+  and one that's held back doesn't.
+- **After an alarm, crashes don't make a doubt hold it back,** if each is under 2 s, with quiets of 1.8 s
+  or more between them. That holds until a feed has been heard for 2 s in a row, or nothing is expected.
+  Crashes can still break up an alarm, or keep the first one from coming.
+- **A pause doesn't make a match of a fault that has been found.** After dead air or a wrong program, or
+  in a lasting quiet, a block is only matching if the expected feed is heard in it and isn't pausing. The
+  alarm can still drop, since the pause is too noisy to judge. Before a fault is found, a pause can match.
+
+### Joined lapses
+- **Only lapses change.** Any other sample has its block's verdict, and that block's delay within 40 ms.
+  A joined lapse is all too noisy to judge, and no longer than the setting, rounded up to a sample. The
+  samples on both sides of it have the interval's verdict, which is silent, or matching within 40 ms of
+  the interval's delay. The same feed is expected throughout.
+- **Only a lapse is held back.** The latest interval ends with the last judged sample, unless all that
   follows it could still be such a lapse.
-- **Pauses in lapses.** No block that's joined into dead air touches a 0.8 s pause in the expected feed,
-  placed as the rules below place it, nor one of 2 s at any delay where they spare that. The same goes
-  for a block that's joined into a match after dead air or another feed, or in a lasting quiet. Other
-  feeds' pauses may be joined.
-- **Dead air in lapses.** No block that's joined into a match begins 2 s of a quiet in which the expected
-  feed has no pause, at its last delay, if the feed has 0.4 s more audible sound than that whole quiet.
-  Here sound that's too soft to hear counts as a pause.
-- **The schedule.** The interval says what the accepted changes expect for the sample, each from its
-  first multiple of 200 ms, and the verdict goes by that. Nothing is silent or matching while nothing
-  is expected, and nothing is off air at other times. The search only moves after a matching block.
-- **Changeovers.** A feed that's expected within 5 s is no wrong program. Dead air there keeps the next
-  rule for each such feed, and there's none if nothing is expected within 5 s. From the first changeover
-  on, no wrong program begins in a block that touches a 0.8 s pause in its feed.
-- **Pauses.** Outside a lasting quiet, dead air touches no 0.8 s in which the expected feed stays
-  under `pause_db`, at the delay last heard, or else the guess. Until that feed has been heard, it
-  touches no such pause of 2 s at any delay that's searched. The receiver's quiet stretch lasts at
-  least 2 s, and the feed has sound in it at every searched delay that puts the block within the feed.
-  Skipped audio counts as a pause. All that holds for a wrong feed that's on the air too.
-- **Replayed pauses,** outside a lasting quiet. Once the receiver has shared a pause with a feed that
-  was heard, nothing is dead air for as many blocks again, or for `search_ms` if that's less. That
-  stops if the receiver has the feed's sound, and doesn't start if that sound had already gone
-  missing. Nor is a block dead air if a jump back of up to `search_ms` could have put the rest of the
-  quiet in another pause, unless dead air has already been reported, or the feed scores at least 27
-  points at its old delay in the next 6 s. Until a feed is heard, dead air touches no pause that would
-  fill its quiet if played twice.
-- **The sparing ends.** Say that the expected feed was the last one heard, no such replay could still
-  be going on, and it's no changeover. Then a block in a quiet of 2 s is dead air, unless a feed is heard in it or it
-  touches a pause, if at every delay that a jump could reach, the feed has 0.4 s more audible sound
-  ahead than the quiet has.
-- **Doubt.** In doubt, nothing is silent in the first 20 s of a quiet, or in one that's over within
-  20.6 s. All other dead air is silent. A doubt arises and ends just as described above, so a silent
-  block ends it, and one that's held back doesn't.
-- **Crashes put off no alarm.** After a silent block, no dead air is held back while every run of sound
-  is under 2 s, with quiets of 1.8 s or more between them, until a feed has been heard for 2 s in a row
-  or nothing is expected.
-- **A lasting quiet.** Its dead air touches no 0.8 s pause in the expected feed, at that feed's last
-  delay, or else the wrong feed's, or else the guess. A block in 2 s of such a quiet is dead air if the
-  feed has 0.4 s more audible sound ahead than the quiet has, unless a feed is heard in it or it touches
-  a pause, or it's in a changeover. That sound has to be there at every searched delay until it's
-  overdue, and then at that one.
-- **A pause ends no alarm.** After dead air or a wrong program, or in a lasting quiet, a block is only
-  matching if the expected feed is heard in it, and at that delay it touches no 0.8 s pause.
-- **Wrong program.** It's another supplied feed, which scores at least 20 points (of about 100) more
-  than the expected feed does at any searched delay, over the same 6 s. In a changeover it does so
-  against each feed, and nothing counts as a score of 0. The scores are the plain sums over the frames.
+- **No pause in the expected feed is joined into dead air,** placed as above. Nor is one joined into a
+  match after dead air or another feed, or in a lasting quiet. Other feeds' pauses may be joined.
+- **No 2 s of missing sound is joined into a match.** That's 2 s of a quiet in which the expected feed, at
+  its last delay, has no pause and no 0.8 s that's too soft to hear. The feed also has to have 0.4 s more
+  audible sound than the receiver, in the quiet within 6 s. Shorter sounds aren't covered, so an outage of
+  minutes can be one match if the studio only has those, between long pauses.
 
-Nothing else is proved of `matching`. Apart from the rule on doubt, those on pauses only cover the
-delays that are searched.
-
-The proofs start from the frames, and take five judgments as given: whether and at which delay a feed
-is heard, which blocks of the receiver are quiet, which others are only the noise of a quiet, how loud
-a sound has to be to be audible there, and how much of a block the expected feed skipped or filled
-with a steady tone. They cover calls that return. Indexes and sums that aren't proved safe are checked
-at run time.
+The proofs cover calls that return. Indexes and sums that aren't proved safe are checked at run time.
 
 ## What's only tested
+REVIEWS.md has inputs that break what's said here of dead air, fades and changes.
 - That the frames' levels and patterns reflect the audio, and those five judgments.
 - So also that matches, dead air and wrong programs are found at all, and on the right samples. Edges
   are mostly within 0.6 s, and delays within 40 ms.
