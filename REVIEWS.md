@@ -91,3 +91,91 @@ A false alarm, or a repeated one:
 - If two wrong feeds have the same audio, the one that's named keeps changing. Two minutes of that gave 48 to
   100 intervals in three of four runs, and joining doesn't apply to them.
 - A wrong interval signal, with 3 s of tune and 3 s of gap, is never named. Each gap is reported as dead air.
+
+## 2027-01-09, second review, at c2d34b2
+The code is the same as in the review above, whose bugs are still open and aren't repeated here.
+
+### What was tried
+All audio was synthetic. These showed no bug:
+- The ticket's cases 1, 2 and 4, with 300 speeches each. Only the final intervals were checked.
+- 1,500 random days of speech, music, chords, applause, tones and pauses at mixed levels, with and without
+  a change, echo and compression. None had a false alarm, a missed outage or a missed wrong program.
+- Feeds that lose up to 5% of their packets, 20 minutes of clock drift, and speech feeds whose levels
+  differ by up to 20 dB under light hiss.
+- From C: four comparers on four threads with small stacks, a comparer that's moved between calls, null
+  chunks, a change at the largest sample and a second `finish`. Valgrind found no error and no leak.
+
+Another 1,200 random days, with hiss of -46 dB to -38 dB, missed five outages. Four were in or just after a
+soft passage, and weren't followed up. The fifth led to bug 2. Other runs tried soft passages, a receiver
+that's turned down, and a feed that comes on the air in a tone.
+
+### Bugs, worst first
+Each input uses the helpers in sim/ and tests/listening.tests, and standard settings. Each was seen in Stet
+and again through the C release. Counts are of 20 seeds in place of the first speech's.
+
+**1. An outage during soft music is one unbroken match.**
+```stet
+feed = speech(1, 40.0) + silence(2.0) + louder(chords(1, 258.0), -18.0)
+sent = compressed(part(feed, 0.0, 41.0) + silence(259.0))
+heard = with_hiss(late(sent, 1.4), -38.0)
+```
+The transmitter dies in the 2 s pause before the music. The music is at -37 dB in the studio, which is above
+`pause_db`. A working transmitter's compressor would put it on the air at -28 dB, 10 dB above the hiss.
+- Right: silent, or at least too noisy to judge, from the music's start. README.md says that `matching` means
+  that the feed is on the air or shares a pause, and neither is so. With hiss at -55 dB it's silent from 47.4 s.
+- Seen: one interval from 1 s to 300 s, matching at 1,400 ms (19 of 20, with the chords' seed varied too).
+  No lapse is joined. With hiss at -35 dB, plucked music or speech in place of the chords did it too (5 of 6 each).
+
+**2. Dead air is never reported after a change to a feed that's in a soft tone.**
+```stet
+feeds = [speech(3, 300.0), louder(tone(1000.0, 140.0), -8.0) + speech(2, 160.0)]
+sent = part(feeds[0], 0.0, 60.0) + part(feeds[1], 60.0, 120.0) + silence(180.0)
+heard = with_hiss(late(sent, 1.4), -45.0)
+comparer.expect_from(491_200, 1)  // That's 61.4 s, just as the transmitter switches.
+```
+The tone is on the air for a minute, with no fade, and is cut off at 121.4 s. Its studio speaks from 140 s.
+- Right: silent from about 121.4 s. The quiet is unbroken, 14 dB below the tone and 22 dB below the speech,
+  and lasting dead air is reported in the end (rule 6). It is reported if the same program comes from one
+  feed, with no change.
+- Seen: too noisy to judge from 61.4 s to 300 s, with no alarm (11 of 20, or 18 with hiss at -40 dB).
+
+**3. A slow fade is dead air in a tone that follows a change, or an outage.**
+```stet
+feeds = [speech(1, 60.0) + silence(240.0), tone(1000.0, 180.0) + speech(2, 120.0)]
+sent = late(part(feeds[0], 0.0, 60.0) + part(feeds[1], 60.0, 300.0), 1.4)
+heard = faded(sent, Fade { from: 100.0, to: 160.0, seconds: 15.0 }, -50.0)
+comparer.expect_from(491_200, 1)
+```
+- Right: too noisy to judge, as it is if the same program comes from one feed. The fade takes 15 s, begins
+  39 s after the switch, and is in a tone as loud as the speech. None of README.md's limits covers it (rule 5).
+- Seen: silent from 123.6 s to 156.4 s (20 of 20). With one feed, and dead air from 50 s to 70 s of it, the
+  fade is a second alarm from 103.6 s to 156.4 s (20 of 20).
+
+**4. A soft tone on the air is dead air, if the feed before it was supplied 6 dB lower.**
+```stet
+talk = speech(1, 300.0)
+feeds = [louder(talk, -6.0), louder(tone(1000.0, 180.0), -10.0) + speech(2, 120.0)]
+heard = with_hiss(late(part(talk, 0.0, 60.0) + part(feeds[1], 60.0, 300.0), 1.4), -55.0)
+comparer.expect_from(491_200, 1)
+```
+The transmitter works throughout, switches on time and doesn't fade. The tone is 22 dB above the hiss.
+- Right: no dead air (rule 11). There's none for the same received audio if feed 0 is `talk` itself, and
+  nothing asks the caller to supply the feeds at one level.
+- Seen: silent from 61.4 s to 181 s, which is all of the tone (20 of 20).
+
+### Known gaps, for the owner to decide
+README.md or NOTES.md names each of these, at least in part, and each could hurt an operator.
+- **In a receiver that's turned down, even a very slow fade is dead air.** Take speech with a fade of 60 dB in
+  20 s, from 60 s to 260 s, and hiss at -55 dB. It raises no alarm. Turn it all down by 25 dB, as one test of
+  dead air does, and it's silent for 149 s, in 18 alarms (over 100 s for 20 of 20). NOTES.md counts anything
+  below -80 dB as quiet enough, but rule 5 and README.md's limits on fades have no such exception.
+- **A transmitter that's on another feed's line-up tone raises no alarm,** however long that lasts. It's too
+  noisy to judge, or off air if it should have signed off (20 of 20 each). An alarm that was already raised
+  ends about 5 s into the tone.
+- **A faint station on the channel can hide an outage.** With one 15 dB below the program, two minutes of
+  dead air raised no alarm for 9 of 20, and up to nine alarms for the others, with lapses of 3,000 ms joined.
+- **Steady packet loss in the expected feed hides a wrong program.** With 20 ms skipped at random, 12% loss
+  hid two minutes of one for 9 of 10, and 8% broke the run into 26 to 73 intervals. NOTES.md only warns that
+  a skip of several seconds can hold off the alarm.
+- **An outage during soft speech keeps dropping its alarm,** though the studio never pauses. With bug 1's
+  input, and speech 12 dB down in place of the chords, one run had 100 intervals.
