@@ -1,9 +1,9 @@
 // The studio has sound that's above the pause level, but too soft to rise above the receiver's
 // noise.
-import /aircheck { Settings }
+import /aircheck { Interval, Settings }
 import /sim/shortwave { compressed, louder, part, with_hiss }
-import /sim/studio { chords, silence, speech }
-import ./listening { compare, late, verdicts }
+import /sim/studio { chords, level, rate, samples_in, silence, speech }
+import ./listening { Program, compare, late, replaced, verdicts }
 
 // The chords are at -37 dB.
 fn with_soft_music(seed: Int) -> List<F64> {
@@ -35,4 +35,43 @@ test "a real pause on the same noisy path matches to the end" {
   feed = speech(each(1..3), 40.0) + silence(260.0)
   intervals = compare(with_hiss(late(feed, 1.4), -35.0), [feed], Settings {})
   expect verdicts(intervals, 45.0) == [:matching]
+}
+
+type Softness = Int where 8 <= it <= 20
+type Hiss = Int where -44 <= it <= -33
+
+// These are in tenths of a second.
+type Start = Int where 0 <= it <= 400
+type Pause = Int where 0 <= it <= 30
+
+// Returns for how long after a time a feed that's 1.4 s late matches where it clearly has sound.
+fn sound_matched(intervals: [Interval], feed: [F64], from: F64) -> F64 {
+  var blocks = 0
+  for start in samples_in(from)..feed.size by samples_in(0.2) {
+    at = F64(start) / F64(rate)
+    has_sound = part(feed, at - 1.4, at - 1.2).chunks(rate / 20).all(each => level(each) >= -40.0)
+    blocks += Int(has_sound and verdicts(intervals, at, at + 0.2) == [:matching])
+  }
+
+  F64(blocks) / 5.0
+}
+
+test "a dead transmitter matches no more than 10 s of sound, however soft and broken up that is" (
+  seed: u8,
+  program: Program,
+  softness: Softness,
+  hiss: Hiss,
+  pauses: [(Start, Pause); 3],
+) {
+  set_time_limit(120s)
+  var soft = louder(program.played(seed + 256, 45.0), -F64(softness))
+  for (start, pause) in pauses {
+    soft = replaced(soft, F64(start) / 10.0, silence(F64(pause) / 10.0))
+  }
+
+  feed = speech(seed, 10.0) + soft
+  heard = with_hiss(late(part(feed, 0.0, 10.0) + silence(45.0), 1.4), F64(hiss))
+
+  // An edge may be 0.6 s off.
+  expect sound_matched(compare(heard, [feed]), feed, 11.4) <= 10.6
 }
