@@ -1,15 +1,7 @@
 # Notes
 
 ## Open questions
-- **Should a studio pause in an outage still drop the alarm?** The ticket on lapses would join it into
-  the dead air around it, but SPEC.md and rule 2 say that a pause is never called dead air. So a lapse
-  with a pause in it isn't joined, and the operator is paged again after each one.
-- **May unreported dead air be joined into a match?** Near a long pause, dead air of 2 s to 5 s is too
-  noisy to judge. Joining it would let a pause turn it into matching, against rule 8, and the ticket
-  only speaks of hiding shorter dropouts. So it isn't joined, even where a doubt or a changeover spared it.
-- **Is one matching block enough of a neighbor?** It is today, by the ticket's rule. But noise that's
-  followed by a wrong program ends in a chance match for about 2 speeches in 100, and is then joined.
-  The ticket's case 5 leaves such speeches out only where the delay changes.
+None.
 
 ## Rules that must always hold
 1. Every received sample is in exactly one interval, and the intervals come in order, without gaps.
@@ -40,6 +32,8 @@
     both their neighbors. It changes nothing that later verdicts go by, and gives way to rules 2 and 8.
 13. An interval that has been shown keeps its start and verdict, and can only grow.
 14. With `longest_lapse_ms` at 0, nothing is joined or held back, and no time is spent on it.
+15. A stretch only goes on matching while the expected feed is heard, or while the receiver shares a
+    real pause with it, apart from joined lapses and the short allowances in README.md.
 
 ## Other rules
 Apart from those on lapses, these give the verdicts before any lapse is joined.
@@ -49,6 +43,9 @@ Apart from those on lapses, these give the verdicts before any lapse is joined.
   too noisy to judge, even if the fault ends during it, or its alarm is being held back by a doubt.
   A wrong program doesn't end in the second before a pause, or in the second after one if it still
   scores clearly better.
+- Studio sound that isn't heard passes for a pause for 9 s in all, since a feed seems to be heard for
+  about a second after it stops. Only hearing the feed, or a sign-on, starts those again. A real pause
+  still matches, and so do up to 60 ms of sound at its edge.
 - A studio pause of 0.8 s or more is still a pause while the transmitter is dead, so it splits the
   dead air. Shorter gaps count as part of speech, unless the sound beside them is too soft to hear.
 - Toward a doubt, gaps of under 0.8 s count as sound. A pause adds nothing to the 2 s of a feed that

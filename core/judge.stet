@@ -6,6 +6,7 @@ import ./fades
 import ./fits { Finding, Fit }
 import ./frames { Span, Track, all_continue, frames_per_second }
 import ./hush { Debt, Hush }
+import ./presence { Presence }
 import ./replay { Lull, Wait, step_of }
 import ./rules {
   Case, Entry, Followed, Memory, Setup, Timed, case_of, crashes_raise_no_doubt, follows_alarm,
@@ -30,6 +31,8 @@ pub data Ruling {
   rival: Size? = none,
   // Whether the feed fits the audio, and doesn't merely share a pause with it.
   is_heard: Bool = false,
+  // What a match rests on.
+  presence: Presence = :unknown,
   // Whether the block would be silent, if the delay weren't in doubt.
   is_withheld: Bool = false,
   // If it's too noisy to judge, the verdict that it may take from its neighbors.
@@ -92,6 +95,8 @@ pub type Judge {
   named: Size? = none,
   // Whether there has been dead air since a feed was heard, even if its alarm was withheld.
   is_dead: Bool = false,
+  // How many blocks of faint sound have matched since the expected feed's sound was last heard.
+  faint_count: Size = 0,
   // This follows the feed that's on the air.
   lull: Lull,
   doubt: Doubt = Doubt.new(),
@@ -198,6 +203,8 @@ pub fn Judge.judge_next(
   spec judged = self
   timed = @keep_time(outlook, ruling, quiet, received, feeds[@expected])
   if ruling.is_dead_air() { @is_dead = true }
+  if ruling.presence is :heard { @faint_count = 0 }
+  if ruling.presence is :faint { @faint_count += 1 }
   @named = if ruling.verdict is :other_feed(other) { other } else { none }
   if ruling.delay is some(delay) {
     feed = ruling.rival else @expected
@@ -287,7 +294,7 @@ fn Judge.follow_schedule(edit self, outlook: Outlook) {
 
 // Ends any alarm, doubt or quiet. None of them begins again until a feed is expected.
 fn Judge.sign_off(edit self) {
-  (@is_off_air, @is_dead) = (true, false)
+  (@is_off_air, @is_dead, @faint_count) = (true, false, 0)
   (@lull, @doubt) = (Lull.new(@listener.pause_db, @reach), Doubt.new())
   @hush.end()
 }
@@ -542,7 +549,10 @@ fn Judge.decide(
   if findings[@expected].fit is some(fit)
       and @is_convincing(fit, found_quiet, received, @expected, feeds)
       and not @ends_alarm_by_pause(fit, findings[@on_air], feeds[@expected]) {
-    return Ruling { verdict: :matching, delay: fit.delay, is_heard: true }
+    presence = @presence(found_quiet, fit.is_audible(), feeds[@expected], fit.delay)
+    if @may_match(presence) {
+      return Ruling { verdict: :matching, delay: fit.delay, is_heard: true, presence }
+    }
   }
 
   quiet = found_quiet else return Ruling { verdict: :too_noisy }
@@ -558,10 +568,34 @@ fn Judge.decide(
       and not @is_lasting_quiet()
       and findings[@expected].fit is none
       and quiet.is_shared_pause(feeds[@expected], held else @delays.middle()) {
-    return Ruling { verdict: :matching, delay: held }
+    presence = @presence(quiet, false, feeds[@expected], held else @delays.middle())
+    if @may_match(presence) { return Ruling { verdict: :matching, delay: held, presence } }
   }
 
   Ruling { verdict: :too_noisy }
+}
+
+fn Judge.presence(
+  self,
+  found_quiet: Quiet?,
+  is_audible: Bool,
+  feed: Track,
+  delay: Int,
+) -> Presence {
+  proved require feed.holds_view(10 * @block - delay)
+  proved require if found_quiet is some(quiet) { quiet.block.start == 10 * @block }
+
+  Presence.of(@block, found_quiet, is_audible, feed, delay, @listener.pause_db)
+}
+
+// Faint sound may pass for a pause for 10 s, since the audio can't tell whether it's on the air.
+// The first second of those isn't counted, as the sound before it still seems to be heard.
+const most_faint_blocks = 45
+
+// Returns whether a match may rest on what the block shows. A pause doesn't renew the time that
+// faint sound is given, or soft speech could match for good.
+fn Judge.may_match(self, presence: Presence) -> Bool {
+  presence is not :faint or @faint_count < most_faint_blocks
 }
 
 // Returns whether a fit shows that its feed is on the air in this very block.
