@@ -30,6 +30,7 @@ None.
     README.md's limits on fades and on unknown stations still apply.
 12. Joining lapses only gives another verdict to samples that are too noisy to judge, and only that of
     both their neighbors. It changes nothing that later verdicts go by, and gives way to rules 2 and 8.
+    Missing sound that has only shared pauses on both sides is never joined into a match.
 13. An interval that has been shown keeps its start and verdict, and can only grow.
 14. With `longest_lapse_ms` at 0, nothing is joined or held back, and no time is spent on it.
 15. A stretch only goes on matching while the expected feed is heard, or while the receiver shares a
@@ -113,5 +114,8 @@ Apart from those on lapses, these give the verdicts before any lapse is joined.
   feed's pause doesn't count, nor does speech that's only too soft to hear.
 - A lapse isn't joined into a match if it has such a pause after a fault: dead air that a doubt holds
   back, a lasting quiet, or another feed that a changeover excuses. Other pauses and skips are joined.
+- A lapse has missing sound if the receiver is quiet for one of its blocks, and lacks over 60 ms of the
+  feed's sound there, or the feed's sound is too soft to hear. A neighbor that matches as such soft sound
+  counts as a shared pause. Otherwise one matching block is enough of a neighbor.
 - A lapse shows as soon as one of its blocks rules out joining it. It's late by no more than the
   setting in judged audio, so any wait for 10 s of the receiver comes on top.

@@ -324,7 +324,14 @@ fn Comparer.judge_block(edit self) {
   proof feeds_exist(outlook, @schedule.plan, @judge.block, @feeds.size)
   ruling = @judge.judge_next(outlook, @timeline.joinable_verdict(), @received, @feeds)
   delay_ms = ruling.shown_delay().map(delay => delay * frame_ms)
-  @timeline.extend(end, ruling.verdict, delay_ms, outlook.expected(), ruling.joins_as)
+  @timeline.extend(
+    end,
+    ruling.verdict,
+    delay_ms,
+    outlook.expected(),
+    ruling.joins_as,
+    ruling.presence,
+  )
   proof labels_grow(
     old @timeline.labels,
     old @judge.log,

@@ -31,7 +31,7 @@ pub data Ruling {
   rival: Size? = none,
   // Whether the feed fits the audio, and doesn't merely share a pause with it.
   is_heard: Bool = false,
-  // What a match rests on.
+  // What a match rests on, or what's lost in a lapse that may be joined into one.
   presence: Presence = :unknown,
   // Whether the block would be silent, if the delay weren't in doubt.
   is_withheld: Bool = false,
@@ -174,7 +174,8 @@ fn Judge.first_needed(self, middle: Int) -> Int {
 const spare_moves = 2
 
 // Judges the next block, and logs it. `is_true_to` says that the whole log keeps the rules.
-// `joinable` is the verdict that a lapse here could be joined as, which only affects `joins_as`.
+// `joinable` is the verdict that a lapse here could be joined as, which only affects how it's
+// joined.
 pub fn Judge.judge_next(
   edit self,
   outlook: Outlook,
@@ -198,13 +199,16 @@ pub fn Judge.judge_next(
       and joinable is some(verdict)
       and @may_join(verdict, quiet, feeds[@expected]) {
     ruling.joins_as = verdict
+    if verdict is :matching {
+      ruling.presence = @presence(quiet, false, received, feeds[@expected], @likely_delay())
+    }
   }
 
   spec judged = self
   timed = @keep_time(outlook, ruling, quiet, received, feeds[@expected])
   if ruling.is_dead_air() { @is_dead = true }
   if ruling.presence is :heard { @faint_count = 0 }
-  if ruling.presence is :faint { @faint_count += 1 }
+  if ruling.verdict is :matching and ruling.presence is :faint { @faint_count += 1 }
   @named = if ruling.verdict is :other_feed(other) { other } else { none }
   if ruling.delay is some(delay) {
     feed = ruling.rival else @expected
@@ -549,7 +553,7 @@ fn Judge.decide(
   if findings[@expected].fit is some(fit)
       and @is_convincing(fit, found_quiet, received, @expected, feeds)
       and not @ends_alarm_by_pause(fit, findings[@on_air], feeds[@expected]) {
-    presence = @presence(found_quiet, fit.is_audible(), feeds[@expected], fit.delay)
+    presence = @presence(found_quiet, fit.is_audible(), received, feeds[@expected], fit.delay)
     if @may_match(presence) {
       return Ruling { verdict: :matching, delay: fit.delay, is_heard: true, presence }
     }
@@ -568,7 +572,7 @@ fn Judge.decide(
       and not @is_lasting_quiet()
       and findings[@expected].fit is none
       and quiet.is_shared_pause(feeds[@expected], held else @delays.middle()) {
-    presence = @presence(quiet, false, feeds[@expected], held else @delays.middle())
+    presence = @presence(quiet, false, received, feeds[@expected], held else @delays.middle())
     if @may_match(presence) { return Ruling { verdict: :matching, delay: held, presence } }
   }
 
@@ -579,13 +583,14 @@ fn Judge.presence(
   self,
   found_quiet: Quiet?,
   is_audible: Bool,
+  received: Track,
   feed: Track,
   delay: Int,
 ) -> Presence {
-  proved require feed.holds_view(10 * @block - delay)
+  proved require received.holds_view(10 * @block) and feed.holds_view(10 * @block - delay)
   proved require if found_quiet is some(quiet) { quiet.block.start == 10 * @block }
 
-  Presence.of(@block, found_quiet, is_audible, feed, delay, @listener.pause_db)
+  Presence.of(@block, found_quiet, is_audible, received, feed, delay, @listener.pause_db)
 }
 
 // Faint sound may pass for a pause for 10 s, since the audio can't tell whether it's on the air.

@@ -1,6 +1,6 @@
 // Tells what a block shows of the expected feed's own sound, since a match may rest on less.
 import ./frames { Track }
-import ./scores { block_frames, frames_of }
+import ./scores { block_frames, frames_near, frames_of }
 import ./silence { Quiet, count_sound, has_pause_in, static_frames }
 
 pub type Presence =
@@ -8,20 +8,29 @@ pub type Presence =
   | pause
   // Its sound is heard in this very block.
   | heard
-  // Its sound isn't heard, and is so soft that it passes for a pause in the quiet receiver.
+  // Its sound isn't heard, but passes for a pause: it's too soft to hear, or at the edge of one.
   | faint
+  // Its sound is loud enough to hear, and the quiet receiver lacks it.
+  | missing
   | unknown
+
+// Returns whether the feed has sound that may not have been sent.
+pub fn Presence.is_lost(self) -> Bool { self is :faint | :missing }
+
+// Returns whether a match here is only a shared pause, which needs no working transmitter.
+pub fn Presence.passes_for_pause(self) -> Bool { self is :pause | :faint }
 
 // `is_audible` says whether the feed fits the second around the block, at this delay.
 pub fn Presence.of(
   block: Int,
   found_quiet: Quiet?,
   is_audible: Bool,
+  received: Track,
   feed: Track,
   delay: Int,
   pause_db: Int,
 ) -> Presence {
-  proved require feed.holds_view(10 * block - delay)
+  proved require received.holds_view(10 * block) and feed.holds_view(10 * block - delay)
   proved require if found_quiet is some(quiet) { quiet.block.start == 10 * block }
 
   // A pause may have as many loud frames at its edge as a quiet block may.
@@ -31,7 +40,15 @@ pub fn Presence.of(
     return :pause
   }
 
+  quiet = found_quiet else return if is_audible { :heard } else { :unknown }
+  is_missing = quiet.lacks_sound(received, feed, delay)
+
+  // All sound stops and starts much alike, so the edge of a pause can fit though it wasn't sent.
+  if is_missing and has_pause_in(feed, frames_near(block).earlier(delay), pause_db) {
+    return :faint
+  }
+
   if is_audible { return :heard }
-  quiet = found_quiet else return :unknown
-  if quiet.is_shared_pause(feed, delay) { :faint } else { :unknown }
+  if quiet.is_shared_pause(feed, delay) { return :faint }
+  if is_missing { :missing } else { :unknown }
 }

@@ -47,10 +47,8 @@ pub fn Lull.add_quiet(edit self, quiet: Quiet, received: Track, feed: Track, del
   if @is_cut { return }
 
   sent = quiet.block.earlier(delay)
-  sent_count = count_sound(feed, sent, quiet.softest_audible_db, block_frames)
-  if sent_count > static_frames {
-    heard_count = count_sound(received, quiet.block, quiet.faintest_sound_db, block_frames)
-    (@length, @is_cut) = (0, sent_count - heard_count > static_frames)
+  if count_sound(feed, sent, quiet.softest_audible_db, block_frames) > static_frames {
+    (@length, @is_cut) = (0, quiet.lacks_sound(received, feed, delay))
     return
   }
 

@@ -360,6 +360,14 @@ pub fn Quiet.has_lost_sound(self, feed: Track, sent: Span) -> Bool {
   count_sound(feed, sent, @audible_db, needed) >= needed
 }
 
+// Returns whether the feed has audible sound in this very block, and the receiver doesn't.
+pub fn Quiet.lacks_sound(self, received: Track, feed: Track, delay: Int) -> Bool {
+  proved require received.holds_view(@block.start) and feed.holds_view(@block.start - delay)
+
+  sent_count = count_sound(feed, @block.earlier(delay), @softest_audible_db, block_frames)
+  sent_count - count_sound(received, @block, @faintest_sound_db, block_frames) > static_frames
+}
+
 // Returns whether the feed is pausing, at one of the delays, from a received frame to the end of
 // the stretch.
 pub fn Quiet.may_have_paused(self, feed: Track, start: Int, delays: Span) -> Bool {

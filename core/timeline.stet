@@ -1,6 +1,8 @@
 // Joins the verdicts on the received audio into intervals, and hands those out in order.
 part proofs/timeline
 
+import ./presence { Presence }
+
 // What the receiver heard.
 pub type Verdict =
   // The expected feed, or a pause in it.
@@ -92,6 +94,9 @@ pub type Timeline {
   pub readonly shown: Size = 0,
   // The samples before this have a verdict.
   pub readonly end: Size = 0,
+  // Whether the sample before that lapse was only a shared pause, and whether sound is lost in it.
+  follows_pause: Bool = false,
+  has_lost_sound: Bool = false,
   pub readonly labels: ProofOnly<List<Label>> = proof_only([]),
 }
   claim @labels.size == @end and @shown <= @end <= @shown + @longest_lapse
@@ -126,6 +131,7 @@ pub fn Timeline.extend(
   delay_ms: Int?,
   expected_feed: Size?,
   joins_as: Verdict? = none,
+  presence: Presence = :unknown,
 ) {
   require end > @end
   proved require if verdict is :too_noisy { delay_ms is none }
@@ -151,7 +157,7 @@ pub fn Timeline.extend(
   spec labels = @labels + range_list(@end, end).map(_ => label)
   next = Interval { start: @end, end, verdict, delay_ms, expected_feed }
   is_held = @may_join(next, joins_as)
-  if not is_held and not @goes_on_with(next) { @show_lapse() }
+  if not is_held and (not @goes_on_with(next) or @hides_outage(presence)) { @show_lapse() }
   prove every i in 0..@intervals.size { @intervals[i].agrees_with(labels, @longest_lapse) } by {
     agreement_lasts(@intervals[i], @labels, labels, @longest_lapse)
   }
@@ -172,8 +178,10 @@ pub fn Timeline.extend(
       @intervals.push_back(next)
     }
 
-    @shown = end
+    (@shown, @follows_pause) = (end, presence.passes_for_pause())
   }
+
+  @has_lost_sound = is_held and (@has_lost_sound or presence.is_lost())
 
   @labels = proof_only(labels)
   @end = end
@@ -187,6 +195,12 @@ fn Timeline.may_join(self, next: Interval, joins_as: Verdict?) -> Bool {
     and latest.takes_lapses()
     and latest.verdict == joins_as
     and latest.expected_feed == next.expected_feed
+}
+
+// Returns whether the lapse has lost sound, with only shared pauses on both sides. Those don't show
+// that the transmitter is working, so joining such lapses could make one match of a whole outage.
+fn Timeline.hides_outage(self, next: Presence) -> Bool {
+  @follows_pause and @has_lost_sound and next.passes_for_pause()
 }
 
 fn Timeline.goes_on_with(self, next: Interval) -> Bool {

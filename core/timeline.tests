@@ -53,23 +53,37 @@ test "a joined interval goes on by the earlier delay" {
     == [(22, some(100)), (23, some(160))]
 }
 
+test "a lapse with lost sound is joined, unless both its neighbors are only shared pauses" {
+  (before, after) = (each(Presence.heard, :pause, :faint), each(Presence.heard, :pause, :faint))
+  lost = each(Presence.unknown, :faint, :missing)
+  var timeline = Timeline.new(10)
+  timeline.extend(10, :matching, 100, 0, presence: before)
+  timeline.extend(15, :too_noisy, none, 0, joins_as: :matching, presence: lost)
+  timeline.extend(20, :too_noisy, none, 0, joins_as: :matching)
+  timeline.extend(30, :matching, 100, 0, presence: after)
+  is_joined = before is :heard or after is :heard or lost is :unknown
+  expect timeline.intervals.size == if is_joined { 1 } else { 3 }
+}
+
 // One sample's verdict. A `pause` is too noisy to judge, and mustn't be joined.
-table Sample            | verdict: Verdict | delay_ms: Int? | expected_feed: Size? {
-  noise                 | :too_noisy       | none           | 0
-  pause                 | :too_noisy       | none           | 0
-  program               | :matching        | 100            | 0
-  later_program         | :matching        | 140            | 0
-  latest_program        | :matching        | 160            | 0
-  unheard_program       | :matching        | none           | 0
-  dead_air              | :silent          | none           | 0
-  wrong_program         | :other_feed(1)   | 100            | 0
-  noise_after_change    | :too_noisy       | none           | 1
-  dead_air_after_change | :silent          | none           | 1
+table Sample            | verdict: Verdict | delay_ms: Int? | feed: Size? | presence: Presence {
+  noise                 | :too_noisy       | none           | 0           | :unknown
+  pause                 | :too_noisy       | none           | 0           | :unknown
+  dropout               | :too_noisy       | none           | 0           | :missing
+  program               | :matching        | 100            | 0           | :heard
+  shared_pause          | :matching        | 100            | 0           | :pause
+  later_program         | :matching        | 140            | 0           | :heard
+  latest_program        | :matching        | 160            | 0           | :heard
+  unheard_program       | :matching        | none           | 0           | :pause
+  dead_air              | :silent          | none           | 0           | :unknown
+  wrong_program         | :other_feed(1)   | 100            | 0           | :unknown
+  noise_after_change    | :too_noisy       | none           | 1           | :unknown
+  dead_air_after_change | :silent          | none           | 1           | :unknown
 }
 
 fn is_alike(interval: Interval, sample: Sample) -> Bool {
   interval.verdict == sample.verdict
-    and interval.expected_feed == sample.expected_feed
+    and interval.expected_feed == sample.feed
     and (interval.delay_ms is none) == (sample.delay_ms is none)
     and ((interval.delay_ms else 0) - (sample.delay_ms else 0)).abs() <= 40
 }
@@ -84,12 +98,19 @@ fn ends_in_short_lapse(intervals: [Interval], samples: [Sample], longest: Int) -
     and (before.verdict is :silent or (before.verdict is :matching and before.delay_ms is not none))
 }
 
+fn is_dropout_between_pauses(lapse: Interval, samples: [Sample]) -> Bool {
+  samples[lapse.start - 1] is :shared_pause
+    and samples[lapse.start..lapse.end].has(:dropout)
+    and samples[lapse.end] is :shared_pause
+}
+
 // A plain model, which makes each lapse an interval, and takes that back if it's joined.
 fn plain_intervals(samples: [Sample], longest: Int) -> List<Interval> {
   var intervals = List<Interval>()
   for at, sample in samples {
     if ends_in_short_lapse(intervals, samples, longest)
-        and is_alike(intervals[intervals.size - 2], sample) {
+        and is_alike(intervals[intervals.size - 2], sample)
+        and not is_dropout_between_pauses(intervals[intervals.size - 1], samples) {
       _ = intervals.pop()
     }
 
@@ -101,7 +122,7 @@ fn plain_intervals(samples: [Sample], longest: Int) -> List<Interval> {
         end: at + 1,
         verdict: sample.verdict,
         delay_ms: sample.delay_ms,
-        expected_feed: sample.expected_feed,
+        expected_feed: sample.feed,
       })
     }
   }
@@ -122,7 +143,7 @@ test "lapses are joined and held back as in the plain model" (
   var timeline = Timeline.new(longest), taken = List<Interval>()
   for at, sample in samples {
     joins_as = if sample is :pause { none } else { timeline.joinable_verdict() }
-    timeline.extend(at + 1, sample.verdict, sample.delay_ms, sample.expected_feed, joins_as)
+    timeline.extend(at + 1, sample.verdict, sample.delay_ms, sample.feed, joins_as, sample.presence)
     while timeline.take_next(false) is some(interval) { taken.push(interval) }
 
     var expected = plain_intervals(samples[..at + 1], longest)

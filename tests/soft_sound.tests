@@ -75,3 +75,15 @@ test "a dead transmitter matches no more than 10 s of sound, however soft and br
   // An edge may be 0.6 s off.
   expect sound_matched(compare(heard, [feed]), feed, 11.4) <= 10.6
 }
+
+test "once that time is up, soft sound between pauses isn't joined into a match either" {
+  seed = each(1..3)
+  soft = List.filled_by(15, index => louder(chords(seed + index, 2.0), -18.0) + silence(1.0))
+  feed = speech(seed, 10.0) + soft.join([])
+  heard = with_hiss(part(feed, 0.0, 10.0) + silence(45.0), -35.0)
+  intervals = compare(heard, [feed], Settings { longest_lapse_ms: 5000 })
+  for start in 28..52 by 3 {
+    expect verdicts(intervals, F64(start) + 0.6, F64(start) + 1.4) == [:too_noisy]
+    expect verdicts(intervals, F64(start) + 2.2, F64(start) + 2.8) == [:matching]
+  }
+}
