@@ -1,8 +1,8 @@
 // The receiver has a station that wasn't supplied, while the studio is silent.
 import /aircheck { Interval, Settings }
-import /sim/shortwave { crashes_every, with_crashes, with_hiss }
-import /sim/studio { rate, samples_in, silence, speech }
-import ./listening { compare, late, replaced, verdicts }
+import /sim/shortwave { compressed, crashes_every, louder, with_crashes, with_hiss }
+import /sim/studio { level, rate, samples_in, silence, speech }
+import ./listening { Program, compare, late, replaced, verdicts }
 
 fn long_pause(seed: Int) -> List<F64> {
   speech(seed, 20.0) + silence(120.0) + speech(seed + 256, 20.0)
@@ -31,4 +31,31 @@ test "crashes in a long pause are still joined into one match" {
   heard = with_crashes(with_hiss(late(feed, 1.4), -40.0), crashes)
   intervals = compare(heard, [feed], Settings { longest_lapse_ms: 3000 })
   expect intervals.size == 2 and verdicts(intervals, 1.9) == [:matching]
+}
+
+type Strength = Int where 0 <= it <= 10
+type Hiss = Int where -65 <= it <= -36
+
+// The station has raised a doubt by 30 s, and ends at 50 s, as the studio speaks again.
+test "in doubt, a silent studio only matches a second or more of quiet in the receiver" (
+  seed: u8,
+  program: Program,
+  strength: Strength,
+  is_compressed: Bool,
+  hiss: Hiss,
+) {
+  set_time_limit(120s)
+  feed = speech(seed, 8.0) + silence(42.0) + speech(seed + 256, 8.0)
+  station = louder(program.played(seed + 1000, 42.0), F64(strength))
+  sent = replaced(feed, 8.0, if is_compressed { compressed(station) } else { station })
+  matches = compare(with_hiss(sent, F64(hiss)), [feed]).filter(
+    each => each.verdict is :matching
+      and samples_in(30.0) < each.end
+      and each.start < samples_in(49.0)
+  )
+
+  expect matches.all(each => {
+    heard = sent[each.start..min(each.end, samples_in(50.0))]
+    heard.size >= samples_in(1.0) and level(heard) < -28.0
+  })
 }
