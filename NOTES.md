@@ -51,6 +51,8 @@ Apart from those on lapses, these give the verdicts before any lapse is joined.
   dead air. Shorter gaps count as part of speech, unless the sound beside them is too soft to hear.
 - Toward a doubt, gaps of under 0.8 s count as sound. A pause adds nothing to the 2 s of a feed that
   end one. Held chords mostly count as a steady tone, but music, applause and an idle feed don't.
+- In doubt, a pause only matches where the receiver is quiet for 1 s or more, even just before or after
+  the feed is heard.
 - In doubt, a quiet that's over within 20.6 s isn't silent at all, since soft speech adds to a pause.
 - Once a quiet has lasted 2 s, only a sound 6 dB above its noise starts its 20 s again.
 - In the first 20 s of a quiet after a wrong feed, an expected feed that hasn't been heard has its

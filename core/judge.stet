@@ -554,7 +554,7 @@ fn Judge.decide(
       and @is_convincing(fit, found_quiet, received, @expected, feeds)
       and not @ends_alarm_by_pause(fit, findings[@on_air], feeds[@expected]) {
     presence = @presence(found_quiet, fit.is_audible(), received, feeds[@expected], fit.delay)
-    if @may_match(presence) {
+    if @may_match(presence, found_quiet) {
       return Ruling { verdict: :matching, delay: fit.delay, is_heard: true, presence }
     }
   }
@@ -573,7 +573,7 @@ fn Judge.decide(
       and findings[@expected].fit is none
       and quiet.is_shared_pause(feeds[@expected], held else @delays.middle()) {
     presence = @presence(quiet, false, received, feeds[@expected], held else @delays.middle())
-    if @may_match(presence) { return Ruling { verdict: :matching, delay: held, presence } }
+    if @may_match(presence, quiet) { return Ruling { verdict: :matching, delay: held, presence } }
   }
 
   Ruling { verdict: :too_noisy }
@@ -597,10 +597,17 @@ fn Judge.presence(
 // The first second of those isn't counted, as the sound before it still seems to be heard.
 const most_faint_blocks = 45
 
-// Returns whether a match may rest on what the block shows. A pause doesn't renew the time that
-// faint sound is given, or soft speech could match for good.
-fn Judge.may_match(self, presence: Presence) -> Bool {
-  presence is not :faint or @faint_count < most_faint_blocks
+// A breath is under 0.8 s, but with the soft speech beside it, its quiet can measure that much.
+const least_shared_frames = 50
+
+// Returns whether a match may rest on what the block shows.
+fn Judge.may_match(self, presence: Presence, found_quiet: Quiet?) -> Bool {
+  // A pause doesn't renew the time that faint sound is given, or soft speech could match for good.
+  if presence is :faint and @faint_count >= most_faint_blocks { return false }
+
+  // In doubt, another station may be on the air, and its breaths are no shared pause.
+  if not presence.passes_for_pause() or not @doubt.is_raised() { return true }
+  found_quiet is some(quiet) and quiet.stretch.end - quiet.stretch.start >= least_shared_frames
 }
 
 // Returns whether a fit shows that its feed is on the air in this very block.
