@@ -1,6 +1,6 @@
 // Fades and outages in a steady tone, which can't be matched. The receiver is 1.4 s late.
 import /aircheck { Settings }
-import /sim/shortwave { Fade, faded, part }
+import /sim/shortwave { Fade, faded, louder, part }
 import /sim/studio { silence, speech, tone }
 import ./listening { compare, late, verdicts }
 
@@ -21,4 +21,37 @@ test "a fade that outlasts the tone isn't dead air" {
   fade = Fade { from: 40.0, to: 200.0, decibels: 40.0, seconds: 13.0 }
   intervals = compare(faded(late(feed, 1.4), fade, -45.0), [feed], Settings {})
   expect not verdicts(intervals).has(:silent)
+}
+
+type Hertz = Int where 350 <= it <= 2500
+type Strength = Int where -8 <= it <= 6
+type Hiss = Int where -65 <= it <= -45
+
+data Tone { hertz: Hertz, strength: Strength }
+
+fn Tone.played(self, seconds: F64) -> List<F64> {
+  louder(tone(F64(@hertz), seconds), F64(@strength))
+}
+
+type Start = Int where 5 <= it <= 18
+type Depth = Int where 0 <= it <= 45
+type Sinking = Int where 1 <= it <= 6
+type Wait = Int where 2 <= it <= 8
+
+// The tone is from 11.4 s to 46.4 s, so the fade may begin in the speech before it.
+test "no fade that's over in a tone hides the outage after it" (
+  seed: u8,
+  line_up: Tone,
+  hiss: Hiss,
+  start: Start,
+  depth: Depth,
+  sinking: Sinking,
+  wait: Wait,
+) {
+  set_time_limit(120s)
+  feed = speech(seed, 10.0) + line_up.played(35.0) + speech(seed + 256, 15.0)
+  fade = Fade { from: F64(start), to: F64(start + 14), decibels: F64(depth), seconds: F64(sinking) }
+  cut = fade.to + F64(wait)
+  sent = part(late(feed, 1.4), 0.0, cut) + silence(60.0 - cut)
+  expect verdicts(compare(faded(sent, fade, F64(hiss)), [feed]), cut + 7.0, 55.0) == [:silent]
 }
