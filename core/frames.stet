@@ -7,6 +7,9 @@ pub const band_count = 6
 // The length of a pattern in which the loudness clearly changes.
 pub const pattern_length = 127
 
+// A frequency, in tenths of the way from one band to the next. A tenth is about 4%.
+pub type Pitch = u8 where it <= 50
+
 pub data Frame {
   // The power of all the bands, in dB from full scale. It's none if the audio wasn't supplied.
   level: Int?,
@@ -14,6 +17,8 @@ pub data Frame {
   pattern: [i8; band_count],
   // Whether this frame was skipped, or its pattern is still thrown off by one that was.
   is_unsure: Bool = false,
+  // This is none unless most of the power is near one frequency, as a tone's is.
+  pitch: Pitch? = none,
 }
 
 pub const missing = Frame { level: none, pattern: [0; band_count] }

@@ -1,6 +1,6 @@
 // Reduces samples to frames: how loud the audio is in a few bands, and how that is changing.
 import math { pi }
-import ./frames { Frame, Track, band_count, frames_per_second, missing, pattern_length }
+import ./frames { Frame, Pitch, Track, band_count, frames_per_second, missing, pattern_length }
 
 // The top band needs the lower limit. The upper one is the highest rate in use for audio.
 pub type SampleRate = Int where 8000 <= it <= 768_000
@@ -94,7 +94,8 @@ fn Meter.close_frame(edit self) -> Frame {
     var power = copy @energy
     for edit band in power { band /= F64(@heard_count) }
     level = decibels(power.sum() + digital_silence).round().to_int() else panic("power is finite")
-    frame = Frame { level, pattern: @contour.next_pattern(power), is_unsure: @unsure_count > 0 }
+    pattern = @contour.next_pattern(power)
+    frame = Frame { level, pattern, is_unsure: @unsure_count > 0, pitch: pitch_of(power) }
     if @unsure_count > 0 { @unsure_count -= 1 }
   }
 
@@ -107,6 +108,20 @@ fn Meter.close_frame(edit self) -> Frame {
 const digital_silence = 1e-12
 
 fn decibels(power: F64) -> F64 { 10.0 * power.log10() }
+
+// A tone that's 4 dB above the hiss has this share of the power in two bands. Hiss seldom does.
+const tone_share = 0.7
+
+fn pitch_of(power: Bands) -> Pitch? {
+  var low = 0
+  for band in 1..band_count - 1 {
+    if power[band] + power[band + 1] > power[low] + power[low + 1] { low = band }
+  }
+
+  pair = power[low] + power[low + 1]
+  if pair <= tone_share * power.sum() + digital_silence { return none }
+  Pitch(10 * low + ((10.0 * power[low + 1] / pair).round().to_int() else panic("power is finite")))
+}
 
 // For each band, the same two-pole band-pass filter twice in a row.
 type Filters {

@@ -1,5 +1,5 @@
-import /sim/shortwave { louder, recorded }
-import /sim/studio { speech, tone }
+import /sim/shortwave { louder, recorded, with_hiss }
+import /sim/studio { silence, speech, tone }
 
 fn listed(track: Track) -> List<Frame> { List.filled_by(track.end(), index => track.at(index)) }
 
@@ -27,6 +27,26 @@ test "a tone's level is its power, at any sample rate" {
 test "hum and a steady offset are nearly silent" {
   expect measured(recorded(tone(50.0, 0.2)))[9].level is some(level) and level < -50
   expect measured(List.filled(1600, i16(-32768)))[9].level == -120
+}
+
+fn pitches(sound: [F64], rate: SampleRate = 8000) -> List<Int> {
+  measured(recorded(sound, rate), rate)[2..]
+    .filter_map(frame => frame.pitch.map(pitch => Int(pitch)))
+}
+
+type Hertz = Int where 300 <= it <= 2800
+
+test "a tone keeps its pitch at another gain and sample rate, and under hiss" (hertz: Hertz) {
+  sound = tone(F64(hertz), 0.2)
+  sent = pitches(sound)[0]
+  heard = pitches(with_hiss(louder(sound, -20.0), -60.0), 48000)
+  expect heard.size == 8 and heard.all(pitch => (pitch - sent).abs() <= 3)
+}
+
+test "tones that are an octave apart differ in pitch, and hiss has next to none" {
+  hertz = each(400.0, 700.0, 1000.0)
+  expect pitches(tone(2.0 * hertz, 0.1))[0] - pitches(tone(hertz, 0.1))[0] >= 10
+  expect pitches(with_hiss(silence(10.0), -40.0)).size < 25
 }
 
 test "digital silence has no pattern" {
