@@ -35,6 +35,8 @@ None.
 14. With `longest_lapse_ms` at 0, nothing is joined or held back, and no time is spent on it.
 15. A stretch only goes on matching while the expected feed is heard, or while the receiver shares a
     real pause with it, apart from joined lapses and the short allowances in README.md.
+16. A lasting outage that would be reported after speech is also reported after a tone, if that tone
+    could be heard, as README.md's limits say.
 
 ## Other rules
 Apart from those on lapses, these give the verdicts before any lapse is joined.
@@ -76,6 +78,8 @@ Apart from those on lapses, these give the verdicts before any lapse is joined.
   it's taken to be still sinking. A faint station or a burst of noise at the start of dead air can
   pass for the end of a fade, and then the dead air is too noisy to judge. A fade is forgotten if
   the receiver is within 6 dB of the program's usual level in the 2 s after it was last measured.
+- A fade in a steady sound is over once that sound is heard to have come back. Noise or another station
+  doesn't end it.
 - Audio that a feed skipped may have been a pause, or the same as another feed's. So it's never the
   ground for dead air or a wrong program, and a skip of several seconds can hold off either alarm
   within `search_ms` of it. Audio from before a feed's start or after its end is treated like that

@@ -1,8 +1,8 @@
 // Measures how weak the program is, from just a second of it. That's too little for a match, but
 // it may be all that's heard between a pause and the bottom of a fade.
-import ./frames { Span, Track, pattern_length }
+import ./frames { Span, Track, frames_per_second, pattern_length }
 import ./scores { block_frames, frames_near, frames_of, product, view_blocks }
-import ./silence { block_level }
+import ./silence { block_level, gain_at }
 
 // How much louder the receiver is than the feed, in dB.
 pub data Gain {
@@ -64,6 +64,50 @@ pub fn steady_gain_near(block: Int, received: Track, feed: Track, delay: Int) ->
   heard_db = try block_level(received, frames_of(block))
   sent_db = try block_level(feed, frames_of(block).earlier(delay))
   Gain { decibels: heard_db - sent_db, is_certain: false }
+}
+
+// Returns the gain in the second around a block, if the feed has a steady sound there, and the
+// receiver is heard to have that very sound. So unlike the gain above, this can show a recovery.
+pub fn heard_steady_gain(block: Int, received: Track, feed: Track, delay: Int) -> Int? {
+  proved require received.holds_view(10 * block) and feed.holds_view(10 * block - delay)
+
+  span = frames_near(block)
+  if not is_steady(feed, span.earlier(delay)) { return none }
+
+  // Held chords have some pattern. But so has hiss, for 2 s after a louder sound has stopped.
+  settled = Span { start: span.start - 2 * frames_per_second, end: span.end }
+  is_heard = is_same_tone(span, received, feed, delay)
+    or (is_alike(span, received, feed, delay) and is_steady(received, settled, steady_fade_db))
+  if not is_heard { return none }
+
+  var gains = List<Int>()
+  for index in span.start..span.end {
+    if gain_at(index, received, feed, delay) is some(gain) { gains.push(gain) }
+  }
+
+  // Dead air may begin within the second, so this leans to the high side.
+  gains.sort()
+  gains.get(gains.size * 3 / 4)
+}
+
+// Noise pulls a weak tone's pitch by up to this much.
+const pitch_slack = 2
+
+// Returns whether the receiver has the feed's tone in three quarters of a span. Another station's
+// notes may have its pitch, but their level wavers from frame to frame.
+fn is_same_tone(span: Span, received: Track, feed: Track, delay: Int) -> Bool {
+  proved require received.holds(span.start - 1, span.end)
+  proved require feed.holds(span.start - delay, span.end - delay)
+
+  var count = 0
+  for index in span.start..span.end {
+    heard = received.at(index)
+    pitch_gap = Int(heard.pitch else continue) - Int(feed.at(index - delay).pitch else continue)
+    step_db = (heard.level else continue) - (received.at(index - 1).level else continue)
+    count += Int(pitch_gap.abs() <= pitch_slack and step_db.abs() <= 1)
+  }
+
+  4 * count >= 3 * (span.end - span.start)
 }
 
 // Returns whether every block in a span was supplied, and their levels are within a range.

@@ -217,7 +217,8 @@ pub fn Judge.judge_next(
     @listener.learn(@block, received, feeds[feed], delay)
   }
 
-  followed = @follow_levels(received, feeds[@on_air])
+  @follow_fade(ruling, received, feeds)
+  followed = @follow_lull(received, feeds[@on_air])
   spec case = judged.case(outlook, quiet, ruling, timed, followed, received, feeds)
   prove case.has_fair_verdict()
   prove case.joins_fairly()
@@ -393,9 +394,20 @@ fn Judge.likely_delay(self) -> Int {
   @followers[@expected].held else @followers[@on_air].held else @delays.middle()
 }
 
-// Compares the block's level with that of the feed that's on the air. The result is only for
-// the log.
-fn Judge.follow_levels(edit self, received: Track, feed: Track) -> ProofOnly<Followed> {
+// Compares the block's level with that of the feed that's on the air.
+fn Judge.follow_fade(edit self, ruling: Ruling, received: Track, feeds: [Track]) {
+  proved require @can_read(received, feeds)
+
+  delay = @followers[@on_air].held else return
+  if @is_dead { return }
+  if ruling.presence is :heard
+      or not @listener.follow_steady_sound(@block, received, feeds[@on_air], delay) {
+    @listener.follow_fade(@block, received, feeds[@on_air], delay, @doubt.is_raised())
+  }
+}
+
+// Adds the block to the lull in the feed that's on the air. The result is only for the log.
+fn Judge.follow_lull(edit self, received: Track, feed: Track) -> ProofOnly<Followed> {
   proved require received.holds_view(10 * @block) and feed.holds_views(10 * @block, @delays)
   proved require if @is_off_air { @lull.wait() == Wait {} }
   claim @lull.wait() == (old @lull).wait().after(result.step, @block, @reach)
@@ -410,10 +422,6 @@ fn Judge.follow_levels(edit self, received: Track, feed: Track) -> ProofOnly<Fol
 
   spec unfollowed = Followed { step: if @is_off_air { :sound } else { :nothing }, quiet: none }
   delay = @followers[@on_air].held else return proof_only(unfollowed)
-  if not @is_dead {
-    @listener.follow_fade(@block, received, feed, delay, @doubt.is_raised())
-  }
-
   if @is_off_air { return proof_only(unfollowed) }
 
   found = @listener.quiet_at(@block, received)

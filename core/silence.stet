@@ -45,6 +45,8 @@ pub type Listener {
   drop_db: F64 = 0.0,
   // The block in which either was last measured.
   measured_block: Int = 0,
+  // The drop at which a steady sound was last heard, or 0 if the program has matched since.
+  steady_drop_db: F64 = 0.0,
 }
 
 // The mean of about the last hundred numbers.
@@ -53,6 +55,10 @@ type Average { mean: F64 = 0.0, count: Size = 0 }
 fn Average.add(edit self, number: Int) {
   @count = min(@count + 1, 100)
   @mean += (F64(number) - @mean) / F64(@count)
+}
+
+fn Average.raise_to(edit self, number: Int) {
+  if @count == 0 { @add(number) } else { @mean = max(@mean, F64(number)) }
 }
 
 pub fn Listener.new(pause_db: Int, silence_db: Int) -> Listener {
@@ -72,7 +78,7 @@ const sag_weight = 1.5
 pub fn Listener.learn(edit self, block: Int, received: Track, feed: Track, delay: Int) {
   proved require received.holds_view(10 * block) and feed.holds_view(10 * block - delay)
 
-  @measured_block = block
+  (@measured_block, @steady_drop_db) = (block, 0.0)
   span = frames_of(block)
   for index in span.start..span.end {
     heard = received.at(index).level else continue
@@ -112,7 +118,7 @@ fn is_cut_off(index: Int, received: Track, feed: Track, delay: Int) -> Bool {
   before - after > cut_db
 }
 
-fn gain_at(index: Int, received: Track, feed: Track, delay: Int) -> Int? {
+pub fn gain_at(index: Int, received: Track, feed: Track, delay: Int) -> Int? {
   proved require received.holds(index, index + 1) and feed.holds(index - delay, index - delay + 1)
 
   (try received.at(index).level) - (try feed.at(index - delay).level)
@@ -140,9 +146,10 @@ pub fn Listener.follow_fade(
   proved require received.holds_view(10 * block) and feed.holds_view(10 * block - delay)
 
   // A soft moment in another station, set against a loud one in the feed, measures like a fade. It
-  // was none if the receiver is loud just afterward.
+  // was none if the receiver is loud just afterward. A fade that was heard in a steady sound is
+  // real.
   if 0 < block - @measured_block <= sinking_blocks and @is_loud(block, received) {
-    (@sag_db, @drop_db) = (0.0, 0.0)
+    (@sag_db, @drop_db) = (0.0, @steady_drop_db)
   }
 
   // Nothing follows that station's last moments, so in doubt they're judged by what came before.
@@ -164,6 +171,29 @@ pub fn Listener.follow_fade(
 
   // Only the program itself can show that a fade is over.
   if gain.is_certain or drop_db > @drop_db { (@drop_db, @measured_block) = (drop_db, block) }
+}
+
+// A steady sound can't be matched, but it can be heard, and then it shows both a fade and its end.
+// Returns whether the receiver has such a sound from `feed`.
+pub fn Listener.follow_steady_sound(
+  edit self,
+  block: Int,
+  received: Track,
+  feed: Track,
+  delay: Int,
+) -> Bool {
+  proved require received.holds_view(10 * block) and feed.holds_view(10 * block - delay)
+
+  sent_db = block_level(feed, frames_of(block).earlier(delay)) else return false
+  if sent_db < @pause_db { return false }
+  gain_db = fades.heard_steady_gain(block, received, feed, delay) else return false
+
+  // The averages may have been learned in a fade. But a soft sound doesn't make the program soft.
+  @gain.raise_to(gain_db)
+  @level.raise_to(sent_db + gain_db)
+  @steady_drop_db = @gain.mean - F64(gain_db)
+  (@sag_db, @drop_db, @measured_block) = (0.0, @steady_drop_db, block)
+  true
 }
 
 // A block is loud if it's within this many dB of the loud parts of the program.

@@ -1,8 +1,8 @@
 // Fades and outages in a steady tone, which can't be matched. The receiver is 1.4 s late.
 import /aircheck { Settings }
-import /sim/shortwave { Fade, faded, louder, part }
-import /sim/studio { silence, speech, tone }
-import ./listening { compare, late, verdicts }
+import /sim/shortwave { Fade, crashes_every, faded, louder, mixed, part, with_crashes, with_hiss }
+import /sim/studio { music, silence, speech, tone }
+import ./listening { Program, compare, late, replaced, verdicts }
 
 fn with_a_minute_of_tone(seed: Int) -> List<F64> {
   speech(seed, 30.0) + tone(1000.0, 60.0) + speech(seed + 256, 210.0)
@@ -54,4 +54,21 @@ test "no fade that's over in a tone hides the outage after it" (
   cut = fade.to + F64(wait)
   sent = part(late(feed, 1.4), 0.0, cut) + silence(60.0 - cut)
   expect verdicts(compare(faded(sent, fade, F64(hiss)), [feed]), cut + 7.0, 55.0) == [:silent]
+}
+
+test "a crash, a burst of noise or another station doesn't end a fade in a tone" {
+  feed = speech(each(1..3), 10.0) + tone(1000.0, 50.0)
+  fade = Fade { from: 18.0, to: 999.0, decibels: each(15.0, 40.0), seconds: 12.0 }
+  other = each(Program.talk, :applause).played(1000, 5.0)
+  heard = mixed(faded(late(feed, 1.4), fade, -50.0), replaced(silence(60.0), 40.0, other))
+  intervals = compare(with_crashes(heard, crashes_every(4.0, 20.0, 60.0)), [feed])
+  expect not verdicts(intervals).has(:silent)
+}
+
+// The end of the speech leaves a pattern in the hiss that's much like the one in the feed.
+test "dead air that begins just as the music gets soft isn't that music in a fade" {
+  seed = each(0..8)
+  feed = speech(seed, 20.0) + louder(music(seed, 15.0), -18.0) + speech(seed + 1, 20.0)
+  heard = with_hiss(late(part(feed, 0.0, 20.0) + silence(35.0), 1.4), -55.0, seed)
+  expect verdicts(compare(heard, [feed]), 38.0, 50.0) == [:silent]
 }
