@@ -1,8 +1,31 @@
 // Fades and outages in a steady tone, which can't be matched. The receiver is 1.4 s late.
-import /aircheck { Settings }
-import /sim/shortwave { Fade, crashes_every, faded, louder, mixed, part, with_crashes, with_hiss }
-import /sim/studio { music, silence, speech, tone }
-import ./listening { Program, compare, late, replaced, verdicts }
+import /aircheck { Comparer, Interval, Settings }
+import /sim/shortwave {
+  Fade, crashes_every, faded, louder, mixed, part, recorded, with_crashes, with_hiss,
+}
+import /sim/studio { music, rate, samples_in, silence, speech, tone }
+import ./listening { Program, compare, drained, late, replaced, verdicts }
+
+// Compares with a change to feed 1 at a received time.
+fn compare_changing(
+  heard: [F64],
+  feeds: [List<F64>],
+  at: F64,
+  settings: Settings = Settings {},
+) -> List<Interval> {
+  var comparer = Comparer.new(rate, [rate, rate], settings)
+  comparer.expect_from(samples_in(at), 1)
+  for index, feed in feeds { comparer.push_feed(index, recorded(feed)) }
+  comparer.push_received(recorded(heard))
+  comparer.finish()
+  drained(edit comparer)
+}
+
+// Returns what's heard if the transmitter switches at 61.4 s, and is dead from the time `cut`.
+fn switched(feeds: [List<F64>], cut: F64 = 300.0) -> List<F64> {
+  sent = late(part(feeds[0], 0.0, 60.0) + part(feeds[1], 60.0, 300.0), 1.4)
+  part(sent, 0.0, cut) + silence(300.0 - cut)
+}
 
 fn with_a_minute_of_tone(seed: Int) -> List<F64> {
   speech(seed, 30.0) + tone(1000.0, 60.0) + speech(seed + 256, 210.0)
@@ -71,4 +94,21 @@ test "dead air that begins just as the music gets soft isn't that music in a fad
   feed = speech(seed, 20.0) + louder(music(seed, 15.0), -18.0) + speech(seed + 1, 20.0)
   heard = with_hiss(late(part(feed, 0.0, 20.0) + silence(35.0), 1.4), -55.0, seed)
   expect verdicts(compare(heard, [feed]), 38.0, 50.0) == [:silent]
+}
+
+fn speech_and_soft_tone(seed: Int) -> List<List<F64>> {
+  [speech(seed, 300.0), louder(tone(1000.0, 140.0), -8.0) + speech(seed + 256, 160.0)]
+}
+
+test "dead air is reported after a change to a feed that's in a soft tone" {
+  feeds = speech_and_soft_tone(each(1..6))
+  intervals = compare_changing(with_hiss(switched(feeds, cut: 121.4), -45.0), feeds, 61.4)
+  expect not verdicts(intervals, 0.0, 121.0).has(:silent)
+  expect verdicts(intervals, 145.0) == [:silent]
+}
+
+test "a soft tone that's on the air after a change isn't dead air" {
+  feeds = speech_and_soft_tone(each(1..4))
+  intervals = compare_changing(with_hiss(switched(feeds), -45.0), feeds, 61.4)
+  expect not verdicts(intervals).has(:silent)
 }
