@@ -112,3 +112,29 @@ test "a soft tone that's on the air after a change isn't dead air" {
   intervals = compare_changing(with_hiss(switched(feeds), -45.0), feeds, 61.4)
   expect not verdicts(intervals).has(:silent)
 }
+
+const slow_fade = Fade { from: 100.0, to: 160.0, seconds: 15.0 }
+
+fn finished_speech_and_tone(seed: Int) -> List<List<F64>> {
+  [speech(seed, 60.0) + silence(240.0), tone(1000.0, 180.0) + speech(seed + 256, 120.0)]
+}
+
+test "a slow fade isn't dead air in a tone that follows a change" {
+  feeds = finished_speech_and_tone(each(1..4))
+  intervals = compare_changing(faded(switched(feeds), slow_fade, -50.0), feeds, 61.4)
+  expect not verdicts(intervals).has(:silent)
+}
+
+test "a slow fade isn't dead air in a tone that follows an outage" {
+  feeds = finished_speech_and_tone(each(1..4))
+  feed = part(feeds[0], 0.0, 60.0) + part(feeds[1], 60.0, 300.0)
+  sent = replaced(late(feed, 1.4), 51.4, silence(20.0))
+  intervals = compare(faded(sent, slow_fade, -50.0), [feed], Settings {})
+  expect verdicts(intervals, 53.0, 71.0) == [:silent] and not verdicts(intervals, 73.0).has(:silent)
+}
+
+test "dead air is still reported in a tone that follows a change" {
+  feeds = finished_speech_and_tone(each(1..4))
+  intervals = compare_changing(with_hiss(switched(feeds, cut: 101.4), -50.0), feeds, 61.4)
+  expect verdicts(intervals, 123.0) == [:silent]
+}
