@@ -4,7 +4,7 @@ import /sim/shortwave {
   Fade, crashes_every, faded, louder, mixed, part, recorded, with_crashes, with_hiss,
 }
 import /sim/studio { music, rate, samples_in, silence, speech, tone }
-import ./listening { Program, compare, drained, late, replaced, verdicts }
+import ./listening { Program, compare, drained, late, narrow, replaced, verdicts }
 
 // Compares with a change to feed 1 at a received time.
 fn compare_changing(
@@ -137,4 +137,54 @@ test "dead air is still reported in a tone that follows a change" {
   feeds = finished_speech_and_tone(each(1..4))
   intervals = compare_changing(with_hiss(switched(feeds, cut: 101.4), -50.0), feeds, 61.4)
   expect verdicts(intervals, 123.0) == [:silent]
+}
+
+// What the receiver has in the 15 s before the tone.
+type Lead = own_speech | old_feed | finished_feed | outage | nothing
+
+// Returns the intervals for a tone that's heard from 16.4 s to 61.4 s, and then speech. From 30 s
+// the signal sinks into the hiss over some seconds, or else the transmitter is dead from 40 s.
+fn follow_tone(seed: Int, lead: Lead, line_up: Tone, hiss: Int, sinking: Int?) -> List<Interval> {
+  talk = speech(seed, 80.0)
+  opening = if lead is :nothing { silence(15.0) } else { part(talk, 0.0, 15.0) }
+  program = opening + line_up.played(45.0) + speech(seed + 256, 20.0)
+  var sent = late(program, 1.4)
+  if lead is :outage { sent = replaced(sent, 10.0, silence(10.0)) }
+  heard = if sinking is some(seconds) {
+    faded(sent, Fade { from: 30.0, to: 999.0, decibels: 55.0, seconds: F64(seconds) }, F64(hiss))
+  } else {
+    with_hiss(replaced(sent, 40.0, silence(40.0)), F64(hiss))
+  }
+
+  if lead is not :old_feed | :finished_feed { return compare(heard, [program]) }
+  old_feed = if lead is :old_feed { talk } else { opening + silence(65.0) }
+  compare_changing(heard, [old_feed, replaced(program, 0.0, silence(15.0))], 16.4, narrow)
+}
+
+// An outage is hardest to tell from a fade where the tone is least above the noise.
+type LoudHiss = Int where -46 <= it <= -43
+
+test "an outage in a tone is reported, whatever came before the tone" (
+  seed: u8,
+  lead: Lead,
+  line_up: Tone,
+  hiss: LoudHiss,
+) {
+  set_time_limit(120s)
+  intervals = follow_tone(seed, lead, line_up, hiss, sinking: none)
+  expect not verdicts(intervals, 21.0, 39.4).has(:silent)
+  expect verdicts(intervals, 63.0, 75.0) == [:silent]
+}
+
+type SlowSinking = Int where 10 <= it <= 30
+
+test "no slow fade in a tone is dead air, whatever came before the tone" (
+  seed: u8,
+  lead: Lead,
+  line_up: Tone,
+  hiss: Hiss,
+  sinking: SlowSinking,
+) {
+  set_time_limit(120s)
+  expect not verdicts(follow_tone(seed, lead, line_up, hiss, sinking), 21.0).has(:silent)
 }
