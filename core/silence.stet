@@ -173,6 +173,12 @@ pub fn Listener.follow_fade(
   if gain.is_certain or drop_db > @drop_db { (@drop_db, @measured_block) = (drop_db, block) }
 }
 
+// A steady sound that has dropped by this much is in a fade.
+const least_fade_db = 3.0
+
+// A line-up tone is about this far below the loud parts of speech.
+const line_up_db = 3.0
+
 // A steady sound can't be matched, but it can be heard, and then it shows both a fade and its end.
 // Returns whether the receiver has such a sound from `feed`.
 pub fn Listener.follow_steady_sound(
@@ -191,8 +197,14 @@ pub fn Listener.follow_steady_sound(
   // The averages may have been learned in a fade. But a soft sound doesn't make the program soft.
   @gain.raise_to(gain_db)
   @level.raise_to(sent_db + gain_db)
-  @steady_drop_db = @gain.mean - F64(gain_db)
-  (@sag_db, @drop_db, @measured_block) = (0.0, @steady_drop_db, block)
+
+  // A soft sound reaches the noise sooner than the program would, so in a fade that's added on.
+  var drop_db = @gain.mean - F64(gain_db)
+  if drop_db >= least_fade_db {
+    drop_db = max(drop_db, @level.mean - line_up_db - F64(sent_db + gain_db))
+  }
+
+  (@sag_db, @drop_db, @steady_drop_db, @measured_block) = (0.0, drop_db, drop_db, block)
   true
 }
 

@@ -88,6 +88,12 @@ test "a crash, a burst of noise or another station doesn't end a fade in a tone"
   expect not verdicts(intervals).has(:silent)
 }
 
+test "a slow fade isn't dead air in a tone that's softer than the speech before it" {
+  feed = speech(each(1..3), 10.0) + louder(tone(1000.0, 50.0), each(-4.0, -8.0, -12.0))
+  fade = Fade { from: 25.0, to: 999.0, seconds: 15.0 }
+  expect not verdicts(compare(faded(late(feed, 1.4), fade, -45.0), [feed])).has(:silent)
+}
+
 // The end of the speech leaves a pattern in the hiss that's much like the one in the feed.
 test "dead air that begins just as the music gets soft isn't that music in a fade" {
   seed = each(0..8)
