@@ -79,7 +79,8 @@ Apart from those on lapses, these give the verdicts before any lapse is joined.
   pass for the end of a fade, and then the dead air is too noisy to judge. A fade is forgotten if
   the receiver is within 6 dB of the program's usual level in the 2 s after it was last measured.
 - A fade in a steady sound is over once that sound is heard to have come back. Noise or another station
-  doesn't end it.
+  doesn't end it. Such a sound is followed after a change, after an outage and before any feed has matched.
+  It shows no delay, so it ends no doubt, and the feed that matched last still counts as on the air.
 - Audio that a feed skipped may have been a pause, or the same as another feed's. So it's never the
   ground for dead air or a wrong program, and a skip of several seconds can hold off either alarm
   within `search_ms` of it. Audio from before a feed's start or after its end is treated like that

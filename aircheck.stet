@@ -28,8 +28,8 @@ pub data Settings {
   search_ms: Int = 10_000,
   // A feed that's below this level, in dB from full scale, is pausing. From -100 to 0.
   pause_db: Int = -45,
-  // The receiver is quiet below this level, until a feed has been heard in it and shows how loud
-  // the program should be. From -100 to 0.
+  // The receiver is quiet below this level, until a feed or its tone has been heard in it and shows
+  // how loud the program should be. From -100 to 0.
   silence_db: Int = -45,
   // A lapse is a stretch that's too noisy to judge. One that's no longer than this joins two
   // neighbors that are both silent, or both matching at the same delay. That can hide a dropout

@@ -91,6 +91,8 @@ pub type Judge {
   listener: Listener,
   // The feed that was heard last, or the expected one until any has been.
   on_air: Size,
+  // The feed whose steady sound has been heard since the last match or dead air, if there is one.
+  steady_feed: Size? = none,
   // The wrong program in the block before, if there was one.
   named: Size? = none,
   // Whether there has been dead air since a feed was heard, even if its alarm was withheld.
@@ -108,6 +110,7 @@ pub type Judge {
   claim @reach == @setup.reach and @listener.pause_db == @setup.pause_db
   claim @lull.reach == @reach and @lull.pause_db == @setup.pause_db
   claim @expected < @followers.size and @on_air < @followers.size
+  claim if @steady_feed is some(feed) { feed < @followers.size }
   claim @delays.end - @delays.start == 2 * @reach + 1
   claim every follower in @followers {
     if follower.held is some(held) { @delays.start <= held < @delays.end }
@@ -311,7 +314,7 @@ fn Judge.sign_on(edit self) {
     follower.held is none and identical(follower.scores, (old @followers)[index].scores)
   }
 
-  (@is_off_air, @listener) = (false, @listener.fresh())
+  (@is_off_air, @listener, @steady_feed) = (false, @listener.fresh(), none)
   for edit follower in @followers { follower.held = none }
 }
 
@@ -394,17 +397,28 @@ fn Judge.likely_delay(self) -> Int {
   @followers[@expected].held else @followers[@on_air].held else @delays.middle()
 }
 
-// Compares the block's level with that of the feed that's on the air.
+// Compares the block's level with that of the feed whose sound the receiver had last. A steady
+// sound counts for that, though it shows no delay, and so doesn't put its feed on the air or end an
+// alarm.
 fn Judge.follow_fade(edit self, ruling: Ruling, received: Track, feeds: [Track]) {
   proved require @can_read(received, feeds)
 
-  delay = @followers[@on_air].held else return
-  if @is_dead { return }
-  if ruling.presence is :heard
-      or not @listener.follow_steady_sound(@block, received, feeds[@on_air], delay) {
-    @listener.follow_fade(@block, received, feeds[@on_air], delay, @doubt.is_raised())
+  if ruling.delay is not none or ruling.is_dead_air() { @steady_feed = none }
+  if ruling.presence is not :heard and ruling.rival is none {
+    for feed in [@expected, @on_air] {
+      if @listener.follow_steady_sound(@block, received, feeds[feed], @likely_delay_of(feed)) {
+        @steady_feed = feed
+        return
+      }
+    }
   }
+
+  if @steady_feed is none and (@is_dead or @followers[@on_air].held is none) { return }
+  feed = @steady_feed else @on_air
+  @listener.follow_fade(@block, received, feeds[feed], @likely_delay_of(feed), @doubt.is_raised())
 }
+
+fn Judge.likely_delay_of(self, feed: Size) -> Int { @followers[feed].held else @likely_delay() }
 
 // Adds the block to the lull in the feed that's on the air. The result is only for the log.
 fn Judge.follow_lull(edit self, received: Track, feed: Track) -> ProofOnly<Followed> {

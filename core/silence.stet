@@ -194,7 +194,9 @@ pub fn Listener.follow_steady_sound(
   if sent_db < @pause_db { return false }
   gain_db = fades.heard_steady_gain(block, received, feed, delay) else return false
 
-  // The averages may have been learned in a fade. But a soft sound doesn't make the program soft.
+  // The averages may have been learned in a fade. But a soft sound doesn't make the program soft,
+  // even if it's the first to be heard.
+  if @level.count == 0 { @level.add(@silence_db + rounded(quiet_margin_db)) }
   @gain.raise_to(gain_db)
   @level.raise_to(sent_db + gain_db)
 
