@@ -368,6 +368,7 @@ spec fn label_of(entry: Entry) -> Label {
     delay_ms: none,
     expected_feed: entry.expected(),
     joins_as: entry.joins_as,
+    presence: entry.presence,
   }
 
   if entry.verdict is :matching | :other_feed(_) and entry.delay is some(delay) {

@@ -9,9 +9,9 @@ import ./hush { Debt, Hush }
 import ./presence { Presence }
 import ./replay { Lull, Wait, step_of }
 import ./rules {
-  Case, Entry, Followed, Memory, Setup, Timed, case_of, crashes_raise_no_doubt, follows_alarm,
-  heard_blocks, is_explained, is_sound_due, missed_blocks, misses_feed, quiet_start, recall,
-  rules_last, unmatched_frames, wait_after, waits_for_replays,
+  Case, Entry, Followed, Memory, Setup, Timed, case_of, crashes_raise_no_doubt, faint_blocks,
+  follows_alarm, heard_blocks, is_explained, is_sound_due, missed_blocks, misses_feed, quiet_start,
+  recall, rules_last, unmatched_frames, wait_after, waits_for_replays,
 }
 import ./schedule { Outlook }
 import ./scores {
@@ -192,6 +192,7 @@ pub fn Judge.judge_next(
   claim @log.size == old @log.size + 1 and (old @log).is_prefix_of(@log)
   claim @log[old @log.size].verdict == result.verdict and @log[old @log.size].delay == result.delay
   claim @log[old @log.size].outlook == outlook and @log[old @log.size].joins_as == result.joins_as
+  claim @log[old @log.size].presence == result.presence
   claim @setup == old @setup and @first_kept >= old @first_kept
 
   @follow_schedule(outlook)
@@ -225,6 +226,7 @@ pub fn Judge.judge_next(
   spec case = judged.case(outlook, quiet, ruling, timed, followed, received, feeds)
   prove case.has_fair_verdict()
   prove case.joins_fairly()
+  prove case.notes_lost_sound()
   prove case.keeps_rules()
 
   @follow_drift(if ruling.verdict is :matching { findings[@expected].fit } else { none })
@@ -551,6 +553,7 @@ fn Judge.decide(
   claim case.keeps_alarms_through_crashes()
   claim case.reports_a_lasting_quiet()
   claim case.keeps_alarms_through_pauses()
+  claim case.matches_only_with_cause()
   claim case.names_only_a_clear_winner()
   claim case.keeps_the_schedule()
   claim case.spares_a_changeover()

@@ -32,6 +32,23 @@ pub fn Presence.of(
 ) -> Presence {
   proved require received.holds_view(10 * block) and feed.holds_view(10 * block - delay)
   proved require if found_quiet is some(quiet) { quiet.block.start == 10 * block }
+  spec first = 10 * block
+  spec start = first - delay
+
+  claim (result is :pause)
+    == (feed.touches_pause(start, start + 10, pause_db)
+      and feed.sound_count(start, start + 10, pause_db) <= 3)
+  claim if result is :heard { is_audible }
+  claim if not is_audible and found_quiet is some(quiet) and quiet.is_shared_pause(feed, delay) {
+    result.passes_for_pause()
+  }
+
+  claim if not is_audible
+      and found_quiet is some(quiet)
+      and feed.sound_count(start, start + 10, quiet.softest_audible_db)
+        > received.sound_count(first, first + 10, quiet.faintest_sound_db) + 3 {
+    result is :pause or result.is_lost()
+  }
 
   // A pause may have as many loud frames at its edge as a quiet block may.
   sent = frames_of(block).earlier(delay)

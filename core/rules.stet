@@ -3,6 +3,7 @@
 part proofs/crashes, proofs/rules, proofs/waiting
 
 import ./frames { Span, Track, all_continue, count_lasts, frames_last }
+import ./presence { Presence }
 import ./replay { Step, Wait, step_of }
 import ./schedule { Outlook }
 import ./scores { Window, plain_score }
@@ -27,6 +28,8 @@ pub spec data Entry {
   rival: Int?,
   // Whether that feed fit the audio, and didn't merely share a pause with it.
   is_heard: Bool,
+  // What a match rests on, or what's lost in a lapse that may be joined into one.
+  presence: Presence,
   // Whether the block was dead air, but isn't reported as that.
   is_withheld: Bool,
   // The verdict that it may take from its neighbors, as part of a lapse.
@@ -155,6 +158,14 @@ pub spec fn unmatched_frames(log: [Entry]) -> Int {
   before + if last.has_sound() and not last.is_heard { last.timed.telling_count } else { 0 }
 }
 
+// How many blocks of faint sound have matched since the expected feed's own sound was last heard,
+// or nothing was expected.
+pub spec fn faint_blocks(log: [Entry]) -> Int {
+  last = log.last() else return 0
+  if last.presence is :heard or last.is_off_air() { return 0 }
+  faint_blocks(log[..log.size - 1]) + Int(last.verdict is :matching and last.presence is :faint)
+}
+
 // The first block of the quiet that the log ends in.
 pub spec fn quiet_start(log: [Entry]) -> Int {
   claim 0 <= result <= log.size
@@ -216,7 +227,11 @@ pub spec data Case {
 pub spec fn Case.keeps_rules(self) -> Bool {
   opaque
 
-  @has_fair_verdict() and @has_true_step() and @is_truly_timed() and @joins_fairly()
+  @has_fair_verdict()
+    and @has_true_step()
+    and @is_truly_timed()
+    and @joins_fairly()
+    and @notes_lost_sound()
 }
 
 pub spec fn Case.has_fair_verdict(self) -> Bool {
@@ -231,6 +246,7 @@ pub spec fn Case.has_fair_verdict(self) -> Bool {
     and @keeps_alarms_through_crashes()
     and @reports_a_lasting_quiet()
     and @keeps_alarms_through_pauses()
+    and @matches_only_with_cause()
     and @names_only_a_clear_winner()
     and @keeps_the_schedule()
     and @spares_a_changeover()
@@ -481,6 +497,25 @@ pub spec fn Case.keeps_alarms_through_pauses(self) -> Bool {
   }
 }
 
+// A block only matches if the expected feed is heard or really pauses, or as one of 10 s of faint
+// sound. In doubt, neither a pause nor faint sound matches without a second of quiet.
+pub spec fn Case.matches_only_with_cause(self) -> Bool {
+  opaque
+
+  if @entry.verdict is not :matching { return @entry.presence is not :heard }
+  (delay, feed, pause_db) = (@entry.delay else @guess(), @feed(@expected()), @setup.pause_db)
+  sent = @first() - delay
+  is_pause = feed.touches_pause(sent, sent + 10, pause_db)
+    and feed.sound_count(sent, sent + 10, pause_db) <= 3
+  is_faint = @entry.presence is :faint
+  is_quiet = @entry.quiet is some(quiet) and quiet.stretch.end - quiet.stretch.start >= 50
+  @entry.delays.start <= delay
+    and (@entry.presence is :pause) == is_pause
+    and (@entry.is_heard or is_pause or is_faint)
+    and (if is_faint { faint_blocks(@past) < 50 })
+    and if @is_in_doubt() and (is_pause or is_faint) { is_quiet }
+}
+
 // Whether the next block begins within a second playing of a pause in the log. That lasts as long
 // as the pause did, or for `reach` frames if that's less.
 pub spec fn is_in_replay(log: [Entry], reach: Int, allows_static: Bool) -> Bool {
@@ -603,6 +638,21 @@ pub spec fn Case.joins_fairly(self) -> Bool {
     ) >= quiet.loud_count + 20
   if verdict is :matching {
     not begins_dead_air and (not has_fault or @is_clear_of_pauses())
+  }
+}
+
+// A quiet block that may be joined into a match has lost sound, if the expected feed isn't pausing,
+// and has over 60 ms more audible sound there than the receiver. The timeline goes by that.
+pub spec fn Case.notes_lost_sound(self) -> Bool {
+  opaque
+
+  quiet = @entry.quiet else return true
+  (first, sent, feed) = (@first(), @first() - @likely_delay(), @feed(@expected()))
+  if @entry.joins_as == :matching
+      and not feed.touches_pause(sent, sent + 10, @setup.pause_db)
+      and feed.sound_count(sent, sent + 10, quiet.softest_audible_db)
+        > @received.sound_count(first, first + 10, quiet.faintest_sound_db) + 3 {
+    @entry.presence is :faint | :missing
   }
 }
 

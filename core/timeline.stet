@@ -37,7 +37,13 @@ fn Interval.takes_lapses(self) -> Bool {
 const delay_tolerance_ms = 40
 
 // What one sample was found to be, and the verdict that it may take from its neighbors.
-pub spec data Label { verdict: Verdict, delay_ms: Int?, expected_feed: Size?, joins_as: Verdict? }
+pub spec data Label {
+  verdict: Verdict,
+  delay_ms: Int?,
+  expected_feed: Size?,
+  joins_as: Verdict?,
+  presence: Presence,
+}
 
 pub spec fn Interval.has_label(self, label: Label) -> Bool {
   @verdict == label.verdict
@@ -57,15 +63,26 @@ pub spec fn Interval.may_cover(self, label: Label) -> Bool {
       delay_ms: none,
       expected_feed: @expected_feed,
       joins_as: @verdict,
+      presence: label.presence,
     }
 }
 
-// Whether the samples from `from` up to `to` are a lapse, with the interval's label on both sides.
+// Whether the samples from `from` up to `to` are a lapse, with the interval's label on both sides,
+// that may be joined.
 spec fn Interval.has_lapse(self, from: Int, to: Int, labels: [Label]) -> Bool {
   @start < from < to < @end <= labels.size
     and @has_label(labels[from - 1])
     and @has_label(labels[to])
+    and not is_lost_between_pauses(from, to, labels)
     and every sample in from..to { @may_cover(labels[sample]) }
+}
+
+// Whether some of those samples have lost sound, and the two beside them are only shared pauses.
+spec fn is_lost_between_pauses(from: Int, to: Int, labels: [Label]) -> Bool {
+  0 < from < to < labels.size
+    and labels[from - 1].presence is :pause | :faint
+    and labels[to].presence is :pause | :faint
+    and any sample in from..to { labels[sample].presence is :faint | :missing }
 }
 
 // Whether a sample is in such a lapse, of no more than `longest` samples.
@@ -103,6 +120,12 @@ pub type Timeline {
   claim every i in 0..@intervals.size { @intervals[i].agrees_with(@labels, @longest_lapse) }
   claim every sample in @shown..@end {
     @intervals.size > 0 and @intervals[@intervals.size - 1].may_cover(@labels[sample])
+  }
+  claim every sample in @shown..@end {
+    if @labels[sample].presence.is_lost() { @has_lost_sound }
+  }
+  claim if @shown > 0 and @labels[@shown - 1].verdict is not :too_noisy {
+    @follows_pause == @labels[@shown - 1].presence.passes_for_pause()
   }
   // The intervals run from `taken` to `shown`, and each begins where the one before it ends.
   claim if @intervals.size == 0 {
@@ -147,13 +170,13 @@ pub fn Timeline.extend(
   // No earlier sample's verdict changes.
   claim (old @labels).is_prefix_of(@labels)
   claim every sample in old @end..end {
-    @labels[sample] == Label { verdict, delay_ms, expected_feed, joins_as }
+    @labels[sample] == Label { verdict, delay_ms, expected_feed, joins_as, presence }
   }
 
   // An interval can only grow.
   claim every i in 0..old @intervals.size { @intervals[i].has_grown_from((old @intervals)[i]) }
 
-  spec label = Label { verdict, delay_ms, expected_feed, joins_as }
+  spec label = Label { verdict, delay_ms, expected_feed, joins_as, presence }
   spec labels = @labels + range_list(@end, end).map(_ => label)
   next = Interval { start: @end, end, verdict, delay_ms, expected_feed }
   is_held = @may_join(next, joins_as)

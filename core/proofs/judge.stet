@@ -19,6 +19,7 @@ spec fn Judge.recalls_log(self) -> Bool {
   @recalls(recall(@log, @setup.expected))
     and @lull.wait() == wait_after(@log, @reach)
     and has_timed(@doubt, @hush, @log, @reach)
+    and @faint_count == faint_blocks(@log)
     and if @is_off_air { @is_at_rest() }
 }
 
@@ -28,7 +29,9 @@ spec fn Judge.is_ready_for(self, outlook: Outlook) -> Bool {
     and if @is_off_air {
       @is_at_rest()
     } else {
-      @lull.wait() == wait_after(@log, @reach) and has_timed(@doubt, @hush, @log, @reach)
+      @lull.wait() == wait_after(@log, @reach)
+        and has_timed(@doubt, @hush, @log, @reach)
+        and @faint_count == faint_blocks(@log)
     }
 }
 
@@ -52,9 +55,13 @@ spec fn Judge.recalls(self, memory: Memory) -> Bool {
     }
 }
 
-// Whether there's no alarm, lull, doubt or quiet, as is so off the air.
+// Whether there's no alarm, faint sound, lull, doubt or quiet, as is so off the air.
 spec fn Judge.is_at_rest(self) -> Bool {
-  not @is_dead and @lull.wait() == Wait {} and @doubt == Doubt.new() and @hush.has_ended()
+  not @is_dead
+    and @faint_count == 0
+    and @lull.wait() == Wait {}
+    and @doubt == Doubt.new()
+    and @hush.has_ended()
 }
 
 // Whether all the feeds in an outlook exist.
@@ -127,6 +134,7 @@ spec fn Judge.case(
     delay: ruling.delay,
     rival: ruling.rival,
     is_heard: ruling.is_heard,
+    presence: ruling.presence,
     is_withheld: ruling.is_withheld,
     joins_as: ruling.joins_as,
     timed,

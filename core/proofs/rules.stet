@@ -15,6 +15,21 @@ pub proof fn rules_last(case: Case, received: Track, feeds: [Track]) {
   step_lasts(case, case.later(received, feeds))
   timing_lasts(case, case.later(received, feeds))
   joining_lasts(case, case.later(received, feeds))
+  loss_lasts(case, case.later(received, feeds))
+}
+
+proof fn loss_lasts(case: Case, later: Case) {
+  require later.continues(case) and case.is_searched() and case.is_settled()
+  require case.notes_lost_sound()
+  claim later.notes_lost_sound()
+
+  spec (feed, later_feed) = (case.feed(case.expected()), later.feed(case.expected()))
+  spec (first, sent) = (case.first(), case.first() - case.likely_delay())
+  frames_last(feed, later_feed, sent + 300)
+  if case.entry.quiet is some(quiet) {
+    count_lasts(feed, later_feed, sent, sent + 10, quiet.softest_audible_db)
+    count_lasts(case.received, later.received, first, first + 10, quiet.faintest_sound_db)
+  }
 }
 
 proof fn joining_lasts(case: Case, later: Case) {
@@ -76,6 +91,7 @@ proof fn verdict_lasts(case: Case, received: Track, feeds: [Track]) {
   stopping_lasts(case, later)
   reporting_lasts(case, later)
   alarms_last(case, later)
+  cause_lasts(case, later)
   changeover_lasts(case, later)
   naming_lasts(case, later)
   winner_lasts(case, later)
@@ -157,6 +173,19 @@ proof fn alarms_last(case: Case, later: Case) {
   require later.continues(case) and case.is_searched() and case.is_settled()
   require case.keeps_alarms_through_pauses()
   claim later.keeps_alarms_through_pauses()
+}
+
+proof fn cause_lasts(case: Case, later: Case) {
+  require later.continues(case) and case.is_searched() and case.is_settled()
+  require case.matches_only_with_cause()
+  claim later.matches_only_with_cause()
+
+  if case.entry.verdict is :matching {
+    spec (feed, later_feed) = (case.feed(case.expected()), later.feed(case.expected()))
+    spec sent = case.first() - (case.entry.delay else case.guess())
+    frames_last(feed, later_feed, sent + 300)
+    count_lasts(feed, later_feed, sent, sent + 10, case.setup.pause_db)
+  }
 }
 
 proof fn changeover_lasts(case: Case, later: Case) {

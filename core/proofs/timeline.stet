@@ -23,5 +23,6 @@ proof fn agreement_grows(
   require labels.size <= interval.end + longest and labels.size < more.size == grown.end
   require every sample in interval.end..labels.size { interval.may_cover(labels[sample]) }
   require every sample in labels.size..more.size { interval.has_label(more[sample]) }
+  require not is_lost_between_pauses(interval.end, labels.size, more)
   claim grown.agrees_with(more, longest)
 }
