@@ -12,7 +12,7 @@ pub type Pitch = u8 where it <= 50
 
 pub data Frame {
   // The power of all the bands, in dB from full scale. It's none if the audio wasn't supplied.
-  level: Int?,
+  level: i16?,
   // Which bands have just grown louder or softer. It doesn't depend on the gain.
   pattern: [i8; band_count],
   // Whether this frame was skipped, or its pattern is still thrown off by one that was.

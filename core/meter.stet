@@ -95,7 +95,13 @@ fn Meter.close_frame(edit self) -> Frame {
     for edit band in power { band /= F64(@heard_count) }
     level = decibels(power.sum() + digital_silence).round().to_int() else panic("power is finite")
     pattern = @contour.next_pattern(power)
-    frame = Frame { level, pattern, is_unsure: @unsure_count > 0, pitch: pitch_of(power) }
+    frame = Frame {
+      level: i16(level),
+      pattern,
+      is_unsure: @unsure_count > 0,
+      pitch: pitch_of(power),
+    }
+
     if @unsure_count > 0 { @unsure_count -= 1 }
   }
 
