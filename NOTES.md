@@ -1,7 +1,9 @@
 # Notes
 
 ## Open questions
-None.
+- **Should hearing a tone count as hearing its feed?** Today it only sets the levels, since it shows no
+  delay. So after a change or a doubt, an outage in a tone can be 20 s late, which the ticket allows, and
+  crashes that come more often than that hide it, which they wouldn't after speech (rule 16).
 
 ## Rules that must always hold
 1. Every received sample is in exactly one interval, and the intervals come in order, without gaps.
@@ -9,12 +11,14 @@ None.
    it's placed. While the transmitter is working, that includes both playings of a pause that one jump,
    no larger than `search_ms`, replays. While the delay is in doubt, no pause of under 20 s is called
    dead air, wherever it falls. A pause of exactly 0.8 s can measure short, and be taken for speech.
-3. A wrong program is reported only when another supplied feed matches clearly better.
+3. A wrong program is reported only when another supplied feed matches clearly better. That's over 6 s,
+   so after an unknown station it can be named up to 4 s early.
 4. The intervals depend on the audio and the schedule alone, and not on how the audio was cut into
    chunks, which stream came first, or how early a change was given.
 5. A fade is no wrong program. Nor is it dead air, whether or not the studio pauses during it, unless
-   it's hard to follow: too fast, not measurable against the feed, or begun at a jump or a switch,
-   as README.md's limits say. The delay is found again after a fade, or a jump within the search.
+   it's hard to follow: too fast, not measurable against the feed, begun at a jump or a switch, or in
+   a receiver that counts as muted, as README.md's limits say. The delay is found again after a fade,
+   or a jump within the search.
 6. Lasting dead air is reported in the end, whichever feed was last heard, or none, and also when it
    begins in a pause. A short outage near a longer pause may be missed, and dead air just after a long
    pause may be late. This needs an unbroken quiet that isn't taken for the bottom of a fade, and a
@@ -27,7 +31,8 @@ None.
 10. Every sample is judged against what the schedule expects for it, and its interval says what that
     was. Nothing is silent or matching while nothing is expected.
 11. A change causes no dead air and no wrong program, if a working transmitter follows it within 4 s.
-    README.md's limits on fades and on unknown stations still apply.
+    README.md's limits still apply: on fades, on unknown stations, on an early switch from a tone at
+    the first change, and on a soft tone after a feed that was supplied at a lower level.
 12. Joining lapses only gives another verdict to samples that are too noisy to judge, and only that of
     both their neighbors. It changes nothing that later verdicts go by, and gives way to rules 2 and 8.
     Missing sound that has only shared pauses on both sides is never joined into a match.
@@ -35,8 +40,8 @@ None.
 14. With `longest_lapse_ms` at 0, nothing is joined or held back, and no time is spent on it.
 15. A stretch only goes on matching while the expected feed is heard, or while the receiver shares a
     real pause with it, apart from joined lapses and the short allowances in README.md.
-16. A lasting outage that would be reported after speech is also reported after a tone, if that tone
-    could be heard, as README.md's limits say.
+16. A lasting outage that would be reported after speech is also reported after a tone, within
+    README.md's limits on a tone that's near the noise, and on frequent crashes.
 
 ## Other rules
 Apart from those on lapses, these give the verdicts before any lapse is joined.
@@ -77,7 +82,8 @@ Apart from those on lapses, these give the verdicts before any lapse is joined.
 - A program that has just become much weaker may need to be further above the noise than that, since
   it's taken to be still sinking. A faint station or a burst of noise at the start of dead air can
   pass for the end of a fade, and then the dead air is too noisy to judge. A fade is forgotten if
-  the receiver is within 6 dB of the program's usual level in the 2 s after it was last measured.
+  the receiver is within 6 dB of the program's usual level in the 2 s after it was last measured,
+  unless it was heard in a steady sound.
 - A fade in a steady sound is over once that sound is heard to have come back. Noise or another station
   doesn't end it. Such a sound is followed after a change, after an outage and before any feed has matched.
   It shows no delay, so it ends no doubt, and the feed that matched last still counts as on the air.
@@ -105,7 +111,8 @@ Apart from those on lapses, these give the verdicts before any lapse is joined.
 - It takes about 2 s of sound to match, 4 s to name a wrong program, and 5 s between jumps to follow
   each one. Less is mostly too noisy to judge. In noisy music with a beat, a new delay can take longer.
 - A steady tone has no pattern of loudness, so it's too noisy to judge, apart from its first and last
-  5 s beside a match. Dead air is found in it as usual.
+  5 s beside a match, or the time for which a soft one passes for a pause. Dead air is found in it
+  as usual.
 - Audio that a feed skipped or never supplied isn't a match, apart from about half a second at each
   end of it. So a late receiver's first interval is usually too noisy to judge.
 - In a loop, such as an interval signal, the delay may be off by whole repeats. A loop with long gaps

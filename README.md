@@ -90,7 +90,7 @@ int main(void) {
 - After the receiver has been disconnected for about `search_ms` or longer, finish and make a new
   comparer. Gaps add up until the program has matched for 10 s in a row.
 - Memory stays level as changes pass, and while the streams keep pace. A stream that runs ahead keeps
-  4 to 8 MB for each hour.
+  3 to 6 MB for each hour.
   If memory runs out, the process ends, unless the call is inside `aircheck_TRY`.
 
 ## Follow a schedule
@@ -107,9 +107,9 @@ has no effect, so that's how to cancel one. To start off the air, change to noth
   the new feed, its pauses are placed as if it had never been heard, with the middle of the search
   as the guess.
 - **A changeover** lasts for 5 s on each side of a change, so a transmitter may switch 4 s early or
-  late. In it neither the old feed nor the new is a wrong program, and a pause in either isn't dead
-  air. If either is nothing, no quiet is. What's excused is too noisy to judge, or off air if nothing
-  is expected. Afterward, it takes the old feed's sound to make it a wrong program.
+  late, within the limits below. In it neither the old feed nor the new is a wrong program, and a pause
+  in either isn't dead air. If either is nothing, no quiet is. What's excused is too noisy to judge, or
+  off air if nothing is expected. Afterward, it takes the old feed's sound to make it a wrong program.
 - **Off the air,** a supplied feed is a wrong program if it would be one against an idle feed. All else
   is `off_air`, with no delay, and the search stays put.
 - **At a sign-on,** judging starts as in a new comparer, whose guess is the middle of the search. So a
@@ -128,6 +128,7 @@ Its limits are these:
   that needs that rule isn't reported, unless the quiet was already overdue.
 - **A fade that begins as the transmitter switches may be called silent,** like one at a jump. One of
   45 dB in 4 s was in 20 of 40 runs, and in 9 of 40 if it began a second sooner.
+- **At a comparer's first change, an early switch from a tone can be a wrong program** for a few seconds.
 - **A station that wasn't supplied can pass for a feed** for a second or two, mostly when it's heard
   just as the transmitter signs off. That was a wrong program in about 1 of 100 such runs.
 - **A weak wrong program may be named a few seconds late,** from the first changeover on.
@@ -153,11 +154,15 @@ that back. So a lapse can show later by up to the setting. No other verdict does
 - **A quiet of 2 s in the studio's sound isn't joined into a match,** even where it isn't reported as
   dead air, as near a long pause. Nor is a pause that follows a fault. Dead air that's too noisy to
   count as quiet can be, as under gain control.
-- **A neighbor may be a single block that matched by chance.** After 2 s of noise and then a wrong
-  program, the noise is joined into the match before it in about 2 of 100 runs.
+- **Missing sound between two shared pauses isn't joined into a match,** however short the lapse is. So
+  an outage under an interval signal is too noisy to judge at each sound, though its pauses may match.
+  It can still be joined if a crash or other noise covers all of the sound, and a sound of under
+  about 0.5 s can pass for the edges of the pauses.
+- **Otherwise a neighbor may be a single block that matched by chance.** After 2 s of noise and then a
+  wrong program, the noise is joined into the match before it in about 2 of 100 runs.
 
 ## When the audio can't tell
-Three faults each have a simple rule, and each rule has a cost.
+Five faults each have a simple rule, and each rule has a cost.
 
 - **A lost delay** sounds like an unknown station. The delay is *in doubt* once the receiver has had
   10 s of sound that matches no feed. Time in which the expected feed is a steady tone or is skipped
@@ -185,11 +190,24 @@ Three faults each have a simple rule, and each rule has a cost.
 
   So under an interval signal the alarm takes 30 s with the standard search, and until then the gaps
   are matching. A pause is misplaced by as much as the guess is wrong.
+- **An outage during soft sound** sounds like a shared pause, if the receiver's noise would cover that
+  sound. Studio sound that isn't heard passes for a pause for 10 s at most. After that it's too noisy to
+  judge until the feed is heard. A real pause still matches, but doesn't start the 10 s again.
+
+  So such an outage matches for 10 s, and is only silent once the studio is loud enough to be missed.
+  A working transmitter stops matching too, in a soft tone or in sound that's lost in the noise.
+- **An unknown station while the studio is silent** shares the studio's pause each time it takes a
+  breath. Once it has raised a doubt, a pause only matches where the receiver is quiet for 1 s or more.
+
+  So the station's breaths match until then, which is some 10 to 15 s, and so does a real pause in it
+  afterward. Joining lapses can add the speech between those. A station that's weak enough to count
+  as a quiet raises no doubt, and matches throughout.
 
 ## Limits
-- **Frequent crashes of static may hide those three faults:** dead air that begins in doubt, a finished
-  wrong feed or a dead start. Any sound starts the 20 s again, even a crash that lasts 0.1 s, since it
-  may be a word between two pauses.
+- **Frequent crashes of static may hide the first three of those faults:** dead air that begins in doubt,
+  a finished wrong feed or a dead start. Any sound starts the 20 s again, even a crash that lasts 0.1 s,
+  since it may be a word between two pauses. A tone shows no delay, so it ends neither a doubt nor the old
+  feed's time on the air. Dead air in a tone that follows a change can therefore be 20 s late, or hidden too.
 - **Dead air that begins in a studio pause is reported late,** since at first it sounds like a network
   jump that plays the pause again. It's silent once the quiet has outlasted the pause by the pause's
   own length, or by `search_ms` if that's less, and at most a second more. If it ends sooner, it
@@ -217,11 +235,23 @@ Three faults each have a simple rule, and each rule has a cost.
   not counting the speaker's breaths. One that takes 1.5 s is too, about once in 100 times. With
   heavy static it's 10 in 100, and still about 1 in 100 at 3 s. A jump in the same pause can also do it.
 - **So may a fade that can't be measured against the feed.** That's one that sinks while the feed is
-  skipped, or before any feed has been heard, or in a steady sound that's softer than the program
-  before it. That takes some 6 dB if the fade is slow, and 2.5 dB if it sinks by 6 dB a second or more.
-  It's also one that sinks within about 3 s while the delay is in doubt, once the quiet has lasted 20 s.
+  skipped, or before any feed or its tone has been heard, or in held chords that are softer than the
+  program before them. That takes some 6 dB if the fade is slow, and 2.5 dB if it sinks by 6 dB a second or
+  more. It's also one that sinks within about 3 s while the delay is in doubt, once the quiet has lasted 20 s.
+- **A fast fade in a tone can be silent,** if it sinks by about 15 dB a second or more. That lasts for half
+  a second if the tone can still be heard, and otherwise for as long as the fade does.
+- **A tone has to be heard to be followed,** by its pitch. One that starts out within about 8 dB of the noise
+  can be silent even in a slow fade. So can a faded one, after another station has held a note near that pitch.
+  Long held chords are followed by their pattern, which is less sure, and needs their feed's delay.
+- **Dead air may be missed while a tone is faded,** if it was last heard within about 13 dB of the noise.
+  That includes the dips that an echo makes in it. The outage is then too noisy to judge to its end. So it may
+  be after any fade that recovers unheard, as while the feed is skipped.
+- **A soft tone can be silent if the feed before it was supplied at a lower level.** That's for its first
+  half second, or for some seconds in held chords.
+- **A receiver whose noise is below -80 dB counts as muted,** so even a slow fade in it can be silent.
 - **So may a fade that begins just as the network jumps.** One of 45 dB in 4 s was silent in 24 of 60
   runs after a 2 s jump back.
+- **Straight after an unknown station, a wrong feed can be named up to 4 s early.**
 - **Once the delay has left the search, it's lost.** The program is then too noisy to judge, so if
   nothing has matched for minutes, make a new comparer.
 - **A pause of exactly 0.8 s can measure short,** and be silent inside dead air.
@@ -236,12 +266,13 @@ Three faults each have a simple rule, and each rule has a cost.
 ## How it works
 | In core/ | Its job |
 |-|-|
-| meter, frames | Reduce each 20 ms to a level, and a pattern of which of six bands grew louder or softer |
+| meter, frames | Reduce each 20 ms to a level, a pattern of which of six bands grew louder or softer, and any tone's pitch |
 | scores | Score each feed at every delay, over the 6 s behind, around and ahead of each 200 ms block |
 | fits | Pick the delay that stands out from chance, or keep the known one |
 | twins | Tell when two feeds carry the same audio, so that neither is a wrong program |
 | silence | Learn how loud the program is, and tell dead air from a pause or a fade |
 | fades | Measure how weak the program is from a second of it, as after a pause or in a tone |
+| presence | Tell whether the expected feed is heard in a block, really pauses, or only seems to |
 | replay | Tell when a quiet may be a pause that the network is playing again |
 | doubt | Tell when so much sound has matched no feed that the delay may be lost |
 | hush | Time a long quiet, and tell when the studio's sound is overdue in it |
@@ -267,19 +298,20 @@ caller's settings, and later audio can't undo them. They're stated in core/rules
 
 **They don't prove that a real outage is reported, or that `matching` means the program is on the air.**
 They start from the frames, and take five of the library's judgments as given:
-- whether a feed is heard, and at which delay;
+- whether a feed is heard, at which delay, and whether that's in the block itself or only near it;
 - which blocks of the receiver are quiet;
 - which others are only the noise of a quiet;
 - how loud a sound has to be to be audible there;
 - how much of a block the expected feed skipped, or filled with a steady tone.
 
-So an outage that isn't judged quiet can go unreported with every rule kept. REVIEWS.md has examples.
+So an outage that isn't judged quiet can go unreported with every rule kept, as some of the limits show.
 
 The rules use these words:
 - A *block* is 200 ms of the received audio, and gets one verdict before any lapse is joined.
 - *Dead air* is a block that the library takes for that. It's silent, unless a doubt holds it back.
 - A feed's *pause* is 0.8 s or more that's under `pause_db` or was skipped. Pauses are only allowed for
   at the delays that are searched, except in the rule on doubt.
+- A block *really pauses* if it touches such a pause, and has no more than 60 ms of the feed's sound.
 - A feed is *missed* at a delay if, in the rest of a quiet, it has 0.4 s more audible sound than the
   receiver has in all of that quiet. Only the 6 s on each side of the block count.
 - A quiet is *lasting* once it's past its first 20 s after a wrong feed, or is overdue before any feed
@@ -296,6 +328,13 @@ The rules use these words:
 - **Changeovers.** A feed that's expected within 5 s of a block is no wrong program there, and its
   pauses are spared as below. There's no dead air within 5 s of a time when nothing is expected. From the
   first changeover on, no wrong program begins in a pause of its feed. Before that, one can.
+
+### What a match rests on
+- **A block only matches if the expected feed is heard in it or near it, or really pauses,** apart from
+  10 s of other blocks in all. Those start again when the feed is heard in a block, or at a sign-on.
+- **In doubt,** a block that really pauses, or is one of those 10 s, only matches in a quiet of 1 s or more.
+
+That a pause or soft sound does match, and that an unknown station raises a doubt, is only tested.
 
 ### What isn't dead air
 - **A quiet of under 2 s.**
@@ -343,14 +382,16 @@ changeover. They leave out a block that touches a pause, or 0.8 s that's too sof
   match after dead air or another feed, or in a lasting quiet. Other feeds' pauses may be joined.
 - **No 2 s of missing sound is joined into a match.** That's 2 s of a quiet in which the expected feed, at
   its last delay, has no pause and no 0.8 s that's too soft to hear. The feed also has to have 0.4 s more
-  audible sound than the receiver, in the quiet within 6 s. Shorter sounds aren't covered, so an outage of
-  minutes can be one match if the studio only has those, between long pauses.
+  audible sound than the receiver, in the quiet within 6 s.
+- **No missing sound is joined into a match between two shared pauses.** That's a quiet block that touches
+  no pause, in which the expected feed has over 60 ms more audible sound than the receiver. A neighbor is a
+  shared pause if it really pauses, or matches though the feed isn't heard in it or near it.
 
 The proofs cover calls that return. Indexes and sums that aren't proved safe are checked at run time.
 
 ## What's only tested
-REVIEWS.md has inputs that break what's said here of dead air, fades and changes.
-- That the frames' levels and patterns reflect the audio, and those five judgments.
+Each of these holds only within the limits above. REVIEWS.md has inputs for several of those.
+- That the frames' levels, patterns and pitches reflect the audio, and those five judgments.
 - So also that matches, dead air and wrong programs are found at all, and on the right samples. Edges
   are mostly within 0.6 s, and delays within 40 ms.
 - That a transmitter that follows a change within 4 s raises no alarm, that other dead air in a
@@ -364,6 +405,8 @@ REVIEWS.md has inputs that break what's said here of dead air, fades and changes
   limits above. The generated tests use searches from 0.5 s to 15 s, and early and late receivers.
 - That fades are told from dead air and from a wrong program, and that the delay is followed through
   jumps and drift.
+- That a tone is followed into a fade and out of it, whatever came before it, so that a slow fade in it
+  is spared and an outage after it is reported.
 - That chunks, their order and how early a change is given don't change the intervals, and that an
   interval which was shown by `latest_interval` can only grow.
 - That short lapses are joined at all, that joining changes no later verdict, and that nothing but a

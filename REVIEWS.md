@@ -1,4 +1,7 @@
 # Reviews
+Each review describes the code at its own commit. Since then, bugs 1 and 2 of the first review and bugs 1 to 3
+of the second have been fixed, apart from a fade that recovers while the feed is skipped. README.md states
+what's left as limits.
 
 ## 2027-01-09, at e3a34f5
 
